@@ -1,0 +1,29 @@
+// What a porter can be asked, and what they can answer. These are saved in the browser.
+import json { Json }
+import ./equipment { Gear }
+import ./mountain { Place, Trail }
+import ./porters { Porter }
+
+// A porter faces each question at most once in a day. It has no time in it, so a choice is still
+// remembered when the porter gets there earlier or later than before.
+pub data Question { place: Place, topic: Topic }
+
+pub type Topic = halt | route | crossing | jam | packing(Gear) | meeting(Porter)
+
+pub type Choice =
+  | halt(Pause)
+  | walk(Trail)
+  | ferry(sends_back: Bool)
+  | cross(Crossing)
+  | wait_for_help
+  | force
+  | leave(Gear)
+  | keep(Gear)
+  | toward(Porter, Gesture)
+
+pub type Pause = pack(Gear) | favor | pocket(Gear) | rest | press_on
+pub type Crossing = stroll | use_tool(Gear) | creep | rush | attempt
+pub type Gesture = help | greet | lend(Gear) | borrow(Gear) | block | go_around | climb_over
+
+pub data Decision { question: Question, choice: Choice }
+Decision is Json
