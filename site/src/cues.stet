@@ -1,0 +1,44 @@
+// Whose turn it is, and for what.
+import ./choices { Topic }
+import ./clock { dusk }
+import ./porters { Porter }
+import ./scene { Scene }
+
+pub type Cue = arrive | get_through | camp | ask(Topic)
+
+pub fn next_porter(scene: Scene) -> Porter? {
+  Porter.all
+    .filter(porter => scene.walker(porter).is_climbing())
+    .min_by(porter => (scene.walker(porter).busy_until, rank(cue_for(scene, porter))))
+}
+
+// Within a minute, everyone arrives before anyone speaks, and speaks before anyone leaves. So two
+// porters who are at a place in the same minute always meet.
+table rank(cue: Cue) -> Int {
+  :arrive or :get_through or :camp => 0
+  :ask(:jam) or :ask(:packing(_))  => 1
+  :ask(:meeting(_))                => 2
+  :ask(_)                          => 3
+}
+
+pub fn cue_for(scene: Scene, porter: Porter) -> Cue {
+  walker = scene.walker(porter)
+  is_benighted = walker.busy_until >= dusk and not scene.kit.holds(porter, :lantern)
+  match walker.stage {
+    :asleep | :walking(_, _) => :arrive
+    :creeping | :forcing => :get_through
+    :using(gear) => :ask(:packing(gear))
+    :jammed => :ask(:jam)
+    :waiting => :camp
+    else => if is_benighted { :camp } else { :ask(next_topic(scene, porter)) }
+  }
+}
+
+fn next_topic(scene: Scene, porter: Porter) -> Topic {
+  walker = scene.walker(porter)
+  match walker.stage {
+    :halting => :halt
+    :facing => :crossing
+    else => :route
+  }
+}

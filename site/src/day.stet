@@ -1,0 +1,96 @@
+// Tells the day from dawn. Nothing but the porters' choices is ever stored, so each time that the
+// player chooses, the whole day is told again.
+import ./choices { Choice, Decision, Question, Topic }
+import ./cues { cue_for, next_porter }
+import ./effects
+import ./memory { decide, is_in_character, recall }
+import ./mountain { Place }
+import ./options { options_for }
+import ./porters { Porter }
+import ./scene { Scene, dawn }
+
+// The choices that the player made for each porter, in the order of `Porter.all`.
+pub type Records = List<List<Decision>>
+
+pub type Deed = arrived | chose(Topic, Choice) | got_through | camped
+
+// A line of the day's log, with the scene as it was just before.
+pub data Entry { scene: Scene, porter: Porter, deed: Deed }
+
+// What the player has to decide before the day can go on.
+pub data Prompt { porter: Porter, question: Question, options: List<Choice> }
+
+// With no prompt, the day is over.
+pub data Day { records: Records, log: List<Entry>, scene: Scene, prompt: Prompt? = none }
+
+pub fn Entry.place(self) -> Place { @scene.walker(@porter).place }
+
+pub fn record_of(records: Records, porter: Porter) -> List<Decision> {
+  records.get(Int(porter)) else []
+}
+
+// Tells the day until it ends, or until the player's porter meets a question that their record
+// doesn't answer.
+pub fn tell(records: Records, player: Porter?) -> Day {
+  claim every entry in result.log { is_faithful(entry, records) }
+
+  // Nothing is ever decided behind the player's back.
+  claim every entry in result.log { entry.porter != player or not entry.is_improvised(records) }
+
+  var scene = dawn(Porter.all.filter(porter => Int(porter) < records.size))
+  var log = List<Entry>()
+  while next_porter(scene) is some(porter) {
+    scene.now = scene.walker(porter).busy_until
+    deed: Deed = match cue_for(scene, porter) {
+      :arrive => :arrived
+      :get_through => :got_through
+      :camp => :camped
+      :ask(topic) => {
+        question = Question { place: scene.walker(porter).place, topic }
+        prompt = Prompt { porter, question, options: options_for(scene, porter, topic) }
+        record = record_of(records, porter)
+        if porter == player and not prompt.is_answered_by(record) {
+          return Day { records, log, scene, prompt }
+        }
+
+        :chose(topic, decide(record, question, prompt.options))
+      }
+    }
+
+    log.push(Entry { scene, porter, deed })
+    perform(edit scene, porter, deed)
+  }
+
+  Day { records, log, scene }
+}
+
+// Each choice in the log follows the rule, among the options that its scene really offered.
+spec fn is_faithful(entry: Entry, records: Records) -> Bool {
+  :chose(topic, choice) = entry.deed else return true
+  options = options_for(entry.scene, entry.porter, topic)
+  question = Question { place: entry.place(), topic }
+  is_in_character(record_of(records, entry.porter), question, options, choice)
+}
+
+fn Prompt.is_answered_by(self, record: [Decision]) -> Bool {
+  recall(record, @question) is some(choice) and @options.has(choice)
+}
+
+fn perform(edit scene: Scene, porter: Porter, deed: Deed) {
+  match deed {
+    :arrived => effects.arrive(edit scene, porter)
+    :chose(_, choice) => effects.carry_out(edit scene, porter, choice)
+    :got_through => scene.begin(porter, :ready, 0)
+    :camped => effects.camp(edit scene, porter)
+  }
+}
+
+// What the player chose at this point of the porter's climb, if they ever came to it.
+pub fn Entry.recorded_choice(self, records: Records) -> Choice? {
+  :chose(topic, _) = @deed else return none
+  recall(record_of(records, @porter), Question { place: @place(), topic })
+}
+
+pub fn Entry.is_improvised(self, records: Records) -> Bool {
+  @deed is :chose(_, choice) and @recorded_choice(records) != choice
+}

@@ -1,0 +1,59 @@
+import ./clock { time_text }
+import ./playing { hasty_berta, kind_berta, lived }
+
+fn ending(day: Day, porter: Porter) -> (Place, Text, Int) {
+  walker = day.scene.walker(porter)
+  (walker.place, time_text(walker.busy_until), walker.dents)
+}
+
+fn improvised(day: Day, porter: Porter) -> List<Choice> {
+  day.log.filter_map(entry => {
+    :chose(_, choice) = entry.deed else return none
+    if entry.porter == porter and entry.is_improvised(day.records) { some(choice) } else { none }
+  })
+}
+
+test "the day waits for the player's first choice" {
+  day = tell([[]], :berta)
+  expect day.scene.now == 8 * 60
+  expect day.prompt?.question == Question { place: :station, topic: :halt }
+}
+
+test "alone on the mountain, a porter who waits for help is still stuck at dusk" {
+  day = tell(lived([kind_berta]), :berta)
+  expect day.prompt is none
+  expect ending(day, :berta) == (:gully, "16:30", 0)
+  expect day.scene.walker(:berta).is_stuck()
+  expect day.scene.kit.held_by(:porter(:berta)) == [:rope, :butter]
+}
+
+test "an undisturbed porter repeats the whole climb" {
+  day = tell(lived([hasty_berta]), none)
+  expect ending(day, :berta) == (:hut, "16:30", 1)
+  expect improvised(day, :berta) == []
+}
+
+test "when the ferry has gone, an earlier porter walks, and then takes up the old route" {
+  day = tell(lived([kind_berta, [], [:halt(:press_on), :ferry(false)]]), none)
+  expect improvised(day, :berta).first() == :walk(:to_footbridge)
+  expect day.log.any(entry => {
+    entry.porter == :berta and entry.deed == :chose(:route, :walk(:to_gully))
+  })
+}
+
+test "a ferry that's sent back is away for forty minutes" {
+  ilse: List<Choice> = [:halt(:press_on), :ferry(true)]
+  day = tell(lived([kind_berta, [:halt(:press_on)], ilse]), none)
+  sailed = day.log.filter(entry => entry.deed is :chose(_, :ferry(_)))
+  expect sailed.first()?.scene.now == 7 * 60 + 50
+  for entry in day.log.filter(entry => entry.scene.now == 8 * 60 + 10) {
+    expect not entry.scene.is_ferry_in()
+  }
+
+  expect day.log.any(entry => entry.scene.now == 8 * 60 + 30 and entry.scene.is_ferry_in())
+}
+
+test "when the rope has gone, a bold porter runs the bridge" {
+  day = tell(lived([hasty_berta, [], [:halt(:pack(:rope)), :ferry(false)]]), none)
+  expect improvised(day, :berta)[..2] == [:halt(:press_on), :cross(:rush)]
+}

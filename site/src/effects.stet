@@ -1,0 +1,88 @@
+// What each choice does to the scene.
+import ./choices { Choice, Crossing, Pause }
+import ./clock { dusk }
+import ./mountain { Trail }
+import ./porters { Porter }
+import ./scene { Sailing, Scene, Stage }
+
+// How long a choice takes the porter who makes it. A wait for help has no set length.
+pub table minutes_for(choice: Choice) -> Int {
+  :walk(trail)                     => trail.minutes
+  :ferry(true)                     => 2 * Trail.ferry.minutes
+  :ferry(false)                    => Trail.ferry.minutes
+  :halt(:favor) or :halt(:rest)    => 40
+  :halt(_)                         => 10
+  :cross(:creep)                   => 60
+  :cross(:use_tool(_))             => 20
+  :cross(:stroll) or :cross(:rush) => 10
+  :force                           => 120
+  else                             => 0
+}
+
+pub fn arrive(edit scene: Scene, porter: Porter) {
+  place = scene.walker(porter).place
+  stage: Stage = if place == :hut { :home } else if place.is_obstacle { :facing } else { :halting }
+  scene.begin(porter, stage, 0)
+}
+
+pub fn camp(edit scene: Scene, porter: Porter) {
+  scene.begin(porter, :camped(scene.walker(porter).is_stuck()), 0)
+}
+
+pub fn carry_out(edit scene: Scene, porter: Porter, choice: Choice) {
+  minutes = minutes_for(choice)
+  match choice {
+    :halt(pause) => halt(edit scene, porter, pause, minutes)
+    :walk(trail) => set_off(edit scene, porter, trail, minutes)
+    :ferry(sends_back) => {
+      back_at: Int? = if sends_back { scene.now + minutes } else { none }
+      scene.sailing = Sailing { left_at: scene.now, back_at }
+      set_off(edit scene, porter, :ferry, minutes)
+    }
+    :cross(crossing) => cross(edit scene, porter, crossing, minutes)
+    :wait_for_help => scene.begin(porter, :waiting, max(dusk - scene.now, 0))
+    :force => {
+      scene.dent(porter)
+      scene.begin(porter, :forcing, minutes)
+    }
+    :leave(gear) => {
+      scene.kit.hand(gear, :place(scene.walker(porter).place))
+      scene.begin(porter, :ready, minutes)
+    }
+    :keep(_) => scene.begin(porter, :ready, minutes)
+    :toward(_, _) => {}
+  }
+}
+
+fn halt(edit scene: Scene, porter: Porter, pause: Pause, minutes: Int) {
+  place = scene.walker(porter).place
+  match pause {
+    :pack(gear) | :pocket(gear) => scene.kit.hand(gear, :porter(porter))
+    :favor => {
+      scene.favors_done.push(place)
+      for reward in scene.kit.held_by(:place(place)) { scene.kit.hand(reward, :porter(porter)) }
+    }
+    :rest | :press_on => {}
+  }
+
+  scene.begin(porter, :ready, minutes)
+}
+
+fn set_off(edit scene: Scene, porter: Porter, trail: Trail, minutes: Int) {
+  scene.begin(porter, :walking(trail, since: scene.now), minutes)
+  scene.walkers[Int(porter)].place = trail.to
+}
+
+fn cross(edit scene: Scene, porter: Porter, crossing: Crossing, minutes: Int) {
+  if crossing == :rush { scene.dent(porter) }
+  if crossing is :use_tool(gear) { scene.kit.hand(gear, :porter(porter)) }
+
+  stage: Stage = match crossing {
+    :stroll | :rush => :ready
+    :use_tool(gear) => :using(gear)
+    :creep => :creeping
+    :attempt => :jammed
+  }
+
+  scene.begin(porter, stage, minutes)
+}

@@ -1,0 +1,49 @@
+// Ways for a test to live some climbs.
+import random
+import ./choices { Choice, Decision }
+import ./day { Records, tell }
+import ./porters { Porter }
+
+// Berta takes the rope and the ferry, catches the goat, and waits in the Gully from 10:50.
+pub const kind_berta: List<Choice> = [
+  :halt(:pack(:rope)), :ferry(true), :halt(:favor), :walk(:to_gully), :cross(:attempt),
+  :wait_for_help,
+]
+
+// Berta keeps the rope to herself, saws her way up the Gully, and reaches the hut at 16:30.
+pub const hasty_berta: List<Choice> = [
+  :halt(:pack(:rope)), :walk(:to_footbridge), :cross(:use_tool(:rope)), :keep(:rope),
+  :walk(:from_footbridge), :halt(:press_on), :walk(:to_gully), :cross(:attempt), :force,
+  :walk(:from_gully), :halt(:pocket(:lantern)), :walk(:to_ridge), :cross(:use_tool(:rope)),
+  :keep(:rope), :walk(:from_ridge),
+]
+
+// Lives one climb after another. A script may stop early, and its porter then improvises the rest.
+pub fn lived(scripts: [List<Choice>]) -> Records {
+  var records: Records = []
+  for index, script in scripts {
+    records.push([])
+    for choice in script {
+      prompt = tell(records, Porter.all[index]).prompt else panic("the climb is over")
+      if not prompt.options.has(choice) { panic("the choice isn't on offer") }
+      records[index].push(Decision { question: prompt.question, choice })
+    }
+  }
+
+  records
+}
+
+// Lives all five climbs to their ends, choosing at random.
+pub fn lived_at_random(seed: u64) -> Records {
+  var dice = random.new(seed)
+  var records: Records = []
+  for index, porter in Porter.all {
+    records.push([])
+    while tell(records, porter).prompt is some(prompt) {
+      choice = prompt.options[dice.below(prompt.options.size)]
+      records[index].push(Decision { question: prompt.question, choice })
+    }
+  }
+
+  records
+}

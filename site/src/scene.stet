@@ -1,0 +1,70 @@
+// The whole mountain at one moment.
+import arrays
+import ./equipment { Gear, Kit }
+import ./mountain { Place, Trail }
+import ./porters { Porter, porter_count }
+
+pub type Stage =
+  | untold
+  | asleep
+  | walking(Trail, since: Int)
+  | halting
+  | facing
+  | creeping
+  | using(Gear)
+  | jammed
+  | waiting
+  | forcing
+  | ready
+  | camped(is_stuck: Bool)
+  | home
+
+// A porter's state. `place` is where they are, or where they're heading, and they act next at
+// `busy_until`.
+pub data Walker { stage: Stage, place: Place = :station, busy_until: Int, dents: Int = 0 }
+
+// The ferry's latest trip. It stays on the far shore unless it's sent back.
+pub data Sailing { left_at: Int, back_at: Int? }
+
+pub data Scene {
+  now: Int = 0,
+  walkers: [Walker; porter_count],
+  kit: Kit,
+  sailing: Sailing? = none,
+  favors_done: List<Place> = [],
+}
+
+// A porter whose climb hasn't been lived yet isn't on the mountain.
+pub fn dawn(cast: [Porter]) -> Scene {
+  walkers = arrays.map(Porter.all, porter => Walker {
+    stage: if cast.has(porter) { :asleep } else { :untold },
+    busy_until: porter.sets_out,
+  })
+
+  Scene { walkers, kit: Kit() }
+}
+
+pub fn Scene.walker(self, porter: Porter) -> Walker { @walkers[Int(porter)] }
+
+pub fn Scene.is_at(self, porter: Porter, place: Place) -> Bool {
+  walker = @walker(porter)
+  walker.place == place and walker.stage is not (:untold | :asleep | :walking(_, _))
+}
+
+pub fn Scene.is_ferry_in(self) -> Bool {
+  sailing = @sailing else return true
+  sailing.back_at is some(time) and time <= @now
+}
+
+pub fn Walker.is_stuck(self) -> Bool { @stage is :jammed | :waiting | :forcing | :camped(true) }
+
+pub fn Walker.is_climbing(self) -> Bool { @stage is not (:untold | :camped(_) | :home) }
+
+// Sets a porter to something that takes this long.
+pub fn Scene.begin(edit self, porter: Porter, stage: Stage, minutes: Int) {
+  edit walker = @walkers[Int(porter)]
+  walker.stage = stage
+  walker.busy_until = @now + minutes
+}
+
+pub fn Scene.dent(edit self, porter: Porter) { @walkers[Int(porter)].dents += 1 }
