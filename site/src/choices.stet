@@ -4,10 +4,6 @@ import ./equipment { Gear }
 import ./mountain { Place, Trail }
 import ./porters { Porter }
 
-// A porter faces each question at most once in a day. It has no time in it, so a choice is still
-// remembered when the porter gets there earlier or later than before.
-pub data Question { place: Place, topic: Topic }
-
 pub type Topic = halt | route | crossing | jam | packing(Gear) | meeting(Porter)
 
 pub type Choice =
@@ -25,5 +21,16 @@ pub type Pause = pack(Gear) | favor | pocket(Gear) | rest | press_on
 pub type Crossing = stroll | use_tool(Gear) | creep | rush | attempt
 pub type Gesture = help | greet | lend(Gear) | borrow(Gear) | block | go_around | climb_over
 
-pub data Decision { question: Question, choice: Choice }
+pub table topic_of(choice: Choice) -> Topic {
+  :halt(_)                    => :halt
+  :walk(_) or :ferry(_)       => :route
+  :cross(_)                   => :crossing
+  :wait_for_help or :force    => :jam
+  :leave(gear) or :keep(gear) => :packing(gear)
+  :toward(other, _)           => :meeting(other)
+}
+
+// A decision has no time in it, so it's still remembered when the porter gets there earlier or
+// later than before.
+pub data Decision { place: Place, choice: Choice }
 Decision is Json

@@ -1,6 +1,6 @@
 // Tells the day from dawn. Nothing but the porters' choices is ever stored, so each time that the
 // player chooses, the whole day is told again.
-import ./choices { Choice, Decision, Question, Topic }
+import ./choices { Choice, Decision, Topic, topic_of }
 import ./cues { cue_for, next_porter }
 import ./effects
 import ./memory { decide, is_in_character, recall }
@@ -18,7 +18,7 @@ pub type Deed = arrived | chose(Topic, Choice) | got_through | camped
 pub data Entry { scene: Scene, porter: Porter, deed: Deed }
 
 // What the player has to decide before the day can go on.
-pub data Prompt { porter: Porter, question: Question, options: List<Choice> }
+pub data Prompt { porter: Porter, place: Place, topic: Topic, options: List<Choice> }
 
 // With no prompt, the day is over.
 pub data Day { records: Records, log: List<Entry>, scene: Scene, prompt: Prompt? = none }
@@ -46,14 +46,14 @@ pub fn tell(records: Records, player: Porter?) -> Day {
       :get_through => :got_through
       :camp => :camped
       :ask(topic) => {
-        question = Question { place: scene.walker(porter).place, topic }
-        prompt = Prompt { porter, question, options: options_for(scene, porter, topic) }
+        place = scene.walker(porter).place
+        options = options_for(scene, porter, topic)
         record = record_of(records, porter)
-        if porter == player and not prompt.is_answered_by(record) {
-          return Day { records, log, scene, prompt }
+        if porter == player and recall(record, place, options) is none {
+          return Day { records, log, scene, prompt: Prompt { porter, place, topic, options } }
         }
 
-        :chose(topic, decide(record, question, prompt.options))
+        :chose(topic, decide(record, place, options))
       }
     }
 
@@ -68,12 +68,7 @@ pub fn tell(records: Records, player: Porter?) -> Day {
 spec fn is_faithful(entry: Entry, records: Records) -> Bool {
   :chose(topic, choice) = entry.deed else return true
   options = options_for(entry.scene, entry.porter, topic)
-  question = Question { place: entry.place(), topic }
-  is_in_character(record_of(records, entry.porter), question, options, choice)
-}
-
-fn Prompt.is_answered_by(self, record: [Decision]) -> Bool {
-  recall(record, @question) is some(choice) and @options.has(choice)
+  is_in_character(record_of(records, entry.porter), entry.place(), options, choice)
 }
 
 fn perform(edit scene: Scene, porter: Porter, deed: Deed) {
@@ -85,12 +80,19 @@ fn perform(edit scene: Scene, porter: Porter, deed: Deed) {
   }
 }
 
-// What the player chose at this point of the porter's climb, if they ever came to it.
-pub fn Entry.recorded_choice(self, records: Records) -> Choice? {
-  :chose(topic, _) = @deed else return none
-  recall(record_of(records, @porter), Question { place: @place(), topic })
+pub fn Entry.is_improvised(self, records: Records) -> Bool {
+  :chose(_, choice) = @deed else return false
+  not record_of(records, @porter).has(Decision { place: @place(), choice })
 }
 
-pub fn Entry.is_improvised(self, records: Records) -> Bool {
-  @deed is :chose(_, choice) and @recorded_choice(records) != choice
+// The recorded choice that this one had to replace. It's none if the porter repeated a choice, or
+// had never been asked this before.
+pub fn Entry.thwarted_choice(self, records: Records) -> Choice? {
+  :chose(topic, _) = @deed else return none
+  if not @is_improvised(records) { return none }
+
+  record_of(records, @porter)
+    .first_where(
+      decision => decision.place == @place() and topic_of(decision.choice) == topic
+    )?.choice
 }

@@ -16,7 +16,7 @@ fn improvised(day: Day, porter: Porter) -> List<Choice> {
 test "the day waits for the player's first choice" {
   day = tell([[]], :berta)
   expect day.scene.now == 8 * 60
-  expect day.prompt?.question == Question { place: :station, topic: :halt }
+  expect day.prompt?.place == :station and day.prompt?.topic == :halt
 }
 
 test "alone on the mountain, a porter who waits for help is still stuck at dusk" {

@@ -26,7 +26,7 @@ pub fn lived(scripts: [List<Choice>]) -> Records {
     for choice in script {
       prompt = tell(records, Porter.all[index]).prompt else panic("the climb is over")
       if not prompt.options.has(choice) { panic("the choice isn't on offer") }
-      records[index].push(Decision { question: prompt.question, choice })
+      records[index].push(Decision { place: prompt.place, choice })
     }
   }
 
@@ -41,7 +41,7 @@ pub fn lived_at_random(seed: u64) -> Records {
     records.push([])
     while tell(records, porter).prompt is some(prompt) {
       choice = prompt.options[dice.below(prompt.options.size)]
-      records[index].push(Decision { question: prompt.question, choice })
+      records[index].push(Decision { place: prompt.place, choice })
     }
   }
 
