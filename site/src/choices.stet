@@ -19,7 +19,16 @@ pub type Choice =
 
 pub type Pause = pack(Gear) | favor | pocket(Gear) | rest | press_on
 pub type Crossing = stroll | use_tool(Gear) | creep | rush | attempt
-pub type Gesture = help | greet | lend(Gear) | borrow(Gear) | block | go_around | climb_over
+
+pub type Gesture =
+  | help
+  | greet
+  | lend(Gear)
+  | borrow(Gear)
+  | block
+  | go_around
+  | climb_over
+  | abandon
 
 pub table topic_of(choice: Choice) -> Topic {
   :halt(_)                    => :halt

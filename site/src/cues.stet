@@ -9,7 +9,15 @@ pub type Cue = arrive | get_through | camp | ask(Topic)
 pub fn next_porter(scene: Scene) -> Porter? {
   Porter.all
     .filter(porter => scene.walker(porter).is_climbing())
-    .min_by(porter => (scene.walker(porter).busy_until, rank(cue_for(scene, porter))))
+    .min_by(porter => turn_order(scene, porter))
+}
+
+// At a meeting the newcomer speaks first. Otherwise it's first come, first served.
+fn turn_order(scene: Scene, porter: Porter) -> (Int, Int, Int) {
+  walker = scene.walker(porter)
+  cue = cue_for(scene, porter)
+  seniority = if cue is :ask(:meeting(_)) { -walker.arrived_at } else { walker.arrived_at }
+  (walker.busy_until, rank(cue), seniority)
 }
 
 // Within a minute, everyone arrives before anyone speaks, and speaks before anyone leaves. So two
@@ -36,6 +44,10 @@ pub fn cue_for(scene: Scene, porter: Porter) -> Cue {
 
 fn next_topic(scene: Scene, porter: Porter) -> Topic {
   walker = scene.walker(porter)
+  for other in scene.company(porter) {
+    if not walker.dealt_with.has(other) { return :meeting(other) }
+  }
+
   match walker.stage {
     :halting => :halt
     :facing => :crossing

@@ -12,7 +12,7 @@ import ./scene { Scene, dawn }
 // The choices that the player made for each porter, in the order of `Porter.all`.
 pub type Records = List<List<Decision>>
 
-pub type Deed = arrived | chose(Topic, Choice) | got_through | camped
+pub type Deed = arrived | met(Porter) | chose(Topic, Choice) | got_through | camped
 
 // A line of the day's log, with the scene as it was just before.
 pub data Entry { scene: Scene, porter: Porter, deed: Deed }
@@ -37,6 +37,15 @@ pub fn tell(records: Records, player: Porter?) -> Day {
   // Nothing is ever decided behind the player's back.
   claim every entry in result.log { entry.porter != player or not entry.is_improvised(records) }
 
+  // Nobody meets a porter who is somewhere else.
+  claim every entry in result.log {
+    if entry.deed is :met(other) {
+      other != entry.porter
+        and entry.scene.is_at(other, entry.place())
+        and entry.scene.is_at(entry.porter, entry.place())
+    }
+  }
+
   var scene = dawn(Porter.all.filter(porter => Int(porter) < records.size))
   var log = List<Entry>()
   while next_porter(scene) is some(porter) {
@@ -59,9 +68,16 @@ pub fn tell(records: Records, player: Porter?) -> Day {
 
     log.push(Entry { scene, porter, deed })
     perform(edit scene, porter, deed)
+    if deed == :arrived { log += meetings_on_arrival(scene, porter) }
   }
 
   Day { records, log, scene }
+}
+
+// A climb ends at the hut's door, so the log has no meetings inside.
+fn meetings_on_arrival(scene: Scene, porter: Porter) -> List<Entry> {
+  if scene.walker(porter).place == :hut { return [] }
+  scene.company(porter).map(other => Entry { scene, porter, deed: :met(other) })
 }
 
 // Each choice in the log follows the rule, among the options that its scene really offered.
@@ -74,6 +90,7 @@ spec fn is_faithful(entry: Entry, records: Records) -> Bool {
 fn perform(edit scene: Scene, porter: Porter, deed: Deed) {
   match deed {
     :arrived => effects.arrive(edit scene, porter)
+    :met(_) => {}
     :chose(_, choice) => effects.carry_out(edit scene, porter, choice)
     :got_through => scene.begin(porter, :ready, 0)
     :camped => effects.camp(edit scene, porter)

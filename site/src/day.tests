@@ -1,17 +1,4 @@
-import ./clock { time_text }
-import ./playing { hasty_berta, kind_berta, lived }
-
-fn ending(day: Day, porter: Porter) -> (Place, Text, Int) {
-  walker = day.scene.walker(porter)
-  (walker.place, time_text(walker.busy_until), walker.dents)
-}
-
-fn improvised(day: Day, porter: Porter) -> List<Choice> {
-  day.log.filter_map(entry => {
-    :chose(_, choice) = entry.deed else return none
-    if entry.porter == porter and entry.is_improvised(day.records) { some(choice) } else { none }
-  })
-}
+import ./playing { ending, hasty_berta, improvised, kind_berta, lived }
 
 test "the day waits for the player's first choice" {
   day = tell([[]], :berta)

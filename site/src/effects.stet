@@ -1,28 +1,32 @@
 // What each choice does to the scene.
 import ./choices { Choice, Crossing, Pause }
 import ./clock { dusk }
+import ./meetings { help_minutes, make_gesture }
 import ./mountain { Trail }
 import ./porters { Porter }
 import ./scene { Sailing, Scene, Stage }
 
 // How long a choice takes the porter who makes it. A wait for help has no set length.
 pub table minutes_for(choice: Choice) -> Int {
-  :walk(trail)                     => trail.minutes
-  :ferry(true)                     => 2 * Trail.ferry.minutes
-  :ferry(false)                    => Trail.ferry.minutes
-  :halt(:favor) or :halt(:rest)    => 40
-  :halt(_)                         => 10
-  :cross(:creep)                   => 60
-  :cross(:use_tool(_))             => 20
-  :cross(:stroll) or :cross(:rush) => 10
-  :force                           => 120
-  else                             => 0
+  :walk(trail)                                 => trail.minutes
+  :ferry(true)                                 => 2 * Trail.ferry.minutes
+  :ferry(false)                                => Trail.ferry.minutes
+  :halt(:favor) or :halt(:rest)                => 40
+  :halt(_)                                     => 10
+  :cross(:creep)                               => 60
+  :cross(:use_tool(_))                         => 20
+  :cross(:stroll) or :cross(:rush)             => 10
+  :force                                       => 120
+  :toward(_, :help)                            => help_minutes
+  :toward(_, :go_around) or :toward(_, :block) => 10
+  else                                         => 0
 }
 
 pub fn arrive(edit scene: Scene, porter: Porter) {
   place = scene.walker(porter).place
   stage: Stage = if place == :hut { :home } else if place.is_obstacle { :facing } else { :halting }
   scene.begin(porter, stage, 0)
+  scene.walkers[Int(porter)].arrived_at = scene.now
 }
 
 pub fn camp(edit scene: Scene, porter: Porter) {
@@ -50,7 +54,10 @@ pub fn carry_out(edit scene: Scene, porter: Porter, choice: Choice) {
       scene.begin(porter, :ready, minutes)
     }
     :keep(_) => scene.begin(porter, :ready, minutes)
-    :toward(_, _) => {}
+    :toward(other, gesture) => {
+      make_gesture(edit scene, porter, other, gesture)
+      scene.delay(porter, minutes)
+    }
   }
 }
 
@@ -71,11 +78,17 @@ fn halt(edit scene: Scene, porter: Porter, pause: Pause, minutes: Int) {
 fn set_off(edit scene: Scene, porter: Porter, trail: Trail, minutes: Int) {
   scene.begin(porter, :walking(trail, since: scene.now), minutes)
   scene.walkers[Int(porter)].place = trail.to
+  scene.walkers[Int(porter)].dealt_with = []
 }
 
 fn cross(edit scene: Scene, porter: Porter, crossing: Crossing, minutes: Int) {
   if crossing == :rush { scene.dent(porter) }
   if crossing is :use_tool(gear) { scene.kit.hand(gear, :porter(porter)) }
+
+  // Getting stuck changes things, so the bystanders get another say.
+  if crossing == :attempt {
+    for edit walker in scene.walkers { walker.dealt_with.retain(other => other != porter) }
+  }
 
   stage: Stage = match crossing {
     :stroll | :rush => :ready

@@ -1,6 +1,7 @@
 // What a porter can do. An improviser who is torn takes the earlier option, so order matters.
 import ./choices { Choice, Crossing, Pause, Topic }
 import ./equipment { tool_for }
+import ./meetings { gestures }
 import ./mountain { Place, fit, trails_from }
 import ./porters { Porter }
 import ./scene { Scene }
@@ -13,7 +14,7 @@ pub fn options_for(scene: Scene, porter: Porter, topic: Topic) -> List<Choice> {
     :crossing => crossings(scene, porter, place).map(crossing => Choice.cross(crossing))
     :jam => [:wait_for_help, :force]
     :packing(gear) => [:leave(gear), :keep(gear)]
-    :meeting(other) => [:toward(other, :greet)]
+    :meeting(other) => gestures(scene, porter, other).map(gesture => Choice.toward(other, gesture))
   }
 }
 

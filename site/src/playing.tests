@@ -1,7 +1,9 @@
-// Ways for a test to live some climbs.
+// Ways for a test to live some climbs, and to see how they went.
 import random
 import ./choices { Choice, Decision }
-import ./day { Records, tell }
+import ./clock { time_text }
+import ./day { Day, Records, tell }
+import ./mountain { Place }
 import ./porters { Porter }
 
 // Berta takes the rope and the ferry, catches the goat, and waits in the Gully from 10:50.
@@ -46,4 +48,17 @@ pub fn lived_at_random(seed: u64) -> Records {
   }
 
   records
+}
+
+// Where and when the porter's day ended, and with how many dents.
+pub fn ending(day: Day, porter: Porter) -> (Place, Text, Int) {
+  walker = day.scene.walker(porter)
+  (walker.place, time_text(walker.busy_until), walker.dents)
+}
+
+pub fn improvised(day: Day, porter: Porter) -> List<Choice> {
+  day.log.filter_map(entry => {
+    :chose(_, choice) = entry.deed else return none
+    if entry.porter == porter and entry.is_improvised(day.records) { some(choice) } else { none }
+  })
 }

@@ -20,8 +20,16 @@ pub type Stage =
   | home
 
 // A porter's state. `place` is where they are, or where they're heading, and they act next at
-// `busy_until`.
-pub data Walker { stage: Stage, place: Place = :station, busy_until: Int, dents: Int = 0 }
+// `busy_until`. `dealt_with` has those whom they've already had their say with at this place.
+pub data Walker {
+  stage: Stage,
+  place: Place = :station,
+  busy_until: Int,
+  dents: Int = 0,
+  arrived_at: Int = 0,
+  dealt_with: List<Porter> = [],
+  helped_by: List<Porter> = [],
+}
 
 // The ferry's latest trip. It stays on the far shore unless it's sent back.
 pub data Sailing { left_at: Int, back_at: Int? }
@@ -32,6 +40,7 @@ pub data Scene {
   kit: Kit,
   sailing: Sailing? = none,
   favors_done: List<Place> = [],
+  handed_over: List<(Gear, Place)> = [],
 }
 
 // A porter whose climb hasn't been lived yet isn't on the mountain.
@@ -51,6 +60,11 @@ pub fn Scene.is_at(self, porter: Porter, place: Place) -> Bool {
   walker.place == place and walker.stage is not (:untold | :asleep | :walking(_, _))
 }
 
+// The others who are at this porter's place.
+pub fn Scene.company(self, porter: Porter) -> List<Porter> {
+  Porter.all.filter(other => other != porter and @is_at(other, @walker(porter).place))
+}
+
 pub fn Scene.is_ferry_in(self) -> Bool {
   sailing = @sailing else return true
   sailing.back_at is some(time) and time <= @now
@@ -65,6 +79,10 @@ pub fn Scene.begin(edit self, porter: Porter, stage: Stage, minutes: Int) {
   edit walker = @walkers[Int(porter)]
   walker.stage = stage
   walker.busy_until = @now + minutes
+}
+
+pub fn Scene.delay(edit self, porter: Porter, minutes: Int) {
+  @walkers[Int(porter)].busy_until += minutes
 }
 
 pub fn Scene.dent(edit self, porter: Porter) { @walkers[Int(porter)].dents += 1 }

@@ -18,7 +18,8 @@ pub table conduct(choice: Choice) -> Conduct {
   :ferry(false) or :keep(_)                => Conduct { kindness: -50 }
   :toward(_, :borrow(_)) or :toward(_, :go_around) => Conduct { kindness: -50 }
   :halt(:pocket(_))                        => Conduct { kindness: -100 }
-  :toward(_, :block) or :toward(_, :climb_over) => Conduct { daring: 50, kindness: -100 }
+  :toward(_, :block)                       => Conduct { kindness: -100 }
+  :toward(_, :climb_over)                  => Conduct { daring: 50, kindness: -100 }
   else                                     => Conduct {}
 }
 

@@ -1,0 +1,69 @@
+import ./choices { Choice }
+import ./day { tell }
+import ./playing { ending, hasty_berta, improvised, kind_berta, lived }
+import ./scene { dawn }
+
+// Anselm passes hasty Berta on the Footbridge, and she holds him up there, which costs her ten
+// minutes. So she's sawing in the Gully from 10:50, and he finds her at 11:30.
+const after_hasty_berta: List<Choice> = [
+  :halt(:press_on), :walk(:to_footbridge), :toward(:berta, :greet), :cross(:rush),
+  :walk(:from_footbridge), :halt(:press_on), :walk(:to_gully),
+]
+
+// Anselm finds kind Berta at the Dairy, where she's after the goat until 9:30.
+const to_the_dairy: List<Choice> = [
+  :halt(:press_on), :walk(:to_footbridge), :cross(:rush), :walk(:from_footbridge),
+]
+
+const after_kind_berta = to_the_dairy + [:toward(:berta, :greet), :halt(:rest), :walk(:to_gully)]
+
+test "a porter who's wedged in the way can be helped, borrowed from or passed" {
+  day = tell(lived([hasty_berta, after_hasty_berta]), :anselm)
+  expected: List<Gesture> = [:help, :borrow(:rope), :go_around, :climb_over]
+  expect day.prompt?.options == expected.map(gesture => Choice.toward(:berta, gesture))
+}
+
+test "once she's freed, Berta improvises the rest of a climb that she never made" {
+  day = tell(lived([kind_berta, after_kind_berta + [:toward(:berta, :help)]]), none)
+  expect improvised(day, :berta).has(:halt(:favor))
+  expect improvised(day, :berta).has(:walk(:to_glacier))
+  expect ending(day, :berta).0 == :hut
+}
+
+test "help cuts the sawing short, and Berta repeats the rest of her climb sooner" {
+  day = tell(lived([hasty_berta, after_hasty_berta + [:toward(:berta, :help)]]), none)
+  expect ending(day, :berta) == (:hut, "15:40", 1)
+
+  // She blocked him at the Footbridge, but can't once he has helped her.
+  expect improvised(day, :berta)[..2] == [:toward(:anselm, :block), :toward(:anselm, :greet)]
+}
+
+test "borrowing the rope leaves its owner stuck further up" {
+  anselm = after_hasty_berta + [:toward(:berta, :borrow(:rope)), :toward(:berta, :go_around)]
+  day = tell(lived([hasty_berta, anselm]), none)
+  expect improvised(day, :berta) == [:toward(:anselm, :block), :cross(:attempt), :force]
+  expect ending(day, :berta) == (:hut, "18:20", 2)
+}
+
+test "climbing over a sofa dents the sofa" {
+  day = tell(lived([hasty_berta, after_hasty_berta + [:toward(:berta, :climb_over)]]), :anselm)
+  expect day.scene.walker(:berta).dents == 2 and day.scene.walker(:anselm).dents == 1
+}
+
+test "a block holds the other porter up for forty minutes" {
+  day = tell(lived([kind_berta, to_the_dairy + [:toward(:berta, :block)]]), :anselm)
+  expect ending(day, :berta) == (:dairy, "10:10", 0)
+}
+
+test "a rope can't be borrowed while it's in use, or straight after it was handed over" {
+  var scene = dawn([:berta, :anselm])
+  scene.kit.hand(:rope, :porter(:berta))
+  expect gestures(scene, :anselm, :berta).has(:borrow(:rope))
+
+  scene.begin(:berta, :using(:rope), 20)
+  expect not gestures(scene, :anselm, :berta).has(:borrow(:rope))
+
+  make_gesture(edit scene, :berta, :anselm, :lend(:rope))
+  expect scene.kit.holds(:anselm, :rope)
+  expect gestures(scene, :anselm, :berta) == [:greet, :block]
+}
