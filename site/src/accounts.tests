@@ -1,0 +1,85 @@
+// These tests read random days as a suspicious warden would, from what the porters say that they
+// did, and not from the scenes.
+import ./day { tell }
+import ./equipment { Gear, Holder }
+import ./playing { lived_at_random }
+
+data Stay { place: Place, from: Int, until: Int }
+
+const all_night = 48 * 60
+
+fn stays(log: [Entry], porter: Porter) -> List<Stay> {
+  var found = List<Stay>()
+  for entry in log.filter(entry => entry.porter == porter and entry.place() != :hut) {
+    if entry.deed == :arrived {
+      found.push(Stay { place: entry.place(), from: entry.scene.now, until: all_night })
+    } else if entry.deed is :chose(:route, _) {
+      found[found.size - 1].until = entry.scene.now
+    }
+  }
+
+  found
+}
+
+fn overlaps(ours: [Stay], theirs: [Stay]) -> List<(Int, Place)> {
+  ours.flat_map(our => {
+    theirs
+      .filter(
+        their => their.place == our.place and their.from <= our.until and our.from <= their.until
+      )
+      .map(their => (max(our.from, their.from), our.place))
+  })
+}
+
+test "an account has a meeting exactly when two porters were at a place together" (seed: u64) {
+  log = tell(lived_at_random(seed), none).log
+  for teller in Porter.all {
+    account = account_of(log, teller)
+    for other in Porter.all.filter(other => other != teller) {
+      told = account.filter(entry => companion(entry, teller) == other)
+      expected = overlaps(stays(log, teller), stays(log, other))
+      expect told.map(entry => (entry.scene.now, entry.place())) == expected
+    }
+  }
+}
+
+// Each move of equipment that an entry tells of, with who may have had the piece and who gets it.
+fn moves(entry: Entry, holders: [Holder]) -> List<(Gear, List<Holder>, Holder)> {
+  (porter, ground) = (Holder.porter(entry.porter), Holder.place(entry.place()))
+  :chose(_, choice) = entry.deed else return []
+  match choice {
+    :halt(:pack(gear) | :pocket(gear)) => [(gear, [ground], porter)]
+    :halt(:favor) => {
+      var rewards: List<(Gear, List<Holder>, Holder)> = []
+      for gear in Gear.all {
+        if holders[Int(gear)] == ground { rewards.push((gear, [ground], porter)) }
+      }
+
+      rewards
+    }
+    :cross(:use_tool(gear)) => [(gear, [ground, porter], porter)]
+    :keep(gear) => [(gear, [porter], porter)]
+    :leave(gear) => [(gear, [porter], ground)]
+    :toward(other, :lend(gear)) => [(gear, [porter], :porter(other))]
+    :toward(other, :borrow(gear)) => [(gear, [:porter(other)], porter)]
+    else => []
+  }
+}
+
+test "nobody uses, takes or gives away a piece that someone else has" (seed: u64) {
+  var holders = Gear.all.map(gear => Holder.place(gear.home))
+  for entry in tell(lived_at_random(seed), none).log {
+    expect Gear.all.map(gear => entry.scene.kit.holder(gear)) == holders
+    for (gear, from, to) in moves(entry, holders) {
+      expect from.has(holders[Int(gear)])
+      holders[Int(gear)] = to
+    }
+  }
+}
+
+test "time runs forward, and every climb ends at the hut or in a camp" (seed: u64) {
+  day = tell(lived_at_random(seed), none)
+  times = day.log.map(entry => entry.scene.now)
+  expect times == times.sorted()
+  expect day.scene.walkers.all(walker => walker.stage is :home | :camped(_))
+}
