@@ -62,3 +62,35 @@ pub fn improvised(day: Day, porter: Porter) -> List<Choice> {
     if entry.porter == porter and entry.is_improvised(day.records) { some(choice) } else { none }
   })
 }
+
+// A day on which all five loads arrive without a dent.
+pub const perfect_day: List<List<Choice>> = [
+  [
+    :halt(:pack(:blanket)), :ferry(true), :halt(:press_on), :walk(:to_larches),
+    :cross(:use_tool(:blanket)), :leave(:blanket), :walk(:from_larches), :halt(:favor),
+    :walk(:to_ridge), :cross(:attempt), :wait_for_help,
+  ],
+  [
+    :halt(:pack(:rope)), :walk(:to_footbridge), :cross(:creep), :walk(:from_footbridge),
+    :halt(:pocket(:butter)), :walk(:to_gully), :cross(:stroll), :walk(:from_gully), :halt(:favor),
+    :toward(:berta, :greet), :walk(:to_ridge), :cross(:use_tool(:rope)), :leave(:rope),
+    :toward(:berta, :help), :walk(:from_ridge),
+  ],
+  [
+    :halt(:pack(:blanket)), :ferry(true), :halt(:rest), :walk(:to_larches), :cross(:stroll),
+    :walk(:from_larches), :halt(:press_on), :walk(:to_ridge), :toward(:anselm, :help),
+    :walk(:from_ridge),
+  ],
+  [
+    :halt(:press_on), :ferry(true), :toward(:berta, :greet), :toward(:anselm, :greet),
+    :halt(:press_on), :walk(:to_gully), :toward(:anselm, :borrow(:crampons)), :walk(:from_gully),
+    :halt(:rest), :toward(:anselm, :lend(:crampons)), :walk(:to_glacier), :cross(:creep),
+    :walk(:from_glacier),
+  ],
+  [
+    :halt(:pack(:blanket)), :ferry(true), :halt(:pocket(:butter)), :walk(:to_gully),
+    :cross(:use_tool(:butter)), :leave(:butter), :walk(:from_gully), :halt(:pocket(:lantern)),
+    :walk(:to_glacier), :cross(:attempt), :wait_for_help, :toward(:matteo, :help),
+    :walk(:from_glacier),
+  ],
+]

@@ -1,0 +1,85 @@
+// The player's progress through the five climbs. This is all that the page saves.
+import json { Json }
+import ./choices { Choice, Decision }
+import ./day { Day, Records, tell }
+import ./porters { Porter, porter_count }
+
+// `before` has the records as they stood when the player began this climb.
+pub type Story {
+  pub readonly records: Records = [],
+  pub readonly player: Porter? = none,
+  pub readonly before: Records = [],
+}
+  claim @records.size <= porter_count
+  claim if @player is some(player) { Int(player) < @records.size }
+  claim if @player is none { @records.size == 0 or @records.size == porter_count }
+
+pub Story is Json
+
+pub fn Story.new() -> Story { Story {} }
+
+pub fn Story.day(self) -> Day { tell(@records, @player) }
+
+pub fn Story.next_porter(self) -> Porter? { Porter.all.get(@records.size) }
+
+pub fn Story.is_reliving(self) -> Bool { @player is not none and @before.size == porter_count }
+
+pub fn Story.can_undo(self) -> Bool {
+  @player is some(player) and not @records[Int(player)].is_empty()
+}
+
+// Once a climb is over, this begins the next, or opens the guest book after the last.
+pub fn Story.move_on(edit self) {
+  claim every index, record in old @records { @records.get(index) == record }
+
+  if @day().prompt is not none { return }
+
+  next = @next_porter()
+  @before = @records
+  @player = next
+  if next is not none { @records.push([]) }
+}
+
+// A choice that isn't on offer is ignored. It can come from a tab that has fallen behind.
+pub fn Story.choose(edit self, choice: Choice) {
+  claim leaves_others_alone(old self, self)
+
+  player = @player else return
+  prompt = @day().prompt else return
+  if prompt.options.has(choice) {
+    @records[Int(player)].push(Decision { place: prompt.place, choice })
+  }
+}
+
+pub fn Story.undo(edit self) {
+  claim leaves_others_alone(old self, self)
+
+  player = @player else return
+  _ = @records[Int(player)].pop()
+}
+
+// From the guest book, the player can live one climb again while the other four repeat theirs.
+pub fn Story.relive(edit self, porter: Porter) {
+  claim leaves_others_alone(old self, self)
+
+  if @player is not none or @records.is_empty() { return }
+
+  @before = @records
+  @player = porter
+  @records[Int(porter)] = []
+}
+
+pub fn Story.keep_old_climb(edit self) {
+  if not @is_reliving() { return }
+
+  @records = @before
+  @player = none
+}
+
+// Whatever happens to an earlier porter's day, the choices that the player gave them stay as they
+// are.
+spec fn leaves_others_alone(was: Story, now: Story) -> Bool {
+  now.records.size == was.records.size and every porter: Porter {
+    porter == now.player or now.records.get(Int(porter)) == was.records.get(Int(porter))
+  }
+}

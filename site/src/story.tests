@@ -1,0 +1,66 @@
+import ./playing { kind_berta, perfect_day }
+
+fn played(scripts: [List<Choice>]) -> Story {
+  var story = Story()
+  story.move_on()
+  for script in scripts {
+    for choice in script { story.choose(choice) }
+    story.move_on()
+  }
+
+  story
+}
+
+test "the next climb can't begin until this one is over" {
+  expect played([kind_berta[..3].list()]).player == :berta
+  expect played([kind_berta]).player == :anselm
+}
+
+test "a choice that isn't on offer is ignored" {
+  var story = played([])
+  story.choose(:force)
+  expect story == played([])
+}
+
+test "undo takes back a choice, but never reaches into an earlier climb" {
+  var story = played([kind_berta])
+  story.choose(:halt(:rest))
+  expect story.can_undo()
+  story.undo()
+  story.undo()
+  expect story == played([kind_berta]) and not story.can_undo()
+}
+
+test "all five loads can arrive without a dent" {
+  story = played(perfect_day)
+  expect story.player is none
+  expect story.day().scene.walkers.all(walker => walker.stage == :home and walker.dents == 0)
+}
+
+test "a climb that's lived again can be given up for the old one" {
+  var story = played(perfect_day)
+  story.relive(:ilse)
+  expect story.day().prompt?.porter == :ilse
+  story.choose(:halt(:rest))
+  story.keep_old_climb()
+  expect story == played(perfect_day)
+}
+
+test "a choice never changes what the player has already seen" (picks: [u8; 90]) {
+  var story = played([])
+  for pick in picks {
+    seen = story.day()
+    if seen.prompt is some(prompt) {
+      choice = prompt.options[Int(pick) % prompt.options.size]
+      story.choose(choice)
+      log = story.day().log
+      expect log[..seen.log.size] == seen.log
+      expect log[seen.log.size].deed == :chose(prompt.topic, choice)
+    } else {
+      // Left to themselves, the porters have just the day that the player saw.
+      expect tell(story.records, none).log == seen.log
+      story.move_on()
+      story.relive(Porter.all[Int(pick) % porter_count])
+    }
+  }
+}
