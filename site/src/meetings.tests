@@ -1,14 +1,7 @@
 import ./choices { Choice }
 import ./day { tell }
-import ./playing { ending, hasty_berta, improvised, kind_berta, lived }
+import ./playing { after_hasty_berta, ending, hasty_berta, improvised, kind_berta, lived }
 import ./scene { dawn }
-
-// Anselm passes hasty Berta on the Footbridge, and she holds him up there, which costs her ten
-// minutes. So she's sawing in the Gully from 10:50, and he finds her at 11:30.
-const after_hasty_berta: List<Choice> = [
-  :halt(:press_on), :walk(:to_footbridge), :toward(:berta, :greet), :cross(:rush),
-  :walk(:from_footbridge), :halt(:press_on), :walk(:to_gully),
-]
 
 // Anselm finds kind Berta at the Dairy, where she's after the goat until 9:30.
 const to_the_dairy: List<Choice> = [

@@ -20,6 +20,13 @@ pub const hasty_berta: List<Choice> = [
   :keep(:rope), :walk(:from_ridge),
 ]
 
+// Anselm passes hasty Berta on the Footbridge, and she holds him up there, which costs her ten
+// minutes. So she's sawing in the Gully from 10:50, and he finds her at 11:30.
+pub const after_hasty_berta: List<Choice> = [
+  :halt(:press_on), :walk(:to_footbridge), :toward(:berta, :greet), :cross(:rush),
+  :walk(:from_footbridge), :halt(:press_on), :walk(:to_gully),
+]
+
 // Lives one climb after another. A script may stop early, and its porter then improvises the rest.
 pub fn lived(scripts: [List<Choice>]) -> Records {
   var records: Records = []

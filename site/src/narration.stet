@@ -1,0 +1,166 @@
+// Puts the log into words. The porters agree on the facts, but not on how to put them.
+import ./accounts { account_of, companion }
+import ./choices { Choice, Crossing, Gesture, Pause }
+import ./clock { time_text }
+import ./day { Entry, Records }
+import ./equipment { Gear }
+import ./mountain { Place }
+import ./porters { Load, Porter }
+import ./scene { Walker }
+
+// `index` is the line's position in the log, so both sides of a meeting have the same one.
+pub data Line { key index: Int, text: Text, met: Porter?, is_improvised: Bool }
+
+// What a porter has to say about one place.
+pub data Passage { key place: Place, arrived_at: Int, lines: List<Line> = [] }
+
+pub fn passages(log: [Entry], records: Records, teller: Porter) -> List<Passage> {
+  var written = List<Passage>()
+  for entry in account_of(log, teller) {
+    if entry.deed == :arrived {
+      written.push(Passage { place: entry.place(), arrived_at: entry.scene.now })
+    }
+
+    text = sentence(entry, teller) else continue
+    written[written.size - 1].lines.push(Line {
+      index: log.find(entry) else never,
+      text,
+      met: companion(entry, teller),
+      is_improvised: entry.porter == teller and entry.is_improvised(records),
+    })
+  }
+
+  written
+}
+
+// With no teller, this is how a bystander would put it. Some entries aren't worth a sentence.
+pub fn sentence(entry: Entry, teller: Porter?) -> Text? {
+  subject = if entry.porter == teller { "I" } else { entry.porter.title }
+  match entry.deed {
+    :met(host) => meeting(entry, host, teller)
+    :chose(_, :toward(other, gesture)) => if entry.porter == teller {
+      as_the_doer(gesture, other)
+    } else if other == teller {
+      as_the_receiver(gesture, entry.porter, other.load)
+    } else {
+      as_a_bystander(gesture, entry.porter, other)
+    }
+    :chose(_, choice) => "{subject} {try predicate(entry, choice)}."
+    :camped =>
+      "Night fell, and {subject} stayed {at(entry.place())} with the {entry.porter.load.name}."
+    :arrived if entry.place() == :hut =>
+      "{subject} carried the {entry.porter.load.name} in at the door."
+    :arrived | :got_through => none
+  }
+}
+
+pub table at(place: Place) -> Text {
+  :gully or :larches                => "in the {place.title}"
+  :footbridge or :glacier or :ridge => "on the {place.title}"
+  else                              => "at the {place.title}"
+}
+
+fn meeting(entry: Entry, host: Porter, teller: Porter?) -> Text {
+  newcomer = if entry.porter == teller { "I" } else { entry.porter.title }
+  found = if host == teller { "me" } else { host.title }
+  plight = match (entry.scene.walker(host).is_stuck(), host == teller) {
+    (false, _) => ""
+    (true, true) => ", pausing to admire the view"
+    (true, false) => ", stuck fast with the {host.load.name}"
+  }
+
+  "At {time_text(entry.scene.now)} {at(entry.place())} {newcomer} found {found}{plight}."
+}
+
+table as_the_doer(gesture: Gesture, other: Porter) -> Text {
+  :help         | _ => "I got {other.title} through, doing most of the lifting."
+  :greet        | _ => "I had a friendly word with {other.title}."
+  :lend(gear)   | _ => "I gave {other.title} the {gear.name}, and ask no thanks."
+  :borrow(gear) | _ => "I borrowed the {gear.name} from {other.title}, who could spare it."
+  :block        | _ => "I may have been slightly in {other.title}'s way."
+  :go_around    | _ => "I went around {other.title}, not wishing to intrude."
+  :climb_over   | _ => "I stepped lightly over {other.title}."
+  :abandon      | _ => "{other.title} seemed to have things in hand."
+}
+
+table as_the_receiver(gesture: Gesture, doer: Porter, load: Load) -> Text {
+  :help         | _ | _ => "{doer.title} held one corner while I got the {load.name} through."
+  :greet        | _ | _ => "{doer.title} said something about the weather."
+  :lend(gear)   | _ | _ => "{doer.title} had me carry the {gear.name} as well."
+  :borrow(gear) | _ | _ => "{doer.title} made off with my {gear.name}."
+  :block        | _ | _ => "{doer.title} parked a {doer.load.name} in my path, and cost me forty minutes."
+  :go_around    | _ | _ => "{doer.title} edged past, avoiding my eye."
+  :climb_over   | _ | _ => "{doer.title} walked over my {load.name} in nailed boots."
+  :abandon      | _ | _ => "{doer.title} looked back once, and left me there."
+}
+
+table as_a_bystander(gesture: Gesture, doer: Porter, other: Porter) -> Text {
+  :help         | _ | _ => "{doer.title} helped {other.title} through."
+  :greet        | _ | _ => "{doer.title} greeted {other.title}."
+  :lend(gear)   | _ | _ => "{doer.title} lent {other.title} the {gear.name}."
+  :borrow(gear) | _ | _ => "{doer.title} borrowed the {gear.name} from {other.title}."
+  :block        | _ | _ => "{doer.title} blocked {other.title}'s way."
+  :go_around    | _ | _ => "{doer.title} edged around {other.title}."
+  :climb_over   | _ | _ => "{doer.title} climbed over {other.title}."
+  :abandon      | _ | _ => "{doer.title} left {other.title} stuck."
+}
+
+fn predicate(entry: Entry, choice: Choice) -> Text? {
+  load = entry.porter.load
+  match choice {
+    :halt(pause) =>
+      paused(pause, entry.place(), entry.scene.kit.held_by(:place(entry.place())).first())
+    :walk(trail) if trail.to.is_obstacle => "made for the {trail.to.title}"
+    :ferry(true) => "took the ferry, and winched it back for the others"
+    :ferry(false) => "took the ferry, and left it on the far shore"
+    :cross(crossing) => crossed(crossing, entry.place(), load)
+    :wait_for_help => "settled down to wait for help"
+    :force => "set about forcing it, and something snapped off"
+    :leave(gear) => "left the {gear.name} for whoever came next"
+    :keep(gear) => "kept the {gear.name}"
+    :walk(_) | :toward(_, _) => none
+  }
+}
+
+table paused(pause: Pause, place: Place, reward: Gear?) -> Text {
+  :pack(gear)   | _        | _          => "took the {gear.name} from the shed"
+  :pocket(gear) | _        | _          => "pocketed the {gear.name} while nobody was looking"
+  :favor        | :dairy   | some(gear) => "caught the dairymaid's goat, and was paid in {gear.name}"
+  :favor        | :dairy   | none       => "caught the dairymaid's goat, for nothing"
+  :favor        | _        | some(gear) => "helped the sexton hang his bell, and was lent the {gear.name}"
+  :favor        | _        | none       => "helped the sexton hang his bell, for nothing"
+  :rest         | _        | _          => "sat down for a while"
+  :press_on     | :station | _          => "took nothing from the shed"
+  :press_on     | _        | _          => "barely stopped"
+}
+
+table crossed(crossing: Crossing, place: Place, load: Load) -> Text {
+  :stroll              | :footbridge | :bathtub => "ignored the bridge, and sailed the bathtub across"
+  :stroll              | _           | _        => "walked the {load.name} straight through"
+  :use_tool(:butter)   | _           | _        => "buttered the {load.name}, and it went up like a cork"
+  :use_tool(:blanket)  | _           | _        => "wrapped the {load.name} in the blanket, and shoved"
+  :use_tool(:crampons) | _           | _        => "strapped on the crampons, and marched over the ice"
+  :use_tool(_)         | _           | _        => "roped the {load.name} across"
+  :creep               | _           | _        => "started inching the {load.name} along"
+  :rush                | _           | _        => "took it at a run, and the {load.name} took a knock"
+  :attempt             | :gully      | _        => "wedged the {load.name} between the walls"
+  :attempt             | :larches    | _        => "got the {load.name} tangled in the branches"
+  :attempt             | :footbridge | _        => "put the {load.name} halfway through the planks"
+  :attempt             | :glacier    | _        => "plugged a crevasse with the {load.name}"
+  :attempt             | _           | _        => "got pinned under the {load.name} by the wind"
+}
+
+// How a porter's day ended.
+pub fn fate(walker: Walker) -> Text {
+  if walker.stage != :home {
+    return "{if walker.is_stuck() { "stuck" } else { "camped" }} {at(walker.place)} all night"
+  }
+
+  damage = if walker.dents == 0 {
+    "without a dent"
+  } else {
+    "with {walker.dents.with_noun("dent", "dents")}"
+  }
+
+  "reached the hut at {time_text(walker.arrived_at)} {damage}"
+}

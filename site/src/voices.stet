@@ -1,0 +1,43 @@
+// Who the porters are, and how they sound in the guest book.
+import ./porters { Porter }
+import ./scene { Walker }
+
+pub table introduction(porter: Porter) -> Str {
+  :berta  => "You are Berta, who has carried up this mountain for thirty years and has never once measured anything."
+  :anselm => "You are Anselm, a clockmaker's nephew. Berta started twenty minutes ago, and means to do just what you did."
+  :ilse   => "You are Ilse, the blacksmith. You're up before Berta and Anselm, so whatever you take, they will find gone."
+  :matteo => "You are Matteo, an actor between engagements. You have overslept, and will find whatever the others leave behind."
+  :odile  => "You are Odile, a retired sea captain, and the first one up. This is the last chance to put the day right."
+}
+
+pub table opening(porter: Porter) -> Str {
+  :berta  => "One sofa, red, three seats. Nobody asked my opinion."
+  :anselm => "The times below are exact. I had them on my back."
+  :ilse   => "Stove. Cast iron. Ninety kilos."
+  :matteo => "Picture a man, a mountain, and a second man, just as handsome, in the glass."
+  :odile  => "Log of the bathtub. Wind westerly, plug in."
+}
+
+pub type Outcome = perfect | dented | benighted
+
+pub fn outcome(walker: Walker) -> Outcome {
+  if walker.stage != :home { :benighted } else if walker.dents > 0 { :dented } else { :perfect }
+}
+
+pub table closing(porter: Porter, ending: Outcome) -> Str {
+  :berta  | :perfect   => "I am sitting on it now, and don't intend to get up."
+  :berta  | :dented    => "It was like that when I got it."
+  :berta  | :benighted => "I have slept on worse. Written at breakfast."
+  :anselm | :perfect   => "It has not lost a second. I have lost about a year."
+  :anselm | :dented    => "It now strikes thirteen. Please don't write to my uncle."
+  :anselm | :benighted => "It struck every quarter of the night. I counted."
+  :ilse   | :perfect   => "Lit it. Soup at seven."
+  :ilse   | :dented    => "Door sticks. Kick it."
+  :ilse   | :benighted => "Had a stove. Had no matches."
+  :matteo | :perfect   => "Not a scratch on either of us. No flowers, please."
+  :matteo | :dented    => "Seven years' bad luck, but there are more of me now."
+  :matteo | :benighted => "I had twice as many stars as anyone else."
+  :odile  | :perfect   => "Made port with all hands. First bath is the captain's."
+  :odile  | :dented    => "She leaks, but outward, which makes a change."
+  :odile  | :benighted => "Rode out the night at anchor. Morale fair."
+}
