@@ -1,0 +1,1 @@
+.stage { height: 100dvh; }
