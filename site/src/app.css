@@ -1,1 +1,11 @@
-.stage { height: 100dvh; }
+main {
+  display: grid;
+  grid-template: "stage panel" minmax(0, 1fr) "roster panel" auto / minmax(0, 1fr) clamp(22rem, 31vw, 30rem);
+  height: 100dvh;
+}
+
+.stage { grid-area: stage; position: relative; }
+.panel { grid-area: panel; padding: 1.5rem; overflow-y: auto; border-left: 1px solid var(--rule); }
+
+.welcome { display: grid; gap: 1rem; align-content: center; min-height: 100%; }
+.welcome h1 { font-size: clamp(2.4rem, 4vw, 3.6rem); line-height: 1; color: #b93a32; }

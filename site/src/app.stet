@@ -1,8 +1,32 @@
+import ./climb { Climb }
+import ./clock { dusk, time_text }
+import ./game
 import ./map { MountainMap }
-import ./scene { dawn }
 
 view Page() {
   <main class="light">
-    <div class="stage"><MountainMap scene={dawn([])} time={480.0}/></div>
+    <div class="stage">
+      <MountainMap scene={game.day.scene} time={F64(max(game.day.scene.now, 440))}/>
+    </div>
+    <div class="panel">
+      if game.current.player is some(player) { <Climb player={player}/> } else { <Welcome/> }
+    </div>
   </main>
+}
+
+view Welcome() {
+  <div class="welcome">
+    <p class="eyebrow">"One day, told five times"</p>
+    <h1>"The Sofa on the Mountain"</h1>
+    <p class="prose">
+      "The hut has ordered a sofa, a clock, a stove, a mirror and a bathtub. Five porters set out with them this morning, and you will be each of them in turn."
+    </p>
+    <p class="prose">
+      "Whoever you have already been is still on the trail, repeating your choices. Help them, rob them or get in their way, and they will improvise from the temperament you showed."
+    </p>
+    <p class="prose">
+      "Get all five loads up without a dent. Night falls at {time_text(dusk)}, and there is one lantern."
+    </p>
+    <button class="primary onward" on.click={game.move_on()}>"Pick up the sofa"</button>
+  </div>
 }

@@ -1,0 +1,27 @@
+.climb { display: grid; gap: 1.1rem; }
+header { display: flex; align-items: end; justify-content: space-between; gap: 0.5rem; }
+h2 { font-size: 1.7rem; color: var(--porter); }
+
+.turn { display: grid; gap: 0.6rem; align-content: start; min-height: 22rem; outline: none; }
+.introduction { font-style: italic; color: var(--faded); margin-bottom: 0.4rem; }
+.options { display: grid; gap: 0.5rem; margin-top: 0.3rem; }
+
+.option {
+  display: grid;
+  grid-template-columns: 1fr auto;
+  gap: 0 0.6rem;
+  align-items: baseline;
+  height: auto;
+  padding: 0.65rem 0.8rem;
+  border: 1px solid var(--rule);
+  background: var(--sheet);
+  color: var(--ink);
+  font-weight: 400;
+  text-align: start;
+  white-space: normal;
+}
+
+.option:hover { border-color: var(--porter); box-shadow: 0 0 0 1px var(--porter); }
+.option strong { font-size: 1rem; }
+.cost, .small-print { font-size: 0.85rem; color: var(--faded); }
+.small-print { grid-column: 1 / -1; line-height: 1.5; }

@@ -1,0 +1,63 @@
+// The panel in which the player lives a climb.
+import icons { Icon }
+import ./choices { Choice }
+import ./day { Prompt }
+import ./game
+import ./narration { fate }
+import ./porters { Porter, porter_count }
+import ./temperament { conduct }
+import ./voices { introduction }
+import ./wording { advice, cost, label, situation, traits }
+
+pub view Climb(player: Porter) {
+  <div class="climb" style.--porter={player.color}>
+    <header>
+      <hgroup>
+        <p class="eyebrow">"Climb {Int(player) + 1} of {porter_count}"</p>
+        <h2>"{player.title} and the {player.load.name}"</h2>
+      </hgroup>
+      <button class="ghost small" disabled={not game.current.can_undo()} on.click={game.undo()}>
+        <Icon name={icons.undo_2}/>"Undo"
+      </button>
+    </header>
+    <section class="turn" tabindex="-1" aria-live="polite">
+      if game.day.prompt is some(prompt) {
+        <Question prompt={prompt}/>
+      } else {
+        <p>"{player.title}: {fate(game.day.scene.walker(player))}."</p>
+        <button class="primary" on.click={game.move_on()}>"Go on"</button>
+      }
+    </section>
+  </div>
+}
+
+view Question(prompt: Prompt) {
+  if not game.current.can_undo() {
+    <p class="prose introduction">{introduction(prompt.porter)}</p>
+  }
+  <h3 class="eyebrow">"{prompt.place.title} · {prompt.place.meters.with_commas()} m"</h3>
+  <p class="prose situation">{situation(prompt, game.day.scene)}</p>
+  <div class="options">
+    for index, choice in prompt.options key index {
+      <Option choice={choice} prompt={prompt} number={index + 1}/>
+    }
+  </div>
+}
+
+view Option(choice: Choice, prompt: Prompt, number: Int) {
+  live name = label(choice, prompt.place)
+
+  <button
+    class="option"
+    aria-label={@name}
+    aria-describedby="cost-{number} advice-{number}"
+    on.click={game.choose(choice)}
+  >
+    <strong>{@name}</strong>
+    <span class="cost" id="cost-{number}">{cost(choice)}</span>
+    <span class="small-print" id="advice-{number}">
+      for word in traits(conduct(choice)) { <span class="trait {word}">{word}</span> }
+      <span class="advice">{advice(choice, prompt, game.day.scene)}</span>
+    </span>
+  </button>
+}

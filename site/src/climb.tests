@@ -1,0 +1,37 @@
+import test_tabs { css, open_tab }
+import ./browsing { begin, click_all, options }
+
+with test_tabs
+
+test "each option shows what it costs and what it's good for" {
+  tab = begin()
+  expect options(tab)
+    == ["Take the rope", "Take the blanket", "Take the crampons", "Take nothing", "Sit for a while"]
+  expect tab.texts(css(".advice"))[0] == "Helps the sofa on the Footbridge and on the Ridge."
+
+  click_all(tab, ["Take the rope"])
+  expect tab.texts(css(".cost")) == ["40 min", "20 min", "20 min"]
+  expect tab.texts(css(".option .trait")) == ["kind", "selfish"]
+  expect tab.texts(css(".advice")) == [
+    "It will be back by 8:50.",
+    "Everyone after you will have to walk.",
+    "Your rope will see you through. Then 20 min to the Dairy.",
+  ]
+}
+
+test "Undo takes back one choice, even after a reload" {
+  tab = begin()
+  expect tab.is_disabled("Undo")
+  click_all(tab, ["Take the rope", "Make for the Footbridge"])
+  tab.reload()
+  expect options(tab) == ["Use the rope", "Inch along", "Take it at a run"]
+  tab.click("Undo")
+  expect options(tab).has("Make for the Footbridge")
+}
+
+test "a save that makes no sense starts the story over" {
+  tab = open_tab("/")
+  tab.store(:local, "story", `{"records":[],"player":"odile"}`)
+  tab.reload()
+  expect tab.is_visible("Pick up the sofa")
+}

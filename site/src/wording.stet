@@ -1,0 +1,176 @@
+// How a question and its options are put to the player.
+import ./choices { Choice, Crossing, Gesture, Pause }
+import ./clock { duration_text, dusk, time_text }
+import ./day { Prompt }
+import ./effects { minutes_for }
+import ./equipment { Gear, tool_for }
+import ./meetings { block_minutes }
+import ./mountain { Place, Trail, fit, trails_from }
+import ./narration { at }
+import ./porters { Load, Porter }
+import ./scene { Scene, Stage }
+import ./temperament { Conduct }
+
+pub fn situation(prompt: Prompt, scene: Scene) -> Text {
+  load = prompt.porter.load.name
+  match prompt.topic {
+    :halt => halt_text(prompt.place, scene.favors_done.has(prompt.place))
+    :route => route_text(prompt.place, scene.is_ferry_in())
+    :crossing => "{obstacle_text(prompt.place)} " + match fit(prompt.porter.load, prompt.place) {
+      :easy => "For a {load}, it's no trouble at all."
+      :awkward => "The {load} will go, but not gladly."
+      :hopeless => "It was not made for a {load}."
+    }
+    :jam => "The {load} is stuck, and so are you. Another pair of hands would do it."
+    :packing(gear) => "You're through. Someone else may need the {gear.name} here."
+    :meeting(other) =>
+      "Here is {other.title} with the {other.load.name}, {activity(scene.walker(other).stage)}."
+  }
+}
+
+table halt_text(place: Place, is_favor_done: Bool) -> Str {
+  :station | _     => "The stationmaster unlocks the shed. One thing each, he says."
+  :dairy   | false => "There's a goat on the dairy roof, and a dairymaid shouting at it."
+  :dairy   | true  => "The dairy is quiet. Somebody has already got the goat down."
+  _        | false => "The sexton has a new bell, a ladder and a bad back."
+  _        | true  => "The new bell is up, and the sexton is asleep under it."
+}
+
+table route_text(place: Place, is_ferry_in: Bool) -> Text {
+  :station | true  => "The lake lies between you and the Dairy. There is just one ferry."
+  :station | false => "The pier is empty. Somebody has taken the ferry."
+  :dairy   | _     => "A cliff bars the way. The Gully goes straight up it, and the Larch Wood goes around."
+  :chapel  | _     => "You can see the hut's flag from here, and two ways to reach it."
+  _        | _     => "The {place.title} is behind you."
+}
+
+table obstacle_text(place: Place) -> Str {
+  :footbridge => "The bridge is forty planks long, and has thirty of them."
+  :gully      => "The walls close in until you can touch them both."
+  :larches    => "The branches hang low, and snatch at everything."
+  :glacier    => "The ice is blue, steep and full of cracks."
+  else        => "The ridge is a boot wide, and the wind is getting up."
+}
+
+pub table activity(stage: Stage) -> Text {
+  :untold             => "not yet lived"
+  :asleep             => "still in bed"
+  :walking(:ferry, _) => "crossing the lake"
+  :walking(trail, _)  => "bound for the {trail.to.title}"
+  :halting or :ready  => "not going anywhere just yet"
+  :facing             => "sizing things up"
+  :creeping           => "inching along"
+  :using(gear)        => "busy with the {gear.name}"
+  :jammed or :waiting => "stuck fast and waiting for help"
+  :forcing            => "stuck fast and trying brute force"
+  :camped(true)       => "stuck, and asleep"
+  :camped(false)      => "camped for the night"
+  :home               => "in the hut"
+}
+
+pub table label(choice: Choice, place: Place) -> Text {
+  :halt(:pack(gear))      | _        => "Take the {gear.name}"
+  :halt(:pocket(gear))    | _        => "Pocket the {gear.name}"
+  :halt(:favor)           | :dairy   => "Catch the goat"
+  :halt(:favor)           | _        => "Hang the bell"
+  :halt(:rest)            | _        => "Sit for a while"
+  :halt(:press_on)        | :station => "Take nothing"
+  :halt(:press_on)        | _        => "Press on"
+  :walk(trail)            | _        => "Make for the {trail.to.title}"
+  :ferry(true)            | _        => "Take the ferry and send it back"
+  :ferry(false)           | _        => "Take the ferry and leave it"
+  :cross(:stroll)         | _        => "Go straight through"
+  :cross(:use_tool(gear)) | _        => "Use the {gear.name}"
+  :cross(:creep)          | _        => "Inch along"
+  :cross(:rush)           | _        => "Take it at a run"
+  :cross(:attempt)        | _        => "Try it anyway"
+  :wait_for_help          | _        => "Wait for help"
+  :force                  | _        => "Force it"
+  :leave(gear)            | _        => "Leave the {gear.name}"
+  :keep(gear)             | _        => "Keep the {gear.name}"
+  :toward(other, gesture) | _        => gesture_label(gesture, other.title)
+}
+
+table gesture_label(gesture: Gesture, name: Str) -> Text {
+  :help         | _ => "Help {name} through"
+  :greet        | _ => "Greet {name}"
+  :lend(gear)   | _ => "Lend {name} the {gear.name}"
+  :borrow(gear) | _ => "Borrow {name}'s {gear.name}"
+  :block        | _ => "Block {name}'s way"
+  :go_around    | _ => "Edge around {name}"
+  :climb_over   | _ => "Climb over {name}"
+  :abandon      | _ => "Leave {name} to it"
+}
+
+// What the player should know before they choose this.
+pub fn advice(choice: Choice, prompt: Prompt, scene: Scene) -> Text {
+  (load, place) = (prompt.porter.load, prompt.place)
+  match choice {
+    :halt(:pack(gear) | :pocket(gear)) | :keep(gear) => usefulness(gear, load, places_above(place))
+    :toward(_, :borrow(gear)) => usefulness(gear, load, [place].list() + places_above(place))
+    :toward(other, :lend(gear)) =>
+      usefulness(gear, other.load, [place].list() + places_above(place))
+    :halt(:favor) => match scene.kit.held_by(:place(place)).first() {
+      some(gear) => "Earns the {gear.name}. {usefulness(gear, load, places_above(place))}"
+      none => "There's nothing left to pay you with."
+    }
+    :halt(:rest) => "Lets the others catch up, or get ahead."
+    :walk(trail) if trail.to.is_obstacle => forecast(trail, prompt.porter, scene)
+    :ferry(true) => "It will be back by {time_text(scene.now + minutes_for(choice))}."
+    :ferry(false) => "Everyone after you will have to walk."
+    :cross(:rush) | :force => "Dents the {load.name}."
+    :cross(:attempt) => "You will get stuck."
+    :wait_for_help => "Someone may come by, even someone you have yet to be."
+    :toward(other, :block) => "Holds {other.title} up for {duration_text(block_minutes)}."
+    :toward(other, :climb_over) => "Dents the {other.load.name}."
+    else => ""
+  }
+}
+
+fn places_above(place: Place) -> List<Place> { Place.all.filter(other => place.leads_to(other)) }
+
+fn usefulness(gear: Gear, load: Load, places: [Place]) -> Text {
+  if gear == :lantern { return "Only its holder can go on after {time_text(dusk)}." }
+
+  helped = places.filter(place => fit(load, place) != :easy and tool_for(load, place) == gear)
+  if helped.is_empty() { return "The {load.name} won't need it." }
+  "Helps the {load.name} {helped.map(at).join(" and ")}."
+}
+
+fn forecast(trail: Trail, porter: Porter, scene: Scene) -> Text {
+  onward = trails_from(trail.to)[0]
+  "{prospects(trail.to, porter, scene)} Then {duration_text(onward.minutes)} to the {onward.to.title}."
+}
+
+fn prospects(place: Place, porter: Porter, scene: Scene) -> Text {
+  load = porter.load
+  if fit(load, place) == :easy { return "Easy with a {load.name}." }
+
+  tool = tool_for(load, place) else return "It looks very nearly wide enough for a {load.name}."
+  if scene.kit.holds(porter, tool) { return "Your {tool.name} will see you through." }
+  if scene.kit.lies_at(place, tool) { return "Someone has left the {tool.name} there." }
+  if fit(load, place) == :awkward {
+    "Awkward without the {tool.name}."
+  } else {
+    "You'll stick without the {tool.name}, or help."
+  }
+}
+
+pub fn cost(choice: Choice) -> Text {
+  if choice == :wait_for_help { return "till dusk?" }
+  if minutes_for(choice) == 0 { "" } else { duration_text(minutes_for(choice)) }
+}
+
+// The words for the traits that stand out in some conduct.
+pub fn traits(conduct: Conduct) -> List<Literal> {
+  var words = List<Literal>()
+  if conduct.daring != 0 {
+    words.push(if conduct.daring > 0 { "bold" } else { "careful" })
+  }
+
+  if conduct.kindness != 0 {
+    words.push(if conduct.kindness > 0 { "kind" } else { "selfish" })
+  }
+
+  words
+}
