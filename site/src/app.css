@@ -7,5 +7,18 @@ main {
 .stage { grid-area: stage; position: relative; }
 .panel { grid-area: panel; padding: 1.5rem; overflow-y: auto; border-left: 1px solid var(--rule); }
 
+.watch {
+  position: absolute;
+  top: 1rem;
+  left: 1rem;
+  display: grid;
+  padding: 0.5rem 0.9rem;
+  border-radius: var(--radius);
+  background: #fffcf4e6;
+  font-size: 0.8rem;
+}
+
+.watch time { font: 700 2.5em/1.1 var(--font-heading); font-variant-numeric: lining-nums tabular-nums; }
+
 .welcome { display: grid; gap: 1rem; align-content: center; min-height: 100%; }
 .welcome h1 { font-size: clamp(2.4rem, 4vw, 3.6rem); line-height: 1; color: #b93a32; }

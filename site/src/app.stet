@@ -6,12 +6,22 @@ import ./map { MountainMap }
 view Page() {
   <main class="light">
     <div class="stage">
-      <MountainMap scene={game.day.scene} time={F64(max(game.day.scene.now, 440))}/>
+      <MountainMap scene={game.shown_scene} time={game.time} player={game.current.player}/>
+      if game.current.player is not none { <Watch/> }
     </div>
     <div class="panel">
       if game.current.player is some(player) { <Climb player={player}/> } else { <Welcome/> }
     </div>
   </main>
+}
+
+view Watch() {
+  <p class="watch">
+    <time>{time_text(game.minute)}</time>
+    <span>
+      if game.minute < dusk { "Night falls at {time_text(dusk)}" } else { "Night has fallen" }
+    </span>
+  </p>
 }
 
 view Welcome() {

@@ -2,7 +2,10 @@
 import test_tabs { BrowserTab, css, open_tab }
 
 pub fn click_all(tab: BrowserTab, labels: [Str]) {
-  for label in labels { tab.click(label) }
+  for label in labels {
+    tab.click(label)
+    if tab.is_visible("Skip") and not tab.is_disabled("Skip") { tab.click("Skip") }
+  }
 }
 
 pub fn begin() -> BrowserTab {

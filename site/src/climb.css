@@ -1,6 +1,7 @@
 .climb { display: grid; gap: 1.1rem; }
-header { display: flex; align-items: end; justify-content: space-between; gap: 0.5rem; }
-h2 { font-size: 1.7rem; color: var(--porter); }
+header { display: flex; align-items: end; }
+hgroup { flex: 1; }
+h2 { font-size: 1.5rem; color: var(--porter); }
 
 .turn { display: grid; gap: 0.6rem; align-content: start; min-height: 22rem; outline: none; }
 .introduction { font-style: italic; color: var(--faded); margin-bottom: 0.4rem; }

@@ -7,7 +7,7 @@ import ./narration { fate }
 import ./porters { Porter, porter_count }
 import ./temperament { conduct }
 import ./voices { introduction }
-import ./wording { advice, cost, label, situation, traits }
+import ./wording { activity, advice, cost, label, situation, traits }
 
 pub view Climb(player: Porter) {
   <div class="climb" style.--porter={player.color}>
@@ -19,9 +19,14 @@ pub view Climb(player: Porter) {
       <button class="ghost small" disabled={not game.current.can_undo()} on.click={game.undo()}>
         <Icon name={icons.undo_2}/>"Undo"
       </button>
+      <button class="ghost small" disabled={not game.is_playing} on.click={game.skip_ahead()}>
+        <Icon name={icons.fast_forward}/>"Skip"
+      </button>
     </header>
     <section class="turn" tabindex="-1" aria-live="polite">
-      if game.day.prompt is some(prompt) {
+      if game.is_playing {
+        <Meanwhile player={player}/>
+      } else if game.day.prompt is some(prompt) {
         <Question prompt={prompt}/>
       } else {
         <p>"{player.title}: {fate(game.day.scene.walker(player))}."</p>
@@ -29,6 +34,10 @@ pub view Climb(player: Porter) {
       }
     </section>
   </div>
+}
+
+view Meanwhile(player: Porter) {
+  <p class="prose introduction">"You are {activity(game.shown_scene.walker(player).stage)}…"</p>
 }
 
 view Question(prompt: Prompt) {

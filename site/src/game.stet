@@ -1,15 +1,69 @@
-// The page's state: the saved story, and the day that's told from it.
+// The page's state: the saved story, the day that's told from it, and the time that's on show.
 import storage
 import ./choices { Choice }
+import ./porters { Porter }
+import ./staging { scene_at }
 import ./story { Story }
 
-live saved = storage.slot("story", Story())
+// However little time a choice takes, its options stay away long enough to miss a double click.
+const shortest_playback_ms = 500.0
+const longest_playback_ms = 5000.0
+const ms_per_minute = 22.0
+
+live saved = storage.slot("story", Story(), on.outside_change: skip_ahead())
+
+// After a choice, the day has already been told. This trails behind so that it can be watched.
+var playhead: F64? = none
 
 pub live current = @saved.value
 pub live day = @current.day()
+pub live is_playing = @playhead is not none
 
-pub fn choose(choice: Choice) { @saved.change(it => it.choose(choice)) }
+pub live time =
+  @playhead else F64(if @day.log.is_empty() { Porter.berta.sets_out } else { @day.scene.now })
 
-pub fn undo() { @saved.change(it => it.undo()) }
+pub live minute = @time.floor().to_int() else never
+pub live shown_scene = scene_at(@day, F64(@minute))
+pub live shown_log = @day.log.filter(entry => entry.scene.now <= @minute)
+
+pub fn choose(choice: Choice) {
+  start = @time
+  @saved.change(it => it.choose(choice))
+  play_from(start)
+}
+
+pub fn undo() {
+  skip_ahead()
+  @saved.change(it => it.undo())
+}
 
 pub fn move_on() { @saved.change(it => it.move_on()) }
+
+pub fn skip_ahead() {
+  play_from.stop()
+  @playhead = none
+}
+
+action play_from(start: F64) {
+  restart if running
+
+  end = F64(@day.scene.now)
+  if Window.matches_media("(prefers-reduced-motion: reduce)") {
+    await sweep(end, end)
+  } else {
+    await sweep(start, end)
+  }
+
+  @playhead = none
+}
+
+fn sweep(start: F64, end: F64) {
+  length = ((end - start) * ms_per_minute).clamp(shortest_playback_ms, longest_playback_ms)
+  @playhead = start
+  first_frame = await Window.next_frame()
+  loop {
+    elapsed = await Window.next_frame() - first_frame
+    if elapsed >= length { return }
+    @playhead = start + (end - start) * elapsed / length
+  }
+}

@@ -1,12 +1,17 @@
 // The picture of the mountain at one moment.
-import ./geography { course, points_text, spot }
+import ./figure { Figure }
+import ./furniture { GearToken }
+import ./geography { Point, course, points_text, spot }
+import ./equipment { Gear }
 import ./landmarks { Landmarks, Lights }
-import ./mountain { Place, Trail }
+import ./mountain { Place, Trail, fit }
+import ./porters { Porter }
 import ./scene { Scene }
 import ./scenery { Scenery }
 import ./sky { Nightfall, Sky, darkness }
+import ./staging { ferry_position, positions }
 
-pub view MountainMap(scene: Scene, time: F64) {
+pub view MountainMap(scene: Scene, time: F64, player: Porter?) {
   <svg
     class="map"
     viewBox="0 0 1000 800"
@@ -16,25 +21,61 @@ pub view MountainMap(scene: Scene, time: F64) {
     <Sky time={time}/>
     <Scenery/>
     for trail in Trail.all {
+      if trail != :ferry {
+        <polyline class="trail-bed" points={points_text(course(trail))}/>
+      }
       <polyline class="trail" points={points_text(course(trail))}/>
     }
     <Landmarks
       is_goat_caught={scene.favors_done.has(:dairy)}
       is_bell_hung={scene.favors_done.has(:chapel)}
     />
+    <Ferry point={ferry_position(scene, time)}/>
     <Nightfall time={time}/>
     <Lights opacity={darkness(time)}/>
-    for place in Place.all { <Signpost place={place}/> }
+    for place in Place.all {
+      <Signpost place={place} gear={scene.kit.held_by(:place(place))} player={player}/>
+    }
+    for position in positions(scene, time) {
+      <Figure
+        position={position}
+        walker={scene.walker(position.porter)}
+        is_player={position.porter == player}
+        lamplight={if scene.kit.holds(position.porter, :lantern) { darkness(time) } else { 0.0 }}
+      />
+    }
   </svg>
 }
 
-view Signpost(place: Place) {
+view Ferry(point: Point) {
+  <path
+    transform="translate({point.x} {point.y})"
+    d="M-24-3h48l-8 11h-32z"
+    fill="#8a5a3a"
+    stroke="#4d3227"
+  />
+}
+
+// A place's name, what has been left there, and a warning if the player's load won't like it.
+view Signpost(place: Place, gear: List<Gear>, player: Porter?) {
   live width = place.title.size * 9 + 20
 
-  <g transform="translate({spot(place).x} {spot(place).y + 10.0})">
+  <g data-place={place.name} transform="translate({spot(place).x} {spot(place).y + 10.0})">
     <g class="signpost">
-      <path d="M{-@width / 2} 0h{@width - 6}l9 11l-9 11h{6 - @width}z"/>
-      <text y="16">{place.title}</text>
+      <path class="board" d="M{-@width / 2} 0h{@width - 6}l9 11l-9 11h{6 - @width}z"/>
+      <text class="name" y="16">{place.title}</text>
+      if player is some(porter) and place.is_obstacle {
+        verdict = fit(porter.load, place)
+        <g class="fit {verdict.name}">
+          <rect x="-31" y="23" width="62" height="16" rx="2"/>
+          <text y="35">{verdict.name}</text>
+        </g>
+      }
+      for index, piece in gear key piece {
+        <g data-gear={piece.name} transform="translate({@width / 2 + 17 + index * 24} 11)">
+          <GearToken gear={piece}/>
+        </g>
+      }
     </g>
   </g>
 }

@@ -1,17 +1,15 @@
 // The sky and the light, which follow the time of day. The backdrop runs far past the picture's
 // edges, so that it fills a window of any shape.
 import ./clock { dusk }
+import ./staging { share_of }
 
 const sunrise = 390.0
 const sunset = F64(dusk)
 
-// Goes from 0 to 1 between two times.
-fn ramp(time: F64, from: F64, to: F64) -> F64 { ((time - from) / (to - from)).clamp(0.0, 1.0) }
-
-pub fn darkness(time: F64) -> F64 { ramp(time, sunset - 50.0, sunset + 20.0) }
+pub fn darkness(time: F64) -> F64 { share_of(time, sunset - 50.0, sunset + 20.0) }
 
 fn glow(time: F64) -> F64 {
-  max(1.0 - ramp(time, 420.0, 570.0), ramp(time, sunset - 150.0, sunset - 40.0))
+  max(1.0 - share_of(time, 420.0, 570.0), share_of(time, sunset - 150.0, sunset - 40.0))
 }
 
 pub view Sky(time: F64) {

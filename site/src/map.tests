@@ -1,0 +1,60 @@
+import test_tabs { css, open_tab, wait }
+import ./browsing { begin, click_all, options }
+
+with test_tabs
+
+test "the map has every place and trail" {
+  tab = open_tab("/")
+  expect tab.count(css(".signpost")) == 9
+  expect tab.count(css(".trail")) == 11
+}
+
+test "the signposts warn about the player's own load" {
+  expect begin().texts(css(".fit")) == ["awkward", "awkward", "hopeless", "awkward", "hopeless"]
+}
+
+test "equipment is drawn where it was left" {
+  tab = begin()
+  expect tab.count(css("[data-place=station] [data-gear=rope]")) == 1
+  click_all(tab, ["Take the rope", "Make for the Footbridge", "Use the rope"])
+  expect tab.count(css(".map [data-gear=rope]")) == 0
+  click_all(tab, ["Leave the rope"])
+  expect tab.count(css("[data-place=footbridge] [data-gear=rope]")) == 1
+}
+
+test "a walk plays out on the map before the next question comes" {
+  tab = begin()
+  berta = css(".figure[data-porter=berta]")
+  click_all(tab, ["Take nothing", "Take the ferry and leave it", "Press on"])
+  tab.click("Make for the Gully")
+  wait(900ms)
+  expect options(tab) == [] and tab.is_visible("You are bound for the Gully…")
+  expect tab.texts(css(".watch time")) == ["9:20"]
+
+  wait(1s)
+  expect tab.texts(css(".watch time")) == ["10:00"]
+  expect tab.attribute(berta, "transform") == "translate(455.0 478.0)"
+  click_all(tab, ["Try it anyway"])
+  expect tab.count(css(".figure.stuck")) == 1
+  click_all(tab, ["Force it"])
+  expect tab.count(css(".figure.stuck")) == 0 and tab.count(css(".figure .plaster")) == 1
+}
+
+test "Undo in the middle of a walk goes back to the fork, and stays there" {
+  tab = begin()
+  click_all(tab, ["Take nothing", "Take the ferry and leave it", "Press on"])
+  tab.click("Make for the Gully")
+  wait(500ms)
+  tab.click("Undo")
+  wait(200ms)
+  expect tab.texts(css(".watch time")) == ["8:40"]
+  expect options(tab) == ["Make for the Gully", "Make for the Larch Wood"]
+}
+
+test "someone who asks for less motion sees the porter arrive at once" {
+  tab = begin()
+  tab.set_reduced_motion(true)
+  click_all(tab, ["Take nothing"])
+  tab.click("Make for the Footbridge")
+  expect tab.texts(css(".watch time")) == ["8:30"]
+}

@@ -1,0 +1,20 @@
+import ./day { tell }
+import ./playing { after_hasty_berta, hasty_berta, kind_berta, lived }
+
+test "halfway through a walk, a porter is halfway along the trail" {
+  day = tell(lived([kind_berta]), none)
+  ten_past_ten = 610.0
+  expect positions(scene_at(day, ten_past_ten), ten_past_ten)
+    == [Position { porter: :berta, point: along(:to_gully, 0.5), aside: 0 }]
+}
+
+test "two porters at one place stand side by side" {
+  day = tell(lived([hasty_berta, after_hasty_berta]), :anselm)
+  expect positions(day.scene, 690.0).map(each => (each.point, each.aside))
+    == [(spot(:gully), 0), (spot(:gully), -1)]
+}
+
+test "the ferry ends up where its passenger left it" {
+  expect ferry_position(tell(lived([kind_berta]), none).scene, 720.0) == near_pier
+  expect ferry_position(tell(lived([[:halt(:rest), :ferry(false)]]), none).scene, 720.0) == far_pier
+}
