@@ -11,7 +11,10 @@
   --rule: #dccfb4;
 }
 
-body { background: var(--paper); color: var(--ink); }
+body, main { background: var(--paper); color: var(--ink); }
+h1, h2, h3 { font-family: var(--font-heading); }
+
+.portrait { grid-row: span 2; width: 2.8rem; }
 
 .prose { font: 1.15rem/1.45 var(--font-heading); }
 

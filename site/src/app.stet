@@ -2,6 +2,7 @@ import ./climb { Climb }
 import ./clock { dusk, time_text }
 import ./game
 import ./map { MountainMap }
+import ./roster { Roster }
 
 view Page() {
   <main class="light">
@@ -9,6 +10,7 @@ view Page() {
       <MountainMap scene={game.shown_scene} time={game.time} player={game.current.player}/>
       if game.current.player is not none { <Watch/> }
     </div>
+    <Roster scene={game.shown_scene} records={game.current.records} player={game.current.player}/>
     <div class="panel">
       if game.current.player is some(player) { <Climb player={player}/> } else { <Welcome/> }
     </div>

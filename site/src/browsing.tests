@@ -1,6 +1,27 @@
 // Ways for a page test to reach a point in the story, by clicking as a player would.
 import test_tabs { BrowserTab, css, open_tab }
 
+// Berta takes the rope, is kind to everyone, and spends the night in the Gully.
+pub const wedge_berta = [
+  "Take the rope",
+  "Take the ferry and send it back",
+  "Catch the goat",
+  "Make for the Gully",
+  "Try it anyway",
+  "Wait for help",
+]
+
+// Anselm dents the clock, passes Berta at the Dairy at 9:20, and finds her in the Gully at 11:20.
+pub const follow_berta = [
+  "Take nothing",
+  "Make for the Footbridge",
+  "Take it at a run",
+  "Make for the Dairy",
+  "Greet Berta",
+  "Sit for a while",
+  "Make for the Gully",
+]
+
 pub fn click_all(tab: BrowserTab, labels: [Str]) {
   for label in labels {
     tab.click(label)

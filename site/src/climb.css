@@ -5,6 +5,7 @@ h2 { font-size: 1.5rem; color: var(--porter); }
 
 .turn { display: grid; gap: 0.6rem; align-content: start; min-height: 22rem; outline: none; }
 .introduction { font-style: italic; color: var(--faded); margin-bottom: 0.4rem; }
+.surprise { padding: 0.5rem 0.8rem; border-radius: var(--radius); background: #f9e3a0; font-style: italic; }
 .options { display: grid; gap: 0.5rem; margin-top: 0.3rem; }
 
 .option {

@@ -4,6 +4,8 @@ import ./choices { Choice }
 import ./day { Prompt }
 import ./game
 import ./narration { fate }
+import ./news { reports, surprises }
+import ./notebook { Notebook }
 import ./porters { Porter, porter_count }
 import ./temperament { conduct }
 import ./voices { introduction }
@@ -33,6 +35,7 @@ pub view Climb(player: Porter) {
         <button class="primary" on.click={game.move_on()}>"Go on"</button>
       }
     </section>
+    <Notebook reports={reports(game.shown_log, game.current.records, player)}/>
   </div>
 }
 
@@ -43,6 +46,9 @@ view Meanwhile(player: Porter) {
 view Question(prompt: Prompt) {
   if not game.current.can_undo() {
     <p class="prose introduction">{introduction(prompt.porter)}</p>
+  }
+  for index, surprise in surprises(game.day.log, prompt.porter) key index {
+    <p class="prose surprise">"“{surprise}”"</p>
   }
   <h3 class="eyebrow">"{prompt.place.title} · {prompt.place.meters.with_commas()} m"</h3>
   <p class="prose situation">{situation(prompt, game.day.scene)}</p>

@@ -22,6 +22,13 @@ pub view Furniture(load: Load, dents: Int = 0) {
   </g>
 }
 
+// A load as a small picture, to go beside some text.
+pub view Portrait(load: Load, dents: Int = 0) {
+  <svg class="portrait" viewBox="-32 -52 64 58" aria-hidden="true">
+    <Furniture load={load} dents={dents}/>
+  </svg>
+}
+
 view Sofa() {
   <path d="M-24 0v-4M24 0v-4" stroke-width="3"/>
   <path d="M-25-10v-11q0-6 7-6q18-5 36 0q7 0 7 6v11z" fill="#b93a32"/>

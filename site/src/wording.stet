@@ -8,7 +8,7 @@ import ./meetings { block_minutes }
 import ./mountain { Place, Trail, fit, trails_from }
 import ./narration { at }
 import ./porters { Load, Porter }
-import ./scene { Scene, Stage }
+import ./scene { Scene, Stage, Walker }
 import ./temperament { Conduct }
 
 pub fn situation(prompt: Prompt, scene: Scene) -> Text {
@@ -66,6 +66,17 @@ pub table activity(stage: Stage) -> Text {
   :camped(true)       => "stuck, and asleep"
   :camped(false)      => "camped for the night"
   :home               => "in the hut"
+}
+
+// A shorter way to say what a porter is doing.
+pub fn status(walker: Walker) -> Text {
+  if walker.is_stuck() { return "stuck {at(walker.place)}" }
+
+  match walker.stage {
+    :halting | :facing | :ready => at(walker.place)
+    :camped(_) => "camped {at(walker.place)}"
+    else => activity(walker.stage)
+  }
 }
 
 pub table label(choice: Choice, place: Place) -> Text {

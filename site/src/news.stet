@@ -1,0 +1,53 @@
+// What the player hears of during a climb: their own account, and the others' improvisations.
+import ./accounts { other_party }
+import ./day { Entry, Records }
+import ./narration { sentence }
+import ./porters { Porter }
+import ./wording { label }
+
+pub data Report { key index: Int, time: Int, porter: Porter, text: Text, excuse: Text? }
+
+// The newest report comes first.
+pub fn reports(log: [Entry], records: Records, player: Porter) -> List<Report> {
+  var found = List<Report>()
+  for index, entry in reverse log {
+    if entry.porter != player
+        and other_party(entry) != player
+        and not entry.is_improvised(records) {
+      continue
+    }
+
+    text = sentence(entry, player) else continue
+    found.push(Report {
+      index,
+      time: entry.scene.now,
+      porter: entry.porter,
+      text,
+      excuse: excuse(entry, records),
+    })
+  }
+
+  found
+}
+
+// Why the porter had to improvise, if they did.
+fn excuse(entry: Entry, records: Records) -> Text? {
+  if not entry.is_improvised(records) { return none }
+
+  meant = entry.thwarted_choice(records)
+    else return "Improvised: this never came up when you were {entry.porter.title}."
+  "Improvised: “{label(meant, entry.place())}” was no longer possible."
+}
+
+// What the others have done to the player since the player last chose.
+pub fn surprises(log: [Entry], player: Porter) -> List<Text> {
+  last_choice =
+    log.find_last_where(entry => entry.porter == player and entry.deed is :chose(_, _)) else 0
+  log[last_choice..]
+    .filter(
+      entry => entry.deed is :chose(_, :toward(other, gesture))
+        and other == player
+        and gesture != :greet
+    )
+    .filter_map(entry => sentence(entry, player))
+}
