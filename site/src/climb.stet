@@ -2,8 +2,8 @@
 import icons { Icon }
 import ./choices { Choice }
 import ./day { Prompt }
+import ./evening { Evening, Hindsight }
 import ./game
-import ./narration { fate }
 import ./news { reports, surprises }
 import ./notebook { Notebook }
 import ./porters { Porter, porter_count }
@@ -31,10 +31,10 @@ pub view Climb(player: Porter) {
       } else if game.day.prompt is some(prompt) {
         <Question prompt={prompt}/>
       } else {
-        <p>"{player.title}: {fate(game.day.scene.walker(player))}."</p>
-        <button class="primary" on.click={game.move_on()}>"Go on"</button>
+        <Evening player={player}/>
       }
     </section>
+    if game.day.prompt is not none { <Hindsight player={player}/> }
     <Notebook reports={reports(game.shown_log, game.current.records, player)}/>
   </div>
 }

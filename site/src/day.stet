@@ -25,6 +25,13 @@ pub data Day { records: Records, log: List<Entry>, scene: Scene, prompt: Prompt?
 
 pub fn Entry.place(self) -> Place { @scene.walker(@porter).place }
 
+// The porters who are on the mountain.
+pub fn Day.cast(self) -> List<Porter> { cast_of(@records) }
+
+fn cast_of(records: Records) -> List<Porter> {
+  Porter.all.filter(porter => Int(porter) < records.size)
+}
+
 pub fn record_of(records: Records, porter: Porter) -> List<Decision> {
   records.get(Int(porter)) else []
 }
@@ -46,7 +53,7 @@ pub fn tell(records: Records, player: Porter?) -> Day {
     }
   }
 
-  var scene = dawn(Porter.all.filter(porter => Int(porter) < records.size))
+  var scene = dawn(cast_of(records))
   var log = List<Entry>()
   while next_porter(scene) is some(porter) {
     scene.now = scene.walker(porter).busy_until

@@ -17,6 +17,7 @@ var playhead: F64? = none
 
 pub live current = @saved.value
 pub live day = @current.day()
+pub live last_telling = @current.last_telling()
 pub live is_playing = @playhead is not none
 
 pub live time =

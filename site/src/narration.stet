@@ -152,9 +152,7 @@ table crossed(crossing: Crossing, place: Place, load: Load) -> Text {
 
 // How a porter's day ended.
 pub fn fate(walker: Walker) -> Text {
-  if walker.stage != :home {
-    return "{if walker.is_stuck() { "stuck" } else { "camped" }} {at(walker.place)} all night"
-  }
+  if walker.stage != :home { return "spent the night {at(walker.place)}" }
 
   damage = if walker.dents == 0 {
     "without a dent"

@@ -26,7 +26,7 @@ test "two porters tell of the same meeting in their own ways" {
 
 test "a fate says where the day ended" {
   expect fate(tell(lived([kind_berta]), none).scene.walker(:berta))
-    == "stuck in the Gully all night"
+    == "spent the night in the Gully"
   expect fate(tell(lived([hasty_berta]), none).scene.walker(:berta))
     == "reached the hut at 16:30 with 1 dent"
 }

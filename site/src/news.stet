@@ -1,7 +1,8 @@
 // What the player hears of during a climb: their own account, and the others' improvisations.
 import ./accounts { other_party }
-import ./day { Entry, Records }
-import ./narration { sentence }
+import ./clock { time_text }
+import ./day { Day, Entry, Records }
+import ./narration { at, fate, sentence }
 import ./porters { Porter }
 import ./wording { label }
 
@@ -50,4 +51,13 @@ pub fn surprises(log: [Entry], player: Porter) -> List<Text> {
         and gesture != :greet
     )
     .filter_map(entry => sentence(entry, player))
+}
+
+// Where a porter got stuck on a day that's over, and how it ended for them.
+pub fn troubles(day: Day, porter: Porter) -> Text {
+  jams = day.log
+    .filter(entry => entry.porter == porter and entry.deed is :chose(:jam, _))
+    .map(entry => "{at(entry.place())} at {time_text(entry.scene.now)}")
+  ending = fate(day.scene.walker(porter))
+  if jams.is_empty() { ending } else { "got stuck {jams.join(" and ")}, and {ending}" }
 }

@@ -20,6 +20,9 @@ pub fn Story.new() -> Story { Story {} }
 
 pub fn Story.day(self) -> Day { tell(@records, @player) }
 
+// The day as it went before the player began this climb.
+pub fn Story.last_telling(self) -> Day { tell(@before, none) }
+
 pub fn Story.next_porter(self) -> Porter? { Porter.all.get(@records.size) }
 
 pub fn Story.is_reliving(self) -> Bool { @player is not none and @before.size == porter_count }
