@@ -1,4 +1,4 @@
-main {
+.outdoors {
   display: grid;
   grid-template: "stage panel" minmax(0, 1fr) "roster panel" auto / minmax(0, 1fr) clamp(22rem, 31vw, 30rem);
   height: 100dvh;

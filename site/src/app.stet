@@ -1,11 +1,18 @@
 import ./climb { Climb }
 import ./clock { dusk, time_text }
 import ./game
+import ./hut { Hut }
 import ./map { MountainMap }
 import ./roster { Roster }
 
 view Page() {
   <main class="light">
+    if game.current.is_told() { <Hut/> } else { <Outdoors/> }
+  </main>
+}
+
+view Outdoors() {
+  <div class="outdoors">
     <div class="stage">
       <MountainMap scene={game.shown_scene} time={game.time} player={game.current.player}/>
       if game.current.player is not none { <Watch/> }
@@ -14,7 +21,7 @@ view Page() {
     <div class="panel">
       if game.current.player is some(player) { <Climb player={player}/> } else { <Welcome/> }
     </div>
-  </main>
+  </div>
 }
 
 view Watch() {

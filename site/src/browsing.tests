@@ -1,5 +1,7 @@
 // Ways for a page test to reach a point in the story, by clicking as a player would.
+import json
 import test_tabs { BrowserTab, css, open_tab }
+import ./day { Records }
 
 // Berta takes the rope, is kind to everyone, and spends the night in the Gully.
 pub const wedge_berta = [
@@ -36,3 +38,11 @@ pub fn begin() -> BrowserTab {
 }
 
 pub fn options(tab: BrowserTab) -> List<Text> { tab.texts(css(".option strong")) }
+
+// Opens the page as someone who has already lived these five climbs.
+pub fn open_hut(records: Records) -> BrowserTab {
+  tab = open_tab("/")
+  tab.store(:local, "story", "\{\"records\":{json.encode(records)}}")
+  tab.reload()
+  tab
+}

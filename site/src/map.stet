@@ -11,10 +11,10 @@ import ./scenery { Scenery }
 import ./sky { Nightfall, Sky, darkness }
 import ./staging { ferry_position, positions }
 
-pub view MountainMap(scene: Scene, time: F64, player: Porter?) {
+pub view MountainMap(scene: Scene, time: F64, player: Porter?, close_up: Place? = none) {
   <svg
     class="map"
-    viewBox="0 0 1000 800"
+    viewBox={frame(close_up)}
     role="img"
     aria-label="The mountain, with its trails and porters"
   >
@@ -45,6 +45,11 @@ pub view MountainMap(scene: Scene, time: F64, player: Porter?) {
       />
     }
   </svg>
+}
+
+fn frame(close_up: Place?) -> Text {
+  place = close_up else return "0 0 1000 800"
+  "{spot(place).x - 180.0} {spot(place).y - 150.0} 360 220"
 }
 
 view Ferry(point: Point) {

@@ -25,6 +25,8 @@ pub fn Story.last_telling(self) -> Day { tell(@before, none) }
 
 pub fn Story.next_porter(self) -> Porter? { Porter.all.get(@records.size) }
 
+pub fn Story.is_told(self) -> Bool { @player is none and @records.size == porter_count }
+
 pub fn Story.is_reliving(self) -> Bool { @player is not none and @before.size == porter_count }
 
 pub fn Story.can_undo(self) -> Bool {
@@ -65,7 +67,7 @@ pub fn Story.undo(edit self) {
 pub fn Story.relive(edit self, porter: Porter) {
   claim leaves_others_alone(old self, self)
 
-  if @player is not none or @records.is_empty() { return }
+  if not @is_told() { return }
 
   @before = @records
   @player = porter

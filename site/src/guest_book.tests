@@ -1,0 +1,52 @@
+import test_tabs { css }
+import ./browsing { begin, click_all, open_hut }
+import ./playing { lived, lived_at_random, perfect_day }
+import ./wording { label }
+
+with test_tabs
+
+test "five climbs, clicked through, fill the guest book" {
+  tab = begin()
+  for index, record in lived(perfect_day) {
+    for decision in record { click_all(tab, [label(decision.choice, decision.place)]) }
+    tab.click(
+      if index < 4 { "Wake up as {Porter.all[index + 1].title}" } else { "Open the guest book" }
+    )
+  }
+
+  expect tab.texts(css(".account h3")) == ["Berta", "Anselm", "Ilse", "Matteo", "Odile"]
+  expect tab.texts(css(".account[data-porter=odile] h4"))[..5]
+    == ["7:20 · Station", "8:10 · Dairy", "9:40 · Gully", "11:10 · Chapel", "13:20 · Glacier"]
+
+  // Odile has the blanket that Berta took on the first climb, and Ilse has the rope.
+  expect tab.texts(css(".account[data-porter=berta] .improvised"))[0]
+    == "I took the crampons from the shed."
+}
+
+test "the written accounts give each meeting the same time and place" {
+  tab = open_hut(lived_at_random(u64(each(1..6))))
+  expect tab.count(css(".account .meeting")) > 0
+  for one in Porter.all {
+    for other in Porter.all {
+      ours = tab.texts(css(".account[data-porter={one.name}] [data-with={other.name}]"))
+      theirs = tab.texts(css(".account[data-porter={other.name}] [data-with={one.name}]"))
+      expect ours.map(line => when_and_where(line)) == theirs.map(line => when_and_where(line))
+    }
+  }
+}
+
+fn when_and_where(line: Str) -> Text { line.cut_text(" found ").0.cut_last(' ').0 }
+
+test "a meeting lights up in both accounts, and opens as a picture" {
+  tab = open_hut(lived(perfect_day))
+  meeting = css(".account[data-porter=berta] .meeting", text: "At 8:50 at the Dairy Ilse found me.")
+  tab.hover(meeting)
+  expect tab.texts(css(".pointed-at"))
+    == ["At 8:50 at the Dairy Ilse found me.", "At 8:50 at the Dairy I found Berta."]
+
+  tab.click(meeting)
+  expect tab.attribute(css("dialog .figure[data-porter=ilse]"), "transform")
+    == "translate(690.0 672.0)"
+  tab.click("Close")
+  expect tab.count(css("dialog")) == 0
+}
