@@ -35,6 +35,9 @@ pub view Climb(player: Porter) {
       }
     </section>
     if game.day.prompt is not none { <Hindsight player={player}/> }
+    if game.current.is_reliving() {
+      <button on.click={game.keep_old_climb()}>"Keep the old climb instead"</button>
+    }
     <Notebook reports={reports(game.shown_log, game.current.records, player)}/>
   </div>
 }

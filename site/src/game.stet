@@ -40,6 +40,15 @@ pub fn undo() {
 
 pub fn move_on() { @saved.change(it => it.move_on()) }
 
+pub fn relive(porter: Porter) { @saved.change(it => it.relive(porter)) }
+
+pub fn keep_old_climb() {
+  skip_ahead()
+  @saved.change(it => it.keep_old_climb())
+}
+
+pub fn start_over() { @saved.set(Story()) }
+
 pub fn skip_ahead() {
   play_from.stop()
   @playhead = none

@@ -18,6 +18,8 @@ h4 { margin: 1rem 0 0.2rem; }
 .remark { margin-top: 0.5rem; font-weight: 700; }
 .closing { flex: 1; margin: 1rem 0; }
 
+.relive { font: 600 0.85rem var(--font-sans); }
+
 .improvised { color: #4d5c78; }
 .meeting { padding: 0.1rem 0.35rem; border-radius: 3px; background: #fbeebd; color: var(--ink); }
 button.meeting { display: block; margin: 0.25rem 0; font: inherit; text-align: start; white-space: normal; }

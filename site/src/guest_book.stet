@@ -11,7 +11,7 @@ import ./voices { closing, opening, outcome }
 // A meeting is known by its position in the log, which both of its accounts share.
 var pointed_at: Int? = none
 
-pub view GuestBook(day: Day) {
+pub view GuestBook(day: Day, on.relive: Porter) {
   var opened: Int? = none
 
   <section class="book" aria-label="The guest book">
@@ -27,7 +27,7 @@ pub view GuestBook(day: Day) {
     </header>
     <div class="accounts">
       for porter in Porter.all {
-        <Account day={day} teller={porter} on.open={@opened = value}/>
+        <Account day={day} teller={porter} on.open={@opened = value} on.relive={on.relive(porter)}/>
       }
     </div>
     if @opened is some(index) and day.log.get(index) is some(entry) {
@@ -36,7 +36,7 @@ pub view GuestBook(day: Day) {
   </section>
 }
 
-view Account(day: Day, teller: Porter, on.open: Int) {
+view Account(day: Day, teller: Porter, on.open: Int, on.relive) {
   live walker = day.scene.walker(teller)
 
   <article class="account" data-porter={teller.name} style.--porter={teller.color}>
@@ -49,6 +49,7 @@ view Account(day: Day, teller: Porter, on.open: Int) {
       </p>
     }
     <p class="remark closing">{closing(teller, outcome(@walker))}</p>
+    <button class="relive" on.click={on.relive()}>"Live {teller.title}'s climb again"</button>
   </article>
 }
 

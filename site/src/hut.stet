@@ -1,11 +1,39 @@
 // The last screen, inside the hut.
+import widgets/dialog
 import ./game
 import ./guest_book { GuestBook }
+import ./parlor { Parlor }
+import ./porters { porter_count }
+import ./voices { outcome, verdict }
 
 pub view Hut() {
+  live delivered = game.day.scene.walkers.count(walker => outcome(walker) != :benighted)
+  live perfect = game.day.scene.walkers.count(walker => outcome(walker) == :perfect)
+
   <div class="hut">
-    <div class="table">
-      <GuestBook day={game.day}/>
+    <Parlor scene={game.day.scene}/>
+    <div class="below">
+      <header>
+        <h1>"{@delivered} of {porter_count} delivered, {@perfect} without a dent"</h1>
+        <p class="prose verdict">{verdict(@delivered, @perfect)}</p>
+      </header>
+      <GuestBook day={game.day} on.relive={game.relive(value)}/>
+      <button class="start-over" on.click={ask_to_start_over()}>"Start a new story"</button>
     </div>
+    <dialog.ConfirmDialog/>
   </div>
+}
+
+action ask_to_start_over() {
+  skip if running
+
+  detail = "All five climbs will be forgotten."
+  if await dialog.confirm(
+    "Tear out these pages?",
+    detail: detail,
+    accept: "Tear them out",
+    is_destructive: true,
+  ) {
+    game.start_over()
+  }
 }

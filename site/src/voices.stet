@@ -41,3 +41,11 @@ pub table closing(porter: Porter, ending: Outcome) -> Str {
   :odile  | :dented    => "She leaks, but outward, which makes a change."
   :odile  | :benighted => "Rode out the night at anchor. Morale fair."
 }
+
+// What the hut's warden makes of the day.
+pub table verdict(delivered: Int, perfect: Int) -> Str {
+  _ | 5 => "A perfect day. The warden wipes away a tear, and mentions a piano."
+  5 | _ => "The warden turns the dents to the wall. There is a way to do it with none."
+  0 | _ => "The warden spends another evening on the floor. Any climb can be lived again."
+  _ | _ => "The warden leaves a lamp in the window. Live a climb again, and bring the rest home."
+}

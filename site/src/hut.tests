@@ -1,0 +1,68 @@
+import test_tabs { css }
+import ./browsing { click_all, open_hut }
+import ./choices { Decision }
+import ./playing { lived, perfect_day }
+
+with test_tabs
+
+// Odile keeps to her old climb as far as the Glacier, but then forces the bathtub out.
+const impatient_odile = [
+  "Live Odile's climb again",
+  "Take the blanket",
+  "Take the ferry and send it back",
+  "Pocket the butter",
+  "Make for the Gully",
+  "Use the butter",
+  "Leave the butter",
+  "Make for the Chapel",
+  "Pocket the lantern",
+  "Make for the Glacier",
+  "Try it anyway",
+  "Force it",
+  "Help Matteo through",
+  "Make for the Hut",
+]
+
+test "a perfect day furnishes the whole room" {
+  tab = open_hut(lived(perfect_day))
+  expect tab.texts(css("h1")) == ["5 of 5 delivered, 5 without a dent"]
+  expect tab.count(css(".parlor .missing")) == 0 and tab.count(css(".parlor .plaster")) == 0
+}
+
+test "a load that never came is only an outline" {
+  // The others all go through the Larch Wood, so nobody finds Berta.
+  berta: List<Decision> = [
+    Decision { place: :dairy, choice: :walk(:to_gully) },
+    Decision { place: :gully, choice: :wait_for_help },
+  ]
+  others: List<Decision> = [Decision { place: :dairy, choice: :walk(:to_larches) }]
+  tab = open_hut([berta, others, others, others, others])
+  expect tab.count(css(".parlor .missing[data-load=sofa]")) == 1
+
+  arrived = tab.texts(css(".account h4")).count(heading => heading.ends_with("Hut"))
+  expect tab.count(css(".parlor .missing")) == 5 - arrived
+  expect tab.texts(css("h1"))[0].starts_with("{arrived} of 5 delivered")
+}
+
+test "living a climb again rewrites the book" {
+  tab = open_hut(lived(perfect_day))
+  click_all(tab, impatient_odile)
+  tab.click("Open the guest book")
+  expect tab.texts(css("h1")) == ["5 of 5 delivered, 4 without a dent"]
+  expect tab.count(css(".parlor [data-load=bathtub] .plaster")) == 1
+}
+
+test "a worse climb can be thrown away" {
+  tab = open_hut(lived(perfect_day))
+  click_all(tab, impatient_odile)
+  tab.click("Keep the old climb instead")
+  expect tab.texts(css("h1")) == ["5 of 5 delivered, 5 without a dent"]
+}
+
+test "starting over asks first" {
+  tab = open_hut(lived(perfect_day))
+  click_all(tab, ["Start a new story", "Cancel"])
+  expect tab.count(css(".account")) == 5
+  click_all(tab, ["Start a new story", "Tear them out"])
+  expect tab.is_visible("Pick up the sofa")
+}
