@@ -4,6 +4,7 @@ import ./game
 import ./guest_book { GuestBook }
 import ./parlor { Parlor }
 import ./porters { porter_count }
+import ./replay { Replay }
 import ./voices { outcome, verdict }
 
 pub view Hut() {
@@ -18,6 +19,7 @@ pub view Hut() {
         <p class="prose verdict">{verdict(@delivered, @perfect)}</p>
       </header>
       <GuestBook day={game.day} on.relive={game.relive(value)}/>
+      <Replay day={game.day}/>
       <button class="start-over" on.click={ask_to_start_over()}>"Start a new story"</button>
     </div>
     <dialog.ConfirmDialog/>

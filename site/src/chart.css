@@ -1,0 +1,8 @@
+.chart { display: block; width: 100%; }
+text { font: 13px var(--font-sans); fill: var(--faded); }
+.legend { font-weight: 700; }
+.grid { stroke: var(--rule); }
+.night { fill: #141b451f; }
+.now { stroke: var(--ink); stroke-dasharray: 3 3; }
+polyline { fill: none; stroke-width: 2.5; stroke-linejoin: round; }
+circle { fill: #f7cd4680; stroke: var(--ink); }

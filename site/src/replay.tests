@@ -1,0 +1,36 @@
+import test_tabs { css, wait }
+import ./browsing { open_hut }
+import ./playing { lived, perfect_day }
+
+with test_tabs
+
+test "the slider shows where everyone was" {
+  tab = open_hut(lived(perfect_day))
+  tab.type("Time of day", "{7 * 60 + 25}")
+  expect tab.count(css(".replay .figure")) == 1
+
+  // Odile is buttering the bathtub in the Gully.
+  tab.type("Time of day", "{9 * 60 + 50}")
+  expect tab.texts(css(".replay time")) == ["9:50"]
+  expect tab.attribute(css(".figure[data-porter=odile]"), "transform") == "translate(455.0 478.0)"
+}
+
+test "the day plays from dawn, and can be stopped" {
+  tab = open_hut(lived(perfect_day))
+  tab.click("Play the day")
+  wait(1510ms)
+  tab.click("Stop")
+  wait(1s)
+  expect tab.texts(css(".replay time")) == ["8:00"]
+}
+
+test "the chart follows a porter's stops, and has a ring for each meeting in the book" {
+  tab = open_hut(lived(perfect_day))
+  expect 2 * tab.count(css(".chart circle")) == tab.count(css(".account .meeting"))
+
+  // From 7:00 to 18:00, a minute is 10/11 of a unit. Ilse is at the Station from 7:40 to 7:50, and
+  // on the Footbridge from 8:10 to 8:30.
+  expect tab.attribute("Time of day", "max") == "{18 * 60}"
+  ilse = tab.attribute(css(".chart [data-porter=ilse]"), "points") else ""
+  expect ilse.starts_with("126,404 135,404 154,374 172,374 ")
+}
