@@ -57,15 +57,16 @@ pub table tool_for(load: Load, place: Place) -> Gear? {
   _     | _                     => none
 }
 
-// Whether this piece could help a load here or further up.
-pub fn Gear.is_of_use(self, load: Load, here: Place) -> Bool {
-  self == :lantern or Place.all.any(place => {
-    is_ahead = place == here or here.leads_to(place)
-    is_ahead and fit(load, place) != :easy and tool_for(load, place) == self
-  })
+pub fn Gear.helps(self, load: Load, place: Place) -> Bool {
+  fit(load, place) != :easy and tool_for(load, place) == self
 }
 
-expect Gear.butter.is_of_use(:bathtub, :dairy)
-expect not Gear.butter.is_of_use(:sofa, :dairy)
-expect not Gear.butter.is_of_use(:clock, :dairy)
-expect not Gear.butter.is_of_use(:bathtub, :chapel)
+// Whether this piece could help a load that may yet have to pass these places.
+pub fn Gear.is_of_use(self, load: Load, ahead: [Place]) -> Bool {
+  self == :lantern or ahead.any(place => @helps(load, place))
+}
+
+expect Gear.butter.is_of_use(:bathtub, [:gully])
+expect not Gear.butter.is_of_use(:sofa, [:gully])
+expect not Gear.butter.is_of_use(:clock, [:gully])
+expect not Gear.butter.is_of_use(:bathtub, [:glacier, :ridge])

@@ -44,7 +44,7 @@ fn passable_gear(scene: Scene, giver: Porter, taker: Porter) -> List<Gear> {
 
   scene.kit.held_by(:porter(giver)).filter(gear => {
     is_free = walker.stage != :using(gear) and not scene.handed_over.has((gear, walker.place))
-    is_free and gear.is_of_use(taker.load, walker.place)
+    is_free and gear.is_of_use(taker.load, scene.walker(taker).places_ahead())
   })
 }
 

@@ -60,3 +60,14 @@ test "a rope can't be borrowed while it's in use, or straight after it was hande
   expect scene.kit.holds(:anselm, :rope)
   expect gestures(scene, :anselm, :berta) == [:greet, :block]
 }
+
+test "the butter isn't passed to someone who's already through the Gully" {
+  var scene = dawn([:berta, :odile])
+  scene.kit.hand(:butter, :porter(:berta))
+  for edit walker in scene.walkers { walker.place = :gully }
+
+  scene.begin(:odile, :facing, 0)
+  expect gestures(scene, :berta, :odile).has(:lend(:butter))
+  scene.begin(:odile, :ready, 0)
+  expect not gestures(scene, :berta, :odile).has(:lend(:butter))
+}

@@ -74,6 +74,11 @@ pub fn Walker.is_stuck(self) -> Bool { @stage is :jammed | :waiting | :forcing |
 
 pub fn Walker.is_climbing(self) -> Bool { @stage is not (:untold | :camped(_) | :home) }
 
+// The places that the porter may still have to find a way through.
+pub fn Walker.places_ahead(self) -> List<Place> {
+  Place.all.filter(place => @place.leads_to(place) or (place == @place and @stage == :facing))
+}
+
 // Sets a porter to something that takes this long.
 pub fn Scene.begin(edit self, porter: Porter, stage: Stage, minutes: Int) {
   edit walker = @walkers[Int(porter)]

@@ -1,6 +1,6 @@
 // How a question and its options are put to the player.
 import ./choices { Choice, Crossing, Gesture, Pause }
-import ./clock { duration_text, dusk, time_text }
+import ./clock { duration_text, time_text }
 import ./day { Prompt }
 import ./effects { minutes_for }
 import ./equipment { Gear, tool_for }
@@ -117,12 +117,11 @@ table gesture_label(gesture: Gesture, name: Str) -> Text {
 pub fn advice(choice: Choice, prompt: Prompt, scene: Scene) -> Text {
   (load, place) = (prompt.porter.load, prompt.place)
   match choice {
-    :halt(:pack(gear) | :pocket(gear)) | :keep(gear) => usefulness(gear, load, places_above(place))
-    :toward(_, :borrow(gear)) => usefulness(gear, load, [place].list() + places_above(place))
-    :toward(other, :lend(gear)) =>
-      usefulness(gear, other.load, [place].list() + places_above(place))
+    :halt(:pack(gear) | :pocket(gear)) | :keep(gear) | :toward(_, :borrow(gear)) =>
+      usefulness(gear, prompt.porter, scene)
+    :toward(other, :lend(gear)) => usefulness(gear, other, scene)
     :halt(:favor) => match scene.kit.held_by(:place(place)).first() {
-      some(gear) => "Earns the {gear.name}. {usefulness(gear, load, places_above(place))}"
+      some(gear) => "Earns the {gear.name}. {usefulness(gear, prompt.porter, scene)}"
       none => "There's nothing left to pay you with."
     }
     :halt(:rest) => "Lets the others catch up, or get ahead."
@@ -138,12 +137,11 @@ pub fn advice(choice: Choice, prompt: Prompt, scene: Scene) -> Text {
   }
 }
 
-fn places_above(place: Place) -> List<Place> { Place.all.filter(other => place.leads_to(other)) }
+fn usefulness(gear: Gear, porter: Porter, scene: Scene) -> Text {
+  if gear == :lantern { return "Nobody can set off after dark without it." }
 
-fn usefulness(gear: Gear, load: Load, places: [Place]) -> Text {
-  if gear == :lantern { return "Only its holder can go on after {time_text(dusk)}." }
-
-  helped = places.filter(place => fit(load, place) != :easy and tool_for(load, place) == gear)
+  load = porter.load
+  helped = scene.walker(porter).places_ahead().filter(place => gear.helps(load, place))
   if helped.is_empty() { return "The {load.name} won't need it." }
   "Helps the {load.name} {helped.map(at).join(" and ")}."
 }
