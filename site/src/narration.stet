@@ -7,6 +7,7 @@ import ./equipment { Gear }
 import ./mountain { Place }
 import ./porters { Load, Porter }
 import ./scene { Walker }
+import ./voices { small_talk }
 
 // `index` is the line's position in the log, so both sides of a meeting have the same one.
 pub data Line { key index: Int, text: Text, met: Porter?, is_improvised: Bool }
@@ -41,7 +42,7 @@ pub fn sentence(entry: Entry, teller: Porter?) -> Text? {
     :chose(_, :toward(other, gesture)) => if entry.porter == teller {
       as_the_doer(gesture, other)
     } else if other == teller {
-      as_the_receiver(gesture, entry.porter, other.load)
+      as_the_receiver(gesture, entry.porter, other.load, entry.place())
     } else {
       as_a_bystander(gesture, entry.porter, other)
     }
@@ -72,9 +73,9 @@ fn meeting(entry: Entry, host: Porter, teller: Porter?) -> Text {
   "At {time_text(entry.scene.now)} {at(entry.place())} {newcomer} found {found}{plight}."
 }
 
-table as_the_doer(gesture: Gesture, other: Porter) -> Text {
+table as_the_doer(gesture: Gesture, other: Porter) -> Text? {
   :help         | _ => "I got {other.title} through, doing most of the lifting."
-  :greet        | _ => "I had a friendly word with {other.title}."
+  :greet        | _ => none
   :lend(gear)   | _ => "I gave {other.title} the {gear.name}, and ask no thanks."
   :borrow(gear) | _ => "I borrowed the {gear.name} from {other.title}, who could spare it."
   :block        | _ => "I may have been slightly in {other.title}'s way."
@@ -83,20 +84,20 @@ table as_the_doer(gesture: Gesture, other: Porter) -> Text {
   :abandon      | _ => "{other.title} seemed to have things in hand."
 }
 
-table as_the_receiver(gesture: Gesture, doer: Porter, load: Load) -> Text {
-  :help         | _ | _ => "{doer.title} held one corner while I got the {load.name} through."
-  :greet        | _ | _ => "{doer.title} said something about the weather."
-  :lend(gear)   | _ | _ => "{doer.title} had me carry the {gear.name} as well."
-  :borrow(gear) | _ | _ => "{doer.title} made off with my {gear.name}."
-  :block        | _ | _ => "{doer.title} parked a {doer.load.name} in my path, and cost me forty minutes."
-  :go_around    | _ | _ => "{doer.title} edged past, avoiding my eye."
-  :climb_over   | _ | _ => "{doer.title} walked over my {load.name} in nailed boots."
-  :abandon      | _ | _ => "{doer.title} looked back once, and left me there."
+table as_the_receiver(gesture: Gesture, doer: Porter, load: Load, place: Place) -> Text {
+  :help         | _ | _ | _ => "{doer.title} held one corner while I got the {load.name} through."
+  :greet        | _ | _ | _ => "{doer.title} {small_talk(doer, place)}."
+  :lend(gear)   | _ | _ | _ => "{doer.title} had me carry the {gear.name} as well."
+  :borrow(gear) | _ | _ | _ => "{doer.title} made off with my {gear.name}."
+  :block        | _ | _ | _ => "{doer.title} parked a {doer.load.name} in my path, and cost me forty minutes."
+  :go_around    | _ | _ | _ => "{doer.title} edged past, avoiding my eye."
+  :climb_over   | _ | _ | _ => "{doer.title} walked over my {load.name} in nailed boots."
+  :abandon      | _ | _ | _ => "{doer.title} looked back once, and left me there."
 }
 
-table as_a_bystander(gesture: Gesture, doer: Porter, other: Porter) -> Text {
+table as_a_bystander(gesture: Gesture, doer: Porter, other: Porter) -> Text? {
   :help         | _ | _ => "{doer.title} helped {other.title} through."
-  :greet        | _ | _ => "{doer.title} greeted {other.title}."
+  :greet        | _ | _ => none
   :lend(gear)   | _ | _ => "{doer.title} lent {other.title} the {gear.name}."
   :borrow(gear) | _ | _ => "{doer.title} borrowed the {gear.name} from {other.title}."
   :block        | _ | _ => "{doer.title} blocked {other.title}'s way."

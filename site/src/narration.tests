@@ -24,6 +24,14 @@ test "two porters tell of the same meeting in their own ways" {
   expect hers.lines[2].index == his.lines[0].index
 }
 
+test "a greeting is told only by the porter who heard it" {
+  day = tell(lived([hasty_berta, after_hasty_berta]), :anselm)
+  greeting =
+    day.log.first_where(entry => entry.deed is :chose(_, :toward(:berta, :greet))) else never
+  expect sentence(greeting, :berta) == "Anselm chimed."
+  expect sentence(greeting, :anselm) is none
+}
+
 test "a fate says where the day ended" {
   expect fate(tell(lived([kind_berta]), none).scene.walker(:berta))
     == "spent the night in the Gully"

@@ -1,6 +1,7 @@
 // Who the porters are, and how they sound in the guest book.
 import ./porters { Porter }
 import ./scene { Walker }
+import ./mountain
 
 pub table introduction(porter: Porter) -> Str {
   :berta  => "You are Berta, who has carried up this mountain for thirty years and has never once measured anything."
@@ -18,6 +19,30 @@ pub table opening(porter: Porter) -> Str {
   :odile  => "Log of the bathtub. Wind westerly, plug in."
 }
 
+// What a porter is heard to do by way of a greeting.
+pub table small_talk(porter: Porter, place: mountain.Place) -> Str {
+  :berta  | :station or :chapel => "told me I was lifting it wrong"
+  :berta  | :dairy              => "said the mountain was steeper in her day"
+  :berta  | :glacier or :ridge  => "offered me a mint from behind the cushions"
+  :berta  | _                   => "grunted, not unkindly"
+  :anselm | :station or :chapel => "told me the time, twice"
+  :anselm | :dairy              => "asked whether cheese was bad for clockwork"
+  :anselm | :glacier or :ridge  => "asked me to look down for him"
+  :anselm | _                   => "chimed"
+  :ilse   | :station or :chapel => "nodded"
+  :ilse   | :dairy              => "cracked a walnut in her elbow, and gave me half"
+  :ilse   | :glacier or :ridge  => "called it fresh"
+  :ilse   | _                   => "very nearly spoke"
+  :matteo | :station or :chapel => "asked if I had seen his Hamlet"
+  :matteo | :dairy              => "introduced me to his reflection"
+  :matteo | :glacier or :ridge  => "recited something at the abyss"
+  :matteo | _                   => "showed me how tired I looked"
+  :odile  | :station or :chapel => "asked my name and port of origin"
+  :odile  | :dairy              => "warned me about scurvy"
+  :odile  | :glacier or :ridge  => "said she had seen worse off Cape Horn"
+  :odile  | _                   => "hailed me from two feet away"
+}
+
 pub type Outcome = perfect | dented | benighted
 
 pub fn outcome(walker: Walker) -> Outcome {
@@ -27,7 +52,7 @@ pub fn outcome(walker: Walker) -> Outcome {
 pub table closing(porter: Porter, ending: Outcome) -> Str {
   :berta  | :perfect   => "I am sitting on it now, and don't intend to get up."
   :berta  | :dented    => "It was like that when I got it."
-  :berta  | :benighted => "I have slept on worse. Written at breakfast."
+  :berta  | :benighted => "I have slept on worse. In fact I own worse."
   :anselm | :perfect   => "It has not lost a second. I have lost about a year."
   :anselm | :dented    => "It now strikes thirteen. Please don't write to my uncle."
   :anselm | :benighted => "It struck every quarter of the night. I counted."
