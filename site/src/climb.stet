@@ -9,7 +9,7 @@ import ./notebook { Notebook }
 import ./porters { Porter, porter_count }
 import ./temperament { conduct }
 import ./voices { introduction }
-import ./wording { activity, advice, cost, label, situation, traits }
+import ./wording { advice, cost, label, situation, status, traits }
 
 pub view Climb(player: Porter) {
   <div class="climb" style.--porter={player.color}>
@@ -43,7 +43,13 @@ pub view Climb(player: Porter) {
 }
 
 view Meanwhile(player: Porter) {
-  <p class="prose introduction">"You are {activity(game.shown_scene.walker(player).stage)}…"</p>
+  <p class="prose introduction">
+    if game.is_rewinding {
+      "The same morning begins again…"
+    } else {
+      "You are {status(game.shown_scene.walker(player))}…"
+    }
+  </p>
 }
 
 view Question(prompt: Prompt) {

@@ -9,7 +9,7 @@ test "a rescue on the second climb changes how the first one ended" {
   expect tab.texts(css(".fate")) == ["Berta spent the night in the Gully."]
   expect tab.count(css(".former-fate")) == 0
 
-  tab.click("Wake up as Anselm")
+  click_all(tab, ["Wake up as Anselm"])
   expect tab.texts(css(".hindsight p"))
     == ["Berta got stuck in the Gully at 10:50, and spent the night in the Gully."]
 

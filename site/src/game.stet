@@ -9,6 +9,7 @@ import ./story { Story }
 const shortest_playback_ms = 500.0
 const longest_playback_ms = 5000.0
 const ms_per_minute = 22.0
+const rewind_ms = 2200.0
 
 live saved = storage.slot("story", Story(), on.outside_change: skip_ahead())
 
@@ -24,7 +25,10 @@ pub live time =
   @playhead else F64(if @day.log.is_empty() { Porter.berta.sets_out } else { @day.scene.now })
 
 pub live minute = @time.floor().to_int() else never
-pub live shown_scene = scene_at(@day, F64(@minute))
+
+// Between two climbs, the day that has just ended runs backward to the morning.
+pub live is_rewinding = @is_playing and @minute > @day.scene.now
+pub live shown_scene = scene_at(if @is_rewinding { @last_telling } else { @day }, F64(@minute))
 pub live shown_log = @day.log.filter(entry => entry.scene.now <= @minute)
 
 pub fn choose(choice: Choice) {
@@ -38,9 +42,17 @@ pub fn undo() {
   @saved.change(it => it.undo())
 }
 
-pub fn move_on() { @saved.change(it => it.move_on()) }
+pub fn move_on() {
+  start = @time
+  @saved.change(it => it.move_on())
+  if not @current.is_told() { play_from(start) }
+}
 
-pub fn relive(porter: Porter) { @saved.change(it => it.relive(porter)) }
+pub fn relive(porter: Porter) {
+  start = @time
+  @saved.change(it => it.relive(porter))
+  play_from(start)
+}
 
 pub fn keep_old_climb() {
   skip_ahead()
@@ -67,8 +79,13 @@ action play_from(start: F64) {
   @playhead = none
 }
 
+fn playback_ms(minutes: F64) -> F64 {
+  if minutes < 0.0 { return rewind_ms }
+  (minutes * ms_per_minute).clamp(shortest_playback_ms, longest_playback_ms)
+}
+
 fn sweep(start: F64, end: F64) {
-  length = ((end - start) * ms_per_minute).clamp(shortest_playback_ms, longest_playback_ms)
+  length = playback_ms(end - start)
   @playhead = start
   first_frame = await Window.next_frame()
   loop {

@@ -9,9 +9,13 @@ test "five climbs, clicked through, fill the guest book" {
   tab = begin()
   for index, record in lived(perfect_day) {
     for decision in record { click_all(tab, [label(decision.choice, decision.place)]) }
-    tab.click(
-      if index < 4 { "Wake up as {Porter.all[index + 1].title}" } else { "Open the guest book" }
-    )
+    onward = if index < 4 {
+      "Wake up as {Porter.all[index + 1].title}"
+    } else {
+      "Open the guest book"
+    }
+
+    click_all(tab, [onward])
   }
 
   expect tab.texts(css(".account h3")) == ["Berta", "Anselm", "Ilse", "Matteo", "Odile"]

@@ -1,5 +1,5 @@
 import test_tabs { css, open_tab, wait }
-import ./browsing { begin, click_all, options }
+import ./browsing { begin, click_all, options, wedge_berta }
 
 with test_tabs
 
@@ -57,4 +57,19 @@ test "someone who asks for less motion sees the porter arrive at once" {
   click_all(tab, ["Take nothing"])
   tab.click("Make for the Footbridge")
   expect tab.texts(css(".watch time")) == ["8:30"]
+}
+
+test "between climbs the day runs backward, and then the next porter is asked" {
+  tab = begin()
+  click_all(tab, wedge_berta)
+  tab.click("Wake up as Anselm")
+  wait(500ms)
+  expect tab.is_visible("The same morning begins again…") and options(tab) == []
+  expect tab.count(css(".figure.stuck")) == 1
+
+  wait(2s)
+  expect tab.texts(css(".watch time")) == ["8:20"]
+  expect tab.count(css(".figure.stuck")) == 0
+  expect options(tab)
+    == ["Take the blanket", "Take the crampons", "Take nothing", "Sit for a while"]
 }

@@ -6,7 +6,7 @@ with test_tabs
 test "the notebook tells of a meeting, and of what the rescued porter improvises" {
   tab = begin()
   click_all(tab, wedge_berta)
-  tab.click("Wake up as Anselm")
+  click_all(tab, ["Wake up as Anselm"])
   click_all(tab, follow_berta[..6])
   expect tab.texts(css(".surprise")) == ["“Berta had me carry the rope as well.”"]
 

@@ -6,7 +6,7 @@ with test_tabs
 test "the cards show where each porter is, and the temperament that they were given" {
   tab = begin()
   click_all(tab, wedge_berta)
-  tab.click("Wake up as Anselm")
+  click_all(tab, ["Wake up as Anselm"])
   click_all(tab, follow_berta)
   expect tab.texts(css(".doing"))[..3] == ["stuck in the Gully", "in the Gully", "not yet lived"]
   expect tab.texts(css(".roster [data-porter=berta] .trait")) == ["careful", "kind"]
@@ -16,7 +16,7 @@ test "the cards show where each porter is, and the temperament that they were gi
 test "a borrowed rope moves from one card to the other" {
   tab = begin()
   click_all(tab, wedge_berta)
-  tab.click("Wake up as Anselm")
+  click_all(tab, ["Wake up as Anselm"])
   click_all(tab, follow_berta[..4])
   expect tab.count(css(".roster [data-porter=berta] [data-gear=rope]")) == 1
 

@@ -1,7 +1,7 @@
 // Who the porters are, and how they sound in the guest book.
 import ./porters { Porter }
 import ./scene { Walker }
-import ./mountain
+import ./mountain { Place }
 
 pub table introduction(porter: Porter) -> Str {
   :berta  => "You are Berta, who has carried up this mountain for thirty years and has never once measured anything."
@@ -20,7 +20,7 @@ pub table opening(porter: Porter) -> Str {
 }
 
 // What a porter is heard to do by way of a greeting.
-pub table small_talk(porter: Porter, place: mountain.Place) -> Str {
+pub table small_talk(porter: Porter, place: Place) -> Str {
   :berta  | :station or :chapel => "told me I was lifting it wrong"
   :berta  | :dairy              => "said the mountain was steeper in her day"
   :berta  | :glacier or :ridge  => "offered me a mint from behind the cushions"
