@@ -1,13 +1,24 @@
+import widgets/tooltips
 import ./climb { Climb }
 import ./clock { dusk, time_text }
 import ./game
+import ./hotkeys
 import ./hut { Hut }
 import ./map { MountainMap }
 import ./roster { Roster }
 
+// Each new question or screen begins at its top.
+task scroll_to_top {
+  restart on game.current
+
+  Window.scroll("html", 0, 0)
+  if not game.current.is_told() { Window.scroll("panel", 0, 0) }
+}
+
 view Page() {
-  <main class="light">
+  <main class="light" on.keydown={hotkeys.press(event)}>
     if game.current.is_told() { <Hut/> } else { <Outdoors/> }
+    <tooltips.Tooltips/>
   </main>
 }
 
@@ -18,7 +29,7 @@ view Outdoors() {
       if game.current.player is not none { <Watch/> }
     </div>
     <Roster scene={game.shown_scene} records={game.current.records} player={game.current.player}/>
-    <div class="panel">
+    <div class="panel" id="panel">
       if game.current.player is some(player) { <Climb player={player}/> } else { <Welcome/> }
     </div>
   </div>

@@ -10,7 +10,7 @@ h2 { font-size: 1.5rem; color: var(--porter); }
 
 .option {
   display: grid;
-  grid-template-columns: 1fr auto;
+  grid-template-columns: auto 1fr auto;
   gap: 0 0.6rem;
   align-items: baseline;
   height: auto;
@@ -26,4 +26,4 @@ h2 { font-size: 1.5rem; color: var(--porter); }
 .option:hover { border-color: var(--porter); box-shadow: 0 0 0 1px var(--porter); }
 .option strong { font-size: 1rem; }
 .cost, .small-print { font-size: 0.85rem; color: var(--faded); }
-.small-print { grid-column: 1 / -1; line-height: 1.5; }
+.small-print { grid-column: 2 / -1; line-height: 1.5; }

@@ -18,14 +18,9 @@ pub view Climb(player: Porter) {
         <p class="eyebrow">"Climb {Int(player) + 1} of {porter_count}"</p>
         <h2>"{player.title} and the {player.load.name}"</h2>
       </hgroup>
-      <button class="ghost small" disabled={not game.current.can_undo()} on.click={game.undo()}>
-        <Icon name={icons.undo_2}/>"Undo"
-      </button>
-      <button class="ghost small" disabled={not game.is_playing} on.click={game.skip_ahead()}>
-        <Icon name={icons.fast_forward}/>"Skip"
-      </button>
+      <Controls/>
     </header>
-    <section class="turn" tabindex="-1" aria-live="polite">
+    <section class="turn" tabindex="-1" aria-live="polite" autofocus={not game.is_playing}>
       if game.is_playing {
         <Meanwhile player={player}/>
       } else if game.day.prompt is some(prompt) {
@@ -40,6 +35,27 @@ pub view Climb(player: Porter) {
     }
     <Notebook reports={reports(game.shown_log, game.current.records, player)}/>
   </div>
+}
+
+view Controls() {
+  <button
+    class="ghost small"
+    data-tip="Take back your last choice"
+    data-tip-keys="U"
+    disabled={not game.current.can_undo()}
+    on.click={game.undo()}
+  >
+    <Icon name={icons.undo_2}/>"Undo"
+  </button>
+  <button
+    class="ghost small"
+    data-tip="Skip to the next choice"
+    data-tip-keys="S"
+    disabled={not game.is_playing}
+    on.click={game.skip_ahead()}
+  >
+    <Icon name={icons.fast_forward}/>"Skip"
+  </button>
 }
 
 view Meanwhile(player: Porter) {
@@ -77,6 +93,7 @@ view Option(choice: Choice, prompt: Prompt, number: Int) {
     aria-describedby="cost-{number} advice-{number}"
     on.click={game.choose(choice)}
   >
+    <kbd>"{number}"</kbd>
     <strong>{@name}</strong>
     <span class="cost" id="cost-{number}">{cost(choice)}</span>
     <span class="small-print" id="advice-{number}">

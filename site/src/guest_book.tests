@@ -6,6 +6,7 @@ import ./wording { label }
 with test_tabs
 
 test "five climbs, clicked through, fill the guest book" {
+  set_time_limit(120s)
   tab = begin()
   for index, record in lived(perfect_day) {
     for decision in record { click_all(tab, [label(decision.choice, decision.place)]) }

@@ -1,0 +1,23 @@
+import test_tabs { css, wait }
+import ./browsing { begin, options }
+
+with test_tabs
+
+test "a number picks an option, but not while the last one is playing out" {
+  tab = begin()
+  tab.press("2")
+  tab.press("1")
+  tab.press("s")
+  expect tab.texts(css(".report")) == ["I took the blanket from the shed."]
+
+  tab.press("9")
+  tab.press("u")
+  expect options(tab).has("Take the blanket")
+}
+
+test "each new question gets the focus" {
+  tab = begin()
+  tab.click("Take nothing")
+  wait(1s)
+  expect tab.is_focused(css(".turn"))
+}
