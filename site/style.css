@@ -12,6 +12,7 @@
 }
 
 body, main { background: var(--paper); color: var(--ink); }
+h1, h2, h3, h4, p { margin: 0; }
 h1, h2, h3 { font-family: var(--font-heading); }
 
 .portrait { grid-row: span 2; width: 2.8rem; }
@@ -27,6 +28,8 @@ h1, h2, h3 { font-family: var(--font-heading); }
 
 /* The button that moves the story on. */
 .onward { height: 2.9rem; font-size: 1rem; }
+
+.aside-button { justify-self: center; border: 1px solid var(--rule); background: var(--paper); }
 
 .trait { margin-right: 0.35em; padding: 0.1em 0.5em; border-radius: 1em; font-size: 0.74rem; font-weight: 600; }
 .trait.bold { background: #fbe0c8; color: #8c3d08; }

@@ -19,6 +19,3 @@
 }
 
 .watch time { font: 700 2.5em/1.1 var(--font-heading); font-variant-numeric: lining-nums tabular-nums; }
-
-.welcome { display: grid; gap: 1rem; align-content: center; min-height: 100%; }
-.welcome h1 { font-size: clamp(2.4rem, 4vw, 3.6rem); line-height: 1; color: #b93a32; }

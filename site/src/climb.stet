@@ -7,6 +7,7 @@ import ./game
 import ./news { reports, surprises }
 import ./notebook { Notebook }
 import ./porters { Porter, porter_count }
+import ./start_over { StartOver }
 import ./temperament { conduct }
 import ./voices { introduction }
 import ./wording { advice, cost, label, situation, status, traits }
@@ -31,9 +32,12 @@ pub view Climb(player: Porter) {
     </section>
     if game.day.prompt is not none { <Hindsight player={player}/> }
     if game.current.is_reliving() {
-      <button on.click={game.keep_old_climb()}>"Keep the old climb instead"</button>
+      <button class="aside-button" on.click={game.keep_old_climb()}>
+        "Keep the old climb instead"
+      </button>
     }
     <Notebook reports={reports(game.shown_log, game.current.records, player)}/>
+    <StartOver/>
   </div>
 }
 

@@ -35,3 +35,13 @@ test "a save that makes no sense starts the story over" {
   tab.reload()
   expect tab.is_visible("Pick up the sofa")
 }
+
+test "the story can be thrown away in the middle of a walk" {
+  tab = begin()
+  click_all(tab, ["Take nothing", "Take the ferry and leave it", "Press on"])
+  tab.click("Make for the Larch Wood")
+  tab.click("Start a new story")
+  tab.click("Tear them out")
+  click_all(tab, ["Pick up the sofa"])
+  expect tab.texts(css(".watch time")) == ["8:00"] and tab.count(css(".report")) == 0
+}

@@ -15,8 +15,14 @@ pub view Furniture(load: Load, dents: Int = 0) {
       :bathtub => <Bathtub/>
     }
     for dent in 0..min(dents, plasters.size) {
-      <g class="plaster" transform="translate({plasters[dent].0} {plasters[dent].1}) rotate(35)">
-        <path d="M-5-1.5h10v3h-10zM-1.5-5h3v10h-3z" fill="#f6e2bb" stroke-width="0.5"/>
+      <g
+        class="plaster"
+        fill="#f6e2bb"
+        stroke-width="0.5"
+        transform="translate({plasters[dent].0} {plasters[dent].1}) rotate(35)"
+      >
+        <path d="M-5-1.5h10v3h-10z"/>
+        <path d="M-1.5-5h3v10h-3z"/>
       </g>
     }
   </g>

@@ -59,7 +59,10 @@ pub fn keep_old_climb() {
   @saved.change(it => it.keep_old_climb())
 }
 
-pub fn start_over() { @saved.set(Story()) }
+pub fn start_over() {
+  skip_ahead()
+  @saved.set(Story())
+}
 
 pub fn skip_ahead() {
   play_from.stop()

@@ -16,9 +16,9 @@ h3 { display: flex; align-items: end; gap: 0.5rem; font-size: 1.7rem; font-style
 h3, .remark { color: var(--porter); }
 h4 { margin: 1rem 0 0.2rem; }
 .remark { margin-top: 0.5rem; font-weight: 700; }
-.closing { flex: 1; margin: 1rem 0; }
+.closing { margin-top: 1rem; }
 
-.relive { font: 600 0.85rem var(--font-sans); }
+.relive { margin: 0.7rem 0 0.4rem; font: 600 0.85rem var(--font-sans); }
 
 .improvised { color: #4d5c78; }
 .meeting { padding: 0.1rem 0.35rem; border-radius: 3px; background: #fbeebd; color: var(--ink); }

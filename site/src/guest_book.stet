@@ -41,6 +41,9 @@ view Account(day: Day, teller: Porter, on.open: Int, on.relive) {
 
   <article class="account" data-porter={teller.name} style.--porter={teller.color}>
     <h3><Portrait load={teller.load} dents={@walker.dents}/>{teller.title}</h3>
+    <button class="relive aside-button" on.click={on.relive()}>
+      "Live {teller.title}'s climb again"
+    </button>
     <p class="remark">{opening(teller)}</p>
     for passage in passages(day.log, day.records, teller) {
       <h4 class="eyebrow">"{time_text(passage.arrived_at)} · {passage.place.title}"</h4>
@@ -49,7 +52,6 @@ view Account(day: Day, teller: Porter, on.open: Int, on.relive) {
       </p>
     }
     <p class="remark closing">{closing(teller, outcome(@walker))}</p>
-    <button class="relive" on.click={on.relive()}>"Live {teller.title}'s climb again"</button>
   </article>
 }
 

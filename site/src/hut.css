@@ -3,4 +3,3 @@
 
 header { display: grid; gap: 0.4rem; text-align: center; color: var(--paper); }
 h1 { font-size: clamp(1.6rem, 3.5vw, 2.6rem); }
-.start-over { justify-self: center; }

@@ -1,10 +1,10 @@
 // The last screen, inside the hut.
-import widgets/dialog
 import ./game
 import ./guest_book { GuestBook }
 import ./parlor { Parlor }
 import ./porters { porter_count }
 import ./replay { Replay }
+import ./start_over { StartOver }
 import ./voices { outcome, verdict }
 
 pub view Hut() {
@@ -20,22 +20,7 @@ pub view Hut() {
       </header>
       <GuestBook day={game.day} on.relive={game.relive(value)}/>
       <Replay day={game.day}/>
-      <button class="start-over" on.click={ask_to_start_over()}>"Start a new story"</button>
+      <StartOver/>
     </div>
-    <dialog.ConfirmDialog/>
   </div>
-}
-
-action ask_to_start_over() {
-  skip if running
-
-  detail = "All five climbs will be forgotten."
-  if await dialog.confirm(
-    "Tear out these pages?",
-    detail: detail,
-    accept: "Tear them out",
-    is_destructive: true,
-  ) {
-    game.start_over()
-  }
 }

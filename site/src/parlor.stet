@@ -38,7 +38,7 @@ view Delivery(porter: Porter, walker: Walker) {
   >
     if walker.stage == :home {
       <Furniture load={porter.load} dents={walker.dents}/>
-      <g transform="translate({if porter.load is :sofa | :bathtub { -39 } else { -22 }} 2)">
+      <g transform="translate({if porter.load is :sofa | :bathtub { -41 } else { -26 }} 2)">
         <Guest porter={porter}/>
       </g>
     } else {
