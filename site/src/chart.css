@@ -6,3 +6,7 @@ text { font: 13px var(--font-sans); fill: var(--faded); }
 .now { stroke: var(--ink); stroke-dasharray: 3 3; }
 polyline { fill: none; stroke-width: 2.5; stroke-linejoin: round; }
 circle { fill: #f7cd4680; stroke: var(--ink); }
+
+@media (max-width: 36rem) {
+  text { font-size: 15px; }
+}

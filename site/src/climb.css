@@ -1,7 +1,6 @@
 .climb { display: grid; gap: 1.1rem; }
-header { display: flex; align-items: end; }
-hgroup { flex: 1; }
-h2 { font-size: 1.5rem; color: var(--porter); }
+header { display: grid; grid-template-columns: 1fr auto auto; align-items: center; }
+h2 { grid-column: 1 / -1; font-size: 1.7rem; color: var(--porter); }
 
 .turn { display: grid; gap: 0.6rem; align-content: start; min-height: 22rem; outline: none; }
 .introduction { font-style: italic; color: var(--faded); margin-bottom: 0.4rem; }
@@ -27,3 +26,13 @@ h2 { font-size: 1.5rem; color: var(--porter); }
 .option strong { font-size: 1rem; }
 .cost, .small-print { font-size: 0.85rem; color: var(--faded); }
 .small-print { grid-column: 2 / -1; line-height: 1.5; }
+
+@media (max-width: 52rem) {
+  .turn { min-height: 14rem; }
+}
+
+@media (hover: none) {
+  .option { grid-template-columns: 1fr auto; }
+  .small-print { grid-column: 1 / -1; }
+  kbd { display: none; }
+}

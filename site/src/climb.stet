@@ -15,11 +15,9 @@ import ./wording { advice, cost, label, situation, status, traits }
 pub view Climb(player: Porter) {
   <div class="climb" style.--porter={player.color}>
     <header>
-      <hgroup>
-        <p class="eyebrow">"Climb {Int(player) + 1} of {porter_count}"</p>
-        <h2>"{player.title} and the {player.load.name}"</h2>
-      </hgroup>
+      <p class="eyebrow">"Climb {Int(player) + 1} of {porter_count}"</p>
       <Controls/>
+      <h2>"{player.title} and the {player.load.name}"</h2>
     </header>
     <section class="turn" tabindex="-1" aria-live="polite" autofocus={not game.is_playing}>
       if game.is_playing {

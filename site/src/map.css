@@ -11,3 +11,9 @@ text { text-anchor: middle; }
 .easy rect { fill: #35753a; }
 .awkward rect { fill: #a35c0c; }
 .hopeless rect { fill: #a3261f; }
+
+/* On a phone the whole mountain is small, so the signs and the porters are drawn larger. */
+@media (max-width: 36rem) {
+  .map { --figure-scale: 1.6; }
+  .signpost { scale: 1.6; }
+}

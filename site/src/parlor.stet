@@ -12,7 +12,7 @@ table floor_position(load: Load) -> Int {
 }
 
 pub view Parlor(scene: Scene) {
-  <svg class="parlor" viewBox="60 0 1120 300" role="img" aria-label="Inside the hut">
+  <svg class="parlor" viewBox="15 0 1120 300" role="img" aria-label="Inside the hut">
     <rect x="-1500" width="4200" height="300" fill="#c8955c"/>
     for plank in 1..8 {
       <path d="M-1500 {plank * 32}h4200" stroke="#b07f4a" stroke-width="2"/>

@@ -27,3 +27,15 @@ li {
 strong { margin-right: 0.3rem; font: 700 1.1rem/1.4rem var(--font-heading); color: var(--porter); }
 .traits { display: flex; flex-wrap: wrap; align-items: start; min-height: 1.3rem; }
 .doing { grid-column: 1 / -1; font-size: 0.8rem; color: var(--faded); }
+
+@media (max-width: 80rem) {
+  li { display: block; min-height: 6.4rem; }
+  li :global(.portrait) { display: none; }
+}
+
+@media (max-width: 52rem) {
+  li { min-height: 4.2rem; padding: 0.2rem 0.3rem; }
+  strong { font-size: 0.95rem; }
+  .trait { margin-right: 0.1em; padding: 0 0.25em; font-size: 0.62rem; }
+  .doing { display: none; }
+}
