@@ -1,5 +1,5 @@
-import test_tabs { css }
-import ./browsing { click_all, open_hut }
+import test_tabs { css, open_tab, wait }
+import ./browsing { begin, click_all, open_hut, options }
 import ./playing { lived, perfect_day }
 
 with test_tabs
@@ -11,4 +11,23 @@ test "the hut and a climb both fit a phone" {
   expect not tab.overflows_horizontally(css("html"))
   click_all(tab, ["Live Matteo's climb again"])
   expect not tab.overflows_horizontally(css("html"))
+}
+
+test "two tabs share one story" {
+  first = begin()
+  second = open_tab("/")
+  first.click("Take the rope")
+  second.click("Make for the Footbridge")
+  wait(1s)
+  for tab in [first, second] {
+    expect options(tab) == ["Use the rope", "Inch along", "Take it at a run"]
+    expect tab.texts(css(".watch time")) == ["8:30"]
+  }
+}
+
+test "clicking about at random breaks nothing" {
+  set_time_limit(120s)
+  tab = open_hut(lived(perfect_day))
+  tab.run_random_steps(60)
+  expect tab.count(css(".map")) > 0
 }

@@ -1,4 +1,4 @@
-import test_tabs { css, open_tab }
+import test_tabs { css, open_tab, wait }
 import ./browsing { begin, click_all, options }
 
 with test_tabs
@@ -44,4 +44,18 @@ test "the story can be thrown away in the middle of a walk" {
   tab.click("Tear them out")
   click_all(tab, ["Pick up the sofa"])
   expect tab.texts(css(".watch time")) == ["8:00"] and tab.count(css(".report")) == 0
+}
+
+test "a double click makes one choice" {
+  tab = begin()
+  tab.double_click("Take the rope")
+  wait(1s)
+  expect tab.texts(css(".report")) == ["I took the rope from the shed."]
+}
+
+test "the story can be played when the browser won't save it" {
+  tab = begin()
+  tab.set_storage_full(true)
+  click_all(tab, ["Take the rope", "Make for the Footbridge"])
+  expect options(tab).has("Use the rope")
 }

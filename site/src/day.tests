@@ -44,3 +44,16 @@ test "when the rope has gone, a bold porter runs the bridge" {
   day = tell(lived([hasty_berta, [], [:halt(:pack(:rope)), :ferry(false)]]), none)
   expect improvised(day, :berta)[..2] == [:halt(:press_on), :cross(:rush)]
 }
+
+test "at dusk, only the porter with the lantern goes on" {
+  // Either way, Berta reaches the Glacier at 16:40.
+  to_the_chapel: List<Choice> = [
+    :halt(:rest), :ferry(true), :halt(:press_on), :walk(:to_larches), :cross(:creep),
+    :walk(:from_larches),
+  ]
+  over_the_ice: List<Choice> = [:walk(:to_glacier), :cross(:creep)]
+  lit = lived([to_the_chapel + [:halt(:pocket(:lantern))] + over_the_ice])
+  unlit = lived([to_the_chapel + [:halt(:press_on), :walk(:to_glacier)]])
+  expect ending(tell(lit, none), :berta) == (:hut, "18:30", 0)
+  expect ending(tell(unlit, none), :berta) == (:glacier, "16:40", 0)
+}

@@ -1,5 +1,6 @@
 import test_tabs { css }
-import ./browsing { begin, click_all, follow_berta, wedge_berta }
+import ./browsing { begin, click_all, follow_berta, open_hut, wedge_berta }
+import ./playing { lived, perfect_day }
 
 with test_tabs
 
@@ -18,4 +19,16 @@ test "the notebook tells of a meeting, and of what the rescued porter improvises
   click_all(tab, ["Help Berta through"])
   expect tab.texts(css(".notebook time"))[..3] == ["11:40", "11:20", "11:20"]
   expect tab.texts(css(".excuse"))[0] == "Improvised: this never came up when you were Berta."
+}
+
+test "the notebook says which choice an earlier porter was denied, once the clock gets there" {
+  tab = open_hut(lived(perfect_day))
+  click_all(tab, ["Live Odile's climb again", "Take the blanket"])
+  tab.click("Take the ferry and send it back")
+  expect tab.count(css(".excuse")) == 0
+
+  tab.click("Skip")
+  expect tab.texts(css(".report")).has("Ilse took the rope from the shed.")
+  expect tab.texts(css(".excuse")).last()
+    == "Improvised: “Take the blanket” was no longer possible."
 }
