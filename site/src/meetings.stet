@@ -9,6 +9,14 @@ pub const help_minutes = 20
 pub const block_minutes = 40
 
 pub fn gestures(scene: Scene, porter: Porter, other: Porter) -> List<Gesture> {
+  claim every gesture in result {
+    if gesture is :lend(gear) { scene.kit.holds(porter, gear) }
+  }
+
+  claim every gesture in result {
+    if gesture is :borrow(gear) { scene.kit.holds(other, gear) }
+  }
+
   var found = List<Gesture>()
   if needs_a_hand(scene, other) { found.push(:help) }
 

@@ -7,6 +7,8 @@ import ./porters { Porter }
 import ./scene { Scene }
 
 pub fn options_for(scene: Scene, porter: Porter, topic: Topic) -> List<Choice> {
+  claim every option in result { is_within_reach(scene, porter, option) }
+
   place = scene.walker(porter).place
   match topic {
     :halt => pauses(scene, place).map(pause => Choice.halt(pause))
@@ -18,7 +20,24 @@ pub fn options_for(scene: Scene, porter: Porter, topic: Topic) -> List<Choice> {
   }
 }
 
+// Nobody is offered a piece to take, use or lend that's in someone else's hands or somewhere else,
+// and a piece can only be borrowed from its holder.
+spec fn is_within_reach(scene: Scene, porter: Porter, choice: Choice) -> Bool {
+  place = scene.walker(porter).place
+  match choice {
+    :halt(:pack(gear) | :pocket(gear)) => scene.kit.lies_at(place, gear)
+    :cross(:use_tool(gear)) => scene.kit.holds(porter, gear) or scene.kit.lies_at(place, gear)
+    :toward(_, :lend(gear)) => scene.kit.holds(porter, gear)
+    :toward(other, :borrow(gear)) => scene.kit.holds(other, gear)
+    else => true
+  }
+}
+
 fn pauses(scene: Scene, place: Place) -> List<Pause> {
+  claim every pause in result {
+    if pause is :pack(gear) | :pocket(gear) { scene.kit.lies_at(place, gear) }
+  }
+
   var found = List<Pause>()
   if place != :station and not scene.favors_done.has(place) { found.push(:favor) }
   for gear in scene.kit.held_by(:place(place)) {
@@ -29,6 +48,8 @@ fn pauses(scene: Scene, place: Place) -> List<Pause> {
 }
 
 fn routes(scene: Scene, place: Place) -> List<Choice> {
+  claim every route in result { route is :walk(_) | :ferry(_) }
+
   var found = List<Choice>()
   for trail in trails_from(place) {
     if trail != :ferry {
