@@ -59,3 +59,20 @@ test "the story can be played when the browser won't save it" {
   click_all(tab, ["Take the rope", "Make for the Footbridge"])
   expect options(tab).has("Use the rope")
 }
+
+test "after dark, the page doesn't promise a rescue" {
+  tab = begin()
+  click_all(tab, [
+    "Sit for a while",
+    "Take the ferry and send it back",
+    "Catch the goat",
+    "Make for the Larch Wood",
+    "Inch along",
+    "Make for the Chapel",
+    "Hang the bell",
+    "Make for the Ridge",
+    "Try it anyway",
+  ])
+  expect tab.texts(css(".watch time")) == ["17:10"] and tab.is_visible("Night has fallen")
+  expect tab.texts(css(".advice"))[0] == "Nobody is rescued after dark, so this ends your day."
+}

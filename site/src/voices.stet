@@ -50,7 +50,7 @@ pub fn outcome(walker: Walker) -> Outcome {
 }
 
 pub table closing(porter: Porter, ending: Outcome) -> Str {
-  :berta  | :perfect   => "I am sitting on it now, and don't intend to get up."
+  :berta  | :perfect   => "I am going to sit on it, and don't intend to get up."
   :berta  | :dented    => "It was like that when I got it."
   :berta  | :benighted => "I have slept on worse. In fact I own worse."
   :anselm | :perfect   => "It has not lost a second. I have lost about a year."

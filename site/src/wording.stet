@@ -1,6 +1,6 @@
 // How a question and its options are put to the player.
 import ./choices { Choice, Crossing, Gesture, Pause }
-import ./clock { duration_text, time_text }
+import ./clock { duration_text, dusk, time_text }
 import ./day { Prompt }
 import ./effects { minutes_for }
 import ./equipment { Gear, tool_for }
@@ -57,13 +57,13 @@ pub table activity(stage: Stage) -> Text {
   :asleep             => "still in bed"
   :walking(:ferry, _) => "crossing the lake"
   :walking(trail, _)  => "bound for the {trail.to.title}"
-  :halting or :ready  => "not going anywhere just yet"
+  :halting or :ready  => "stopping for breath"
   :facing             => "sizing things up"
   :creeping           => "inching along"
   :using(gear)        => "busy with the {gear.name}"
   :jammed or :waiting => "stuck fast and waiting for help"
   :forcing            => "stuck fast and trying brute force"
-  :camped(true)       => "stuck, and asleep"
+  :camped(true)       => "stuck, asleep and past helping until morning"
   :camped(false)      => "camped for the night"
   :home               => "in the hut"
 }
@@ -124,13 +124,16 @@ pub fn advice(choice: Choice, prompt: Prompt, scene: Scene) -> Text {
       some(gear) => "Earns the {gear.name}. {usefulness(gear, prompt.porter, scene)}"
       none => "There's nothing left to pay you with."
     }
+    :toward(_, :greet) => "You both carry on as you were."
+    :toward(other, :help) => "Gets the {other.load.name} past here safely."
     :halt(:rest) => "Lets the others catch up, or get ahead."
     :walk(trail) if trail.to.is_obstacle => forecast(trail, prompt.porter, scene)
     :ferry(true) => "It will be back by {time_text(scene.now + minutes_for(choice))}."
     :ferry(false) => "Everyone after you will have to walk."
     :cross(:rush) | :force => "Dents the {load.name}."
     :cross(:attempt) => "You will get stuck."
-    :wait_for_help => "Someone may come by, even someone you have yet to be."
+    :wait_for_help if scene.now >= dusk => "Nobody is rescued after dark, so this ends your day."
+    :wait_for_help => "Until dusk, if need be. Someone you have yet to be may come by."
     :toward(other, :block) => "Holds {other.title} up for {duration_text(block_minutes)}."
     :toward(other, :climb_over) => "Dents the {other.load.name}."
     else => ""
@@ -166,7 +169,6 @@ fn prospects(place: Place, porter: Porter, scene: Scene) -> Text {
 }
 
 pub fn cost(choice: Choice) -> Text {
-  if choice == :wait_for_help { return "till dusk?" }
   if minutes_for(choice) == 0 { "" } else { duration_text(minutes_for(choice)) }
 }
 
