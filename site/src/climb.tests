@@ -1,5 +1,5 @@
 import test_tabs { css, open_tab, wait }
-import ./browsing { begin, click_all, options }
+import ./browsing { begin, click_all, follow_berta, options, wedge_berta }
 
 with test_tabs
 
@@ -75,4 +75,31 @@ test "after dark, the page doesn't promise a rescue" {
   ])
   expect tab.texts(css(".watch time")) == ["17:10"] and tab.is_visible("Night has fallen")
   expect tab.texts(css(".advice"))[0] == "Nobody is rescued after dark, so this ends your day."
+}
+
+test "a fork says how each way will treat the load" {
+  tab = begin()
+  click_all(tab, [
+    "Take nothing",
+    "Take the ferry and leave it",
+    "Press on",
+    "Make for the Larch Wood",
+    "Inch along",
+    "Make for the Chapel",
+    "Press on",
+  ])
+  expect tab.texts(css(".cost")) == ["1 h 30", "2 h"]
+  expect tab.texts(css(".advice")) == [
+    "You'll stick without the rope, or help. Then 40 min to the Hut.",
+    "Awkward without the crampons. Then 50 min to the Hut.",
+  ]
+}
+
+test "the goat can only be caught once" {
+  tab = begin()
+  click_all(tab, wedge_berta)
+  click_all(tab, ["Wake up as Anselm"])
+  click_all(tab, follow_berta[..5])
+  expect tab.is_visible("The dairy is quiet. Somebody has already got the goat down.")
+  expect options(tab) == ["Press on", "Sit for a while"]
 }

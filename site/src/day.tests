@@ -57,3 +57,16 @@ test "at dusk, only the porter with the lantern goes on" {
   expect ending(tell(lit, none), :berta) == (:hut, "18:30", 0)
   expect ending(tell(unlit, none), :berta) == (:glacier, "16:40", 0)
 }
+
+test "16:30 is already too late to set off" {
+  berta: List<Choice> = [
+    :halt(:press_on), :ferry(false), :halt(:press_on), :walk(:to_gully), :cross(:attempt), :force,
+    :walk(:from_gully), :halt(:press_on), :walk(:to_glacier), :cross(:creep), :walk(:from_glacier),
+  ]
+  expect ending(tell(lived([berta]), none), :berta) == (:hut, "17:10", 1)
+
+  // That Berta left the Glacier at 16:20. This one is ready ten minutes later.
+  var scene = dawn([:berta])
+  scene.begin(:berta, :ready, 16 * 60 + 30)
+  expect cue_for(scene, :berta) == :camp
+}

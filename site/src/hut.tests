@@ -50,6 +50,7 @@ test "living a climb again rewrites the book" {
   tab.click("Open the guest book")
   expect tab.texts(css("h1")) == ["5 of 5 delivered, 4 without a dent"]
   expect tab.count(css(".parlor [data-load=bathtub] .plaster")) == 1
+  expect tab.texts(css(".closing")).last() == "She leaks, but outward, which makes a change."
 }
 
 test "a worse climb can be thrown away" {

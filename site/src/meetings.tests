@@ -1,5 +1,7 @@
 import ./choices { Choice }
+import ./cues { cue_for }
 import ./day { tell }
+import ./effects { carry_out }
 import ./playing { after_hasty_berta, ending, hasty_berta, improvised, kind_berta, lived }
 import ./scene { dawn }
 
@@ -70,4 +72,16 @@ test "the butter isn't passed to someone who's already through the Gully" {
   expect gestures(scene, :berta, :odile).has(:lend(:butter))
   scene.begin(:odile, :ready, 0)
   expect not gestures(scene, :berta, :odile).has(:lend(:butter))
+}
+
+test "a porter who has already said hello gets another say when the other gets stuck" {
+  var scene = dawn([:berta, :anselm])
+  for edit walker in scene.walkers { walker.place = :gully }
+  scene.begin(:berta, :facing, 0)
+  scene.begin(:anselm, :facing, 0)
+
+  carry_out(edit scene, :anselm, :toward(:berta, :greet))
+  expect cue_for(scene, :anselm) == :ask(:crossing)
+  carry_out(edit scene, :berta, :cross(:attempt))
+  expect cue_for(scene, :anselm) == :ask(:meeting(:berta))
 }
