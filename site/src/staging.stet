@@ -8,7 +8,7 @@ import ./scene { Scene, Walker }
 // Porters who would hide each other stand side by side. `aside` is how many places to the right.
 pub data Position { key porter: Porter, point: Point, aside: Int }
 
-const asides = [0, -1, 1, -2, 2]
+const asides = [0, -1, 1, 2, 3]
 const elbow_room = 36.0
 
 // The share of the ferry's trail that's behind a porter once they're ashore again.
@@ -22,7 +22,7 @@ pub fn scene_at(day: Day, time: F64) -> Scene {
 pub fn positions(scene: Scene, time: F64) -> List<Position> {
   var placed = List<Position>()
   for porter in Porter.all.sorted_by(porter => not scene.walker(porter).is_stuck()) {
-    if scene.walker(porter).stage is :untold | :asleep { continue }
+    if scene.walker(porter).stage is :untold | :asleep | :home { continue }
 
     point = whereabouts(scene.walker(porter), time)
     neighbors = placed.filter(other => other.point.distance_to(point) < elbow_room)

@@ -18,3 +18,7 @@ test "the ferry ends up where its passenger left it" {
   expect ferry_position(tell(lived([kind_berta]), none).scene, 720.0) == near_pier
   expect ferry_position(tell(lived([[:halt(:rest), :ferry(false)]]), none).scene, 720.0) == far_pier
 }
+
+test "a porter who has reached the hut is indoors" {
+  expect positions(tell(lived([hasty_berta]), none).scene, 1000.0) == []
+}

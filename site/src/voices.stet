@@ -8,7 +8,7 @@ pub table introduction(porter: Porter) -> Str {
   :anselm => "You are Anselm, a clockmaker's nephew. Berta started twenty minutes ago, and means to do just what you did."
   :ilse   => "You are Ilse, the blacksmith. You're up before Berta and Anselm, so whatever you take, they will find gone."
   :matteo => "You are Matteo, an actor between engagements. You have overslept, and will find whatever the others leave behind."
-  :odile  => "You are Odile, a retired sea captain, and the first one up. This is the last chance to put the day right."
+  :odile  => "You are Odile, a retired sea captain, and the first one up. All four of the others will follow in your wake."
 }
 
 pub table opening(porter: Porter) -> Str {
