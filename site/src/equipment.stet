@@ -1,5 +1,4 @@
 // The equipment, and who has it.
-import arrays
 import ./mountain { Place, fit }
 import ./porters { Load, Porter }
 
@@ -19,7 +18,10 @@ pub type Kit { holders: [Holder; 5] }
 pub fn Kit.new() -> Kit {
   claim every gear: Gear { result.lies_at(gear.home, gear) }
 
-  Kit { holders: arrays.map(Gear.all, gear => Holder.place(gear.home)) }
+  var holders = [Holder.place(:station); 5]
+  for index, gear in Gear.all { holders[index] = :place(gear.home) }
+
+  Kit { holders }
 }
 
 pub fn Kit.holder(self, gear: Gear) -> Holder { @holders[Int(gear)] }

@@ -1,5 +1,4 @@
 // The whole mountain at one moment.
-import arrays
 import ./equipment { Gear, Kit }
 import ./mountain { Place, Trail }
 import ./porters { Porter, porter_count }
@@ -45,10 +44,10 @@ pub data Scene {
 
 // A porter whose climb hasn't been lived yet isn't on the mountain.
 pub fn dawn(cast: [Porter]) -> Scene {
-  walkers = arrays.map(Porter.all, porter => Walker {
-    stage: if cast.has(porter) { :asleep } else { :untold },
-    busy_until: porter.sets_out,
-  })
+  var walkers = [Walker { stage: :untold, busy_until: 0 }; porter_count]
+  for porter in cast {
+    walkers[Int(porter)] = Walker { stage: :asleep, busy_until: porter.sets_out }
+  }
 
   Scene { walkers, kit: Kit() }
 }
