@@ -43,12 +43,11 @@ pub fn cue_for(scene: Scene, porter: Porter) -> Cue {
 }
 
 fn next_topic(scene: Scene, porter: Porter) -> Topic {
-  walker = scene.walker(porter)
   for other in scene.company(porter) {
-    if not walker.dealt_with.has(other) { return :meeting(other) }
+    if scene.has_say(porter, other) { return :meeting(other) }
   }
 
-  match walker.stage {
+  match scene.walker(porter).stage {
     :halting => :halt
     :facing => :crossing
     else => :route

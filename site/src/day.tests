@@ -1,4 +1,4 @@
-import ./playing { ending, hasty_berta, improvised, kind_berta, lived }
+import ./playing { decisions, ending, hasty_berta, improvised, kind_berta, lived, lived_in_a_crowd }
 
 test "the day waits for the player's first choice" {
   day = tell([[]], :berta)
@@ -69,4 +69,13 @@ test "16:30 is already too late to set off" {
   var scene = dawn([:berta])
   scene.begin(:berta, :ready, 16 * 60 + 30)
   expect cue_for(scene, :berta) == :camp
+}
+
+test "the player's porter makes just the choices that were given, once each and in order" (
+  seed: u64,
+) {
+  records = lived_in_a_crowd(seed)
+  for index, player in Porter.all {
+    expect decisions(tell(records[..=index].list(), player), player) == records[index]
+  }
 }

@@ -79,16 +79,12 @@ fn set_off(edit scene: Scene, porter: Porter, trail: Trail, minutes: Int) {
   scene.begin(porter, :walking(trail, since: scene.now), minutes)
   scene.walkers[Int(porter)].place = trail.to
   scene.walkers[Int(porter)].dealt_with = []
+  scene.walkers[Int(porter)].done_with = []
 }
 
 fn cross(edit scene: Scene, porter: Porter, crossing: Crossing, minutes: Int) {
   if crossing == :rush { scene.dent(porter) }
   if crossing is :use_tool(gear) { scene.kit.hand(gear, :porter(porter)) }
-
-  // Getting stuck changes things, so the bystanders get another say.
-  if crossing == :attempt {
-    for edit walker in scene.walkers { walker.dealt_with.retain(other => other != porter) }
-  }
 
   stage: Stage = match crossing {
     :stroll | :rush => :ready

@@ -62,6 +62,10 @@ pub fn make_gesture(edit scene: Scene, porter: Porter, other: Porter, gesture: G
     scene.walkers[Int(porter)].dealt_with.push(other)
   }
 
+  if gesture is :help | :go_around | :climb_over | :abandon {
+    scene.walkers[Int(porter)].done_with.push(other)
+  }
+
   match gesture {
     :help => {
       scene.begin(other, :ready, minutes_until_helped(scene, other))

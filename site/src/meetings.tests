@@ -2,7 +2,9 @@ import ./choices { Choice }
 import ./cues { cue_for }
 import ./day { tell }
 import ./effects { carry_out }
-import ./playing { after_hasty_berta, ending, hasty_berta, improvised, kind_berta, lived }
+import ./playing {
+  after_hasty_berta, decisions, ending, hasty_berta, improvised, kind_berta, lived,
+}
 import ./scene { dawn }
 
 // Anselm finds kind Berta at the Dairy, where she's after the goat until 9:30.
@@ -84,4 +86,29 @@ test "a porter who has already said hello gets another say when the other gets s
   expect cue_for(scene, :anselm) == :ask(:crossing)
   carry_out(edit scene, :berta, :cross(:attempt))
   expect cue_for(scene, :anselm) == :ask(:meeting(:berta))
+}
+
+test "that second say lapses once the other is free, so one block isn't made twice" {
+  berta: List<Choice> = [
+    :halt(:rest), :ferry(false), :halt(:pocket(:butter)), :walk(:to_larches), :cross(:creep),
+  ]
+  anselm: List<Choice> = [
+    :toward(:berta, :greet), :halt(:press_on), :walk(:to_footbridge), :cross(:creep),
+    :walk(:from_footbridge), :halt(:rest), :walk(:to_larches), :cross(:attempt), :force,
+  ]
+  ilse: List<Choice> = [
+    :halt(:rest), :walk(:to_footbridge), :toward(:anselm, :block), :cross(:attempt), :force,
+    :walk(:from_footbridge), :halt(:press_on), :walk(:to_larches), :toward(:anselm, :help),
+  ]
+
+  // While Matteo creeps through the Larch Wood, Anselm gets stuck there, and Ilse frees him.
+  matteo: List<Choice> = [
+    :toward(:berta, :greet), :toward(:ilse, :block), :halt(:pack(:blanket)), :walk(:to_footbridge),
+    :toward(:ilse, :greet), :toward(:ilse, :go_around), :cross(:stroll), :walk(:from_footbridge),
+    :toward(:anselm, :block), :halt(:rest), :walk(:to_larches), :toward(:anselm, :block),
+    :cross(:creep),
+  ]
+  day = tell(lived([berta, anselm, ilse, matteo]), :matteo)
+  expect decisions(day, :ilse).any(made => made.choice == :toward(:anselm, :help))
+  expect decisions(day, :matteo).map(made => made.choice) == matteo
 }

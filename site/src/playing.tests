@@ -5,6 +5,7 @@ import ./clock { time_text }
 import ./day { Day, Records, tell }
 import ./mountain { Place }
 import ./porters { Porter }
+import ./scene { Scene }
 
 // Berta takes the rope and the ferry, catches the goat, and waits in the Gully from 10:50.
 pub const kind_berta: List<Choice> = [
@@ -43,18 +44,42 @@ pub fn lived(scripts: [List<Choice>]) -> Records {
 }
 
 // Lives all five climbs to their ends, choosing at random.
-pub fn lived_at_random(seed: u64) -> Records {
+pub fn lived_at_random(seed: u64) -> Records { lived_by_lot(seed, (_, _) => 1) }
+
+// Even odds scatter the porters, so that three are seldom at an obstacle at once. These porters
+// mostly go one way, and linger there.
+pub fn lived_in_a_crowd(seed: u64) -> Records {
+  lower: Place = if seed % 2 == 0 { :gully } else { :larches }
+  upper: Place = if seed % 4 < 2 { :ridge } else { :glacier }
+  lived_by_lot(seed, (scene, choice) => match choice {
+    :walk(trail) if [:footbridge, lower, upper].has(trail.to) => 20
+    :toward(other, :help) if scene.walker(other).is_stuck() => 20
+    :cross(:creep | :attempt) | :toward(_, :block | :greet) | :halt(:rest) => 5
+    else => 1
+  })
+}
+
+fn lived_by_lot(seed: u64, tickets: fn(Scene, Choice) -> Int) -> Records {
   var dice = random.new(seed)
   var records: Records = []
   for index, porter in Porter.all {
     records.push([])
-    while tell(records, porter).prompt is some(prompt) {
-      choice = prompt.options[dice.below(prompt.options.size)]
-      records[index].push(Decision { place: prompt.place, choice })
+    loop {
+      day = tell(records, porter)
+      prompt = day.prompt else break
+      hat = prompt.options.flat_map(option => List.filled(tickets(day.scene, option), option))
+      records[index].push(Decision { place: prompt.place, choice: hat[dice.below(hat.size)] })
     }
   }
 
   records
+}
+
+pub fn decisions(day: Day, porter: Porter) -> List<Decision> {
+  day.log.filter(entry => entry.porter == porter).filter_map(entry => {
+    :chose(_, choice) = entry.deed else return none
+    some(Decision { place: entry.place(), choice })
+  })
 }
 
 // Where and when the porter's day ended, and with how many dents.

@@ -19,7 +19,8 @@ pub type Stage =
   | home
 
 // A porter's state. `place` is where they are, or where they're heading, and they act next at
-// `busy_until`. `dealt_with` has those whom they've already had their say with at this place.
+// `busy_until`. `dealt_with` has those whom they've already had their say with at this place, and
+// `done_with` has those of them whom they helped, or left stuck.
 pub data Walker {
   stage: Stage,
   place: Place = :station,
@@ -27,6 +28,7 @@ pub data Walker {
   dents: Int = 0,
   arrived_at: Int = 0,
   dealt_with: List<Porter> = [],
+  done_with: List<Porter> = [],
   helped_by: List<Porter> = [],
 }
 
@@ -62,6 +64,17 @@ pub fn Scene.is_at(self, porter: Porter, place: Place) -> Bool {
 // The others who are at this porter's place.
 pub fn Scene.company(self, porter: Porter) -> List<Porter> {
   Porter.all.filter(other => other != porter and @is_at(other, @walker(porter).place))
+}
+
+// A porter has one say with each porter at a place, and another for as long as that one is stuck.
+// The two offer different things, or the first one's recorded choice would answer the second too.
+pub fn Scene.has_say(self, porter: Porter, other: Porter) -> Bool {
+  walker = @walker(porter)
+  if @walker(other).is_stuck() {
+    not walker.done_with.has(other)
+  } else {
+    not walker.dealt_with.has(other)
+  }
 }
 
 pub fn Scene.is_ferry_in(self) -> Bool {
