@@ -42,6 +42,12 @@ test "borrowing the rope leaves its owner stuck further up" {
   expect ending(day, :berta) == (:hut, "18:20", 2)
 }
 
+test "a porter who borrowed the rope and then helped does both again, in that order" {
+  anselm = after_hasty_berta + [:toward(:berta, :borrow(:rope)), :toward(:berta, :help)]
+  day = tell(lived([hasty_berta, anselm]), none)
+  expect decisions(day, :anselm)[..anselm.size].map(made => made.choice) == anselm
+}
+
 test "climbing over a sofa dents the sofa" {
   day = tell(lived([hasty_berta, after_hasty_berta + [:toward(:berta, :climb_over)]]), :anselm)
   expect day.scene.walker(:berta).dents == 2 and day.scene.walker(:anselm).dents == 1

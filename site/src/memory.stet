@@ -11,13 +11,37 @@ pub spec fn is_in_character(
   options: [Choice],
   choice: Choice,
 ) -> Bool {
-  if any decision in record { decision.place == place and options.has(decision.choice) } {
-    return options.has(choice) and record.has(Decision { place, choice })
+  if can_repeat(record, place, options) {
+    is_earliest_possible(record, place, options, choice)
+  } else {
+    is_first_closest(record, options, choice)
   }
+}
 
+pub spec fn can_repeat(record: [Decision], place: Place, options: [Choice]) -> Bool {
+  any decision in record { decision.place == place and options.has(decision.choice) }
+}
+
+// Choices are repeated in the order that they were made, since a later one can rule out an earlier
+// one. Helping a stuck porter ends the chance to borrow from them.
+spec fn is_earliest_possible(
+  record: [Decision],
+  place: Place,
+  options: [Choice],
+  choice: Choice,
+) -> Bool {
+  options.has(choice) and any index, decision in record {
+    decision == Decision { place, choice } and not can_repeat(record[..index], place, options)
+  }
+}
+
+spec fn is_first_closest(record: [Decision], options: [Choice], choice: Choice) -> Bool {
   past = temperament(record)
-  options.has(choice)
-    and every other in options { past.distance_to(choice) <= past.distance_to(other) }
+  any index, option in options {
+    option == choice
+      and every other in options { past.distance_to(choice) <= past.distance_to(other) }
+      and every earlier in options[..index] { past.distance_to(choice) < past.distance_to(earlier) }
+  }
 }
 
 // The earliest choice that was recorded at this place and is still among the options.

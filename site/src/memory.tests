@@ -41,3 +41,12 @@ test "a meeting that was never lived is settled by temperament" {
   expect decide(habits([:ferry(false)]), :gully, options) == options[1]
   expect decide(habits([:ferry(false), :force]), :gully, options) == options[2]
 }
+
+test "of two recorded choices, the earlier is repeated first, however they're offered" {
+  borrow: Choice = :toward(:berta, :borrow(:rope))
+  help: Choice = :toward(:berta, :help)
+  record = [borrow, help].map(choice => Decision { place: :gully, choice })
+  expect decide(record, :gully, [help, borrow]) == borrow
+  expect decide(record, :gully, [borrow, help]) == borrow
+  expect decide(record, :gully, [help]) == help
+}
