@@ -1,7 +1,7 @@
 // How an earlier porter decides, now that the player has left them to it.
 import ./choices { Choice, Decision }
 import ./mountain { Place }
-import ./temperament { temperament }
+import ./temperament { conduct, temperament }
 
 // The rule of the game: repeat a recorded choice whenever one is still possible, and otherwise take
 // the option that's closest to past conduct.
@@ -61,4 +61,25 @@ pub fn decide(record: [Decision], place: Place, options: [Choice]) -> Choice {
 
   past = temperament(record)
   options.min_by(option => past.distance_to(option)) else never
+}
+
+// Whatever the sums come to, the player should recognize the porter. One who was only ever kind
+// never does a selfish thing when there's a kind one to do.
+pub proof fn stays_kind(record: [Decision], place: Place, options: [Choice], choice: Choice) {
+  require is_in_character(record, place, options, choice)
+  require any decision in record { conduct(decision.choice).kindness > 0 }
+  require every decision in record { conduct(decision.choice).kindness >= 0 }
+  require any option in options { conduct(option).kindness > 0 }
+  claim conduct(choice).kindness >= 0
+
+  prove temperament(record).kindness >= 50
+}
+
+// One who was only ever careful never dents their load when there's a careful way.
+pub proof fn stays_careful(record: [Decision], place: Place, options: [Choice], choice: Choice) {
+  require is_in_character(record, place, options, choice)
+  require any decision in record { conduct(decision.choice).daring < 0 }
+  require every decision in record { conduct(decision.choice).daring <= 0 }
+  require options.has(:cross(:creep)) or options.has(:wait_for_help)
+  claim choice is not (:cross(:rush) | :force)
 }
