@@ -1,6 +1,7 @@
 // What each choice does to the scene.
 import ./choices { Choice, Crossing, Pause }
 import ./clock { dusk }
+import ./consequences { is_carried_out }
 import ./meetings { help_minutes, make_gesture }
 import ./mountain { Trail }
 import ./porters { Porter }
@@ -34,6 +35,8 @@ pub fn camp(edit scene: Scene, porter: Porter) {
 }
 
 pub fn carry_out(edit scene: Scene, porter: Porter, choice: Choice) {
+  claim is_carried_out(old scene, porter, choice, scene)
+
   minutes = minutes_for(choice)
   match choice {
     :halt(pause) => halt(edit scene, porter, pause, minutes)

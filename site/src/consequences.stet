@@ -1,0 +1,58 @@
+// What a choice has to do, said one piece and one porter at a time. effects.stet is proved against
+// this, so nothing here may call it.
+import ./choices { Choice }
+import ./equipment { Gear, Holder }
+import ./mountain { Place }
+import ./porters { Porter }
+import ./scene { Scene, Stage }
+
+pub spec fn is_carried_out(was: Scene, doer: Porter, choice: Choice, now: Scene) -> Bool {
+  (every gear: Gear { now.kit.holder(gear) == holder_after(was, doer, choice, gear) })
+    and every porter: Porter {
+      now.walker(porter).stage == stage_after(was, doer, choice, porter)
+        and now.walker(porter).place == place_after(was, doer, choice, porter)
+        and now.walker(porter).dents == was.walker(porter).dents + Int(is_dented(doer, choice, porter))
+    }
+}
+
+spec fn holder_after(scene: Scene, doer: Porter, choice: Choice, gear: Gear) -> Holder {
+  place = scene.walker(doer).place
+  match choice {
+    :halt(:pack(taken) | :pocket(taken)) if taken == gear => :porter(doer)
+    :halt(:favor) if scene.kit.lies_at(place, gear) => :porter(doer)
+    :cross(:use_tool(used)) if used == gear => :porter(doer)
+    :leave(left) if left == gear => :place(place)
+    :toward(other, :lend(lent)) if lent == gear => :porter(other)
+    :toward(_, :borrow(borrowed)) if borrowed == gear => :porter(doer)
+    else => scene.kit.holder(gear)
+  }
+}
+
+spec fn stage_after(scene: Scene, doer: Porter, choice: Choice, porter: Porter) -> Stage {
+  if choice == :toward(porter, :help) { return :ready }
+  if porter != doer { return scene.walker(porter).stage }
+
+  match choice {
+    :halt(_) | :cross(:stroll | :rush) | :leave(_) | :keep(_) => :ready
+    :walk(trail) => :walking(trail, since: scene.now)
+    :ferry(_) => :walking(:ferry, since: scene.now)
+    :cross(:use_tool(gear)) => :using(gear)
+    :cross(:creep) => :creeping
+    :cross(:attempt) => :jammed
+    :wait_for_help => :waiting
+    :force => :forcing
+    :toward(_, _) => scene.walker(porter).stage
+  }
+}
+
+spec fn place_after(scene: Scene, doer: Porter, choice: Choice, porter: Porter) -> Place {
+  match choice {
+    :walk(trail) if porter == doer => trail.to
+    :ferry(_) if porter == doer => :dairy
+    else => scene.walker(porter).place
+  }
+}
+
+spec fn is_dented(doer: Porter, choice: Choice, porter: Porter) -> Bool {
+  choice == :toward(porter, :climb_over) or (porter == doer and choice is :cross(:rush) | :force)
+}
