@@ -1,10 +1,32 @@
-// What a choice has to do, said one piece and one porter at a time. effects.stet is proved against
+// What a deed has to do, said one piece and one porter at a time. effects.stet is proved against
 // this, so nothing here may call it.
 import ./choices { Choice }
+import ./day { Deed }
 import ./equipment { Gear, Holder }
 import ./mountain { Place }
 import ./porters { Porter }
 import ./scene { Scene, Stage }
+
+pub spec fn is_done(was: Scene, doer: Porter, deed: Deed, now: Scene) -> Bool {
+  walker = was.walker(doer)
+  match deed {
+    :chose(_, choice) => is_carried_out(was, doer, choice, now)
+    :arrived if walker.place == :hut => only_begins(was, doer, :home, now)
+    :arrived if walker.place.is_obstacle => only_begins(was, doer, :facing, now)
+    :arrived => only_begins(was, doer, :halting, now)
+    :got_through => only_begins(was, doer, :ready, now)
+    :camped => only_begins(was, doer, :camped(walker.is_stuck()), now)
+    :met(_) => only_begins(was, doer, walker.stage, now)
+  }
+}
+
+spec fn only_begins(was: Scene, doer: Porter, stage: Stage, now: Scene) -> Bool {
+  now.kit == was.kit and every porter: Porter {
+    now.walker(porter).stage == (if porter == doer { stage } else { was.walker(porter).stage })
+      and now.walker(porter).place == was.walker(porter).place
+      and now.walker(porter).dents == was.walker(porter).dents
+  }
+}
 
 pub spec fn is_carried_out(was: Scene, doer: Porter, choice: Choice, now: Scene) -> Bool {
   (every gear: Gear { now.kit.holder(gear) == holder_after(was, doer, choice, gear) })

@@ -7,6 +7,13 @@ import ./scene { Scene }
 pub type Cue = arrive | get_through | camp | ask(Topic)
 
 pub fn next_porter(scene: Scene) -> Porter? {
+  claim if result is some(next) { scene.walker(next).is_climbing() }
+  claim every porter: Porter {
+    if scene.walker(porter).is_climbing() {
+      result is some(next) and scene.walker(next).busy_until <= scene.walker(porter).busy_until
+    }
+  }
+
   Porter.all
     .filter(porter => scene.walker(porter).is_climbing())
     .min_by(porter => turn_order(scene, porter))

@@ -1,6 +1,8 @@
 // Tells the day from dawn. Nothing but the porters' choices is ever stored, so each time that the
 // player chooses, the whole day is told again.
 import ./choices { Choice, Decision, Topic, topic_of }
+import ./consequences { is_done }
+import ./continuity { ends_properly, follows, is_due, scene_before }
 import ./cues { cue_for, next_porter }
 import ./effects
 import ./memory { decide, is_in_character, recall }
@@ -53,9 +55,27 @@ pub fn tell(records: Records, player: Porter?) -> Day {
     }
   }
 
+  // The log is the whole day. It starts at dawn, each deed is done in its turn and leads to the
+  // next scene, and it only stops at night or to ask the player.
+  claim result.records == records and scene_before(result.log, 0, result.scene).is_dawn()
+  claim every entry in result.log { is_due(entry) }
+  claim every index, entry in result.log {
+    follows(entry, scene_before(result.log, index + 1, result.scene))
+  }
+
+  claim ends_properly(result, player)
+
   var scene = dawn(cast_of(records))
   var log = List<Entry>()
   while next_porter(scene) is some(porter) {
+    invariant scene.is_on_time()
+    invariant every anyone: Porter {
+      (scene.walker(anyone).stage != :untold) == (Int(anyone) < records.size)
+    }
+
+    invariant scene_before(log, 0, scene).is_dawn()
+    invariant every index, entry in log { follows(entry, scene_before(log, index + 1, scene)) }
+
     scene.now = scene.walker(porter).busy_until
     deed: Deed = match cue_for(scene, porter) {
       :arrive => :arrived
@@ -94,7 +114,11 @@ spec fn is_faithful(entry: Entry, records: Records) -> Bool {
   is_in_character(record_of(records, entry.porter), entry.place(), options, choice)
 }
 
-fn perform(edit scene: Scene, porter: Porter, deed: Deed) {
+pub fn perform(edit scene: Scene, porter: Porter, deed: Deed) {
+  claim is_done(old scene, porter, deed, scene)
+  claim scene.now == old scene.now
+  claim if (old scene).is_on_time() { scene.is_on_time() }
+
   match deed {
     :arrived => effects.arrive(edit scene, porter)
     :met(_) => {}

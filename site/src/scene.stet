@@ -46,12 +46,26 @@ pub data Scene {
 
 // A porter whose climb hasn't been lived yet isn't on the mountain.
 pub fn dawn(cast: [Porter]) -> Scene {
+  claim result.is_dawn() and result.now == 0
+  claim every porter: Porter { (result.walker(porter).stage == :asleep) == cast.has(porter) }
+
   var walkers = [Walker { stage: :untold, busy_until: 0 }; porter_count]
   for porter in cast {
     walkers[Int(porter)] = Walker { stage: :asleep, busy_until: porter.sets_out }
   }
 
   Scene { walkers, kit: Kit() }
+}
+
+pub spec fn Scene.is_dawn(self) -> Bool {
+  @sailing is none
+    and @favors_done.is_empty()
+    and @handed_over.is_empty()
+    and (every gear: Gear { @kit.lies_at(gear.home, gear) })
+    and every porter: Porter {
+      @walker(porter) == Walker { stage: :asleep, busy_until: porter.sets_out }
+        or @walker(porter) == Walker { stage: :untold, busy_until: 0 }
+    }
 }
 
 pub fn Scene.walker(self, porter: Porter) -> Walker { @walkers[Int(porter)] }
@@ -75,6 +89,15 @@ pub fn Scene.has_say(self, porter: Porter, other: Porter) -> Bool {
   } else {
     not walker.dealt_with.has(other)
   }
+}
+
+// The clock hasn't gone past anyone's turn.
+pub spec fn Scene.is_on_time(self) -> Bool {
+  every porter: Porter { if @walker(porter).is_climbing() { @now <= @walker(porter).busy_until } }
+}
+
+pub spec fn Scene.is_turn_of(self, porter: Porter) -> Bool {
+  @is_on_time() and @walker(porter).is_climbing() and @walker(porter).busy_until == @now
 }
 
 pub fn Scene.is_ferry_in(self) -> Bool {
