@@ -5,6 +5,7 @@ import ./day { Deed }
 import ./equipment { Gear, Holder }
 import ./mountain { Place }
 import ./porters { Porter }
+import ./possibilities { is_possible }
 import ./scene { Scene, Stage }
 
 pub spec fn is_done(was: Scene, doer: Porter, deed: Deed, now: Scene) -> Bool {
@@ -29,11 +30,14 @@ spec fn only_begins(was: Scene, doer: Porter, stage: Stage, now: Scene) -> Bool 
 }
 
 pub spec fn is_carried_out(was: Scene, doer: Porter, choice: Choice, now: Scene) -> Bool {
-  (every gear: Gear { now.kit.holder(gear) == holder_after(was, doer, choice, gear) })
+  (every gear: Gear {
+    now.kit.holder(gear) == holder_after(was, doer, choice, gear)
+  })
     and every porter: Porter {
       now.walker(porter).stage == stage_after(was, doer, choice, porter)
         and now.walker(porter).place == place_after(was, doer, choice, porter)
-        and now.walker(porter).dents == was.walker(porter).dents + Int(is_dented(doer, choice, porter))
+        and now.walker(porter).dents
+          == was.walker(porter).dents + Int(is_dented(doer, choice, porter))
     }
 }
 
@@ -77,4 +81,24 @@ spec fn place_after(scene: Scene, doer: Porter, choice: Choice, porter: Porter) 
 
 spec fn is_dented(doer: Porter, choice: Choice, porter: Porter) -> Bool {
   choice == :toward(porter, :climb_over) or (porter == doer and choice is :cross(:rush) | :force)
+}
+
+// Whatever the rules above say, a piece never flies across the mountain. It only changes holder
+// where it is, and by the deed of the porter who gets it or gives it up.
+pub proof fn changes_hands_in_person(was: Scene, doer: Porter, deed: Deed, now: Scene, gear: Gear) {
+  spec from = was.kit.holder(gear)
+  spec to = now.kit.holder(gear)
+
+  require was.are_tools_in_hand() and is_possible(was, doer, deed)
+  require is_done(was, doer, deed, now) and from != to
+
+  claim from == :porter(doer) or to == :porter(doer)
+  claim is_there(was, from, was.walker(doer).place) and is_there(now, to, was.walker(doer).place)
+}
+
+spec fn is_there(scene: Scene, holder: Holder, place: Place) -> Bool {
+  match holder {
+    :porter(porter) => scene.is_at(porter, place)
+    :place(ground) => ground == place
+  }
 }

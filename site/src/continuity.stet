@@ -3,28 +3,42 @@ import ./consequences { is_done }
 import ./cues { cue_for }
 import ./day { Day, Entry, perform, record_of }
 import ./memory { can_repeat }
-import ./options { options_for }
+import ./options { is_within_reach, options_for }
 import ./porters { Porter }
+import ./possibilities { is_possible }
 import ./scene { Scene }
 
-// `latest` is the scene after the log's last entry.
+// The log starts at dawn, and each deed is done in its turn and leads to the next scene. `latest`
+// is the scene after the last entry.
+pub spec fn is_unbroken(log: [Entry], latest: Scene) -> Bool {
+  opaque
+  scene_before(log, 0, latest).is_dawn() and every index, entry in log {
+    is_due(entry) and follows(entry, scene_before(log, index + 1, latest))
+  }
+}
+
 pub spec fn scene_before(log: [Entry], index: Int, latest: Scene) -> Scene {
   if 0 <= index < log.size { log[index].scene } else { latest }
 }
 
 pub spec fn is_due(entry: Entry) -> Bool {
+  opaque
   cue = cue_for(entry.scene, entry.porter)
-  entry.scene.is_turn_of(entry.porter) and match entry.deed {
-    :arrived => cue == :arrive
-    :got_through => cue == :get_through
-    :camped => cue == :camp
-    :chose(topic, _) => cue == :ask(topic)
-    :met(_) => entry.scene.walker(entry.porter).arrived_at == entry.scene.now
-  }
+  entry.scene.is_turn_of(entry.porter)
+    and entry.scene.are_tools_in_hand()
+    and is_possible(entry.scene, entry.porter, entry.deed)
+    and match entry.deed {
+      :arrived => cue == :arrive
+      :got_through => cue == :get_through
+      :camped => cue == :camp
+      :chose(topic, _) => cue == :ask(topic)
+      :met(_) => entry.scene.walker(entry.porter).arrived_at == entry.scene.now
+    }
 }
 
 // Between an entry and the next scene, the deed is done, time may pass, and nothing else changes.
 pub spec fn follows(entry: Entry, next: Scene) -> Bool {
+  opaque
   is_done(entry.scene, entry.porter, entry.deed, next)
     and entry.scene.now <= next.now
     and next == Scene { ..outcome(entry), now: next.now }
@@ -47,5 +61,38 @@ pub spec fn ends_properly(day: Day, player: Porter?) -> Bool {
     and prompt.place == day.scene.walker(prompt.porter).place
     and cue_for(day.scene, prompt.porter) == :ask(prompt.topic)
     and prompt.options == options_for(day.scene, prompt.porter, prompt.topic)
+    and (every option in prompt.options { is_within_reach(day.scene, prompt.porter, option) })
     and not can_repeat(record_of(day.records, prompt.porter), prompt.place, prompt.options)
+}
+
+// These are the three ways in which a log stays unbroken as the day is told.
+pub proof fn time_passes(log: [Entry], latest: Scene, now: Int) {
+  require is_unbroken(log, latest) and latest.now <= now
+  claim is_unbroken(log, Scene { ..latest, now })
+
+  unfold is_unbroken(log, latest)
+  if log.last() is some(last) {
+    prove follows(last, latest)
+    prove follows(last, Scene { ..latest, now })
+  }
+}
+
+pub proof fn goes_on(earlier: [Entry], log: [Entry], latest: Scene) {
+  spec entry = log[earlier.size]
+
+  require earlier.is_prefix_of(log) and log.size == earlier.size + 1
+  require is_unbroken(earlier, entry.scene) and is_due(entry) and follows(entry, latest)
+
+  claim is_unbroken(log, latest)
+}
+
+pub proof fn stands_still(earlier: [Entry], log: [Entry], latest: Scene) {
+  require earlier.is_prefix_of(log) and is_unbroken(earlier, latest)
+  require every entry in log[earlier.size..] {
+    entry.scene == latest and entry.deed is :met(_) and is_due(entry)
+  }
+
+  claim is_unbroken(log, latest)
+
+  prove every entry in log[earlier.size..] { follows(entry, latest) }
 }

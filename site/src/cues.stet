@@ -2,6 +2,7 @@
 import ./choices { Topic }
 import ./clock { dusk }
 import ./porters { Porter }
+import ./possibilities { can_be_asked }
 import ./scene { Scene }
 
 pub type Cue = arrive | get_through | camp | ask(Topic)
@@ -37,6 +38,10 @@ table rank(cue: Cue) -> Int {
 }
 
 pub fn cue_for(scene: Scene, porter: Porter) -> Cue {
+  claim if scene.walker(porter).is_climbing() and result is :ask(topic) {
+    can_be_asked(scene, porter, topic)
+  }
+
   walker = scene.walker(porter)
   is_benighted = walker.busy_until >= dusk and not scene.kit.holds(porter, :lantern)
   match walker.stage {

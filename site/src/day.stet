@@ -2,13 +2,14 @@
 // player chooses, the whole day is told again.
 import ./choices { Choice, Decision, Topic, topic_of }
 import ./consequences { is_done }
-import ./continuity { ends_properly, follows, is_due, scene_before }
+import ./continuity { ends_properly, goes_on, is_due, is_unbroken, stands_still, time_passes }
 import ./cues { cue_for, next_porter }
 import ./effects
 import ./memory { decide, is_in_character, recall }
 import ./mountain { Place }
-import ./options { options_for }
+import ./options { is_within_reach, options_for }
 import ./porters { Porter }
+import ./possibilities { is_possible }
 import ./scene { Scene, dawn }
 
 // The choices that the player made for each porter, in the order of `Porter.all`.
@@ -55,27 +56,22 @@ pub fn tell(records: Records, player: Porter?) -> Day {
     }
   }
 
-  // The log is the whole day. It starts at dawn, each deed is done in its turn and leads to the
-  // next scene, and it only stops at night or to ask the player.
-  claim result.records == records and scene_before(result.log, 0, result.scene).is_dawn()
-  claim every entry in result.log { is_due(entry) }
-  claim every index, entry in result.log {
-    follows(entry, scene_before(result.log, index + 1, result.scene))
-  }
-
-  claim ends_properly(result, player)
+  // The log is the whole day, and only stops at night or to ask the player.
+  claim is_unbroken(result.log, result.scene)
+  claim result.records == records and ends_properly(result, player)
 
   var scene = dawn(cast_of(records))
   var log = List<Entry>()
   while next_porter(scene) is some(porter) {
     invariant scene.is_on_time()
+    invariant scene.are_tools_in_hand()
     invariant every anyone: Porter {
       (scene.walker(anyone).stage != :untold) == (Int(anyone) < records.size)
     }
 
-    invariant scene_before(log, 0, scene).is_dawn()
-    invariant every index, entry in log { follows(entry, scene_before(log, index + 1, scene)) }
+    invariant is_unbroken(log, scene)
 
+    proof time_passes(log, scene, scene.walker(porter).busy_until)
     scene.now = scene.walker(porter).busy_until
     deed: Deed = match cue_for(scene, porter) {
       :arrive => :arrived
@@ -93,16 +89,44 @@ pub fn tell(records: Records, player: Porter?) -> Day {
       }
     }
 
-    log.push(Entry { scene, porter, deed })
-    perform(edit scene, porter, deed)
-    if deed == :arrived { log += meetings_on_arrival(scene, porter) }
+    enter(edit log, edit scene, porter, deed)
   }
 
   Day { records, log, scene }
 }
 
+// Does a deed, and adds it to the log with any meetings that it brings about.
+fn enter(edit log: List<Entry>, edit scene: Scene, porter: Porter, deed: Deed) {
+  proved require is_unbroken(log, scene) and is_due(Entry { scene, porter, deed })
+  claim is_unbroken(log, scene) and scene.is_on_time() and scene.are_tools_in_hand()
+  claim is_done(old scene, porter, deed, scene)
+  claim every entry in log {
+    (old log).has(entry)
+      or entry == Entry { scene: old scene, porter, deed }
+      or entry.deed is :met(_)
+  }
+
+  log.push(Entry { scene, porter, deed })
+  perform(edit scene, porter, deed)
+  proof goes_on(old log, log, scene)
+  if deed == :arrived {
+    spec earlier = log
+    log += meetings_on_arrival(scene, porter)
+    proof stands_still(earlier, log, scene)
+  }
+}
+
 // A climb ends at the hut's door, so the log has no meetings inside.
 fn meetings_on_arrival(scene: Scene, porter: Porter) -> List<Entry> {
+  claim every entry in result {
+    entry.scene == scene
+      and entry.porter == porter
+      and entry.place() != :hut
+      and entry.deed is :met(other)
+      and other != porter
+      and scene.is_at(other, entry.place())
+  }
+
   if scene.walker(porter).place == :hut { return [] }
   scene.company(porter).map(other => Entry { scene, porter, deed: :met(other) })
 }
@@ -118,6 +142,9 @@ pub fn perform(edit scene: Scene, porter: Porter, deed: Deed) {
   claim is_done(old scene, porter, deed, scene)
   claim scene.now == old scene.now
   claim if (old scene).is_on_time() { scene.is_on_time() }
+  claim if is_possible(old scene, porter, deed) and (old scene).are_tools_in_hand() {
+    scene.are_tools_in_hand()
+  }
 
   match deed {
     :arrived => effects.arrive(edit scene, porter)

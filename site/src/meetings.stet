@@ -3,6 +3,7 @@ import ./choices { Gesture }
 import ./equipment { Gear }
 import ./mountain { fit }
 import ./porters { Porter }
+import ./possibilities { can_make, can_pass }
 import ./scene { Scene }
 
 pub const help_minutes = 20
@@ -15,6 +16,10 @@ pub fn gestures(scene: Scene, porter: Porter, other: Porter) -> List<Gesture> {
 
   claim every gesture in result {
     if gesture is :borrow(gear) { scene.kit.holds(other, gear) }
+  }
+
+  claim every gesture: Gesture {
+    result.has(gesture) == can_make(scene, porter, other, gesture)
   }
 
   var found = List<Gesture>()
@@ -47,6 +52,8 @@ fn needs_a_hand(scene: Scene, porter: Porter) -> Bool {
 
 // A piece changes hands just once at a place, or a loan could be taken straight back.
 fn passable_gear(scene: Scene, giver: Porter, taker: Porter) -> List<Gear> {
+  claim every gear: Gear { result.has(gear) == can_pass(scene, gear, giver, taker) }
+
   walker = scene.walker(giver)
   if not scene.walker(taker).is_climbing() { return [] }
 

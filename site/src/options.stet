@@ -1,13 +1,31 @@
 // What a porter can do. An improviser who is torn takes the earlier option, so order matters.
-import ./choices { Choice, Crossing, Pause, Topic }
+import ./choices { Choice, Crossing, Pause, Topic, topic_of }
 import ./equipment { tool_for }
 import ./meetings { gestures }
-import ./mountain { Place, fit, trails_from }
+import ./mountain { Place, Trail, fit, trails_from }
 import ./porters { Porter }
+import ./possibilities { can_cross, can_pause, is_an_answer, is_possible }
 import ./scene { Scene }
 
 pub fn options_for(scene: Scene, porter: Porter, topic: Topic) -> List<Choice> {
-  claim every option in result { is_within_reach(scene, porter, option) }
+  spec holds_what_they_used = if topic is :packing(gear) {
+    scene.kit.holds(porter, gear)
+  } else {
+    true
+  }
+
+  claim if holds_what_they_used {
+    every option in result { is_within_reach(scene, porter, option) }
+  }
+
+  // All that's possible is offered, or a recorded choice could be dropped for no reason.
+  claim every option in result {
+    topic_of(option) == topic and is_an_answer(scene, porter, option)
+  }
+
+  claim every choice: Choice {
+    if topic_of(choice) == topic and is_an_answer(scene, porter, choice) { result.has(choice) }
+  }
 
   place = scene.walker(porter).place
   match topic {
@@ -20,14 +38,16 @@ pub fn options_for(scene: Scene, porter: Porter, topic: Topic) -> List<Choice> {
   }
 }
 
-// Nobody is offered a piece to take, use or lend that's in someone else's hands or somewhere else,
-// and a piece can only be borrowed from its holder.
-spec fn is_within_reach(scene: Scene, porter: Porter, choice: Choice) -> Bool {
+// Nobody is offered a piece to take, use, lend, leave or keep that's in someone else's hands or
+// somewhere else, and a piece can only be borrowed from its holder. A favor earns whatever lies at
+// its place, so there's none at the shed, and just one anywhere else.
+pub spec fn is_within_reach(scene: Scene, porter: Porter, choice: Choice) -> Bool {
   place = scene.walker(porter).place
   match choice {
     :halt(:pack(gear) | :pocket(gear)) => scene.kit.lies_at(place, gear)
     :cross(:use_tool(gear)) => scene.kit.holds(porter, gear) or scene.kit.lies_at(place, gear)
-    :toward(_, :lend(gear)) => scene.kit.holds(porter, gear)
+    :halt(:favor) => place != :station and not scene.favors_done.has(place)
+    :toward(_, :lend(gear)) | :leave(gear) | :keep(gear) => scene.kit.holds(porter, gear)
     :toward(other, :borrow(gear)) => scene.kit.holds(other, gear)
     else => true
   }
@@ -37,6 +57,8 @@ fn pauses(scene: Scene, place: Place) -> List<Pause> {
   claim every pause in result {
     if pause is :pack(gear) | :pocket(gear) { scene.kit.lies_at(place, gear) }
   }
+
+  claim every pause: Pause { result.has(pause) == can_pause(scene, place, pause) }
 
   var found = List<Pause>()
   if place != :station and not scene.favors_done.has(place) { found.push(:favor) }
@@ -49,6 +71,13 @@ fn pauses(scene: Scene, place: Place) -> List<Pause> {
 
 fn routes(scene: Scene, place: Place) -> List<Choice> {
   claim every route in result { route is :walk(_) | :ferry(_) }
+  claim every trail: Trail {
+    result.has(:walk(trail)) == (trail.from == place and trail != :ferry)
+  }
+
+  claim every back: Bool {
+    result.has(:ferry(back)) == (place == :station and scene.is_ferry_in())
+  }
 
   var found = List<Choice>()
   for trail in trails_from(place) {
@@ -63,6 +92,10 @@ fn routes(scene: Scene, place: Place) -> List<Choice> {
 }
 
 fn crossings(scene: Scene, porter: Porter, place: Place) -> List<Crossing> {
+  claim if place == scene.walker(porter).place {
+    every crossing: Crossing { result.has(crossing) == can_cross(scene, porter, crossing) }
+  }
+
   if fit(porter.load, place) == :easy { return [:stroll] }
 
   var found = List<Crossing>()
@@ -73,4 +106,9 @@ fn crossings(scene: Scene, porter: Porter, place: Place) -> List<Crossing> {
   }
 
   if fit(porter.load, place) == :awkward { found + [:creep, :rush] } else { found + [:attempt] }
+}
+
+pub proof fn possible_is_within_reach(scene: Scene, porter: Porter, topic: Topic, choice: Choice) {
+  require scene.are_tools_in_hand() and is_possible(scene, porter, :chose(topic, choice))
+  claim is_within_reach(scene, porter, choice)
 }

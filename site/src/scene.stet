@@ -93,7 +93,15 @@ pub fn Scene.has_say(self, porter: Porter, other: Porter) -> Bool {
 
 // The clock hasn't gone past anyone's turn.
 pub spec fn Scene.is_on_time(self) -> Bool {
-  every porter: Porter { if @walker(porter).is_climbing() { @now <= @walker(porter).busy_until } }
+  every porter: Porter {
+    if @walker(porter).is_climbing() { @now <= @walker(porter).busy_until }
+  }
+}
+
+pub spec fn Scene.are_tools_in_hand(self) -> Bool {
+  every porter: Porter {
+    if @walker(porter).stage is :using(gear) { @kit.holds(porter, gear) }
+  }
 }
 
 pub spec fn Scene.is_turn_of(self, porter: Porter) -> Bool {
