@@ -2,7 +2,7 @@
 // did, and not from the scenes.
 import ./day { tell }
 import ./equipment { Gear, Holder }
-import ./playing { lived_at_random }
+import ./playing { lived_either_way }
 
 data Stay { place: Place, from: Int, until: Int }
 
@@ -32,7 +32,7 @@ fn overlaps(ours: [Stay], theirs: [Stay]) -> List<(Int, Place)> {
 }
 
 test "an account has a meeting exactly when two porters were at a place together" (seed: u64) {
-  log = tell(lived_at_random(seed), none).log
+  log = tell(lived_either_way(seed, each(false, true)), none).log
   for teller in Porter.all {
     account = account_of(log, teller)
     for other in Porter.all.filter(other => other != teller) {
@@ -68,7 +68,7 @@ fn moves(entry: Entry, holders: [Holder]) -> List<(Gear, List<Holder>, Holder)> 
 
 test "nobody uses, takes or gives away a piece that someone else has" (seed: u64) {
   var holders = Gear.all.map(gear => Holder.place(gear.home))
-  for entry in tell(lived_at_random(seed), none).log {
+  for entry in tell(lived_either_way(seed, each(false, true)), none).log {
     expect Gear.all.map(gear => entry.scene.kit.holder(gear)) == holders
     for (gear, from, to) in moves(entry, holders) {
       expect from.has(holders[Int(gear)])
@@ -78,7 +78,7 @@ test "nobody uses, takes or gives away a piece that someone else has" (seed: u64
 }
 
 test "time runs forward, and every climb ends at the hut or in a camp" (seed: u64) {
-  day = tell(lived_at_random(seed), none)
+  day = tell(lived_either_way(seed, each(false, true)), none)
   times = day.log.map(entry => entry.scene.now)
   expect times == times.sorted()
   expect day.scene.walkers.all(walker => walker.stage is :home | :camped(_))

@@ -10,7 +10,7 @@ import ./scene { Scene, Stage }
 
 pub spec fn is_done(was: Scene, doer: Porter, deed: Deed, now: Scene) -> Bool {
   walker = was.walker(doer)
-  match deed {
+  are_arrivals_timed(was, doer, deed, now) and match deed {
     :chose(_, choice) => is_carried_out(was, doer, choice, now)
     :arrived if walker.place == :hut => only_begins(was, doer, :home, now)
     :arrived if walker.place.is_obstacle => only_begins(was, doer, :facing, now)
@@ -18,6 +18,13 @@ pub spec fn is_done(was: Scene, doer: Porter, deed: Deed, now: Scene) -> Bool {
     :got_through => only_begins(was, doer, :ready, now)
     :camped => only_begins(was, doer, :camped(walker.is_stuck()), now)
     :met(_) => only_begins(was, doer, walker.stage, now)
+  }
+}
+
+spec fn are_arrivals_timed(was: Scene, doer: Porter, deed: Deed, now: Scene) -> Bool {
+  every porter: Porter {
+    now.walker(porter).arrived_at
+      == if porter == doer and deed == :arrived { was.now } else { was.walker(porter).arrived_at }
   }
 }
 

@@ -3,6 +3,7 @@ import ./consequences { is_done }
 import ./cues { cue_for }
 import ./day { Day, Entry, perform, record_of }
 import ./memory { can_repeat }
+import ./mountain { Place }
 import ./options { is_within_reach, options_for }
 import ./porters { Porter }
 import ./possibilities { is_possible }
@@ -95,4 +96,28 @@ pub proof fn stands_still(earlier: [Entry], log: [Entry], latest: Scene) {
   claim is_unbroken(log, latest)
 
   prove every entry in log[earlier.size..] { follows(entry, latest) }
+}
+
+// A porter who is at a place after an entry has either just arrived there, or was there before it.
+pub proof fn only_comes_by_arriving(
+  log: [Entry],
+  latest: Scene,
+  index: Int,
+  porter: Porter,
+  place: Place,
+) {
+  spec entry = log[index]
+  spec next = scene_before(log, index + 1, latest)
+
+  require is_unbroken(log, latest) and 0 <= index < log.size and next.is_at(porter, place)
+
+  claim if entry.porter == porter and entry.deed == :arrived {
+    entry.place() == place and next.walker(porter).arrived_at == entry.scene.now
+  } else {
+    entry.scene.is_at(porter, place)
+      and next.walker(porter).arrived_at == entry.scene.walker(porter).arrived_at
+      and next.walker(porter).arrived_at <= entry.scene.now
+  }
+
+  prove is_due(entry) and follows(entry, next)
 }

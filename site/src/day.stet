@@ -1,5 +1,6 @@
 // Tells the day from dawn. Nothing but the porters' choices is ever stored, so each time that the
 // player chooses, the whole day is told again.
+import ./accounts { has_every_meeting }
 import ./choices { Choice, Decision, Topic, topic_of }
 import ./consequences { is_done }
 import ./continuity { ends_properly, goes_on, is_due, is_unbroken, stands_still, time_passes }
@@ -56,6 +57,8 @@ pub fn tell(records: Records, player: Porter?) -> Day {
     }
   }
 
+  claim has_every_meeting(result.log)
+
   // The log is the whole day, and only stops at night or to ask the player.
   claim is_unbroken(result.log, result.scene)
   claim result.records == records and ends_properly(result, player)
@@ -70,6 +73,7 @@ pub fn tell(records: Records, player: Porter?) -> Day {
     }
 
     invariant is_unbroken(log, scene)
+    invariant has_every_meeting(log)
 
     proof time_passes(log, scene, scene.walker(porter).busy_until)
     scene.now = scene.walker(porter).busy_until
@@ -100,6 +104,7 @@ fn enter(edit log: List<Entry>, edit scene: Scene, porter: Porter, deed: Deed) {
   proved require is_unbroken(log, scene) and is_due(Entry { scene, porter, deed })
   claim is_unbroken(log, scene) and scene.is_on_time() and scene.are_tools_in_hand()
   claim is_done(old scene, porter, deed, scene)
+  claim if has_every_meeting(old log) { has_every_meeting(log) }
   claim every entry in log {
     (old log).has(entry)
       or entry == Entry { scene: old scene, porter, deed }
@@ -125,6 +130,12 @@ fn meetings_on_arrival(scene: Scene, porter: Porter) -> List<Entry> {
       and entry.deed is :met(other)
       and other != porter
       and scene.is_at(other, entry.place())
+  }
+
+  claim every other: Porter {
+    if other != porter and scene.is_at(other, scene.walker(porter).place) {
+      scene.walker(porter).place == :hut or result.has(Entry { scene, porter, deed: :met(other) })
+    }
   }
 
   if scene.walker(porter).place == :hut { return [] }

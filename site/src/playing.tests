@@ -59,6 +59,10 @@ pub fn lived_in_a_crowd(seed: u64) -> Records {
   })
 }
 
+pub fn lived_either_way(seed: u64, is_crowded: Bool) -> Records {
+  if is_crowded { lived_in_a_crowd(seed) } else { lived_at_random(seed) }
+}
+
 fn lived_by_lot(seed: u64, tickets: fn(Scene, Choice) -> Int) -> Records {
   var dice = random.new(seed)
   var records: Records = []

@@ -91,10 +91,11 @@ pub fn Scene.has_say(self, porter: Porter, other: Porter) -> Bool {
   }
 }
 
-// The clock hasn't gone past anyone's turn.
+// The clock hasn't gone past anyone's turn, or back before their arrival.
 pub spec fn Scene.is_on_time(self) -> Bool {
   every porter: Porter {
-    if @walker(porter).is_climbing() { @now <= @walker(porter).busy_until }
+    @walker(porter).arrived_at <= @now
+      and (@now <= @walker(porter).busy_until or not @walker(porter).is_climbing())
   }
 }
 
