@@ -43,22 +43,31 @@ pub proof fn accounts_are_complete(log: [Entry], entry: Entry, host: Porter) {
 // A porter who arrives anywhere but the hut meets everyone who is there.
 pub spec fn has_every_meeting(log: [Entry]) -> Bool {
   opaque
-  every arrival in log {
-    every host: Porter {
-      if arrival.deed == :arrived
-          and arrival.place() != :hut
-          and arrival.scene.is_at(host, arrival.place()) {
-        any entry in log { is_meeting_on(entry, arrival, host) }
-      }
+  every entry in log { has_meetings_on(log, entry) }
+}
+
+spec fn has_meetings_on(log: [Entry], arrival: Entry) -> Bool {
+  if arrival.deed != :arrived or arrival.place() == :hut { return true }
+
+  every host: Porter {
+    if arrival.scene.is_at(host, arrival.place()) {
+      any entry in log { is_meeting_on(entry, arrival, host) }
     }
   }
 }
 
-pub spec fn is_meeting_on(entry: Entry, arrival: Entry, host: Porter) -> Bool {
+spec fn is_meeting_on(entry: Entry, arrival: Entry, host: Porter) -> Bool {
   entry.porter == arrival.porter
     and entry.deed == :met(host)
     and entry.scene.now == arrival.scene.now
     and entry.place() == arrival.place()
+}
+
+pub proof fn keeps_every_meeting(earlier: [Entry], log: [Entry]) {
+  require earlier.is_prefix_of(log) and earlier.size < log.size
+  require has_meetings_on(log, log[earlier.size])
+  require every entry in log[earlier.size + 1..] { entry.deed is :met(_) }
+  claim if has_every_meeting(earlier) { has_every_meeting(log) }
 }
 
 // If any scene of the day has two porters at one place, they say that they met there when the later

@@ -9,22 +9,47 @@ import ./possibilities { is_possible }
 import ./scene { Scene, Stage }
 
 pub spec fn is_done(was: Scene, doer: Porter, deed: Deed, now: Scene) -> Bool {
+  opaque
   walker = was.walker(doer)
-  are_arrivals_timed(was, doer, deed, now) and match deed {
-    :chose(_, choice) => is_carried_out(was, doer, choice, now)
-    :arrived if walker.place == :hut => only_begins(was, doer, :home, now)
-    :arrived if walker.place.is_obstacle => only_begins(was, doer, :facing, now)
-    :arrived => only_begins(was, doer, :halting, now)
-    :got_through => only_begins(was, doer, :ready, now)
-    :camped => only_begins(was, doer, :camped(walker.is_stuck()), now)
-    :met(_) => only_begins(was, doer, walker.stage, now)
-  }
+  are_arrivals_timed(was, doer, deed, now)
+    and are_says_counted(was, doer, deed, now)
+    and match deed {
+      :chose(_, choice) => is_carried_out(was, doer, choice, now)
+      :arrived if walker.place == :hut => only_begins(was, doer, :home, now)
+      :arrived if walker.place.is_obstacle => only_begins(was, doer, :facing, now)
+      :arrived => only_begins(was, doer, :halting, now)
+      :got_through => only_begins(was, doer, :ready, now)
+      :camped => only_begins(was, doer, :camped(walker.is_stuck()), now)
+      :met(_) => only_begins(was, doer, walker.stage, now)
+    }
 }
 
 spec fn are_arrivals_timed(was: Scene, doer: Porter, deed: Deed, now: Scene) -> Bool {
   every porter: Porter {
     now.walker(porter).arrived_at
       == if porter == doer and deed == :arrived { was.now } else { was.walker(porter).arrived_at }
+  }
+}
+
+// A gesture uses up a say, unless it's borrowing from someone who's stuck. Setting off renews them.
+spec fn are_says_counted(was: Scene, doer: Porter, deed: Deed, now: Scene) -> Bool {
+  every porter: Porter {
+    (earlier, later) = (was.walker(porter), now.walker(porter))
+    match deed {
+      :chose(_, :walk(_) | :ferry(_)) if porter == doer =>
+        later.dealt_with.is_empty() and later.done_with.is_empty()
+      :chose(_, :toward(other, gesture)) if porter == doer => {
+        is_free = gesture is :borrow(_) and was.walker(other).is_stuck()
+        is_last = gesture is :help | :go_around | :climb_over | :abandon
+        every anyone: Porter {
+          later.dealt_with.has(anyone)
+              == (earlier.dealt_with.has(anyone) or (anyone == other and not is_free))
+            and later.done_with.has(anyone)
+              == (earlier.done_with.has(anyone) or (anyone == other and is_last))
+        }
+      }
+      else => later.dealt_with == earlier.dealt_with and later.done_with == earlier.done_with
+    }
   }
 }
 

@@ -1,7 +1,7 @@
 // What it means for a log to be one whole day, with nothing skipped and nothing made up.
 import ./consequences { is_done }
 import ./cues { cue_for }
-import ./day { Day, Entry, perform, record_of }
+import ./day { Day, Entry, Prompt, Records, perform, record_of }
 import ./memory { can_repeat }
 import ./mountain { Place }
 import ./options { is_within_reach, options_for }
@@ -42,10 +42,12 @@ pub spec fn follows(entry: Entry, next: Scene) -> Bool {
   opaque
   is_done(entry.scene, entry.porter, entry.deed, next)
     and entry.scene.now <= next.now
-    and next == Scene { ..outcome(entry), now: next.now }
+    and outcome(entry) is some(done)
+    and next == Scene { ..done, now: next.now }
 }
 
-spec fn outcome(entry: Entry) -> Scene {
+// To a proof, this is none if `perform` doesn't return, so nothing has to assume that it does.
+fn outcome(entry: Entry) -> Scene? {
   var scene = entry.scene
   perform(edit scene, entry.porter, entry.deed)
   scene
@@ -57,24 +59,32 @@ pub spec fn ends_properly(day: Day, player: Porter?) -> Bool {
     if Int(porter) < day.records.size { stage is :home | :camped(_) } else { stage == :untold }
   }
 
-  prompt.porter == player
-    and day.scene.is_turn_of(prompt.porter)
-    and prompt.place == day.scene.walker(prompt.porter).place
-    and cue_for(day.scene, prompt.porter) == :ask(prompt.topic)
-    and prompt.options == options_for(day.scene, prompt.porter, prompt.topic)
-    and (every option in prompt.options { is_within_reach(day.scene, prompt.porter, option) })
-    and not can_repeat(record_of(day.records, prompt.porter), prompt.place, prompt.options)
+  prompt.porter == player and has_to_ask(day.scene, day.records, prompt)
+}
+
+// The question is the one that's due, with its real options, and the record doesn't answer it.
+pub spec fn has_to_ask(scene: Scene, records: Records, prompt: Prompt) -> Bool {
+  opaque
+  scene.is_turn_of(prompt.porter)
+    and prompt.place == scene.walker(prompt.porter).place
+    and cue_for(scene, prompt.porter) == :ask(prompt.topic)
+    and prompt.options == options_for(scene, prompt.porter, prompt.topic)
+    and (every option in prompt.options { is_within_reach(scene, prompt.porter, option) })
+    and not can_repeat(record_of(records, prompt.porter), prompt.place, prompt.options)
 }
 
 // These are the three ways in which a log stays unbroken as the day is told.
-pub proof fn time_passes(log: [Entry], latest: Scene, now: Int) {
-  require is_unbroken(log, latest) and latest.now <= now
-  claim is_unbroken(log, Scene { ..latest, now })
+pub proof fn time_passes(log: [Entry], earlier: Scene, later: Scene) {
+  require is_unbroken(log, earlier)
+  require earlier.now <= later.now and later == Scene { ..earlier, now: later.now }
+  claim is_unbroken(log, later)
 
-  unfold is_unbroken(log, latest)
+  unfold is_unbroken(log, earlier)
   if log.last() is some(last) {
-    prove follows(last, latest)
-    prove follows(last, Scene { ..latest, now })
+    prove follows(last, earlier)
+    unfold follows(last, earlier)
+    prove is_done(last.scene, last.porter, last.deed, later)
+    prove follows(last, later)
   }
 }
 

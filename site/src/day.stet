@@ -1,9 +1,11 @@
 // Tells the day from dawn. Nothing but the porters' choices is ever stored, so each time that the
 // player chooses, the whole day is told again.
-import ./accounts { has_every_meeting }
+import ./accounts { has_every_meeting, keeps_every_meeting }
 import ./choices { Choice, Decision, Topic, topic_of }
 import ./consequences { is_done }
-import ./continuity { ends_properly, goes_on, is_due, is_unbroken, stands_still, time_passes }
+import ./continuity {
+  ends_properly, goes_on, has_to_ask, is_due, is_unbroken, stands_still, time_passes,
+}
 import ./cues { cue_for, next_porter }
 import ./effects
 import ./memory { decide, is_in_character, recall }
@@ -11,6 +13,7 @@ import ./mountain { Place }
 import ./options { is_within_reach, options_for }
 import ./porters { Porter }
 import ./possibilities { is_possible }
+import ./progress { deeds_left, each_deed_counts }
 import ./scene { Scene, dawn }
 
 // The choices that the player made for each porter, in the order of `Porter.all`.
@@ -63,6 +66,9 @@ pub fn tell(records: Records, player: Porter?) -> Day {
   claim is_unbroken(result.log, result.scene)
   claim result.records == records and ends_properly(result, player)
 
+  // The records come from the browser's storage, and whatever they hold, the page doesn't hang.
+  claim terminates
+
   var scene = dawn(cast_of(records))
   var log = List<Entry>()
   while next_porter(scene) is some(porter) {
@@ -74,36 +80,64 @@ pub fn tell(records: Records, player: Porter?) -> Day {
 
     invariant is_unbroken(log, scene)
     invariant has_every_meeting(log)
+    invariant every entry in log { is_faithful(entry, records) }
+    invariant every entry in log { entry.porter != player or not entry.is_improvised(records) }
+    decreases deeds_left(scene)
 
-    proof time_passes(log, scene, scene.walker(porter).busy_until)
+    spec earlier = scene
     scene.now = scene.walker(porter).busy_until
-    deed: Deed = match cue_for(scene, porter) {
-      :arrive => :arrived
-      :get_through => :got_through
-      :camp => :camped
-      :ask(topic) => {
-        place = scene.walker(porter).place
-        options = options_for(scene, porter, topic)
-        record = record_of(records, porter)
-        if porter == player and recall(record, place, options) is none {
-          return Day { records, log, scene, prompt: Prompt { porter, place, topic, options } }
-        }
-
-        :chose(topic, decide(record, place, options))
-      }
+    proof time_passes(log, earlier, scene)
+    match turn_for(scene, porter, records, player) {
+      :does(deed) => enter(edit log, edit scene, porter, deed)
+      :asks(prompt) => return Day { records, log, scene, prompt }
     }
-
-    enter(edit log, edit scene, porter, deed)
   }
 
   Day { records, log, scene }
+}
+
+type Turn = does(Deed) | asks(Prompt)
+
+fn turn_for(scene: Scene, porter: Porter, records: Records, player: Porter?) -> Turn {
+  proved require scene.is_turn_of(porter) and scene.are_tools_in_hand()
+  claim if result is :does(deed) {
+    entry = Entry { scene, porter, deed }
+    deed is not :met(_)
+      and is_due(entry)
+      and is_faithful(entry, records)
+      and (porter != player or not entry.is_improvised(records))
+  }
+
+  claim if result is :asks(prompt) {
+    prompt.porter == player and has_to_ask(scene, records, prompt)
+  }
+
+  match cue_for(scene, porter) {
+    :arrive => :does(:arrived)
+    :get_through => :does(:got_through)
+    :camp => :does(:camped)
+    :ask(topic) => {
+      place = scene.walker(porter).place
+      options = options_for(scene, porter, topic)
+      record = record_of(records, porter)
+      if porter == player and recall(record, place, options) is none {
+        return :asks(Prompt { porter, place, topic, options })
+      }
+
+      :does(:chose(topic, decide(record, place, options)))
+    }
+  }
 }
 
 // Does a deed, and adds it to the log with any meetings that it brings about.
 fn enter(edit log: List<Entry>, edit scene: Scene, porter: Porter, deed: Deed) {
   proved require is_unbroken(log, scene) and is_due(Entry { scene, porter, deed })
   claim is_unbroken(log, scene) and scene.is_on_time() and scene.are_tools_in_hand()
-  claim is_done(old scene, porter, deed, scene)
+  claim if deed is not :met(_) { deeds_left(scene) < deeds_left(old scene) }
+  claim every anyone: Porter {
+    (scene.walker(anyone).stage == :untold) == ((old scene).walker(anyone).stage == :untold)
+  }
+
   claim if has_every_meeting(old log) { has_every_meeting(log) }
   claim every entry in log {
     (old log).has(entry)
@@ -111,14 +145,43 @@ fn enter(edit log: List<Entry>, edit scene: Scene, porter: Porter, deed: Deed) {
       or entry.deed is :met(_)
   }
 
+  log_and_perform(edit log, edit scene, porter, deed)
+  if deed == :arrived { log_meetings(edit log, scene, porter) }
+  proof keeps_every_meeting(old log, log)
+}
+
+fn log_meetings(edit log: List<Entry>, scene: Scene, porter: Porter) {
+  spec walker = scene.walker(porter)
+  proved require is_unbroken(log, scene) and scene.are_tools_in_hand()
+  proved require walker.place == :hut
+    or (scene.is_turn_of(porter)
+      and walker.arrived_at == scene.now
+      and walker.stage is :halting | :facing)
+  claim is_unbroken(log, scene) and (old log).is_prefix_of(log)
+  claim every entry in log[(old log).size..] { entry.deed is :met(_) }
+  claim every other: Porter {
+    if other != porter and scene.is_at(other, walker.place) {
+      walker.place == :hut or log.has(Entry { scene, porter, deed: :met(other) })
+    }
+  }
+
+  log += meetings_on_arrival(scene, porter)
+  proof stands_still(old log, log, scene)
+}
+
+fn log_and_perform(edit log: List<Entry>, edit scene: Scene, porter: Porter, deed: Deed) {
+  spec entry = Entry { scene: old scene, porter, deed }
+  proved require is_unbroken(log, scene) and is_due(entry)
+  claim log == old log + [entry] and is_unbroken(log, scene)
+  claim is_done(old scene, porter, deed, scene) and scene.now == old scene.now
+  claim scene.is_on_time() and scene.are_tools_in_hand()
+  claim if deed == :arrived { scene.walker(porter).busy_until == scene.now }
+  claim if deed is not :met(_) { deeds_left(scene) < deeds_left(old scene) }
+
   log.push(Entry { scene, porter, deed })
   perform(edit scene, porter, deed)
   proof goes_on(old log, log, scene)
-  if deed == :arrived {
-    spec earlier = log
-    log += meetings_on_arrival(scene, porter)
-    proof stands_still(earlier, log, scene)
-  }
+  proof if deed is not :met(_) { each_deed_counts(old scene, porter, deed, scene) }
 }
 
 // A climb ends at the hut's door, so the log has no meetings inside.
@@ -144,6 +207,7 @@ fn meetings_on_arrival(scene: Scene, porter: Porter) -> List<Entry> {
 
 // Each choice in the log follows the rule, among the options that its scene really offered.
 spec fn is_faithful(entry: Entry, records: Records) -> Bool {
+  opaque
   :chose(topic, choice) = entry.deed else return true
   options = options_for(entry.scene, entry.porter, topic)
   is_in_character(record_of(records, entry.porter), entry.place(), options, choice)

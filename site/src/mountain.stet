@@ -61,6 +61,8 @@ pub fn trails_from(place: Place) -> List<Trail> { Trail.all.filter(trail => trai
 
 // Whether a porter at this place could still come to the other one.
 pub fn Place.leads_to(self, other: Place) -> Bool {
+  decreases Place.hut.meters - @meters
+
   trails_from(self).any(trail => trail.to == other or trail.to.leads_to(other))
 }
 

@@ -1,0 +1,110 @@
+// Why every day ends: each deed uses up something that there's only so much of.
+import ./choices { Gesture, Topic }
+import ./consequences { is_done }
+import ./day { Deed }
+import ./equipment { Gear }
+import ./mountain { Place }
+import ./porters { Porter }
+import ./possibilities { is_possible }
+import ./scene { Scene, Stage }
+
+pub spec fn deeds_left(scene: Scene) -> Int {
+  opaque
+
+  claim result >= 0
+
+  Porter.all.sum(porter => left_to(scene, porter))
+}
+
+// A porter gets higher, or further with the place, or has a say, or is borrowed from while stuck.
+// Each of those outweighs all of the ones after it, which it may renew.
+spec fn left_to(scene: Scene, porter: Porter) -> Int {
+  walker = scene.walker(porter)
+  200 * (Place.hut.meters - walker.place.meters)
+    + 20 * stages_left(walker.stage)
+    + missing_from(walker.dealt_with)
+    + missing_from(walker.done_with)
+    + if walker.is_stuck() { pieces_held(scene, porter) } else { 0 }
+}
+
+spec fn pieces_held(scene: Scene, porter: Porter) -> Int {
+  Gear.all.count(gear => scene.kit.holds(porter, gear))
+}
+
+pub spec fn stages_left(stage: Stage) -> Int {
+  match stage {
+    :asleep | :walking(_, _) => 5
+    :halting | :facing => 4
+    :jammed => 3
+    :creeping | :using(_) | :waiting | :forcing => 2
+    :ready => 1
+    :untold | :camped(_) | :home => 0
+  }
+}
+
+spec fn missing_from(porters: [Porter]) -> Int {
+  claim 0 <= result <= Porter.all.size
+
+  Porter.all.count(porter => not porters.has(porter))
+}
+
+spec fn is_further_on(was: Scene, now: Scene) -> Bool {
+  (every porter: Porter { left_to(now, porter) <= left_to(was, porter) })
+    and any porter: Porter { left_to(now, porter) < left_to(was, porter) }
+}
+
+pub proof fn each_deed_counts(was: Scene, doer: Porter, deed: Deed, now: Scene) {
+  require is_possible(was, doer, deed) and is_done(was, doer, deed, now) and deed is not :met(_)
+  claim deeds_left(now) < deeds_left(was)
+
+  prove every porter: Porter { left_to(now, porter) <= left_to(was, porter) } by {
+    uses_up(was, doer, deed, now, porter)
+  }
+
+  uses_up(was, doer, deed, now, doer)
+  if deed is :chose(topic, :toward(other, gesture)) {
+    gesture_counts(was, doer, topic, other, gesture, now)
+  }
+
+  prove is_further_on(was, now)
+}
+
+proof fn uses_up(was: Scene, doer: Porter, deed: Deed, now: Scene, porter: Porter) {
+  require is_possible(was, doer, deed) and is_done(was, doer, deed, now) and deed is not :met(_)
+  claim left_to(now, porter) <= left_to(was, porter)
+  claim if porter == doer and deed is not :chose(_, :toward(_, _)) {
+    left_to(now, porter) < left_to(was, porter)
+  }
+}
+
+proof fn gesture_counts(
+  was: Scene,
+  doer: Porter,
+  topic: Topic,
+  other: Porter,
+  gesture: Gesture,
+  now: Scene,
+) {
+  spec deed = Deed.chose(topic, :toward(other, gesture))
+
+  require is_possible(was, doer, deed) and is_done(was, doer, deed, now)
+
+  claim left_to(now, doer) < left_to(was, doer) or left_to(now, other) < left_to(was, other)
+
+  unfold is_done(was, doer, deed, now)
+  if gesture is :borrow(gear) and was.walker(other).is_stuck() {
+    prove pieces_held(now, other) < pieces_held(was, other) by { cases gear }
+    prove left_to(now, other) < left_to(was, other)
+  } else {
+    (earlier, later) = (was.walker(doer), now.walker(doer))
+    fewer_are_missing(earlier.dealt_with, later.dealt_with, other)
+    fewer_are_missing(earlier.done_with, later.done_with, other)
+    prove left_to(now, doer) < left_to(was, doer)
+  }
+}
+
+proof fn fewer_are_missing(earlier: [Porter], later: [Porter], added: Porter) {
+  require every porter: Porter { later.has(porter) or not earlier.has(porter) }
+  claim missing_from(later) + Int(later.has(added) and not earlier.has(added))
+    <= missing_from(earlier)
+}
