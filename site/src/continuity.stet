@@ -69,6 +69,7 @@ pub spec fn has_to_ask(scene: Scene, records: Records, prompt: Prompt) -> Bool {
     and prompt.place == scene.walker(prompt.porter).place
     and cue_for(scene, prompt.porter) == :ask(prompt.topic)
     and prompt.options == options_for(scene, prompt.porter, prompt.topic)
+    and prompt.options.size > 0
     and (every option in prompt.options { is_within_reach(scene, prompt.porter, option) })
     and not can_repeat(record_of(records, prompt.porter), prompt.place, prompt.options)
 }

@@ -8,6 +8,7 @@ import ./continuity {
 }
 import ./cues { cue_for, next_porter }
 import ./effects
+import ./meetings
 import ./memory { decide, is_in_character, recall }
 import ./mountain { Place }
 import ./options { is_within_reach, options_for }
@@ -69,11 +70,25 @@ pub fn tell(records: Records, player: Porter?) -> Day {
   // The records come from the browser's storage, and whatever they hold, the page doesn't hang.
   claim terminates
 
+  // Nor does it crash. These functions add up minutes and dents, and keep their guards against
+  // overflow. The only recursion is `leads_to`, which is as deep as a route is long.
+  claim never panics except [
+    cues.turn_order,
+    effects.carry_out,
+    meetings.needs_a_hand,
+    meetings.minutes_until_helped,
+    Scene.begin,
+    Scene.delay,
+    Scene.dent,
+    "deep recursion",
+  ]
+
   var scene = dawn(cast_of(records))
   var log = List<Entry>()
   while next_porter(scene) is some(porter) {
     invariant scene.is_on_time()
     invariant scene.are_tools_in_hand()
+    invariant scene.is_hut_the_end()
     invariant every anyone: Porter {
       (scene.walker(anyone).stage != :untold) == (Int(anyone) < records.size)
     }
@@ -99,7 +114,7 @@ pub fn tell(records: Records, player: Porter?) -> Day {
 type Turn = does(Deed) | asks(Prompt)
 
 fn turn_for(scene: Scene, porter: Porter, records: Records, player: Porter?) -> Turn {
-  proved require scene.is_turn_of(porter) and scene.are_tools_in_hand()
+  proved require scene.is_turn_of(porter) and scene.are_tools_in_hand() and scene.is_hut_the_end()
   claim if result is :does(deed) {
     entry = Entry { scene, porter, deed }
     deed is not :met(_)
@@ -138,6 +153,7 @@ fn enter(edit log: List<Entry>, edit scene: Scene, porter: Porter, deed: Deed) {
     (scene.walker(anyone).stage == :untold) == ((old scene).walker(anyone).stage == :untold)
   }
 
+  claim if (old scene).is_hut_the_end() { scene.is_hut_the_end() }
   claim if has_every_meeting(old log) { has_every_meeting(log) }
   claim every entry in log {
     (old log).has(entry)

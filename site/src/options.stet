@@ -18,6 +18,9 @@ pub fn options_for(scene: Scene, porter: Porter, topic: Topic) -> List<Choice> {
     every option in result { is_within_reach(scene, porter, option) }
   }
 
+  // No question is left without an answer. Nobody is asked the way on from the hut.
+  claim result.size > 0 or scene.walker(porter).place == :hut
+
   // All that's possible is offered, or a recorded choice could be dropped for no reason.
   claim every option in result {
     topic_of(option) == topic and is_an_answer(scene, porter, option)

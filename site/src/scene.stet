@@ -105,6 +105,12 @@ pub spec fn Scene.are_tools_in_hand(self) -> Bool {
   }
 }
 
+pub spec fn Scene.is_hut_the_end(self) -> Bool {
+  every porter: Porter {
+    if @is_at(porter, :hut) { @walker(porter).stage == :home }
+  }
+}
+
 pub spec fn Scene.is_turn_of(self, porter: Porter) -> Bool {
   @is_on_time() and @walker(porter).is_climbing() and @walker(porter).busy_until == @now
 }
