@@ -6,11 +6,15 @@ import ./porters { Porter }
 import ./scene { Scene }
 
 // What the porter did, whom they met, and what was done to them, in the order that it happened.
-pub fn account_of(log: [Entry], porter: Porter) -> List<Entry> {
-  log.filter(entry => entry.porter == porter or other_party(entry) == porter)
+spec fn account_of(log: [Entry], porter: Porter) -> List<Entry> {
+  log.filter(entry => concerns(entry, porter))
 }
 
-pub fn other_party(entry: Entry) -> Porter? {
+pub fn concerns(entry: Entry, porter: Porter) -> Bool {
+  entry.porter == porter or other_party(entry) == porter
+}
+
+fn other_party(entry: Entry) -> Porter? {
   match entry.deed {
     :met(other) | :chose(_, :toward(other, _)) => other
     else => none

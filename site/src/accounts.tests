@@ -2,6 +2,7 @@
 // did, and not from the scenes.
 import ./day { tell }
 import ./equipment { Gear, Holder }
+import ./narration { passages }
 import ./playing { lived_either_way }
 
 data Stay { place: Place, from: Int, until: Int }
@@ -32,13 +33,38 @@ fn overlaps(ours: [Stay], theirs: [Stay]) -> List<(Int, Place)> {
 }
 
 test "an account has a meeting exactly when two porters were at a place together" (seed: u64) {
-  log = tell(lived_either_way(seed, each(false, true)), none).log
+  records = lived_either_way(seed, each(false, true))
+  log = tell(records, none).log
   for teller in Porter.all {
-    account = account_of(log, teller)
+    lines = passages(log, records, teller).flat_map(passage => passage.lines)
     for other in Porter.all.filter(other => other != teller) {
-      told = account.filter(entry => companion(entry, teller) == other)
+      told = lines.filter(line => line.met == other)
       expected = overlaps(stays(log, teller), stays(log, other))
-      expect told.map(entry => (entry.scene.now, entry.place())) == expected
+      expect told.map(line => (log[line.index].scene.now, log[line.index].place())) == expected
+      expect told.map(line => when_and_where(line.text)) == expected
+      expect told.all(
+        line => line.text.contains(other.title) and not line.text.contains(teller.title)
+      )
+    }
+  }
+}
+
+// Reads a sentence such as "At 9:05 in the Larch Wood I found Berta."
+fn when_and_where(text: Str) -> (Int, Place) {
+  clock = text.words().list()[1].split(':').list().map(part => part.to_int() else never)
+  (clock[0] * 60 + clock[1], Place.all.first_where(place => text.contains(place.title)) else never)
+}
+
+test "an account has a heading for each stop, with all that happened there under it" (seed: u64) {
+  day = tell(lived_either_way(seed, each(false, true)), none)
+  for teller in Porter.all {
+    written = passages(day.log, day.records, teller)
+    outdoors = written.filter(passage => passage.place != :hut)
+    expect outdoors.map(passage => (passage.arrived_at, passage.place))
+      == stays(day.log, teller).map(stay => (stay.from, stay.place))
+    expect written.size - outdoors.size == Int(day.scene.walker(teller).stage == :home)
+    for passage in written {
+      expect passage.lines.all(line => day.log[line.index].place() == passage.place)
     }
   }
 }

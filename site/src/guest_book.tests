@@ -1,6 +1,7 @@
 import test_tabs { css }
 import ./browsing { begin, click_all, open_hut }
-import ./playing { lived, lived_at_random, perfect_day }
+import ./day { tell }
+import ./playing { lived, lived_at_random, lived_in_a_crowd, perfect_day }
 import ./wording { label }
 
 with test_tabs
@@ -41,6 +42,22 @@ test "the written accounts give each meeting the same time and place" {
 }
 
 fn when_and_where(line: Str) -> Text { line.cut_text(" found ").0.cut_last(' ').0 }
+
+// No claim covers a view, so this ties the page to `passages`, where the proofs stop.
+test "the page shows each porter's passages word for word" {
+  day = tell(lived_in_a_crowd(u64(each(0..2))), none)
+  tab = open_hut(day.records)
+  for teller in Porter.all {
+    lines = passages(day.log, day.records, teller).flat_map(passage => passage.lines)
+    expect tab.texts(css(".account[data-porter={teller.name}] .meeting"))
+      == lines.filter(line => line.met is not none).map(line => line.text)
+    expect unspaced(tab.texts(css(".account[data-porter={teller.name}] p:not(.remark)")))
+      == unspaced(lines.map(line => line.text))
+  }
+}
+
+// A meeting is a button, which the style sheet sets apart, so there's no space after it.
+fn unspaced(texts: [Text]) -> Text { texts.join("").replace(" ", "") }
 
 test "a meeting lights up in both accounts, and opens as a picture" {
   tab = open_hut(lived(perfect_day))

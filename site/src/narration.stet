@@ -1,5 +1,5 @@
 // Puts the log into words. The porters agree on the facts, but not on how to put them.
-import ./accounts { account_of, companion }
+import ./accounts { companion, concerns, says_met }
 import ./choices { Choice, Crossing, Gesture, Pause }
 import ./clock { time_text }
 import ./day { Entry, Records }
@@ -16,15 +16,32 @@ pub data Line { key index: Int, text: Text, met: Porter?, is_improvised: Bool }
 pub data Passage { key place: Place, arrived_at: Int, lines: List<Line> = [] }
 
 pub fn passages(log: [Entry], records: Records, teller: Porter) -> List<Passage> {
+  // No meeting is made up or misdated, and none is left out.
+  claim every passage in result {
+    every line in passage.lines { is_true_to(log, teller, line) }
+  }
+
+  claim every index, entry in log { companion(entry, teller) is none or has_line(result, index) }
+
   var written = List<Passage>()
-  for entry in account_of(log, teller) {
+  for index, entry in log {
+    invariant every passage in written {
+      every line in passage.lines { is_true_to(log, teller, line) }
+    }
+
+    invariant every earlier in 0..index {
+      companion(log[earlier], teller) is none or has_line(written, earlier)
+    }
+
+    if not concerns(entry, teller) { continue }
+
     if entry.deed == :arrived {
       written.push(Passage { place: entry.place(), arrived_at: entry.scene.now })
     }
 
     text = sentence(entry, teller) else continue
     written[written.size - 1].lines.push(Line {
-      index: log.find(entry) else never,
+      index,
       text,
       met: companion(entry, teller),
       is_improvised: entry.porter == teller and entry.is_improvised(records),
@@ -34,8 +51,63 @@ pub fn passages(log: [Entry], records: Records, teller: Porter) -> List<Passage>
   written
 }
 
+spec fn has_line(written: [Passage], index: Int) -> Bool {
+  any passage in written {
+    any line in passage.lines { line.index == index }
+  }
+}
+
+spec fn is_true_to(log: [Entry], teller: Porter, line: Line) -> Bool {
+  entry = log.get(line.index) else return false
+  line.met == companion(entry, teller)
+    and (line.met is none or is_dated(line.text, entry.scene.now, entry.place()))
+}
+
+spec fn is_dated(text: Str, time: Int, place: Place) -> Bool {
+  opaque
+  text.starts_with("At {time_text(time)} {at(place)} ")
+}
+
+spec fn reads_as_met(written: [Passage], other: Porter, time: Int, place: Place) -> Bool {
+  any passage in written {
+    any line in passage.lines { line.met == other and is_dated(line.text, time, place) }
+  }
+}
+
+// Each meeting in an account is in the book, in a sentence that starts with its time and place.
+pub proof fn book_is_complete(
+  log: [Entry],
+  records: Records,
+  teller: Porter,
+  other: Porter,
+  time: Int,
+  place: Place,
+) {
+  require says_met(log, teller, other, time, place)
+  claim if passages(log, records, teller) returns written {
+    reads_as_met(written, other, time, place)
+  }
+}
+
+// For each sentence about a meeting, the other porter has one that starts with the same time and
+// place.
+pub proof fn book_agrees(log: [Entry], records: Records, one: Porter, other: Porter, line: Line) {
+  require line.met == other
+  claim if passages(log, records, one) returns ours
+      and passages(log, records, other) returns theirs
+      and (any passage in ours { passage.lines.has(line) }) {
+    log.get(line.index) is some(entry)
+      and is_dated(line.text, entry.scene.now, entry.place())
+      and reads_as_met(theirs, one, entry.scene.now, entry.place())
+  }
+}
+
 // With no teller, this is how a bystander would put it. Some entries aren't worth a sentence.
 pub fn sentence(entry: Entry, teller: Porter?) -> Text? {
+  claim if entry.deed is :met(_) {
+    result is some(text) and is_dated(text, entry.scene.now, entry.place())
+  }
+
   subject = if entry.porter == teller { "I" } else { entry.porter.title }
   match entry.deed {
     :met(host) => meeting(entry, host, teller)
@@ -60,6 +132,8 @@ pub table at(place: Place) -> Text {
   :footbridge or :glacier or :ridge => "on the {place.title}"
   else                              => "at the {place.title}"
 }
+
+claim every place: Place { at(place).ends_with(place.title) }
 
 fn meeting(entry: Entry, host: Porter, teller: Porter?) -> Text {
   newcomer = if entry.porter == teller { "I" } else { entry.porter.title }

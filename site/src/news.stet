@@ -1,5 +1,5 @@
 // What the player hears of during a climb: their own account, and the others' improvisations.
-import ./accounts { other_party }
+import ./accounts { concerns }
 import ./clock { time_text }
 import ./day { Day, Entry, Records }
 import ./narration { at, fate, sentence }
@@ -12,11 +12,7 @@ pub data Report { key index: Int, time: Int, porter: Porter, text: Text, excuse:
 pub fn reports(log: [Entry], records: Records, player: Porter) -> List<Report> {
   var found = List<Report>()
   for index, entry in reverse log {
-    if entry.porter != player
-        and other_party(entry) != player
-        and not entry.is_improvised(records) {
-      continue
-    }
+    if not concerns(entry, player) and not entry.is_improvised(records) { continue }
 
     text = sentence(entry, player) else continue
     found.push(Report {
