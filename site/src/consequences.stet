@@ -13,6 +13,7 @@ pub spec fn is_done(was: Scene, doer: Porter, deed: Deed, now: Scene) -> Bool {
   walker = was.walker(doer)
   are_arrivals_timed(was, doer, deed, now)
     and are_says_counted(was, doer, deed, now)
+    and are_favors_and_loans_noted(was, doer, deed, now)
     and match deed {
       :chose(_, choice) => is_carried_out(was, doer, choice, now)
       :arrived if walker.place == :hut => only_begins(was, doer, :home, now)
@@ -51,6 +52,18 @@ spec fn are_says_counted(was: Scene, doer: Porter, deed: Deed, now: Scene) -> Bo
       else => later.dealt_with == earlier.dealt_with and later.done_with == earlier.done_with
     }
   }
+}
+
+spec fn are_favors_and_loans_noted(was: Scene, doer: Porter, deed: Deed, now: Scene) -> Bool {
+  place = was.walker(doer).place
+  favors: [Place] = if deed is :chose(_, :halt(:favor)) { [place] } else { [] }
+  loans: [(Gear, Place)] = match deed {
+    :chose(_, :toward(other, :lend(gear))) => [(gear, was.walker(other).place)]
+    :chose(_, :toward(_, :borrow(gear))) => [(gear, place)]
+    else => []
+  }
+
+  now.favors_done == was.favors_done + favors and now.handed_over == was.handed_over + loans
 }
 
 spec fn only_begins(was: Scene, doer: Porter, stage: Stage, now: Scene) -> Bool {

@@ -109,6 +109,16 @@ pub proof fn stands_still(earlier: [Entry], log: [Entry], latest: Scene) {
   prove every entry in log[earlier.size..] { follows(entry, latest) }
 }
 
+// This links a log to the lemmas about a single deed, such as `changes_hands_in_person`.
+pub proof fn is_really_done(log: [Entry], latest: Scene, index: Int) {
+  spec entry = log[index]
+
+  require is_unbroken(log, latest) and 0 <= index < log.size
+
+  claim entry.scene.are_tools_in_hand() and is_possible(entry.scene, entry.porter, entry.deed)
+  claim is_done(entry.scene, entry.porter, entry.deed, scene_before(log, index + 1, latest))
+}
+
 // A porter who is at a place after an entry has either just arrived there, or was there before it.
 pub proof fn only_comes_by_arriving(
   log: [Entry],

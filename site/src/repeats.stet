@@ -1,0 +1,87 @@
+// A record is searched afresh for each question, and nothing marks a decision as used. That's only
+// right because a decision that has been made never becomes possible again.
+import ./choices { Choice }
+import ./consequences { is_done }
+import ./continuity { is_really_done, is_unbroken }
+import ./day { Deed, Entry }
+import ./mountain { Place }
+import ./porters { Porter }
+import ./possibilities { is_possible }
+import ./progress { stages_left }
+import ./scene { Scene }
+
+// What the player chose once isn't done twice.
+pub proof fn nothing_is_chosen_twice(log: [Entry], latest: Scene, first: Int, second: Int) {
+  require is_unbroken(log, latest) and 0 <= first < second < log.size
+  require log[first].porter == log[second].porter and log[first].place() == log[second].place()
+  claim if log[first].deed is :chose(_, one) and log[second].deed is :chose(_, other) {
+    one != other
+  }
+
+  if log[first].deed is :chose(_, choice) {
+    is_spent_from_then_on(log, latest, first, choice, second)
+    is_really_done(log, latest, second)
+  }
+}
+
+spec fn is_spent(scene: Scene, porter: Porter, place: Place, choice: Choice) -> Bool {
+  walker = scene.walker(porter)
+  if walker.place != place { return walker.place.meters > place.meters }
+
+  match choice {
+    :halt(_) | :cross(_) => stages_left(walker.stage) < stages_left(:facing)
+    :wait_for_help | :force => stages_left(walker.stage) < stages_left(:jammed)
+    :leave(gear) | :keep(gear) => stages_left(walker.stage) < stages_left(:using(gear))
+    :walk(_) | :ferry(_) => false
+    :toward(_, :borrow(gear)) => scene.handed_over.has((gear, place))
+    :toward(other, :greet | :lend(_) | :block) => walker.dealt_with.has(other)
+    :toward(other, :go_around | :climb_over | :abandon) => walker.done_with.has(other)
+    :toward(other, :help) => walker.dealt_with.has(other) and walker.done_with.has(other)
+  }
+}
+
+proof fn is_spent_from_then_on(
+  log: [Entry],
+  latest: Scene,
+  first: Int,
+  choice: Choice,
+  index: Int,
+) {
+  require is_unbroken(log, latest) and 0 <= first < index < log.size
+  require log[first].deed is :chose(_, chosen) and chosen == choice
+  decreases index
+  claim is_spent(log[index].scene, log[first].porter, log[first].place(), choice)
+
+  last = log[index - 1]
+  is_really_done(log, latest, index - 1)
+  if index - 1 > first { is_spent_from_then_on(log, latest, first, choice, index - 1) }
+  is_spent_after(
+    last.scene,
+    last.porter,
+    last.deed,
+    log[index].scene,
+    log[first].porter,
+    log[first].place(),
+    choice,
+  )
+}
+
+proof fn is_spent_after(
+  was: Scene,
+  doer: Porter,
+  deed: Deed,
+  now: Scene,
+  porter: Porter,
+  place: Place,
+  choice: Choice,
+) {
+  require is_possible(was, doer, deed) and is_done(was, doer, deed, now)
+  require is_spent(was, porter, place, choice)
+    or (doer == porter
+      and was.walker(doer).place == place
+      and deed is :chose(_, chosen)
+      and chosen == choice)
+  claim is_spent(now, porter, place, choice)
+
+  unfold is_done(was, doer, deed, now)
+}
