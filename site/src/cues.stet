@@ -42,6 +42,19 @@ pub fn cue_for(scene: Scene, porter: Porter) -> Cue {
     can_be_asked(scene, porter, topic)
   }
 
+  // A climb is only cut short by the dark, or by a wait for help that runs out.
+  spec stage = scene.walker(porter).stage
+  spec is_dark =
+    scene.walker(porter).busy_until >= 16 * 60 + 30 and not scene.kit.holds(porter, :lantern)
+  claim if scene.walker(porter).is_climbing() {
+    (result == :camp) == (stage == :waiting or (is_dark and stage is :halting | :facing | :ready))
+  }
+
+  // Nobody gets on with their climb while they still have a say with someone.
+  claim if result is :ask(:halt | :crossing | :route) {
+    every other: Porter { not can_be_asked(scene, porter, :meeting(other)) }
+  }
+
   walker = scene.walker(porter)
   is_benighted = walker.busy_until >= dusk and not scene.kit.holds(porter, :lantern)
   match walker.stage {

@@ -1,7 +1,7 @@
 // The player's progress through the five climbs. This is all that the page saves.
 import json { Json }
 import ./choices { Choice, Decision }
-import ./day { Day, Records, tell }
+import ./day { Day, Records, record_of, tell }
 import ./porters { Porter, porter_count }
 
 // `before` has the records as they stood when the player began this climb.
@@ -48,6 +48,15 @@ pub fn Story.move_on(edit self) {
 // A choice that isn't on offer is ignored. It can come from a tab that has fallen behind.
 pub fn Story.choose(edit self, choice: Choice) {
   claim leaves_others_alone(old self, self)
+  claim @player == old @player and @before == old @before
+  claim if @player is some(player)
+      and (old self).day().prompt is some(prompt)
+      and prompt.options.has(choice) {
+    record_of(@records, player)
+      == record_of(old @records, player) + [Decision { place: prompt.place, choice }]
+  } else {
+    @records == old @records
+  }
 
   player = @player else return
   prompt = @day().prompt else return
@@ -58,6 +67,11 @@ pub fn Story.choose(edit self, choice: Choice) {
 
 pub fn Story.undo(edit self) {
   claim leaves_others_alone(old self, self)
+  claim @player == old @player and @before == old @before
+  claim if @player is some(player) {
+    earlier = record_of(old @records, player)
+    record_of(@records, player) == earlier[..max(earlier.size - 1, 0)]
+  }
 
   player = @player else return
   _ = @records[Int(player)].pop()
@@ -67,6 +81,13 @@ pub fn Story.undo(edit self) {
 pub fn Story.relive(edit self, porter: Porter) {
   claim leaves_others_alone(old self, self)
 
+  // The old climb is put aside and not lost, so `keep_old_climb` can bring it back.
+  claim if (old self).is_told() {
+    @player == porter and record_of(@records, porter).is_empty() and @before == old @records
+  } else {
+    self == old self
+  }
+
   if not @is_told() { return }
 
   @before = @records
@@ -75,6 +96,12 @@ pub fn Story.relive(edit self, porter: Porter) {
 }
 
 pub fn Story.keep_old_climb(edit self) {
+  claim if (old self).is_reliving() {
+    @is_told() and @records == old @before
+  } else {
+    self == old self
+  }
+
   if not @is_reliving() { return }
 
   @records = @before
