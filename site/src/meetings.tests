@@ -5,7 +5,7 @@ import ./effects { carry_out }
 import ./playing {
   after_hasty_berta, decisions, ending, hasty_berta, improvised, kind_berta, lived,
 }
-import ./scene { dawn }
+import ./scene { Stage, dawn }
 
 // Anselm finds kind Berta at the Dairy, where she's after the goat until 9:30.
 const to_the_dairy: List<Choice> = [
@@ -117,4 +117,20 @@ test "that second say lapses once the other is free, so one block isn't made twi
   day = tell(lived([berta, anselm, ilse, matteo]), :matteo)
   expect decisions(day, :ilse).any(made => made.choice == :toward(:anselm, :help))
   expect decisions(day, :matteo).map(made => made.choice) == matteo
+}
+
+// How long until Berta is free, if she's helped now with this long still to go.
+fn minutes_once_helped(stage: Stage, remaining: Int) -> Int {
+  var scene = dawn([:berta, :anselm])
+  scene.now = 10 * 60
+  scene.begin(:berta, stage, remaining)
+  make_gesture(edit scene, :anselm, :berta, :help)
+  scene.walker(:berta).busy_until - scene.now
+}
+
+test "help takes twenty minutes, but never slows the sawing or excuses an errand" {
+  expect minutes_once_helped(:waiting, 300) == 20
+  expect minutes_once_helped(:creeping, 50) == 20
+  expect minutes_once_helped(:forcing, 90) == 20 and minutes_once_helped(:forcing, 10) == 10
+  expect minutes_once_helped(:facing, 0) == 20 and minutes_once_helped(:facing, 40) == 40
 }
