@@ -1,0 +1,120 @@
+#!/usr/bin/env python3
+"""Plants one mistake at a time in a copy of the project, and expects a check to catch it.
+
+Run it from the project's top. Given words, it plants only the mistakes whose titles have one.
+"""
+import re
+import shutil
+import subprocess
+import sys
+import tempfile
+from pathlib import Path
+
+# Each has a title, a module, the right code, the wrong code, and the check that has to fail.
+MISTAKES = [
+    # These got past the first tests.
+    ("a fork misjudges the load", "wording",
+     "if fit(load, place) == :awkward {", "if fit(load, place) == :hopeless {", "test climb"),
+    ("the goat can be caught twice", "options",
+     " and not scene.favors_done.has(place) { found", " { found", "test climb"),
+    ("16:30 is still daylight", "cues",
+     "walker.busy_until >= dusk", "walker.busy_until > dusk", "test day"),
+    ("one dent still counts as perfect", "voices",
+     "walker.dents > 0", "walker.dents > 1", "test hut"),
+    ("no second say with someone who's stuck", "scene",
+     "not walker.done_with.has(other)", "not walker.dealt_with.has(other)", "test meetings"),
+
+    # No claim covers these.
+    ("a block holds nobody up", "meetings",
+     "scene.delay(other, block_minutes)", "scene.delay(other, 0)", "test meetings"),
+    ("help slows a porter who's nearly free", "meetings",
+     "min(remaining, help_minutes)", "help_minutes", "test meetings"),
+    ("help excuses an errand", "meetings",
+     "max(remaining, help_minutes)", "help_minutes", "test meetings"),
+    ("help is forgotten", "meetings",
+     "helped_by.push(porter)", "helped_by.push(other)", "test meetings"),
+    ("the host speaks before the newcomer", "cues",
+     "{ -walker.arrived_at }", "{ walker.arrived_at + 1 }", "test meetings"),
+    ("a porter leaves before another arrives", "cues",
+     ":camp => 0", ":camp => 4", "test accounts"),
+    ("the ferry is back too soon", "effects",
+     "{ scene.now + minutes }", "{ scene.now + minutes - 10 }", "test effects"),
+    ("a heading has the wrong time", "narration",
+     "arrived_at: entry.scene.now", "arrived_at: entry.scene.now + 10", "test accounts"),
+    ("a meeting names the wrong porter", "narration",
+     '{ "me" } else { host.title }', '{ "me" } else { entry.porter.title }', "test accounts"),
+    ("the page drops a passage", "guest_book",
+     "day.records, teller) {", "day.records, teller)[1..] {", "test guest_book"),
+
+    # The proofs have to catch these with no help from a test.
+    ("the latest choice is repeated first", "memory",
+     "record.first_where(", "record.last_where(", "prove decide"),
+    ("pocketing counts as kind", "temperament",
+     "(:pocket(_))                        => Conduct { kindness: -100 }",
+     "(:pocket(_)) => Conduct { kindness: 100 }", "prove site/src/temperament.stet"),
+    ("neutral choices dilute a trait", "temperament",
+     "scores.count(score => score != 0)", "scores.size", "prove site/src/temperament.stet"),
+    ("kindness hardly counts toward a distance", "temperament",
+     "+ kindness * kindness", "+ kindness.abs()", "prove site/src/temperament.stet"),
+    ("a piece is left at its home", "effects",
+     "hand(gear, :place(scene.walker(porter).place))", "hand(gear, :place(gear.home))",
+     "prove carry_out"),
+    ("a favor is paid from the shed", "effects",
+     "held_by(:place(place))", "held_by(:place(:station))", "prove carry_out"),
+    ("a tool that was left isn't offered", "options",
+     " or scene.kit.lies_at(place, tool)", "", "prove crossings"),
+    ("one choice is logged and another is made", "day",
+     "effects.carry_out(edit scene, porter, choice)",
+     "effects.carry_out(edit scene, porter, if choice == :force { :wait_for_help } else { choice })",
+     "prove perform"),
+    ("nobody meets on the Ridge", "day",
+     "place == :hut { return [] }", "place is :hut | :ridge { return [] }",
+     "prove meetings_on_arrival"),
+    ("a stuck porter is left again and again", "meetings",
+     ":climb_over | :abandon {", ":climb_over {", "prove perform"),
+    ("the host dates a meeting by their own arrival", "narration",
+     '"At {time_text(entry.scene.now)}',
+     '"At {time_text(entry.scene.walker(teller else host).arrived_at)}', "prove sentence"),
+    ("the book leaves out the host's side", "narration",
+     "if not concerns(entry, teller) {", "if not concerns(entry, teller) or entry.deed == :met(teller) {",
+     "prove passages"),
+]
+
+
+def verdict(project, check):
+    """A mistake that doesn't compile, or a prover that runs out of time, hasn't been caught."""
+    command, target = check.split()
+    if command == "test":
+        target = f"site/src/{target}.tests"
+    run = subprocess.run(["stet", command, target], cwd=project, capture_output=True, text=True)
+    if run.returncode == 0:
+        return "passed"
+    report = run.stdout + run.stderr
+    if re.search(r":\d+: (failed|not proved|this claim is false)", report):
+        return "caught"
+    sys.exit(f"`stet {command} {target}` gave no verdict:\n{report}")
+
+
+def main(words):
+    missed = 0
+    with tempfile.TemporaryDirectory() as folder:
+        project = Path(folder, "project")
+        shutil.copytree(".", project, ignore=shutil.ignore_patterns(".git", "tmp", "node_modules"))
+        for title, module, right, wrong, check in MISTAKES:
+            if words and not any(word in title for word in words):
+                continue
+            path = project / "site/src" / f"{module}.stet"
+            source = path.read_text()
+            if source.count(right) != 1 or verdict(project, check) != "passed":
+                sys.exit(f"Can't plant '{title}': its code has moved, or its check already fails.")
+
+            path.write_text(source.replace(right, wrong))
+            is_caught = verdict(project, check) == "caught"
+            path.write_text(source)
+            print(f"{'caught' if is_caught else 'MISSED'}: {title} ({check})", flush=True)
+            missed += not is_caught
+    return 1 if missed else 0
+
+
+if __name__ == "__main__":
+    sys.exit(main(sys.argv[1:]))
