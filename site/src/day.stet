@@ -9,7 +9,7 @@ import ./continuity {
 import ./cues { cue_for, next_porter }
 import ./effects
 import ./meetings
-import ./memory { decide, is_in_character, recall }
+import ./memory { can_repeat, decide, is_in_character, recall }
 import ./mountain { Place }
 import ./options { is_within_reach, options_for }
 import ./porters { Porter }
@@ -41,6 +41,10 @@ fn cast_of(records: Records) -> List<Porter> {
 }
 
 pub fn record_of(records: Records, porter: Porter) -> List<Decision> {
+  claim every index, record in records {
+    if Porter.all.get(index) == porter { result == record }
+  }
+
   records.get(Int(porter)) else []
 }
 
@@ -61,6 +65,7 @@ pub fn tell(records: Records, player: Porter?) -> Day {
     }
   }
 
+  // Nor does anybody miss a porter who is there.
   claim has_every_meeting(result.log)
 
   // The log is the whole day, and only stops at night or to ask the player.
@@ -249,6 +254,17 @@ pub fn perform(edit scene: Scene, porter: Porter, deed: Deed) {
 pub fn Entry.is_improvised(self, records: Records) -> Bool {
   :chose(_, choice) = @deed else return false
   not record_of(records, @porter).has(Decision { place: @place(), choice })
+}
+
+// The page and tell's claim about the player both go by `is_improvised`, so it has to match the
+// rule.
+pub proof fn improvised_means_no_repeat(entry: Entry, records: Records) {
+  require is_faithful(entry, records)
+  claim if entry.deed is :chose(topic, _) {
+    options = options_for(entry.scene, entry.porter, topic)
+    entry.is_improvised(records)
+      == not can_repeat(record_of(records, entry.porter), entry.place(), options)
+  }
 }
 
 // The recorded choice that this one had to replace. It's none if the porter repeated a choice, or
