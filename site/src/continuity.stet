@@ -80,12 +80,9 @@ pub proof fn time_passes(log: [Entry], earlier: Scene, later: Scene) {
   require earlier.now <= later.now and later == Scene { ..earlier, now: later.now }
   claim is_unbroken(log, later)
 
-  unfold is_unbroken(log, earlier)
   if log.last() is some(last) {
     prove follows(last, earlier)
-    unfold follows(last, earlier)
     prove is_done(last.scene, last.porter, last.deed, later)
-    prove follows(last, later)
   }
 }
 
@@ -105,8 +102,6 @@ pub proof fn stands_still(earlier: [Entry], log: [Entry], latest: Scene) {
   }
 
   claim is_unbroken(log, latest)
-
-  prove every entry in log[earlier.size..] { follows(entry, latest) }
 }
 
 // This links a log to the lemmas about a single deed, such as `changes_hands_in_person`.

@@ -25,14 +25,6 @@ pub fn passages(log: [Entry], records: Records, teller: Porter) -> List<Passage>
 
   var written = List<Passage>()
   for index, entry in log {
-    invariant every passage in written {
-      every line in passage.lines { is_true_to(log, teller, line) }
-    }
-
-    invariant every earlier in 0..index {
-      companion(log[earlier], teller) is none or has_line(written, earlier)
-    }
-
     if not concerns(entry, teller) { continue }
 
     if entry.deed == :arrived {

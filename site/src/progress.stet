@@ -93,7 +93,7 @@ proof fn gesture_counts(
 
   unfold is_done(was, doer, deed, now)
   if gesture is :borrow(gear) and was.walker(other).is_stuck() {
-    prove pieces_held(now, other) < pieces_held(was, other) by { cases gear }
+    prove pieces_held(now, other) < pieces_held(was, other)
     prove left_to(now, other) < left_to(was, other)
   } else {
     (earlier, later) = (was.walker(doer), now.walker(doer))

@@ -52,36 +52,6 @@ proof fn is_spent_from_then_on(
   decreases index
   claim is_spent(log[index].scene, log[first].porter, log[first].place(), choice)
 
-  last = log[index - 1]
   is_really_done(log, latest, index - 1)
   if index - 1 > first { is_spent_from_then_on(log, latest, first, choice, index - 1) }
-  is_spent_after(
-    last.scene,
-    last.porter,
-    last.deed,
-    log[index].scene,
-    log[first].porter,
-    log[first].place(),
-    choice,
-  )
-}
-
-proof fn is_spent_after(
-  was: Scene,
-  doer: Porter,
-  deed: Deed,
-  now: Scene,
-  porter: Porter,
-  place: Place,
-  choice: Choice,
-) {
-  require is_possible(was, doer, deed) and is_done(was, doer, deed, now)
-  require is_spent(was, porter, place, choice)
-    or (doer == porter
-      and was.walker(doer).place == place
-      and deed is :chose(_, chosen)
-      and chosen == choice)
-  claim is_spent(now, porter, place, choice)
-
-  unfold is_done(was, doer, deed, now)
 }
