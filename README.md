@@ -22,47 +22,80 @@ It's written in Stet, whose pages are experimental. It has only been tried in Ch
 Only your choices are stored. After each one, the whole day is told again from dawn into one log,
 and the map, the cards and the guest book are all read from that.
 
+**The log is the whole day.** The three rules of the brief rest on this one.
+
+- Proved, for any stored choices: the log starts at dawn, and time runs forward. Each deed was
+  possible, and is done by a porter whose turn has come. The next scene is what that deed made of
+  the last, with each porter where it leaves them, doing what it says, and dented only if it says
+  so. A porter only camps in the dark without the lantern, or when a wait for help runs out.
+- Proved: every telling ends, with everyone who set out in the hut or a camp, or with a question
+  for you that has options, and that your record doesn't answer. It can't crash, unless a sum of
+  minutes or dents overflows, or looking along a route runs out of stack.
+- Only tested: that those two don't happen, how long each choice takes, and who goes first within
+  a minute.
+
 **An earlier porter repeats each recorded choice whenever it's still possible, and otherwise takes
 the option closest to their past conduct.**
 
-- Proved: every choice in the log was on offer at that moment. If anything that you chose for that
-  porter at that place was on offer, it's one of those. If not, no other option was closer to their
-  temperament. Nothing is improvised for the porter whom you're playing, and choosing or undoing
-  never changes another porter's record.
-- Only tested: which options are on offer and what they do, whose turn it is, and how a temperament
-  and its distance from an option are worked out.
+- Proved: every choice in the log was on offer at that moment, and the offer is exactly what
+  possibilities.stet allows. If anything that you chose for that porter at that place was on offer,
+  it's the earliest of those. If not, it's the first of the options that are closest to their
+  temperament, and just then it counts as improvised. Nobody makes a choice twice at one place.
+- Proved: which way each choice leans, that a trait is the average of the choices that showed it,
+  and that closeness is the straight distance over both traits. A porter who was kind and never
+  selfish doesn't pick a selfish option over a kind one. One who was careful and never bold doesn't
+  dent their load when they could creep or wait.
+- Proved: nothing is improvised for the porter whom you're playing. Choosing adds just that choice
+  to their record, undoing takes off the last, and neither changes another porter's.
+- Only tested: how far each choice leans, and that your porter gets to make all of your choices.
+  So are the facts that the offer shares with its proof: how a load fits a place, which tool helps
+  there or further on, and whether the ferry is in, a porter is stuck, or one has helped another or
+  still has a say with them.
 
 **Each piece of equipment has one holder at a time.**
 
-- Proved: each piece is with exactly one porter or at exactly one place. Nobody is offered a piece
-  to take, use or lend that's in someone else's hands or lying somewhere else, or to borrow from
-  anyone but its holder.
-- Only tested, on random days: that a piece then goes where the choice says, and never moves
-  otherwise. The same test covers earning a piece by a favor, and leaving one behind.
+- Proved: each piece is with exactly one porter or at exactly one place, and starts the day at its
+  home. Nobody takes, earns, uses, lends, keeps or leaves a piece that's in someone else's hands or
+  lying somewhere else, or borrows from anyone but its holder.
+- Proved: a piece goes where the choice says, and no other piece moves. It only changes holder at
+  the place where it is, by the deed of the porter who gets it or gives it up.
+- Only tested: that the map and the cards draw each piece with its holder.
 
 **All five accounts agree on when and where people met.**
 
-- Proved: if one account has a meeting, the other porter's has it at the same time and place. No
-  meeting in the log is left out of either, and both porters really were there.
-- Only tested, on random days: that the log has a meeting whenever two porters were at a place
-  together, and that the sentences in the book give the same time and place.
+- Proved: if any scene has two porters at one place outside the hut, both accounts have them meet
+  there, at the time when the later one arrived. No account has a meeting unless both were there.
+- Proved, as far as the sentences that `passages` gives the guest book: both porters have one for
+  each of their meetings, and both of those start with its time and place.
+- Only tested, on random days, both scattered and crowded: that being at a place lasts from
+  arriving to setting off, that each meeting is told just once, names the other porter and stands
+  under the right heading, that its time is spelled rightly, and that writing the book doesn't
+  crash. That the page shows those sentences is tested on a few fixed days.
 
-It's also proved that every trail goes up, and that none is a dead end. The proofs are about calls
-that return: that every day comes to an end is only tested. So is all that the page draws and says.
+It's also proved that every trail goes up, and that none is a dead end. All else that the page draws
+and says is only tested. `stet prove` lists three functions as assumed to return: `options_for`,
+`Story.day` and `outcome`, which wraps `perform`. The proved code makes those same calls itself.
+
+`slow/plant_mistakes.py` plants mistakes in a copy, one at a time, and expects a named test or proof
+to catch each. It takes a few minutes, so run it by hand after changing the rules or their checks.
 
 ## What the brief left open
 
 - A porter whom you haven't lived yet isn't on the mountain. They set out between 7:20 and 8:40,
   and not in the order that you live them, so a later climb can get ahead of an earlier one.
 - A choice is remembered by its place, and not its time. Helping Berta in the Gully is repeated
-  whenever she needs help there. Meeting her anywhere else is new, and is improvised.
+  whenever she needs help there. Meeting her anywhere else is new, and is improvised. If two
+  recorded choices are on offer at once, the earlier is repeated first.
 - Temperament has two traits, careful to bold and selfish to kind. Each is the average of your
   choices that showed it, over the whole climb. Improvised choices don't count. A tie goes to the
-  option that's listed first.
+  option that's listed first. Edging around a stuck porter is selfish, but leaving one who isn't in
+  your way counts as neither.
 - A loan is never refused. It's only offered for a piece that the taker could still use, and a piece
   passes between porters just once at a place. Nobody blocks a porter who has helped them.
 - At a meeting the newcomer acts first. A porter who's busy or stuck gets a say only if the other is
   still there afterward. A climb ends at the hut's door, so there are no meetings inside.
+- A porter has one say with each other porter at a place, and a second if that one gets stuck. The
+  second lapses once they're free.
 - From 16:30 a porter finishes the trail or the job that they're on, and then camps unless they have
   the lantern. Whoever is still waiting for help stays the night, lantern or not.
 
@@ -76,6 +109,8 @@ It's all in site/src.
 | temperament, memory | How an earlier porter decides |
 | scene, cues, options, effects, meetings | One moment, whose turn it is, what they can do, and what that does |
 | day, accounts, story | The log, the five accounts, and the player's progress |
+| possibilities, consequences, continuity | For proofs: what can be done, what it has to do, and what makes a log whole |
+| progress, repeats | Proofs that a day ends, and that nothing is chosen twice |
 | wording, narration, voices, news | The words |
 | geography, staging | Where things stand in the picture |
 | game, hotkeys | The page's state |
