@@ -6,6 +6,7 @@ import ./day { Day, Records, tell }
 import ./mountain { Place }
 import ./porters { Porter }
 import ./scene { Scene }
+import ./story { Story }
 
 // Berta takes the rope and the ferry, catches the goat, and waits in the Gully from 10:50.
 pub const kind_berta: List<Choice> = [
@@ -41,6 +42,18 @@ pub fn lived(scripts: [List<Choice>]) -> Records {
   }
 
   records
+}
+
+// The story of a player who makes these choices, and moves on from each climb that they finish.
+pub fn played(scripts: [List<Choice>]) -> Story {
+  var story = Story()
+  story.move_on()
+  for script in scripts {
+    for choice in script { story.choose(choice) }
+    story.move_on()
+  }
+
+  story
 }
 
 // Lives all five climbs to their ends, choosing at random.

@@ -1,15 +1,4 @@
-import ./playing { kind_berta, perfect_day }
-
-fn played(scripts: [List<Choice>]) -> Story {
-  var story = Story()
-  story.move_on()
-  for script in scripts {
-    for choice in script { story.choose(choice) }
-    story.move_on()
-  }
-
-  story
-}
+import ./playing { kind_berta, perfect_day, played }
 
 test "the next climb can't begin until this one is over" {
   expect played([kind_berta[..3].list()]).player == :berta
