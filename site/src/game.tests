@@ -1,8 +1,8 @@
 // A tab that's frozen, or in the browser's back/forward cache, doesn't hear what other tabs save.
 import json
-import test_tabs { BrowserTab, css }
+import test_tabs { BrowserTab, css, open_tab }
 import ./browsing { begin, click_all }
-import ./playing { kind_berta, played }
+import ./playing { kind_berta, perfect_day, played }
 
 with test_tabs
 
@@ -31,4 +31,42 @@ test "Undo for Berta, in a tab that has fallen behind, doesn't erase a choice of
   save_unheard(tab, newer)
   tab.click("Undo")
   expect saved_story(tab) == newer
+}
+
+fn reliving(porter: Porter, choices: [Choice]) -> Story {
+  var story = played(perfect_day)
+  story.relive(porter)
+  for choice in choices { story.choose(choice) }
+
+  story
+}
+
+// Each kind of button that changes a story, with a story that shows it.
+fn buttons() -> List<(Text, Story)> {
+  [
+    ("Keep the old climb instead", reliving(:ilse, [])),
+    ("Open the guest book", reliving(:odile, perfect_day[4])),
+    ("Pick up the sofa", Story()),
+    ("Take nothing", played([])),
+    ("Undo", played([kind_berta, [:halt(:rest)]])),
+    ("Live Ilse's climb again", played(perfect_day)),
+  ]
+}
+
+test "a button changes the story that's on show, and if another is saved it only catches up" {
+  set_time_limit(120s)
+  cases = buttons()
+  (button, shown) = cases[each(0..cases.size)]
+  (_, newest) = cases[each(0..cases.size)]
+  tab = open_tab("/")
+  tab.store(:local, "story", json.encode(shown))
+  save_unheard(tab, newest)
+  tab.click(button)
+  expect (saved_story(tab) != newest) == (shown == newest)
+
+  if shown != newest {
+    caught_up = tab.screen()
+    tab.reload()
+    expect tab.screen() == caught_up
+  }
 }
