@@ -8,7 +8,8 @@ of the one day.
 
 Click an option, or press its number. U takes a choice back, and S skips a walk. The aim is to get
 all five loads up without a dent, which can be done. From the guest book you can live any climb
-again while the other four repeat theirs. The story is saved in your browser.
+again while the other four repeat theirs. The story is saved in your browser, and its tabs share it.
+In a tab that has missed another's save, your next move only brings it up to date.
 
     stet run --watch    # serves the page, and prints its address
     stet test           # runs the tests

@@ -33,30 +33,39 @@ pub live shown_log = @day.log.filter(entry => entry.scene.now <= @minute)
 
 pub fn choose(choice: Choice) {
   start = @time
-  @saved.change(it => it.choose(choice))
-  play_from(start)
+  if change_story(it => it.choose(choice)) { play_from(start) }
 }
 
 pub fn undo() {
   skip_ahead()
-  @saved.change(it => it.undo())
+  _ = change_story(it => it.undo())
 }
 
 pub fn move_on() {
   start = @time
-  @saved.change(it => it.move_on())
-  if not @current.is_told() { play_from(start) }
+  if change_story(it => it.move_on()) and not @current.is_told() { play_from(start) }
 }
 
 pub fn relive(porter: Porter) {
   start = @time
-  @saved.change(it => it.relive(porter))
-  play_from(start)
+  if change_story(it => it.relive(porter)) { play_from(start) }
 }
 
 pub fn keep_old_climb() {
   skip_ahead()
-  @saved.change(it => it.keep_old_climb())
+  _ = change_story(it => it.keep_old_climb())
+}
+
+// The player means a change for the story that they can see. If this tab has missed another's save,
+// it only catches up, and this returns false.
+fn change_story(change: pure fn(edit Story)) -> Bool {
+  shown = @current
+  @saved.change(newest => {
+    if newest != shown { return false }
+
+    change(edit newest)
+    true
+  })
 }
 
 pub fn start_over() {

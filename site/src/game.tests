@@ -1,6 +1,6 @@
 // A tab that's frozen, or in the browser's back/forward cache, doesn't hear what other tabs save.
 import json
-import test_tabs { BrowserTab, css, open_tab }
+import test_tabs { BrowserTab, css, open_blank_tab }
 import ./browsing { begin, click_all }
 import ./playing { kind_berta, perfect_day, played }
 
@@ -42,24 +42,22 @@ fn reliving(porter: Porter, choices: [Choice]) -> Story {
 }
 
 // Each kind of button that changes a story, with a story that shows it.
-fn buttons() -> List<(Text, Story)> {
-  [
-    ("Keep the old climb instead", reliving(:ilse, [])),
-    ("Open the guest book", reliving(:odile, perfect_day[4])),
-    ("Pick up the sofa", Story()),
-    ("Take nothing", played([])),
-    ("Undo", played([kind_berta, [:halt(:rest)]])),
-    ("Live Ilse's climb again", played(perfect_day)),
-  ]
-}
+const buttons: List<(Text, Story)> = [
+  ("Keep the old climb instead", reliving(:ilse, [])),
+  ("Open the guest book", reliving(:odile, perfect_day[4])),
+  ("Pick up the sofa", Story()),
+  ("Take nothing", played([])),
+  ("Undo", played([kind_berta, [:halt(:rest)]])),
+  ("Live Ilse's climb again", played(perfect_day)),
+]
 
 test "a button changes the story that's on show, and if another is saved it only catches up" {
   set_time_limit(120s)
-  cases = buttons()
-  (button, shown) = cases[each(0..cases.size)]
-  (_, newest) = cases[each(0..cases.size)]
-  tab = open_tab("/")
+  (button, shown) = buttons[each(0..buttons.size)]
+  (_, newest) = buttons[each(0..buttons.size)]
+  tab = open_blank_tab()
   tab.store(:local, "story", json.encode(shown))
+  tab.visit("/")
   save_unheard(tab, newest)
   tab.click(button)
   expect (saved_story(tab) != newest) == (shown == newest)

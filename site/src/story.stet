@@ -45,7 +45,7 @@ pub fn Story.move_on(edit self) {
   if next is not none { @records.push([]) }
 }
 
-// A choice that isn't on offer is ignored. It can come from a tab that has fallen behind.
+// A choice that isn't on offer is ignored.
 pub fn Story.choose(edit self, choice: Choice) {
   claim leaves_others_alone(old self, self)
   claim @player == old @player and @before == old @before
