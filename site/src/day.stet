@@ -278,3 +278,14 @@ pub fn Entry.thwarted_choice(self, records: Records) -> Choice? {
       decision => decision.place == @place() and topic_of(decision.choice) == topic
     )?.choice
 }
+
+// The player is never told that a porter was denied a choice which that porter made.
+pub proof fn thwarted_means_not_made(log: [Entry], entry: Entry, records: Records) {
+  claim every other in log {
+    if other.porter == entry.porter
+        and other.place() == entry.place()
+        and other.deed is :chose(_, made) {
+      entry.thwarted_choice(records) != made
+    }
+  }
+}
