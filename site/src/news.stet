@@ -20,7 +20,7 @@ pub fn reports(log: [Entry], records: Records, player: Porter) -> List<Report> {
       time: entry.scene.now,
       porter: entry.porter,
       text,
-      excuse: excuse(entry, records),
+      excuse: excuse(entry, log, records),
     })
   }
 
@@ -28,10 +28,10 @@ pub fn reports(log: [Entry], records: Records, player: Porter) -> List<Report> {
 }
 
 // Why the porter had to improvise, if they did.
-fn excuse(entry: Entry, records: Records) -> Text? {
+fn excuse(entry: Entry, log: [Entry], records: Records) -> Text? {
   if not entry.is_improvised(records) { return none }
 
-  meant = entry.thwarted_choice(records)
+  meant = entry.thwarted_choice(log, records)
     else return "Improvised: this never came up when you were {entry.porter.title}."
   "Improvised: “{label(meant, entry.place())}” was no longer possible."
 }
