@@ -133,7 +133,9 @@ pub fn advice(choice: Choice, prompt: Prompt, scene: Scene) -> Text {
     :cross(:rush) | :force => "Dents the {load.name}."
     :cross(:attempt) => "You will get stuck."
     :wait_for_help if scene.now >= dusk => "Nobody is rescued after dark, so this ends your day."
-    :wait_for_help => "Until dusk, if need be. Someone you have yet to be may come by."
+    :wait_for_help if scene.walkers.any(walker => walker.stage == :untold) =>
+      "Until dusk, if need be. Someone you have yet to be may come by."
+    :wait_for_help => "Until dusk, if need be. One of the others may come by."
     :toward(other, :block) => "Holds {other.title} up for {duration_text(block_minutes)}."
     :toward(other, :climb_over) => "Dents the {other.load.name}."
     else => ""
