@@ -36,6 +36,14 @@ pub fn Story.can_undo(self) -> Bool {
 // Once a climb is over, this begins the next, or opens the guest book after the last.
 pub fn Story.move_on(edit self) {
   claim every index, record in old @records { @records.get(index) == record }
+  claim if (old self).day().prompt is none {
+    @before == old @records
+      and @player == Porter.all.get(old @records.size)
+      and @records.size == min(old @records.size + 1, porter_count)
+      and every record in @records[old @records.size..] { record.is_empty() }
+  } else {
+    self == old self
+  }
 
   if @day().prompt is not none { return }
 
