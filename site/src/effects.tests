@@ -1,4 +1,5 @@
 // consequences.stet says what a choice does, but not how long it takes.
+import ./choices { Gesture }
 import ./scene { dawn }
 
 const ten_o_clock = 10 * 60
@@ -45,4 +46,13 @@ test "a ferry that's sent back is in after just forty minutes, and one that's le
   expect not Scene { ..after(:ferry(true)), now: ten_o_clock + 39 }.is_ferry_in()
   expect Scene { ..after(:ferry(true)), now: ten_o_clock + 40 }.is_ferry_in()
   expect not Scene { ..after(:ferry(false)), now: dusk }.is_ferry_in()
+}
+
+test "only helping or blocking another porter changes their time" (
+  gesture: Gesture,
+  choice: Choice,
+) {
+  made = each(choice, Choice.toward(:ilse, gesture))
+  expect (after(made).walker(:ilse).busy_until != Porter.ilse.sets_out)
+    == (made is :toward(:ilse, :help | :block))
 }

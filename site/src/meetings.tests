@@ -1,7 +1,7 @@
 import ./choices { Choice }
-import ./cues { cue_for }
+import ./cues { cue_for, next_porter }
 import ./day { tell }
-import ./effects { carry_out }
+import ./effects { arrive, carry_out }
 import ./playing {
   after_hasty_berta, decisions, ending, hasty_berta, improvised, kind_berta, lived,
 }
@@ -80,6 +80,33 @@ test "the butter isn't passed to someone who's already through the Gully" {
   expect gestures(scene, :berta, :odile).has(:lend(:butter))
   scene.begin(:odile, :ready, 0)
   expect not gestures(scene, :berta, :odile).has(:lend(:butter))
+}
+
+test "the lantern can be lent or borrowed, whatever the load" {
+  taker = Porter.all[each(1..Porter.all.size)]
+  var scene = dawn([:berta, taker])
+  scene.kit.hand(:lantern, :porter(:berta))
+  expect gestures(scene, :berta, taker).has(:lend(:lantern))
+  expect gestures(scene, taker, :berta).has(:borrow(:lantern))
+}
+
+test "within a minute, a porter finishes with a tool or a jam before a newcomer has their say" {
+  var scene = dawn([:berta, :anselm])
+  scene.now = 10 * 60
+  for edit walker in scene.walkers { walker.place = :ridge }
+  scene.begin(:anselm, each(Stage.using(:rope), Stage.jammed), 0)
+  arrive(edit scene, :berta)
+  expect next_porter(scene) == :anselm
+}
+
+test "a newcomer speaks first, but of two who came in one minute it's the one who was lived first" {
+  var scene = dawn([:berta, :anselm])
+  scene.now = 10 * 60
+  scene.begin(:berta, :halting, 0)
+  arrive(edit scene, :anselm)
+  expect next_porter(scene) == :anselm
+  arrive(edit scene, :berta)
+  expect next_porter(scene) == :berta
 }
 
 test "a porter who has already said hello gets another say when the other gets stuck" {

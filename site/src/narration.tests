@@ -1,5 +1,6 @@
+import ./choices { Decision }
 import ./day { tell }
-import ./playing { after_hasty_berta, hasty_berta, kind_berta, lived }
+import ./playing { after_hasty_berta, hasty_berta, kind_berta, lived, lived_in_a_crowd }
 
 test "two porters tell of the same meeting in their own ways" {
   anselm = after_hasty_berta + [:toward(:berta, :borrow(:rope)), :toward(:berta, :climb_over)]
@@ -37,4 +38,28 @@ test "a fate says where the day ended" {
     == "spent the night in the Gully"
   expect fate(tell(lived([hasty_berta]), none).scene.walker(:berta))
     == "reached the hut at 16:30 with 1 dent"
+}
+
+test "a bystander says who did what to whom" {
+  expect as_a_bystander(:help, :ilse, :berta) == "Ilse helped Berta through."
+  expect as_a_bystander(:lend(:rope), :ilse, :berta) == "Ilse lent Berta the rope."
+  expect as_a_bystander(:borrow(:rope), :ilse, :berta) == "Ilse borrowed the rope from Berta."
+  expect as_a_bystander(:block, :ilse, :berta) == "Ilse blocked Berta's way."
+  expect as_a_bystander(:go_around, :ilse, :berta) == "Ilse edged around Berta."
+  expect as_a_bystander(:climb_over, :ilse, :berta) == "Ilse climbed over Berta."
+  expect as_a_bystander(:abandon, :ilse, :berta) == "Ilse left Berta stuck."
+}
+
+test "a line is marked as improvised just when it's the teller's own choice, and wasn't recorded" (
+  seed: u64,
+) {
+  day = tell(lived_in_a_crowd(seed), none)
+  for index, teller in Porter.all {
+    for line in passages(day.log, day.records, teller).flat_map(passage => passage.lines) {
+      entry = day.log[line.index]
+      is_new = entry.deed is :chose(_, choice)
+        and not day.records[index].has(Decision { place: entry.place(), choice })
+      expect line.is_improvised == (entry.porter == teller and is_new)
+    }
+  }
 }
