@@ -69,6 +69,13 @@ test "a meeting lights up in both accounts, and opens as a picture" {
   tab.click(meeting)
   expect tab.attribute(css("dialog .figure[data-porter=ilse]"), "transform")
     == "translate(690.0 672.0)"
+  expect tab.texts(css("dialog p")) == [
+    "Ilse: “At 8:50 at the Dairy I found Berta.”",
+    "Berta: “At 8:50 at the Dairy Ilse found me.”",
+  ]
+
+  // The frame is centered across on the Dairy.
+  expect tab.attribute(css("dialog .map"), "viewBox") == "510 522 360 220"
   tab.click("Close")
   expect tab.count(css("dialog")) == 0
 }

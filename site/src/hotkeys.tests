@@ -15,6 +15,15 @@ test "a number picks an option, but not while the last one is playing out" {
   expect options(tab).has("Take the blanket")
 }
 
+test "a key that's held down makes one choice" {
+  tab = begin()
+  tab.key_down("1")
+  wait(1s)
+  tab.key_repeat("1")
+  wait(1s)
+  expect tab.texts(css(".report")) == ["I took the rope from the shed."]
+}
+
 test "each new question gets the focus" {
   tab = begin()
   tab.click("Take nothing")

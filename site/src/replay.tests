@@ -33,4 +33,8 @@ test "the chart follows a porter's stops, and has a ring for each meeting in the
   expect tab.attribute("Time of day", "max") == "{18 * 60}"
   ilse = tab.attribute(css(".chart [data-porter=ilse]"), "points") else ""
   expect ilse.starts_with("126,404 135,404 154,374 172,374 ")
+
+  // The first meeting is at 8:50 at the Dairy, where a meter is a fifth of a unit.
+  ring = css(".chart circle:first-of-type")
+  expect (tab.attribute(ring, "cx"), tab.attribute(ring, "cy")) == (some("190"), some("344"))
 }

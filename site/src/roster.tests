@@ -1,4 +1,4 @@
-import test_tabs { css }
+import test_tabs { css, wait }
 import ./browsing { begin, click_all, follow_berta, wedge_berta }
 
 with test_tabs
@@ -23,4 +23,16 @@ test "a borrowed rope moves from one card to the other" {
   click_all(tab, ["Borrow Berta's rope"])
   expect tab.count(css(".roster [data-porter=anselm] [data-gear=rope]")) == 1
   expect tab.count(css("[data-gear=rope]")) == 1 and tab.count(css("[data-gear]")) == 5
+}
+
+test "while the day plays out, the cards keep in step with the map, so each piece is drawn once" {
+  tab = begin()
+  click_all(tab, wedge_berta)
+  click_all(tab, ["Wake up as Anselm"])
+
+  // Anselm sits from 8:20 to 9:00, and Berta earns the butter at 8:50.
+  tab.click("Sit for a while")
+  expect tab.count(css("[data-place=dairy] [data-gear=butter]")) == 1
+  always(() => tab.count(css("[data-gear=butter]")) == 1, () => wait(1s))
+  expect tab.count(css(".roster [data-porter=berta] [data-gear=butter]")) == 1
 }
