@@ -45,6 +45,27 @@ MISTAKES = [
      '{ "me" } else { host.title }', '{ "me" } else { entry.porter.title }', "test accounts"),
     ("the page drops a passage", "guest_book",
      "day.records, teller) {", "day.records, teller)[1..] {", "test guest_book"),
+    ("the lantern can't be lent", "equipment",
+     "self == :lantern or ahead", "ahead", "test meetings"),
+    ("a newcomer speaks before a tool is put away", "cues",
+     ":ask(:packing(_))  => 1", ":ask(:packing(_))  => 3", "test meetings"),
+    ("climbing over a porter holds them up", "meetings",
+     "=> scene.dent(other)", "=> { scene.dent(other); scene.delay(other, 10) }", "test effects"),
+    ("another's improvising is in italics", "narration",
+     "entry.porter == teller and entry.is_improvised", "entry.is_improvised", "test narration"),
+    ("a bystander swaps borrower and lender", "narration",
+     "{doer.title} borrowed the {gear.name} from {other.title}",
+     "{other.title} borrowed the {gear.name} from {doer.title}", "test narration"),
+    ("the chart misdates a meeting", "chart",
+     "x={x_of(day, entry.scene.now)}", "x={x_of(day, entry.scene.now + 60)}", "test replay"),
+    ("a meeting's picture is of another place", "guest_book",
+     "close_up={entry.place()}", "close_up={:station}", "test guest_book"),
+    ("a meeting's picture quotes one side twice", "guest_book",
+     "sentence(entry, teller)", "sentence(entry, entry.porter)", "test guest_book"),
+    ("the cards run ahead of the map", "app",
+     "<Roster scene={game.shown_scene}", "<Roster scene={game.day.scene}", "test roster"),
+    ("a held key keeps choosing", "hotkeys",
+     "if event.repeat { return }", "", "test hotkeys"),
 
     # The proofs have to catch these with no help from a test.
     ("the latest choice is repeated first", "memory",
