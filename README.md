@@ -18,6 +18,22 @@ In a tab that has missed another's save, your next move only brings it up to dat
 
 It's written in Stet, whose pages are experimental. It has only been tried in Chromium.
 
+## Questions for the owner
+
+The claims permit each of these, and the brief doesn't settle them. Changing any of the first four
+would make saved stories tell a different day, since only the choices are saved.
+
+1. Should a porter get another say when a recorded gesture becomes possible late? Today Matteo can
+   greet Ilse, earn the lantern, and leave without lending it to her, although you had him lend it.
+2. Should an improviser keep what they'll need? Today a kind one can give away the tool that a
+   recorded crossing uses, or lend the lantern and be left out all night.
+3. Should a porter who reaches the Chapel after dusk be able to take the lantern, as you had them
+   do? Today they camp beside it.
+4. Should leaving a stuck porter count as selfish? Today it's neutral, so a porter whose card says
+   "kind" can do it. Yet every way past one who's stuck for the night counts as selfish.
+5. Should the page guard a story more closely? "Keep the old climb instead" drops the new climb
+   without asking, and a save that can't be read opens the first screen without a word.
+
 ## The rules that it keeps
 
 Only your choices are stored. After each one, the whole day is told again from dawn into one log,
@@ -47,11 +63,17 @@ the option closest to their past conduct.**
   selfish doesn't pick a selfish option over a kind one. One who was careful and never bold doesn't
   dent their load when they could creep or wait.
 - Proved: nothing is improvised for the porter whom you're playing. Choosing adds just that choice
-  to their record, undoing takes off the last, and neither changes another porter's.
-- Only tested: how far each choice leans, and that your porter gets to make all of your choices.
-  So are the facts that the offer shares with its proof: how a load fits a place, which tool helps
-  there or further on, and whether the ferry is in, a porter is stuck, or one has helped another or
-  still has a say with them.
+  to their record, undoing takes off the last, and neither changes another porter's. Moving on
+  begins the next climb just when this one is over.
+- Proved, as far as `thwarted_choice`: a choice that's called no longer possible is one that you
+  gave that porter there, and that they haven't made. That the notebook names one is only tested.
+- Not promised: "still possible" means on offer when the porter is asked. A recorded gesture that
+  only becomes possible after they've had their say isn't made.
+- Only tested: how far each choice leans, that your porter gets to make all of your choices, and
+  that a tab which has fallen behind changes no record. The facts that the offer shares with its
+  proof are tested by examples, and not row by row: how a load fits a place, which tool helps there
+  or further on, and whether the ferry is in, a porter is stuck, or one has helped another or still
+  has a say with them.
 
 **Each piece of equipment has one holder at a time.**
 
@@ -85,20 +107,23 @@ to catch each. It takes a few minutes, so run it by hand after changing the rule
 - A porter whom you haven't lived yet isn't on the mountain. They set out between 7:20 and 8:40,
   and not in the order that you live them, so a later climb can get ahead of an earlier one.
 - A choice is remembered by its place, and not its time. Helping Berta in the Gully is repeated
-  whenever she needs help there. Meeting her anywhere else is new, and is improvised. If two
-  recorded choices are on offer at once, the earlier is repeated first.
+  if she needs help there when the porter has a say with her. Meeting her anywhere else is new, and
+  is improvised. If two recorded choices are on offer at once, the earlier is repeated first.
+- An improviser doesn't look ahead, and may lend or leave a piece that a recorded choice needs.
 - Temperament has two traits, careful to bold and selfish to kind. Each is the average of your
   choices that showed it, over the whole climb. Improvised choices don't count. A tie goes to the
   option that's listed first. Edging around a stuck porter is selfish, but leaving one who isn't in
   your way counts as neither.
 - A loan is never refused. It's only offered for a piece that the taker could still use, and a piece
   passes between porters just once at a place. Nobody blocks a porter who has helped them.
-- At a meeting the newcomer acts first. A porter who's busy or stuck gets a say only if the other is
-  still there afterward. A climb ends at the hut's door, so there are no meetings inside.
+- At a meeting the newcomer acts first, if both are free. Of two who came in the same minute, it's
+  the one whom you lived first. A porter who's busy or stuck gets a say only if the other is still
+  there afterward. A climb ends at the hut's door, so there are no meetings inside.
 - A porter has one say with each other porter at a place, and a second if that one gets stuck. The
   second lapses once they're free.
 - From 16:30 a porter finishes the trail or the job that they're on, and then camps unless they have
-  the lantern. Whoever is still waiting for help stays the night, lantern or not.
+  the lantern. It's too late to pick it up. Whoever is still waiting for help stays the night,
+  lantern or not.
 
 ## The code
 
