@@ -18,21 +18,30 @@ In a tab that has missed another's save, your next move only brings it up to dat
 
 It's written in Stet, whose pages are experimental. It has only been tried in Chromium.
 
-## Questions for the owner
+## What the owner has settled
 
-The claims permit each of these, and the brief doesn't settle them. Changing any of the first four
-would make saved stories tell a different day, since only the choices are saved.
+1. **A recorded gesture is made even if its chance comes late.** Whenever a porter is about to halt,
+   cross or choose a route, any gesture recorded for them at that place is on offer too, if they
+   haven't made it and a say with that porter would offer it now. Of all the recorded choices then
+   on offer, the earliest is made, and it isn't improvised. Nobody improvises in this extra chance,
+   you get no extra question, and a porter who's busy or camped doesn't get it.
+2. **It's never too late to pick up the lantern.** While it lies at the Chapel, a porter who's there
+   and hasn't had their halt gets their says and their halt as by daylight. That goes for you too.
+   Afterward they camp unless they hold it. From 16:30, "Press on" and "Sit for a while" warn that
+   you'll spend the night there, unless the lantern is already in your hands.
+3. **Leaving a stuck porter is selfish,** by just as much as edging around one. With one who's stuck
+   for the night and past helping, the first option is to wish them good night. It leans neither
+   way, ends your say with them, and takes 10 minutes if they're in your way and otherwise none.
+   Both accounts tell of it, and it's recorded, repeated and improvised like any other choice.
+4. **Your story is guarded.** "Keep the old climb instead" asks first if the new climb has a choice
+   in it. Declining changes nothing, and if another tab has changed the story meanwhile, accepting
+   only brings this tab up to date. When a save can't be read, the first screen says so, and that
+   beginning will replace it. The save stays untouched until you begin.
+5. **An improviser follows conduct, and doesn't look ahead.** A kind one may lend away the lantern,
+   or lend or leave a tool that a recorded choice needs, and suffer for it.
 
-1. Should a porter get another say when a recorded gesture becomes possible late? Today Matteo can
-   greet Ilse, earn the lantern, and leave without lending it to her, although you had him lend it.
-2. Should an improviser keep what they'll need? Today a kind one can give away the tool that a
-   recorded crossing uses, or lend the lantern and be left out all night.
-3. Should a porter who reaches the Chapel after dusk be able to take the lantern, as you had them
-   do? Today they camp beside it.
-4. Should leaving a stuck porter count as selfish? Today it's neutral, so a porter whose card says
-   "kind" can do it. Yet every way past one who's stuck for the night counts as selfish.
-5. Should the page guard a story more closely? "Keep the old climb instead" drops the new climb
-   without asking, and a save that can't be read opens the first screen without a word.
+A story that was saved under earlier rules opens with every recorded choice, but may tell a
+different day.
 
 ## The rules that it keeps
 
@@ -109,11 +118,9 @@ to catch each. It takes a few minutes, so run it by hand after changing the rule
 - A choice is remembered by its place, and not its time. Helping Berta in the Gully is repeated
   if she needs help there when the porter has a say with her. Meeting her anywhere else is new, and
   is improvised. If two recorded choices are on offer at once, the earlier is repeated first.
-- An improviser doesn't look ahead, and may lend or leave a piece that a recorded choice needs.
 - Temperament has two traits, careful to bold and selfish to kind. Each is the average of your
   choices that showed it, over the whole climb. Improvised choices don't count. A tie goes to the
-  option that's listed first. Edging around a stuck porter is selfish, but leaving one who isn't in
-  your way counts as neither.
+  option that's listed first.
 - A loan is never refused. It's only offered for a piece that the taker could still use, and a piece
   passes between porters just once at a place. Nobody blocks a porter who has helped them.
 - At a meeting the newcomer acts first, if both are free. Of two who came in the same minute, it's
@@ -122,8 +129,8 @@ to catch each. It takes a few minutes, so run it by hand after changing the rule
 - A porter has one say with each other porter at a place, and a second if that one gets stuck. The
   second lapses once they're free.
 - From 16:30 a porter finishes the trail or the job that they're on, and then camps unless they have
-  the lantern. It's too late to pick it up. Whoever is still waiting for help stays the night,
-  lantern or not.
+  the lantern, or can still pick it up. Whoever is still waiting for help stays the night, lantern
+  or not.
 
 ## The code
 
