@@ -1,4 +1,6 @@
-import ./playing { decisions, ending, hasty_berta, improvised, kind_berta, lived, lived_in_a_crowd }
+import ./playing {
+  decisions, ending, hasty_berta, improvised, kind_berta, lived, lived_in_a_crowd, timetable,
+}
 
 test "the day waits for the player's first choice" {
   day = tell([[]], :berta)
@@ -78,4 +80,26 @@ test "the player's porter makes just the choices that were given, once each and 
   for index, player in Porter.all {
     expect decisions(tell(records[..=index].list(), player), player) == records[index]
   }
+}
+
+test "a recorded gesture that only becomes possible after the porter's say is still made" {
+  berta: List<Choice> = [
+    :halt(:pack(:crampons)), :walk(:to_footbridge), :cross(:creep), :walk(:from_footbridge),
+    :halt(:rest), :walk(:to_larches), :cross(:creep), :walk(:from_larches),
+    :halt(:pocket(:lantern)), :walk(:to_ridge), :cross(:attempt), :wait_for_help,
+  ]
+  anselm: List<Choice> = [
+    :halt(:pack(:blanket)), :walk(:to_footbridge), :toward(:berta, :help), :cross(:rush),
+    :walk(:from_footbridge), :toward(:berta, :block), :halt(:pocket(:butter)), :walk(:to_larches),
+    :cross(:attempt), :force, :toward(:berta, :block), :walk(:from_larches), :halt(:rest),
+  ]
+  day = tell(lived([berta, anselm, [:halt(:rest), :walk(:to_footbridge)]]), :ilse)
+
+  // Berta is nearly across when he comes, and only needs a hand once he has held her up.
+  expect timetable(day, :anselm, :footbridge)
+    == [("9:40", :toward(:berta, :block)), ("9:50", :toward(:berta, :help))]
+  expect improvised(day, :anselm).has(:toward(:berta, :block))
+  expect not improvised(day, :anselm).has(:toward(:berta, :help))
+  expect day.scene.now == 10 * 60
+  expect day.prompt?.options == [:toward(:berta, :greet), :toward(:berta, :block)]
 }

@@ -99,6 +99,14 @@ pub fn decisions(day: Day, porter: Porter) -> List<Decision> {
   })
 }
 
+// What the porter chose at one place, and when.
+pub fn timetable(day: Day, porter: Porter, place: Place) -> List<(Text, Choice)> {
+  day.log.filter(entry => entry.porter == porter and entry.place() == place).filter_map(entry => {
+    :chose(_, choice) = entry.deed else return none
+    some((time_text(entry.scene.now), choice))
+  })
+}
+
 // Where and when the porter's day ended, and with how many dents.
 pub fn ending(day: Day, porter: Porter) -> (Place, Text, Int) {
   walker = day.scene.walker(porter)
