@@ -1,5 +1,6 @@
 import ./playing {
-  decisions, ending, hasty_berta, improvised, kind_berta, lived, lived_in_a_crowd, timetable,
+  decisions, ending, hasty_berta, improvised, kind_berta, lived, lived_in_a_crowd, patchworks,
+  timetable,
 }
 
 test "the day waits for the player's first choice" {
@@ -102,4 +103,33 @@ test "a recorded gesture that only becomes possible after the porter's say is st
   expect not improvised(day, :anselm).has(:toward(:berta, :help))
   expect day.scene.now == 10 * 60
   expect day.prompt?.options == [:toward(:berta, :greet), :toward(:berta, :block)]
+}
+
+// The recorded choices that a porter who's getting on with their climb could make now. What they
+// have made already is read from the log.
+fn still_possible(log: [Entry], entry: Entry, topic: Topic, records: Records) -> List<Choice> {
+  (scene, porter) = (entry.scene, entry.porter)
+  topics = [topic] + scene.company(porter).map(other => Topic.meeting(other))
+  possible = topics.flat_map(each => options_for(scene, porter, each))
+  records[Int(porter)]
+    .filter(recorded => recorded.place == entry.place() and possible.has(recorded.choice))
+    .filter(recorded => not was_made(log, porter, recorded))
+    .map(recorded => recorded.choice)
+}
+
+test "nobody halts, crosses or sets off while an earlier recorded choice is possible" (seed: u64) {
+  for records in patchworks(seed) {
+    log = tell(records, none).log
+    for index, entry in log {
+      :chose(topic, choice) = entry.deed else continue
+      :ask(due) = cue_for(entry.scene, entry.porter) else never
+      expect topic == topic_of(choice)
+      if due is :halt | :crossing | :route
+          and still_possible(log[..index], entry, due, records).first() is some(earliest) {
+        expect choice == earliest and not entry.is_improvised(records)
+      } else {
+        expect topic == due
+      }
+    }
+  }
 }

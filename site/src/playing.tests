@@ -76,6 +76,13 @@ pub fn lived_either_way(seed: u64, is_crowded: Bool) -> Records {
   if is_crowded { lived_in_a_crowd(seed) } else { lived_at_random(seed) }
 }
 
+// Every way to take each climb from one of two crowded stories, so that few go as they were
+// recorded. It's like that once climbs have been lived again, or in a save from under other rules.
+pub fn patchworks(seed: u64) -> List<Records> {
+  stories = [lived_in_a_crowd(seed), lived_in_a_crowd(seed +% 4)]
+  List.filled_by(32, mix => Porter.all.map(porter => stories[(mix >> Int(porter)) & 1][Int(porter)]))
+}
+
 fn lived_by_lot(seed: u64, tickets: fn(Scene, Choice) -> Int) -> Records {
   var dice = random.new(seed)
   var records: Records = []
