@@ -76,8 +76,6 @@ the option closest to their past conduct.**
   begins the next climb just when this one is over.
 - Proved, as far as `thwarted_choice`: a choice that's called no longer possible is one that you
   gave that porter there, and that they haven't made. That the notebook names one is only tested.
-- Not promised: "still possible" means on offer when the porter is asked. A recorded gesture that
-  only becomes possible after they've had their say isn't made.
 - Only tested: how far each choice leans, that your porter gets to make all of your choices, and
   that a tab which has fallen behind changes no record. The facts that the offer shares with its
   proof are tested by examples, and not row by row: how a load fits a place, which tool helps there
@@ -116,8 +114,8 @@ to catch each. It takes a few minutes, so run it by hand after changing the rule
 - A porter whom you haven't lived yet isn't on the mountain. They set out between 7:20 and 8:40,
   and not in the order that you live them, so a later climb can get ahead of an earlier one.
 - A choice is remembered by its place, and not its time. Helping Berta in the Gully is repeated
-  if she needs help there when the porter has a say with her. Meeting her anywhere else is new, and
-  is improvised. If two recorded choices are on offer at once, the earlier is repeated first.
+  if she needs help there while the porter is free. Meeting her anywhere else is new, and is
+  improvised. If two recorded choices are on offer at once, the earlier is repeated first.
 - Temperament has two traits, careful to bold and selfish to kind. Each is the average of your
   choices that showed it, over the whole climb. Improvised choices don't count. A tie goes to the
   option that's listed first.

@@ -13,6 +13,7 @@ pub spec fn is_done(was: Scene, doer: Porter, deed: Deed, now: Scene) -> Bool {
   walker = was.walker(doer)
   are_arrivals_timed(was, doer, deed, now)
     and are_says_counted(was, doer, deed, now)
+    and are_gestures_noted(was, doer, deed, now)
     and are_favors_and_loans_noted(was, doer, deed, now)
     and match deed {
       :chose(_, choice) => is_carried_out(was, doer, choice, now)
@@ -50,6 +51,17 @@ spec fn are_says_counted(was: Scene, doer: Porter, deed: Deed, now: Scene) -> Bo
         }
       }
       else => later.dealt_with == earlier.dealt_with and later.done_with == earlier.done_with
+    }
+  }
+}
+
+spec fn are_gestures_noted(was: Scene, doer: Porter, deed: Deed, now: Scene) -> Bool {
+  every porter: Porter {
+    (earlier, later) = (was.walker(porter).gestures_made, now.walker(porter).gestures_made)
+    match deed {
+      :chose(_, :walk(_) | :ferry(_)) if porter == doer => later.is_empty()
+      :chose(_, :toward(other, gesture)) if porter == doer => later == earlier + [(other, gesture)]
+      else => later == earlier
     }
   }
 }

@@ -4,7 +4,7 @@ import ./cues { cue_for }
 import ./day { Day, Entry, Prompt, Records, perform, record_of }
 import ./memory { can_repeat }
 import ./mountain { Place }
-import ./options { is_within_reach, options_for }
+import ./options { is_within_reach, on_offer, options_for }
 import ./porters { Porter }
 import ./possibilities { is_possible }
 import ./scene { Scene }
@@ -32,7 +32,8 @@ pub spec fn is_due(entry: Entry) -> Bool {
       :arrived => cue == :arrive
       :got_through => cue == :get_through
       :camped => cue == :camp
-      :chose(topic, _) => cue == :ask(topic)
+      :chose(topic, _) =>
+        cue == :ask(topic) or (topic is :meeting(_) and cue is :ask(:halt | :crossing | :route))
       :met(_) => entry.scene.walker(entry.porter).arrived_at == entry.scene.now
     }
 }
@@ -65,13 +66,14 @@ pub spec fn ends_properly(day: Day, player: Porter?) -> Bool {
 // The question is the one that's due, with its real options, and the record doesn't answer it.
 pub spec fn has_to_ask(scene: Scene, records: Records, prompt: Prompt) -> Bool {
   opaque
+  record = record_of(records, prompt.porter)
   scene.is_turn_of(prompt.porter)
     and prompt.place == scene.walker(prompt.porter).place
     and cue_for(scene, prompt.porter) == :ask(prompt.topic)
     and prompt.options == options_for(scene, prompt.porter, prompt.topic)
     and prompt.options.size > 0
     and (every option in prompt.options { is_within_reach(scene, prompt.porter, option) })
-    and not can_repeat(record_of(records, prompt.porter), prompt.place, prompt.options)
+    and not can_repeat(record, prompt.place, on_offer(scene, prompt.porter, prompt.topic, record))
 }
 
 // These are the three ways in which a log stays unbroken as the day is told.

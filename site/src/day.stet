@@ -11,7 +11,7 @@ import ./effects
 import ./meetings
 import ./memory { can_repeat, decide, is_in_character, recall }
 import ./mountain { Place }
-import ./options { is_within_reach, options_for }
+import ./options { is_within_reach, on_offer }
 import ./porters { Porter }
 import ./possibilities { is_possible }
 import ./progress { deeds_left, each_deed_counts }
@@ -138,13 +138,14 @@ fn turn_for(scene: Scene, porter: Porter, records: Records, player: Porter?) -> 
     :camp => :does(:camped)
     :ask(topic) => {
       place = scene.walker(porter).place
-      options = options_for(scene, porter, topic)
       record = record_of(records, porter)
+      options = on_offer(scene, porter, topic, record)
       if porter == player and recall(record, place, options) is none {
         return :asks(Prompt { porter, place, topic, options })
       }
 
-      :does(:chose(topic, decide(record, place, options)))
+      choice = decide(record, place, options)
+      :does(:chose(topic_of(choice), choice))
     }
   }
 }
@@ -229,9 +230,10 @@ fn meetings_on_arrival(scene: Scene, porter: Porter) -> List<Entry> {
 // Each choice in the log follows the rule, among the options that its scene really offered.
 spec fn is_faithful(entry: Entry, records: Records) -> Bool {
   opaque
-  :chose(topic, choice) = entry.deed else return true
-  options = options_for(entry.scene, entry.porter, topic)
-  is_in_character(record_of(records, entry.porter), entry.place(), options, choice)
+  :chose(_, choice) = entry.deed else return true
+  :ask(topic) = cue_for(entry.scene, entry.porter) else return false
+  record = record_of(records, entry.porter)
+  is_in_character(record, entry.place(), on_offer(entry.scene, entry.porter, topic, record), choice)
 }
 
 pub fn perform(edit scene: Scene, porter: Porter, deed: Deed) {
@@ -260,10 +262,10 @@ pub fn Entry.is_improvised(self, records: Records) -> Bool {
 // rule.
 pub proof fn improvised_means_no_repeat(entry: Entry, records: Records) {
   require is_faithful(entry, records)
-  claim if entry.deed is :chose(topic, _) {
-    options = options_for(entry.scene, entry.porter, topic)
-    entry.is_improvised(records)
-      == not can_repeat(record_of(records, entry.porter), entry.place(), options)
+  claim if entry.deed is :chose(_, _) and cue_for(entry.scene, entry.porter) is :ask(topic) {
+    record = record_of(records, entry.porter)
+    options = on_offer(entry.scene, entry.porter, topic, record)
+    entry.is_improvised(records) == not can_repeat(record, entry.place(), options)
   }
 }
 

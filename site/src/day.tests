@@ -1,3 +1,4 @@
+import ./options { options_for }
 import ./playing {
   decisions, ending, hasty_berta, improvised, kind_berta, lived, lived_in_a_crowd, patchworks,
   timetable,

@@ -83,6 +83,7 @@ fn set_off(edit scene: Scene, porter: Porter, trail: Trail, minutes: Int) {
   scene.walkers[Int(porter)].place = trail.to
   scene.walkers[Int(porter)].dealt_with = []
   scene.walkers[Int(porter)].done_with = []
+  scene.walkers[Int(porter)].gestures_made = []
 }
 
 fn cross(edit scene: Scene, porter: Porter, crossing: Crossing, minutes: Int) {

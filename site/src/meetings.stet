@@ -64,6 +64,8 @@ fn passable_gear(scene: Scene, giver: Porter, taker: Porter) -> List<Gear> {
 }
 
 pub fn make_gesture(edit scene: Scene, porter: Porter, other: Porter, gesture: Gesture) {
+  scene.walkers[Int(porter)].gestures_made.push((other, gesture))
+
   // Having borrowed from someone who's stuck, the porter still has to help or get past them.
   if not (gesture is :borrow(_) and scene.walker(other).is_stuck()) {
     scene.walkers[Int(porter)].dealt_with.push(other)

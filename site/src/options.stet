@@ -1,10 +1,10 @@
 // What a porter can do. An improviser who is torn takes the earlier option, so order matters.
-import ./choices { Choice, Crossing, Pause, Topic, topic_of }
+import ./choices { Choice, Crossing, Decision, Pause, Topic, topic_of }
 import ./equipment { tool_for }
 import ./meetings { gestures }
 import ./mountain { Place, Trail, fit, trails_from }
 import ./porters { Porter }
-import ./possibilities { can_cross, can_pause, is_an_answer, is_possible }
+import ./possibilities { can_cross, can_pause, has_late_chance, is_an_answer, is_possible }
 import ./scene { Scene }
 
 pub fn options_for(scene: Scene, porter: Porter, topic: Topic) -> List<Choice> {
@@ -39,6 +39,40 @@ pub fn options_for(scene: Scene, porter: Porter, topic: Topic) -> List<Choice> {
     :packing(gear) => [:leave(gear), :keep(gear)]
     :meeting(other) => gestures(scene, porter, other).map(gesture => Choice.toward(other, gesture))
   }
+}
+
+// A gesture can become possible after the porter has had their say. So when they're about to halt,
+// cross or choose a route, those in their record are on offer too.
+pub fn on_offer(scene: Scene, porter: Porter, topic: Topic, record: [Decision]) -> List<Choice> {
+  options = options_for(scene, porter, topic)
+  if topic is :halt | :crossing | :route {
+    options + late_gestures(scene, porter, record)
+  } else {
+    options
+  }
+}
+
+fn late_gestures(scene: Scene, porter: Porter, record: [Decision]) -> List<Choice> {
+  claim every choice: Choice {
+    result.has(choice)
+      == (record.has(Decision { place: scene.walker(porter).place, choice })
+        and has_late_chance(scene, porter, choice)
+        and is_an_answer(scene, porter, choice))
+  }
+
+  place = scene.walker(porter).place
+  record
+    .filter(decision => decision.place == place and can_still_make(scene, porter, decision.choice))
+    .map(decision => decision.choice)
+}
+
+fn can_still_make(scene: Scene, porter: Porter, choice: Choice) -> Bool {
+  claim result == (has_late_chance(scene, porter, choice) and is_an_answer(scene, porter, choice))
+
+  :toward(other, gesture) = choice else return false
+  scene.company(porter).has(other)
+    and not scene.walker(porter).gestures_made.has((other, gesture))
+    and gestures(scene, porter, other).has(gesture)
 }
 
 // Nobody is offered a piece to take, use, lend, leave or keep that's in someone else's hands or

@@ -80,7 +80,10 @@ pub fn lived_either_way(seed: u64, is_crowded: Bool) -> Records {
 // recorded. It's like that once climbs have been lived again, or in a save from under other rules.
 pub fn patchworks(seed: u64) -> List<Records> {
   stories = [lived_in_a_crowd(seed), lived_in_a_crowd(seed +% 4)]
-  List.filled_by(32, mix => Porter.all.map(porter => stories[(mix >> Int(porter)) & 1][Int(porter)]))
+  List.filled_by(
+    32,
+    mix => Porter.all.map(porter => stories[(mix >> Int(porter)) & 1][Int(porter)]),
+  )
 }
 
 fn lived_by_lot(seed: u64, tickets: fn(Scene, Choice) -> Int) -> Records {

@@ -13,8 +13,9 @@ pub spec fn is_possible(scene: Scene, porter: Porter, deed: Deed) -> Bool {
     :met(other) => stage is :halting | :facing
       and other != porter
       and scene.is_at(other, scene.walker(porter).place)
-    :chose(_, choice) =>
-      can_be_asked(scene, porter, topic_of(choice)) and is_an_answer(scene, porter, choice)
+    :chose(_, choice) => is_an_answer(scene, porter, choice)
+      and (can_be_asked(scene, porter, topic_of(choice))
+        or (stage is :halting | :facing | :ready and has_late_chance(scene, porter, choice)))
     :got_through => stage is :creeping | :forcing
     :camped => stage is :halting | :facing | :waiting | :ready
   }
@@ -33,6 +34,14 @@ pub spec fn can_be_asked(scene: Scene, porter: Porter, topic: Topic) -> Bool {
       and scene.is_at(other, walker.place)
       and scene.has_say(porter, other)
   }
+}
+
+// Even with no say left, a gesture can be made to a porter who's there, unless it has been already.
+pub spec fn has_late_chance(scene: Scene, porter: Porter, choice: Choice) -> Bool {
+  :toward(other, gesture) = choice else return false
+  other != porter
+    and scene.is_at(other, scene.walker(porter).place)
+    and not scene.walker(porter).gestures_made.has((other, gesture))
 }
 
 pub spec fn is_an_answer(scene: Scene, porter: Porter, choice: Choice) -> Bool {

@@ -28,6 +28,10 @@ spec fn is_spent(scene: Scene, porter: Porter, place: Place, choice: Choice) -> 
   walker = scene.walker(porter)
   if walker.place != place { return walker.place.meters > place.meters }
 
+  if choice is :toward(other, gesture) and not walker.gestures_made.has((other, gesture)) {
+    return false
+  }
+
   match choice {
     :halt(_) | :cross(_) => stages_left(walker.stage) < stages_left(:facing)
     :wait_for_help | :force => stages_left(walker.stage) < stages_left(:jammed)

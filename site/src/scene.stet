@@ -1,4 +1,5 @@
 // The whole mountain at one moment.
+import ./choices { Gesture }
 import ./equipment { Gear, Kit }
 import ./mountain { Place, Trail }
 import ./porters { Porter, porter_count }
@@ -20,7 +21,8 @@ pub type Stage =
 
 // A porter's state. `place` is where they are, or where they're heading, and they act next at
 // `busy_until`. `dealt_with` has those whom they've already had their say with at this place, and
-// `done_with` has those of them whom they helped, or left stuck.
+// `done_with` has those of them whom they helped, or left stuck. `gestures_made` has all that
+// they've done to anyone at this place.
 pub data Walker {
   stage: Stage,
   place: Place = :station,
@@ -29,6 +31,7 @@ pub data Walker {
   arrived_at: Int = 0,
   dealt_with: List<Porter> = [],
   done_with: List<Porter> = [],
+  gestures_made: List<(Porter, Gesture)> = [],
   helped_by: List<Porter> = [],
 }
 
