@@ -134,3 +134,20 @@ test "nobody halts, crosses or sets off while an earlier recorded choice is poss
     }
   }
 }
+
+test "a porter who's held up until after dusk still pockets the lantern, and goes on" {
+  berta: List<Choice> = [
+    :halt(:rest), :walk(:to_footbridge), :cross(:creep), :walk(:from_footbridge), :halt(:rest),
+    :walk(:to_larches), :cross(:creep), :walk(:from_larches), :halt(:pocket(:lantern)),
+    :walk(:to_glacier), :cross(:creep), :walk(:from_glacier),
+  ]
+  anselm: List<Choice> = [
+    :toward(:berta, :block), :halt(:press_on), :ferry(true), :halt(:press_on), :walk(:to_gully),
+    :cross(:stroll), :walk(:from_gully), :halt(:press_on), :walk(:to_ridge), :cross(:creep),
+    :walk(:from_ridge),
+  ]
+  day = tell(lived([berta, anselm]), :anselm)
+  expect timetable(day, :berta, :chapel)
+    == [("16:40", :halt(:pocket(:lantern))), ("16:50", :walk(:to_glacier))]
+  expect ending(day, :berta) == (:hut, "20:40", 0)
+}
