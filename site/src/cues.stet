@@ -50,6 +50,11 @@ pub fn cue_for(scene: Scene, porter: Porter) -> Cue {
     (result == :camp) == (stage == :waiting or (is_dark and stage is :halting | :facing | :ready))
   }
 
+  // Nobody is left in the dark beside a lantern that they've had no chance to pick up.
+  claim if can_be_asked(scene, porter, :halt) and result is not :ask(_) {
+    not scene.kit.lies_at(scene.walker(porter).place, :lantern)
+  }
+
   // Nobody gets on with their climb while they still have a say with someone.
   claim if result is :ask(:halt | :crossing | :route) {
     every other: Porter { not can_be_asked(scene, porter, :meeting(other)) }
