@@ -1,7 +1,8 @@
 // Ways for a page test to reach a point in the story, by clicking as a player would.
 import json
-import test_tabs { BrowserTab, css, open_tab }
+import test_tabs { BrowserTab, css, open_blank_tab, open_tab }
 import ./day { Records }
+import ./story { Story }
 
 // Berta takes the rope, is kind to everyone, and spends the night in the Gully.
 pub const wedge_berta = [
@@ -44,5 +45,13 @@ pub fn open_hut(records: Records) -> BrowserTab {
   tab = open_tab("/")
   tab.store(:local, "story", "\{\"records\":{json.encode(records)}}")
   tab.reload()
+  tab
+}
+
+// Opens the page with this story saved.
+pub fn open_story(story: Story) -> BrowserTab {
+  tab = open_blank_tab()
+  tab.store(:local, "story", json.encode(story))
+  tab.visit("/")
   tab
 }

@@ -1,5 +1,6 @@
 import test_tabs { css, open_tab, wait }
-import ./browsing { begin, click_all, follow_berta, options, wedge_berta }
+import ./browsing { begin, click_all, follow_berta, open_story, options, wedge_berta }
+import ./playing { benighted_berta, late_anselm, played }
 
 with test_tabs
 
@@ -102,4 +103,23 @@ test "the goat can only be caught once" {
   click_all(tab, follow_berta[..5])
   expect tab.is_visible("The dairy is quiet. Somebody has already got the goat down.")
   expect options(tab) == ["Press on", "Sit for a while"]
+}
+
+test "after dusk the lantern can still be picked up, and the other options warn of the night" {
+  tab = open_story(played([benighted_berta, late_anselm]))
+  expect tab.texts(css(".watch time")) == ["17:20"]
+  expect options(tab) == ["Hang the bell", "Pocket the lantern", "Press on", "Sit for a while"]
+  expect tab.texts(css(".advice")) == [
+    "Earns the lantern. Nobody can set off after dark without it.",
+    "Nobody can set off after dark without it.",
+    "Without the lantern, you'll spend the night here.",
+    "Without the lantern, you'll spend the night here.",
+  ]
+
+  click_all(tab, ["Press on"])
+  expect tab.texts(css(".watch time")) == ["17:30"]
+  expect tab.texts(css(".fate")).last() == "Anselm spent the night at the Chapel."
+
+  click_all(tab, ["Undo", "Hang the bell"])
+  expect options(tab) == ["Make for the Ridge", "Make for the Glacier"]
 }

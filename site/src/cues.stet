@@ -42,10 +42,12 @@ pub fn cue_for(scene: Scene, porter: Porter) -> Cue {
     can_be_asked(scene, porter, topic)
   }
 
-  // A climb is only cut short by the dark, or by a wait for help that runs out.
+  // A climb is only cut short by the dark, or by a wait for help that runs out. A halt at which the
+  // lantern can be picked up is as by daylight.
   spec stage = scene.walker(porter).stage
-  spec is_dark =
-    scene.walker(porter).busy_until >= 16 * 60 + 30 and not scene.kit.holds(porter, :lantern)
+  spec is_dark = scene.walker(porter).busy_until >= 16 * 60 + 30
+    and not scene.kit.holds(porter, :lantern)
+    and not (stage == :halting and scene.kit.lies_at(scene.walker(porter).place, :lantern))
   claim if scene.walker(porter).is_climbing() {
     (result == :camp) == (stage == :waiting or (is_dark and stage is :halting | :facing | :ready))
   }
@@ -61,7 +63,9 @@ pub fn cue_for(scene: Scene, porter: Porter) -> Cue {
   }
 
   walker = scene.walker(porter)
-  is_benighted = walker.busy_until >= dusk and not scene.kit.holds(porter, :lantern)
+  has_light = scene.kit.holds(porter, :lantern)
+    or (walker.stage == :halting and scene.kit.lies_at(walker.place, :lantern))
+  is_benighted = walker.busy_until >= dusk and not has_light
   match walker.stage {
     :asleep | :walking(_, _) => :arrive
     :creeping | :forcing => :get_through

@@ -1,7 +1,7 @@
 import ./options { options_for }
 import ./playing {
-  decisions, ending, hasty_berta, improvised, kind_berta, lived, lived_in_a_crowd, patchworks,
-  timetable,
+  benighted_berta, late_anselm, decisions, ending, hasty_berta, improvised, kind_berta, lived,
+  lived_in_a_crowd, patchworks, timetable,
 }
 
 test "the day waits for the player's first choice" {
@@ -150,4 +150,29 @@ test "a porter who's held up until after dusk still pockets the lantern, and goe
   expect timetable(day, :berta, :chapel)
     == [("16:40", :halt(:pocket(:lantern))), ("16:50", :walk(:to_glacier))]
   expect ending(day, :berta) == (:hut, "20:40", 0)
+}
+
+test "once the lantern has gone, a porter who reaches the Chapel after dusk camps with no question" {
+  var berta = benighted_berta
+  berta[6] = :halt(:pocket(:lantern))
+  day = tell(lived([berta, late_anselm]), :anselm)
+  expect day.prompt is none and ending(day, :anselm) == (:chapel, "17:20", 1)
+}
+
+test "two who come to the lantern after dusk have their says, and camp once it's out of reach" {
+  var scene = dawn([:berta, :anselm])
+  scene.now = 18 * 60
+  for porter in [Porter.berta, :anselm] {
+    scene.walkers[Int(porter)].place = :chapel
+    perform(edit scene, porter, :arrived)
+  }
+
+  expect cue_for(scene, :berta) == :ask(:meeting(:anselm))
+  expect cue_for(scene, :anselm) == :ask(:meeting(:berta))
+  perform(edit scene, :berta, :chose(:meeting(:anselm), :toward(:anselm, :greet)))
+  perform(edit scene, :anselm, :chose(:meeting(:berta), :toward(:berta, :greet)))
+  expect cue_for(scene, :berta) == :ask(:halt) and cue_for(scene, :anselm) == :ask(:halt)
+
+  perform(edit scene, :berta, :chose(:halt, :halt(:pocket(:lantern))))
+  expect cue_for(scene, :berta) == :ask(:route) and cue_for(scene, :anselm) == :camp
 }

@@ -1,7 +1,7 @@
 // A tab that's frozen, or in the browser's back/forward cache, doesn't hear what other tabs save.
 import json
-import test_tabs { BrowserTab, css, open_blank_tab }
-import ./browsing { begin, click_all }
+import test_tabs { BrowserTab, css }
+import ./browsing { begin, click_all, open_story }
 import ./playing { kind_berta, perfect_day, played }
 
 with test_tabs
@@ -55,9 +55,7 @@ test "a button changes the story that's on show, and if another is saved it only
   set_time_limit(120s)
   (button, shown) = buttons[each(0..buttons.size)]
   (_, newest) = buttons[each(0..buttons.size)]
-  tab = open_blank_tab()
-  tab.store(:local, "story", json.encode(shown))
-  tab.visit("/")
+  tab = open_story(shown)
   save_unheard(tab, newest)
   tab.click(button)
   expect (saved_story(tab) != newest) == (shown == newest)

@@ -29,6 +29,18 @@ pub const after_hasty_berta: List<Choice> = [
   :walk(:from_footbridge), :halt(:press_on), :walk(:to_gully),
 ]
 
+// Berta leaves the lantern at the Chapel, and is stuck on the Ridge for the night.
+pub const benighted_berta: List<Choice> = [
+  :halt(:press_on), :ferry(true), :halt(:press_on), :walk(:to_larches), :cross(:creep),
+  :walk(:from_larches), :halt(:press_on), :walk(:to_ridge), :cross(:attempt), :wait_for_help,
+]
+
+// Anselm is far behind her, and reaches the Chapel at 17:20.
+pub const late_anselm: List<Choice> = [
+  :halt(:rest), :walk(:to_footbridge), :cross(:creep), :walk(:from_footbridge), :halt(:rest),
+  :walk(:to_larches), :cross(:attempt), :force, :walk(:from_larches),
+]
+
 // Lives one climb after another. A script may stop early, and its porter then improvises the rest.
 pub fn lived(scripts: [List<Choice>]) -> Records {
   var records: Records = []

@@ -126,6 +126,9 @@ pub fn advice(choice: Choice, prompt: Prompt, scene: Scene) -> Text {
     }
     :toward(_, :greet) => "You both carry on as you were."
     :toward(other, :help) => "Gets the {other.load.name} past here safely."
+    :halt(:press_on | :rest)
+      if scene.now >= dusk and not scene.kit.holds(prompt.porter, :lantern) =>
+        "Without the lantern, you'll spend the night here."
     :halt(:rest) => "Lets the others catch up, or get ahead."
     :walk(trail) if trail.to.is_obstacle => forecast(trail, prompt.porter, scene)
     :ferry(true) => "It will be back by {time_text(scene.now + minutes_for(choice))}."

@@ -15,3 +15,14 @@ test "a wait only holds out hope of a later porter while there's one left to liv
   prompt = Prompt { porter: cast[each(0..cast.size)], place: :gully, topic: :jam, options: [] }
   expect advice(:wait_for_help, prompt, dawn(cast)).contains("yet to be") == (cast.size < 5)
 }
+
+test "a halt warns of the night from 16:30, unless the lantern is already in hand" {
+  var scene = dawn([:berta])
+  scene.now = each(16 * 60 + 20, 16 * 60 + 30, 19 * 60)
+  has_lantern = each(false, true)
+  if has_lantern { scene.kit.hand(:lantern, :porter(:berta)) }
+
+  prompt = Prompt { porter: :berta, place: :chapel, topic: :halt, options: [] }
+  expect advice(:halt(each(Pause.press_on, Pause.rest)), prompt, scene).contains("spend the night")
+    == (scene.now != 16 * 60 + 20 and not has_lantern)
+}
