@@ -1,9 +1,9 @@
-import ./choices { Choice }
+import ./choices { Choice, Decision }
 import ./cues { cue_for, next_porter }
 import ./day { tell }
 import ./effects { arrive, carry_out }
 import ./playing {
-  after_hasty_berta, decisions, ending, hasty_berta, improvised, kind_berta, lived,
+  after_hasty_berta, decisions, ending, hasty_berta, improvised, kind_berta, lived, lived_after,
 }
 import ./scene { Stage, dawn }
 
@@ -129,9 +129,16 @@ test "that second say lapses once the other is free, so one block isn't made twi
     :toward(:berta, :greet), :halt(:press_on), :walk(:to_footbridge), :cross(:creep),
     :walk(:from_footbridge), :halt(:rest), :walk(:to_larches), :cross(:attempt), :force,
   ]
-  ilse: List<Choice> = [
-    :halt(:rest), :walk(:to_footbridge), :toward(:anselm, :block), :cross(:attempt), :force,
-    :walk(:from_footbridge), :halt(:press_on), :walk(:to_larches), :toward(:anselm, :help),
+  ilse = [
+    Decision { place: :station, choice: :halt(:rest) },
+    Decision { place: :station, choice: :walk(:to_footbridge) },
+    Decision { place: :footbridge, choice: :toward(:anselm, :block) },
+    Decision { place: :footbridge, choice: :cross(:attempt) },
+    Decision { place: :footbridge, choice: :force },
+    Decision { place: :footbridge, choice: :walk(:from_footbridge) },
+    Decision { place: :dairy, choice: :halt(:press_on) },
+    Decision { place: :dairy, choice: :walk(:to_larches) },
+    Decision { place: :larches, choice: :toward(:anselm, :help) },
   ]
 
   // While Matteo creeps through the Larch Wood, Anselm gets stuck there, and Ilse frees him.
@@ -141,7 +148,7 @@ test "that second say lapses once the other is free, so one block isn't made twi
     :toward(:anselm, :block), :halt(:rest), :walk(:to_larches), :toward(:anselm, :block),
     :cross(:creep),
   ]
-  day = tell(lived([berta, anselm, ilse, matteo]), :matteo)
+  day = tell(lived_after(lived([berta, anselm]) + [ilse], [matteo]), :matteo)
   expect decisions(day, :ilse).any(made => made.choice == :toward(:anselm, :help))
   expect decisions(day, :matteo).map(made => made.choice) == matteo
 }

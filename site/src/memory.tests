@@ -50,3 +50,10 @@ test "of two recorded choices, the earlier is repeated first, however they're of
   expect decide(record, :gully, [borrow, help]) == borrow
   expect decide(record, :gully, [help]) == help
 }
+
+test "a porter who's only a little kind frees a stuck one, and doesn't leave them to it" {
+  record = habits([:ferry(true), :leave(:rope), :keep(:blanket)])
+  expect temperament(record) == Conduct { kindness: 16 }
+  expect decide(record, :gully, [:toward(:berta, :help), :toward(:berta, :abandon)])
+    == :toward(:berta, :help)
+}

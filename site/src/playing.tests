@@ -42,9 +42,12 @@ pub const late_anselm: List<Choice> = [
 ]
 
 // Lives one climb after another. A script may stop early, and its porter then improvises the rest.
-pub fn lived(scripts: [List<Choice>]) -> Records {
-  var records: Records = []
-  for index, script in scripts {
+pub fn lived(scripts: [List<Choice>]) -> Records { lived_after([], scripts) }
+
+pub fn lived_after(earlier: Records, scripts: [List<Choice>]) -> Records {
+  var records = earlier
+  for script in scripts {
+    index = records.size
     records.push([])
     for choice in script {
       prompt = tell(records, Porter.all[index]).prompt else panic("the climb is over")

@@ -1,5 +1,7 @@
 import test_tabs { css, wait }
-import ./browsing { begin, click_all, follow_berta, wedge_berta }
+import ./browsing { begin, click_all, follow_berta, open_story, options, wedge_berta }
+import ./choices { Choice }
+import ./playing { played }
 
 with test_tabs
 
@@ -35,4 +37,24 @@ test "while the day plays out, the cards keep in step with the map, so each piec
   expect tab.count(css("[data-place=dairy] [data-gear=butter]")) == 1
   always(() => tab.count(css("[data-gear=butter]")) == 1, () => wait(1s))
   expect tab.count(css(".roster [data-porter=berta] [data-gear=butter]")) == 1
+}
+
+test "leaving a porter who could be freed shows on the card as selfish" {
+  berta: List<Choice> = [
+    :halt(:pack(:rope)), :walk(:to_footbridge), :cross(:rush), :walk(:from_footbridge),
+    :halt(:press_on), :walk(:to_larches), :cross(:rush), :walk(:from_larches), :halt(:press_on),
+    :walk(:to_ridge), :cross(:attempt), :wait_for_help,
+  ]
+  anselm: List<Choice> = [
+    :halt(:pack(:blanket)), :walk(:to_footbridge), :cross(:creep), :walk(:from_footbridge),
+    :halt(:press_on), :walk(:to_gully), :cross(:stroll), :walk(:from_gully), :halt(:press_on),
+    :walk(:to_ridge), :cross(:creep),
+  ]
+  tab = open_story(played([berta, anselm]))
+  expect tab.texts(css(".watch time")) == ["15:40"]
+  expect options(tab) == ["Help Berta through", "Leave Berta to it"]
+  expect tab.count(css(".roster [data-porter=anselm] .trait")) == 0
+
+  click_all(tab, ["Leave Berta to it"])
+  expect tab.texts(css(".roster [data-porter=anselm] .trait")) == ["selfish"]
 }

@@ -16,7 +16,8 @@ pub table conduct(choice: Choice) -> Conduct {
   :halt(:favor) or :toward(_, :lend(_))    => Conduct { kindness: 100 }
   :ferry(true) or :leave(_) or :toward(_, :help) => Conduct { kindness: 50 }
   :ferry(false) or :keep(_)                => Conduct { kindness: -50 }
-  :toward(_, :borrow(_)) or :toward(_, :go_around) => Conduct { kindness: -50 }
+  :toward(_, :borrow(_))                   => Conduct { kindness: -50 }
+  :toward(_, :go_around) or :toward(_, :abandon) => Conduct { kindness: -50 }
   :halt(:pocket(_))                        => Conduct { kindness: -100 }
   :toward(_, :block)                       => Conduct { kindness: -100 }
   :toward(_, :climb_over)                  => Conduct { daring: 50, kindness: -100 }
@@ -49,8 +50,8 @@ spec fn kindness_of(choice: Choice) -> Leaning {
   match choice {
     :halt(:favor) | :ferry(true) | :leave(_) | :toward(_, :help | :lend(_)) => :more
     :halt(:pocket(_)) | :ferry(false) | :keep(_) => :less
-    :toward(_, :borrow(_) | :block | :go_around | :climb_over) => :less
-    :halt(:pack(_) | :rest | :press_on) | :toward(_, :greet | :abandon) => :neither
+    :toward(_, :borrow(_) | :block | :go_around | :climb_over | :abandon) => :less
+    :halt(:pack(_) | :rest | :press_on) | :toward(_, :greet) => :neither
     :walk(_) | :cross(_) | :wait_for_help | :force => :neither
   }
 }

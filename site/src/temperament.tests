@@ -18,6 +18,7 @@ test conduct {
   :keep(:rope)                   => Conduct { daring: 0, kindness: -50 }
   :toward(:ilse, :borrow(:rope)) => Conduct { daring: 0, kindness: -50 }
   :toward(:ilse, :go_around)     => Conduct { daring: 0, kindness: -50 }
+  :toward(:ilse, :abandon)       => Conduct { daring: 0, kindness: -50 }
   :halt(:pocket(:butter))        => Conduct { daring: 0, kindness: -100 }
   :toward(:ilse, :block)         => Conduct { daring: 0, kindness: -100 }
   :toward(:ilse, :climb_over)    => Conduct { daring: 50, kindness: -100 }
