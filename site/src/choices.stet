@@ -29,6 +29,7 @@ pub type Gesture =
   | go_around
   | climb_over
   | abandon
+  | good_night
 
 pub table topic_of(choice: Choice) -> Topic {
   :halt(_)                    => :halt

@@ -97,7 +97,7 @@ view Option(choice: Choice, prompt: Prompt, number: Int) {
   >
     <kbd>"{number}"</kbd>
     <strong>{@name}</strong>
-    <span class="cost" id="cost-{number}">{cost(choice)}</span>
+    <span class="cost" id="cost-{number}">{cost(choice, prompt, game.day.scene)}</span>
     <span class="small-print" id="advice-{number}">
       for word in traits(conduct(choice)) { <span class="trait {word}">{word}</span> }
       <span class="advice">{advice(choice, prompt, game.day.scene)}</span>

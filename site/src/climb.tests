@@ -1,6 +1,6 @@
 import test_tabs { css, open_tab, wait }
 import ./browsing { begin, click_all, follow_berta, open_story, options, wedge_berta }
-import ./playing { benighted_berta, late_anselm, played }
+import ./playing { anselm_by_lantern, benighted_berta, late_anselm, played }
 
 with test_tabs
 
@@ -122,4 +122,18 @@ test "after dusk the lantern can still be picked up, and the other options warn 
 
   click_all(tab, ["Undo", "Hang the bell"])
   expect options(tab) == ["Make for the Ridge", "Make for the Glacier"]
+}
+
+test "a porter who's stuck for the night can be wished good night, which isn't selfish" {
+  tab = open_story(played([benighted_berta, anselm_by_lantern]))
+  expect tab.texts(css(".watch time")) == ["19:00"]
+  expect options(tab) == ["Wish Berta good night", "Edge around Berta", "Climb over Berta"]
+  expect tab.texts(css(".cost"))[..2] == ["10 min", "10 min"]
+  expect tab.texts(css(".option .trait")) == ["selfish", "bold", "selfish"]
+
+  traits_before = tab.texts(css(".roster .trait"))
+  click_all(tab, ["Wish Berta good night"])
+  expect tab.texts(css(".roster .trait")) == traits_before
+  expect tab.texts(css(".watch time")) == ["19:10"]
+  expect options(tab) == ["Inch along", "Take it at a run"]
 }

@@ -42,7 +42,7 @@ spec fn are_says_counted(was: Scene, doer: Porter, deed: Deed, now: Scene) -> Bo
         later.dealt_with.is_empty() and later.done_with.is_empty()
       :chose(_, :toward(other, gesture)) if porter == doer => {
         is_free = gesture is :borrow(_) and was.walker(other).is_stuck()
-        is_last = gesture is :help | :go_around | :climb_over | :abandon
+        is_last = gesture is :help | :go_around | :climb_over | :abandon | :good_night
         every anyone: Porter {
           later.dealt_with.has(anyone)
               == (earlier.dealt_with.has(anyone) or (anyone == other and not is_free))

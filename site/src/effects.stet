@@ -7,20 +7,22 @@ import ./mountain { Trail }
 import ./porters { Porter }
 import ./scene { Sailing, Scene, Stage }
 
-// How long a choice takes the porter who makes it. A wait for help has no set length.
-pub table minutes_for(choice: Choice) -> Int {
-  :walk(trail)                                 => trail.minutes
-  :ferry(true)                                 => 2 * Trail.ferry.minutes
-  :ferry(false)                                => Trail.ferry.minutes
-  :halt(:favor) or :halt(:rest)                => 40
-  :halt(_)                                     => 10
-  :cross(:creep)                               => 60
-  :cross(:use_tool(_))                         => 20
-  :cross(:stroll) or :cross(:rush)             => 10
-  :force                                       => 120
-  :toward(_, :help)                            => help_minutes
-  :toward(_, :go_around) or :toward(_, :block) => 10
-  else                                         => 0
+// How long a choice takes a porter who's at this stage. A wait for help has no set length, and
+// whoever is stuck is in the way of one who's still facing the obstacle.
+pub table minutes_for(choice: Choice, stage: Stage) -> Int {
+  :walk(trail)                                 | _ => trail.minutes
+  :ferry(true)                                 | _ => 2 * Trail.ferry.minutes
+  :ferry(false)                                | _ => Trail.ferry.minutes
+  :halt(:favor) or :halt(:rest)                | _ => 40
+  :halt(_)                                     | _ => 10
+  :cross(:creep)                               | _ => 60
+  :cross(:use_tool(_))                         | _ => 20
+  :cross(:stroll) or :cross(:rush)             | _ => 10
+  :force                                       | _ => 120
+  :toward(_, :help)                            | _ => help_minutes
+  :toward(_, :go_around) or :toward(_, :block) | _ => 10
+  :toward(_, :good_night)                      | :facing => 10
+  else => 0
 }
 
 pub fn arrive(edit scene: Scene, porter: Porter) {
@@ -37,7 +39,7 @@ pub fn camp(edit scene: Scene, porter: Porter) {
 pub fn carry_out(edit scene: Scene, porter: Porter, choice: Choice) {
   claim is_carried_out(old scene, porter, choice, scene)
 
-  minutes = minutes_for(choice)
+  minutes = minutes_for(choice, scene.walker(porter).stage)
   match choice {
     :halt(pause) => halt(edit scene, porter, pause, minutes)
     :walk(trail) => set_off(edit scene, porter, trail, minutes)

@@ -37,6 +37,7 @@ test minutes_busy {
   :toward(:ilse, :go_around)     => 10
   :toward(:ilse, :climb_over)    => 0
   :toward(:ilse, :abandon)       => 0
+  :toward(:ilse, :good_night)    => 0
   :toward(:ilse, :greet)         => 0
   :toward(:ilse, :lend(:rope))   => 0
   :toward(:ilse, :borrow(:rope)) => 0

@@ -5,6 +5,7 @@ import ./mountain { fit }
 import ./porters { Porter }
 import ./possibilities { can_make, can_pass }
 import ./scene { Scene }
+import ./temperament { conduct }
 
 pub const help_minutes = 20
 pub const block_minutes = 40
@@ -22,8 +23,12 @@ pub fn gestures(scene: Scene, porter: Porter, other: Porter) -> List<Gesture> {
     result.has(gesture) == can_make(scene, porter, other, gesture)
   }
 
+  // Whatever state the other is in, nobody is forced to be selfish.
+  claim any gesture in result { conduct(:toward(other, gesture)).kindness >= 0 }
+
   var found = List<Gesture>()
   if needs_a_hand(scene, other) { found.push(:help) }
+  if scene.walker(other).stage == :camped(true) { found.push(:good_night) }
 
   loans = passable_gear(scene, other, porter).map(gear => Gesture.borrow(gear))
   if scene.walker(other).is_stuck() {
@@ -71,7 +76,7 @@ pub fn make_gesture(edit scene: Scene, porter: Porter, other: Porter, gesture: G
     scene.walkers[Int(porter)].dealt_with.push(other)
   }
 
-  if gesture is :help | :go_around | :climb_over | :abandon {
+  if gesture is :help | :go_around | :climb_over | :abandon | :good_night {
     scene.walkers[Int(porter)].done_with.push(other)
   }
 
@@ -84,7 +89,7 @@ pub fn make_gesture(edit scene: Scene, porter: Porter, other: Porter, gesture: G
     :borrow(gear) => hand_over(edit scene, gear, porter)
     :block => scene.delay(other, block_minutes)
     :climb_over => scene.dent(other)
-    :greet | :go_around | :abandon => {}
+    :greet | :go_around | :abandon | :good_night => {}
   }
 }
 

@@ -3,7 +3,8 @@ import ./cues { cue_for, next_porter }
 import ./day { tell }
 import ./effects { arrive, carry_out }
 import ./playing {
-  after_hasty_berta, decisions, ending, hasty_berta, improvised, kind_berta, lived, lived_after,
+  after_hasty_berta, anselm_by_lantern, benighted_berta, late_anselm, timetable, decisions, ending,
+  hasty_berta, improvised, kind_berta, lived, lived_after,
 }
 import ./scene { Stage, dawn }
 
@@ -167,4 +168,29 @@ test "help takes twenty minutes, but never slows the sawing or excuses an errand
   expect minutes_once_helped(:creeping, 50) == 20
   expect minutes_once_helped(:forcing, 90) == 20 and minutes_once_helped(:forcing, 10) == 10
   expect minutes_once_helped(:facing, 0) == 20 and minutes_once_helped(:facing, 40) == 40
+}
+
+test "a good night comes before the other options, and only takes time if the sleeper is in the way" {
+  var scene = dawn([:berta, :anselm])
+  scene.now = 18 * 60
+  for edit walker in scene.walkers { walker.place = :ridge }
+  scene.kit.hand(:lantern, :porter(:berta))
+  scene.begin(:berta, :camped(true), 0)
+  scene.begin(:anselm, :ready, 0)
+  expect gestures(scene, :anselm, :berta) == [:good_night, :borrow(:lantern), :abandon]
+
+  is_in_the_way = each(false, true)
+  if is_in_the_way { scene.begin(:anselm, :facing, 0) }
+  carry_out(edit scene, :anselm, :toward(:berta, :good_night))
+  expect scene.walker(:anselm).busy_until - scene.now == if is_in_the_way { 10 } else { 0 }
+  expect not scene.has_say(:anselm, :berta)
+}
+
+test "an improviser wishes a sleeper good night, unless they've been selfish" {
+  // Pocketing the lantern is selfish, and hanging the bell for it is kind.
+  selfish = tell(lived([benighted_berta, anselm_by_lantern]), none)
+  expect timetable(selfish, :anselm, :ridge)[0] == ("19:00", :toward(:berta, :go_around))
+
+  kind = tell(lived([benighted_berta, late_anselm + [:halt(:favor), :walk(:to_ridge)]]), none)
+  expect timetable(kind, :anselm, :ridge)[0] == ("19:30", :toward(:berta, :good_night))
 }

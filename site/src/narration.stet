@@ -148,6 +148,7 @@ table as_the_doer(gesture: Gesture, other: Porter) -> Text? {
   :go_around    | _ => "I went around {other.title}, not wishing to intrude."
   :climb_over   | _ => "I stepped lightly over {other.title}."
   :abandon      | _ => "{other.title} seemed to have things in hand."
+  :good_night   | _ => "I wished {other.title} good night, there being nothing else to do."
 }
 
 table as_the_receiver(gesture: Gesture, doer: Porter, load: Load, place: Place) -> Text {
@@ -159,6 +160,7 @@ table as_the_receiver(gesture: Gesture, doer: Porter, load: Load, place: Place) 
   :go_around    | _ | _ | _ => "{doer.title} edged past, avoiding my eye."
   :climb_over   | _ | _ | _ => "{doer.title} walked over my {load.name} in nailed boots."
   :abandon      | _ | _ | _ => "{doer.title} looked back once, and left me there."
+  :good_night   | _ | _ | _ => "{doer.title} wished me good night, and woke me to do it."
 }
 
 table as_a_bystander(gesture: Gesture, doer: Porter, other: Porter) -> Text? {
@@ -170,6 +172,7 @@ table as_a_bystander(gesture: Gesture, doer: Porter, other: Porter) -> Text? {
   :go_around    | _ | _ => "{doer.title} edged around {other.title}."
   :climb_over   | _ | _ => "{doer.title} climbed over {other.title}."
   :abandon      | _ | _ => "{doer.title} left {other.title} stuck."
+  :good_night   | _ | _ => "{doer.title} wished {other.title} good night."
 }
 
 fn predicate(entry: Entry, choice: Choice) -> Text? {

@@ -1,6 +1,9 @@
 import ./choices { Decision }
 import ./day { tell }
-import ./playing { after_hasty_berta, hasty_berta, kind_berta, lived, lived_in_a_crowd }
+import ./playing {
+  after_hasty_berta, benighted_berta, anselm_by_lantern, hasty_berta, kind_berta, lived,
+  lived_in_a_crowd,
+}
 
 test "two porters tell of the same meeting in their own ways" {
   anselm = after_hasty_berta + [:toward(:berta, :borrow(:rope)), :toward(:berta, :climb_over)]
@@ -48,6 +51,7 @@ test "a bystander says who did what to whom" {
   expect as_a_bystander(:go_around, :ilse, :berta) == "Ilse edged around Berta."
   expect as_a_bystander(:climb_over, :ilse, :berta) == "Ilse climbed over Berta."
   expect as_a_bystander(:abandon, :ilse, :berta) == "Ilse left Berta stuck."
+  expect as_a_bystander(:good_night, :ilse, :berta) == "Ilse wished Berta good night."
 }
 
 test "a line is marked as improvised just when it's the teller's own choice, and wasn't recorded" (
@@ -62,4 +66,13 @@ test "a line is marked as improvised just when it's the teller's own choice, and
       expect line.is_improvised == (entry.porter == teller and is_new)
     }
   }
+}
+
+test "both accounts tell of a good night" {
+  day = tell(lived([benighted_berta, anselm_by_lantern + [:toward(:berta, :good_night)]]), none)
+  hers = passages(day.log, day.records, :berta).last() else never
+  his = passages(day.log, day.records, :anselm).first_where(at => at.place == :ridge) else never
+  expect hers.lines.last()?.text == "Anselm wished me good night, and woke me to do it."
+  expect his.lines[1].text == "I wished Berta good night, there being nothing else to do."
+  expect not his.lines[1].is_improvised
 }

@@ -41,6 +41,9 @@ pub const late_anselm: List<Choice> = [
   :walk(:to_larches), :cross(:attempt), :force, :walk(:from_larches),
 ]
 
+// He goes on from there, and finds her asleep in his way at 19:00.
+pub const anselm_by_lantern = late_anselm + [:halt(:pocket(:lantern)), :walk(:to_ridge)]
+
 // Lives one climb after another. A script may stop early, and its porter then improvises the rest.
 pub fn lived(scripts: [List<Choice>]) -> Records { lived_after([], scripts) }
 

@@ -89,6 +89,7 @@ pub spec fn can_make(scene: Scene, porter: Porter, other: Porter, gesture: Gestu
     :block => not theirs.is_stuck() and theirs.is_climbing() and not ours.helped_by.has(other)
     :go_around | :climb_over => theirs.is_stuck() and ours.stage == :facing
     :abandon => theirs.is_stuck() and ours.stage != :facing
+    :good_night => theirs.is_stuck() and not theirs.is_climbing()
   }
 }
 

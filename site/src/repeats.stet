@@ -39,7 +39,7 @@ spec fn is_spent(scene: Scene, porter: Porter, place: Place, choice: Choice) -> 
     :walk(_) | :ferry(_) => false
     :toward(_, :borrow(gear)) => scene.handed_over.has((gear, place))
     :toward(other, :greet | :lend(_) | :block) => walker.dealt_with.has(other)
-    :toward(other, :go_around | :climb_over | :abandon) => walker.done_with.has(other)
+    :toward(other, :go_around | :climb_over | :abandon | :good_night) => walker.done_with.has(other)
     :toward(other, :help) => walker.dealt_with.has(other) and walker.done_with.has(other)
   }
 }

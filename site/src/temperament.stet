@@ -51,7 +51,7 @@ spec fn kindness_of(choice: Choice) -> Leaning {
     :halt(:favor) | :ferry(true) | :leave(_) | :toward(_, :help | :lend(_)) => :more
     :halt(:pocket(_)) | :ferry(false) | :keep(_) => :less
     :toward(_, :borrow(_) | :block | :go_around | :climb_over | :abandon) => :less
-    :halt(:pack(_) | :rest | :press_on) | :toward(_, :greet) => :neither
+    :halt(:pack(_) | :rest | :press_on) | :toward(_, :greet | :good_night) => :neither
     :walk(_) | :cross(_) | :wait_for_help | :force => :neither
   }
 }

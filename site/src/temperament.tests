@@ -19,6 +19,7 @@ test conduct {
   :toward(:ilse, :borrow(:rope)) => Conduct { daring: 0, kindness: -50 }
   :toward(:ilse, :go_around)     => Conduct { daring: 0, kindness: -50 }
   :toward(:ilse, :abandon)       => Conduct { daring: 0, kindness: -50 }
+  :toward(:ilse, :good_night)    => Conduct { daring: 0, kindness: 0 }
   :halt(:pocket(:butter))        => Conduct { daring: 0, kindness: -100 }
   :toward(:ilse, :block)         => Conduct { daring: 0, kindness: -100 }
   :toward(:ilse, :climb_over)    => Conduct { daring: 50, kindness: -100 }

@@ -111,6 +111,7 @@ table gesture_label(gesture: Gesture, name: Str) -> Text {
   :go_around    | _ => "Edge around {name}"
   :climb_over   | _ => "Climb over {name}"
   :abandon      | _ => "Leave {name} to it"
+  :good_night   | _ => "Wish {name} good night"
 }
 
 // What the player should know before they choose this.
@@ -131,7 +132,7 @@ pub fn advice(choice: Choice, prompt: Prompt, scene: Scene) -> Text {
         "Without the lantern, you'll spend the night here."
     :halt(:rest) => "Lets the others catch up, or get ahead."
     :walk(trail) if trail.to.is_obstacle => forecast(trail, prompt.porter, scene)
-    :ferry(true) => "It will be back by {time_text(scene.now + minutes_for(choice))}."
+    :ferry(true) => "It will be back by {time_text(scene.now + minutes_for(choice, :ready))}."
     :ferry(false) => "Everyone after you will have to walk."
     :cross(:rush) | :force => "Dents the {load.name}."
     :cross(:attempt) => "You will get stuck."
@@ -173,8 +174,9 @@ fn prospects(place: Place, porter: Porter, scene: Scene) -> Text {
   }
 }
 
-pub fn cost(choice: Choice) -> Text {
-  if minutes_for(choice) == 0 { "" } else { duration_text(minutes_for(choice)) }
+pub fn cost(choice: Choice, prompt: Prompt, scene: Scene) -> Text {
+  minutes = minutes_for(choice, scene.walker(prompt.porter).stage)
+  if minutes == 0 { "" } else { duration_text(minutes) }
 }
 
 // The words for the traits that stand out in some conduct.
