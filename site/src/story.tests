@@ -1,4 +1,4 @@
-import ./playing { kind_berta, perfect_day, played }
+import ./playing { kind_berta, patchworks, perfect_day, played }
 
 test "the next climb can't begin until this one is over" {
   expect played([kind_berta[..3].list()]).player == :berta
@@ -50,6 +50,39 @@ test "a choice never changes what the player has already seen" (picks: [u8; 90])
       expect tell(story.records, none).log == seen.log
       story.move_on()
       story.relive(Porter.all[Int(pick) % porter_count])
+    }
+  }
+}
+
+// Saved before late gestures were made. Ilse has just helped Berta, whom Anselm now helps first.
+const old_save: [u8] = embed "old_save.json"
+
+test "a story from under the old rules opens with every choice, and can be played on" {
+  text = (old_save.utf8() else never).trim()
+  var story = json.decode<Story>(text)
+  expect json.encode(story) == text
+  expect story.day().prompt?.options == [:toward(:berta, :greet), :toward(:berta, :block)]
+
+  story.choose(:toward(:berta, :greet))
+  expect story.records.map(record => record.size) == [12, 13, 4]
+  expect story.day().prompt?.topic == :meeting(:anselm)
+}
+
+test "a choice never changes the past, even if the rest of the record is from another day" (
+  seed: u64,
+  picks: [u8; 12],
+) {
+  stories = patchworks(seed)
+  for player in Porter.all {
+    var story = Story { records: stories[1 << Int(player)], player }
+    for pick in picks {
+      seen = story.day()
+      prompt = seen.prompt else break
+      choice = prompt.options[Int(pick) % prompt.options.size]
+      story.choose(choice)
+      log = story.day().log
+      expect log[..seen.log.size] == seen.log
+      expect log[seen.log.size].deed == :chose(prompt.topic, choice)
     }
   }
 }
