@@ -51,9 +51,10 @@ pub fn relive(porter: Porter) {
   if change_story(it => it.relive(porter)) { play_from(start) }
 }
 
-pub fn keep_old_climb() {
+// `meant` is the story that was on show when the player pressed the button.
+pub fn keep_old_climb(meant: Story) {
   skip_ahead()
-  _ = change_story(it => it.keep_old_climb())
+  _ = change_story(it => if it == meant { it.keep_old_climb() })
 }
 
 // The player means a change for the story that they can see. If this tab has missed another's save,

@@ -66,3 +66,20 @@ test "a button changes the story that's on show, and if another is saved it only
     expect tab.screen() == caught_up
   }
 }
+
+test "if another tab changes the story while the question is open, giving up only catches up" {
+  tab = open_story(reliving(:odile, perfect_day[4][..1]))
+  tab.click("Keep the old climb instead")
+  newest = each(
+    reliving(:odile, perfect_day[4][..2]),
+    reliving(:ilse, perfect_day[2][..1]),
+    played(perfect_day),
+  )
+  tab.store(:local, "story", json.encode(newest), is_heard: each(false, true))
+  tab.click("Give it up")
+  expect saved_story(tab) == newest
+
+  caught_up = tab.screen()
+  tab.reload()
+  expect tab.screen() == caught_up
+}

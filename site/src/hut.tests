@@ -56,8 +56,27 @@ test "living a climb again rewrites the book" {
 test "a worse climb can be thrown away" {
   tab = open_hut(lived(perfect_day))
   click_all(tab, impatient_odile)
-  tab.click("Keep the old climb instead")
+  click_all(tab, ["Keep the old climb instead", "Give it up"])
   expect tab.texts(css("h1")) == ["5 of 5 delivered, 5 without a dent"]
+}
+
+test "keeping the old climb asks first, once the new one has a choice in it" {
+  tab = open_hut(lived(perfect_day))
+  book = tab.texts(css(".account"))
+  click_all(tab, ["Live Matteo's climb again", "Keep the old climb instead"])
+  expect not tab.is_visible("Give up this climb?") and tab.texts(css(".account")) == book
+
+  click_all(tab, ["Live Matteo's climb again", "Sit for a while"])
+  (screen, saved) = (tab.screen(), tab.stored(:local, "story"))
+  tab.click("Keep the old climb instead")
+  expect tab.is_visible("Give up this climb?")
+  tab.press("u")
+  tab.press("1")
+  tab.click("Cancel")
+  expect tab.screen() == screen and tab.stored(:local, "story") == saved
+
+  click_all(tab, ["Keep the old climb instead", "Give it up"])
+  expect tab.texts(css(".account")) == book
 }
 
 test "starting over asks first" {
