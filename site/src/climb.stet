@@ -31,9 +31,7 @@ pub view Climb(player: Porter) {
     </section>
     if game.day.prompt is not none { <Hindsight player={player}/> }
     if game.current.is_reliving() {
-      <button class="aside-button" on.click={keep_old_climb()}>
-        "Keep the old climb instead"
-      </button>
+      <button class="aside-button" on.click={keep_old_climb()}>"Keep the old climb instead"</button>
     }
     <Notebook reports={reports(game.shown_log, game.current.records, player)}/>
     <StartOver/>
@@ -45,12 +43,13 @@ action keep_old_climb() {
 
   // Another tab may change the story while the question is open.
   meant = game.current
-  if not meant.can_undo() or await dialog.confirm(
-    "Give up this climb?",
-    detail: "The choices that you've made in it will be forgotten.",
-    accept: "Give it up",
-    is_destructive: true,
-  ) {
+  if not meant.can_undo()
+      or await dialog.confirm(
+        "Give up this climb?",
+        detail: "The choices that you've made in it will be forgotten.",
+        accept: "Give it up",
+        is_destructive: true,
+      ) {
     game.keep_old_climb(meant)
   }
 }

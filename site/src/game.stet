@@ -16,7 +16,11 @@ live saved = storage.slot("story", Story(), on.outside_change: skip_ahead())
 // After a choice, the day has already been told. This trails behind so that it can be watched.
 var playhead: F64? = none
 
-pub live current = @saved.value
+// The slot keeps its last value if another tab saves what this one can't read, but playing on from
+// that would write over the save. Once a save has failed, the slot's value is all that there is.
+pub live is_save_unreadable = @saved.is_unreadable and not @saved.has_failed
+pub live current = if @is_save_unreadable { Story() } else { @saved.value }
+
 pub live day = @current.day()
 pub live last_telling = @current.last_telling()
 pub live is_playing = @playhead is not none
@@ -33,36 +37,41 @@ pub live shown_log = @day.log.filter(entry => entry.scene.now <= @minute)
 
 pub fn choose(choice: Choice) {
   start = @time
-  if change_story(it => it.choose(choice)) { play_from(start) }
+  if change_story(@current, it => it.choose(choice)) { play_from(start) }
 }
 
 pub fn undo() {
   skip_ahead()
-  _ = change_story(it => it.undo())
+  _ = change_story(@current, it => it.undo())
 }
 
 pub fn move_on() {
   start = @time
-  if change_story(it => it.move_on()) and not @current.is_told() { play_from(start) }
+  if change_story(@current, it => it.move_on()) and not @current.is_told() { play_from(start) }
 }
 
 pub fn relive(porter: Porter) {
   start = @time
-  if change_story(it => it.relive(porter)) { play_from(start) }
+  if change_story(@current, it => it.relive(porter)) { play_from(start) }
 }
 
 // `meant` is the story that was on show when the player pressed the button.
 pub fn keep_old_climb(meant: Story) {
   skip_ahead()
-  _ = change_story(it => if it == meant { it.keep_old_climb() })
+  _ = change_story(meant, it => it.keep_old_climb())
 }
 
-// The player means a change for the story that they can see. If this tab has missed another's save,
-// it only catches up, and this returns false.
-fn change_story(change: pure fn(edit Story)) -> Bool {
-  shown = @current
+// The player means a change for the story that they saw. If another tab has saved since, this one
+// only catches up, and this returns false.
+fn change_story(take meant: Story, change: pure fn(edit Story)) -> Bool {
+  @saved.read_again()
+  if @current != meant { return false }
+
+  // The player is beginning, from the first screen.
+  if @is_save_unreadable { @saved.set(Story()) }
+
   @saved.change(newest => {
-    if newest != shown { return false }
+    if newest != meant { return false }
 
     change(edit newest)
     true

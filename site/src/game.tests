@@ -1,7 +1,7 @@
 // A tab that's frozen, or in the browser's back/forward cache, doesn't hear what other tabs save.
 import json
-import test_tabs { BrowserTab, css }
-import ./browsing { begin, click_all, open_story }
+import test_tabs { BrowserTab, css, open_tab }
+import ./browsing { begin, click_all, open_story, options }
 import ./playing { kind_berta, perfect_day, played }
 
 with test_tabs
@@ -82,4 +82,57 @@ test "if another tab changes the story while the question is open, giving up onl
   caught_up = tab.screen()
   tab.reload()
   expect tab.screen() == caught_up
+}
+
+const unreadable = "Your saved story couldn't be read. Beginning a new one will replace it."
+
+fn cut_off_save() -> Text {
+  whole = json.encode(played([kind_berta]))
+  whole.first_bytes(whole.size / 2)
+}
+
+test "a save that can't be read is owned up to, and left alone until the player begins" {
+  tab = open_tab("/")
+  expect tab.is_visible("Pick up the sofa") and not tab.is_visible(unreadable)
+
+  text = each(cut_off_save(), `{"records":[],"player":"odile"}`)
+  tab.store(:local, "story", text)
+  for _ in 0..2 {
+    tab.reload()
+    for key in ["1", "u", "s"] { tab.press(key) }
+    expect tab.is_visible(unreadable) and tab.stored(:local, "story") == text
+  }
+
+  click_all(tab, ["Pick up the sofa"])
+  expect saved_story(tab) == played([]) and not tab.is_visible(unreadable)
+  click_all(tab, ["Start a new story", "Tear them out"])
+  expect tab.is_visible("Pick up the sofa") and not tab.is_visible(unreadable)
+}
+
+test "a tab that has fallen behind doesn't write over a save that it can't read" {
+  (button, shown) = buttons.filter(((_, story)) => story != Story())[each(0..buttons.size - 1)]
+  tab = open_story(shown)
+  tab.store(:local, "story", cut_off_save(), is_heard: false)
+  tab.click(button)
+  expect tab.stored(:local, "story") == cut_off_save() and tab.is_visible(unreadable)
+
+  tab.click("Pick up the sofa")
+  expect saved_story(tab) == played([])
+}
+
+test "nor does giving up a climb, if such a save comes while the question is open" {
+  tab = open_story(reliving(:odile, perfect_day[4][..1]))
+  tab.click("Keep the old climb instead")
+  tab.store(:local, "story", cut_off_save(), is_heard: each(false, true))
+  tab.click("Give it up")
+  expect tab.stored(:local, "story") == cut_off_save() and tab.is_visible(unreadable)
+}
+
+test "a story can be begun and played when the unreadable save can't be replaced" {
+  tab = open_tab("/")
+  tab.store(:local, "story", "\{")
+  tab.reload()
+  tab.set_storage_full(true)
+  click_all(tab, ["Pick up the sofa", "Take the rope", "Make for the Footbridge"])
+  expect options(tab).has("Use the rope")
 }

@@ -39,6 +39,11 @@ pub view Welcome() {
     <p class="prose">
       "Get all five loads up without a dent. Night falls at {time_text(dusk)}, and there is one lantern."
     </p>
+    if game.is_save_unreadable {
+      <p class="alert warning" role="alert">
+        "Your saved story couldn't be read. Beginning a new one will replace it."
+      </p>
+    }
     <button class="primary onward" on.click={game.move_on()}>"Pick up the sofa"</button>
   </div>
 }
