@@ -66,6 +66,10 @@ MISTAKES = [
      "<Roster scene={game.shown_scene}", "<Roster scene={game.day.scene}", "test roster"),
     ("a held key keeps choosing", "hotkeys",
      "if event.repeat { return }", "", "test hotkeys"),
+    ("the bathtub strolls over the Ridge", "mountain",
+     ":bathtub | :larches or :ridge ", ":bathtub | :larches ", "test mountain"),
+    ("a sofa can be buttered", "equipment",
+     ":sofa | :gully                => none", ":sofa | :gully => :butter", "test mountain"),
 
     # The proofs have to catch these with no help from a test.
     ("the latest choice is repeated first", "memory",

@@ -176,3 +176,13 @@ test "two who come to the lantern after dusk have their says, and camp once it's
   perform(edit scene, :berta, :chose(:halt, :halt(:pocket(:lantern))))
   expect cue_for(scene, :berta) == :ask(:route) and cue_for(scene, :anselm) == :camp
 }
+
+test "without the rope, Odile can't stroll over the Ridge" {
+  odile: List<Choice> = [
+    :halt(:press_on), :ferry(false), :halt(:pocket(:butter)), :walk(:to_gully),
+    :cross(:use_tool(:butter)), :keep(:butter), :walk(:from_gully), :halt(:press_on),
+    :walk(:to_ridge),
+  ]
+  day = tell(lived([kind_berta, [], [], [], odile]), :odile)
+  expect day.prompt?.place == :ridge and day.prompt?.options == [:cross(:creep), :cross(:rush)]
+}
