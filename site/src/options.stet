@@ -44,26 +44,22 @@ pub fn options_for(scene: Scene, porter: Porter, topic: Topic) -> List<Choice> {
 // A gesture can become possible after the porter has had their say. So when they're about to halt,
 // cross or choose a route, those in their record are on offer too.
 pub fn on_offer(scene: Scene, porter: Porter, topic: Topic, record: [Decision]) -> List<Choice> {
-  options = options_for(scene, porter, topic)
-  if topic is :halt | :crossing | :route {
-    options + late_gestures(scene, porter, record)
-  } else {
-    options
-  }
-}
-
-fn late_gestures(scene: Scene, porter: Porter, record: [Decision]) -> List<Choice> {
   claim every choice: Choice {
+    is_late_gesture = topic is :halt | :crossing | :route
+      and record.has(Decision { place: scene.walker(porter).place, choice })
+      and has_late_chance(scene, porter, choice)
     result.has(choice)
-      == (record.has(Decision { place: scene.walker(porter).place, choice })
-        and has_late_chance(scene, porter, choice)
-        and is_an_answer(scene, porter, choice))
+      == (is_an_answer(scene, porter, choice) and (topic_of(choice) == topic or is_late_gesture))
   }
+
+  options = options_for(scene, porter, topic)
+  if topic is not (:halt | :crossing | :route) { return options }
 
   place = scene.walker(porter).place
-  record
+  late = record
     .filter(decision => decision.place == place and can_still_make(scene, porter, decision.choice))
     .map(decision => decision.choice)
+  options + late
 }
 
 fn can_still_make(scene: Scene, porter: Porter, choice: Choice) -> Bool {
