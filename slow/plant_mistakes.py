@@ -70,6 +70,12 @@ MISTAKES = [
      ":bathtub | :larches or :ridge ", ":bathtub | :larches ", "test mountain"),
     ("a sofa can be buttered", "equipment",
      ":sofa | :gully                => none", ":sofa | :gully => :butter", "test mountain"),
+    ("a good night always takes time", "effects",
+     "| :facing => 10", "| _ => 10", "test meetings"),
+    ("the lantern's holder is warned of the night", "wording",
+     " and not scene.kit.holds(prompt.porter, :lantern)", "", "test wording"),
+    ("giving up a climb drops whichever one is saved", "game",
+     "change_story(meant, it", "change_story(@current, it", "test game"),
 
     # The proofs have to catch these with no help from a test.
     ("the latest choice is repeated first", "memory",
@@ -96,7 +102,13 @@ MISTAKES = [
      "place == :hut { return [] }", "place is :hut | :ridge { return [] }",
      "prove meetings_on_arrival"),
     ("a stuck porter is left again and again", "meetings",
-     ":climb_over | :abandon {", ":climb_over {", "prove perform"),
+     ":abandon | :good_night {", ":good_night {", "prove perform"),
+    ("a late gesture is made again and again", "options",
+     "and not scene.walker(porter).gestures_made.has((other, gesture))", "", "prove can_still_make"),
+    ("there's no late gesture before setting off", "options",
+     "is not (:halt | :crossing | :route)", "is not (:halt | :crossing)", "prove on_offer"),
+    ("a porter who has had their halt goes on without the lantern", "cues",
+     "(walker.stage == :halting and scene.kit", "(scene.kit", "prove cue_for"),
     ("the host dates a meeting by their own arrival", "narration",
      '"At {time_text(entry.scene.now)}',
      '"At {time_text(entry.scene.walker(teller else host).arrived_at)}', "prove sentence"),
