@@ -41,7 +41,8 @@ It's written in Stet, whose pages are experimental. It has only been tried in Ch
    or lend or leave a tool that a recorded choice needs, and suffer for it.
 
 A story that was saved under earlier rules opens with every recorded choice, but may tell a
-different day.
+different day. If it was saved in mid-climb, you're asked the first question that your choices no
+longer answer, and Undo takes back the last one that you recorded, whether or not it's still made.
 
 ## The rules that it keeps
 
@@ -53,34 +54,37 @@ and the map, the cards and the guest book are all read from that.
 - Proved, for any stored choices: the log starts at dawn, and time runs forward. Each deed was
   possible, and is done by a porter whose turn has come. The next scene is what that deed made of
   the last, with each porter where it leaves them, doing what it says, and dented only if it says
-  so. A porter only camps in the dark without the lantern, or when a wait for help runs out.
+  so. A porter only camps in the dark without the lantern, or when a wait for help runs out, and
+  never beside the lantern with their halt still to come.
 - Proved: every telling ends, with everyone who set out in the hut or a camp, or with a question
   for you that has options, and that your record doesn't answer. It can't crash, unless a sum of
   minutes or dents overflows, or looking along a route runs out of stack.
-- Only tested: that those two don't happen, how long each choice takes, and who goes first within
-  a minute.
+- Only tested: that those two don't happen, how long each choice takes, who goes first within a
+  minute, and that making a choice never changes what has already happened in that climb.
 
 **An earlier porter repeats each recorded choice whenever it's still possible, and otherwise takes
 the option closest to their past conduct.**
 
 - Proved: every choice in the log was on offer at that moment, and the offer is exactly what
-  possibilities.stet allows. If anything that you chose for that porter at that place was on offer,
-  it's the earliest of those. If not, it's the first of the options that are closest to their
-  temperament, and just then it counts as improvised. Nobody makes a choice twice at one place.
+  possibilities.stet allows: the answers to the question that's due, and at a halt, a crossing or a
+  route, the recorded gestures that can still be made. If anything that you chose for that porter at
+  that place was on offer, it's the earliest of those. If not, it's the first of the options that
+  are closest to their temperament, and just then it counts as improvised. Nobody makes a choice
+  twice at one place.
 - Proved: which way each choice leans, that a trait is the average of the choices that showed it,
   and that closeness is the straight distance over both traits. A porter who was kind and never
   selfish doesn't pick a selfish option over a kind one. One who was careful and never bold doesn't
-  dent their load when they could creep or wait.
+  dent their load when they could creep or wait. Every say has an option that isn't selfish.
 - Proved: nothing is improvised for the porter whom you're playing. Choosing adds just that choice
   to their record, undoing takes off the last, and neither changes another porter's. Moving on
   begins the next climb just when this one is over.
 - Proved, as far as `thwarted_choice`: a choice that's called no longer possible is one that you
   gave that porter there, and that they haven't made. That the notebook names one is only tested.
-- Only tested: how far each choice leans, that your porter gets to make all of your choices, and
-  that a tab which has fallen behind changes no record. The facts that the offer shares with its
-  proof are tested by examples, and not row by row: how a load fits a place, which tool helps there
-  or further on, and whether the ferry is in, a porter is stuck, or one has helped another or still
-  has a say with them.
+- Only tested: how far each choice leans, that your porter gets to make all of your choices, that a
+  tab which has fallen behind changes no record, and the guards on your story. The facts that the
+  offer shares with its proof are tested too. How each load fits each obstacle, and which tool helps
+  it there, is checked row by row. The rest are tested by examples: which tool helps further on, and
+  whether the ferry is in, a porter is stuck, or one has helped another or still has a say with them.
 
 **Each piece of equipment has one holder at a time.**
 
@@ -103,8 +107,9 @@ the option closest to their past conduct.**
   crash. That the page shows those sentences is tested on a few fixed days.
 
 It's also proved that every trail goes up, and that none is a dead end. All else that the page draws
-and says is only tested. `stet prove` lists three functions as assumed to return: `options_for`,
-`Story.day` and `outcome`, which wraps `perform`. The proved code makes those same calls itself.
+and says is only tested. `stet prove` lists four functions as assumed to return: `options_for`,
+`on_offer`, `Story.day` and `outcome`, which wraps `perform`. The proved code makes those same calls
+itself.
 
 `slow/plant_mistakes.py` plants mistakes in a copy, one at a time, and expects a named test or proof
 to catch each. It takes a few minutes, so run it by hand after changing the rules or their checks.
@@ -128,7 +133,9 @@ to catch each. It takes a few minutes, so run it by hand after changing the rule
   second lapses once they're free.
 - From 16:30 a porter finishes the trail or the job that they're on, and then camps unless they have
   the lantern, or can still pick it up. Whoever is still waiting for help stays the night, lantern
-  or not.
+  or not. The clock doesn't turn over at midnight, so a very late arrival is at 24:10.
+- The notebook stops saying that a choice was no longer possible if the porter makes it later on.
+- An open tab that finds a save which it can't read goes to the first screen, as a new one would.
 
 ## The code
 
