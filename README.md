@@ -84,7 +84,8 @@ the option closest to their past conduct.**
   tab which has fallen behind changes no record, and the guards on your story. The facts that the
   offer shares with its proof are tested too. How each load fits each obstacle, and which tool helps
   it there, is checked row by row. The rest are tested by examples: which tool helps further on, and
-  whether the ferry is in, a porter is stuck, or one has helped another or still has a say with them.
+  whether the ferry is in, a porter is stuck, or one has helped another or still has a say with
+  them.
 
 **Each piece of equipment has one holder at a time.**
 

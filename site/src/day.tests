@@ -1,6 +1,6 @@
 import ./options { options_for }
 import ./playing {
-  benighted_berta, late_anselm, decisions, ending, hasty_berta, improvised, kind_berta, lived,
+  benighted_berta, decisions, ending, hasty_berta, improvised, kind_berta, late_anselm, lived,
   lived_in_a_crowd, patchworks, timetable,
 }
 

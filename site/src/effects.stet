@@ -10,19 +10,19 @@ import ./scene { Sailing, Scene, Stage }
 // How long a choice takes a porter who's at this stage. A wait for help has no set length, and
 // whoever is stuck is in the way of one who's still facing the obstacle.
 pub table minutes_for(choice: Choice, stage: Stage) -> Int {
-  :walk(trail)                                 | _ => trail.minutes
-  :ferry(true)                                 | _ => 2 * Trail.ferry.minutes
-  :ferry(false)                                | _ => Trail.ferry.minutes
-  :halt(:favor) or :halt(:rest)                | _ => 40
-  :halt(_)                                     | _ => 10
-  :cross(:creep)                               | _ => 60
-  :cross(:use_tool(_))                         | _ => 20
-  :cross(:stroll) or :cross(:rush)             | _ => 10
-  :force                                       | _ => 120
-  :toward(_, :help)                            | _ => help_minutes
+  :walk(trail)                     | _             => trail.minutes
+  :ferry(true)                     | _             => 2 * Trail.ferry.minutes
+  :ferry(false)                    | _             => Trail.ferry.minutes
+  :halt(:favor) or :halt(:rest)    | _             => 40
+  :halt(_)                         | _             => 10
+  :cross(:creep)                   | _             => 60
+  :cross(:use_tool(_))             | _             => 20
+  :cross(:stroll) or :cross(:rush) | _             => 10
+  :force                           | _             => 120
+  :toward(_, :help)                | _             => help_minutes
   :toward(_, :go_around) or :toward(_, :block) | _ => 10
-  :toward(_, :good_night)                      | :facing => 10
-  else => 0
+  :toward(_, :good_night)          | :facing       => 10
+  _                                | _             => 0
 }
 
 pub fn arrive(edit scene: Scene, porter: Porter) {

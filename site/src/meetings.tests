@@ -3,8 +3,8 @@ import ./cues { cue_for, next_porter }
 import ./day { tell }
 import ./effects { arrive, carry_out }
 import ./playing {
-  after_hasty_berta, anselm_by_lantern, benighted_berta, late_anselm, timetable, decisions, ending,
-  hasty_berta, improvised, kind_berta, lived, lived_after,
+  after_hasty_berta, anselm_by_lantern, benighted_berta, decisions, ending, hasty_berta, improvised,
+  kind_berta, late_anselm, lived, lived_after, timetable,
 }
 import ./scene { Stage, dawn }
 

@@ -1,7 +1,7 @@
 import ./choices { Decision }
 import ./day { tell }
 import ./playing {
-  after_hasty_berta, benighted_berta, anselm_by_lantern, hasty_berta, kind_berta, lived,
+  after_hasty_berta, anselm_by_lantern, benighted_berta, hasty_berta, kind_berta, lived,
   lived_in_a_crowd,
 }
 
