@@ -8,8 +8,10 @@ of the one day.
 
 Click an option, or press its number. U takes a choice back, and S skips a walk. The aim is to get
 all five loads up without a dent, which can be done. From the guest book you can live any climb
-again while the other four repeat theirs. The story is saved in your browser, and its tabs share it.
-In a tab that has missed another's save, your next move only brings it up to date.
+again, from dawn or from any place on the way, while the other four repeat theirs. C carries on as
+before from there, and the warden will tell you what to change. The story is saved in your browser,
+and its tabs share it. In a tab that has missed another's save, your next move only brings it up to
+date.
 
     stet run --watch    # serves the page, and prints its address
     stet test           # runs the tests
@@ -39,6 +41,38 @@ It's written in Stet, whose pages are experimental. It has only been tried in Ch
    beginning will replace it. The save stays untouched until you begin.
 5. **An improviser follows conduct, and doesn't look ahead.** A kind one may lend away the lantern,
    or lend or leave a tool that a recorded choice needs, and suffer for it.
+6. **You can go back to any place where a porter made a choice.** "Go back to here" relives that
+   climb from their first choice there, with the clock at that time. The new climb starts with their
+   earlier choices as the book told them. Improvised ones become yours, so they lose their italics
+   and count toward temperament, and recorded ones that weren't made are dropped.
+7. **A relived climb can be finished for you.** From any of its questions, "Carry on as before" has
+   the porter act just as an earlier porter would with the old climb's recorded choices and
+   temperament, late gestures included. Each choice is added as yours, and Undo takes them back one
+   by one. A first climb doesn't offer it.
+8. **The warden gives advice, unless the day is perfect.** Asking changes no choice, and he answers
+   within three seconds.
+   - He tries replacing each choice made that day with each other option that you'd be offered at
+     that moment, and has the porter carry on as before. One day beats another by more loads
+     delivered, then by more delivered without a dent, then by fewer dents on all five loads.
+   - He advises the best change. Ties go to the porter first in the book, then to their earliest
+     choice, then to the option listed first.
+   - Only if no single change beats today does he try two in one climb, the second at any later
+     choice as the porter carries on. Ties go by the first change, then the second. If none of
+     those beats today either, he says that he can't see a way.
+   - He names the porter, and each change's place, time, old choice and new. He promises how many
+     loads will be delivered and how many without a dent, and names everyone whose delivery or dents
+     would change. His advice disappears when the story changes.
+   - "Show me" relives that climb with the changes, carries on, and plays the day from the first
+     change. You can still undo, or keep the old climb.
+
+These must always hold:
+
+- The warden's promise comes true. "Show me" ends in just the day that he described, and it beats
+  the old one.
+- Going back changes nothing that happened before that moment, and carrying on at once gives the
+  same day again.
+- None of this changes another porter's recorded choices, or loses the old climb before you open
+  the guest book.
 
 A story that was saved under earlier rules opens with every recorded choice, but may tell a
 different day. If it was saved in mid-climb, you're asked the first question that your choices no
