@@ -102,7 +102,8 @@ pub fn sentence(entry: Entry, teller: Porter?) -> Text? {
 
   subject = if entry.porter == teller { "I" } else { entry.porter.title }
   match entry.deed {
-    :met(host) => meeting(entry, host, teller)
+    :met(host) =>
+      "At {time_text(entry.scene.now)} {at(entry.place())} {meeting(entry, host, teller)}"
     :chose(_, :toward(other, gesture)) => if entry.porter == teller {
       as_the_doer(gesture, other)
     } else if other == teller {
@@ -117,6 +118,13 @@ pub fn sentence(entry: Entry, teller: Porter?) -> Text? {
       "{subject} carried the {entry.porter.load.name} in at the door."
     :arrived | :got_through => none
   }
+}
+
+// The same sentence, for where the time stands beside it.
+pub fn undated_sentence(entry: Entry, teller: Porter) -> Text? {
+  :met(host) = entry.deed else return sentence(entry, teller)
+  place = at(entry.place())
+  "{place[..1].upper_ascii()}{place[1..]} {meeting(entry, host, teller)}"
 }
 
 pub table at(place: Place) -> Text {
@@ -136,7 +144,7 @@ fn meeting(entry: Entry, host: Porter, teller: Porter?) -> Text {
     (true, false) => ", stuck fast with the {host.load.name}"
   }
 
-  "At {time_text(entry.scene.now)} {at(entry.place())} {newcomer} found {found}{plight}."
+  "{newcomer} found {found}{plight}."
 }
 
 table as_the_doer(gesture: Gesture, other: Porter) -> Text? {

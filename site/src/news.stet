@@ -2,7 +2,7 @@
 import ./accounts { concerns }
 import ./clock { time_text }
 import ./day { Day, Entry, Records }
-import ./narration { at, fate, sentence }
+import ./narration { at, fate, sentence, undated_sentence }
 import ./porters { Porter }
 import ./wording { label }
 
@@ -14,7 +14,7 @@ pub fn reports(log: [Entry], records: Records, player: Porter) -> List<Report> {
   for index, entry in reverse log {
     if not concerns(entry, player) and not entry.is_improvised(records) { continue }
 
-    text = sentence(entry, player) else continue
+    text = undated_sentence(entry, player) else continue
     found.push(Report {
       index,
       time: entry.scene.now,

@@ -13,8 +13,8 @@ test "the notebook tells of a meeting, and of what the rescued porter improvises
 
   click_all(tab, follow_berta[6..])
   expect tab.count(css(".surprise")) == 0
-  expect tab.texts(css(".report"))[0]
-    == "At 11:20 in the Gully I found Berta, stuck fast with the sofa."
+  expect tab.texts(css(".report"))[0] == "In the Gully I found Berta, stuck fast with the sofa."
+  expect tab.texts(css(".notebook time"))[0] == "11:20"
 
   click_all(tab, ["Help Berta through"])
   expect tab.texts(css(".notebook time"))[..3] == ["11:40", "11:20", "11:20"]
