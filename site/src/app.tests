@@ -31,3 +31,7 @@ test "clicking about at random breaks nothing" {
   tab.run_random_steps(60)
   expect tab.count(css(".map")) > 0
 }
+
+test "the first screen says borrow, as the options do" {
+  expect open_tab("/").has_text(css(".welcome"), "Help them, borrow from them or get in their way")
+}

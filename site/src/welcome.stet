@@ -34,7 +34,7 @@ pub view Welcome() {
       "The hut has ordered a sofa, a clock, a stove, a mirror and a bathtub. Five porters set out with them this morning, and you will be each of them in turn."
     </p>
     <p class="prose">
-      "Whoever you have already been is still on the trail, repeating your choices. Help them, rob them or get in their way, and they will improvise from the temperament you showed."
+      "Whoever you have already been is still on the trail, repeating your choices. Help them, borrow from them or get in their way, and they will improvise from the temperament you showed."
     </p>
     <p class="prose">
       "Get all five loads up without a dent. Night falls at {time_text(dusk)}, and there is one lantern."
