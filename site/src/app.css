@@ -24,5 +24,5 @@
   .outdoors { display: block; height: auto; min-height: 100dvh; }
   .stage { height: min(80vw, 55dvh); }
   .panel { padding: 1rem; border-top: 1px solid var(--rule); border-left: 0; }
-  .watch { inset: auto 0.3rem 0.3rem auto; padding: 0.25rem 0.5rem; font-size: 0.62rem; }
+  .watch { top: 0.3rem; left: 0.3rem; padding: 0.25rem 0.5rem; font-size: 0.62rem; }
 }

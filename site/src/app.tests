@@ -35,3 +35,14 @@ test "clicking about at random breaks nothing" {
 test "the first screen says borrow, as the options do" {
   expect open_tab("/").has_text(css(".welcome"), "Help them, borrow from them or get in their way")
 }
+
+test "on a phone, the clock covers no sign, and nothing that lies beside one" {
+  set_time_limit(120s)
+  tab = begin()
+  for (width, height) in [(320, 570), (390, 800), (740, 360)] {
+    tab.resize(width, height)
+    clock = tab.bounding_box(css(".watch"))
+    signs = tab.bounding_boxes(css(".signpost"))
+    expect signs.size == 9 and not signs.any(sign => sign.overlaps(clock))
+  }
+}
