@@ -1,6 +1,8 @@
+.legend { display: flex; justify-content: center; gap: 1.2em; margin: 0; padding: 0; list-style: none; }
+.legend li { margin: 0; font-size: 0.8rem; font-weight: 700; }
+
 .chart { display: block; width: 100%; }
 text { font: 13px var(--font-sans); fill: var(--faded); }
-.legend { font-weight: 700; }
 .grid { stroke: var(--rule); }
 .night { fill: #141b451f; }
 .now { stroke: var(--ink); stroke-dasharray: 3 3; }

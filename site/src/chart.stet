@@ -36,6 +36,9 @@ fn line_of(day: Day, porter: Porter) -> List<Point> {
 }
 
 pub view Chart(day: Day, minute: Int) {
+  <ul class="legend" aria-label="Whose line is whose">
+    for porter in day.cast() { <li style.color={porter.color}>{porter.title}</li> }
+  </ul>
   <svg
     class="chart"
     viewBox="0 0 720 445"
@@ -62,14 +65,6 @@ pub view Chart(day: Day, minute: Int) {
         points={points_text(line_of(day, porter))}
         stroke={porter.color}
       />
-      <text
-        class="legend"
-        x={left + 10.0 + 62.0 * F64(Int(porter))}
-        y={top + 34.0}
-        style.fill={porter.color}
-      >
-        {porter.title}
-      </text>
     }
     for index, entry in day.log key index {
       if entry.deed is :met(_) { <Ring entry={entry} x={x_of(day, entry.scene.now)}/> }

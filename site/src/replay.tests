@@ -38,3 +38,16 @@ test "the chart follows a porter's stops, and has a ring for each meeting in the
   ring = css(".chart circle:first-of-type")
   expect (tab.attribute(ring, "cx"), tab.attribute(ring, "cy")) == (some("190"), some("344"))
 }
+
+test "the legend is evenly spaced, and clear of the chart and its time line" {
+  set_time_limit(120s)
+  tab = open_hut(lived(perfect_day))
+  expect tab.texts(css(".legend li")) == ["Berta", "Anselm", "Ilse", "Matteo", "Odile"]
+  for width in [320, 1280] {
+    tab.resize(width, 800)
+    names = tab.bounding_boxes(css(".legend li"))
+    gaps = List.filled_by(4, left => names[left + 1].x - names[left].x - names[left].width)
+    expect gaps.all(gap => gap > 8.0 and (gap - gaps[0]).abs() < 1.0)
+    expect not names.any(name => name.overlaps(tab.bounding_box(css(".chart"))))
+  }
+}
