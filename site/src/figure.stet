@@ -1,4 +1,5 @@
 // A porter on the map, with their load held overhead.
+import ./faces { Face }
 import ./furniture { Furniture }
 import ./porters { Porter }
 import ./scene { Stage, Walker }
@@ -47,8 +48,7 @@ view Body(porter: Porter) {
     <path class="leg other" d="M2-11l1 10" stroke-width="3.5"/>
     <path d="M-4-20l-6-4 1-9M4-20l6-4-1-9" fill="none" stroke={porter.color} stroke-width="3"/>
     <rect x="-5.5" y="-22" width="11" height="13" rx="3" fill={porter.color}/>
-    <circle cy="-26.5" r="5" fill="#f5cfa8"/>
-    <path d="M-1.8-27h0M1.8-27h0" stroke-width="1.3"/>
+    <g transform="translate(0 -26.5)"><Face porter={porter}/></g>
   </g>
 }
 

@@ -2,6 +2,7 @@ import test_tabs { css }
 import ./browsing { click_all, open_hut }
 import ./choices { Decision }
 import ./playing { lived, perfect_day }
+import ./porters { Porter }
 
 with test_tabs
 
@@ -85,4 +86,19 @@ test "starting over asks first" {
   expect tab.count(css(".account")) == 5
   click_all(tab, ["Start a new story", "Tear them out"])
   expect tab.is_visible("Pick up the sofa")
+}
+
+test "each porter has their own face, in the hut and on the mountain" {
+  tab = open_hut(lived(perfect_day))
+  for porter in Porter.all {
+    face = "[data-face={porter.name}]"
+    expect tab.count(css(".parlor [data-load={porter.load.name}] {face}")) == 1
+    expect tab.count(css(".figure[data-porter={porter.name}] {face}")) == 1
+  }
+
+  outlines = Porter.all.map(porter => {
+    tab.attribute(css(".parlor [data-face={porter.name}] path:nth-of-type(2)"), "d") else never
+  })
+
+  expect Set.of(outlines).size == 5
 }

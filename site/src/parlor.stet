@@ -1,4 +1,5 @@
 // The hut's one room, with whatever furniture arrived, and a chalk outline of whatever didn't.
+import ./faces { Face }
 import ./furniture { Furniture }
 import ./porters { Load, Porter }
 import ./scene { Scene, Walker }
@@ -54,13 +55,8 @@ view Guest(porter: Porter) {
     <path d="M-4-21l-4 8M4-21l4 4 3-4" fill="none" stroke={porter.color} stroke-width="3"/>
     <rect x="-5.5" y="-24" width="11" height="14" rx="3" fill={porter.color}/>
     <rect x="9" y="-26" width="4.5" height="5" rx="1" fill="#fffaf0"/>
-    <circle cy="-28.5" r="5" fill="#f5cfa8"/>
-    <path
-      d="M-2.8-29q1-1.2 2 0M0.8-29q1-1.2 2 0M-1.5-26.6q1.5 1.4 3 0"
-      fill="none"
-      stroke-width="0.6"
-    />
-    <path d="M-7-32h14l-3-1-2-5h-4l-2 5z" fill={porter.color}/>
+    <g transform="translate(0 -28.5)"><Face porter={porter} is_at_ease={true}/></g>
+    <path d="M-7-33h14l-3-1-2-5h-4l-2 5z" fill={porter.color}/>
   </g>
 }
 
