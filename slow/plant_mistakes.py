@@ -132,20 +132,33 @@ def verdict(project, check):
     sys.exit(f"`stet {command} {target}` gave no verdict:\n{report}")
 
 
+def planted(title, module, right, wrong):
+    """The module with the mistake in it. The formatter realigns tables, so any spacing matches."""
+    source = Path("site/src", f"{module}.stet").read_text()
+    pattern = r"\s+".join(re.escape(word) for word in right.split())
+    mistaken, count = re.subn(pattern, lambda _: wrong.strip(), source)
+    if count != 1:
+        sys.exit(f"Can't plant '{title}': its code is in {count} places.")
+    return mistaken
+
+
 def main(words):
+    chosen = [each for each in MISTAKES if not words or any(word in each[0] for word in words)]
+
+    # Code that has moved is reported now, and not some minutes into the run.
+    sources = [planted(*mistake[:-1]) for mistake in chosen]
+
     missed = 0
     with tempfile.TemporaryDirectory() as folder:
         project = Path(folder, "project")
         shutil.copytree(".", project, ignore=shutil.ignore_patterns(".git", "tmp", "node_modules"))
-        for title, module, right, wrong, check in MISTAKES:
-            if words and not any(word in title for word in words):
-                continue
+        for (title, module, _, _, check), mistaken in zip(chosen, sources):
+            if verdict(project, check) != "passed":
+                sys.exit(f"Can't plant '{title}': its check already fails.")
+
             path = project / "site/src" / f"{module}.stet"
             source = path.read_text()
-            if source.count(right) != 1 or verdict(project, check) != "passed":
-                sys.exit(f"Can't plant '{title}': its code has moved, or its check already fails.")
-
-            path.write_text(source.replace(right, wrong))
+            path.write_text(mistaken)
             is_caught = verdict(project, check) == "caught"
             path.write_text(source)
             print(f"{'caught' if is_caught else 'MISSED'}: {title} ({check})", flush=True)
