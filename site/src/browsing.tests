@@ -48,6 +48,10 @@ pub fn open_hut(records: Records) -> BrowserTab {
   tab
 }
 
+pub fn saved_story(tab: BrowserTab) -> Story? {
+  json.try_decode<Story>(try tab.stored(:local, "story"))
+}
+
 // Opens the page with this story saved.
 pub fn open_story(story: Story) -> BrowserTab {
   tab = open_blank_tab()

@@ -48,6 +48,16 @@ pub fn record_of(records: Records, porter: Porter) -> List<Decision> {
   records.get(Int(porter)) else []
 }
 
+// All that the porter chose in this log, whether it was recorded or improvised.
+pub fn choices_made(log: [Entry], porter: Porter) -> List<Decision> {
+  log.filter_map(entry => entry.decision_of(porter))
+}
+
+pub fn Entry.decision_of(self, porter: Porter) -> Decision? {
+  :chose(_, choice) = @deed else return none
+  if @porter == porter { Decision { place: @place(), choice } } else { none }
+}
+
 // Tells the day until it ends, or until the player's porter meets a question that their record
 // doesn't answer.
 pub fn tell(records: Records, player: Porter?) -> Day {

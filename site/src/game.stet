@@ -1,6 +1,7 @@
 // The page's state: the saved story, the day that's told from it, and the time that's on show.
 import storage
 import ./choices { Choice }
+import ./mountain { Place }
 import ./porters { Porter }
 import ./staging { scene_at }
 import ./story { Story }
@@ -53,6 +54,11 @@ pub fn move_on() {
 pub fn relive(porter: Porter) {
   start = @time
   if change_story(@current, it => it.relive(porter)) { play_from(start) }
+}
+
+// The clock goes straight to that moment, and waits there for long enough to miss a double click.
+pub fn go_back(porter: Porter, place: Place) {
+  if change_story(@current, it => it.go_back(porter, place)) { play_from(F64(@day.scene.now)) }
 }
 
 // `meant` is the story that was on show when the player pressed the button.

@@ -1,17 +1,13 @@
 // A tab that's frozen, or in the browser's back/forward cache, doesn't hear what other tabs save.
 import json
 import test_tabs { BrowserTab, css, open_tab }
-import ./browsing { begin, click_all, open_story, options }
+import ./browsing { begin, click_all, open_story, options, saved_story }
 import ./playing { kind_berta, perfect_day, played }
 
 with test_tabs
 
 fn save_unheard(tab: BrowserTab, story: Story) {
   tab.store(:local, "story", json.encode(story), is_heard: false)
-}
-
-fn saved_story(tab: BrowserTab) -> Story? {
-  json.try_decode<Story>(try tab.stored(:local, "story"))
 }
 
 test "an answer for Berta, in a tab that has fallen behind, isn't recorded for Anselm" {
@@ -49,6 +45,7 @@ const buttons: List<(Text, Story)> = [
   ("Take nothing", played([])),
   ("Undo", played([kind_berta, [:halt(:rest)]])),
   ("Live Ilse's climb again", played(perfect_day)),
+  ("Go back to here: Ilse at the Dairy", played(perfect_day)),
 ]
 
 test "a button changes the story that's on show, and if another is saved it only catches up" {

@@ -19,6 +19,7 @@ h4 { margin: 1rem 0 0.2rem; }
 .closing { margin-top: 1rem; }
 
 .relive { margin: 0.7rem 0 0.4rem; font: 600 0.85rem var(--font-sans); }
+.go-back { align-self: start; margin: 0.1rem 0 -0.4rem -0.5rem; font: 600 0.8rem var(--font-sans); color: var(--porter); }
 
 .improvised { color: #4d5c78; }
 .meeting { padding: 0.1rem 0.35rem; border-radius: 3px; background: #fbeebd; color: var(--ink); }

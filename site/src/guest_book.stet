@@ -1,17 +1,19 @@
 // The five accounts, side by side.
+import icons { Icon }
 import widgets/dialog
 import ./clock { time_text }
-import ./day { Day, Entry }
+import ./day { Day, Entry, choices_made }
 import ./furniture { Portrait }
 import ./map { MountainMap }
-import ./narration { Line, passages, sentence }
+import ./mountain { Place }
+import ./narration { Line, at, passages, sentence }
 import ./porters { Porter }
 import ./voices { closing, opening, outcome }
 
 // A meeting is known by its position in the log, which both of its accounts share.
 var pointed_at: Int? = none
 
-pub view GuestBook(day: Day, on.relive: Porter) {
+pub view GuestBook(day: Day, on.relive: Porter, on.go_back: (Porter, Place)) {
   var opened: Int? = none
 
   <section class="book" aria-label="The guest book">
@@ -27,7 +29,13 @@ pub view GuestBook(day: Day, on.relive: Porter) {
     </header>
     <div class="accounts">
       for porter in Porter.all {
-        <Account day={day} teller={porter} on.open={@opened = value} on.relive={on.relive(porter)}/>
+        <Account
+          day={day}
+          teller={porter}
+          on.open={@opened = value}
+          on.relive={on.relive(porter)}
+          on.go_back={on.go_back((porter, value))}
+        />
       }
     </div>
     if @opened is some(index) and day.log.get(index) is some(entry) {
@@ -36,8 +44,9 @@ pub view GuestBook(day: Day, on.relive: Porter) {
   </section>
 }
 
-view Account(day: Day, teller: Porter, on.open: Int, on.relive) {
+view Account(day: Day, teller: Porter, on.open: Int, on.relive, on.go_back: Place) {
   live walker = day.scene.walker(teller)
+  live made = choices_made(day.log, teller)
 
   <article class="account" data-porter={teller.name} style.--porter={teller.color}>
     <h3><Portrait load={teller.load} dents={@walker.dents}/>{teller.title}</h3>
@@ -50,6 +59,15 @@ view Account(day: Day, teller: Porter, on.open: Int, on.relive) {
       <p>
         for line in passage.lines { <Sentence line={line} on.open={on.open(line.index)}/> }
       </p>
+      if @made.any(decision => decision.place == passage.place) {
+        <button
+          class="go-back ghost small"
+          aria-label="Go back to here: {teller.title} {at(passage.place)}"
+          on.click={on.go_back(passage.place)}
+        >
+          <Icon name={icons.rotate_ccw}/>"Go back to here"
+        </button>
+      }
     }
     <p class="remark closing">{closing(teller, outcome(@walker))}</p>
   </article>

@@ -18,7 +18,11 @@ pub view Hut() {
         <h1>"{@delivered} of {porter_count} delivered, {@perfect} without a dent"</h1>
         <p class="prose verdict">{verdict(@delivered, @perfect)}</p>
       </header>
-      <GuestBook day={game.day} on.relive={game.relive(value)}/>
+      <GuestBook
+        day={game.day}
+        on.relive={game.relive(value)}
+        on.go_back={game.go_back(value.0, value.1)}
+      />
       <Replay day={game.day}/>
       <StartOver/>
     </div>

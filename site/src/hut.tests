@@ -1,5 +1,6 @@
-import test_tabs { css }
-import ./browsing { click_all, open_hut }
+import test_tabs { css, wait }
+import ./browsing { click_all, open_hut, open_story, options, saved_story }
+import ./cases { spelled_out, story_a }
 import ./choices { Decision }
 import ./playing { lived, perfect_day }
 import ./porters { Porter }
@@ -101,4 +102,44 @@ test "each porter has their own face, in the hut and on the mountain" {
   })
 
   expect Set.of(outlines).size == 5
+}
+
+const berta_at_the_dairy = "Go back to here: Berta at the Dairy"
+
+test "going back begins a new climb with the earlier choices, as the book told them" {
+  tab = open_story(story_a)
+  expect tab.texts(css("h1")) == ["4 of 5 delivered, 3 without a dent"]
+  (book, italics) = (tab.texts(css(".account")), tab.texts(css(".account .improvised")))
+  expect italics.has("I made for the Footbridge.")
+
+  click_all(tab, [berta_at_the_dairy])
+  expect tab.texts(css(".watch time")) == ["9:50"]
+  expect options(tab) == ["Greet Anselm", "Borrow Anselm's blanket"]
+  expect spelled_out((saved_story(tab) else never).records[0])
+    == "Take nothing, Footbridge, Inch along, Help Anselm through, Dairy"
+
+  tab.click("Undo")
+  expect tab.texts(css(".watch time")) == ["9:30"] and options(tab) == ["Make for the Dairy"]
+
+  click_all(tab, ["Keep the old climb instead", "Give it up"])
+  expect tab.texts(css(".account")) == book and tab.texts(css(".account .improvised")) == italics
+}
+
+test "the book can only go back to a place where the porter chose something" {
+  tab = open_story(story_a)
+  expect tab.texts(css("[data-porter=berta] h4")).last() == "17:40 · Glacier"
+  expect tab.texts(css("[data-porter=berta] .go-back")) == List.filled(5, "Go back to here")
+  expect tab.is_visible("Go back to here: Berta at the Chapel")
+  expect not tab.is_visible("Go back to here: Berta on the Glacier")
+  for porter in Porter.all {
+    expect not tab.is_visible("Go back to here: {porter.title} at the Hut")
+  }
+}
+
+test "going back by keyboard sets the clock at once, and then gives the question the focus" {
+  tab = open_story(story_a)
+  tab.press_in(berta_at_the_dairy, "enter")
+  expect tab.texts(css(".watch time")) == ["9:50"] and options(tab) == []
+  wait(1s)
+  expect tab.is_focused(css(".turn")) and options(tab).size == 2
 }

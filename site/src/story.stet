@@ -1,7 +1,8 @@
 // The player's progress through the five climbs. This is all that the page saves.
 import json { Json }
 import ./choices { Choice, Decision }
-import ./day { Day, Records, record_of, tell }
+import ./day { Day, Records, choices_made, record_of, tell }
+import ./mountain { Place }
 import ./porters { Porter, porter_count }
 
 // `before` has the records as they stood when the player began this climb.
@@ -101,6 +102,17 @@ pub fn Story.relive(edit self, porter: Porter) {
   @before = @records
   @player = porter
   @records[Int(porter)] = []
+}
+
+// Relives a climb from the porter's first choice at this place. What they did before that, as the
+// book tells it, becomes the start of the new climb.
+pub fn Story.go_back(edit self, porter: Porter, place: Place) {
+  if not @is_told() { return }
+
+  made = choices_made(@day().log, porter)
+  first = made.find_where(decision => decision.place == place) else return
+  @relive(porter)
+  @records[Int(porter)] = made[..first]
 }
 
 pub fn Story.keep_old_climb(edit self) {

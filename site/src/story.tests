@@ -1,4 +1,4 @@
-import ./playing { kind_berta, patchworks, perfect_day, played }
+import ./playing { decisions, improvised, kind_berta, patchworks, perfect_day, played }
 
 test "the next climb can't begin until this one is over" {
   expect played([kind_berta[..3].list()]).player == :berta
@@ -83,6 +83,32 @@ test "a choice never changes the past, even if the rest of the record is from an
       log = story.day().log
       expect log[..seen.log.size] == seen.log
       expect log[seen.log.size].deed == :chose(prompt.topic, choice)
+    }
+  }
+}
+
+// One of the told stories in which few climbs go as they were recorded.
+fn patchwork(seed: u64, mix: u8) -> Story { Story { records: patchworks(seed)[Int(mix) % 32] } }
+
+test "going back changes nothing that happened before that moment" (seed: u64, mix: u8) {
+  told = patchwork(seed, mix)
+  log = told.day().log
+  for porter in Porter.all {
+    for place in Place.all {
+      var story = copy told
+      story.go_back(porter, place)
+      moment = log.find_where(entry => {
+        entry.porter == porter and entry.place() == place and entry.deed is :chose(_, _)
+      }) else {
+        expect story == told
+        continue
+      }
+
+      day = story.day()
+      expect day.log == log[..moment] and day.scene == log[moment].scene
+      expect day.prompt?.porter == porter
+      expect decisions(day, porter) == story.records[Int(porter)]
+      expect improvised(day, porter) == []
     }
   }
 }

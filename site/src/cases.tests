@@ -1,0 +1,47 @@
+// Two stories that fall short of a perfect day, written as the player clicks through them.
+import ./choices { Decision }
+import ./story { Story }
+import ./wording { label }
+
+// 4 are delivered, 3 without a dent. Berta camps on the Glacier, and the mirror has a dent.
+pub const story_a = clicked_through([
+  "Take nothing, Take the ferry and send it back, Catch the goat, Larch Wood, Inch along, Chapel, Press on, Glacier",
+  "Take the crampons, Footbridge, Inch along, Dairy, Press on, Gully, Go straight through, Chapel, Hang the bell, Glacier, Use the crampons, Leave the crampons, Hut",
+  "Take the crampons, Take the ferry and send it back, Press on, Larch Wood, Go straight through, Chapel, Greet Anselm, Press on, Ridge, Inch along, Hut",
+  "Take the blanket, Take the ferry and send it back, Catch the goat, Greet Berta, Larch Wood, Use the blanket, Leave the blanket, Help Berta through, Chapel, Greet Berta, Press on, Ridge",
+  "Take the crampons, Footbridge, Go straight through, Dairy, Catch the goat, Larch Wood, Inch along, Chapel, Greet Matteo, Press on, Ridge, Greet Ilse, Greet Matteo, Inch along, Hut",
+])
+
+// Only Ilse's stove is delivered, and nothing has a dent.
+pub const story_b = clicked_through([
+  "Take nothing, Footbridge, Inch along, Dairy, Catch the goat, Larch Wood, Inch along, Chapel, Press on, Glacier",
+  "Take the blanket, Take the ferry and send it back, Catch the goat, Greet Berta, Larch Wood, Use the blanket, Leave the blanket, Chapel, Press on, Ridge, Inch along",
+  "Take nothing, Take the ferry and send it back, Press on, Gully, Inch along, Chapel, Hang the bell, Ridge, Inch along, Hut",
+  "Take nothing, Footbridge, Greet Berta, Go straight through, Dairy, Greet Anselm, Press on, Greet Berta, Gully, Inch along, Chapel, Press on, Glacier, Inch along",
+  "Take the rope, Footbridge, Go straight through, Dairy, Catch the goat, Larch Wood, Inch along, Help Anselm through, Chapel, Greet Anselm, Press on, Ridge, Help Anselm through",
+])
+
+fn clicked_through(climbs: [Str]) -> Story {
+  var story = Story()
+  story.move_on()
+  for climb in climbs {
+    for name in climb.split_text(", ") {
+      prompt = story.day().prompt else panic("the climb is over")
+      choice = prompt.options.first_where(choice => {
+        short_label(Decision { place: prompt.place, choice }) == name
+      })
+      story.choose(choice else panic("the choice isn't on offer"))
+    }
+
+    story.move_on()
+  }
+
+  story
+}
+
+fn short_label(decision: Decision) -> Text {
+  label(decision.choice, decision.place).replace("Make for the ", "")
+}
+
+// Some decisions, in the words that the stories above are written in.
+pub fn spelled_out(decisions: [Decision]) -> Text { decisions.map(short_label).join(", ") }
