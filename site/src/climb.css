@@ -7,7 +7,7 @@ h2 { grid-column: 1 / -1; font-size: 1.7rem; color: var(--porter); }
 .surprise { padding: 0.5rem 0.8rem; border-radius: var(--radius); background: #f9e3a0; font-style: italic; }
 .options { display: grid; gap: 0.5rem; margin-top: 0.3rem; }
 
-.option {
+.option, .carry-on {
   display: grid;
   grid-template-columns: auto 1fr auto;
   gap: 0 0.6rem;
@@ -22,8 +22,9 @@ h2 { grid-column: 1 / -1; font-size: 1.7rem; color: var(--porter); }
   white-space: normal;
 }
 
-.option:hover { border-color: var(--porter); box-shadow: 0 0 0 1px var(--porter); }
-.option strong { font-size: 1rem; }
+.carry-on { border-style: dashed; background: none; }
+.option:hover, .carry-on:hover { border-color: var(--porter); box-shadow: 0 0 0 1px var(--porter); }
+.option strong, .carry-on strong { font-size: 1rem; }
 .cost, .small-print { font-size: 0.85rem; color: var(--faded); }
 .small-print { grid-column: 2 / -1; line-height: 1.5; }
 
@@ -32,7 +33,7 @@ h2 { grid-column: 1 / -1; font-size: 1.7rem; color: var(--porter); }
 }
 
 @media (hover: none) {
-  .option { grid-template-columns: 1fr auto; }
+  .option, .carry-on { grid-template-columns: 1fr auto; }
   .small-print { grid-column: 1 / -1; }
   kbd { display: none; }
 }

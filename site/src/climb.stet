@@ -98,7 +98,23 @@ view Question(prompt: Prompt) {
     for index, choice in prompt.options key index {
       <Option choice={choice} prompt={prompt} number={index + 1}/>
     }
+    if game.current.is_reliving() { <CarryOn porter={prompt.porter}/> }
   </div>
+}
+
+view CarryOn(porter: Porter) {
+  <button
+    class="carry-on"
+    aria-label="Carry on as before"
+    aria-describedby="carry-on-advice"
+    on.click={game.carry_on()}
+  >
+    <kbd>"C"</kbd>
+    <strong>"Carry on as before"</strong>
+    <span class="small-print" id="carry-on-advice">
+      "{porter.title} finishes the climb, keeping to the old one where that's possible."
+    </span>
+  </button>
 }
 
 view Option(choice: Choice, prompt: Prompt, number: Int) {

@@ -126,6 +126,24 @@ pub fn tell(records: Records, player: Porter?) -> Day {
   Day { records, log, scene }
 }
 
+// What's left of a day: one porter's choices, and the scene at night.
+pub data Remainder { choices: List<Entry>, night: Scene }
+
+// Goes on from the middle of a day, with everyone left to their record. The warden does this
+// thousands of times, so it logs no more than the choices of the porter who's being followed.
+pub fn play_out(take start: Scene, records: Records, followed: Porter) -> Remainder {
+  var scene = start
+  var choices = List<Entry>()
+  while next_porter(scene) is some(porter) {
+    scene.now = scene.walker(porter).busy_until
+    :does(deed) = turn_for(scene, porter, records, none) else never
+    if porter == followed and deed is :chose(_, _) { choices.push(Entry { scene, porter, deed }) }
+    perform(edit scene, porter, deed)
+  }
+
+  Remainder { choices, night: scene }
+}
+
 type Turn = does(Deed) | asks(Prompt)
 
 fn turn_for(scene: Scene, porter: Porter, records: Records, player: Porter?) -> Turn {

@@ -1,7 +1,7 @@
 import ./options { options_for }
 import ./playing {
   benighted_berta, decisions, ending, hasty_berta, improvised, kind_berta, late_anselm, lived,
-  lived_in_a_crowd, patchworks, timetable,
+  lived_in_a_crowd, patchworks, timetable, with_a_late_gesture,
 }
 
 test "the day waits for the player's first choice" {
@@ -85,17 +85,7 @@ test "the player's porter makes just the choices that were given, once each and 
 }
 
 test "a recorded gesture that only becomes possible after the porter's say is still made" {
-  berta: List<Choice> = [
-    :halt(:pack(:crampons)), :walk(:to_footbridge), :cross(:creep), :walk(:from_footbridge),
-    :halt(:rest), :walk(:to_larches), :cross(:creep), :walk(:from_larches),
-    :halt(:pocket(:lantern)), :walk(:to_ridge), :cross(:attempt), :wait_for_help,
-  ]
-  anselm: List<Choice> = [
-    :halt(:pack(:blanket)), :walk(:to_footbridge), :toward(:berta, :help), :cross(:rush),
-    :walk(:from_footbridge), :toward(:berta, :block), :halt(:pocket(:butter)), :walk(:to_larches),
-    :cross(:attempt), :force, :toward(:berta, :block), :walk(:from_larches), :halt(:rest),
-  ]
-  day = tell(lived([berta, anselm, [:halt(:rest), :walk(:to_footbridge)]]), :ilse)
+  day = tell(lived(with_a_late_gesture), :ilse)
 
   // Berta is nearly across when he comes, and only needs a hand once he has held her up.
   expect timetable(day, :anselm, :footbridge)

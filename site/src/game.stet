@@ -41,6 +41,11 @@ pub fn choose(choice: Choice) {
   if change_story(@current, it => it.choose(choice)) { play_from(start) }
 }
 
+pub fn carry_on() {
+  start = @time
+  if change_story(@current, it => it.carry_on()) { play_from(start) }
+}
+
 pub fn undo() {
   skip_ahead()
   _ = change_story(@current, it => it.undo())

@@ -45,6 +45,7 @@ const buttons: List<(Text, Story)> = [
   ("Take nothing", played([])),
   ("Undo", played([kind_berta, [:halt(:rest)]])),
   ("Live Ilse's climb again", played(perfect_day)),
+  ("Carry on as before", reliving(:anselm, [])),
   ("Go back to here: Ilse at the Dairy", played(perfect_day)),
 ]
 

@@ -1,9 +1,9 @@
-// The keyboard: a number for each option, U to undo and S to skip.
+// The keyboard: a number for each option, C to carry on, U to undo and S to skip.
 import widgets/shortcuts { Command }
 import ./choices { Choice }
 import ./game
 
-type Action = choose(Choice) | undo | skip_ahead
+type Action = choose(Choice) | carry_on | undo | skip_ahead
 
 var listener = shortcuts.Listener()
 
@@ -14,6 +14,7 @@ pub fn press(event: KeyEvent) {
   chosen = @listener.press(event, commands()) else return
   match chosen {
     :choose(choice) => game.choose(choice)
+    :carry_on => game.carry_on()
     :undo => game.undo()
     :skip_ahead => game.skip_ahead()
   }
@@ -27,6 +28,10 @@ fn commands() -> List<Command<Action>> {
   } else if game.day.prompt is some(prompt) {
     for index, choice in prompt.options {
       found.push(Command { id: :choose(choice), label: "Option {index + 1}", keys: "{index + 1}" })
+    }
+
+    if game.current.is_reliving() {
+      found.push(Command { id: :carry_on, label: "Carry on as before", keys: "c" })
     }
   }
 

@@ -1,5 +1,6 @@
 import test_tabs { css, wait }
-import ./browsing { begin, options }
+import ./browsing { begin, open_story, options, saved_story }
+import ./playing { perfect_day, played }
 
 with test_tabs
 
@@ -29,4 +30,25 @@ test "each new question gets the focus" {
   tab.click("Take nothing")
   wait(1s)
   expect tab.is_focused(css(".turn"))
+}
+
+test "no first climb can be carried on" {
+  story = played(perfect_day[..each(0..5)])
+  tab = open_story(story)
+  tab.press("c")
+  expect not tab.is_visible("Carry on as before") and not options(tab).is_empty()
+  expect saved_story(tab) == story
+}
+
+test "C carries on from a question, but not while the day is playing out" {
+  tab = open_story(played(perfect_day))
+  tab.click("Live Ilse's climb again")
+  tab.press("c")
+  tab.press("s")
+  expect tab.is_visible("Carry on as before")
+
+  tab.press("c")
+  expect tab.texts(css(".watch time")) == ["7:40"]
+  wait(6s)
+  expect tab.is_visible("Open the guest book") and tab.is_focused(css(".turn"))
 }

@@ -2,7 +2,7 @@ import test_tabs { css, wait }
 import ./browsing { click_all, open_hut, open_story, options, saved_story }
 import ./cases { spelled_out, story_a }
 import ./choices { Decision }
-import ./playing { lived, perfect_day }
+import ./playing { lived, perfect_day, timetable }
 import ./porters { Porter }
 
 with test_tabs
@@ -142,4 +142,52 @@ test "going back by keyboard sets the clock at once, and then gives the question
   expect tab.texts(css(".watch time")) == ["9:50"] and options(tab) == []
   wait(1s)
   expect tab.is_focused(css(".turn")) and options(tab).size == 2
+}
+
+test "going back and carrying on at once tells the same day, with that porter's choices as mine" {
+  tab = open_story(story_a)
+  others = css(".account:not([data-porter=berta]) .improvised")
+  (book, italics) = (tab.texts(css(".account")), tab.texts(others))
+  expect tab.count(css("[data-porter=berta] .improvised")) > 0 and not italics.is_empty()
+
+  click_all(tab, [berta_at_the_dairy])
+  tab.press("c")
+  tab.press("s")
+  tab.click("Open the guest book")
+  expect tab.texts(css(".account")) == book and tab.texts(others) == italics
+  expect tab.count(css("[data-porter=berta] .improvised")) == 0
+}
+
+test "a porter who carries on improvises from the old climb's temperament" {
+  tab = open_story(story_a)
+  click_all(tab, ["Go back to here: Matteo at the Dairy"])
+  expect tab.texts(css(".watch time")) == ["9:30"]
+  click_all(tab, ["Sit for a while"])
+
+  // The new climb isn't bold, but the old one was.
+  expect tab.texts(css(".roster [data-porter=matteo] .trait")) == ["kind"]
+
+  click_all(tab, ["Carry on as before"])
+  day = (saved_story(tab) else never).day()
+  expect timetable(day, :matteo, :dairy).map(((_, choice)) => choice).has(:toward(:berta, :greet))
+  expect timetable(day, :matteo, :larches)[0] == ("12:10", :cross(:rush))
+  expect timetable(day, :matteo, :ridge).map(((_, choice)) => choice)
+    == [:toward(:odile, :help), :cross(:attempt), :force]
+  expect day.scene.walker(:matteo).dents == 2
+  expect tab.texts(css(".fate"))[3] == "Matteo spent the night on the Ridge."
+  expect not tab.is_visible("Carry on as before")
+
+  tab.click("Undo")
+  expect tab.texts(css(".watch time")) == ["16:20"]
+  expect options(tab) == ["Wait for help", "Force it"]
+
+  click_all(tab, ["Carry on as before", "Open the guest book"])
+  expect tab.texts(css("h1")) == ["3 of 5 delivered, 3 without a dent"]
+}
+
+test "a climb that's lived again from dawn can be carried on from its first question" {
+  tab = open_story(story_a)
+  book = tab.texts(css(".account"))
+  click_all(tab, ["Live Odile's climb again", "Carry on as before", "Open the guest book"])
+  expect tab.texts(css(".account")) == book
 }

@@ -44,6 +44,21 @@ pub const late_anselm: List<Choice> = [
 // He goes on from there, and finds her asleep in his way at 19:00.
 pub const anselm_by_lantern = late_anselm + [:halt(:pocket(:lantern)), :walk(:to_ridge)]
 
+// Anselm helped Berta on the Footbridge. Once Ilse has been lived, that chance comes after his say.
+pub const with_a_late_gesture: List<List<Choice>> = [
+  [
+    :halt(:pack(:crampons)), :walk(:to_footbridge), :cross(:creep), :walk(:from_footbridge),
+    :halt(:rest), :walk(:to_larches), :cross(:creep), :walk(:from_larches),
+    :halt(:pocket(:lantern)), :walk(:to_ridge), :cross(:attempt), :wait_for_help,
+  ],
+  [
+    :halt(:pack(:blanket)), :walk(:to_footbridge), :toward(:berta, :help), :cross(:rush),
+    :walk(:from_footbridge), :toward(:berta, :block), :halt(:pocket(:butter)), :walk(:to_larches),
+    :cross(:attempt), :force, :toward(:berta, :block), :walk(:from_larches), :halt(:rest),
+  ],
+  [:halt(:rest), :walk(:to_footbridge)],
+]
+
 // Lives one climb after another. A script may stop early, and its porter then improvises the rest.
 pub fn lived(scripts: [List<Choice>]) -> Records { lived_after([], scripts) }
 

@@ -1,7 +1,7 @@
 // The player's progress through the five climbs. This is all that the page saves.
 import json { Json }
 import ./choices { Choice, Decision }
-import ./day { Day, Records, choices_made, record_of, tell }
+import ./day { Day, Records, choices_made, play_out, record_of, tell }
 import ./mountain { Place }
 import ./porters { Porter, porter_count }
 
@@ -113,6 +113,16 @@ pub fn Story.go_back(edit self, porter: Porter, place: Place) {
   first = made.find_where(decision => decision.place == place) else return
   @relive(porter)
   @records[Int(porter)] = made[..first]
+}
+
+// Finishes a relived climb as an earlier porter would, going by the old climb's record.
+pub fn Story.carry_on(edit self) {
+  player = @player else return
+  day = @day()
+  if not @is_reliving() or day.prompt is none { return }
+
+  rest = play_out(day.scene, @before, player)
+  @records[Int(player)] = choices_made(day.log, player) + choices_made(rest.choices, player)
 }
 
 pub fn Story.keep_old_climb(edit self) {

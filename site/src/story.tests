@@ -1,4 +1,10 @@
-import ./playing { decisions, improvised, kind_berta, patchworks, perfect_day, played }
+import ./cues { cue_for }
+import ./memory { decide }
+import ./options { on_offer }
+import ./playing {
+  decisions, improvised, kind_berta, lived, patchworks, perfect_day, played, timetable,
+  with_a_late_gesture,
+}
 
 test "the next climb can't begin until this one is over" {
   expect played([kind_berta[..3].list()]).player == :berta
@@ -111,4 +117,62 @@ test "going back changes nothing that happened before that moment" (seed: u64, m
       expect improvised(day, porter) == []
     }
   }
+}
+
+test "going back and carrying on at once gives the same day again" (seed: u64, mix: u8) {
+  told = patchwork(seed, mix)
+  day = told.day()
+  for porter in Porter.all {
+    for place in Set.of(decisions(day, porter).map(decision => decision.place)) {
+      var story = copy told
+      story.go_back(porter, place)
+      story.carry_on()
+      expect story.day().log == day.log and story.day().scene == day.scene
+      expect story.records[Int(porter)] == decisions(day, porter)
+    }
+  }
+}
+
+test "a porter who carries on acts as an earlier one would, and Undo goes back a choice at a time" (
+  seed: u64,
+  mix: u8,
+  porter: Porter,
+  picks: [u8; 8],
+) {
+  told = patchwork(seed, mix)
+  old_climb = told.records[Int(porter)]
+  var story = copy told
+  story.relive(porter)
+  for pick in picks {
+    seen = story.day()
+    prompt = seen.prompt else break
+    var finished = copy story
+    finished.carry_on()
+    day = finished.day()
+    expect day.prompt is none and day.log[..seen.log.size] == seen.log
+
+    for entry in reverse day.log[seen.log.size..] {
+      :chose(_, choice) = entry.deed else continue
+      if entry.porter != porter { continue }
+
+      :ask(topic) = cue_for(entry.scene, porter) else never
+      expect choice
+        == decide(old_climb, entry.place(), on_offer(entry.scene, porter, topic, old_climb))
+      finished.undo()
+      expect finished.day().scene == entry.scene
+    }
+
+    expect finished == story
+    story.choose(prompt.options[Int(pick) % prompt.options.size])
+  }
+}
+
+test "a late gesture of the old climb is made in carrying on" {
+  // Held up by Anselm on the Footbridge, Berta needs the hand that he once gave her.
+  var story = Story { records: lived(with_a_late_gesture + [[], []]) }
+  story.go_back(:anselm, :footbridge)
+  expect not (story.day().prompt else never).options.has(:toward(:berta, :help))
+  story.carry_on()
+  expect timetable(story.day(), :anselm, :footbridge)[..2]
+    == [("9:40", :toward(:berta, :block)), ("9:50", :toward(:berta, :help))]
 }
