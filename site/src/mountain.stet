@@ -60,10 +60,15 @@ claim every load: Load {
 pub fn trails_from(place: Place) -> List<Trail> { Trail.all.filter(trail => trail.from == place) }
 
 // Whether a porter at this place could still come to the other one.
-pub fn Place.leads_to(self, other: Place) -> Bool {
-  decreases Place.hut.meters - @meters
+pub fn Place.leads_to(self, other: Place) -> Bool { reachable[Int(self)][Int(other)] }
 
-  trails_from(self).any(trail => trail.to == other or trail.to.leads_to(other))
+// This is worked out in advance, because each loan that's weighed asks about every place.
+const reachable = Place.all.map(from => Place.all.map(to => has_route(from, to)))
+
+fn has_route(from: Place, to: Place) -> Bool {
+  decreases Place.hut.meters - from.meters
+
+  trails_from(from).any(trail => trail.to == to or has_route(trail.to, to))
 }
 
 expect Place.dairy.leads_to(:ridge)

@@ -71,7 +71,7 @@ pub spec fn Scene.is_dawn(self) -> Bool {
     }
 }
 
-pub fn Scene.walker(self, porter: Porter) -> Walker { @walkers[Int(porter)] }
+pub fn Scene.walker(self, porter: Porter) -> read Walker { @walkers[Int(porter)] }
 
 pub fn Scene.is_at(self, porter: Porter, place: Place) -> Bool {
   walker = @walker(porter)
