@@ -131,7 +131,7 @@ pub data Remainder { choices: List<Entry>, night: Scene }
 
 // Goes on from the middle of a day, with everyone left to their record. The warden does this
 // thousands of times, so it logs no more than the choices of the porter who's being followed.
-pub fn play_out(take start: Scene, records: Records, followed: Porter) -> Remainder {
+pub fn play_out(take start: Scene, records: Records, followed: Porter? = none) -> Remainder {
   var scene = start
   var choices = List<Entry>()
   while next_porter(scene) is some(porter) {

@@ -5,18 +5,18 @@ import ./parlor { Parlor }
 import ./porters { porter_count }
 import ./replay { Replay }
 import ./start_over { StartOver }
-import ./voices { outcome, verdict }
+import ./tally { tally }
+import ./voices { verdict }
 
 pub view Hut() {
-  live delivered = game.day.scene.walkers.count(walker => outcome(walker) != :benighted)
-  live perfect = game.day.scene.walkers.count(walker => outcome(walker) == :perfect)
+  live today = tally(game.day.scene)
 
   <div class="hut">
     <Parlor scene={game.day.scene}/>
     <div class="below">
       <header>
-        <h1>"{@delivered} of {porter_count} delivered, {@perfect} without a dent"</h1>
-        <p class="prose verdict">{verdict(@delivered, @perfect)}</p>
+        <h1>"{@today.delivered} of {porter_count} delivered, {@today.perfect} without a dent"</h1>
+        <p class="prose verdict">{verdict(@today.delivered, @today.perfect)}</p>
       </header>
       <GuestBook
         day={game.day}

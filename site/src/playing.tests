@@ -1,4 +1,5 @@
 // Ways for a test to live some climbs, and to see how they went.
+import json
 import random
 import ./choices { Choice, Decision }
 import ./clock { time_text }
@@ -87,6 +88,11 @@ pub fn played(scripts: [List<Choice>]) -> Story {
   }
 
   story
+}
+
+// The story whose guest book is written from these five climbs.
+pub fn told_from(records: Records) -> Story {
+  json.try_decode<Story>("\{\"records\":{json.encode(records)}}") else never
 }
 
 // Lives all five climbs to their ends, choosing at random.

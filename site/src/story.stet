@@ -121,7 +121,7 @@ pub fn Story.carry_on(edit self) {
   day = @day()
   if not @is_reliving() or day.prompt is none { return }
 
-  rest = play_out(day.scene, @before, player)
+  rest = play_out(day.scene, @before, followed: player)
   @records[Int(player)] = choices_made(day.log, player) + choices_made(rest.choices, player)
 }
 

@@ -1,0 +1,73 @@
+// The warden's search for the change or two that would do a day the most good.
+import ./choices { Choice }
+import ./cues { cue_for }
+import ./day { Day, Entry, Records, perform, play_out }
+import ./mountain { Place }
+import ./options { options_for }
+import ./porters { Porter }
+import ./scene { Scene }
+import ./tally { Tally, tally }
+
+// `position` is how many choices the porter makes before this one.
+pub data Change { key position: Int, place: Place, time: Int, from: Choice, to: Choice }
+
+// Some changes to one climb, and the scene just after the last of them.
+pub data Plan { porter: Porter, changes: List<Change>, scene: Scene }
+
+pub fn best_plan(day: Day) -> Plan? {
+  var best = Best { tally: tally(day.scene) }
+  singles = Porter.all.flat_map(porter => {
+    choices = day.log.filter(entry => entry.decision_of(porter) is not none)
+    with_one_more([], choices)
+  })
+
+  best.weigh(singles, day.records)
+  if best.plan is not none { return best.plan }
+
+  for single in singles {
+    later = play_out(single.scene, day.records, followed: single.porter).choices
+    best.weigh(with_one_more(single.changes, later), day.records)
+  }
+
+  best.plan
+}
+
+// Until a plan has beaten it, the tally is today's.
+type Best { tally: Tally, plan: Plan? = none }
+
+// Plans are weighed in the order that settles ties, so one that only does as well is passed over.
+fn Best.weigh(edit self, plans: [Plan], records: Records) {
+  for plan in plans {
+    outcome = tally(play_out(plan.scene, records).night)
+    if outcome.beats(@tally) { self = Best { tally: outcome, plan } }
+  }
+}
+
+// Each way to change one of the choices that a porter makes after these changes, the earliest
+// first.
+fn with_one_more(changes: [Change], choices: [Entry]) -> List<Plan> {
+  first_position = if changes.last() is some(last) { last.position + 1 } else { 0 }
+  var plans = List<Plan>()
+  for index, entry in choices {
+    // A late gesture takes the place of an answer, so the question is the cue's and not the deed's.
+    :ask(topic) = cue_for(entry.scene, entry.porter) else never
+    :chose(_, made) = entry.deed else never
+    for option in options_for(entry.scene, entry.porter, topic) {
+      if option == made { continue }
+
+      var scene = entry.scene
+      perform(edit scene, entry.porter, :chose(topic, option))
+      change = Change {
+        position: first_position + index,
+        place: entry.place(),
+        time: scene.now,
+        from: made,
+        to: option,
+      }
+
+      plans.push(Plan { porter: entry.porter, changes: changes + [change], scene })
+    }
+  }
+
+  plans
+}
