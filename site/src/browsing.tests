@@ -1,6 +1,6 @@
 // Ways for a page test to reach a point in the story, by clicking as a player would.
 import json
-import test_tabs { BrowserTab, css, open_blank_tab, open_tab }
+import test_tabs { BrowserTab, css, open_blank_tab, open_tab, wait }
 import ./day { Records }
 import ./story { Story }
 
@@ -36,6 +36,12 @@ pub fn begin() -> BrowserTab {
   tab = open_tab("/")
   click_all(tab, ["Pick up the sofa"])
   tab
+}
+
+// He has three seconds to answer.
+pub fn ask_the_warden(tab: BrowserTab) {
+  tab.click("Ask the warden")
+  wait(3s)
 }
 
 pub fn options(tab: BrowserTab) -> List<Text> { tab.texts(css(".option strong")) }

@@ -1,5 +1,6 @@
 // The page's state: the saved story, the day that's told from it, and the time that's on show.
 import storage
+import ./advice { Advice }
 import ./choices { Choice }
 import ./mountain { Place }
 import ./porters { Porter }
@@ -64,6 +65,10 @@ pub fn relive(porter: Porter) {
 // The clock goes straight to that moment, and waits there for long enough to miss a double click.
 pub fn go_back(porter: Porter, place: Place) {
   if change_story(@current, it => it.go_back(porter, place)) { play_from(F64(@day.scene.now)) }
+}
+
+pub fn follow(advice: Advice) {
+  if change_story(advice.today, it => { it = advice.better }) { play_from(F64(advice.changes[0].time)) }
 }
 
 // `meant` is the story that was on show when the player pressed the button.

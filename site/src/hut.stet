@@ -1,4 +1,5 @@
 // The last screen, inside the hut.
+import ./consultation { Consultation }
 import ./game
 import ./guest_book { GuestBook }
 import ./parlor { Parlor }
@@ -18,6 +19,7 @@ pub view Hut() {
         <h1>"{@today.delivered} of {porter_count} delivered, {@today.perfect} without a dent"</h1>
         <p class="prose verdict">{verdict(@today.delivered, @today.perfect)}</p>
       </header>
+      if @today.perfect < porter_count { <Consultation story={game.current} key={game.current}/> }
       <GuestBook
         day={game.day}
         on.relive={game.relive(value)}
