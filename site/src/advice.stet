@@ -11,12 +11,16 @@ pub type Advice {
   pub readonly porter: Porter,
   pub readonly changes: List<Change>,
 }
+  // Following it beats the old day, and puts nothing at risk.
+  claim tally(@better.day().scene).beats(tally(@today.day().scene))
+  claim @better.is_reliving_of(@today, @porter)
 
 // This is none if he can't see a way.
 pub fn advise(today: Story) -> Advice? {
   require today.is_told()
+  claim if result is some(advice) { advice.today == today }
 
-  plan = try best_plan(today.day())
+  plan = try best_plan(today.records)
   better = followed(today, plan.porter, plan.changes)
   if not tally(better.day().scene).beats(tally(today.day().scene)) {
     panic("the warden's plan doesn't do what he worked out")
@@ -27,11 +31,21 @@ pub fn advise(today: Story) -> Advice? {
 
 // These are just the steps that a player would take.
 fn followed(today: Story, porter: Porter, changes: [Change]) -> Story {
+  proved require today.is_told()
+  claim result.is_reliving_of(today, porter)
+
   var story = today
   story.relive(porter)
   story.carry_on()
   for change in changes {
-    for _ in change.position..story.records[Int(porter)].size { story.undo() }
+    invariant story.is_reliving_of(today, porter)
+
+    for _ in change.position..story.records[Int(porter)].size {
+      invariant story.is_reliving_of(today, porter)
+
+      story.undo()
+    }
+
     story.choose(change.to)
     story.carry_on()
   }

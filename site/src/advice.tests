@@ -1,5 +1,4 @@
 import ./cases { story_a, story_b }
-import ./choices { Choice }
 import ./clock { time_text }
 import ./day { Day }
 import ./playing { ending, lived_either_way, patchworks, perfect_day, played, told_from }

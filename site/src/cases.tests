@@ -30,6 +30,7 @@ fn clicked_through(climbs: [Str]) -> Story {
       choice = prompt.options.first_where(choice => {
         short_label(Decision { place: prompt.place, choice }) == name
       })
+
       story.choose(choice else panic("the choice isn't on offer"))
     }
 

@@ -2,7 +2,6 @@ import json
 import test_tabs { BrowserTab, css, open_tab, wait }
 import ./browsing { ask_the_warden, click_all, open_story, options, saved_story }
 import ./cases { story_a, story_b }
-import ./playing { perfect_day, played }
 
 with test_tabs
 

@@ -82,11 +82,15 @@ pub fn tell(records: Records, player: Porter?) -> Day {
   claim is_unbroken(result.log, result.scene)
   claim result.records == records and ends_properly(result, player)
 
+  // The day can be taken up again from its last scene, or from any choice in it.
+  claim result.scene.is_sound()
+  claim every entry in result.log { entry.deed is :met(_) or entry.scene.is_sound() }
+
   // The records come from the browser's storage, and whatever they hold, the page doesn't hang.
   claim terminates
 
   // Nor does it crash. These functions add up minutes and dents, and keep their guards against
-  // overflow. The only recursion is `leads_to`, which is as deep as a route is long.
+  // overflow.
   claim never panics except [
     cues.turn_order,
     effects.carry_out,
@@ -95,7 +99,6 @@ pub fn tell(records: Records, player: Porter?) -> Day {
     Scene.begin,
     Scene.delay,
     Scene.dent,
-    "deep recursion",
   ]
 
   var scene = dawn(cast_of(records))
@@ -112,6 +115,7 @@ pub fn tell(records: Records, player: Porter?) -> Day {
     invariant has_every_meeting(log)
     invariant every entry in log { is_faithful(entry, records) }
     invariant every entry in log { entry.porter != player or not entry.is_improvised(records) }
+    invariant every entry in log { entry.deed is :met(_) or entry.scene.is_sound() }
     decreases deeds_left(scene)
 
     spec earlier = scene
@@ -132,16 +136,40 @@ pub data Remainder { choices: List<Entry>, night: Scene }
 // Goes on from the middle of a day, with everyone left to their record. The warden does this
 // thousands of times, so it logs no more than the choices of the porter who's being followed.
 pub fn play_out(take start: Scene, records: Records, followed: Porter? = none) -> Remainder {
+  proved require start.is_sound()
+
+  // Whoever carries on keeps to the rule for an earlier porter, and does so until night.
+  claim every entry in result.choices {
+    entry.porter == followed and entry.is_a_choice() and is_faithful(entry, records)
+  }
+
+  claim every porter: Porter { not result.night.walker(porter).is_climbing() }
+  claim terminates
+
   var scene = start
   var choices = List<Entry>()
   while next_porter(scene) is some(porter) {
+    invariant scene.is_sound()
+    invariant every entry in choices {
+      entry.porter == followed and entry.is_a_choice() and is_faithful(entry, records)
+    }
+
+    decreases deeds_left(scene)
+
     scene.now = scene.walker(porter).busy_until
     :does(deed) = turn_for(scene, porter, records, none) else never
     if porter == followed and deed is :chose(_, _) { choices.push(Entry { scene, porter, deed }) }
+    spec was = scene
     perform(edit scene, porter, deed)
+    proof each_deed_counts(was, porter, deed, scene)
   }
 
   Remainder { choices, night: scene }
+}
+
+// A choice that was really up to its porter, so that the day can go on from another in its place.
+pub spec fn Entry.is_a_choice(self) -> Bool {
+  @deed is :chose(_, _) and is_due(self) and @scene.is_sound()
 }
 
 type Turn = does(Deed) | asks(Prompt)

@@ -68,7 +68,9 @@ pub fn go_back(porter: Porter, place: Place) {
 }
 
 pub fn follow(advice: Advice) {
-  if change_story(advice.today, it => { it = advice.better }) { play_from(F64(advice.changes[0].time)) }
+  if change_story(advice.today, it => { it = advice.better }) {
+    play_from(F64(advice.changes[0].time))
+  }
 }
 
 // `meant` is the story that was on show when the player pressed the button.

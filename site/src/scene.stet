@@ -114,6 +114,11 @@ pub spec fn Scene.is_hut_the_end(self) -> Bool {
   }
 }
 
+// What has to be true of a scene for the day to go on from it.
+pub spec fn Scene.is_sound(self) -> Bool {
+  @is_on_time() and @are_tools_in_hand() and @is_hut_the_end()
+}
+
 pub spec fn Scene.is_turn_of(self, porter: Porter) -> Bool {
   @is_on_time() and @walker(porter).is_climbing() and @walker(porter).busy_until == @now
 }

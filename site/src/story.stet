@@ -107,6 +107,17 @@ pub fn Story.relive(edit self, porter: Porter) {
 // Relives a climb from the porter's first choice at this place. What they did before that, as the
 // book tells it, becomes the start of the new climb.
 pub fn Story.go_back(edit self, porter: Porter, place: Place) {
+  spec told = choices_made((old self).day().log, porter)
+  claim if (old self).is_told() and any decision in told { decision.place == place } {
+    kept = record_of(@records, porter)
+    @is_reliving_of(old self, porter)
+      and kept.is_prefix_of(told)
+      and (every decision in kept { decision.place != place })
+      and told.get(kept.size)?.place == place
+  } else {
+    self == old self
+  }
+
   if not @is_told() { return }
 
   made = choices_made(@day().log, porter)
@@ -117,6 +128,14 @@ pub fn Story.go_back(edit self, porter: Porter, place: Place) {
 
 // Finishes a relived climb as an earlier porter would, going by the old climb's record.
 pub fn Story.carry_on(edit self) {
+  claim leaves_others_alone(old self, self)
+  claim @player == old @player and @before == old @before
+  claim if @player is some(player) and @is_reliving() and (old self).day().prompt is not none {
+    choices_made((old self).day().log, player).is_prefix_of(record_of(@records, player))
+  } else {
+    self == old self
+  }
+
   player = @player else return
   day = @day()
   if not @is_reliving() or day.prompt is none { return }
@@ -144,4 +163,13 @@ spec fn leaves_others_alone(was: Story, now: Story) -> Bool {
   now.records.size == was.records.size and every porter: Porter {
     porter == now.player or now.records.get(Int(porter)) == was.records.get(Int(porter))
   }
+}
+
+// Only this porter's choices differ from the told story's, and `keep_old_climb` can bring that
+// back.
+pub spec fn Story.is_reliving_of(self, told: Story, porter: Porter) -> Bool {
+  @is_reliving()
+    and @player == porter
+    and @before == told.records
+    and leaves_others_alone(told, self)
 }

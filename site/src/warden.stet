@@ -1,7 +1,7 @@
 // The warden's search for the change or two that would do a day the most good.
 import ./choices { Choice }
 import ./cues { cue_for }
-import ./day { Day, Entry, Records, perform, play_out }
+import ./day { Entry, Records, perform, play_out, tell }
 import ./mountain { Place }
 import ./options { options_for }
 import ./porters { Porter }
@@ -12,21 +12,23 @@ import ./tally { Tally, tally }
 pub data Change { key position: Int, place: Place, time: Int, from: Choice, to: Choice }
 
 // Some changes to one climb, and the scene just after the last of them.
-pub data Plan { porter: Porter, changes: List<Change>, scene: Scene }
+pub type Plan { pub readonly porter: Porter, pub readonly changes: List<Change>, scene: Scene }
+  claim @scene.is_sound()
 
-pub fn best_plan(day: Day) -> Plan? {
+pub fn best_plan(records: Records) -> Plan? {
+  day = tell(records, none)
   var best = Best { tally: tally(day.scene) }
   singles = Porter.all.flat_map(porter => {
     choices = day.log.filter(entry => entry.decision_of(porter) is not none)
     with_one_more([], choices)
   })
 
-  best.weigh(singles, day.records)
+  best.weigh(singles, records)
   if best.plan is not none { return best.plan }
 
   for single in singles {
-    later = play_out(single.scene, day.records, followed: single.porter).choices
-    best.weigh(with_one_more(single.changes, later), day.records)
+    later = play_out(single.scene, records, followed: single.porter).choices
+    best.weigh(with_one_more(single.changes, later), records)
   }
 
   best.plan
@@ -46,6 +48,8 @@ fn Best.weigh(edit self, plans: [Plan], records: Records) {
 // Each way to change one of the choices that a porter makes after these changes, the earliest
 // first.
 fn with_one_more(changes: [Change], choices: [Entry]) -> List<Plan> {
+  proved require every entry in choices { entry.is_a_choice() }
+
   first_position = if changes.last() is some(last) { last.position + 1 } else { 0 }
   var plans = List<Plan>()
   for index, entry in choices {

@@ -1,4 +1,3 @@
-import ./day { tell }
 import ./playing { lived, with_a_late_gesture }
 
 test "a late gesture can be changed for any answer to the question that was due" {
