@@ -73,6 +73,7 @@ pub spec fn has_to_ask(scene: Scene, records: Records, prompt: Prompt) -> Bool {
     and prompt.options == options_for(scene, prompt.porter, prompt.topic)
     and prompt.options.size > 0
     and (every option in prompt.options { is_within_reach(scene, prompt.porter, option) })
+    and on_offer(scene, prompt.porter, prompt.topic, record) returns _
     and not can_repeat(record, prompt.place, on_offer(scene, prompt.porter, prompt.topic, record))
 }
 

@@ -4,7 +4,7 @@ import ./accounts { has_every_meeting, keeps_every_meeting }
 import ./choices { Choice, Decision, Topic, topic_of }
 import ./consequences { is_done }
 import ./continuity {
-  ends_properly, goes_on, has_to_ask, is_due, is_unbroken, stands_still, time_passes,
+  ends_properly, goes_on, has_to_ask, is_due, is_unbroken, scene_before, stands_still, time_passes,
 }
 import ./cues { cue_for, next_porter }
 import ./effects
@@ -15,6 +15,9 @@ import ./options { is_within_reach, on_offer }
 import ./porters { Porter }
 import ./possibilities { is_possible }
 import ./progress { deeds_left, each_deed_counts }
+import ./courses {
+  decisions_in, is_cast, is_in_turn, leads_from, leads_on, waiting_keeps_the_order,
+}
 import ./scene { Scene, dawn }
 
 // The choices that the player made for each porter, in the order of `Porter.all`.
@@ -50,6 +53,8 @@ pub fn record_of(records: Records, porter: Porter) -> List<Decision> {
 
 // All that the porter chose in this log, whether it was recorded or improvised.
 pub fn choices_made(log: [Entry], porter: Porter) -> List<Decision> {
+  claim result == decisions_in(log, porter)
+
   log.filter_map(entry => entry.decision_of(porter))
 }
 
@@ -82,9 +87,11 @@ pub fn tell(records: Records, player: Porter?) -> Day {
   claim is_unbroken(result.log, result.scene)
   claim result.records == records and ends_properly(result, player)
 
-  // The day can be taken up again from its last scene, or from any choice in it.
+  // Who is there and whose turn it is are settled too, so there's only one way to tell the day.
+  claim is_cast(scene_before(result.log, 0, result.scene), records)
+  claim every entry in result.log { entry.deed is :met(_) or is_in_turn(entry) }
+  claim if result.prompt is some(prompt) { next_porter(result.scene) == prompt.porter }
   claim result.scene.is_sound()
-  claim every entry in result.log { entry.deed is :met(_) or entry.scene.is_sound() }
 
   // The records come from the browser's storage, and whatever they hold, the page doesn't hang.
   claim terminates
@@ -115,12 +122,14 @@ pub fn tell(records: Records, player: Porter?) -> Day {
     invariant has_every_meeting(log)
     invariant every entry in log { is_faithful(entry, records) }
     invariant every entry in log { entry.porter != player or not entry.is_improvised(records) }
-    invariant every entry in log { entry.deed is :met(_) or entry.scene.is_sound() }
+    invariant every entry in log { entry.deed is :met(_) or is_in_turn(entry) }
+    invariant is_cast(scene_before(log, 0, scene), records)
     decreases deeds_left(scene)
 
     spec earlier = scene
     scene.now = scene.walker(porter).busy_until
     proof time_passes(log, earlier, scene)
+    proof waiting_keeps_the_order(earlier, scene)
     match turn_for(scene, porter, records, player) {
       :does(deed) => enter(edit log, edit scene, porter, deed)
       :asks(prompt) => return Day { records, log, scene, prompt }
@@ -130,52 +139,47 @@ pub fn tell(records: Records, player: Porter?) -> Day {
   Day { records, log, scene }
 }
 
-// What's left of a day: one porter's choices, and the scene at night.
-pub data Remainder { choices: List<Entry>, night: Scene }
+// What's left of a day: its deeds, without the meetings, and the scene at night.
+pub data Remainder { deeds: List<Entry>, night: Scene }
 
 // Goes on from the middle of a day, with everyone left to their record. The warden does this
-// thousands of times, so it logs no more than the choices of the porter who's being followed.
-pub fn play_out(take start: Scene, records: Records, followed: Porter? = none) -> Remainder {
+// thousands of times just to see the night, so he can do without the deeds.
+pub fn play_out(start: Scene, records: Records, keeps_deeds: Bool = true) -> Remainder {
   proved require start.is_sound()
-
-  // Whoever carries on keeps to the rule for an earlier porter, and does so until night.
-  claim every entry in result.choices {
-    entry.porter == followed and entry.is_a_choice() and is_faithful(entry, records)
-  }
-
-  claim every porter: Porter { not result.night.walker(porter).is_climbing() }
+  claim every entry in result.deeds { is_in_turn(entry) and is_faithful(entry, records) }
+  claim if keeps_deeds { leads_from(start, result.deeds, result.night) }
+  claim result.night.is_night()
   claim terminates
 
   var scene = start
-  var choices = List<Entry>()
+  var deeds = List<Entry>()
   while next_porter(scene) is some(porter) {
     invariant scene.is_sound()
-    invariant every entry in choices {
-      entry.porter == followed and entry.is_a_choice() and is_faithful(entry, records)
-    }
-
+    invariant every entry in deeds { is_in_turn(entry) and is_faithful(entry, records) }
+    invariant if keeps_deeds { leads_from(start, deeds, scene) }
     decreases deeds_left(scene)
 
+    spec earlier = scene
+    spec so_far = deeds
     scene.now = scene.walker(porter).busy_until
+    proof waiting_keeps_the_order(earlier, scene)
     :does(deed) = turn_for(scene, porter, records, none) else never
-    if porter == followed and deed is :chose(_, _) { choices.push(Entry { scene, porter, deed }) }
-    spec was = scene
+    spec entry = Entry { scene, porter, deed }
+    if keeps_deeds { deeds.push(Entry { scene, porter, deed }) }
     perform(edit scene, porter, deed)
-    proof each_deed_counts(was, porter, deed, scene)
+    proof each_deed_counts(entry.scene, porter, deed, scene)
+    proof if keeps_deeds { leads_on(start, so_far, earlier, entry, scene) }
   }
 
-  Remainder { choices, night: scene }
-}
-
-// A choice that was really up to its porter, so that the day can go on from another in its place.
-pub spec fn Entry.is_a_choice(self) -> Bool {
-  @deed is :chose(_, _) and is_due(self) and @scene.is_sound()
+  Remainder { deeds, night: scene }
 }
 
 type Turn = does(Deed) | asks(Prompt)
 
 fn turn_for(scene: Scene, porter: Porter, records: Records, player: Porter?) -> Turn {
   proved require scene.is_turn_of(porter) and scene.are_tools_in_hand() and scene.is_hut_the_end()
+  proved require next_porter(scene) == porter
+  claim if result is :does(deed) { is_in_turn(Entry { scene, porter, deed }) }
   claim if result is :does(deed) {
     entry = Entry { scene, porter, deed }
     deed is not :met(_)
@@ -215,6 +219,7 @@ fn enter(edit log: List<Entry>, edit scene: Scene, porter: Porter, deed: Deed) {
     (scene.walker(anyone).stage == :untold) == ((old scene).walker(anyone).stage == :untold)
   }
 
+  claim scene_before(log, 0, scene) == scene_before(old log, 0, old scene)
   claim if (old scene).is_hut_the_end() { scene.is_hut_the_end() }
   claim if has_every_meeting(old log) { has_every_meeting(log) }
   claim every entry in log {
@@ -284,12 +289,18 @@ fn meetings_on_arrival(scene: Scene, porter: Porter) -> List<Entry> {
 }
 
 // Each choice in the log follows the rule, among the options that its scene really offered.
-spec fn is_faithful(entry: Entry, records: Records) -> Bool {
+pub spec fn is_faithful(entry: Entry, records: Records) -> Bool {
   opaque
   :chose(_, choice) = entry.deed else return true
   :ask(topic) = cue_for(entry.scene, entry.porter) else return false
   record = record_of(records, entry.porter)
-  is_in_character(record, entry.place(), on_offer(entry.scene, entry.porter, topic, record), choice)
+  on_offer(entry.scene, entry.porter, topic, record) returns _
+    and is_in_character(
+      record,
+      entry.place(),
+      on_offer(entry.scene, entry.porter, topic, record),
+      choice,
+    )
 }
 
 pub fn perform(edit scene: Scene, porter: Porter, deed: Deed) {

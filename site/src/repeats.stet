@@ -24,6 +24,19 @@ pub proof fn nothing_is_chosen_twice(log: [Entry], latest: Scene, first: Int, se
   }
 }
 
+// Nor is it ever possible again.
+pub proof fn is_not_possible_again(log: [Entry], latest: Scene, first: Int, second: Int) {
+  require is_unbroken(log, latest) and 0 <= first < second < log.size
+  require log[first].porter == log[second].porter and log[first].place() == log[second].place()
+  claim if log[first].deed is :chose(_, _) {
+    not is_possible(log[second].scene, log[first].porter, log[first].deed)
+  }
+
+  if log[first].deed is :chose(_, choice) {
+    is_spent_from_then_on(log, latest, first, choice, second)
+  }
+}
+
 spec fn is_spent(scene: Scene, porter: Porter, place: Place, choice: Choice) -> Bool {
   walker = scene.walker(porter)
   if walker.place != place { return walker.place.meters > place.meters }

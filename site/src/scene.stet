@@ -119,6 +119,10 @@ pub spec fn Scene.is_sound(self) -> Bool {
   @is_on_time() and @are_tools_in_hand() and @is_hut_the_end()
 }
 
+pub spec fn Scene.is_night(self) -> Bool {
+  every porter: Porter { not @walker(porter).is_climbing() }
+}
+
 pub spec fn Scene.is_turn_of(self, porter: Porter) -> Bool {
   @is_on_time() and @walker(porter).is_climbing() and @walker(porter).busy_until == @now
 }

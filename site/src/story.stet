@@ -1,9 +1,11 @@
 // The player's progress through the five climbs. This is all that the page saves.
 import json { Json }
 import ./choices { Choice, Decision }
-import ./day { Day, Records, choices_made, play_out, record_of, tell }
+import ./courses { course_of, decisions_in }
+import ./day { Day, Entry, Records, choices_made, play_out, record_of, tell }
 import ./mountain { Place }
 import ./porters { Porter, porter_count }
+import ./retelling { carries_on, goes_back, is_carried_on }
 
 // `before` has the records as they stood when the player began this climb.
 pub type Story {
@@ -107,41 +109,61 @@ pub fn Story.relive(edit self, porter: Porter) {
 // Relives a climb from the porter's first choice at this place. What they did before that, as the
 // book tells it, becomes the start of the new climb.
 pub fn Story.go_back(edit self, porter: Porter, place: Place) {
-  spec told = choices_made((old self).day().log, porter)
-  claim if (old self).is_told() and any decision in told { decision.place == place } {
-    kept = record_of(@records, porter)
+  spec told = (old self).day().log
+  spec first = first_choice_at(told, porter, place)
+  claim if (old self).is_told() and first is some(moment) {
     @is_reliving_of(old self, porter)
-      and kept.is_prefix_of(told)
-      and (every decision in kept { decision.place != place })
-      and told.get(kept.size)?.place == place
+      and record_of(@records, porter) == decisions_in(told[..moment], porter)
   } else {
     self == old self
+  }
+
+  // Nothing that happened before that moment changes, and there the player is asked.
+  claim if (old self).is_told() and first is some(moment) and @day() returns day {
+    course_of(day.log) == course_of(told[..moment])
+      and day.scene == told[moment].scene
+      and day.prompt is not none
   }
 
   if not @is_told() { return }
 
-  made = choices_made(@day().log, porter)
-  first = made.find_where(decision => decision.place == place) else return
+  log = @day().log
+  moment = first_choice_at(log, porter, place) else return
   @relive(porter)
-  @records[Int(porter)] = made[..first]
+  @records[Int(porter)] = choices_made(log[..moment], porter)
+  proof goes_back((old self).day(), old @records, @records, porter, moment)
+}
+
+pub fn first_choice_at(log: [Entry], porter: Porter, place: Place) -> Int? {
+  log.find_where(entry => entry.decision_of(porter)?.place == place)
 }
 
 // Finishes a relived climb as an earlier porter would, going by the old climb's record.
 pub fn Story.carry_on(edit self) {
+  spec seen = (old self).day()
   claim leaves_others_alone(old self, self)
   claim @player == old @player and @before == old @before
-  claim if @player is some(player) and @is_reliving() and (old self).day().prompt is not none {
-    choices_made((old self).day().log, player).is_prefix_of(record_of(@records, player))
-  } else {
-    self == old self
+  claim if not @is_reliving() or seen.prompt is none { self == old self }
+
+  // The day goes on to its end from where it was, and the record has just the choices that were
+  // made.
+  claim if @player is some(player)
+      and @is_reliving()
+      and seen.prompt is not none
+      and @day() returns day {
+    is_carried_on(seen, day, player, @before)
+      and record_of(@records, player) == decisions_in(day.log, player)
   }
 
   player = @player else return
-  day = @day()
-  if not @is_reliving() or day.prompt is none { return }
+  so_far = @day()
+  if not @is_reliving() or so_far.prompt is none { return }
 
-  rest = play_out(day.scene, @before, followed: player)
-  @records[Int(player)] = choices_made(day.log, player) + choices_made(rest.choices, player)
+  var as_before = copy @records
+  as_before[Int(player)] = @before[Int(player)]
+  rest = play_out(so_far.scene, as_before)
+  @records[Int(player)] = choices_made(so_far.log, player) + choices_made(rest.deeds, player)
+  proof carries_on(so_far, old @records, rest, as_before, @before, @records, player)
 }
 
 pub fn Story.keep_old_climb(edit self) {

@@ -1,5 +1,6 @@
 // The warden's search for the change or two that would do a day the most good.
 import ./choices { Choice }
+import ./courses { is_in_turn }
 import ./cues { cue_for }
 import ./day { Entry, Records, perform, play_out, tell }
 import ./mountain { Place }
@@ -18,20 +19,20 @@ pub type Plan { pub readonly porter: Porter, pub readonly changes: List<Change>,
 pub fn best_plan(records: Records) -> Plan? {
   day = tell(records, none)
   var best = Best { tally: tally(day.scene) }
-  singles = Porter.all.flat_map(porter => {
-    choices = day.log.filter(entry => entry.decision_of(porter) is not none)
-    with_one_more([], choices)
-  })
-
+  singles = Porter.all.flat_map(porter => with_one_more([], choices_of(porter, day.log)))
   best.weigh(singles, records)
   if best.plan is not none { return best.plan }
 
   for single in singles {
-    later = play_out(single.scene, records, followed: single.porter).choices
+    later = choices_of(single.porter, play_out(single.scene, records).deeds)
     best.weigh(with_one_more(single.changes, later), records)
   }
 
   best.plan
+}
+
+fn choices_of(porter: Porter, log: [Entry]) -> List<Entry> {
+  log.filter(entry => entry.decision_of(porter) is not none)
 }
 
 // Until a plan has beaten it, the tally is today's.
@@ -40,7 +41,7 @@ type Best { tally: Tally, plan: Plan? = none }
 // Plans are weighed in the order that settles ties, so one that only does as well is passed over.
 fn Best.weigh(edit self, plans: [Plan], records: Records) {
   for plan in plans {
-    outcome = tally(play_out(plan.scene, records).night)
+    outcome = tally(play_out(plan.scene, records, keeps_deeds: false).night)
     if outcome.beats(@tally) { self = Best { tally: outcome, plan } }
   }
 }
@@ -48,7 +49,7 @@ fn Best.weigh(edit self, plans: [Plan], records: Records) {
 // Each way to change one of the choices that a porter makes after these changes, the earliest
 // first.
 fn with_one_more(changes: [Change], choices: [Entry]) -> List<Plan> {
-  proved require every entry in choices { entry.is_a_choice() }
+  proved require every entry in choices { entry.deed is :chose(_, _) and is_in_turn(entry) }
 
   first_position = if changes.last() is some(last) { last.position + 1 } else { 0 }
   var plans = List<Plan>()
