@@ -40,11 +40,7 @@ fn followed(today: Story, porter: Porter, changes: [Change]) -> Story {
   for change in changes {
     invariant story.is_reliving_of(today, porter)
 
-    for _ in change.position..story.records[Int(porter)].size {
-      invariant story.is_reliving_of(today, porter)
-
-      story.undo()
-    }
+    for _ in change.position..story.records[Int(porter)].size { story.undo() }
 
     story.choose(change.to)
     story.carry_on()

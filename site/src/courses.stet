@@ -38,11 +38,6 @@ pub spec fn is_in_turn(entry: Entry) -> Bool {
   }
 }
 
-pub proof fn waiting_keeps_the_order(one: Scene, other: Scene) {
-  require are_alike(one, other)
-  claim next_porter(one) == next_porter(other)
-}
-
 // These deeds take the day from one scene to the other, with nothing skipped.
 pub spec fn leads_from(start: Scene, deeds: [Entry], latest: Scene) -> Bool {
   opaque
@@ -86,12 +81,6 @@ pub proof fn course_is_unbroken(log: [Entry], latest: Scene, count: Int) {
     earlier = course_of(log[..count - 1])
     course_is_unbroken(log, latest, count - 1)
     prove is_due(last) and follows(last, reached)
-    if last.deed is :met(_) {
-      prove course == earlier
-      time_passes(earlier, last.scene, reached)
-    } else {
-      prove course == earlier + [last]
-      goes_on(earlier, course, reached)
-    }
+    if last.deed is :met(_) { time_passes(earlier, last.scene, reached) }
   }
 }

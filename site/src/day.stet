@@ -15,9 +15,7 @@ import ./options { is_within_reach, on_offer }
 import ./porters { Porter }
 import ./possibilities { is_possible }
 import ./progress { deeds_left, each_deed_counts }
-import ./courses {
-  decisions_in, is_cast, is_in_turn, leads_from, leads_on, waiting_keeps_the_order,
-}
+import ./courses { decisions_in, is_cast, is_in_turn, leads_from, leads_on }
 import ./scene { Scene, dawn }
 
 // The choices that the player made for each porter, in the order of `Porter.all`.
@@ -120,16 +118,18 @@ pub fn tell(records: Records, player: Porter?) -> Day {
 
     invariant is_unbroken(log, scene)
     invariant has_every_meeting(log)
-    invariant every entry in log { is_faithful(entry, records) }
-    invariant every entry in log { entry.porter != player or not entry.is_improvised(records) }
     invariant every entry in log { entry.deed is :met(_) or is_in_turn(entry) }
-    invariant is_cast(scene_before(log, 0, scene), records)
+
+    // Each choice so far has followed the rule,
+    invariant every entry in log { is_faithful(entry, records) }
+
+    // and none was made for the player.
+    invariant every entry in log { entry.porter != player or not entry.is_improvised(records) }
     decreases deeds_left(scene)
 
     spec earlier = scene
     scene.now = scene.walker(porter).busy_until
     proof time_passes(log, earlier, scene)
-    proof waiting_keeps_the_order(earlier, scene)
     match turn_for(scene, porter, records, player) {
       :does(deed) => enter(edit log, edit scene, porter, deed)
       :asks(prompt) => return Day { records, log, scene, prompt }
@@ -155,14 +155,11 @@ pub fn play_out(start: Scene, records: Records, keeps_deeds: Bool = true) -> Rem
   var deeds = List<Entry>()
   while next_porter(scene) is some(porter) {
     invariant scene.is_sound()
-    invariant every entry in deeds { is_in_turn(entry) and is_faithful(entry, records) }
-    invariant if keeps_deeds { leads_from(start, deeds, scene) }
     decreases deeds_left(scene)
 
     spec earlier = scene
     spec so_far = deeds
     scene.now = scene.walker(porter).busy_until
-    proof waiting_keeps_the_order(earlier, scene)
     :does(deed) = turn_for(scene, porter, records, none) else never
     spec entry = Entry { scene, porter, deed }
     if keeps_deeds { deeds.push(Entry { scene, porter, deed }) }

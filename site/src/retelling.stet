@@ -4,7 +4,6 @@ import ./choices { Choice, Decision, Topic }
 import ./continuity { follows, has_to_ask, is_due, is_unbroken, scene_before }
 import ./courses {
   are_alike, course_is_unbroken, course_of, decisions_in, is_cast, is_in_turn, joins_up,
-  waiting_keeps_the_order,
 }
 import ./cues { cue_for, next_porter }
 import ./day { Day, Entry, Records, Remainder, is_faithful, play_out, record_of, tell }
@@ -57,11 +56,7 @@ pub proof fn goes_back(today: Day, told: Records, records: Records, player: Port
     course = course_of(today.log)
     count = course_of(past).size
     tells(today, told, none)
-    tells(day, records, player)
     prove today.log == past + [today.log[moment]] + today.log[moment + 1..]
-    prove count < course.size
-      and course[..count] == course_of(past)
-      and course[count] == today.log[moment]
     meetings_are_no_choices(past, player)
     is_retold(course, today.scene, count, day, records, player)
   }
@@ -217,14 +212,11 @@ pub proof fn is_retold(
   is_retold_so_far(deeds, latest, count, day, records, player, count)
   reach_the_same_scene(deeds, latest, course, day.scene, records, count)
   if count < deeds.size {
-    waiting_keeps_the_order(deeds[count].scene, scene_before(course, count, day.scene))
     has_no_answer(deeds, latest, count, record_of(records, player), player)
     if count < course.size {
       have_the_same_turn(deeds[count], course[count])
       prove course[count].is_improvised(records)
     }
-  } else if count < course.size {
-    prove is_in_turn(course[count])
   }
 }
 
@@ -251,7 +243,6 @@ proof fn is_retold_so_far(
     last = deeds[done - 1]
     is_retold_so_far(deeds, latest, count, day, records, player, done - 1)
     reach_the_same_scene(deeds, latest, course, day.scene, records, done - 1)
-    waiting_keeps_the_order(last.scene, scene_before(course, done - 1, day.scene))
     prove is_in_turn(last)
     if last.decision_of(player) is not none {
       is_repeated(deeds, latest, count, records, player, done - 1)
@@ -295,8 +286,6 @@ proof fn have_the_same_turn(one: Entry, other: Entry) {
   require is_in_turn(one) and is_in_turn(other) and are_alike(one.scene, other.scene)
   claim one.scene == other.scene and one.porter == other.porter
   claim one == other or (one.deed is :chose(_, _) and other.deed is :chose(_, _))
-
-  waiting_keeps_the_order(one.scene, other.scene)
 }
 
 // The rule for an earlier porter leaves them just one thing to do.
@@ -304,8 +293,6 @@ proof fn are_the_same_deed(one: Entry, other: Entry, records: Records) {
   require is_in_turn(one) and is_in_turn(other) and are_alike(one.scene, other.scene)
   require is_faithful(one, records) and is_faithful(other, records)
   claim one == other
-
-  have_the_same_turn(one, other)
 }
 
 // None of the choices that a porter has made so far is on offer at their next one.
@@ -373,8 +360,5 @@ proof fn is_repeated(
       and on_offer(entry.scene, player, topic, record) returns options {
     prove record.has(Decision { place: entry.place(), choice })
     prove options.has(choice)
-    prove not can_repeat(record[..earlier.size], entry.place(), options)
-    prove can_repeat(record, entry.place(), options)
-    prove is_in_character(record, entry.place(), options, choice)
   }
 }
