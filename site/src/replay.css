@@ -6,7 +6,7 @@
   background: var(--sheet);
 }
 
-.timetable { display: grid; gap: 0.7rem; align-content: center; padding: 1.2rem; }
+.timetable { display: grid; grid-template-columns: minmax(0, 1fr); gap: 0.7rem; align-content: center; padding: 1.2rem; }
 h2 { font-size: 1.6rem; }
 .controls { display: flex; align-items: center; gap: 0.8rem; }
 .controls button { min-width: 8.2rem; }

@@ -48,6 +48,7 @@ test "the legend is evenly spaced, and clear of the chart and its time line" {
     names = tab.bounding_boxes(css(".legend li"))
     gaps = List.filled_by(4, left => names[left + 1].x - names[left].x - names[left].width)
     expect gaps.all(gap => gap > 8.0 and (gap - gaps[0]).abs() < 1.0)
+    expect not tab.overflows_horizontally(css(".replay"))
     expect not names.any(name => name.overlaps(tab.bounding_box(css(".chart"))))
   }
 }
