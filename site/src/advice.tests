@@ -28,7 +28,7 @@ fn score(day: Day) -> (Int, Int, Int) {
 }
 
 test "in story A one change saves the mirror, and then it takes two to bring Berta home" {
-  first = advise(story_a) else never
+  first = advise(story_a()) else never
   expect summary(first) == ["Ilse, Dairy, 8:30: Sit for a while, not Press on"]
   expect score(first.better.day()) == (4, 4, 0)
 
@@ -42,7 +42,7 @@ test "in story A one change saves the mirror, and then it takes two to bring Ber
 }
 
 test "in story B a tie goes to the porter who's first in the book, and then there's no way" {
-  advice = advise(story_b) else never
+  advice = advise(story_b()) else never
   expect summary(advice) == ["Anselm, Dairy, 9:50: Make for the Gully, not Make for the Larch Wood"]
   expect score(advice.better.day()) == (4, 4, 0)
   expect advise(in_the_book(advice)) is none

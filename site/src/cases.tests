@@ -4,22 +4,26 @@ import ./story { Story }
 import ./wording { label }
 
 // 4 are delivered, 3 without a dent. Berta camps on the Glacier, and the mirror has a dent.
-pub const story_a = clicked_through([
-  "Take nothing, Take the ferry and send it back, Catch the goat, Larch Wood, Inch along, Chapel, Press on, Glacier",
-  "Take the crampons, Footbridge, Inch along, Dairy, Press on, Gully, Go straight through, Chapel, Hang the bell, Glacier, Use the crampons, Leave the crampons, Hut",
-  "Take the crampons, Take the ferry and send it back, Press on, Larch Wood, Go straight through, Chapel, Greet Anselm, Press on, Ridge, Inch along, Hut",
-  "Take the blanket, Take the ferry and send it back, Catch the goat, Greet Berta, Larch Wood, Use the blanket, Leave the blanket, Help Berta through, Chapel, Greet Berta, Press on, Ridge",
-  "Take the crampons, Footbridge, Go straight through, Dairy, Catch the goat, Larch Wood, Inch along, Chapel, Greet Matteo, Press on, Ridge, Greet Ilse, Greet Matteo, Inch along, Hut",
-])
+pub fn story_a() -> Story {
+  clicked_through([
+    "Take nothing, Take the ferry and send it back, Catch the goat, Larch Wood, Inch along, Chapel, Press on, Glacier",
+    "Take the crampons, Footbridge, Inch along, Dairy, Press on, Gully, Go straight through, Chapel, Hang the bell, Glacier, Use the crampons, Leave the crampons, Hut",
+    "Take the crampons, Take the ferry and send it back, Press on, Larch Wood, Go straight through, Chapel, Greet Anselm, Press on, Ridge, Inch along, Hut",
+    "Take the blanket, Take the ferry and send it back, Catch the goat, Greet Berta, Larch Wood, Use the blanket, Leave the blanket, Help Berta through, Chapel, Greet Berta, Press on, Ridge",
+    "Take the crampons, Footbridge, Go straight through, Dairy, Catch the goat, Larch Wood, Inch along, Chapel, Greet Matteo, Press on, Ridge, Greet Ilse, Greet Matteo, Inch along, Hut",
+  ])
+}
 
 // Only Ilse's stove is delivered, and nothing has a dent.
-pub const story_b = clicked_through([
-  "Take nothing, Footbridge, Inch along, Dairy, Catch the goat, Larch Wood, Inch along, Chapel, Press on, Glacier",
-  "Take the blanket, Take the ferry and send it back, Catch the goat, Greet Berta, Larch Wood, Use the blanket, Leave the blanket, Chapel, Press on, Ridge, Inch along",
-  "Take nothing, Take the ferry and send it back, Press on, Gully, Inch along, Chapel, Hang the bell, Ridge, Inch along, Hut",
-  "Take nothing, Footbridge, Greet Berta, Go straight through, Dairy, Greet Anselm, Press on, Greet Berta, Gully, Inch along, Chapel, Press on, Glacier, Inch along",
-  "Take the rope, Footbridge, Go straight through, Dairy, Catch the goat, Larch Wood, Inch along, Help Anselm through, Chapel, Greet Anselm, Press on, Ridge, Help Anselm through",
-])
+pub fn story_b() -> Story {
+  clicked_through([
+    "Take nothing, Footbridge, Inch along, Dairy, Catch the goat, Larch Wood, Inch along, Chapel, Press on, Glacier",
+    "Take the blanket, Take the ferry and send it back, Catch the goat, Greet Berta, Larch Wood, Use the blanket, Leave the blanket, Chapel, Press on, Ridge, Inch along",
+    "Take nothing, Take the ferry and send it back, Press on, Gully, Inch along, Chapel, Hang the bell, Ridge, Inch along, Hut",
+    "Take nothing, Footbridge, Greet Berta, Go straight through, Dairy, Greet Anselm, Press on, Greet Berta, Gully, Inch along, Chapel, Press on, Glacier, Inch along",
+    "Take the rope, Footbridge, Go straight through, Dairy, Catch the goat, Larch Wood, Inch along, Help Anselm through, Chapel, Greet Anselm, Press on, Ridge, Help Anselm through",
+  ])
+}
 
 fn clicked_through(climbs: [Str]) -> Story {
   var story = Story()

@@ -107,7 +107,7 @@ test "each porter has their own face, in the hut and on the mountain" {
 const berta_at_the_dairy = "Go back to here: Berta at the Dairy"
 
 test "going back begins a new climb with the earlier choices, as the book told them" {
-  tab = open_story(story_a)
+  tab = open_story(story_a())
   expect tab.texts(css("h1")) == ["4 of 5 delivered, 3 without a dent"]
   (book, italics) = (tab.texts(css(".account")), tab.texts(css(".account .improvised")))
   expect italics.has("I made for the Footbridge.")
@@ -126,7 +126,7 @@ test "going back begins a new climb with the earlier choices, as the book told t
 }
 
 test "the book can only go back to a place where the porter chose something" {
-  tab = open_story(story_a)
+  tab = open_story(story_a())
   expect tab.texts(css("[data-porter=berta] h4")).last() == "17:40 · Glacier"
   expect tab.texts(css("[data-porter=berta] .go-back")) == List.filled(5, "Go back to here")
   expect tab.is_visible("Go back to here: Berta at the Chapel")
@@ -137,7 +137,7 @@ test "the book can only go back to a place where the porter chose something" {
 }
 
 test "going back by keyboard sets the clock at once, and then gives the question the focus" {
-  tab = open_story(story_a)
+  tab = open_story(story_a())
   tab.press_in(berta_at_the_dairy, "enter")
   expect tab.texts(css(".watch time")) == ["9:50"] and options(tab) == []
   wait(1s)
@@ -145,7 +145,7 @@ test "going back by keyboard sets the clock at once, and then gives the question
 }
 
 test "going back and carrying on at once tells the same day, with that porter's choices as mine" {
-  tab = open_story(story_a)
+  tab = open_story(story_a())
   others = css(".account:not([data-porter=berta]) .improvised")
   (book, italics) = (tab.texts(css(".account")), tab.texts(others))
   expect tab.count(css("[data-porter=berta] .improvised")) > 0 and not italics.is_empty()
@@ -159,7 +159,7 @@ test "going back and carrying on at once tells the same day, with that porter's 
 }
 
 test "a porter who carries on improvises from the old climb's temperament" {
-  tab = open_story(story_a)
+  tab = open_story(story_a())
   click_all(tab, ["Go back to here: Matteo at the Dairy"])
   expect tab.texts(css(".watch time")) == ["9:30"]
   click_all(tab, ["Sit for a while"])
@@ -186,7 +186,7 @@ test "a porter who carries on improvises from the old climb's temperament" {
 }
 
 test "a climb that's lived again from dawn can be carried on from its first question" {
-  tab = open_story(story_a)
+  tab = open_story(story_a())
   book = tab.texts(css(".account"))
   click_all(tab, ["Live Odile's climb again", "Carry on as before", "Open the guest book"])
   expect tab.texts(css(".account")) == book
