@@ -76,6 +76,28 @@ MISTAKES = [
      " and not scene.kit.holds(prompt.porter, :lantern)", "", "test wording"),
     ("giving up a climb drops whichever one is saved", "game",
      "change_story(meant, it", "change_story(@current, it", "test game"),
+    ("the notebook gives a meeting's time twice", "news",
+     "text = undated_sentence(", "text = sentence(", "test notebook"),
+    ("the clock runs backward after going back", "game",
+     "play_from(F64(@day.scene.now))", "play_from(F64(@last_telling.scene.now))", "test hut"),
+    ("going back goes to the last choice at a place", "story",
+     "log.find_where(", "log.find_last_where(", "test story"),
+    ("the warden gives a tie to the latest change", "warden",
+     "if outcome.beats(@tally) {",
+     "if outcome.beats(@tally) or (outcome == @tally and @plan is not none) {", "test advice"),
+    ("the warden tries two changes when one would help", "warden",
+     "if best.plan is not none { return best.plan }", "", "test advice"),
+    ("the warden's second change is made too soon", "warden",
+     "last.position + 1", "last.position", "test advice"),
+    ("the warden promises today's tally", "counsel",
+     "tally(advice.better.day()", "tally(advice.today.day()", "test consultation"),
+    ("the warden says nothing of dents on the mountain", "counsel",
+     "false | 0 =>", "false | 0..=9 =>", "test counsel"),
+    ("the advice outlasts the story", "hut",
+     "key={game.current}", "", "test consultation"),
+    ("Show me writes over another tab's story", "game",
+     "if change_story(advice.today, it", "@saved.read_again()\n  if change_story(@current, it",
+     "test consultation"),
 
     # The proofs have to catch these with no help from a test.
     ("the latest choice is repeated first", "memory",
@@ -115,6 +137,20 @@ MISTAKES = [
     ("the book leaves out the host's side", "narration",
      "if not concerns(entry, teller) {", "if not concerns(entry, teller) or entry.deed == :met(teller) {",
      "prove passages"),
+    ("going back keeps the choices that weren't made", "story",
+     "= choices_made(log[..moment], porter)",
+     "= @before[Int(porter)].filter(made => made.place.meters < place.meters)",
+     "prove site/src/story.stet"),
+    ("carrying on goes by the new climb", "story",
+     "as_before[Int(player)] = @before[Int(player)]", "as_before[Int(player)] = @records[Int(player)]",
+     "prove site/src/story.stet"),
+    ("more dents beat fewer", "tally",
+     "(@delivered, @perfect, other.dents) > (other.delivered, other.perfect, @dents)",
+     "(@delivered, @perfect, @dents) > (other.delivered, other.perfect, other.dents)",
+     "prove site/src/tally.stet"),
+    ("Show me opens the guest book, and loses the old climb", "advice",
+     "story.choose(change.to) story.carry_on()",
+     "story.choose(change.to)\n    story.carry_on()\n    story.move_on()", "prove followed"),
 ]
 
 
