@@ -92,8 +92,8 @@ and the map, the cards and the guest book are all read from that.
   never beside the lantern with their halt still to come.
 - Proved: every telling ends, with everyone who set out in the hut or a camp, or with a question
   for you that has options, and that your record doesn't answer. It can't crash, unless a sum of
-  minutes or dents overflows, or looking along a route runs out of stack.
-- Only tested: that those two don't happen, how long each choice takes, who goes first within a
+  minutes or dents overflows.
+- Only tested: that no sum overflows, how long each choice takes, who goes first within a
   minute, and that making a choice never changes what has already happened in that climb.
 
 **An earlier porter repeats each recorded choice whenever it's still possible, and otherwise takes
@@ -141,10 +141,31 @@ the option closest to their past conduct.**
   under the right heading, that its time is spelled rightly, and that writing the book doesn't
   crash. That the page shows those sentences is tested on a few fixed days.
 
+**Going back and carrying on keep the day, and the warden keeps his promise.**
+
+- Proved, for any stored choices: after going back, the record is just what that porter chose before
+  that moment, every earlier deed is as it was and in the same scene, and you're asked in the very
+  scene where they chose. Carrying on keeps every deed so far and finishes the day. Each of that
+  porter's later choices follows the rule for an earlier porter, by the old climb's record, and the
+  new record is just the choices that they made. Carrying on at once gives the same deeds and the
+  same night as before.
+- Proved: going back, carrying on and the story that "Show me" saves all leave the other four records
+  alone, and keep the old climb. One day beats another just as rule 8 says.
+- Checked on every call: that the story which "Show me" saves beats today. The warden's promise and
+  the porters whom he names are read from that same story.
+- Only tested, on random days: that going back finds the porter's first choice at the place, that
+  the meetings are logged in the same order again, and that Undo goes back one choice at a time.
+  That the warden's advice is the best, with ties settled rightly, and that there's no way when he
+  sees none, are tested against a slow model which plays every change by hand, on 24 stories.
+  His wording, the buttons, and a tab that has fallen behind are tested by examples.
+- `test/warden_in_time.py` times him on the built site, with the hardest story that a search found.
+  That has nearly 7,000 pairs of changes, where a random, crowded one has 800 to 1,800. It took about
+  a second, and 3 to 4 with the processor slowed four times. The page stands still while he thinks.
+
 It's also proved that every trail goes up, and that none is a dead end. All else that the page draws
-and says is only tested. `stet prove` lists four functions as assumed to return: `options_for`,
-`on_offer`, `Story.day` and `outcome`, which wraps `perform`. The proved code makes those same calls
-itself.
+and says is only tested. `stet prove` lists seven functions as assumed to return, among them
+`options_for`, `on_offer`, `next_porter` and `outcome`, which wraps `perform`. So the claims say
+nothing of a day in which one of those overflows or runs out of memory.
 
 `slow/plant_mistakes.py` plants mistakes in a copy, one at a time, and expects a named test or proof
 to catch each. It takes a few minutes, so run it by hand after changing the rules or their checks.
@@ -170,6 +191,12 @@ to catch each. It takes a few minutes, so run it by hand after changing the rule
   the lantern, or can still pick it up. Whoever is still waiting for help stays the night, lantern
   or not. The clock doesn't turn over at midnight, so a very late arrival is at 24:10.
 - The notebook stops saying that a choice was no longer possible if the porter makes it later on.
+- Going back doesn't run the day backward, as living a whole climb again does. The clock is set at
+  once, and the question comes half a second later. C, like the numbers, waits for the question.
+- The warden's second change gives the time and the old choice of the day that his first one makes.
+  He names a porter whose load stays on the mountain too, if its dents would change.
+- In a climb that was saved under earlier rules, carrying on drops the recorded choices that haven't
+  been made, as going back does.
 - An open tab that finds a save which it can't read goes to the first screen, as a new one would.
 
 ## The code
@@ -182,9 +209,11 @@ It's all in site/src.
 | temperament, memory | How an earlier porter decides |
 | scene, cues, options, effects, meetings | One moment, whose turn it is, what they can do, and what that does |
 | day, accounts, story | The log, the five accounts, and the player's progress |
+| tally, warden, advice | How good a day is, the search for a better one, and the story that comes of it |
 | possibilities, consequences, continuity | For proofs: what can be done, what it has to do, and what makes a log whole |
 | progress, repeats | Proofs that a day ends, and that nothing is chosen twice |
-| wording, narration, voices, news | The words |
+| courses, retelling | Proofs that the day comes out the same from the choices that were made |
+| wording, narration, voices, news, counsel | The words |
 | geography, staging | Where things stand in the picture |
 | game, hotkeys | The page's state |
 | app and the rest | The views |
