@@ -149,8 +149,8 @@ the option closest to their past conduct.**
   porter's later choices follows the rule for an earlier porter, by the old climb's record, and the
   new record is just the choices that they made. Carrying on at once gives the same deeds and the
   same night as before.
-- Proved: going back, carrying on and the story that "Show me" saves all leave the other four records
-  alone, and keep the old climb. One day beats another just as rule 8 says.
+- Proved: going back, carrying on and the story that "Show me" saves all leave the other four
+  records alone, and keep the old climb. One day beats another just as rule 8 says.
 - Checked on every call: that the story which "Show me" saves beats today. The warden's promise and
   the porters whom he names are read from that same story.
 - Only tested, on random days: that going back finds the porter's first choice at the place, that
@@ -159,8 +159,9 @@ the option closest to their past conduct.**
   sees none, are tested against a slow model which plays every change by hand, on 24 stories.
   His wording, the buttons, and a tab that has fallen behind are tested by examples.
 - `test/warden_in_time.py` times him on the built site, with the hardest story that a search found.
-  That has nearly 7,000 pairs of changes, where a random, crowded one has 800 to 1,800. It took about
-  a second, and 3 to 4 with the processor slowed four times. The page stands still while he thinks.
+  That has nearly 7,000 pairs of changes, where a random, crowded one has 800 to 1,800. It took
+  about a second, and 3 to 4 with the processor slowed four times. The page stands still while he
+  thinks.
 
 It's also proved that every trail goes up, and that none is a dead end. All else that the page draws
 and says is only tested. `stet prove` lists seven functions as assumed to return, among them
