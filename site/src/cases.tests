@@ -1,4 +1,4 @@
-// Two stories that fall short of a perfect day, written as the player clicks through them.
+// Three stories that fall short of a perfect day, written as the player clicks through them.
 import ./choices { Decision }
 import ./story { Story }
 import ./wording { label }
@@ -25,23 +25,38 @@ pub fn story_b() -> Story {
   ])
 }
 
+// Only Matteo's mirror is delivered, at 20:10. The clock and the stove have a dent each.
+pub fn story_c() -> Story {
+  clicked_through([
+    "Take nothing, Take the ferry and send it back, Pocket the butter, Larch Wood, Inch along, Chapel, Pocket the lantern, Ridge, Try it anyway, Force it, Hut",
+    "Take the blanket, Footbridge, Take it at a run, Dairy, Press on, Larch Wood, Block Berta's way, Try it anyway, Wait for help",
+    "Take the crampons, Footbridge, Try it anyway, Wait for help",
+    "Sit for a while, Take the ferry and leave it, Block Anselm's way, Press on, Larch Wood, Block Berta's way, Inch along, Leave Anselm to it, Chapel, Sit for a while",
+    "Sit for a while, Greet Berta, Footbridge, Climb over Ilse, Go straight through, Dairy, Block Berta's way, Press on, Larch Wood, Inch along, Help Berta through, Leave Anselm to it, Greet Matteo, Chapel, Block Berta's way, Hang the bell",
+  ])
+}
+
 fn clicked_through(climbs: [Str]) -> Story {
   var story = Story()
   story.move_on()
   for climb in climbs {
-    for name in climb.split_text(", ") {
-      prompt = story.day().prompt else panic("the climb is over")
-      choice = prompt.options.first_where(choice => {
-        short_label(Decision { place: prompt.place, choice }) == name
-      })
-
-      story.choose(choice else panic("the choice isn't on offer"))
-    }
-
+    answer(edit story, climb)
     story.move_on()
   }
 
   story
+}
+
+// Makes some choices, which are written as those of the stories above are.
+pub fn answer(edit story: Story, choices: Str) {
+  for name in choices.split_text(", ") {
+    prompt = story.day().prompt else panic("the climb is over")
+    choice = prompt.options.first_where(choice => {
+      short_label(Decision { place: prompt.place, choice }) == name
+    })
+
+    story.choose(choice else panic("the choice isn't on offer"))
+  }
 }
 
 fn short_label(decision: Decision) -> Text {

@@ -1,7 +1,7 @@
 import json
 import test_tabs { BrowserTab, css, open_tab, wait }
 import ./browsing { ask_the_warden, click_all, open_story, options, saved_story }
-import ./cases { story_a, story_b }
+import ./cases { story_a, story_b, story_c }
 
 with test_tabs
 
@@ -69,6 +69,29 @@ test "he names everyone who'd fare differently, and says when he can't see a way
   click_all(tab, ["Show me", "Open the guest book"])
   ask_the_warden(tab)
   expect tab.has_text(css(".warden"), "I can't see a way") and not tab.is_visible("Show me")
+}
+
+test "when he says in place of, the porter doesn't do both" {
+  by_hand = open_story(story_c())
+  click_all(by_hand, [
+    "Go back to here: Odile on the Footbridge",
+    "Edge around Ilse",
+    "Carry on as before",
+  ])
+  edged_around = saved_story(by_hand) else never
+  by_hand.close()
+
+  tab = open_story(story_c())
+  ask_the_warden(tab)
+  expect answer(tab) == [
+    "Forty years I've watched that trail. If I were Odile, I'd do one thing differently.",
+    "At 8:20 on the Footbridge, “Edge around Ilse” in place of “Climb over Ilse”.",
+    "Do that, and I promise you 1 delivered, 1 without a dent.",
+    "Ilse's stove would be out on the mountain, unharmed. Today it's out on the mountain with 1 dent.",
+  ]
+
+  tab.click("Show me")
+  expect saved_story(tab) == edged_around
 }
 
 test "after Show me, I can undo or keep the old climb, and the advice doesn't come back" {

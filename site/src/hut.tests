@@ -1,6 +1,6 @@
-import test_tabs { css, wait }
+import test_tabs { css, open_tab, wait }
 import ./browsing { click_all, open_hut, open_story, options, saved_story }
-import ./cases { spelled_out, story_a }
+import ./cases { spelled_out, story_a, story_c }
 import ./choices { Decision }
 import ./playing { lived, perfect_day, timetable }
 import ./porters { Porter }
@@ -190,4 +190,36 @@ test "a climb that's lived again from dawn can be carried on from its first ques
   book = tab.texts(css(".account"))
   click_all(tab, ["Live Odile's climb again", "Carry on as before", "Open the guest book"])
   expect tab.texts(css(".account")) == book
+}
+
+const edge_around_ilse = ["Go back to here: Odile on the Footbridge", "Edge around Ilse"]
+
+test "carrying on doesn't do what I went back to undo, even after a reload or in another tab" {
+  first = open_story(story_c())
+  expect first.texts(css("h1")) == ["1 of 5 delivered, 1 without a dent"]
+  expect first.has_text(css(".account[data-porter=odile]"), "I stepped lightly over Ilse")
+
+  click_all(first, edge_around_ilse)
+  if each(false, true) { first.reload() }
+  tab = if each(false, true) { open_tab("/") } else { first }
+  click_all(tab, ["Carry on as before", "Open the guest book"])
+  day = (saved_story(tab) else never).day()
+  expect timetable(day, :odile, :footbridge) == [
+    ("8:20", :toward(:ilse, :go_around)),
+    ("8:30", :cross(:stroll)),
+    ("8:40", :walk(:from_footbridge)),
+  ]
+  expect day.scene.walker(:ilse).dents == 0
+  expect tab.has_text(css(".account[data-porter=odile]"), "I went around Ilse")
+  expect not tab.has_text(css(".account[data-porter=odile]"), "I stepped lightly over Ilse")
+}
+
+test "undoing my answer lets the old choice stand again" {
+  tab = open_story(story_c())
+  book = tab.texts(css(".account"))
+  click_all(tab, edge_around_ilse)
+  click_all(tab, ["Undo", "Carry on as before", "Open the guest book"])
+  day = (saved_story(tab) else never).day()
+  expect timetable(day, :odile, :footbridge)[0] == ("8:20", :toward(:ilse, :climb_over))
+  expect day.log == story_c().day().log and tab.texts(css(".account")) == book
 }
