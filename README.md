@@ -47,8 +47,19 @@ It's written in Stet, whose pages are experimental. It has only been tried in Ch
    and count toward temperament, and recorded ones that weren't made are dropped.
 7. **A relived climb can be finished for you.** From any of its questions, "Carry on as before" has
    the porter act just as an earlier porter would with the old climb's recorded choices and
-   temperament, late gestures included. Each choice is added as yours, and Undo takes them back one
-   by one. A first climb doesn't offer it.
+   temperament, late gestures included, except for the choices that you've turned down. Each choice
+   is added as yours, and Undo takes them back one by one. A first climb doesn't offer it.
+   - Each question that you've answered in the new climb has an old answer, if anything in the old
+     climb's record was on offer then, late gestures included. It's the one that carrying on would
+     have repeated.
+   - If you answered otherwise, you've turned that choice down. Carrying on treats it as missing
+     from the record at that place, and so does the search for the old answer to your later
+     questions. Other recorded choices stand, even those that were on offer beside it, and so does
+     the same choice at another place.
+   - Temperament is still that of the whole old climb. So if a later question offers the choice
+     again, the porter may still improvise it, and you may still choose it.
+   - Undoing your answer undoes the turning down. A reload or another tab makes no difference.
+   - The warden and "Show me" go by the same rule, with one change or two.
 8. **The warden gives advice, unless the day is perfect.** Asking changes no choice, and he answers
    within three seconds.
    - He tries replacing each choice made that day with each other option that you'd be offered at
@@ -70,7 +81,8 @@ These must always hold:
 - The warden's promise comes true. "Show me" ends in just the day that he described, and it beats
   the old one.
 - Going back changes nothing that happened before that moment, and carrying on at once gives the
-  same day again.
+  same day again. So does carrying on after you've only answered as it would have.
+- Carrying on never repeats from the old record a choice that you've turned down at that place.
 - None of this changes another porter's recorded choices, or loses the old climb before you open
   the guest book.
 
@@ -207,7 +219,7 @@ It's all in site/src.
 | Files | What they have |
 |-|-|
 | mountain, porters, equipment, choices, clock | The world |
-| temperament, memory | How an earlier porter decides |
+| temperament, memory, turning_down | How an earlier porter decides, and one who carries on |
 | scene, cues, options, effects, meetings | One moment, whose turn it is, what they can do, and what that does |
 | day, accounts, story | The log, the five accounts, and the player's progress |
 | tally, warden, advice | How good a day is, the search for a better one, and the story that comes of it |

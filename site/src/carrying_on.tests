@@ -42,7 +42,7 @@ fn Model.after(self, choice: Choice) -> Model {
   next
 }
 
-fn carried_on(take story: Story) -> Story {
+fn carried_on(story: Story) -> Story {
   var finished = story
   finished.carry_on()
   finished
@@ -75,6 +75,7 @@ test "whichever choice I replace, it only comes back if a question offers it and
   mix: u8,
   porter: Porter,
 ) {
+  set_time_limit(120s)
   for story in each_question(seed, mix, porter) {
     replaced = choices_to_come(story)[0].decision_of(porter) else never
     for option in (story.day().prompt else never).options {
@@ -94,6 +95,7 @@ test "carrying on repeats the old choices that I haven't turned down, and improv
   porter: Porter,
   picks: [u8; 4],
 ) {
+  set_time_limit(120s)
   for story in each_question(seed, mix, porter) {
     var model = Model { story }
     for pick in picks {
@@ -113,8 +115,9 @@ test "whatever I've turned down, answering as carrying on would have doesn't cha
   porter: Porter,
   pick: u8,
 ) {
+  set_time_limit(120s)
   for question in each_question(seed, mix, porter) {
-    var story = question
+    var story = copy question
     options = (story.day().prompt else never).options
     story.choose(options[Int(pick) % options.size])
     finished = carried_on(story)

@@ -130,7 +130,7 @@ pub fn tell(records: Records, player: Porter?) -> Day {
     spec earlier = scene
     scene.now = scene.walker(porter).busy_until
     proof time_passes(log, earlier, scene)
-    match turn_for(scene, porter, records, player) {
+    match turn_for(scene, porter, records, records, player) {
       :does(deed) => enter(edit log, edit scene, porter, deed)
       :asks(prompt) => return Day { records, log, scene, prompt }
     }
@@ -142,11 +142,17 @@ pub fn tell(records: Records, player: Porter?) -> Day {
 // What's left of a day: its deeds, without the meetings, and the scene at night.
 pub data Remainder { deeds: List<Entry>, night: Scene }
 
-// Goes on from the middle of a day, with everyone left to their record. The warden does this
-// thousands of times just to see the night, so he can do without the deeds.
-pub fn play_out(start: Scene, records: Records, keeps_deeds: Bool = true) -> Remainder {
+// Goes on from the middle of a day, with everyone left to their record, of which they repeat just
+// what's in `standing`. The warden does this thousands of times just to see the night, so he can do
+// without the deeds.
+pub fn play_out(
+  start: Scene,
+  records: Records,
+  standing: Records,
+  keeps_deeds: Bool = true,
+) -> Remainder {
   proved require start.is_sound()
-  claim every entry in result.deeds { is_in_turn(entry) and is_faithful(entry, records) }
+  claim every entry in result.deeds { is_in_turn(entry) and keeps_to(entry, records, standing) }
   claim if keeps_deeds { leads_from(start, result.deeds, result.night) }
   claim result.night.is_night()
   claim terminates
@@ -160,7 +166,7 @@ pub fn play_out(start: Scene, records: Records, keeps_deeds: Bool = true) -> Rem
     spec earlier = scene
     spec so_far = deeds
     scene.now = scene.walker(porter).busy_until
-    :does(deed) = turn_for(scene, porter, records, none) else never
+    :does(deed) = turn_for(scene, porter, records, standing, none) else never
     spec entry = Entry { scene, porter, deed }
     if keeps_deeds { deeds.push(Entry { scene, porter, deed }) }
     perform(edit scene, porter, deed)
@@ -173,7 +179,13 @@ pub fn play_out(start: Scene, records: Records, keeps_deeds: Bool = true) -> Rem
 
 type Turn = does(Deed) | asks(Prompt)
 
-fn turn_for(scene: Scene, porter: Porter, records: Records, player: Porter?) -> Turn {
+fn turn_for(
+  scene: Scene,
+  porter: Porter,
+  records: Records,
+  standing: Records,
+  player: Porter?,
+) -> Turn {
   proved require scene.is_turn_of(porter) and scene.are_tools_in_hand() and scene.is_hut_the_end()
   proved require next_porter(scene) == porter
   claim if result is :does(deed) { is_in_turn(Entry { scene, porter, deed }) }
@@ -181,12 +193,12 @@ fn turn_for(scene: Scene, porter: Porter, records: Records, player: Porter?) -> 
     entry = Entry { scene, porter, deed }
     deed is not :met(_)
       and is_due(entry)
-      and is_faithful(entry, records)
-      and (porter != player or not entry.is_improvised(records))
+      and keeps_to(entry, records, standing)
+      and (porter != player or not entry.is_improvised(standing))
   }
 
   claim if result is :asks(prompt) {
-    prompt.porter == player and has_to_ask(scene, records, prompt)
+    prompt.porter == player and has_to_ask(scene, standing, prompt)
   }
 
   match cue_for(scene, porter) {
@@ -195,13 +207,13 @@ fn turn_for(scene: Scene, porter: Porter, records: Records, player: Porter?) -> 
     :camp => :does(:camped)
     :ask(topic) => {
       place = scene.walker(porter).place
-      record = record_of(records, porter)
-      options = on_offer(scene, porter, topic, record)
-      if porter == player and recall(record, place, options) is none {
+      to_repeat = record_of(standing, porter)
+      options = on_offer(scene, porter, topic, to_repeat)
+      if porter == player and recall(to_repeat, place, options) is none {
         return :asks(Prompt { porter, place, topic, options })
       }
 
-      choice = decide(record, place, options)
+      choice = decide(record_of(records, porter), to_repeat, place, options)
       :does(:chose(topic_of(choice), choice))
     }
   }
@@ -287,15 +299,21 @@ fn meetings_on_arrival(scene: Scene, porter: Porter) -> List<Entry> {
 
 // Each choice in the log follows the rule, among the options that its scene really offered.
 pub spec fn is_faithful(entry: Entry, records: Records) -> Bool {
+  keeps_to(entry, records, records)
+}
+
+// The same, where only the recorded choices that are in `standing` are there to be repeated.
+pub spec fn keeps_to(entry: Entry, records: Records, standing: Records) -> Bool {
   opaque
   :chose(_, choice) = entry.deed else return true
   :ask(topic) = cue_for(entry.scene, entry.porter) else return false
-  record = record_of(records, entry.porter)
-  on_offer(entry.scene, entry.porter, topic, record) returns _
+  to_repeat = record_of(standing, entry.porter)
+  on_offer(entry.scene, entry.porter, topic, to_repeat) returns _
     and is_in_character(
-      record,
+      record_of(records, entry.porter),
+      to_repeat,
       entry.place(),
-      on_offer(entry.scene, entry.porter, topic, record),
+      on_offer(entry.scene, entry.porter, topic, to_repeat),
       choice,
     )
 }

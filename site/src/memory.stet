@@ -4,15 +4,17 @@ import ./mountain { Place }
 import ./temperament { conduct, temperament }
 
 // The rule of the game: repeat a recorded choice whenever one is still possible, and otherwise take
-// the option that's closest to past conduct.
+// the option that's closest to past conduct. `standing` is the record without any choices that the
+// player has turned down. Those aren't repeated, but they're still part of the porter's past.
 pub spec fn is_in_character(
   record: [Decision],
+  standing: [Decision],
   place: Place,
   options: [Choice],
   choice: Choice,
 ) -> Bool {
-  if can_repeat(record, place, options) {
-    is_earliest_possible(record, place, options, choice)
+  if can_repeat(standing, place, options) {
+    is_earliest_possible(standing, place, options, choice)
   } else {
     is_first_closest(record, options, choice)
   }
@@ -50,14 +52,14 @@ pub fn recall(record: [Decision], place: Place, options: [Choice]) -> Choice? {
 }
 
 // Of two options that are equally close, this takes the first.
-pub fn decide(record: [Decision], place: Place, options: [Choice]) -> Choice {
+pub fn decide(record: [Decision], standing: [Decision], place: Place, options: [Choice]) -> Choice {
   require options.size > 0
-  claim is_in_character(record, place, options, result)
+  claim is_in_character(record, standing, place, options, result)
 
   // Whatever the record holds, nobody does what can't be done.
   claim options.has(result)
 
-  if recall(record, place, options) is some(recorded) { return recorded }
+  if recall(standing, place, options) is some(recorded) { return recorded }
 
   past = temperament(record)
   options.min_by(option => past.distance_to(option)) else never
@@ -65,8 +67,15 @@ pub fn decide(record: [Decision], place: Place, options: [Choice]) -> Choice {
 
 // Whatever the sums come to, the player should recognize the porter. One who was only ever kind
 // never does a selfish thing when there's a kind one to do.
-pub proof fn stays_kind(record: [Decision], place: Place, options: [Choice], choice: Choice) {
-  require is_in_character(record, place, options, choice)
+pub proof fn stays_kind(
+  record: [Decision],
+  standing: [Decision],
+  place: Place,
+  options: [Choice],
+  choice: Choice,
+) {
+  require is_in_character(record, standing, place, options, choice)
+  require every decision in standing { record.has(decision) }
   require any decision in record { conduct(decision.choice).kindness > 0 }
   require every decision in record { conduct(decision.choice).kindness >= 0 }
   require any option in options { conduct(option).kindness > 0 }
@@ -76,8 +85,15 @@ pub proof fn stays_kind(record: [Decision], place: Place, options: [Choice], cho
 }
 
 // One who was only ever careful never dents their load when there's a careful way.
-pub proof fn stays_careful(record: [Decision], place: Place, options: [Choice], choice: Choice) {
-  require is_in_character(record, place, options, choice)
+pub proof fn stays_careful(
+  record: [Decision],
+  standing: [Decision],
+  place: Place,
+  options: [Choice],
+  choice: Choice,
+) {
+  require is_in_character(record, standing, place, options, choice)
+  require every decision in standing { record.has(decision) }
   require any decision in record { conduct(decision.choice).daring < 0 }
   require every decision in record { conduct(decision.choice).daring <= 0 }
   require options.has(:cross(:creep)) or options.has(:wait_for_help)

@@ -75,13 +75,14 @@ pub proof fn carries_on(
   begun: Records,
   rest: Remainder,
   as_before: Records,
+  standing: Records,
   before: Records,
   records: Records,
   player: Porter,
 ) {
   require seen == tell(begun, player)
     and seen.scene.is_sound()
-    and rest == play_out(seen.scene, as_before)
+    and rest == play_out(seen.scene, as_before, standing)
   require differ_only_in(begun, as_before, player) and differ_only_in(begun, records, player)
   require record_of(as_before, player) == record_of(before, player)
   require record_of(records, player)

@@ -6,6 +6,7 @@ import ./day { Day, Entry, Records, choices_made, play_out, record_of, tell }
 import ./mountain { Place }
 import ./porters { Porter, porter_count }
 import ./retelling { carries_on, goes_back, is_carried_on }
+import ./turning_down { still_standing }
 
 // `before` has the records as they stood when the player began this climb.
 pub type Story {
@@ -138,7 +139,8 @@ pub fn first_choice_at(log: [Entry], porter: Porter, place: Place) -> Int? {
   log.find_where(entry => entry.decision_of(porter)?.place == place)
 }
 
-// Finishes a relived climb as an earlier porter would, going by the old climb's record.
+// Finishes a relived climb as an earlier porter would, going by the old climb's record, but without
+// repeating the choices that the player has turned down.
 pub fn Story.carry_on(edit self) {
   spec seen = (old self).day()
   claim leaves_others_alone(old self, self)
@@ -161,9 +163,11 @@ pub fn Story.carry_on(edit self) {
 
   var as_before = copy @records
   as_before[Int(player)] = @before[Int(player)]
-  rest = play_out(so_far.scene, as_before)
+  var standing = copy @records
+  standing[Int(player)] = still_standing(@before[Int(player)], so_far.log, player)
+  rest = play_out(so_far.scene, as_before, standing)
   @records[Int(player)] = choices_made(so_far.log, player) + choices_made(rest.deeds, player)
-  proof carries_on(so_far, old @records, rest, as_before, @before, @records, player)
+  proof carries_on(so_far, old @records, rest, as_before, standing, @before, @records, player)
 }
 
 pub fn Story.keep_old_climb(edit self) {

@@ -1,7 +1,4 @@
 import ./cases { answer, story_c }
-import ./cues { cue_for }
-import ./memory { decide }
-import ./options { on_offer }
 import ./playing {
   decisions, ending, improvised, kind_berta, lived, patchworks, perfect_day, played, timetable,
   with_a_late_gesture,
@@ -134,14 +131,13 @@ test "going back and carrying on at once gives the same day again" (seed: u64, m
   }
 }
 
-test "a porter who carries on acts as an earlier one would, and Undo goes back a choice at a time" (
+test "carrying on keeps the day so far, and Undo goes back a choice at a time" (
   seed: u64,
   mix: u8,
   porter: Porter,
   picks: [u8; 8],
 ) {
   told = patchwork(seed, mix)
-  old_climb = told.records[Int(porter)]
   var story = copy told
   story.relive(porter)
   for pick in picks {
@@ -153,12 +149,8 @@ test "a porter who carries on acts as an earlier one would, and Undo goes back a
     expect day.prompt is none and day.log[..seen.log.size] == seen.log
 
     for entry in reverse day.log[seen.log.size..] {
-      :chose(_, choice) = entry.deed else continue
-      if entry.porter != porter { continue }
+      if entry.decision_of(porter) is none { continue }
 
-      :ask(topic) = cue_for(entry.scene, porter) else never
-      expect choice
-        == decide(old_climb, entry.place(), on_offer(entry.scene, porter, topic, old_climb))
       finished.undo()
       expect finished.day().scene == entry.scene
     }

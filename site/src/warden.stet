@@ -8,24 +8,31 @@ import ./options { options_for }
 import ./porters { Porter }
 import ./scene { Scene }
 import ./tally { Tally, tally }
+import ./turning_down { after_answering }
 
 // `position` is how many choices the porter makes before this one.
 pub data Change { key position: Int, place: Place, time: Int, from: Choice, to: Choice }
 
-// Some changes to one climb, and the scene just after the last of them.
-pub type Plan { pub readonly porter: Porter, pub readonly changes: List<Change>, scene: Scene }
+// Some changes to one climb, the scene just after the last of them, and the records without the
+// choices that they turn down.
+pub type Plan {
+  pub readonly porter: Porter,
+  pub readonly changes: List<Change>,
+  scene: Scene,
+  standing: Records,
+}
   claim @scene.is_sound()
 
 pub fn best_plan(records: Records) -> Plan? {
   day = tell(records, none)
   var best = Best { tally: tally(day.scene) }
-  singles = Porter.all.flat_map(porter => with_one_more([], choices_of(porter, day.log)))
+  singles = Porter.all.flat_map(porter => with_one_more([], records, choices_of(porter, day.log)))
   best.weigh(singles, records)
   if best.plan is not none { return best.plan }
 
   for single in singles {
-    later = choices_of(single.porter, play_out(single.scene, records).deeds)
-    best.weigh(with_one_more(single.changes, later), records)
+    later = choices_of(single.porter, play_out(single.scene, records, single.standing).deeds)
+    best.weigh(with_one_more(single.changes, single.standing, later), records)
   }
 
   best.plan
@@ -41,14 +48,14 @@ type Best { tally: Tally, plan: Plan? = none }
 // Plans are weighed in the order that settles ties, so one that only does as well is passed over.
 fn Best.weigh(edit self, plans: [Plan], records: Records) {
   for plan in plans {
-    outcome = tally(play_out(plan.scene, records, keeps_deeds: false).night)
+    outcome = tally(play_out(plan.scene, records, plan.standing, keeps_deeds: false).night)
     if outcome.beats(@tally) { self = Best { tally: outcome, plan } }
   }
 }
 
 // Each way to change one of the choices that a porter makes after these changes, the earliest
 // first.
-fn with_one_more(changes: [Change], choices: [Entry]) -> List<Plan> {
+fn with_one_more(changes: [Change], standing: Records, choices: [Entry]) -> List<Plan> {
   proved require every entry in choices { entry.deed is :chose(_, _) and is_in_turn(entry) }
 
   first_position = if changes.last() is some(last) { last.position + 1 } else { 0 }
@@ -70,7 +77,10 @@ fn with_one_more(changes: [Change], choices: [Entry]) -> List<Plan> {
         to: option,
       }
 
-      plans.push(Plan { porter: entry.porter, changes: changes + [change], scene })
+      var left = standing
+      left[Int(entry.porter)] =
+        after_answering(standing[Int(entry.porter)], entry.scene, entry.porter, option)
+      plans.push(Plan { porter: entry.porter, changes: changes + [change], scene, standing: left })
     }
   }
 
