@@ -152,7 +152,11 @@ pub fn play_out(
   keeps_deeds: Bool = true,
 ) -> Remainder {
   proved require start.is_sound()
-  claim every entry in result.deeds { is_in_turn(entry) and keeps_to(entry, records, standing) }
+  claim every entry in result.deeds {
+    is_in_turn(entry)
+      and keeps_to(entry, record_of(records, entry.porter), record_of(standing, entry.porter))
+  }
+
   claim if keeps_deeds { leads_from(start, result.deeds, result.night) }
   claim result.night.is_night()
   claim terminates
@@ -193,7 +197,7 @@ fn turn_for(
     entry = Entry { scene, porter, deed }
     deed is not :met(_)
       and is_due(entry)
-      and keeps_to(entry, records, standing)
+      and keeps_to(entry, record_of(records, porter), record_of(standing, porter))
       and (porter != player or not entry.is_improvised(standing))
   }
 
@@ -299,21 +303,20 @@ fn meetings_on_arrival(scene: Scene, porter: Porter) -> List<Entry> {
 
 // Each choice in the log follows the rule, among the options that its scene really offered.
 pub spec fn is_faithful(entry: Entry, records: Records) -> Bool {
-  keeps_to(entry, records, records)
+  keeps_to(entry, record_of(records, entry.porter), record_of(records, entry.porter))
 }
 
 // The same, where only the recorded choices that are in `standing` are there to be repeated.
-pub spec fn keeps_to(entry: Entry, records: Records, standing: Records) -> Bool {
+pub spec fn keeps_to(entry: Entry, record: [Decision], standing: [Decision]) -> Bool {
   opaque
   :chose(_, choice) = entry.deed else return true
   :ask(topic) = cue_for(entry.scene, entry.porter) else return false
-  to_repeat = record_of(standing, entry.porter)
-  on_offer(entry.scene, entry.porter, topic, to_repeat) returns _
+  on_offer(entry.scene, entry.porter, topic, standing) returns _
     and is_in_character(
-      record_of(records, entry.porter),
-      to_repeat,
+      record,
+      standing,
       entry.place(),
-      on_offer(entry.scene, entry.porter, topic, to_repeat),
+      on_offer(entry.scene, entry.porter, topic, standing),
       choice,
     )
 }

@@ -81,7 +81,18 @@ pub proof fn stays_kind(
   require any option in options { conduct(option).kindness > 0 }
   claim conduct(choice).kindness >= 0
 
-  prove temperament(record).kindness >= 50
+  is_kind_on_average(record)
+}
+
+proof fn is_kind_on_average(record: [Decision]) {
+  require any decision in record { conduct(decision.choice).kindness > 0 }
+  require every decision in record { conduct(decision.choice).kindness >= 0 }
+  claim temperament(record).kindness >= 50
+
+  // Each kind choice scores at least 50.
+  count = record.count(made => conduct(made.choice).kindness != 0)
+  prove count > 0
+  prove record.sum(made => Int(conduct(made.choice).kindness)) >= 50 * count
 }
 
 // One who was only ever careful never dents their load when there's a careful way.

@@ -6,7 +6,7 @@ import ./courses {
   are_alike, course_is_unbroken, course_of, decisions_in, is_cast, is_in_turn, joins_up,
 }
 import ./cues { cue_for, next_porter }
-import ./day { Day, Entry, Records, Remainder, is_faithful, play_out, record_of, tell }
+import ./day { Day, Entry, Records, Remainder, is_faithful, keeps_to, play_out, record_of, tell }
 import ./memory { can_repeat, is_in_character }
 import ./mountain { Place }
 import ./options { on_offer }
@@ -15,6 +15,7 @@ import ./possibilities { is_possible }
 import ./repeats { is_not_possible_again }
 import ./scene { Scene }
 import ./story { Story, first_choice_at }
+import ./turning_down { nothing_is_turned_down, still_standing }
 
 // Going back and carrying on at once gives the same day again. Nothing calls this, since its claim
 // is the point.
@@ -32,6 +33,41 @@ pub fn comes_out_the_same(told: Story, porter: Porter, place: Place) -> ProofOnl
     tells(today, told.records, none)
     tells(again, story.records, porter)
     prove course_of(seen.log).is_prefix_of(course_of(today.log))
+    prove every entry in course_of(seen.log) { is_faithful(entry, told.records) }
+    nothing_is_turned_down(record_of(told.records, porter), seen.log, porter)
+    prove every entry in course_of(again.log) { is_faithful(entry, told.records) }
+    are_one_day(course_of(today.log), today.scene, course_of(again.log), again.scene, told.records)
+  }
+
+  proof_only(course_of(again.log) == course_of(today.log) and are_alike(again.scene, today.scene))
+}
+
+// So does carrying on later, if each answer so far is the one that it would have given.
+pub fn comes_out_as_before(relived: Story, told: Story, porter: Porter) -> ProofOnly<Bool> {
+  proved require told.is_told() and relived.is_reliving_of(told, porter)
+  claim if every entry in relived.day().log {
+    entry.porter != porter or is_faithful(entry, told.records)
+  } {
+    result
+  }
+
+  today = told.day()
+  seen = relived.day()
+  var story = copy relived
+  story.carry_on()
+  again = story.day()
+  proof if every entry in seen.log { entry.porter != porter or is_faithful(entry, told.records) } {
+    tells(today, told.records, none)
+    tells(seen, relived.records, porter)
+    tells(again, story.records, porter)
+    nothing_is_turned_down(record_of(told.records, porter), seen.log, porter)
+    prove every entry in course_of(seen.log) { is_faithful(entry, told.records) }
+    if seen.prompt is none {
+      prove again == seen
+    } else {
+      prove is_carried_on(seen, again, porter, record_of(told.records, porter))
+    }
+
     prove every entry in course_of(again.log) { is_faithful(entry, told.records) }
     are_one_day(course_of(today.log), today.scene, course_of(again.log), again.scene, told.records)
   }
@@ -62,12 +98,14 @@ pub proof fn goes_back(today: Day, told: Records, records: Records, player: Port
   }
 }
 
-// `day` keeps all that was seen, and goes on until night with the player keeping to the old record.
-pub spec fn is_carried_on(seen: Day, day: Day, player: Porter, before: Records) -> Bool {
+// `day` keeps all that was seen, and goes on until night with the player keeping to what still
+// stands of the old climb.
+pub spec fn is_carried_on(seen: Day, day: Day, player: Porter, old_climb: [Decision]) -> Bool {
   (past, course) = (course_of(seen.log), course_of(day.log))
-  day.prompt is none
-    and past.is_prefix_of(course)
-    and every entry in course[past.size..] { entry.porter != player or is_faithful(entry, before) }
+  standing = still_standing(old_climb, seen.log, player)
+  day.prompt is none and past.is_prefix_of(course) and every entry in course[past.size..] {
+    entry.porter != player or keeps_to(entry, old_climb, standing)
+  }
 }
 
 pub proof fn carries_on(
@@ -76,7 +114,6 @@ pub proof fn carries_on(
   rest: Remainder,
   as_before: Records,
   standing: Records,
-  before: Records,
   records: Records,
   player: Porter,
 ) {
@@ -84,11 +121,13 @@ pub proof fn carries_on(
     and seen.scene.is_sound()
     and rest == play_out(seen.scene, as_before, standing)
   require differ_only_in(begun, as_before, player) and differ_only_in(begun, records, player)
-  require record_of(as_before, player) == record_of(before, player)
+  require differ_only_in(begun, standing, player)
+  require record_of(standing, player)
+    == still_standing(record_of(as_before, player), seen.log, player)
   require record_of(records, player)
     == decisions_in(seen.log, player) + decisions_in(rest.deeds, player)
   claim if tell(records, player) returns day {
-    is_carried_on(seen, day, player, before)
+    is_carried_on(seen, day, player, record_of(as_before, player))
       and record_of(records, player) == decisions_in(day.log, player)
   }
 

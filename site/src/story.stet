@@ -153,7 +153,7 @@ pub fn Story.carry_on(edit self) {
       and @is_reliving()
       and seen.prompt is not none
       and @day() returns day {
-    is_carried_on(seen, day, player, @before)
+    is_carried_on(seen, day, player, record_of(@before, player))
       and record_of(@records, player) == decisions_in(day.log, player)
   }
 
@@ -167,7 +167,7 @@ pub fn Story.carry_on(edit self) {
   standing[Int(player)] = still_standing(@before[Int(player)], so_far.log, player)
   rest = play_out(so_far.scene, as_before, standing)
   @records[Int(player)] = choices_made(so_far.log, player) + choices_made(rest.deeds, player)
-  proof carries_on(so_far, old @records, rest, as_before, standing, @before, @records, player)
+  proof carries_on(so_far, old @records, rest, as_before, standing, @records, player)
 }
 
 pub fn Story.keep_old_climb(edit self) {
