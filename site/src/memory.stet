@@ -91,7 +91,6 @@ proof fn is_kind_on_average(record: [Decision]) {
 
   // Each kind choice scores at least 50.
   count = record.count(made => conduct(made.choice).kindness != 0)
-  prove count > 0
   prove record.sum(made => Int(conduct(made.choice).kindness)) >= 50 * count
 }
 

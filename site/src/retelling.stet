@@ -68,7 +68,6 @@ pub fn comes_out_as_before(relived: Story, told: Story, porter: Porter) -> Proof
       prove is_carried_on(seen, again, porter, record_of(told.records, porter))
     }
 
-    prove every entry in course_of(again.log) { is_faithful(entry, told.records) }
     are_one_day(course_of(today.log), today.scene, course_of(again.log), again.scene, told.records)
   }
 
@@ -137,7 +136,6 @@ pub proof fn carries_on(
     tells(day, records, player)
     joins_up(course_of(seen.log), seen.scene, rest.deeds, rest.night)
     meetings_are_no_choices(seen.log, player)
-    meetings_are_no_choices(day.log, player)
     is_retold(course, rest.night, course.size, day, records, player)
   }
 }

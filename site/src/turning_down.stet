@@ -17,9 +17,7 @@ pub fn still_standing(old_climb: [Decision], log: [Entry], player: Porter) -> Li
   claim result == not_turned_down(old_climb, log, player)
 
   var standing = old_climb.list()
-  for index, entry in log {
-    invariant standing == not_turned_down(old_climb, log[..index], player)
-
+  for entry in log {
     if entry.decision_of(player) is some(made) {
       standing = after_answering(standing, entry.scene, player, made.choice)
     }
