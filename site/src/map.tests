@@ -1,5 +1,6 @@
-import test_tabs { css, open_tab, wait }
-import ./browsing { begin, click_all, options, wedge_berta }
+import test_tabs { BrowserTab, css, open_tab, wait }
+import ./browsing { begin, click_all, open_story, options, wedge_berta }
+import ./cases { story_a }
 
 with test_tabs
 
@@ -72,4 +73,29 @@ test "between climbs the day runs backward, and then the next porter is asked" {
   expect tab.count(css(".figure.stuck")) == 0
   expect options(tab)
     == ["Take the blanket", "Take the crampons", "Take nothing", "Sit for a while"]
+}
+
+const desktop_and_phone = [(1280, 800), (360, 740)]
+
+// The pointer can't be put on a point of some words if anything is drawn over them there.
+fn point_all_over(tab: BrowserTab, words: Str) {
+  box = tab.bounding_box(words)
+  for step in 1..10 {
+    tab.point_at(words, box.width * F64(step) / 10.0, box.height / 2.0)
+  }
+}
+
+test "porters who are bound for the Larch Wood hide neither its sign nor its warning" {
+  set_time_limit(120s)
+  tab = open_story(story_a())
+  click_all(tab, ["Go back to here: Berta at the Dairy"])
+  for name in ["ilse", "matteo", "odile"] {
+    expect tab.has_text(css(".roster [data-porter={name}]"), "bound for the Larch Wood")
+  }
+
+  for (width, height) in desktop_and_phone {
+    tab.resize(width, height)
+    point_all_over(tab, css("[data-place=larches] .name", text: "Larch Wood"))
+    point_all_over(tab, css("[data-place=larches] .fit text", text: "awkward"))
+  }
 }
