@@ -1,6 +1,7 @@
-import test_tabs { BrowserTab, css, open_tab, wait }
+import test_tabs { BoundingBox, BrowserTab, css, open_tab, wait }
 import ./browsing { begin, click_all, open_story, options, wedge_berta }
 import ./cases { story_a }
+import ./mountain { Place }
 
 with test_tabs
 
@@ -97,5 +98,33 @@ test "porters who are bound for the Larch Wood hide neither its sign nor its war
     tab.resize(width, height)
     point_all_over(tab, css("[data-place=larches] .name", text: "Larch Wood"))
     point_all_over(tab, css("[data-place=larches] .fit text", text: "awkward"))
+  }
+}
+
+// Points at the middle of each part of these words that a porter overlaps.
+fn point_past_porters(tab: BrowserTab, words: Str, porters: [BoundingBox]) {
+  box = tab.bounding_box(words)
+  for porter in porters.filter(porter => porter.overlaps(box)) {
+    from = max(porter.x - box.x, 0.0)
+    to = min(porter.x + porter.width - box.x, box.width)
+    tab.point_at(words, (from + to) / 2.0, box.height / 2.0)
+  }
+}
+
+test "wherever the porters are at a question, every sign and warning can be read" {
+  set_time_limit(120s)
+  tab = open_story(story_a())
+  (width, height) = desktop_and_phone[each(0..2)]
+  tab.resize(width, height)
+  click_all(tab, ["Live {each("Berta", "Odile")}'s climb again", "Carry on as before"])
+  while not tab.is_disabled("Undo") {
+    tab.click("Undo")
+    porters = tab.bounding_boxes(css(".figure"))
+    for place in Place.all {
+      point_past_porters(tab, css("[data-place={place.name}] .name"), porters)
+      if place.is_obstacle {
+        point_past_porters(tab, css("[data-place={place.name}] .fit text"), porters)
+      }
+    }
   }
 }
