@@ -210,6 +210,7 @@ to catch each. It takes a few minutes, so run it by hand after changing the rule
   He names a porter whose load stays on the mountain too, if its dents would change.
 - In a climb that was saved under earlier rules, carrying on drops the recorded choices that haven't
   been made, as going back does.
+- Every sign is drawn in front of the porters, so one who passes it is partly hidden for a while.
 - An open tab that finds a save which it can't read goes to the first screen, as a new one would.
 
 ## The code

@@ -32,7 +32,7 @@ table bends(trail: Trail) -> List<Point> {
   :from_footbridge => [point(420.0, 616.0), point(520.0, 645.0), point(600.0, 668.0)]
   :to_gully        => [point(600.0, 610.0), point(645.0, 578.0), point(470.0, 548.0)]
   :from_gully      => [point(462.0, 408.0), point(520.0, 378.0)]
-  :to_larches      => [point(830.0, 678.0), point(935.0, 630.0), point(845.0, 592.0), point(940.0, 552.0)]
+  :to_larches      => [point(800.0, 688.0), point(900.0, 692.0), point(958.0, 660.0), point(958.0, 545.0), point(925.0, 520.0)]
   :from_larches    => [point(770.0, 488.0), point(880.0, 425.0), point(730.0, 400.0)]
   :to_ridge        => [point(470.0, 330.0), point(300.0, 340.0), point(345.0, 305.0), point(285.0, 285.0), point(315.0, 244.0)]
   :from_ridge      => [point(402.0, 234.0), point(452.0, 188.0), point(490.0, 148.0)]

@@ -33,9 +33,6 @@ pub view MountainMap(scene: Scene, time: F64, player: Porter?, close_up: Place? 
     <Ferry point={ferry_position(scene, time)}/>
     <Nightfall time={time}/>
     <Lights opacity={darkness(time)}/>
-    for place in Place.all {
-      <Signpost place={place} gear={scene.kit.held_by(:place(place))} player={player}/>
-    }
     for position in positions(scene, time) {
       <Figure
         position={position}
@@ -43,6 +40,10 @@ pub view MountainMap(scene: Scene, time: F64, player: Porter?, close_up: Place? 
         is_player={position.porter == player}
         lamplight={if scene.kit.holds(position.porter, :lantern) { darkness(time) } else { 0.0 }}
       />
+    }
+    // The signs come last, so that porters pass behind them.
+    for place in Place.all {
+      <Signpost place={place} gear={scene.kit.held_by(:place(place))} player={player}/>
     }
   </svg>
 }

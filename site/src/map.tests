@@ -1,4 +1,4 @@
-import test_tabs { BoundingBox, BrowserTab, css, open_tab, wait }
+import test_tabs { BrowserTab, css, open_tab, wait }
 import ./browsing { begin, click_all, open_story, options, wedge_berta }
 import ./cases { story_a }
 import ./mountain { Place }
@@ -101,14 +101,22 @@ test "porters who are bound for the Larch Wood hide neither its sign nor its war
   }
 }
 
-// Points at the middle of each part of these words that a porter overlaps.
-fn point_past_porters(tab: BrowserTab, words: Str, porters: [BoundingBox]) {
-  box = tab.bounding_box(words)
-  for porter in porters.filter(porter => porter.overlaps(box)) {
-    from = max(porter.x - box.x, 0.0)
-    to = min(porter.x + porter.width - box.x, box.width)
-    tab.point_at(words, (from + to) / 2.0, box.height / 2.0)
+// Points at some words on each of these places' signs wherever a porter overlaps them, and says how
+// often that was.
+fn point_past_porters(tab: BrowserTab, places: [Place], words: Str) -> Int {
+  porters = tab.bounding_boxes(css(".figure"))
+  var overlaps = 0
+  for index, box in tab.bounding_boxes(css(".signpost {words}")) {
+    for porter in porters.filter(porter => porter.overlaps(box)) {
+      from = max(porter.x - box.x, 0.0)
+      to = min(porter.x + porter.width - box.x, box.width)
+      target = css("[data-place={places[index].name}] {words}")
+      tab.point_at(target, (from + to) / 2.0, box.height / 2.0)
+      overlaps += 1
+    }
   }
+
+  overlaps
 }
 
 test "wherever the porters are at a question, every sign and warning can be read" {
@@ -117,14 +125,12 @@ test "wherever the porters are at a question, every sign and warning can be read
   (width, height) = desktop_and_phone[each(0..2)]
   tab.resize(width, height)
   click_all(tab, ["Live {each("Berta", "Odile")}'s climb again", "Carry on as before"])
+  var overlaps = 0
   while not tab.is_disabled("Undo") {
     tab.click("Undo")
-    porters = tab.bounding_boxes(css(".figure"))
-    for place in Place.all {
-      point_past_porters(tab, css("[data-place={place.name}] .name"), porters)
-      if place.is_obstacle {
-        point_past_porters(tab, css("[data-place={place.name}] .fit text"), porters)
-      }
-    }
+    overlaps += point_past_porters(tab, Place.all, ".name")
+    overlaps += point_past_porters(tab, Place.all.filter(place => place.is_obstacle), ".fit text")
   }
+
+  expect overlaps > 0
 }
