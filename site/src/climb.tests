@@ -1,5 +1,6 @@
-import test_tabs { css, open_tab, wait }
+import test_tabs { BrowserTab, css, open_tab, wait }
 import ./browsing { begin, click_all, follow_berta, open_story, options, wedge_berta }
+import ./cases { story_a }
 import ./playing { anselm_by_lantern, benighted_berta, late_anselm, played }
 
 with test_tabs
@@ -136,4 +137,15 @@ test "a porter who's stuck for the night can be wished good night, which isn't s
   expect tab.texts(css(".roster .trait")) == traits_before
   expect tab.texts(css(".watch time")) == ["19:10"]
   expect options(tab) == ["Inch along", "Take it at a run"]
+}
+
+fn heading(tab: BrowserTab) -> List<Text> { tab.texts(css(".climb header .eyebrow")) }
+
+test "a climb that I've gone back into isn't headed as if the story had begun again" {
+  tab = open_story(story_a())
+  click_all(tab, ["Go back to here: Berta at the Dairy"])
+  expect heading(tab) == ["Living it again"]
+
+  click_all(tab, ["Start a new story", "Tear them out", "Pick up the sofa"])
+  expect heading(tab) == ["Climb 1 of 5"]
 }
