@@ -1,7 +1,7 @@
 import test_tabs { BrowserTab, css, open_tab, wait }
 import ./browsing { begin, click_all, follow_berta, open_story, options, wedge_berta }
 import ./cases { story_a }
-import ./playing { anselm_by_lantern, benighted_berta, late_anselm, played }
+import ./playing { anselm_by_lantern, benighted_berta, late_anselm, perfect_day, played }
 
 with test_tabs
 
@@ -148,4 +148,17 @@ test "a climb that I've gone back into isn't headed as if the story had begun ag
 
   click_all(tab, ["Start a new story", "Tear them out", "Pick up the sofa"])
   expect heading(tab) == ["Climb 1 of 5"]
+}
+
+test "each first climb is numbered, and no relived one is, from its start to its evening" {
+  index = each(0..5)
+  first = open_story(played(perfect_day[..index]))
+  expect heading(first) == ["Climb {index + 1} of 5"]
+  first.close()
+
+  tab = open_story(played(perfect_day))
+  for button in ["Live {Porter.all[index].title}'s climb again", "Carry on as before"] {
+    click_all(tab, [button])
+    expect heading(tab) == ["Living it again"]
+  }
 }
