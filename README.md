@@ -8,10 +8,10 @@ of the one day.
 
 Click an option, or press its number. U takes a choice back, and S skips a walk. The aim is to get
 all five loads up without a dent, which can be done. From the guest book you can live any climb
-again, from dawn or from any place on the way, while the other four repeat theirs. C carries on as
-before from there, and the warden will tell you what to change. The story is saved in your browser,
-and its tabs share it. In a tab that has missed another's save, your next move only brings it up to
-date.
+again, from dawn or from any place on the way, while the other four repeat theirs. Such a climb is
+headed "Living it again". C carries on as before from there, and the warden will tell you what to
+change. The story is saved in your browser, and its tabs share it. In a tab that has missed
+another's save, your next move only brings it up to date.
 
     stet run --watch    # serves the page, and prints its address
     stet test           # runs the tests

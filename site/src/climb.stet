@@ -16,7 +16,13 @@ import ./wording { advice, cost, label, situation, status, traits }
 pub view Climb(player: Porter) {
   <div class="climb" style.--porter={player.color}>
     <header>
-      <p class="eyebrow">"Climb {Int(player) + 1} of {porter_count}"</p>
+      <p class="eyebrow">
+        if game.current.is_reliving() {
+          "Living it again"
+        } else {
+          "Climb {Int(player) + 1} of {porter_count}"
+        }
+      </p>
       <Controls/>
       <h2>"{player.title} and the {player.load.name}"</h2>
     </header>
