@@ -98,6 +98,19 @@ MISTAKES = [
     ("Show me writes over another tab's story", "game",
      "if change_story(advice.today, it", "@saved.read_again()\n  if change_story(@current, it",
      "test consultation"),
+    ("the warden repeats the choice that he replaces", "warden",
+     "records, plan.standing, keeps_deeds", "records, records, keeps_deeds", "test consultation"),
+    ("the warden's second change forgets what the first turned down", "warden",
+     "with_one_more(single.changes, single.standing, later)",
+     "with_one_more(single.changes, records, later)", "test advice"),
+    ("the warden looks for a second change in a day that repeats the first's old choice", "warden",
+     "play_out(single.scene, records, single.standing)", "play_out(single.scene, records, records)",
+     "test advice"),
+    ("porters are drawn over the signs", "map",
+     "player={player}/> } </svg>",
+     "player={player}/>\n    }\n    for position in positions(scene, time) {\n      <Figure position={position}"
+     " walker={scene.walker(position.porter)} is_player={false} lamplight={0.0}/>\n    }\n  </svg>",
+     "test map"),
 
     # The proofs have to catch these with no help from a test.
     ("the latest choice is repeated first", "memory",
@@ -144,6 +157,17 @@ MISTAKES = [
     ("carrying on goes by the new climb", "story",
      "as_before[Int(player)] = @before[Int(player)]", "as_before[Int(player)] = @records[Int(player)]",
      "prove site/src/story.stet"),
+    ("carrying on repeats what was turned down", "story",
+     "= still_standing(@before[Int(player)], so_far.log, player)", "= @before[Int(player)]",
+     "prove site/src/story.stet"),
+    ("a choice is turned down at every place", "turning_down",
+     "recorded.place != place or recorded.choice", "recorded.choice", "prove after_answering"),
+    ("a late gesture is never the old answer", "turning_down",
+     "on_offer(scene, player, topic, standing)", "on_offer(scene, player, topic, [])",
+     "prove after_answering"),
+    ("a choice that's turned down drops out of the temperament", "memory",
+     "past = temperament(record) options.min_by", "past = temperament(standing)\n  options.min_by",
+     "prove decide"),
     ("more dents beat fewer", "tally",
      "(@delivered, @perfect, other.dents) > (other.delivered, other.perfect, @dents)",
      "(@delivered, @perfect, @dents) > (other.delivered, other.perfect, other.dents)",

@@ -1,7 +1,9 @@
 import ./cases { story_a, story_b }
 import ./clock { time_text }
 import ./day { Day }
-import ./playing { ending, lived_either_way, patchworks, perfect_day, played, told_from }
+import ./playing {
+  ending, lived_either_way, lived_in_a_crowd, patchworks, perfect_day, played, told_from,
+}
 import ./wording { label }
 
 fn summary(advice: Advice) -> List<Text> {
@@ -120,4 +122,10 @@ test "so he does when few climbs go as they were recorded" {
   set_time_limit(120s)
   seed = each(0..8)
   expect_the_models_advice(told_from(patchworks(u64(seed))[3 * seed + 5]))
+}
+
+// That settles the advice in about one crowded story in a thousand, and a search found this one.
+test "so he does when what his first change turned down is on offer after his second" {
+  set_time_limit(120s)
+  expect_the_models_advice(told_from(lived_in_a_crowd(2800)))
 }
