@@ -44,7 +44,9 @@ It's written in Stet, whose pages are experimental. It has only been tried in Ch
 6. **You can go back to any place where a porter made a choice.** "Go back to here" relives that
    climb from their first choice there, with the clock at that time. The new climb starts with their
    earlier choices as the book told them. Improvised ones become yours, so they lose their italics
-   and count toward temperament, and recorded ones that weren't made are dropped.
+   and count toward temperament, and recorded ones that weren't made are dropped. Going back doesn't
+   run the day backward, as living a whole climb again does. The clock is set at once, and the
+   question comes half a second later.
 7. **A relived climb can be finished for you.** From any of its questions, "Carry on as before" has
    the porter act just as an earlier porter would with the old climb's recorded choices and
    temperament, late gestures included, except for the choices that you've turned down. Each choice
@@ -60,8 +62,11 @@ It's written in Stet, whose pages are experimental. It has only been tried in Ch
      again, the porter may still improvise it, and you may still choose it.
    - Undoing your answer undoes the turning down. A reload or another tab makes no difference.
    - The warden and "Show me" go by the same rule, with one change or two.
+   - In a climb that was saved under earlier rules, carrying on drops the recorded choices that
+     haven't been made, as going back does.
 8. **The warden gives advice, unless the day is perfect.** Asking changes no choice, and he answers
-   within three seconds.
+   within three seconds on an ordinary computer. A slow phone may take longer over the hardest
+   stories: the hardest that's known takes 3 to 6 seconds on a processor four times slower.
    - He tries replacing each choice made that day with each other option that you'd be offered at
      that moment, and has the porter carry on as before. One day beats another by more loads
      delivered, then by more delivered without a dent, then by fewer dents on all five loads.
@@ -72,7 +77,8 @@ It's written in Stet, whose pages are experimental. It has only been tried in Ch
      those beats today either, he says that he can't see a way.
    - He names the porter, and each change's place, time, old choice and new. He promises how many
      loads will be delivered and how many without a dent, and names everyone whose delivery or dents
-     would change. His advice disappears when the story changes.
+     would change, even if their load stays on the mountain. His advice disappears when the story
+     changes.
    - "Show me" relives that climb with the changes, carries on, and plays the day from the first
      change. You can still undo, or keep the old climb.
 
@@ -158,9 +164,14 @@ the option closest to their past conduct.**
 - Proved, for any stored choices: after going back, the record is just what that porter chose before
   that moment, every earlier deed is as it was and in the same scene, and you're asked in the very
   scene where they chose. Carrying on keeps every deed so far and finishes the day. Each of that
-  porter's later choices follows the rule for an earlier porter, by the old climb's record, and the
-  new record is just the choices that they made. Carrying on at once gives the same deeds and the
-  same night as before.
+  porter's later choices follows the rule for an earlier porter, by the old climb's record without
+  what you've turned down, and by the whole old climb's temperament. The new record is just the
+  choices that they made.
+- Proved: an answer turns down its question's old answer if it differs from it, and nothing else. No
+  later answer brings that choice back. If carrying on makes it after all, then a question offered
+  it, and offered nothing closer to the porter's temperament. Carrying on at once gives the same
+  deeds and the same night as before, and so does carrying on after you've only answered as it
+  would have.
 - Proved: going back, carrying on and the story that "Show me" saves all leave the other four
   records alone, and keep the old climb. One day beats another just as rule 8 says.
 - Checked on every call: that the story which "Show me" saves beats today. The warden's promise and
@@ -168,15 +179,16 @@ the option closest to their past conduct.**
 - Only tested, on random days: that going back finds the porter's first choice at the place, that
   the meetings are logged in the same order again, and that Undo goes back one choice at a time.
   That the warden's advice is the best, with ties settled rightly, and that there's no way when he
-  sees none, are tested against a slow model which plays every change by hand, on 24 stories.
-  His wording, the buttons, and a tab that has fallen behind are tested by examples.
+  sees none, are tested against a slow model which plays every change by hand, on 25 stories. So is
+  that his search turns down what you would. His wording, the buttons, a reload, and a tab that has
+  fallen behind are tested by examples.
 - `test/warden_in_time.py` times him on the built site, with the hardest story that a search found.
   That has nearly 7,000 pairs of changes, where a random, crowded one has 800 to 1,800. It took
-  about a second, and 3 to 4 with the processor slowed four times. The page stands still while he
-  thinks.
+  just over a second, and 3 to 6 with the processor slowed four times. The page stands still
+  while he thinks.
 
 It's also proved that every trail goes up, and that none is a dead end. All else that the page draws
-and says is only tested. `stet prove` lists seven functions as assumed to return, among them
+and says is only tested. `stet prove` lists eight functions as assumed to return, among them
 `options_for`, `on_offer`, `next_porter` and `outcome`, which wraps `perform`. So the claims say
 nothing of a day in which one of those overflows or runs out of memory.
 
@@ -204,12 +216,10 @@ to catch each. It takes a few minutes, so run it by hand after changing the rule
   the lantern, or can still pick it up. Whoever is still waiting for help stays the night, lantern
   or not. The clock doesn't turn over at midnight, so a very late arrival is at 24:10.
 - The notebook stops saying that a choice was no longer possible if the porter makes it later on.
-- Going back doesn't run the day backward, as living a whole climb again does. The clock is set at
-  once, and the question comes half a second later. C, like the numbers, waits for the question.
+- C, like the numbers, waits for the question.
 - The warden's second change gives the time and the old choice of the day that his first one makes.
-  He names a porter whose load stays on the mountain too, if its dents would change.
-- In a climb that was saved under earlier rules, carrying on drops the recorded choices that haven't
-  been made, as going back does.
+- If a question's old answer is a late gesture, it isn't among your options, so any answer turns it
+  down. Carrying on from that question still makes it.
 - Every sign is drawn in front of the porters, so one who passes it is partly hidden for a while.
 - An open tab that finds a save which it can't read goes to the first screen, as a new one would.
 
