@@ -20,6 +20,15 @@ another's save, your next move only brings it up to date.
 
 It's written in Stet, whose pages are experimental. It has only been tried in Chromium.
 
+## A question for the owner
+
+**Should Anselm date his meetings by his slow clock too?** The ticket has his account go by that
+clock. But the brief says that all five accounts agree on when and where people met, and the ticket
+doesn't lift that rule. So it's kept: his headings run slow, and his sentences about meetings keep
+true time. A meeting that he has on arriving can therefore read up to the clock's whole loss later
+than the heading above it. To have those run slow too, the brief's rule would have to change, along
+with its proofs and the line at the top of the guest book.
+
 ## What the owner has settled
 
 1. **A recorded gesture is made even if its chance comes late.** Whenever a porter is about to halt,
@@ -58,6 +67,8 @@ It's written in Stet, whose pages are experimental. It has only been tried in Ch
      from the record at that place, and so does the search for the old answer to your later
      questions. Other recorded choices stand, even those that were on offer beside it, and so does
      the same choice at another place.
+   - If a question's old answer is a late gesture, it isn't among your options, so any answer turns
+     it down. Carrying on from that question still makes it.
    - Temperament is still that of the whole old climb. So if a later question offers the choice
      again, the porter may still improvise it, and you may still choose it.
    - Undoing your answer undoes the turning down. A reload or another tab makes no difference.
@@ -81,6 +92,18 @@ It's written in Stet, whose pages are experimental. It has only been tried in Ch
      changes.
    - "Show me" relives that climb with the changes, carries on, and plays the day from the first
      change. You can still undo, or keep the old climb.
+9. **Every sign is drawn in front of the porters,** so one who passes it is partly hidden for a
+   while.
+10. **A dented clock loses time.** Each dent in it loses 15 minutes, at once and for the rest of the
+    day, whoever made it. Dents in the other loads do nothing to it.
+    - Anselm's headings in the guest book go by that clock, as it stood when he arrived. So a dent
+      doesn't change the heading of the place where it was made, even in the same minute. His
+      meetings keep true time, for the reason under "A question for the owner".
+    - He never notices, and his opening and closing lines stay as they are. Under the closing line
+      the warden adds, in pencil, "This clock ended the day 30 minutes slow. The warden". That
+      counts every dent, also if Anselm spent the night out. With no dent there's no note.
+    - All else keeps true time: nightfall, the page's clock, the notebook, the evening's summary,
+      the chart, the warden's advice, the other four accounts and "Go back to here".
 
 These must always hold:
 
@@ -91,6 +114,8 @@ These must always hold:
 - Carrying on never repeats from the old record a choice that you've turned down at that place.
 - None of this changes another porter's recorded choices, or loses the old climb before you open
   the guest book.
+- A slow clock changes nothing that happens on the mountain, and nothing in a saved story.
+- On a day when the clock has no dent, the guest book has true times throughout, and no note.
 
 A story that was saved under earlier rules opens with every recorded choice, but may tell a
 different day. If it was saved in mid-climb, you're asked the first question that your choices no
@@ -218,9 +243,6 @@ to catch each. It takes a few minutes, so run it by hand after changing the rule
 - The notebook stops saying that a choice was no longer possible if the porter makes it later on.
 - C, like the numbers, waits for the question.
 - The warden's second change gives the time and the old choice of the day that his first one makes.
-- If a question's old answer is a late gesture, it isn't among your options, so any answer turns it
-  down. Carrying on from that question still makes it.
-- Every sign is drawn in front of the porters, so one who passes it is partly hidden for a while.
 - An open tab that finds a save which it can't read goes to the first screen, as a new one would.
 
 ## The code
