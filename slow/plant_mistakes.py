@@ -40,7 +40,7 @@ MISTAKES = [
     ("the ferry is back too soon", "effects",
      "{ scene.now + minutes }", "{ scene.now + minutes - 10 }", "test effects"),
     ("a heading has the wrong time", "narration",
-     "arrived_at: entry.scene.now", "arrived_at: entry.scene.now + 10", "test accounts"),
+     "arrived_at = entry.scene.now", "arrived_at = entry.scene.now + 10", "test accounts"),
     ("a meeting names the wrong porter", "narration",
      '{ "me" } else { host.title }', '{ "me" } else { entry.porter.title }', "test accounts"),
     ("the page drops a passage", "guest_book",

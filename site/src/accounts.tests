@@ -55,13 +55,30 @@ fn when_and_where(text: Str) -> (Int, Place) {
   (clock[0] * 60 + clock[1], Place.all.first_where(place => text.contains(place.title)) else never)
 }
 
+fn dents_the_clock(entry: Entry) -> Bool {
+  entry.deed is :chose(_, :toward(:anselm, :climb_over))
+    or (entry.porter == :anselm and entry.deed is :chose(_, :cross(:rush) | :force))
+}
+
+// Anselm is a quarter of an hour behind for each knock that came before he arrived.
+fn headings(log: [Entry], teller: Porter) -> List<(Int, Place)> {
+  var found = List<(Int, Place)>()
+  for index, entry in log {
+    if entry.porter != teller or entry.deed != :arrived { continue }
+    knocks = if teller == :anselm { log[..index].count(dents_the_clock) } else { 0 }
+    found.push((entry.scene.now - 15 * knocks, entry.place()))
+  }
+
+  found
+}
+
 test "an account has a heading for each stop, with all that happened there under it" (seed: u64) {
   day = tell(lived_either_way(seed, each(false, true)), none)
   for teller in Porter.all {
     written = passages(day.log, day.records, teller)
     outdoors = written.filter(passage => passage.place != :hut)
-    expect outdoors.map(passage => (passage.arrived_at, passage.place))
-      == stays(day.log, teller).map(stay => (stay.from, stay.place))
+    expect written.map(passage => (passage.arrived_at, passage.place)) == headings(day.log, teller)
+    expect written.map(passage => passage.arrived_at).is_sorted()
     expect written.size - outdoors.size == Int(day.scene.walker(teller).stage == :home)
     for passage in written {
       expect passage.lines.all(line => day.log[line.index].place() == passage.place)

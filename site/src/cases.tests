@@ -1,4 +1,4 @@
-// Three stories that fall short of a perfect day, written as the player clicks through them.
+// Five stories that fall short of a perfect day, written as the player clicks through them.
 import ./choices { Decision }
 import ./story { Story }
 import ./wording { label }
@@ -33,6 +33,29 @@ pub fn story_c() -> Story {
     "Take the crampons, Footbridge, Try it anyway, Wait for help",
     "Sit for a while, Take the ferry and leave it, Block Anselm's way, Press on, Larch Wood, Block Berta's way, Inch along, Leave Anselm to it, Chapel, Sit for a while",
     "Sit for a while, Greet Berta, Footbridge, Climb over Ilse, Go straight through, Dairy, Block Berta's way, Press on, Larch Wood, Inch along, Help Berta through, Leave Anselm to it, Greet Matteo, Chapel, Block Berta's way, Hang the bell",
+  ])
+}
+
+// Only the clock is delivered, at 15:40. Anselm dents it on the Footbridge and on the Glacier.
+pub fn story_d() -> Story {
+  clicked_through([
+    "Take the blanket, Take the ferry and send it back, Pocket the butter, Larch Wood, Inch along, Chapel, Press on, Ridge, Try it anyway, Wait for help",
+    "Take the crampons, Footbridge, Take it at a run, Dairy, Press on, Gully, Go straight through, Chapel, Pocket the lantern, Glacier, Take it at a run, Hut",
+    "Sit for a while, Footbridge, Try it anyway, Wait for help",
+    "Greet Anselm, Block Ilse's way, Take nothing, Take the ferry and leave it, Catch the goat, Larch Wood, Take it at a run, Chapel, Press on, Glacier",
+    "Take the crampons, Take the ferry and send it back, Sit for a while, Borrow Berta's blanket, Larch Wood, Inch along, Lend Berta the crampons, Chapel, Press on, Greet Berta, Glacier, Try it anyway, Force it",
+  ])
+}
+
+// 2 are delivered, 1 without a dent. Anselm spends the night in the Larch Wood, where Matteo climbs
+// over the clock.
+pub fn story_e() -> Story {
+  clicked_through([
+    "Take the blanket, Footbridge, Inch along, Dairy, Catch the goat, Gully, Try it anyway, Wait for help",
+    "Take nothing, Take the ferry and leave it, Sit for a while, Larch Wood, Try it anyway, Wait for help",
+    "Take the crampons, Take the ferry and send it back, Pocket the butter, Gully, Use the butter, Keep the butter, Chapel, Hang the bell, Ridge, Inch along, Hut",
+    "Take the rope, Footbridge, Borrow Berta's blanket, Go straight through, Dairy, Press on, Lend Berta the rope, Larch Wood, Climb over Anselm, Inch along, Chapel, Press on, Ridge",
+    "Take the blanket, Take the ferry and send it back, Press on, Larch Wood, Inch along, Chapel, Borrow Ilse's lantern, Press on, Glacier, Try it anyway, Force it, Hut",
   ])
 }
 

@@ -7,12 +7,14 @@ import ./equipment { Gear }
 import ./mountain { Place }
 import ./porters { Load, Porter }
 import ./scene { Walker }
+import ./slow_clock { minutes_slow }
 import ./voices { small_talk }
 
 // `index` is the line's position in the log, so both sides of a meeting have the same one.
 pub data Line { key index: Int, text: Text, met: Porter?, is_improvised: Bool }
 
-// What a porter has to say about one place.
+// What a porter has to say about one place. `arrived_at` goes by the teller's own clock, which may
+// be slow. A meeting is dated by the true time all the same, or its two accounts wouldn't agree.
 pub data Passage { key place: Place, arrived_at: Int, lines: List<Line> = [] }
 
 pub fn passages(log: [Entry], records: Records, teller: Porter) -> List<Passage> {
@@ -28,7 +30,8 @@ pub fn passages(log: [Entry], records: Records, teller: Porter) -> List<Passage>
     if not concerns(entry, teller) { continue }
 
     if entry.deed == :arrived {
-      written.push(Passage { place: entry.place(), arrived_at: entry.scene.now })
+      arrived_at = entry.scene.now - minutes_slow(entry.scene, teller)
+      written.push(Passage { place: entry.place(), arrived_at })
     }
 
     text = sentence(entry, teller) else continue

@@ -1,0 +1,10 @@
+// The clock on Anselm's back, which loses time when it's dented. Only the guest book reads it.
+import ./porters { Porter }
+import ./scene { Scene }
+
+const minutes_lost_per_dent = 15
+
+// How far behind the sun this porter is. Whoever doesn't carry the clock keeps true time.
+pub fn minutes_slow(scene: Scene, porter: Porter) -> Int {
+  if porter.load == :clock { minutes_lost_per_dent * scene.walker(porter).dents } else { 0 }
+}
