@@ -4,6 +4,7 @@ import ./day { tell }
 import ./equipment { Gear, Holder }
 import ./narration { passages }
 import ./playing { lived_either_way }
+import ./slow_clock { wardens_note }
 
 data Stay { place: Place, from: Int, until: Int }
 
@@ -82,6 +83,21 @@ test "an account has a heading for each stop, with all that happened there under
     expect written.size - outdoors.size == Int(day.scene.walker(teller).stage == :home)
     for passage in written {
       expect passage.lines.all(line => day.log[line.index].place() == passage.place)
+    }
+  }
+}
+
+test "the warden's note counts every knock that the clock took, and is only for Anselm" (
+  seed: u64,
+) {
+  day = tell(lived_either_way(seed, each(false, true)), none)
+  knocks = day.log.count(dents_the_clock)
+  for teller in Porter.all {
+    note = wardens_note(day.scene, teller)
+    if teller == :anselm and knocks > 0 {
+      expect note == "This clock ended the day {15 * knocks} minutes slow."
+    } else {
+      expect note is none
     }
   }
 }

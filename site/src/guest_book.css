@@ -18,6 +18,16 @@ h4 { margin: 1rem 0 0.2rem; }
 .remark { margin-top: 0.5rem; font-weight: 700; }
 .closing { margin-top: 1rem; }
 
+/* The warden's hand. It falls back to plain letters, since a device's `cursive` can be hard to read. */
+.pencil {
+  margin-top: 0.9rem;
+  font: 1rem/1.45 "Segoe Print", "Chalkboard SE", "Comic Sans MS", casual, var(--font-sans);
+  color: #55585e;
+  rotate: -2deg;
+}
+
+.signature { display: block; padding-right: 0.5rem; text-align: end; }
+
 .relive { margin: 0.7rem 0 0.4rem; font: 600 0.85rem var(--font-sans); }
 .go-back { align-self: start; margin: 0.1rem 0 -0.4rem -0.5rem; font: 600 0.8rem var(--font-sans); color: var(--porter); }
 

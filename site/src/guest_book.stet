@@ -8,6 +8,7 @@ import ./map { MountainMap }
 import ./mountain { Place }
 import ./narration { Line, at, passages, sentence }
 import ./porters { Porter }
+import ./slow_clock { wardens_note }
 import ./voices { closing, opening, outcome }
 
 // A meeting is known by its position in the log, which both of its accounts share.
@@ -70,6 +71,9 @@ view Account(day: Day, teller: Porter, on.open: Int, on.relive, on.go_back: Plac
       }
     }
     <p class="remark closing">{closing(teller, outcome(@walker))}</p>
+    if wardens_note(day.scene, teller) is some(note) {
+      <p class="remark pencil">"{note} "<span class="signature">"The warden"</span></p>
+    }
   </article>
 }
 

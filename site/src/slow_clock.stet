@@ -8,3 +8,9 @@ const minutes_lost_per_dent = 15
 pub fn minutes_slow(scene: Scene, porter: Porter) -> Int {
   if porter.load == :clock { minutes_lost_per_dent * scene.walker(porter).dents } else { 0 }
 }
+
+// What the warden pencils under this porter's account, if anything.
+pub fn wardens_note(night: Scene, porter: Porter) -> Text? {
+  minutes = minutes_slow(night, porter)
+  if minutes == 0 { none } else { "This clock ended the day {minutes} minutes slow." }
+}

@@ -9,6 +9,8 @@ fn headings(tab: BrowserTab, porter: Porter) -> Text {
   tab.texts(css(".account[data-porter={porter.name}] h4")).join(", ").replace(" ·", "")
 }
 
+fn notes(tab: BrowserTab) -> List<Text> { tab.texts(css(".pencil")) }
+
 test "each dent sets Anselm's later headings back, and nobody else's" {
   tab = open_story(story_d())
   expect Porter.all.map(porter => headings(tab, porter)) == [
@@ -25,6 +27,31 @@ test "each dent sets Anselm's later headings back, and nobody else's" {
   expect saved_story(tab) == story_d()
 }
 
+test "Anselm never notices, and the warden adds a note under his closing line" {
+  tab = open_story(story_d())
+  expect tab.texts(css(".account[data-porter=anselm] .remark")) == [
+    "The times below are exact. I had them on my back.",
+    "It now strikes thirteen. Please don't write to my uncle.",
+    "This clock ended the day 30 minutes slow. The warden",
+  ]
+  expect tab.count(css(".pencil")) == 1
+}
+
+test "the note fits under the closing line, on a phone and in a narrow column" {
+  set_time_limit(120s)
+  tab = open_story(story_d())
+  for width in [360, 1200] {
+    tab.resize(width, 740)
+    account = tab.bounding_box(css(".account[data-porter=anselm]"))
+    closing = tab.bounding_box(css(".account[data-porter=anselm] .closing"))
+    note = tab.bounding_box(css(".pencil"))
+    expect account.x < note.x and note.x + note.width < account.x + account.width
+    expect closing.y + closing.height < note.y and note.y + note.height < account.y + account.height
+    expect not tab.overflows_horizontally(css(".pencil"))
+    expect not tab.overflows_horizontally(css("html"))
+  }
+}
+
 test "going back, the notebook and the evening keep true time" {
   tab = open_story(story_d())
   click_all(tab, ["Go back to here: Anselm on the Glacier"])
@@ -38,6 +65,7 @@ test "going back, the notebook and the evening keep true time" {
 
   click_all(tab, ["Open the guest book"])
   expect headings(tab, :anselm).ends_with(", 14:25 Glacier, 16:15 Hut")
+  expect notes(tab) == ["This clock ended the day 15 minutes slow. The warden"]
 }
 
 test "the clock is right until its first dent, and the warden's advice keeps true time" {
@@ -50,6 +78,7 @@ test "the clock is right until its first dent, and the warden's advice keeps tru
   ])
   expect headings(tab, :anselm)
     == "8:20 Station, 9:10 Footbridge, 10:30 Dairy, 12:10 Gully, 13:30 Chapel, 15:40 Glacier, 16:25 Hut"
+  expect notes(tab) == ["This clock ended the day 15 minutes slow. The warden"]
 
   ask_the_warden(tab)
   expect tab.has_text(css(".warden"), "If I were Anselm")
@@ -58,12 +87,14 @@ test "the clock is right until its first dent, and the warden's advice keeps tru
 
   click_all(tab, ["Show me", "Open the guest book"])
   expect headings(tab, :anselm).ends_with(", 17:10 Hut")
+  expect notes(tab) == []
 }
 
 test "a dent doesn't change the heading of the place where it was made" {
   tab = open_story(story_e())
   expect tab.texts(css("h1")) == ["2 of 5 delivered, 1 without a dent"]
   expect headings(tab, :anselm) == "8:20 Station, 8:50 Dairy, 11:30 Larch Wood"
+  expect notes(tab) == ["This clock ended the day 15 minutes slow. The warden"]
 }
 
 test "another porter's boots slow the clock as much as Anselm's own haste" {
@@ -78,12 +109,13 @@ test "another porter's boots slow the clock as much as Anselm's own haste" {
   click_all(tab, ["Carry on as before", "Open the guest book"])
   expect tab.has_text(css(".account[data-porter=anselm]"), "Matteo walked over my clock")
   expect headings(tab, :anselm) == "8:20 Station, 9:10 Dairy, 11:50 Larch Wood, 15:20 Chapel"
+  expect notes(tab) == ["This clock ended the day 30 minutes slow. The warden"]
 
   walker = (saved_story(tab) else never).day().scene.walker(:anselm)
   expect (walker.place, walker.arrived_at, walker.stage) == (:chapel, 15 * 60 + 50, :camped(false))
 }
 
-test "a dent in the mirror changes no heading" {
+test "a dent in the mirror changes no heading, and gets no note" {
   tab = open_story(story_a())
   expect Porter.all.map(porter => headings(tab, porter)) == [
     "8:00 Station, 8:30 Footbridge, 9:50 Dairy, 12:30 Larch Wood, 15:30 Chapel, 17:40 Glacier",
@@ -92,6 +124,7 @@ test "a dent in the mirror changes no heading" {
     "8:40 Station, 9:30 Dairy, 11:40 Larch Wood, 13:50 Chapel, 15:30 Ridge, 16:50 Hut",
     "7:20 Station, 7:50 Footbridge, 8:20 Dairy, 11:00 Larch Wood, 14:00 Chapel, 15:40 Ridge, 16:50 Hut",
   ]
+  expect notes(tab) == []
 }
 
 test "under a slow heading, Anselm still agrees with Berta on when they met" {
