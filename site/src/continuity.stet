@@ -140,3 +140,17 @@ pub proof fn only_comes_by_arriving(
 
   prove is_due(entry) and follows(entry, next)
 }
+
+// No dent is ever knocked out again.
+pub proof fn dents_stay(log: [Entry], latest: Scene, from: Int, to: Int, porter: Porter) {
+  require is_unbroken(log, latest) and 0 <= from <= to <= log.size
+  decreases to
+
+  claim scene_before(log, from, latest).walker(porter).dents
+    <= scene_before(log, to, latest).walker(porter).dents
+
+  if from < to {
+    dents_stay(log, latest, from, to - 1, porter)
+    is_really_done(log, latest, to - 1)
+  }
+}

@@ -2,7 +2,8 @@
 import ./accounts { companion, concerns, says_met }
 import ./choices { Choice, Crossing, Gesture, Pause }
 import ./clock { time_text }
-import ./day { Entry, Records }
+import ./continuity { dents_stay, is_unbroken }
+import ./day { Day, Entry, Records }
 import ./equipment { Gear }
 import ./mountain { Place }
 import ./porters { Load, Porter }
@@ -25,6 +26,17 @@ pub fn passages(log: [Entry], records: Records, teller: Porter) -> List<Passage>
 
   claim every index, entry in log { companion(entry, teller) is none or has_line(result, index) }
 
+  // Each heading is one of the teller's arrivals, and each arrival has its heading.
+  claim every passage in result {
+    any entry in log { is_headed_by(passage, entry, teller) }
+  }
+
+  claim every entry in log {
+    if entry.porter == teller and entry.deed == :arrived {
+      any passage in result { is_headed_by(passage, entry, teller) }
+    }
+  }
+
   var written = List<Passage>()
   for index, entry in log {
     if not concerns(entry, teller) { continue }
@@ -44,6 +56,36 @@ pub fn passages(log: [Entry], records: Records, teller: Porter) -> List<Passage>
   }
 
   written
+}
+
+// An entry's scene is from just before its deed, so it has no dent that came later in that minute.
+spec fn is_headed_by(passage: Passage, entry: Entry, teller: Porter) -> Bool {
+  lost = if teller == :anselm { 15 * entry.scene.walker(:anselm).dents } else { 0 }
+  is_arrival_for(passage, entry, teller) and passage.arrived_at == entry.scene.now - lost
+}
+
+spec fn is_arrival_for(passage: Passage, entry: Entry, teller: Porter) -> Bool {
+  entry.porter == teller and entry.deed == :arrived and entry.place() == passage.place
+}
+
+// A reader isn't misled without warning. No heading is ahead of the sun, or further behind it than
+// the warden's note owns to, so an account with no note is exact.
+pub proof fn headings_are_within_the_note(day: Day, teller: Porter, passage: Passage) {
+  require is_unbroken(day.log, day.scene)
+  claim if passages(day.log, day.records, teller) returns written
+      and written.has(passage)
+      and minutes_slow(day.scene, teller) returns noted {
+    any entry in day.log {
+      is_arrival_for(passage, entry, teller) and 0 <= entry.scene.now - passage.arrived_at <= noted
+    }
+  }
+
+  prove every index in 0..day.log.size {
+    0 <= day.log[index].scene.walker(teller).dents <= day.scene.walker(teller).dents
+  } by {
+    dents_stay(day.log, day.scene, 0, index, teller)
+    dents_stay(day.log, day.scene, index, day.log.size, teller)
+  }
 }
 
 spec fn has_line(written: [Passage], index: Int) -> Bool {

@@ -11,6 +11,12 @@ pub fn minutes_slow(scene: Scene, porter: Porter) -> Int {
 
 // What the warden pencils under this porter's account, if anything.
 pub fn wardens_note(night: Scene, porter: Porter) -> Text? {
+  spec dents = night.walker(:anselm).dents
+  claim (result is none) == (porter != :anselm or dents == 0)
+  claim if result is some(note) {
+    note == "This clock ended the day {15 * dents} minutes slow."
+  }
+
   minutes = minutes_slow(night, porter)
   if minutes == 0 { none } else { "This clock ended the day {minutes} minutes slow." }
 }
