@@ -1,4 +1,4 @@
-// Five stories that fall short of a perfect day, written as the player clicks through them.
+// Stories that fall short of a perfect day, written as the player clicks through them.
 import ./choices { Decision }
 import ./story { Story }
 import ./wording { label }
@@ -56,6 +56,18 @@ pub fn story_e() -> Story {
     "Take the crampons, Take the ferry and send it back, Pocket the butter, Gully, Use the butter, Keep the butter, Chapel, Hang the bell, Ridge, Inch along, Hut",
     "Take the rope, Footbridge, Borrow Berta's blanket, Go straight through, Dairy, Press on, Lend Berta the rope, Larch Wood, Climb over Anselm, Inch along, Chapel, Press on, Ridge",
     "Take the blanket, Take the ferry and send it back, Press on, Larch Wood, Inch along, Chapel, Borrow Ilse's lantern, Press on, Glacier, Try it anyway, Force it, Hut",
+  ])
+}
+
+// The clock has five dents, the most that a search found. Four are from the Larch Wood, and Anselm
+// reaches the Chapel at 16:50.
+pub fn battered_clock() -> Story {
+  clicked_through([
+    "Take nothing, Footbridge, Take it at a run, Dairy, Press on, Larch Wood, Take it at a run, Chapel, Pocket the lantern, Ridge, Try it anyway, Force it, Hut",
+    "Take the crampons, Footbridge, Take it at a run, Dairy, Press on, Larch Wood, Try it anyway, Force it, Chapel, Sit for a while, Glacier",
+    "Take the rope, Take the ferry and leave it, Sit for a while, Larch Wood, Go straight through, Chapel, Pocket the lantern, Ridge, Take it at a run, Hut",
+    "Take nothing, Footbridge, Go straight through, Dairy, Sit for a while, Larch Wood, Climb over Anselm, Take it at a run, Chapel, Hang the bell, Ridge",
+    "Sit for a while, Block Berta's way, Greet Anselm, Greet Matteo, Footbridge, Go straight through, Dairy, Sit for a while, Larch Wood, Climb over Anselm, Take it at a run, Chapel, Press on, Ridge",
   ])
 }
 

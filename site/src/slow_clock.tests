@@ -1,6 +1,6 @@
 import test_tabs { BrowserTab, css }
 import ./browsing { ask_the_warden, click_all, open_hut, open_story, saved_story }
-import ./cases { answer, story_a, story_d, story_e }
+import ./cases { answer, battered_clock, story_a, story_d, story_e }
 import ./playing { after_hasty_berta, hasty_berta, lived }
 
 with test_tabs
@@ -113,6 +113,14 @@ test "another porter's boots slow the clock as much as Anselm's own haste" {
 
   walker = (saved_story(tab) else never).day().scene.walker(:anselm)
   expect (walker.place, walker.arrived_at, walker.stage) == (:chapel, 15 * 60 + 50, :camped(false))
+}
+
+test "a clock that's over an hour slow is noted in minutes, and doesn't put off the night" {
+  tab = open_story(battered_clock())
+  expect headings(tab, :anselm)
+    == "8:20 Station, 10:10 Footbridge, 10:25 Dairy, 12:35 Larch Wood, 15:35 Chapel"
+  expect tab.has_text(css(".account[data-porter=anselm]"), "Night fell, and I stayed at the Chapel")
+  expect notes(tab) == ["This clock ended the day 75 minutes slow. The warden"]
 }
 
 test "a dent in the mirror changes no heading, and gets no note" {
