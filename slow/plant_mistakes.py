@@ -111,6 +111,15 @@ MISTAKES = [
      "player={player}/>\n    }\n    for position in positions(scene, time) {\n      <Figure position={position}"
      " walker={scene.walker(position.porter)} is_player={false} lamplight={0.0}/>\n    }\n  </svg>",
      "test map"),
+    ("the slow clock's note is under every account", "guest_book",
+     "wardens_note(day.scene, teller)", "wardens_note(day.scene, :anselm)", "test slow_clock"),
+    ("the slow clock's note misses the dents at his last stop", "guest_book",
+     "wardens_note(day.scene, teller)",
+     "wardens_note((day.log.last_where(entry => entry.porter == teller and entry.deed == :arrived)"
+     " else never).scene, teller)", "test slow_clock"),
+    ("the slow clock gets into the evening's summary", "narration",
+     "time_text(walker.arrived_at)", "time_text(walker.arrived_at - 15 * walker.dents)",
+     "test slow_clock"),
 
     # The proofs have to catch these with no help from a test.
     ("the latest choice is repeated first", "memory",
@@ -147,6 +156,15 @@ MISTAKES = [
     ("the host dates a meeting by their own arrival", "narration",
      '"At {time_text(entry.scene.now)}',
      '"At {time_text(entry.scene.walker(teller else host).arrived_at)}', "prove sentence"),
+    ("the slow clock dates a meeting", "narration",
+     '"At {time_text(entry.scene.now)}',
+     '"At {time_text(entry.scene.now - minutes_slow(entry.scene, teller else host))}',
+     "prove sentence"),
+    ("the slow clock is as slow all day as it is at night", "narration",
+     "minutes_slow(entry.scene, teller)", "minutes_slow(log[log.size - 1].scene, teller)",
+     "prove passages"),
+    ("every load is a slow clock", "slow_clock",
+     "porter.load == :clock", "porter.load != :sofa", "prove wardens_note"),
     ("the book leaves out the host's side", "narration",
      "if not concerns(entry, teller) {", "if not concerns(entry, teller) or entry.deed == :met(teller) {",
      "prove passages"),
