@@ -25,9 +25,9 @@ It's written in Stet, whose pages are experimental. It has only been tried in Ch
 **Should Anselm date his meetings by his slow clock too?** The ticket has his account go by that
 clock. But the brief says that all five accounts agree on when and where people met, and the ticket
 doesn't lift that rule. So it's kept: his headings run slow, and his sentences about meetings keep
-true time. A meeting that he has on arriving can therefore read up to the clock's whole loss later
-than the heading above it. To have those run slow too, the brief's rule would have to change, along
-with its proofs and the line at the top of the guest book.
+true time. So under "10:55 · Gully" he may write "At 11:10 in the Gully I found Berta", of the moment
+when he arrived. To have those run slow too, the brief's rule would have to change, along with its
+proofs and the line at the top of the guest book.
 
 ## What the owner has settled
 
@@ -178,7 +178,8 @@ the option closest to their past conduct.**
 - Proved: if any scene has two porters at one place outside the hut, both accounts have them meet
   there, at the time when the later one arrived. No account has a meeting unless both were there.
 - Proved, as far as the sentences that `passages` gives the guest book: both porters have one for
-  each of their meetings, and both of those start with its time and place.
+  each of their meetings, and both of those start with its true time and place, however slow
+  Anselm's clock is.
 - Only tested, on random days, both scattered and crowded: that being at a place lasts from
   arriving to setting off, that each meeting is told just once, names the other porter and stands
   under the right heading, that its time is spelled rightly, and that writing the book doesn't
@@ -212,6 +213,20 @@ the option closest to their past conduct.**
   just over a second, and 3 to 6 with the processor slowed four times. The page stands still
   while he thinks.
 
+**A dented clock loses time, and only in Anselm's account.**
+
+- Proved, as far as the headings that `passages` gives the guest book: each is one of that porter's
+  arrivals, and each arrival has one. Its time is true, except that Anselm's is 15 minutes earlier
+  for each dent that the clock had when he arrived.
+- Proved, as far as `wardens_note`: there's a note just for Anselm, and just if the clock has a
+  dent. It gives 15 minutes for each. No heading is ahead of true time, or further behind than the
+  note says, so an account with no note has true headings.
+- Only tested, on random days: that the headings come once each, in order, and that their times
+  never run backward. The rest is tested on fixed days: that the page shows those headings and the
+  note, that the note fits a phone, that the saved story is unchanged, and that nightfall, the
+  page's clock, the notebook, the evening, the chart, the advice and going back keep true time.
+  Nothing that tells the day reads the slow clock.
+
 It's also proved that every trail goes up, and that none is a dead end. All else that the page draws
 and says is only tested. `stet prove` lists eight functions as assumed to return, among them
 `options_for`, `on_offer`, `next_porter` and `outcome`, which wraps `perform`. So the claims say
@@ -243,6 +258,8 @@ to catch each. It takes a few minutes, so run it by hand after changing the rule
 - The notebook stops saying that a choice was no longer possible if the porter makes it later on.
 - C, like the numbers, waits for the question.
 - The warden's second change gives the time and the old choice of the day that his first one makes.
+- The warden's note is in minutes even past an hour, and he signs it on a line of its own. It uses a
+  handwriting font if the device has one that's easy to read, and otherwise plain gray letters.
 - An open tab that finds a save which it can't read goes to the first screen, as a new one would.
 
 ## The code
@@ -260,6 +277,7 @@ It's all in site/src.
 | progress, repeats | Proofs that a day ends, and that nothing is chosen twice |
 | courses, retelling | Proofs that the day comes out the same from the choices that were made |
 | wording, narration, voices, news, counsel | The words |
+| slow_clock | How slow Anselm's clock is, and the warden's note about it |
 | geography, staging | Where things stand in the picture |
 | game, hotkeys | The page's state |
 | app and the rest | The views |
