@@ -126,43 +126,53 @@ longer answer, and Undo takes back the last one that you recorded, whether or no
 Only your choices are stored. After each one, the whole day is told again from dawn into one log,
 and the map, the cards and the guest book are all read from that.
 
+The proofs below hold for any stored choices, and all have the same two limits:
+
+- They stop short of the screen. What the page shows, what its buttons do, saving, reloading and
+  sharing a story between tabs are only tested. So is any wording that isn't named below.
+- They say nothing of a day in which a sum of minutes or dents overflows, or memory runs out. That
+  no sum overflows is only tested. `stet prove` lists the functions that it assumes will return.
+
 **The log is the whole day.** The three rules of the brief rest on this one.
 
-- Proved, for any stored choices: the log starts at dawn, and time runs forward. Each deed was
-  possible, and is done by a porter whose turn has come. The next scene is what that deed made of
-  the last, with each porter where it leaves them, doing what it says, and dented only if it says
-  so. A porter only camps in the dark without the lantern, or when a wait for help runs out, and
-  never beside the lantern with their halt still to come.
-- Proved: every telling ends, with everyone who set out in the hut or a camp, or with a question
-  for you that has options, and that your record doesn't answer. It can't crash, unless a sum of
-  minutes or dents overflows.
-- Only tested: that no sum overflows, how long each choice takes, who goes first within a
-  minute, and that making a choice never changes what has already happened in that climb.
+- Proved: the log starts at dawn, and time runs forward. Everything in it was possible, and is done
+  by a porter whose turn has come. Nobody moves, gets stuck, gets free or takes a dent unless
+  something in the log causes it.
+- Proved: a porter only camps in the dark without the lantern, or when a wait for help runs out.
+  Nobody camps beside the lantern before they've had their halt there.
+- Proved: telling the day never hangs or crashes. It stops when everyone who set out is in the hut
+  or a camp, or at a question that you haven't answered yet, which always has options.
+- Only tested: how long each choice takes, including a wait for help, and who goes first within a
+  minute. So is the rule that a choice never changes what has already happened in that climb.
 
 **An earlier porter repeats each recorded choice whenever it's still possible, and otherwise takes
 the option closest to their past conduct.**
 
-- Proved: every choice in the log was on offer at that moment, and the offer is exactly what
-  possibilities.stet allows: the answers to the question that's due, and at a halt, a crossing or a
-  route, the recorded gestures that can still be made. If anything that you chose for that porter at
-  that place was on offer, it's the earliest of those. If not, it's the first of the options that
-  are closest to their temperament, and just then it counts as improvised. Nobody makes a choice
-  twice at one place.
+- Proved: a porter is offered every possible answer to the question in front of them. At a halt, a
+  crossing or a route, they're also offered any recorded gesture that they can still make. Nothing
+  else is offered or chosen, and nobody makes a choice twice at one place. What counts as possible
+  is written in possibilities.stet.
+- Proved: if anything that you chose for that porter at that place is on offer, they repeat the
+  earliest of those. Otherwise, and only then, they improvise: they take the option that's closest
+  to their temperament, or the first listed if there's a tie.
 - Proved: which way each choice leans, that a trait is the average of the choices that showed it,
-  and that closeness is the straight distance over both traits. A porter who was kind and never
-  selfish doesn't pick a selfish option over a kind one. One who was careful and never bold doesn't
-  dent their load when they could creep or wait. Every say has an option that isn't selfish.
-- Proved: nothing is improvised for the porter whom you're playing. Choosing adds just that choice
-  to their record, undoing takes off the last, and neither changes another porter's. Moving on
-  begins the next climb just when this one is over.
-- Proved, as far as `thwarted_choice`: a choice that's called no longer possible is one that you
-  gave that porter there, and that they haven't made. That the notebook names one is only tested.
-- Only tested: how far each choice leans, that your porter gets to make all of your choices, that a
-  tab which has fallen behind changes no record, and the guards on your story. The facts that the
-  offer shares with its proof are tested too. How each load fits each obstacle, and which tool helps
-  it there, is checked row by row. The rest are tested by examples: which tool helps further on, and
-  whether the ferry is in, a porter is stuck, or one has helped another or still has a say with
-  them.
+  rounded toward neutral, and that closeness is the straight distance over both traits.
+- Proved: a porter who was kind and never selfish doesn't pick a selfish option over a kind one. One
+  who was careful and never bold doesn't dent their load when they could inch along or wait. At
+  every meeting, there's an option that isn't selfish.
+- Proved: nothing is improvised for the porter whom you're playing, unless you have them carry on.
+  Choosing adds just that choice to their record, undoing takes off the last, and neither changes
+  another porter's. The next climb can begin just when this one is over.
+- Proved: a choice that the notebook calls no longer possible is one that you gave that porter
+  there, and that they haven't made. Nothing is proved of its other reason, "this never came up",
+  which can be wrong (see REVIEWS.md).
+- Only tested: how far each choice leans, the order in which options are listed, and that your
+  porter gets to make all of your choices.
+- Only tested: the facts that decide what's possible. How each load fits each obstacle, and which
+  tool helps it there, is checked row by row. Examples cover the rest: which tool helps further on,
+  whether the ferry is in, who's stuck, who has helped whom, and who still has a say with whom.
+- Only tested: the guards on your story, and that a tab which has fallen behind changes no record.
+  The exception is "Start a new story", which erases whatever story is saved, from any tab.
 
 **Each piece of equipment has one holder at a time.**
 
@@ -170,67 +180,60 @@ the option closest to their past conduct.**
   home. Nobody takes, earns, uses, lends, keeps or leaves a piece that's in someone else's hands or
   lying somewhere else, or borrows from anyone but its holder.
 - Proved: a piece goes where the choice says, and no other piece moves. It only changes holder at
-  the place where it is, by the deed of the porter who gets it or gives it up.
-- Only tested: that the map and the cards draw each piece with its holder.
+  the place where it is, and by a choice of the porter who gets it or gives it up.
 
 **All five accounts agree on when and where people met.**
 
-- Proved: if any scene has two porters at one place outside the hut, both accounts have them meet
-  there, at the time when the later one arrived. No account has a meeting unless both were there.
-- Proved, as far as the sentences that `passages` gives the guest book: both porters have one for
-  each of their meetings, and both of those start with its true time and place, however slow
-  Anselm's clock is.
+- Proved: whenever two porters are at one place outside the hut, both accounts have them meet there,
+  at the time when the later one arrived. No account has a meeting unless both were there.
+- Proved: each of the two has a sentence about that meeting. Both sentences start with its true time
+  and place, however slow Anselm's clock is.
 - Only tested, on random days, both scattered and crowded: that being at a place lasts from
   arriving to setting off, that each meeting is told just once, names the other porter and stands
-  under the right heading, that its time is spelled rightly, and that writing the book doesn't
-  crash. That the page shows those sentences is tested on a few fixed days.
+  under the right heading, that its time is written correctly, and that writing the book doesn't
+  crash.
 
 **Going back and carrying on keep the day, and the warden keeps his promise.**
 
-- Proved, for any stored choices: after going back, the record is just what that porter chose before
-  that moment, every earlier deed is as it was and in the same scene, and you're asked in the very
-  scene where they chose. Carrying on keeps every deed so far and finishes the day. Each of that
-  porter's later choices follows the rule for an earlier porter, by the old climb's record without
-  what you've turned down, and by the whole old climb's temperament. The new record is just the
-  choices that they made.
-- Proved: an answer turns down its question's old answer if it differs from it, and nothing else. No
-  later answer brings that choice back. If carrying on makes it after all, then a question offered
-  it, and offered nothing closer to the porter's temperament. Carrying on at once gives the same
-  deeds and the same night as before, and so does carrying on after you've only answered as it
-  would have.
-- Proved: going back, carrying on and the story that "Show me" saves all leave the other four
-  records alone, and keep the old climb. One day beats another just as rule 8 says.
-- Checked on every call: that the story which "Show me" saves beats today. The warden's promise and
-  the porters whom he names are read from that same story.
+- Proved: going back changes nothing before that moment, and asks you the question that the porter
+  faced then. The new climb has just the choices that they had made so far.
+- Proved: carrying on keeps the day so far, and finishes it. The porter acts as an earlier porter
+  would, with the old climb's temperament, and its choices except those that you've turned down. The
+  new climb has just the choices that they made.
+- Proved: you turn down an old choice just when carrying on would have repeated it and you answer
+  otherwise. No later answer undoes that. If the porter still makes it while carrying on, it's
+  because a question offered it, and offered nothing closer to their temperament.
+- Proved: going back and carrying on at once gives the same day as before. So does carrying on after
+  you've only answered as it would have.
+- Proved: going back, carrying on and "Show me" all leave the other four records alone, and keep the
+  old climb. One day beats another just as rule 8 says.
+- Checked each time that he's asked: the story which "Show me" saves beats today. His promise, and
+  the porters whom he names, are read from that same story.
 - Only tested, on random days: that going back finds the porter's first choice at the place, that
-  the meetings are logged in the same order again, and that Undo goes back one choice at a time.
-  That the warden's advice is the best, with ties settled rightly, and that there's no way when he
-  sees none, are tested against a slow model which plays every change by hand, on 25 stories. So is
-  that his search turns down what you would. His wording, the buttons, a reload, and a tab that has
-  fallen behind are tested by examples.
+  the meetings come in the same order again, and that Undo goes back one choice at a time.
+- Only tested, on 25 stories, against a slow model that plays every change by hand: that the
+  warden's advice is the best, with ties settled rightly, that "Show me" makes just the changes that
+  he names, and that there's no way when he sees none.
 - `test/warden_in_time.py` times him on the built site, with the hardest story that a search found.
   That has nearly 7,000 pairs of changes, where a random, crowded one has 800 to 1,800. It took
   just over a second, and 3 to 6 with the processor slowed four times. The page stands still
   while he thinks.
 
-**A dented clock loses time, and only in Anselm's account.**
+**A dented clock loses time, and only in Anselm's headings.**
 
-- Proved, as far as the headings that `passages` gives the guest book: each is one of that porter's
-  arrivals, and each arrival has one. Its time is true, except that Anselm's is 15 minutes earlier
-  for each dent that the clock had when he arrived.
-- Proved, as far as `wardens_note`: there's a note just for Anselm, and just if the clock has a
-  dent. It gives 15 minutes for each. No heading is ahead of true time, or further behind than the
-  note says, so an account with no note has true headings.
+- Proved: each heading in an account is one of that porter's arrivals, and each arrival has one. Its
+  time is true, except that Anselm's is 15 minutes earlier for each dent that the clock had when he
+  arrived.
+- Proved: the warden writes a note just for Anselm, and just if the clock has a dent. It gives 15
+  minutes for each. No heading is ahead of true time, or further behind than the note says, so an
+  account with no note has true headings.
 - Only tested, on random days: that the headings come once each, in order, and that their times
-  never run backward. The rest is tested on fixed days: that the page shows those headings and the
-  note, that the note fits a phone, that the saved story is unchanged, and that nightfall, the
-  page's clock, the notebook, the evening, the chart, the advice and going back keep true time.
-  Nothing that tells the day reads the slow clock.
+  never run backward.
+- Only tested, on fixed days: that the saved story is unchanged, and that nightfall, the page's
+  clock, the notebook, the evening, the chart, the advice and going back keep true time. Nothing
+  that tells the day reads the slow clock.
 
-It's also proved that every trail goes up, and that none is a dead end. All else that the page draws
-and says is only tested. `stet prove` lists eight functions as assumed to return, among them
-`options_for`, `on_offer`, `next_porter` and `outcome`, which wraps `perform`. So the claims say
-nothing of a day in which one of those overflows or runs out of memory.
+It's also proved that every trail goes up, and that none is a dead end.
 
 `slow/plant_mistakes.py` plants mistakes in a copy, one at a time, and expects a named test or proof
 to catch each. It takes a few minutes, so run it by hand after changing the rules or their checks.
