@@ -82,6 +82,24 @@ test "if another tab changes the story while the question is open, giving up onl
   expect tab.screen() == caught_up
 }
 
+test "tearing out the pages doesn't erase a story that was finished in another tab" {
+  finished = played(perfect_day)
+  tab = begin()
+  if each(false, true) {
+    save_unheard(tab, finished)
+    tab.click("Start a new story")
+  } else {
+    tab.click("Start a new story")
+    tab.store(:local, "story", json.encode(finished), is_heard: each(false, true))
+  }
+
+  tab.click("Tear them out")
+  expect saved_story(tab) == finished and tab.is_visible("The guest book")
+
+  click_all(tab, ["Start a new story", "Tear them out"])
+  expect saved_story(tab) == Story() and tab.is_visible("Pick up the sofa")
+}
+
 const unreadable = "Your saved story couldn't be read. Beginning a new one will replace it."
 
 fn cut_off_save() -> Text {
