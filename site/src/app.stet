@@ -9,6 +9,9 @@ import ./map { MountainMap }
 import ./roster { Roster }
 import ./welcome { Welcome, poster }
 
+// No button writes to the save except through the one function that checks what the player saw.
+claim never uses Storage.set except [game.change_story]
+
 // Each new question or screen begins at its top.
 task scroll_to_top {
   restart on game.current

@@ -2,6 +2,7 @@
 import json
 import test_tabs { BrowserTab, css, open_tab }
 import ./browsing { begin, click_all, open_story, options, saved_story }
+import ./cases { story_a }
 import ./playing { kind_berta, perfect_day, played }
 
 with test_tabs
@@ -65,17 +66,32 @@ test "a button changes the story that's on show, and if another is saved it only
   }
 }
 
-test "if another tab changes the story while the question is open, giving up only catches up" {
-  tab = open_story(reliving(:odile, perfect_day[4][..1]))
-  tab.click("Keep the old climb instead")
+// Each button that asks first, the answer that goes ahead, and a story that shows it.
+const questions: List<(Text, Text, Story)> = [
+  ("Keep the old climb instead", "Give it up", reliving(:odile, perfect_day[4][..1])),
+  ("Start a new story", "Tear them out", reliving(:odile, perfect_day[4][..1])),
+  ("Start a new story", "Tear them out", story_a()),
+]
+
+type Timing = missed_before_asking | missed_while_asking | heard_while_asking
+
+test "going ahead after a question only catches up, if anything else has been saved" {
+  set_time_limit(120s)
+  (button, answer, shown) = questions[each(0..questions.size)]
   newest = each(
-    reliving(:odile, perfect_day[4][..2]),
-    reliving(:ilse, perfect_day[2][..1]),
-    played(perfect_day),
+    json.encode(reliving(:odile, perfect_day[4][..2])),
+    json.encode(reliving(:ilse, perfect_day[2][..1])),
+    json.encode(played(perfect_day)),
+    cut_off_save(),
   )
-  tab.store(:local, "story", json.encode(newest), is_heard: each(false, true))
-  tab.click("Give it up")
-  expect saved_story(tab) == newest
+  timing = Timing.all[each(0..Timing.all.size)]
+  tab = open_story(shown)
+  if timing != :missed_before_asking { tab.click(button) }
+  tab.store(:local, "story", newest, is_heard: timing == :heard_while_asking)
+  if timing == :missed_before_asking { tab.click(button) }
+  tab.click(answer)
+  expect tab.stored(:local, "story") == newest
+  expect tab.is_visible(unreadable) == (newest == cut_off_save())
 
   caught_up = tab.screen()
   tab.reload()
@@ -126,7 +142,7 @@ test "a save that can't be read is owned up to, and left alone until the player 
 }
 
 test "a tab that has fallen behind doesn't write over a save that it can't read" {
-  (button, shown) = buttons.filter(((_, story)) => story != Story())[each(0..buttons.size - 1)]
+  (button, shown) = buttons[each(0..buttons.size)]
   tab = open_story(shown)
   tab.store(:local, "story", cut_off_save(), is_heard: false)
   tab.click(button)
@@ -136,12 +152,15 @@ test "a tab that has fallen behind doesn't write over a save that it can't read"
   expect saved_story(tab) == played([])
 }
 
-test "nor does giving up a climb, if such a save comes while the question is open" {
-  tab = open_story(reliving(:odile, perfect_day[4][..1]))
-  tab.click("Keep the old climb instead")
-  tab.store(:local, "story", cut_off_save(), is_heard: each(false, true))
-  tab.click("Give it up")
-  expect tab.stored(:local, "story") == cut_off_save() and tab.is_visible(unreadable)
+test "a tab whose own save has failed doesn't tear out what another has saved since" {
+  tab = begin()
+  tab.set_storage_full(true)
+  click_all(tab, ["Take the rope"])
+  tab.set_storage_full(false)
+  newest = each(json.encode(played(perfect_day)), cut_off_save())
+  tab.store(:local, "story", newest, is_heard: each(false, true))
+  click_all(tab, ["Start a new story", "Tear them out", "Pick up the sofa"])
+  expect tab.stored(:local, "story") == newest
 }
 
 test "a story can be begun and played when the unreadable save can't be replaced" {
