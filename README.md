@@ -45,9 +45,11 @@ proofs and the line at the top of the guest book.
    way, ends your say with them, and takes 10 minutes if they're in your way and otherwise none.
    Both accounts tell of it, and it's recorded, repeated and improvised like any other choice.
 4. **Your story is guarded.** "Keep the old climb instead" asks first if the new climb has a choice
-   in it. Declining changes nothing, and if another tab has changed the story meanwhile, accepting
-   only brings this tab up to date. When a save can't be read, the first screen says so, and that
-   beginning will replace it. The save stays untouched until you begin.
+   in it, and "Start a new story" always does. Declining changes nothing. Accepting only acts on the
+   story that was on show when you pressed the button. If anything else has been saved since, even
+   something unreadable, it only brings this tab up to date. When a save can't be read, the first
+   screen says so, and that beginning will replace it. The save stays untouched until you begin from
+   a screen that says so.
 5. **An improviser follows conduct, and doesn't look ahead.** A kind one may lend away the lantern,
    or lend or leave a tool that a recorded choice needs, and suffer for it.
 6. **You can go back to any place where a porter made a choice.** "Go back to here" relives that
@@ -107,6 +109,7 @@ proofs and the line at the top of the guest book.
 
 These must always hold:
 
+- No button erases a story that you haven't seen.
 - The warden's promise comes true. "Show me" ends in just the day that he described, and it beats
   the old one.
 - Going back changes nothing that happened before that moment, and carrying on at once gives the
@@ -129,7 +132,7 @@ and the map, the cards and the guest book are all read from that.
 The proofs below hold for any stored choices, and all have the same two limits:
 
 - They stop short of the screen. What the page shows, what its buttons do, saving, reloading and
-  sharing a story between tabs are only tested. So is any wording that isn't named below.
+  sharing a story between tabs are only tested, as is the wording, except where it's said below.
 - They say nothing of a day in which a sum of minutes or dents overflows, or memory runs out. That
   no sum overflows is only tested. `stet prove` lists the functions that it assumes will return.
 
@@ -171,8 +174,8 @@ the option closest to their past conduct.**
 - Only tested: the facts that decide what's possible. How each load fits each obstacle, and which
   tool helps it there, is checked row by row. Examples cover the rest: which tool helps further on,
   whether the ferry is in, who's stuck, who has helped whom, and who still has a say with whom.
-- Only tested: the guards on your story, and that a tab which has fallen behind changes no record.
-  The exception is "Start a new story", which erases whatever story is saved, from any tab.
+- Checked by the compiler: every write to the save goes through one function. It's only tested that
+  this leaves alone a save that you haven't seen, and that each button tells it which story you saw.
 
 **Each piece of equipment has one holder at a time.**
 
@@ -264,6 +267,8 @@ to catch each. It takes a few minutes, so run it by hand after changing the rule
 - The warden's note is in minutes even past an hour, and he signs it on a line of its own. It uses a
   handwriting font if the device has one that's easy to read, and otherwise plain gray letters.
 - An open tab that finds a save which it can't read goes to the first screen, as a new one would.
+- If a tab's own save fails and another tab then saves, the first plays on unsaved until it's
+  reloaded, and says so. "Start a new story" there erases only its own story.
 
 ## The code
 

@@ -73,19 +73,25 @@ pub fn follow(advice: Advice) {
   }
 }
 
-// `meant` is the story that was on show when the player pressed the button.
+// These two ask first, so `meant` is the story that was on show when the player pressed the button.
 pub fn keep_old_climb(meant: Story) {
   skip_ahead()
   _ = change_story(meant, it => it.keep_old_climb())
 }
 
+pub fn start_over(meant: Story) {
+  skip_ahead()
+  _ = change_story(meant, it => { it = Story() })
+}
+
 // The player means a change for the story that they saw. If another tab has saved since, this one
 // only catches up, and this returns false.
 fn change_story(take meant: Story, change: pure fn(edit Story)) -> Bool {
+  was_unreadable = @is_save_unreadable
   @saved.read_again()
-  if @current != meant { return false }
+  if @current != meant or @is_save_unreadable != was_unreadable { return false }
 
-  // The player is beginning, from the first screen.
+  // The player is beginning, from a first screen which said that this would replace the save.
   if @is_save_unreadable { @saved.set(Story()) }
 
   @saved.change(newest => {
@@ -94,11 +100,6 @@ fn change_story(take meant: Story, change: pure fn(edit Story)) -> Bool {
     change(edit newest)
     true
   })
-}
-
-pub fn start_over() {
-  skip_ahead()
-  @saved.set(Story())
 }
 
 pub fn skip_ahead() {

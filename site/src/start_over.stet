@@ -9,6 +9,8 @@ pub view StartOver() {
 action ask() {
   skip if running
 
+  // Another tab may change the story while the question is open.
+  meant = game.current
   detail = "All five climbs will be forgotten."
   if await dialog.confirm(
     "Tear out these pages?",
@@ -16,6 +18,6 @@ action ask() {
     accept: "Tear them out",
     is_destructive: true,
   ) {
-    game.start_over()
+    game.start_over(meant)
   }
 }
