@@ -71,7 +71,8 @@ pub fn battered_clock() -> Story {
   ])
 }
 
-fn clicked_through(climbs: [Str]) -> Story {
+// The story of a player who makes these choices, and moves on from each climb that they finish.
+pub fn clicked_through(climbs: [Str]) -> Story {
   var story = Story()
   story.move_on()
   for climb in climbs {
