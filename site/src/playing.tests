@@ -3,8 +3,9 @@ import json
 import random
 import ./choices { Choice, Decision }
 import ./clock { time_text }
-import ./day { Day, Records, tell }
+import ./day { Day, Prompt, Records, tell }
 import ./mountain { Place }
+import ./options { options_for }
 import ./porters { Porter }
 import ./scene { Scene }
 import ./story { Story }
@@ -145,6 +146,15 @@ pub fn decisions(day: Day, porter: Porter) -> List<Decision> {
   day.log.filter(entry => entry.porter == porter).filter_map(entry => {
     :chose(_, choice) = entry.deed else return none
     some(Decision { place: entry.place(), choice })
+  })
+}
+
+// Each question that anyone answered that day, as it would be put to the player.
+pub fn questions_of(day: Day) -> List<(Prompt, Scene)> {
+  day.log.filter_map(entry => {
+    :chose(topic, _) = entry.deed else return none
+    options = options_for(entry.scene, entry.porter, topic)
+    some((Prompt { porter: entry.porter, place: entry.place(), topic, options }, entry.scene))
   })
 }
 

@@ -1,5 +1,6 @@
-import ./day { tell }
-import ./playing { lived, perfect_day }
+import ./cues { cue_for }
+import ./day { perform, tell }
+import ./playing { lived, patchworks, perfect_day, questions_of }
 import ./scene { dawn }
 
 test "the last porter isn't told to wait for someone whom the player has yet to be" {
@@ -25,4 +26,55 @@ test "a halt warns of the night from 16:30, unless the lantern is already in han
   prompt = Prompt { porter: :berta, place: :chapel, topic: :halt, options: [] }
   expect advice(:halt(each(Pause.press_on, Pause.rest)), prompt, scene).contains("spend the night")
     == (scene.now != 16 * 60 + 20 and not has_lantern)
+}
+
+// Plays a choice out by the day's own rules, with everyone else standing still, and says where the
+// porter camps if that comes before they can do anything about it.
+fn camp_after(choice: Choice, prompt: Prompt, take scene: Scene) -> Place? {
+  porter = prompt.porter
+  perform(edit scene, porter, :chose(prompt.topic, choice))
+  while scene.walker(porter).is_climbing() {
+    scene.now = scene.walker(porter).busy_until
+    match cue_for(scene, porter) {
+      :arrive => perform(edit scene, porter, :arrived)
+      :get_through => perform(edit scene, porter, :got_through)
+      :ask(:packing(gear)) => perform(edit scene, porter, :chose(:packing(gear), :keep(gear)))
+      :ask(_) => return none
+      :camp => return scene.walker(porter).place
+    }
+  }
+
+  none
+}
+
+test "an option warns of the night just when the porter would have to camp after it" (seed: u64) {
+  for records in patchworks(seed) {
+    for (prompt, scene) in questions_of(tell(records, none)) {
+      for choice in prompt.options {
+        hint = advice(choice, prompt, scene)
+        camp = if choice == :wait_for_help { none } else { camp_after(choice, prompt, scene) }
+        expect hint.contains("spend the night") == (camp is not none)
+
+        place = camp else continue
+        if prompt.topic == :route {
+          expect hint == "Without the lantern, you'll spend the night {at(place)}."
+        } else {
+          by_daylight = if choice == :halt(:rest) {
+            ""
+          } else {
+            advice(choice, prompt, at_noon(scene))
+          }
+
+          expect hint == "{by_daylight} Without the lantern, you'll spend the night here.".trim()
+        }
+      }
+    }
+  }
+}
+
+fn at_noon(take scene: Scene) -> Scene {
+  scene.now = 12 * 60
+  for edit walker in scene.walkers { walker.busy_until = scene.now }
+
+  scene
 }
