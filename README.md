@@ -38,8 +38,7 @@ proofs and the line at the top of the guest book.
    you get no extra question, and a porter who's busy or camped doesn't get it.
 2. **It's never too late to pick up the lantern.** While it lies at the Chapel, a porter who's there
    and hasn't had their halt gets their says and their halt as by daylight. That goes for you too.
-   Afterward they camp unless they hold it. From 16:30, "Press on" and "Sit for a while" warn that
-   you'll spend the night there, unless the lantern is already in your hands.
+   Afterward they camp unless they hold it.
 3. **Leaving a stuck porter is selfish,** by just as much as edging around one. With one who's stuck
    for the night and past helping, the first option is to wish them good night. It leans neither
    way, ends your say with them, and takes 10 minutes if they're in your way and otherwise none.
@@ -106,6 +105,15 @@ proofs and the line at the top of the guest book.
       counts every dent, also if Anselm spent the night out. With no dent there's no note.
     - All else keeps true time: nightfall, the page's clock, the notebook, the evening's summary,
       the chart, the warden's advice, the other four accounts and "Go back to here".
+11. **An option warns you of the night** if its length takes you to 16:30 or later, outside the hut,
+    without the lantern. It doesn't if the lantern lies at the Chapel, and the option leaves you
+    there with your halt still to come.
+    - The words are "Without the lantern, you'll spend the night here." A route names its end, as in
+      "…the night on the Glacier."
+    - The warning replaces the hint of a route or of sitting down, and follows any other hint. "Wait
+      for help" keeps its own hints.
+    - It looks at this one choice, as things stand, and doesn't foresee what others will do. Someone
+      may still hold you up, help you, or take the lantern first.
 
 These must always hold:
 

@@ -73,7 +73,7 @@ MISTAKES = [
     ("a good night always takes time", "effects",
      "| :facing => 10", "| _ => 10", "test meetings"),
     ("the lantern's holder is warned of the night", "wording",
-     " and not scene.kit.holds(prompt.porter, :lantern)", "", "test wording"),
+     "and is_benighted(scene, porter)", "and walker.busy_until >= dusk", "test wording"),
     ("giving up a climb drops whichever one is saved", "game",
      "change_story(meant, it", "change_story(@current, it", "test game"),
     ("the notebook gives a meeting's time twice", "news",

@@ -62,18 +62,22 @@ pub fn cue_for(scene: Scene, porter: Porter) -> Cue {
     every other: Porter { not can_be_asked(scene, porter, :meeting(other)) }
   }
 
-  walker = scene.walker(porter)
-  has_light = scene.kit.holds(porter, :lantern)
-    or (walker.stage == :halting and scene.kit.lies_at(walker.place, :lantern))
-  is_benighted = walker.busy_until >= dusk and not has_light
-  match walker.stage {
+  match scene.walker(porter).stage {
     :asleep | :walking(_, _) => :arrive
     :creeping | :forcing => :get_through
     :using(gear) => :ask(:packing(gear))
     :jammed => :ask(:jam)
     :waiting => :camp
-    else => if is_benighted { :camp } else { :ask(next_topic(scene, porter)) }
+    else => if is_benighted(scene, porter) { :camp } else { :ask(next_topic(scene, porter)) }
   }
+}
+
+// Whether it will be too dark to go on when the porter has finished what they're doing.
+pub fn is_benighted(scene: Scene, porter: Porter) -> Bool {
+  walker = scene.walker(porter)
+  has_light = scene.kit.holds(porter, :lantern)
+    or (walker.stage == :halting and scene.kit.lies_at(walker.place, :lantern))
+  walker.busy_until >= dusk and not has_light
 }
 
 fn next_topic(scene: Scene, porter: Porter) -> Topic {

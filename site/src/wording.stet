@@ -1,8 +1,9 @@
 // How a question and its options are put to the player.
 import ./choices { Choice, Crossing, Gesture, Pause }
 import ./clock { duration_text, dusk, time_text }
+import ./cues { is_benighted }
 import ./day { Prompt }
-import ./effects { minutes_for }
+import ./effects { arrive, carry_out, minutes_for }
 import ./equipment { Gear, tool_for }
 import ./meetings { block_minutes }
 import ./mountain { Place, Trail, fit, trails_from }
@@ -116,6 +117,32 @@ table gesture_label(gesture: Gesture, name: Str) -> Text {
 
 // What the player should know before they choose this.
 pub fn advice(choice: Choice, prompt: Prompt, scene: Scene) -> Text {
+  hint = usual_hint(choice, prompt, scene)
+  if choice == :wait_for_help { return hint }
+
+  camp = camp_ahead(choice, prompt.porter, scene) else return hint
+  if prompt.topic == :route { return night_warning(at(camp)) }
+  if choice == :halt(:rest) or hint.is_empty() { return night_warning("here") }
+  "{hint} {night_warning("here")}"
+}
+
+fn night_warning(whereabouts: Str) -> Text {
+  "Without the lantern, you'll spend the night {whereabouts}."
+}
+
+// Where the dark would stop the porter at the end of this choice, if nobody else did anything.
+fn camp_ahead(choice: Choice, porter: Porter, take scene: Scene) -> Place? {
+  carry_out(edit scene, porter, choice)
+  if scene.walker(porter).stage is :walking(_, _) {
+    scene.now = scene.walker(porter).busy_until
+    arrive(edit scene, porter)
+  }
+
+  walker = scene.walker(porter)
+  if walker.place != :hut and is_benighted(scene, porter) { walker.place } else { none }
+}
+
+fn usual_hint(choice: Choice, prompt: Prompt, scene: Scene) -> Text {
   (load, place) = (prompt.porter.load, prompt.place)
   match choice {
     :halt(:pack(gear) | :pocket(gear)) | :keep(gear) | :toward(_, :borrow(gear)) =>
@@ -127,9 +154,6 @@ pub fn advice(choice: Choice, prompt: Prompt, scene: Scene) -> Text {
     }
     :toward(_, :greet) => "You both carry on as you were."
     :toward(other, :help) => "Gets the {other.load.name} past here safely."
-    :halt(:press_on | :rest)
-      if scene.now >= dusk and not scene.kit.holds(prompt.porter, :lantern) =>
-        "Without the lantern, you'll spend the night here."
     :halt(:rest) => "Lets the others catch up, or get ahead."
     :walk(trail) if trail.to.is_obstacle => forecast(trail, prompt.porter, scene)
     :ferry(true) => "It will be back by {time_text(scene.now + minutes_for(choice, :ready))}."

@@ -17,15 +17,17 @@ test "a wait only holds out hope of a later porter while there's one left to liv
   expect advice(:wait_for_help, prompt, dawn(cast)).contains("yet to be") == (cast.size < 5)
 }
 
-test "a halt warns of the night from 16:30, unless the lantern is already in hand" {
+test "a halt warns of the night if it lasts until 16:30, unless the lantern is already in hand" {
   var scene = dawn([:berta])
-  scene.now = each(16 * 60 + 20, 16 * 60 + 30, 19 * 60)
+  (pause, minutes) = each((Pause.press_on, 10), (Pause.rest, 40))
+  ends_at = each(16 * 60 + 20, 16 * 60 + 30, 16 * 60 + 40, 19 * 60)
+  scene.now = ends_at - minutes
   has_lantern = each(false, true)
   if has_lantern { scene.kit.hand(:lantern, :porter(:berta)) }
 
   prompt = Prompt { porter: :berta, place: :chapel, topic: :halt, options: [] }
-  expect advice(:halt(each(Pause.press_on, Pause.rest)), prompt, scene).contains("spend the night")
-    == (scene.now != 16 * 60 + 20 and not has_lantern)
+  expect advice(:halt(pause), prompt, scene).contains("spend the night")
+    == (ends_at != 16 * 60 + 20 and not has_lantern)
 }
 
 // Plays a choice out by the day's own rules, with everyone else standing still, and says where the
