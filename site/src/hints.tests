@@ -1,7 +1,8 @@
 // The hints under the options, as the player reads them.
 import test_tabs { BrowserTab, css }
 import ./browsing { click_all, open_story, options }
-import ./cases { clicked_through }
+import ./cases { answer, clicked_through }
+import ./story { Story }
 
 with test_tabs
 
@@ -70,4 +71,43 @@ test "a late walk to the Chapel is only warned of if the lantern has gone" {
   ]))
   expect time(tab) == "15:20"
   expect hint(tab, "Make for the Chapel") == expected
+}
+
+// At 10:10 at the Dairy, Anselm can lend Berta the rope.
+fn before_the_loan(berta_goes_on: Str) -> Story {
+  clicked_through([
+    "Sit for a while, Footbridge, Take it at a run, Dairy, {berta_goes_on}",
+    "Greet Berta, Take the rope, Footbridge, Inch along, Dairy",
+  ])
+}
+
+const to_the_lantern = "Catch the goat, Larch Wood, Take it at a run, Chapel, Pocket the lantern"
+const stuck_on_the_ridge = "{to_the_lantern}, Ridge, Try it anyway, Wait for help"
+
+test "a loan's hint says if I chose, as the borrower, to do without the tool" {
+  (berta_goes_on, expected) = each(
+    (
+      stuck_on_the_ridge,
+      "Would help the sofa on the Ridge, but as Berta you chose “Try it anyway”.",
+    ),
+    (
+      "{to_the_lantern}, Glacier, Inch along, Hut",
+      "Would help the sofa on the Ridge, but as Berta you chose “Make for the Glacier”.",
+    ),
+    ("Sit for a while, Gully, Try it anyway, Wait for help", "Helps the sofa on the Ridge."),
+  )
+  tab = open_story(before_the_loan(berta_goes_on))
+  expect time(tab) == "10:10"
+  expect hint(tab, "Lend Berta the rope") == expected
+}
+
+test "the borrower still repeats my old choice, and spends the night holding the rope" {
+  var story = before_the_loan(stuck_on_the_ridge)
+  answer(
+    edit story,
+    "Lend Berta the rope, Press on, Larch Wood, Greet Berta, Try it anyway, Wait for help",
+  )
+  tab = open_story(story)
+  expect tab.texts(css(".fate"))[0] == "Berta spent the night on the Ridge."
+  expect tab.count(css(".roster [data-porter=berta] [data-gear=rope]")) == 1
 }
