@@ -1,5 +1,5 @@
 import ./cues { cue_for }
-import ./day { perform, tell }
+import ./day { Entry, perform, play_out, tell }
 import ./playing { lived, patchworks, perfect_day, questions_of }
 import ./scene { dawn }
 
@@ -79,4 +79,45 @@ fn at_noon(take scene: Scene) -> Scene {
   for edit walker in scene.walkers { walker.busy_until = scene.now }
 
   scene
+}
+
+// Whether this deed gets past the place, or turns away from it, with no use for a tool.
+fn does_without(entry: Entry, place: Place) -> Bool {
+  is_at_the_fork = Trail.all.any(trail => trail.from == entry.place() and trail.to == place)
+  match entry.deed {
+    :chose(_, :cross(crossing)) => entry.place() == place and crossing is not :use_tool(_)
+    :chose(_, :walk(trail)) => is_at_the_fork and trail.to != place
+    :chose(_, :ferry(_)) => is_at_the_fork
+    else => false
+  }
+}
+
+test "a loan's hint names each old choice that goes on to waste it, and cries no wolf" (seed: u64) {
+  for records in patchworks(seed) {
+    for (prompt, scene) in questions_of(tell(records, none)) {
+      for choice in prompt.options {
+        :toward(borrower, :lend(tool)) = choice else continue
+        hint = advice(choice, prompt, scene)
+        var lent = copy scene
+        perform(edit lent, prompt.porter, :chose(prompt.topic, choice))
+        later = play_out(lent, records, records).deeds.filter(entry => entry.porter == borrower)
+        for place in Place.all.filter(place => tool.helps(borrower.load, place)) {
+          caveat =
+            "Would help the {borrower.load.name} {at(place)}, but as {borrower.title} you chose"
+          for entry in later.filter(entry => does_without(entry, place)) {
+            :chose(_, made) = entry.deed else never
+            expect entry.is_improvised(records)
+              or hint.contains("{caveat} “{label(made, entry.place())}”.")
+          }
+
+          // The hint goes by the record alone, so it can't know that the ferry will have gone.
+          if later.any(
+            entry => entry.place() == place and entry.deed is :chose(_, :cross(:use_tool(_)))
+          ) {
+            expect not hint.contains(caveat) or hint.contains("{caveat} “Take the ferry")
+          }
+        }
+      }
+    }
+  }
 }
