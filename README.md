@@ -114,6 +114,12 @@ proofs and the line at the top of the guest book.
       for help" keeps its own hints.
     - It looks at this one choice, as things stand, and doesn't foresee what others will do. Someone
       may still hold you up, help you, or take the lantern first.
+12. **A loan's hint says if your old choices would waste it.** That's where the borrower's record has
+    them cross that place without the tool, or take another route from a fork that they haven't yet
+    left: "Would help the sofa on the Ridge, but as Berta you chose “Try it anyway”."
+    - Each place where the tool helps then gets its own sentence, from the lowest up.
+    - It goes by the record alone. It doesn't foresee what the borrower will improvise, whether
+      they'll get that far, or that a recorded choice such as the ferry will no longer be possible.
 
 These must always hold:
 

@@ -123,7 +123,8 @@ MISTAKES = [
 
     # The proofs have to catch these with no help from a test.
     ("the latest choice is repeated first", "memory",
-     "record.first_where(", "record.last_where(", "prove decide"),
+     "record.first_where(decision => decision.place == place and options",
+     "record.last_where(decision => decision.place == place and options", "prove decide"),
     ("pocketing counts as kind", "temperament",
      "(:pocket(_))                        => Conduct { kindness: -100 }",
      "(:pocket(_)) => Conduct { kindness: 100 }", "prove site/src/temperament.stet"),

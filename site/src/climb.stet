@@ -137,7 +137,7 @@ view Option(choice: Choice, prompt: Prompt, number: Int) {
     <span class="cost" id="cost-{number}">{cost(choice, prompt, game.day.scene)}</span>
     <span class="small-print" id="advice-{number}">
       for word in traits(conduct(choice)) { <span class="trait {word}">{word}</span> }
-      <span class="advice">{advice(choice, prompt, game.day.scene)}</span>
+      <span class="advice">{advice(choice, prompt, game.day.scene, game.day.records)}</span>
     </span>
   </button>
 }

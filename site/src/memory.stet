@@ -1,5 +1,5 @@
 // How an earlier porter decides, now that the player has left them to it.
-import ./choices { Choice, Decision }
+import ./choices { Choice, Decision, Topic, topic_of }
 import ./mountain { Place }
 import ./temperament { conduct, temperament }
 
@@ -49,6 +49,11 @@ spec fn is_first_closest(record: [Decision], options: [Choice], choice: Choice) 
 // The earliest choice that was recorded at this place and is still among the options.
 pub fn recall(record: [Decision], place: Place, options: [Choice]) -> Choice? {
   record.first_where(decision => decision.place == place and options.has(decision.choice))?.choice
+}
+
+// The record's earliest answer to this question at this place, whether or not it's still possible.
+pub fn recorded_answer(record: [Decision], place: Place, topic: Topic) -> Choice? {
+  record.first_where(decision => decision.place == place and topic_of(decision.choice) == topic)?.choice
 }
 
 // Of two options that are equally close, this takes the first.

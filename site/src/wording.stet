@@ -1,11 +1,12 @@
 // How a question and its options are put to the player.
-import ./choices { Choice, Crossing, Gesture, Pause }
+import ./choices { Choice, Crossing, Decision, Gesture, Pause }
 import ./clock { duration_text, dusk, time_text }
 import ./cues { is_benighted }
-import ./day { Prompt }
+import ./day { Prompt, Records, record_of }
 import ./effects { arrive, carry_out, minutes_for }
 import ./equipment { Gear, tool_for }
 import ./meetings { block_minutes }
+import ./memory { recorded_answer }
 import ./mountain { Place, Trail, fit, trails_from }
 import ./narration { at }
 import ./porters { Load, Porter }
@@ -116,8 +117,8 @@ table gesture_label(gesture: Gesture, name: Str) -> Text {
 }
 
 // What the player should know before they choose this.
-pub fn advice(choice: Choice, prompt: Prompt, scene: Scene) -> Text {
-  hint = usual_hint(choice, prompt, scene)
+pub fn advice(choice: Choice, prompt: Prompt, scene: Scene, records: Records) -> Text {
+  hint = usual_hint(choice, prompt, scene, records)
   if choice == :wait_for_help { return hint }
 
   camp = camp_ahead(choice, prompt.porter, scene) else return hint
@@ -142,12 +143,12 @@ fn camp_ahead(choice: Choice, porter: Porter, take scene: Scene) -> Place? {
   if walker.place != :hut and is_benighted(scene, porter) { walker.place } else { none }
 }
 
-fn usual_hint(choice: Choice, prompt: Prompt, scene: Scene) -> Text {
+fn usual_hint(choice: Choice, prompt: Prompt, scene: Scene, records: Records) -> Text {
   (load, place) = (prompt.porter.load, prompt.place)
   match choice {
     :halt(:pack(gear) | :pocket(gear)) | :keep(gear) | :toward(_, :borrow(gear)) =>
       usefulness(gear, prompt.porter, scene)
-    :toward(other, :lend(gear)) => usefulness(gear, other, scene)
+    :toward(other, :lend(gear)) => loan_hint(gear, other, scene, record_of(records, other))
     :halt(:favor) => match scene.kit.held_by(:place(place)).first() {
       some(gear) => "Earns the {gear.name}. {usefulness(gear, prompt.porter, scene)}"
       none => "There's nothing left to pay you with."
@@ -174,9 +175,47 @@ fn usefulness(gear: Gear, porter: Porter, scene: Scene) -> Text {
   if gear == :lantern { return "Nobody can set off after dark without it." }
 
   load = porter.load
-  helped = scene.walker(porter).places_ahead().filter(place => gear.helps(load, place))
-  if helped.is_empty() { return "The {load.name} won't need it." }
-  "Helps the {load.name} {helped.map(at).join(" and ")}."
+  helped = places_helped(gear, porter, scene)
+  if helped.is_empty() { "The {load.name} won't need it." } else { helps(load, helped) }
+}
+
+// These come from the lowest up.
+fn places_helped(gear: Gear, porter: Porter, scene: Scene) -> List<Place> {
+  scene.walker(porter).places_ahead().filter(place => gear.helps(porter.load, place))
+}
+
+fn helps(load: Load, places: [Place]) -> Text {
+  "Helps the {load.name} {places.map(at).join(" and ")}."
+}
+
+// A borrower repeats their recorded choices, tool or no tool.
+fn loan_hint(gear: Gear, borrower: Porter, scene: Scene, record: [Decision]) -> Text {
+  walker = scene.walker(borrower)
+  helped = places_helped(gear, borrower, scene)
+  if helped.all(place => choice_without_tool(place, walker, record) is none) {
+    return usefulness(gear, borrower, scene)
+  }
+
+  sentences = helped.map(place => {
+    chosen = choice_without_tool(place, walker, record) else return helps(borrower.load, [place])
+    "Would help the {borrower.load.name} {at(place)}, but as {borrower.title} you chose “{label(chosen, place)}”."
+  })
+
+  sentences.join(" ")
+}
+
+// The recorded choice that takes a porter around an obstacle ahead, or over it without its tool.
+fn choice_without_tool(obstacle: Place, walker: Walker, record: [Decision]) -> Choice? {
+  approach = Trail.all.first_where(trail => trail.to == obstacle) else never
+  has_left_the_fork = walker.place == obstacle
+  if not has_left_the_fork
+      and recorded_answer(record, approach.from, :route) is some(route)
+      and route != :walk(approach) {
+    return route
+  }
+
+  crossing = try recorded_answer(record, obstacle, :crossing)
+  if crossing is :cross(:use_tool(_)) { none } else { crossing }
 }
 
 fn forecast(trail: Trail, porter: Porter, scene: Scene) -> Text {

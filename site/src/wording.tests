@@ -7,14 +7,14 @@ test "the last porter isn't told to wait for someone whom the player has yet to 
   day = tell(lived(perfect_day[..4].list() + [perfect_day[4][..10].list()]), :odile)
   prompt = day.prompt else never
   expect prompt.topic == :jam
-  expect advice(:wait_for_help, prompt, day.scene)
+  expect advice(:wait_for_help, prompt, day.scene, day.records)
     == "Until dusk, if need be. One of the others may come by."
 }
 
 test "a wait only holds out hope of a later porter while there's one left to live" {
   cast = Porter.all[..=each(0..Porter.all.size)]
   prompt = Prompt { porter: cast[each(0..cast.size)], place: :gully, topic: :jam, options: [] }
-  expect advice(:wait_for_help, prompt, dawn(cast)).contains("yet to be") == (cast.size < 5)
+  expect advice(:wait_for_help, prompt, dawn(cast), []).contains("yet to be") == (cast.size < 5)
 }
 
 test "a halt warns of the night if it lasts until 16:30, unless the lantern is already in hand" {
@@ -26,7 +26,7 @@ test "a halt warns of the night if it lasts until 16:30, unless the lantern is a
   if has_lantern { scene.kit.hand(:lantern, :porter(:berta)) }
 
   prompt = Prompt { porter: :berta, place: :chapel, topic: :halt, options: [] }
-  expect advice(:halt(pause), prompt, scene).contains("spend the night")
+  expect advice(:halt(pause), prompt, scene, []).contains("spend the night")
     == (ends_at != 16 * 60 + 20 and not has_lantern)
 }
 
@@ -53,7 +53,7 @@ test "an option warns of the night just when the porter would have to camp after
   for records in patchworks(seed) {
     for (prompt, scene) in questions_of(tell(records, none)) {
       for choice in prompt.options {
-        hint = advice(choice, prompt, scene)
+        hint = advice(choice, prompt, scene, records)
         camp = if choice == :wait_for_help { none } else { camp_after(choice, prompt, scene) }
         expect hint.contains("spend the night") == (camp is not none)
 
@@ -64,7 +64,7 @@ test "an option warns of the night just when the porter would have to camp after
           by_daylight = if choice == :halt(:rest) {
             ""
           } else {
-            advice(choice, prompt, at_noon(scene))
+            advice(choice, prompt, at_noon(scene), records)
           }
 
           expect hint == "{by_daylight} Without the lantern, you'll spend the night here.".trim()
@@ -79,6 +79,31 @@ fn at_noon(take scene: Scene) -> Scene {
   for edit walker in scene.walkers { walker.busy_until = scene.now }
 
   scene
+}
+
+// The hint for lending Berta the rope, where she's yet to halt or to cross.
+fn rope_hint(place: Place, record: List<Decision>) -> Text {
+  var scene = dawn([:berta, :anselm])
+  scene.walkers[Int(Porter.berta)].place = place
+  scene.begin(:berta, if place.is_obstacle { :facing } else { :halting }, 0)
+  prompt = Prompt { porter: :anselm, place, topic: :meeting(:berta), options: [] }
+  advice(:toward(:berta, :lend(:rope)), prompt, scene, [record])
+}
+
+test "if a loan would be wasted anywhere, each place gets its own sentence, from the lowest up" {
+  ferry = Decision { place: :station, choice: :ferry(false) }
+  roped = Decision { place: :footbridge, choice: :cross(:use_tool(:rope)) }
+  pinned = Decision { place: :ridge, choice: :cross(:attempt) }
+  by_ferry =
+    "Would help the sofa on the Footbridge, but as Berta you chose “Take the ferry and leave it”."
+  on_the_ridge = "Would help the sofa on the Ridge, but as Berta you chose “Try it anyway”."
+  expect rope_hint(:station, [roped]) == "Helps the sofa on the Footbridge and on the Ridge."
+  expect rope_hint(:station, [ferry]) == "{by_ferry} Helps the sofa on the Ridge."
+  expect rope_hint(:station, [roped, pinned]) == "Helps the sofa on the Footbridge. {on_the_ridge}"
+  expect rope_hint(:station, [ferry, pinned]) == "{by_ferry} {on_the_ridge}"
+
+  // She has had to walk, and that fork is behind her.
+  expect rope_hint(:footbridge, [ferry]) == "Helps the sofa on the Footbridge and on the Ridge."
 }
 
 // Whether this deed gets past the place, or turns away from it, with no use for a tool.
@@ -97,7 +122,7 @@ test "a loan's hint names each old choice that goes on to waste it, and cries no
     for (prompt, scene) in questions_of(tell(records, none)) {
       for choice in prompt.options {
         :toward(borrower, :lend(tool)) = choice else continue
-        hint = advice(choice, prompt, scene)
+        hint = advice(choice, prompt, scene, records)
         var lent = copy scene
         perform(edit lent, prompt.porter, :chose(prompt.topic, choice))
         later = play_out(lent, records, records).deeds.filter(entry => entry.porter == borrower)
