@@ -1,6 +1,6 @@
 import test_tabs { css }
-import ./browsing { begin, click_all, follow_berta, open_hut, wedge_berta }
-import ./playing { lived, perfect_day }
+import ./browsing { begin, click_all, follow_berta, open_hut, open_story, wedge_berta }
+import ./playing { lived, perfect_day, played, with_a_late_gesture }
 
 with test_tabs
 
@@ -31,4 +31,18 @@ test "the notebook says which choice an earlier porter was denied, once the cloc
   expect tab.texts(css(".report")).has("Ilse took the rope from the shed.")
   expect tab.texts(css(".excuse")).last()
     == "Improvised: “Take the blanket” was no longer possible."
+}
+
+test "the notebook doesn't say that a meeting never came up, when I answered it another way" {
+  tab = open_story(played(with_a_late_gesture))
+  expect tab.texts(css(".watch time")) == ["10:00"]
+
+  times = tab.texts(css(".notebook li:has(.excuse) time"))
+  reports = tab.texts(css(".notebook li:has(.excuse) .report"))
+  excuses = tab.texts(css(".notebook .excuse"))
+  lines = List.filled_by(times.size, row => "{times[row]} {reports[row]} {excuses[row]}")
+  expect lines.has("9:40 Anselm blocked Berta's way. Improvised.")
+  expect lines.has(
+    "8:20 Anselm borrowed the crampons from Berta. Improvised: this never came up when you were Anselm."
+  )
 }
