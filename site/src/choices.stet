@@ -40,6 +40,11 @@ pub table topic_of(choice: Choice) -> Topic {
   :toward(other, _)           => :meeting(other)
 }
 
+// Every gesture toward one porter answers the same question.
+claim every other: Porter {
+  every gesture: Gesture { topic_of(:toward(other, gesture)) == :meeting(other) }
+}
+
 // A decision has no time in it, so it's still remembered when the porter gets there earlier or
 // later than before.
 pub data Decision { place: Place, choice: Choice }

@@ -53,7 +53,9 @@ pub fn recall(record: [Decision], place: Place, options: [Choice]) -> Choice? {
 
 // The record's earliest answer to this question at this place, whether or not it's still possible.
 pub fn recorded_answer(record: [Decision], place: Place, topic: Topic) -> Choice? {
-  record.first_where(decision => decision.place == place and topic_of(decision.choice) == topic)?.choice
+  record.first_where(
+    decision => decision.place == place and topic_of(decision.choice) == topic
+  )?.choice
 }
 
 // Of two options that are equally close, this takes the first.

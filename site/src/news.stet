@@ -1,7 +1,8 @@
 // What the player hears of during a climb: their own account, and the others' improvisations.
 import ./accounts { concerns }
+import ./choices { topic_of }
 import ./clock { time_text }
-import ./day { Day, Entry, Records }
+import ./day { Day, Entry, Records, record_of }
 import ./narration { at, fate, sentence, undated_sentence }
 import ./porters { Porter }
 import ./wording { label }
@@ -10,6 +11,13 @@ pub data Report { key index: Int, time: Int, porter: Porter, text: Text, excuse:
 
 // The newest report comes first.
 pub fn reports(log: [Entry], records: Records, player: Porter) -> List<Report> {
+  // The notebook says that something never came up just when the record has no answer to it.
+  claim every report in result {
+    log.get(report.index) is some(entry)
+      and says_never_came_up(report.excuse, report.porter)
+        == (entry.is_improvised(records) and not is_answered(entry, records))
+  }
+
   var found = List<Report>()
   for index, entry in reverse log {
     if not concerns(entry, player) and not entry.is_improvised(records) { continue }
@@ -25,6 +33,18 @@ pub fn reports(log: [Entry], records: Records, player: Porter) -> List<Report> {
   }
 
   found
+}
+
+spec fn says_never_came_up(words: Text?, porter: Porter) -> Bool {
+  words == "Improvised: this never came up when you were {porter.title}."
+}
+
+// Whether the porter's record has any answer, at this place, to the question that they were asked.
+spec fn is_answered(entry: Entry, records: Records) -> Bool {
+  :chose(topic, _) = entry.deed else return false
+  any decision in record_of(records, entry.porter) {
+    decision.place == entry.place() and topic_of(decision.choice) == topic
+  }
 }
 
 // Why the porter had to improvise, if they did.
