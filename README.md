@@ -120,10 +120,15 @@ proofs and the line at the top of the guest book.
     - Each place where the tool helps then gets its own sentence, from the lowest up.
     - It goes by the record alone. It doesn't foresee what the borrower will improvise, whether
       they'll get that far, or that a recorded choice such as the ferry will no longer be possible.
+13. **The notebook only gives a true reason for improvising.** It says "this never came up" only if
+    the porter's record has no answer to that question at that place. Every gesture toward one
+    porter answers the same question. Where neither this reason nor "no longer possible" applies, it
+    says just "Improvised."
 
 These must always hold:
 
 - No button erases a story that you haven't seen.
+- The notebook never says that something didn't come up when the record answers it.
 - The warden's promise comes true. "Show me" ends in just the day that he described, and it beats
   the old one.
 - Going back changes nothing that happened before that moment, and carrying on at once gives the
@@ -181,8 +186,8 @@ the option closest to their past conduct.**
   Choosing adds just that choice to their record, undoing takes off the last, and neither changes
   another porter's. The next climb can begin just when this one is over.
 - Proved: a choice that the notebook calls no longer possible is one that you gave that porter
-  there, and that they haven't made. Nothing is proved of its other reason, "this never came up",
-  which can be wrong (see REVIEWS.md).
+  there, and that they haven't made. It says "this never came up" of an improvised choice just when
+  their record has no answer to that question at that place.
 - Only tested: how far each choice leans, the order in which options are listed, and that your
   porter gets to make all of your choices.
 - Only tested: the facts that decide what's possible. How each load fits each obstacle, and which

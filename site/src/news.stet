@@ -3,6 +3,7 @@ import ./accounts { concerns }
 import ./choices { topic_of }
 import ./clock { time_text }
 import ./day { Day, Entry, Records, record_of }
+import ./memory { recorded_answer }
 import ./narration { at, fate, sentence, undated_sentence }
 import ./porters { Porter }
 import ./wording { label }
@@ -49,10 +50,15 @@ spec fn is_answered(entry: Entry, records: Records) -> Bool {
 
 // Why the porter had to improvise, if they did.
 fn excuse(entry: Entry, log: [Entry], records: Records) -> Text? {
+  :chose(topic, _) = entry.deed else return none
   if not entry.is_improvised(records) { return none }
 
-  meant = entry.thwarted_choice(log, records)
-    else return "Improvised: this never came up when you were {entry.porter.title}."
+  if recorded_answer(record_of(records, entry.porter), entry.place(), topic) is none {
+    return "Improvised: this never came up when you were {entry.porter.title}."
+  }
+
+  // The porter may give each recorded answer at another say, and then none of them was denied.
+  meant = entry.thwarted_choice(log, records) else return "Improvised."
   "Improvised: “{label(meant, entry.place())}” was no longer possible."
 }
 

@@ -2,8 +2,6 @@ import ./choices { Choice, Decision }
 import ./day { tell }
 import ./playing { decisions, lived }
 
-const never_came_up = "Improvised: this never came up when you were Anselm."
-
 // What Ilse's notebook gives as the reasons for Anselm's improvising in the Gully.
 fn excuses_in_the_gully(day: Day) -> List<Text> {
   reports(day.log, day.records, :ilse)
@@ -27,7 +25,7 @@ test "a choice that has just been repeated isn't said to be no longer possible" 
   // This time Anselm greets Berta before she gets stuck, and so has a second say.
   day = tell(lived([berta, anselm, ilse]), none)
   expect decisions(day, :anselm).has(Decision { place: :gully, choice: :toward(:berta, :greet) })
-  expect excuses_in_the_gully(day) == [never_came_up]
+  expect excuses_in_the_gully(day) == ["Improvised."]
 }
 
 test "a choice that's repeated later isn't said to be no longer possible" {
@@ -50,5 +48,5 @@ test "a choice that's repeated later isn't said to be no longer possible" {
   day = tell(lived([berta, anselm, ilse]), none)
   expect decisions(day, :anselm)
     .has(Decision { place: :gully, choice: :toward(:berta, :climb_over) })
-  expect excuses_in_the_gully(day) == [never_came_up]
+  expect excuses_in_the_gully(day) == ["Improvised."]
 }
