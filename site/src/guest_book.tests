@@ -1,5 +1,6 @@
 import test_tabs { css }
-import ./browsing { begin, click_all, open_hut }
+import ./browsing { begin, click_all, open_hut, open_story }
+import ./cases { story_c }
 import ./day { tell }
 import ./playing { lived, lived_at_random, lived_in_a_crowd, perfect_day }
 import ./wording { label }
@@ -78,4 +79,16 @@ test "a meeting lights up in both accounts, and opens as a picture" {
   expect tab.attribute(css("dialog .map"), "viewBox") == "510 522 360 220"
   tab.click("Close")
   expect tab.count(css("dialog")) == 0
+}
+
+test "a borrower writes of the crampons as them, and of the blanket as it" {
+  tab = open_story(story_c())
+  expect tab.has_text(
+    css(".account[data-porter=anselm]"),
+    "I borrowed the crampons from Ilse, who could spare them.",
+  )
+  expect tab.has_text(
+    css(".account[data-porter=matteo]"),
+    "I borrowed the blanket from Anselm, who could spare it.",
+  )
 }

@@ -111,3 +111,12 @@ test "the borrower still repeats my old choice, and spends the night holding the
   expect tab.texts(css(".fate"))[0] == "Berta spent the night on the Ridge."
   expect tab.count(css(".roster [data-porter=berta] [data-gear=rope]")) == 1
 }
+
+test "crampons that are no more use are called them, and keeping them at dusk warns of the night" {
+  tab = open_story(clicked_through([
+    "Take the crampons, Take the ferry and send it back, Press on, Larch Wood, Inch along, Chapel, Press on, Glacier, Use the crampons",
+  ]))
+  expect time(tab) == "16:30"
+  expect hint(tab, "Keep the crampons") == "The sofa won't need them. {night_here}"
+  expect hint(tab, "Leave the crampons") == night_here
+}
