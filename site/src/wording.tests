@@ -1,6 +1,7 @@
 import ./cues { cue_for }
-import ./day { Entry, perform, play_out, tell }
-import ./playing { lived, patchworks, perfect_day, questions_of }
+import ./day { Day, Entry, perform, play_out, tell }
+import ./narration { sentence }
+import ./playing { lived, lived_either_way, patchworks, perfect_day, questions_of }
 import ./scene { dawn }
 
 test "the last porter isn't told to wait for someone whom the player has yet to be" {
@@ -143,6 +144,34 @@ test "a loan's hint names each old choice that goes on to waste it, and cries no
           }
         }
       }
+    }
+  }
+}
+
+// Every question and option of a day, and every deed as each porter would tell it.
+fn all_that_is_said(day: Day) -> List<Text> {
+  var said = List<Text>()
+  for (prompt, scene) in questions_of(day) {
+    said.push(situation(prompt, scene))
+    for choice in prompt.options {
+      said.push("{label(choice, prompt.place)}. {advice(choice, prompt, scene, day.records)}")
+    }
+  }
+
+  said + day.log.flat_map(entry => Porter.all.filter_map(teller => sentence(entry, teller)))
+}
+
+test "nothing that's said of the crampons has \"it\", nor of other equipment \"them\"" (
+  seed: u64,
+  is_crowded: Bool,
+) {
+  for text in all_that_is_said(tell(lived_either_way(seed, is_crowded), none)) {
+    // A loan's hint may end by quoting a choice, such as “Try it anyway”.
+    words = text.cut_text("“").0.lower_ascii().replace(".", "").replace(",", "").words().list()
+    if words.has("crampons") {
+      expect not words.has("it") and not words.has("its")
+    } else if Gear.all.any(gear => words.has(gear.name)) {
+      expect not words.has("them") and not words.has("their")
     }
   }
 }
