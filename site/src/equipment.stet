@@ -2,12 +2,12 @@
 import ./mountain { Place, fit }
 import ./porters { Load, Porter }
 
-pub table Gear | home: Place {
-  rope         | :station
-  blanket      | :station
-  crampons     | :station
-  butter       | :dairy
-  lantern      | :chapel
+pub table Gear | home: Place | pronoun: Str {
+  rope         | :station    | "it"
+  blanket      | :station    | "it"
+  crampons     | :station    | "them"
+  butter       | :dairy      | "it"
+  lantern      | :chapel     | "it"
 }
 
 pub type Holder = porter(Porter) | place(Place)

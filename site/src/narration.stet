@@ -196,7 +196,7 @@ table as_the_doer(gesture: Gesture, other: Porter) -> Text? {
   :help         | _ => "I got {other.title} through, doing most of the lifting."
   :greet        | _ => none
   :lend(gear)   | _ => "I gave {other.title} the {gear.name}, and ask no thanks."
-  :borrow(gear) | _ => "I borrowed the {gear.name} from {other.title}, who could spare it."
+  :borrow(gear) | _ => "I borrowed the {gear.name} from {other.title}, who could spare {gear.pronoun}."
   :block        | _ => "I may have been slightly in {other.title}'s way."
   :go_around    | _ => "I went around {other.title}, not wishing to intrude."
   :climb_over   | _ => "I stepped lightly over {other.title}."

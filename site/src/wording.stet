@@ -176,7 +176,7 @@ fn usefulness(gear: Gear, porter: Porter, scene: Scene) -> Text {
 
   load = porter.load
   helped = places_helped(gear, porter, scene)
-  if helped.is_empty() { "The {load.name} won't need it." } else { helps(load, helped) }
+  if helped.is_empty() { "The {load.name} won't need {gear.pronoun}." } else { helps(load, helped) }
 }
 
 // These come from the lowest up.
