@@ -71,6 +71,17 @@ pub fn battered_clock() -> Story {
   ])
 }
 
+// Odile is being asked at 14:00, and all five are in the Larch Wood.
+pub fn crowded_larches() -> Story {
+  clicked_through([
+    "Sit for a while, Footbridge, Inch along, Dairy, Catch the goat, Larch Wood, Inch along, Chapel, Pocket the lantern, Glacier, Inch along, Hut",
+    "Block Berta's way, Sit for a while, Take the ferry and leave it, Sit for a while, Larch Wood, Try it anyway, Force it, Greet Berta, Chapel, Pocket the lantern, Glacier, Inch along, Hut",
+    "Take the crampons, Footbridge, Try it anyway, Wait for help, Greet Berta, Dairy, Press on, Larch Wood, Help Anselm through, Go straight through, Chapel, Block Anselm's way, Press on, Glacier",
+    "Greet Berta, Block Anselm's way, Sit for a while, Footbridge, Greet Berta, Block Ilse's way, Go straight through, Dairy, Greet Anselm, Pocket the butter, Larch Wood, Inch along, Block Berta's way, Chapel",
+    "Sit for a while, Greet Berta, Footbridge, Edge around Ilse, Go straight through, Dairy, Sit for a while, Larch Wood, Inch along",
+  ])
+}
+
 // The story of a player who makes these choices, and moves on from each climb that they finish.
 pub fn clicked_through(climbs: [Str]) -> Story {
   var story = Story()

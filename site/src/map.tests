@@ -1,6 +1,6 @@
 import test_tabs { BrowserTab, css, open_tab, wait }
 import ./browsing { begin, click_all, open_story, options, wedge_berta }
-import ./cases { story_a }
+import ./cases { answer, crowded_larches, story_a }
 import ./mountain { Place }
 
 with test_tabs
@@ -133,4 +133,42 @@ test "wherever the porters are at a question, every sign and warning can be read
   }
 
   expect overlaps > 0
+}
+
+// A figure is a porter with their load, and whatever they're saying.
+fn expect_five_whole(tab: BrowserTab, map: Str) {
+  picture = tab.bounding_box(css(map))
+  figures = tab.bounding_boxes(css("{map} .figure"))
+  expect figures.size == 5
+  for figure in figures {
+    expect picture.x <= figure.x and figure.x + figure.width <= picture.x + picture.width
+    expect picture.y <= figure.y and figure.y + figure.height <= picture.y + picture.height
+  }
+}
+
+test "with all five in the Larch Wood, I can see myself and the others" {
+  set_time_limit(120s)
+  tab = open_story(crowded_larches())
+  (width, height) = each((360, 740), (1024, 768))
+  tab.resize(width, height)
+  expect tab.texts(css(".watch time")) == ["14:00"]
+  expect tab.texts(css(".figure[data-porter=odile] .bubble")) == ["You"]
+  expect_five_whole(tab, ".map")
+}
+
+test "all five are in the picture of a meeting in that crowd" {
+  set_time_limit(120s)
+  var story = crowded_larches()
+  answer(
+    edit story,
+    "Block Berta's way, Greet Anselm, Greet Ilse, Block Matteo's way, Chapel, Greet Anselm, Greet Ilse, Press on",
+  )
+  tab = open_story(story)
+  (width, height) = each((360, 740), (1024, 768))
+  tab.resize(width, height)
+  tab.click("Open the guest book")
+  tab.click(
+    css(".account[data-porter=odile] .meeting", text: "At 14:00 in the Larch Wood Berta found me.")
+  )
+  expect_five_whole(tab, "dialog .map")
 }
