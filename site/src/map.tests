@@ -1,7 +1,9 @@
 import test_tabs { BrowserTab, css, open_tab, wait }
 import ./browsing { begin, click_all, open_story, options, wedge_berta }
 import ./cases { answer, crowded_larches, story_a }
+import ./crowds { crowd_at }
 import ./mountain { Place }
+import ./narration { sentence }
 
 with test_tabs
 
@@ -171,4 +173,31 @@ test "all five are in the picture of a meeting in that crowd" {
     css(".account[data-porter=odile] .meeting", text: "At 14:00 in the Larch Wood Berta found me.")
   )
   expect_five_whole(tab, "dialog .map")
+}
+
+// Porters are drawn largest up to 576 wide, and the map is at its narrowest in a tall window.
+const windows = [(360, 740), (576, 900), (577, 900), (740, 360), (1024, 768), (1024, 1366)]
+
+test "at every place and in any window, a crowd of five is whole on the map and in a close-up" {
+  set_time_limit(120s)
+  place = Place.all.filter(place => place != :hut)[each(0..Place.all.size - 1)]
+  story = crowd_at(place)
+  meeting = story.day().log.first_where(
+    entry => entry.deed is :met(_)
+      and entry.place() == place
+      and entry.scene.company(entry.porter).size == 4
+  ) else never
+  tab = open_story(story)
+  tab.type("Time of day", "{meeting.scene.now}")
+  tab.click(
+    css(
+      ".account[data-porter={meeting.porter.name}] .meeting",
+      text: sentence(meeting, meeting.porter),
+    )
+  )
+  for (width, height) in windows {
+    tab.resize(width, height)
+    expect_five_whole(tab, ".replay .map")
+    expect_five_whole(tab, "dialog .map")
+  }
 }
