@@ -94,7 +94,8 @@ proofs and the line at the top of the guest book.
    - "Show me" relives that climb with the changes, carries on, and plays the day from the first
      change. You can still undo, or keep the old climb.
 9. **Every sign is drawn in front of the porters,** so one who passes it is partly hidden for a
-   while.
+   while. Everyone at a place is wholly in the picture with their load, on the map and in the
+   picture of a meeting, in any window from 360 wide.
 10. **A dented clock loses time.** Each dent in it loses 15 minutes, at once and for the rest of the
     day, whoever made it. Dents in the other loads do nothing to it.
     - Anselm's headings in the guest book go by that clock, as it stood when he arrived. So a dent

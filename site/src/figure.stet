@@ -29,7 +29,7 @@ pub view Figure(position: Position, walker: Walker, is_player: Bool, lamplight: 
     transform="translate({position.point.x.to_fixed(1)} {position.point.y.to_fixed(1)})"
   >
     <g class="aside" style.--aside={position.aside}>
-      <circle cy="-28" r="44" fill="#ffd772" opacity={lamplight * 0.4}/>
+      <circle cy="-28" r="40" fill="#ffd772" opacity={lamplight * 0.4}/>
       <ellipse class="shadow" class.player={is_player} rx="15" ry="4.5"/>
       <g class="load"><Furniture load={@porter.load} dents={walker.dents}/></g>
       <Body porter={@porter}/>

@@ -1,6 +1,8 @@
 // Where things are in the picture, which is 1000 wide and 800 high.
 import ./mountain { Place, Trail }
 
+pub const picture_width = 1000.0
+
 pub data Point { x: F64, y: F64 }
 
 pub fn point(x: F64, y: F64) -> Point { Point { x, y } }

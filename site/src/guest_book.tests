@@ -76,7 +76,7 @@ test "a meeting lights up in both accounts, and opens as a picture" {
   ]
 
   // The frame is centered across on the Dairy.
-  expect tab.attribute(css("dialog .map"), "viewBox") == "510 522 360 220"
+  expect tab.attribute(css("dialog .map"), "viewBox") == "510 512 360 230"
   tab.click("Close")
   expect tab.count(css("dialog")) == 0
 }

@@ -1,7 +1,7 @@
 // The picture of the mountain at one moment.
 import ./figure { Figure }
 import ./furniture { GearToken }
-import ./geography { Point, course, points_text, spot }
+import ./geography { Point, course, picture_width, points_text, spot }
 import ./equipment { Gear }
 import ./landmarks { Landmarks, Lights }
 import ./mountain { Place, Trail, fit }
@@ -9,12 +9,12 @@ import ./porters { Porter }
 import ./scene { Scene }
 import ./scenery { Scenery }
 import ./sky { Nightfall, Sky, darkness }
-import ./staging { ferry_position, positions }
+import ./staging { ferry_position, figure_height, positions }
 
 pub view MountainMap(scene: Scene, time: F64, player: Porter?, close_up: Place? = none) {
   <svg
     class="map"
-    viewBox={frame(close_up)}
+    viewBox={frame(close_up, scene, time)}
     role="img"
     aria-label="The mountain, with its trails and porters"
   >
@@ -48,9 +48,16 @@ pub view MountainMap(scene: Scene, time: F64, player: Porter?, close_up: Place? 
   </svg>
 }
 
-fn frame(close_up: Place?) -> Text {
-  place = close_up else return "0 0 1000 800"
-  "{spot(place).x - 180.0} {spot(place).y - 150.0} 360 220"
+// A close-up is centered on its place, and widens to take in everyone who's there.
+fn frame(close_up: Place?, scene: Scene, time: F64) -> Text {
+  place = close_up else return "0 0 {picture_width} 800"
+  var left = spot(place).x - 180.0, right = spot(place).x + 180.0
+  for position in positions(scene, time).filter(each => scene.is_at(each.porter, place)) {
+    left = min(left, position.left())
+    right = max(right, position.right())
+  }
+
+  "{left} {spot(place).y - figure_height} {right - left} {figure_height + 70.0}"
 }
 
 view Ferry(point: Point) {

@@ -1,6 +1,6 @@
 // Where everyone stands at any moment, including those between one entry of the log and the next.
 import ./day { Day }
-import ./geography { Point, along, far_pier, near_pier, spot }
+import ./geography { Point, along, far_pier, near_pier, picture_width, spot }
 import ./mountain { Trail }
 import ./porters { Porter }
 import ./scene { Scene, Walker }
@@ -8,8 +8,23 @@ import ./scene { Scene, Walker }
 // Porters who would hide each other stand side by side. `aside` is how many places to the right.
 pub data Position { key porter: Porter, point: Point, aside: Int }
 
-const asides = [0, -1, 1, 2, 3]
+// Each porter takes the first of these that's free and has room. At least five have room anywhere.
+const asides = [0, -1, 1, 2, 3, -2, -3, -4]
 const elbow_room = 36.0
+
+// A figure's measures on a phone, where the style sheets draw it largest.
+const aside_width = 71.0
+const half_width = 64.0
+pub const figure_height = 160.0
+
+pub fn Position.left(self) -> F64 { @point.x + F64(@aside) * aside_width - half_width }
+
+pub fn Position.right(self) -> F64 { @left() + 2.0 * half_width }
+
+// There's always room on the trail itself, but nobody steps aside out of the picture.
+fn Position.has_room(self) -> Bool {
+  @aside == 0 or (0.0 <= @left() and @right() <= picture_width)
+}
 
 // The share of the ferry's trail that's behind a porter once they're ashore again.
 const landed = 0.7
@@ -26,8 +41,9 @@ pub fn positions(scene: Scene, time: F64) -> List<Position> {
 
     point = whereabouts(scene.walker(porter), time)
     neighbors = placed.filter(other => other.point.distance_to(point) < elbow_room)
-    aside = asides.first_where(free => neighbors.all(other => other.aside != free)) else never
-    placed.push(Position { porter, point, aside })
+    free = asides.filter(aside => neighbors.all(other => other.aside != aside))
+    candidates = free.map(aside => Position { porter, point, aside })
+    placed.push(candidates.first_where(position => position.has_room()) else never)
   }
 
   placed.sorted_by(position => Int(position.porter))

@@ -1,5 +1,6 @@
 import ./day { tell }
 import ./playing { after_hasty_berta, hasty_berta, kind_berta, lived }
+import ./scene { dawn }
 
 test "halfway through a walk, a porter is halfway along the trail" {
   day = tell(lived([kind_berta]), none)
@@ -21,4 +22,19 @@ test "the ferry ends up where its passenger left it" {
 
 test "a porter who has reached the hut is indoors" {
   expect positions(tell(lived([hasty_berta]), none).scene, 1000.0) == []
+}
+
+test "wherever on a trail five porters are together, each has a place, and none steps out of view" {
+  for trail in Trail.all {
+    var scene = dawn(Porter.all)
+    for porter in Porter.all {
+      scene.begin(porter, :walking(trail, since: 0), trail.minutes)
+    }
+
+    for minute in 0..=trail.minutes {
+      placed = positions(scene, F64(minute))
+      expect Set.of(placed.map(each => each.aside)).size == 5
+      expect placed.all(each => each.aside == 0 or (each.left() >= 0.0 and each.right() <= 1000.0))
+    }
+  }
 }
