@@ -201,3 +201,16 @@ test "at every place and in any window, a crowd of five is whole on the map and 
     expect_five_whole(tab, "dialog .map")
   }
 }
+
+test "the page's clock covers nobody on the Ridge, which is the place nearest to it" {
+  set_time_limit(120s)
+  var story = crowd_at(:ridge)
+  story.go_back(:odile, :ridge)
+  tab = open_story(story)
+  expect tab.has_text(css(".roster [data-porter=anselm]"), "inching along")
+  for (width, height) in windows.list() + [(412, 900), (833, 480), (900, 580)] {
+    tab.resize(width, height)
+    clock = tab.bounding_box(css(".watch"))
+    expect not tab.bounding_boxes(css(".figure")).any(figure => figure.overlaps(clock))
+  }
+}
