@@ -24,5 +24,11 @@
   .outdoors { display: block; height: auto; min-height: 100dvh; }
   .stage { height: min(80vw, 55dvh); }
   .panel { padding: 1rem; border-top: 1px solid var(--rule); border-left: 0; }
-  .watch { top: 0.3rem; left: 0.3rem; padding: 0.25rem 0.5rem; font-size: 0.62rem; }
+}
+
+/* Where the mountain is small, the clock keeps clear of the porters on the Ridge. */
+@media (max-width: 52rem), (max-height: 36rem) {
+  .watch { top: 0.3rem; left: 0.3rem; padding: 0.25rem 0.4rem; font-size: 0.62rem; }
+  .watch time { font-size: 2.2em; }
+  .watch span { max-width: 5.5em; line-height: 1.2; }
 }
