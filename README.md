@@ -282,6 +282,7 @@ to catch each. It takes a few minutes, so run it by hand after changing the rule
   the lantern, or can still pick it up. Whoever is still waiting for help stays the night, lantern
   or not. The clock doesn't turn over at midnight, so a very late arrival is at 24:10.
 - The notebook stops saying that a choice was no longer possible if the porter makes it later on.
+- In a crowd, your porter stands nearest to the place's sign, after anyone who's stuck there.
 - C, like the numbers, waits for the question.
 - The warden's second change gives the time and the old choice of the day that his first one makes.
 - The warden's note is in minutes even past an hour, and he signs it on a line of its own. It uses a

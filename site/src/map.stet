@@ -9,12 +9,14 @@ import ./porters { Porter }
 import ./scene { Scene }
 import ./scenery { Scenery }
 import ./sky { Nightfall, Sky, darkness }
-import ./staging { ferry_position, figure_height, positions }
+import ./staging { Position, ferry_position, figure_height, positions }
 
 pub view MountainMap(scene: Scene, time: F64, player: Porter?, close_up: Place? = none) {
+  live placed = positions(scene, time, player: player)
+
   <svg
     class="map"
-    viewBox={frame(close_up, scene, time)}
+    viewBox={frame(close_up, scene, @placed)}
     role="img"
     aria-label="The mountain, with its trails and porters"
   >
@@ -33,7 +35,7 @@ pub view MountainMap(scene: Scene, time: F64, player: Porter?, close_up: Place? 
     <Ferry point={ferry_position(scene, time)}/>
     <Nightfall time={time}/>
     <Lights opacity={darkness(time)}/>
-    for position in positions(scene, time) {
+    for position in @placed {
       <Figure
         position={position}
         walker={scene.walker(position.porter)}
@@ -49,10 +51,10 @@ pub view MountainMap(scene: Scene, time: F64, player: Porter?, close_up: Place? 
 }
 
 // A close-up is centered on its place, and widens to take in everyone who's there.
-fn frame(close_up: Place?, scene: Scene, time: F64) -> Text {
+fn frame(close_up: Place?, scene: Scene, placed: [Position]) -> Text {
   place = close_up else return "0 0 {picture_width} 800"
   var left = spot(place).x - 180.0, right = spot(place).x + 180.0
-  for position in positions(scene, time).filter(each => scene.is_at(each.porter, place)) {
+  for position in placed.filter(each => scene.is_at(each.porter, place)) {
     left = min(left, position.left())
     right = max(right, position.right())
   }

@@ -156,6 +156,7 @@ test "with all five in the Larch Wood, I can see myself and the others" {
   expect tab.texts(css(".watch time")) == ["14:00"]
   expect tab.texts(css(".figure[data-porter=odile] .bubble")) == ["You"]
   expect_five_whole(tab, ".map")
+  point_all_over(tab, css(".bubble text", text: "You"))
 }
 
 test "all five are in the picture of a meeting in that crowd" {
@@ -207,7 +208,7 @@ test "the page's clock covers nobody on the Ridge, which is the place nearest to
   var story = crowd_at(:ridge)
   story.go_back(:odile, :ridge)
   tab = open_story(story)
-  expect tab.has_text(css(".roster [data-porter=anselm]"), "inching along")
+  expect tab.has_text(css(".situation"), "Here is Berta")
   for (width, height) in windows.list() + [(412, 900), (833, 480), (900, 580)] {
     tab.resize(width, height)
     clock = tab.bounding_box(css(".watch"))

@@ -33,10 +33,13 @@ pub fn scene_at(day: Day, time: F64) -> Scene {
   day.log.first_where(entry => F64(entry.scene.now) > time)?.scene else day.scene
 }
 
-// A porter who's stuck can't step aside, so those are placed first.
-pub fn positions(scene: Scene, time: F64) -> List<Position> {
+// A porter who's stuck can't step aside, so those are placed first. The player comes next, since
+// the far end of a crowd can be behind another place's sign.
+pub fn positions(scene: Scene, time: F64, player: Porter? = none) -> List<Position> {
   var placed = List<Position>()
-  for porter in Porter.all.sorted_by(porter => not scene.walker(porter).is_stuck()) {
+  for porter in Porter.all.sorted_by(
+    porter => (not scene.walker(porter).is_stuck(), porter != player)
+  ) {
     if scene.walker(porter).stage is :untold | :asleep | :home { continue }
 
     point = whereabouts(scene.walker(porter), time)
