@@ -75,7 +75,7 @@ MISTAKES = [
     ("the lantern's holder is warned of the night", "wording",
      "and is_benighted(scene, porter)", "and walker.busy_until >= dusk", "test wording"),
     ("giving up a climb drops whichever one is saved", "game",
-     "change_story(meant, it", "change_story(@current, it", "test game"),
+     "change_story(meant, it => it.keep", "change_story(@current, it => it.keep", "test game"),
     ("the notebook gives a meeting's time twice", "news",
      "text = undated_sentence(", "text = sentence(", "test notebook"),
     ("the clock runs backward after going back", "game",
@@ -120,6 +120,20 @@ MISTAKES = [
     ("the slow clock gets into the evening's summary", "narration",
      "time_text(walker.arrived_at)", "time_text(walker.arrived_at - 15 * walker.dents)",
      "test slow_clock"),
+    ("tearing out erases whichever story is saved", "start_over",
+     "game.start_over(meant)", "game.start_over(game.current)", "test game"),
+    ("beginning replaces an unreadable save unannounced", "game",
+     " or @is_save_unreadable != was_unreadable", " or (was_unreadable and not @is_save_unreadable)",
+     "test game"),
+    ("a walk to the lantern is warned of", "wording",
+     "arrive(edit scene, porter)", "if scene.now < dusk { arrive(edit scene, porter) }",
+     "test wording"),
+    ("a loan's hint goes by the lender's record", "wording",
+     "record_of(records, other)", "record_of(records, prompt.porter)", "test wording"),
+    ("a loan's hint counts a fork that's behind the borrower", "wording",
+     "walker.place == obstacle", "walker.place == :hut", "test wording"),
+    ("the crowd's measures fall behind the style sheet", "staging",
+     "const aside_width = 71.0", "const aside_width = 51.0", "test map"),
 
     # The proofs have to catch these with no help from a test.
     ("the latest choice is repeated first", "memory",
@@ -187,6 +201,9 @@ MISTAKES = [
     ("a choice that's turned down drops out of the temperament", "memory",
      "past = temperament(record) options.min_by", "past = temperament(standing)\n  options.min_by",
      "prove decide"),
+    ("only a halt counts as having come up", "news",
+     "entry.place(), topic) is none", "entry.place(), if topic == :jam { topic } else { :halt }) is none",
+     "prove site/src/news.stet"),
     ("more dents beat fewer", "tally",
      "(@delivered, @perfect, other.dents) > (other.delivered, other.perfect, @dents)",
      "(@delivered, @perfect, @dents) > (other.delivered, other.perfect, other.dents)",
