@@ -20,15 +20,6 @@ another's save, your next move only brings it up to date.
 
 It's written in Stet, whose pages are experimental. It has only been tried in Chromium.
 
-## A question for the owner
-
-**Should Anselm date his meetings by his slow clock too?** The ticket has his account go by that
-clock. But the brief says that all five accounts agree on when and where people met, and the ticket
-doesn't lift that rule. So it's kept: his headings run slow, and his sentences about meetings keep
-true time. So under "10:55 · Gully" he may write "At 11:10 in the Gully I found Berta", of the moment
-when he arrived. To have those run slow too, the brief's rule would have to change, along with its
-proofs and the line at the top of the guest book.
-
 ## What the owner has settled
 
 1. **A recorded gesture is made even if its chance comes late.** Whenever a porter is about to halt,
@@ -93,6 +84,7 @@ proofs and the line at the top of the guest book.
      changes.
    - "Show me" relives that climb with the changes, carries on, and plays the day from the first
      change. You can still undo, or keep the old climb.
+   - The porter may still improvise the choice that he replaced, since his promise holds.
 9. **Every sign is drawn in front of the porters,** so one who passes it is partly hidden for a
    while. Everyone at a place is wholly in the picture with their load, on the map and in the
    picture of a meeting, in any window from 360 wide.
@@ -100,7 +92,8 @@ proofs and the line at the top of the guest book.
     day, whoever made it. Dents in the other loads do nothing to it.
     - Anselm's headings in the guest book go by that clock, as it stood when he arrived. So a dent
       doesn't change the heading of the place where it was made, even in the same minute. His
-      meetings keep true time, for the reason under "A question for the owner".
+      meetings keep true time, since the accounts must agree. So under "10:55 · Gully" he may write
+      "At 11:10 in the Gully I found Berta".
     - He never notices, and his opening and closing lines stay as they are. Under the closing line
       the warden adds, in pencil, "This clock ended the day 30 minutes slow. The warden". That
       counts every dent, also if Anselm spent the night out. With no dent there's no note.
@@ -137,6 +130,7 @@ These must always hold:
 - Carrying on never repeats from the old record a choice that you've turned down at that place.
 - None of this changes another porter's recorded choices, or loses the old climb before you open
   the guest book.
+- Hints, reasons and pictures change nothing in the day that a saved story tells.
 - A slow clock changes nothing that happens on the mountain, and nothing in a saved story.
 - On a day when the clock has no dent, the guest book has true times throughout, and no note.
 
@@ -255,6 +249,14 @@ the option closest to their past conduct.**
 - Only tested, on fixed days: that the saved story is unchanged, and that nightfall, the page's
   clock, the notebook, the evening, the chart, the advice and going back keep true time. Nothing
   that tells the day reads the slow clock.
+
+**The hints and the pictures** are only tested.
+
+- On random days, every option is played out with the others standing still, and it warns just when
+  the porter then camps. Every loan of a tool is played out too, and its hint names each recorded
+  choice that wastes it. The crampons are never "it".
+- In Chromium, a crowd of five is measured at every place outside the hut, in six sizes of window,
+  on the map and in the picture of their meeting.
 
 It's also proved that every trail goes up, and that none is a dead end.
 
