@@ -252,9 +252,9 @@ the option closest to their past conduct.**
 
 **The hints and the pictures** are only tested.
 
-- On random days, every option is played out with the others standing still, and it warns just when
-  the porter then camps. Every loan of a tool is played out too, and its hint names each recorded
-  choice that wastes it. The crampons are never "it".
+- On random days, every option but a wait for help is played out with the others standing still, and
+  it warns just when the porter then camps. Every loan of a tool is played out too, and its hint
+  names each recorded choice that wastes it. The crampons are never "it".
 - In Chromium, a crowd of five is measured at every place outside the hut, in six sizes of window,
   on the map and in the picture of their meeting.
 
