@@ -67,17 +67,19 @@ test "a button changes the story that's on show, and if another is saved it only
 }
 
 // Each button that asks first, the answer that goes ahead, and a story that shows it.
-const questions: List<(Text, Text, Story)> = [
-  ("Keep the old climb instead", "Give it up", reliving(:odile, perfect_day[4][..1])),
-  ("Start a new story", "Tear them out", reliving(:odile, perfect_day[4][..1])),
-  ("Start a new story", "Tear them out", story_a()),
-]
+fn questions() -> List<(Text, Text, Story)> {
+  [
+    ("Keep the old climb instead", "Give it up", reliving(:odile, perfect_day[4][..1])),
+    ("Start a new story", "Tear them out", reliving(:odile, perfect_day[4][..1])),
+    ("Start a new story", "Tear them out", story_a()),
+  ]
+}
 
 type Timing = missed_before_asking | missed_while_asking | heard_while_asking
 
 test "going ahead after a question only catches up, if anything else has been saved" {
   set_time_limit(120s)
-  (button, answer, shown) = questions[each(0..questions.size)]
+  (button, answer, shown) = questions()[each(0..questions().size)]
   newest = each(
     json.encode(reliving(:odile, perfect_day[4][..2])),
     json.encode(reliving(:ilse, perfect_day[2][..1])),
