@@ -1,9 +1,9 @@
-import ./cases { story_a, story_b }
 import ./clock { time_text }
 import ./day { Day }
 import ./playing {
   ending, lived_either_way, lived_in_a_crowd, patchworks, perfect_day, played, told_from,
 }
+import ./stories { four_delivered, only_the_stove }
 import ./wording { label }
 
 fn summary(advice: Advice) -> List<Text> {
@@ -29,8 +29,8 @@ fn score(day: Day) -> (Int, Int, Int) {
   )
 }
 
-test "in story A one change saves the mirror, and then it takes two to bring Berta home" {
-  first = advise(story_a()) else never
+test "one change saves the dented mirror, and then it takes two to bring Berta home" {
+  first = advise(four_delivered()) else never
   expect summary(first) == ["Ilse, Dairy, 8:30: Sit for a while, not Press on"]
   expect score(first.better.day()) == (4, 4, 0)
 
@@ -43,8 +43,8 @@ test "in story A one change saves the mirror, and then it takes two to bring Ber
   expect ending(second.better.day(), :berta) == (:hut, "17:10", 0)
 }
 
-test "in story B a tie goes to the porter who's first in the book, and then there's no way" {
-  advice = advise(story_b()) else never
+test "a tie goes to the porter who's first in the book, and then there's no way" {
+  advice = advise(only_the_stove()) else never
   expect summary(advice) == ["Anselm, Dairy, 9:50: Make for the Gully, not Make for the Larch Wood"]
   expect score(advice.better.day()) == (4, 4, 0)
   expect advise(in_the_book(advice)) is none

@@ -1,7 +1,7 @@
 import test_tabs { BrowserTab, css, open_tab, wait }
 import ./browsing { begin, click_all, follow_berta, open_story, options, wedge_berta }
-import ./cases { story_a }
 import ./playing { anselm_by_lantern, benighted_berta, late_anselm, perfect_day, played }
+import ./stories { four_delivered }
 
 with test_tabs
 
@@ -142,7 +142,7 @@ test "a porter who's stuck for the night can be wished good night, which isn't s
 fn heading(tab: BrowserTab) -> List<Text> { tab.texts(css(".climb header .eyebrow")) }
 
 test "a climb that I've gone back into isn't headed as if the story had begun again" {
-  tab = open_story(story_a())
+  tab = open_story(four_delivered())
   click_all(tab, ["Go back to here: Berta at the Dairy"])
   expect heading(tab) == ["Living it again"]
 

@@ -1,14 +1,14 @@
 import json
 import test_tabs { BrowserTab, css, open_tab, wait }
 import ./browsing { ask_the_warden, click_all, open_story, options, saved_story }
-import ./cases { story_a, story_b, story_c }
+import ./stories { four_delivered, only_the_mirror, only_the_stove }
 
 with test_tabs
 
 fn answer(tab: BrowserTab) -> List<Text> { tab.texts(css(".warden :is(p, li)")) }
 
 test "the warden says what to change and what will come of it, and asking changes nothing" {
-  tab = open_story(story_a())
+  tab = open_story(four_delivered())
   ask_the_warden(tab)
   expect answer(tab) == [
     "Forty years I've watched that trail. If I were Ilse, I'd do one thing differently.",
@@ -18,12 +18,12 @@ test "the warden says what to change and what will come of it, and asking change
   ]
 
   tab.reload()
-  expect saved_story(tab) == story_a() and answer(tab) == []
+  expect saved_story(tab) == four_delivered() and answer(tab) == []
   expect tab.texts(css("h1")) == ["4 of 5 delivered, 3 without a dent"]
 }
 
 test "Show me plays from the change, and asking again leads to a perfect day" {
-  tab = open_story(story_a())
+  tab = open_story(four_delivered())
   ask_the_warden(tab)
   tab.click("Show me")
   expect tab.texts(css(".watch time")) == ["8:30"]
@@ -55,7 +55,7 @@ test "Show me plays from the change, and asking again leads to a perfect day" {
 }
 
 test "he names everyone who'd fare differently, and says when he can't see a way" {
-  tab = open_story(story_b())
+  tab = open_story(only_the_stove())
   expect tab.texts(css("h1")) == ["1 of 5 delivered, 1 without a dent"]
   ask_the_warden(tab)
   expect answer(tab)[..3] == [
@@ -72,7 +72,7 @@ test "he names everyone who'd fare differently, and says when he can't see a way
 }
 
 test "when he says in place of, the porter doesn't do both" {
-  by_hand = open_story(story_c())
+  by_hand = open_story(only_the_mirror())
   click_all(by_hand, [
     "Go back to here: Odile on the Footbridge",
     "Edge around Ilse",
@@ -81,7 +81,7 @@ test "when he says in place of, the porter doesn't do both" {
   edged_around = saved_story(by_hand) else never
   by_hand.close()
 
-  tab = open_story(story_c())
+  tab = open_story(only_the_mirror())
   ask_the_warden(tab)
   expect answer(tab) == [
     "Forty years I've watched that trail. If I were Odile, I'd do one thing differently.",
@@ -95,7 +95,7 @@ test "when he says in place of, the porter doesn't do both" {
 }
 
 test "after Show me, I can undo or keep the old climb, and the advice doesn't come back" {
-  tab = open_story(story_a())
+  tab = open_story(four_delivered())
   book = tab.texts(css(".account"))
   ask_the_warden(tab)
   click_all(tab, ["Show me", "Undo"])
@@ -107,10 +107,10 @@ test "after Show me, I can undo or keep the old climb, and the advice doesn't co
 }
 
 test "the advice goes when another tab changes the story, even while he's thinking" {
-  tab = open_story(story_a())
+  tab = open_story(four_delivered())
   tab.click("Ask the warden")
   wait(each(0s, 3s))
-  for story in [story_b(), story_a()] {
+  for story in [only_the_stove(), four_delivered()] {
     tab.store(:local, "story", json.encode(story))
     wait(3s)
     expect answer(tab) == [] and tab.is_visible("Ask the warden")
@@ -118,22 +118,22 @@ test "the advice goes when another tab changes the story, even while he's thinki
 }
 
 test "in a tab that has fallen behind, Show me only catches up" {
-  other = open_story(story_a())
+  other = open_story(four_delivered())
   click_all(other, ["Go back to here: Odile at the Chapel"])
   newer = saved_story(other) else never
   other.close()
 
-  tab = open_story(story_a())
+  tab = open_story(four_delivered())
   ask_the_warden(tab)
   tab.store(:local, "story", json.encode(newer), is_heard: false)
   tab.click("Show me")
   expect tab.texts(css("h2")) == ["Odile and the bathtub"]
   expect tab.texts(css(".watch time")) == ["14:00"] and tab.has_text(css(".turn h3"), "Chapel")
-  expect saved_story(tab) == newer and newer.records[2] == story_a().records[2]
+  expect saved_story(tab) == newer and newer.records[2] == four_delivered().records[2]
 }
 
 test "he can be asked and followed by keyboard" {
-  tab = open_story(story_a())
+  tab = open_story(four_delivered())
   tab.press("tab")
   expect tab.is_focused("Ask the warden")
   tab.press("enter")
@@ -147,7 +147,7 @@ test "he can be asked and followed by keyboard" {
 
 test "his advice fits a phone, and Show me brings the mountain into view" {
   set_time_limit(120s)
-  tab = open_story(story_b())
+  tab = open_story(only_the_stove())
   tab.resize(320, 570)
   ask_the_warden(tab)
   expect not tab.overflows_horizontally(css("html"))

@@ -1,6 +1,6 @@
 // For each place outside the hut, a story that brings all five porters there at once.
-import ./cases { clicked_through }
 import ./mountain { Place }
+import ./stories { clicked_through }
 import ./story { Story }
 
 pub fn crowd_at(place: Place) -> Story {

@@ -2,8 +2,8 @@
 import json
 import test_tabs { BrowserTab, css, open_tab }
 import ./browsing { begin, click_all, open_story, options, saved_story }
-import ./cases { story_a }
 import ./playing { kind_berta, perfect_day, played }
+import ./stories { four_delivered }
 
 with test_tabs
 
@@ -71,7 +71,7 @@ fn questions() -> List<(Text, Text, Story)> {
   [
     ("Keep the old climb instead", "Give it up", reliving(:odile, perfect_day[4][..1])),
     ("Start a new story", "Tear them out", reliving(:odile, perfect_day[4][..1])),
-    ("Start a new story", "Tear them out", story_a()),
+    ("Start a new story", "Tear them out", four_delivered()),
   ]
 }
 

@@ -1,8 +1,8 @@
 import test_tabs { css }
 import ./browsing { begin, click_all, open_hut, open_story }
-import ./cases { story_c }
 import ./day { tell }
 import ./playing { lived, lived_at_random, lived_in_a_crowd, perfect_day }
+import ./stories { only_the_mirror }
 import ./wording { label }
 
 with test_tabs
@@ -82,7 +82,7 @@ test "a meeting lights up in both accounts, and opens as a picture" {
 }
 
 test "a borrower writes of the crampons as them, and of the blanket as it" {
-  tab = open_story(story_c())
+  tab = open_story(only_the_mirror())
   expect tab.has_text(
     css(".account[data-porter=anselm]"),
     "I borrowed the crampons from Ilse, who could spare them.",

@@ -1,7 +1,7 @@
 // The hints under the options, as the player reads them.
 import test_tabs { BrowserTab, css }
 import ./browsing { click_all, open_story, options }
-import ./cases { answer, clicked_through }
+import ./stories { answer, clicked_through }
 import ./story { Story }
 
 with test_tabs

@@ -1,9 +1,9 @@
 import test_tabs { css, open_tab, wait }
 import ./browsing { click_all, open_hut, open_story, options, saved_story }
-import ./cases { spelled_out, story_a, story_c }
 import ./choices { Decision }
 import ./playing { lived, perfect_day, timetable }
 import ./porters { Porter }
+import ./stories { four_delivered, only_the_mirror, spelled_out }
 
 with test_tabs
 
@@ -107,7 +107,7 @@ test "each porter has their own face, in the hut and on the mountain" {
 const berta_at_the_dairy = "Go back to here: Berta at the Dairy"
 
 test "going back begins a new climb with the earlier choices, as the book told them" {
-  tab = open_story(story_a())
+  tab = open_story(four_delivered())
   expect tab.texts(css("h1")) == ["4 of 5 delivered, 3 without a dent"]
   (book, italics) = (tab.texts(css(".account")), tab.texts(css(".account .improvised")))
   expect italics.has("I made for the Footbridge.")
@@ -126,7 +126,7 @@ test "going back begins a new climb with the earlier choices, as the book told t
 }
 
 test "the book can only go back to a place where the porter chose something" {
-  tab = open_story(story_a())
+  tab = open_story(four_delivered())
   expect tab.texts(css("[data-porter=berta] h4")).last() == "17:40 · Glacier"
   expect tab.texts(css("[data-porter=berta] .go-back")) == List.filled(5, "Go back to here")
   expect tab.is_visible("Go back to here: Berta at the Chapel")
@@ -137,7 +137,7 @@ test "the book can only go back to a place where the porter chose something" {
 }
 
 test "going back by keyboard sets the clock at once, and then gives the question the focus" {
-  tab = open_story(story_a())
+  tab = open_story(four_delivered())
   tab.press_in(berta_at_the_dairy, "enter")
   expect tab.texts(css(".watch time")) == ["9:50"] and options(tab) == []
   wait(1s)
@@ -145,7 +145,7 @@ test "going back by keyboard sets the clock at once, and then gives the question
 }
 
 test "going back and carrying on at once tells the same day, with that porter's choices as mine" {
-  tab = open_story(story_a())
+  tab = open_story(four_delivered())
   others = css(".account:not([data-porter=berta]) .improvised")
   (book, italics) = (tab.texts(css(".account")), tab.texts(others))
   expect tab.count(css("[data-porter=berta] .improvised")) > 0 and not italics.is_empty()
@@ -159,7 +159,7 @@ test "going back and carrying on at once tells the same day, with that porter's 
 }
 
 test "a porter who carries on improvises from the old climb's temperament" {
-  tab = open_story(story_a())
+  tab = open_story(four_delivered())
   click_all(tab, ["Go back to here: Matteo at the Dairy"])
   expect tab.texts(css(".watch time")) == ["9:30"]
   click_all(tab, ["Sit for a while"])
@@ -186,7 +186,7 @@ test "a porter who carries on improvises from the old climb's temperament" {
 }
 
 test "a climb that's lived again from dawn can be carried on from its first question" {
-  tab = open_story(story_a())
+  tab = open_story(four_delivered())
   book = tab.texts(css(".account"))
   click_all(tab, ["Live Odile's climb again", "Carry on as before", "Open the guest book"])
   expect tab.texts(css(".account")) == book
@@ -195,7 +195,7 @@ test "a climb that's lived again from dawn can be carried on from its first ques
 const edge_around_ilse = ["Go back to here: Odile on the Footbridge", "Edge around Ilse"]
 
 test "carrying on doesn't do what I went back to undo, even after a reload or in another tab" {
-  first = open_story(story_c())
+  first = open_story(only_the_mirror())
   expect first.texts(css("h1")) == ["1 of 5 delivered, 1 without a dent"]
   expect first.has_text(css(".account[data-porter=odile]"), "I stepped lightly over Ilse")
 
@@ -215,11 +215,11 @@ test "carrying on doesn't do what I went back to undo, even after a reload or in
 }
 
 test "undoing my answer lets the old choice stand again" {
-  tab = open_story(story_c())
+  tab = open_story(only_the_mirror())
   book = tab.texts(css(".account"))
   click_all(tab, edge_around_ilse)
   click_all(tab, ["Undo", "Carry on as before", "Open the guest book"])
   day = (saved_story(tab) else never).day()
   expect timetable(day, :odile, :footbridge)[0] == ("8:20", :toward(:ilse, :climb_over))
-  expect day.log == story_c().day().log and tab.texts(css(".account")) == book
+  expect day.log == only_the_mirror().day().log and tab.texts(css(".account")) == book
 }

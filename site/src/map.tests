@@ -1,9 +1,9 @@
 import test_tabs { BrowserTab, css, open_tab, wait }
 import ./browsing { begin, click_all, open_story, options, wedge_berta }
-import ./cases { answer, crowded_larches, story_a }
 import ./crowds { crowd_at }
 import ./mountain { Place }
 import ./narration { sentence }
+import ./stories { answer, crowded_larches, four_delivered }
 
 with test_tabs
 
@@ -90,7 +90,7 @@ fn point_all_over(tab: BrowserTab, words: Str) {
 
 test "porters who are bound for the Larch Wood hide neither its sign nor its warning" {
   set_time_limit(120s)
-  tab = open_story(story_a())
+  tab = open_story(four_delivered())
   click_all(tab, ["Go back to here: Berta at the Dairy"])
   for name in ["ilse", "matteo", "odile"] {
     expect tab.has_text(css(".roster [data-porter={name}]"), "bound for the Larch Wood")
@@ -123,7 +123,7 @@ fn point_past_porters(tab: BrowserTab, places: [Place], words: Str) -> Int {
 
 test "wherever the porters are at a question, every sign and warning can be read" {
   set_time_limit(120s)
-  tab = open_story(story_a())
+  tab = open_story(four_delivered())
   (width, height) = desktop_and_phone[each(0..2)]
   tab.resize(width, height)
   click_all(tab, ["Live {each("Berta", "Odile")}'s climb again", "Carry on as before"])

@@ -1,7 +1,7 @@
 import test_tabs { BrowserTab, css }
 import ./browsing { ask_the_warden, click_all, open_hut, open_story, saved_story }
-import ./cases { answer, battered_clock, story_a, story_d, story_e }
 import ./playing { after_hasty_berta, hasty_berta, lived }
+import ./stories { answer, battered_clock, four_delivered, only_the_clock, trodden_clock }
 
 with test_tabs
 
@@ -12,7 +12,7 @@ fn headings(tab: BrowserTab, porter: Porter) -> Text {
 fn notes(tab: BrowserTab) -> List<Text> { tab.texts(css(".pencil")) }
 
 test "each dent sets Anselm's later headings back, and nobody else's" {
-  tab = open_story(story_d())
+  tab = open_story(only_the_clock())
   expect Porter.all.map(porter => headings(tab, porter)) == [
     "8:00 Station, 8:50 Dairy, 11:00 Larch Wood, 14:00 Chapel, 15:40 Ridge",
     "8:20 Station, 9:10 Footbridge, 9:25 Dairy, 10:55 Gully, 12:15 Chapel, 14:25 Glacier, 15:10 Hut",
@@ -24,11 +24,11 @@ test "each dent sets Anselm's later headings back, and nobody else's" {
   // From 7:00 to 19:00, a minute is 5/6 of a unit, so the chart has him at the hut from 15:40.
   line = tab.attribute(css(".chart [data-porter=anselm]"), "points") else ""
   expect line.ends_with(" 523,22 690,22")
-  expect saved_story(tab) == story_d()
+  expect saved_story(tab) == only_the_clock()
 }
 
 test "Anselm never notices, and the warden adds a note under his closing line" {
-  tab = open_story(story_d())
+  tab = open_story(only_the_clock())
   expect tab.texts(css(".account[data-porter=anselm] .remark")) == [
     "The times below are exact. I had them on my back.",
     "It now strikes thirteen. Please don't write to my uncle.",
@@ -39,7 +39,7 @@ test "Anselm never notices, and the warden adds a note under his closing line" {
 
 test "the note fits under the closing line, on a phone and in a narrow column" {
   set_time_limit(120s)
-  tab = open_story(story_d())
+  tab = open_story(only_the_clock())
   for width in [360, 1200] {
     tab.resize(width, 740)
     account = tab.bounding_box(css(".account[data-porter=anselm]"))
@@ -53,7 +53,7 @@ test "the note fits under the closing line, on a phone and in a narrow column" {
 }
 
 test "going back, the notebook and the evening keep true time" {
-  tab = open_story(story_d())
+  tab = open_story(only_the_clock())
   click_all(tab, ["Go back to here: Anselm on the Glacier"])
   expect tab.texts(css(".watch time")) == ["14:40"]
 
@@ -69,7 +69,7 @@ test "going back, the notebook and the evening keep true time" {
 }
 
 test "the clock is right until its first dent, and the warden's advice keeps true time" {
-  tab = open_story(story_d())
+  tab = open_story(only_the_clock())
   click_all(tab, [
     "Go back to here: Anselm on the Footbridge",
     "Inch along",
@@ -91,14 +91,14 @@ test "the clock is right until its first dent, and the warden's advice keeps tru
 }
 
 test "a dent doesn't change the heading of the place where it was made" {
-  tab = open_story(story_e())
+  tab = open_story(trodden_clock())
   expect tab.texts(css("h1")) == ["2 of 5 delivered, 1 without a dent"]
   expect headings(tab, :anselm) == "8:20 Station, 8:50 Dairy, 11:30 Larch Wood"
   expect notes(tab) == ["This clock ended the day 15 minutes slow. The warden"]
 }
 
 test "another porter's boots slow the clock as much as Anselm's own haste" {
-  var story = story_e()
+  var story = trodden_clock()
   story.go_back(:anselm, :station)
   answer(
     edit story,
@@ -124,7 +124,7 @@ test "a clock that's over an hour slow is noted in minutes, and doesn't put off 
 }
 
 test "a dent in the mirror changes no heading, and gets no note" {
-  tab = open_story(story_a())
+  tab = open_story(four_delivered())
   expect Porter.all.map(porter => headings(tab, porter)) == [
     "8:00 Station, 8:30 Footbridge, 9:50 Dairy, 12:30 Larch Wood, 15:30 Chapel, 17:40 Glacier",
     "8:20 Station, 8:50 Footbridge, 9:50 Dairy, 11:20 Gully, 12:40 Chapel, 15:20 Glacier, 17:10 Hut",

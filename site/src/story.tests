@@ -1,8 +1,8 @@
-import ./cases { answer, story_c }
 import ./playing {
   decisions, ending, improvised, kind_berta, lived, patchworks, perfect_day, played, timetable,
   with_a_late_gesture,
 }
+import ./stories { answer, only_the_mirror }
 
 test "the next climb can't begin until this one is over" {
   expect played([kind_berta[..3].list()]).player == :berta
@@ -170,9 +170,9 @@ test "a late gesture of the old climb is made in carrying on" {
     == [("9:40", :toward(:berta, :block)), ("9:50", :toward(:berta, :help))]
 }
 
-// The day of story C, once the player has gone back, made these choices and carried on.
-fn story_c_with(porter: Porter, place: Place, choices: Str) -> Day {
-  var story = story_c()
+// The day of `only_the_mirror`, once the player has gone back, made these choices and carried on.
+fn gone_back_to(porter: Porter, place: Place, choices: Str) -> Day {
+  var story = only_the_mirror()
   story.go_back(porter, place)
   answer(edit story, choices)
   story.carry_on()
@@ -180,14 +180,14 @@ fn story_c_with(porter: Porter, place: Place, choices: Str) -> Day {
 }
 
 test "when a say goes on, the choice that I replaced gives way to the old temperament" {
-  day = story_c_with(:odile, :footbridge, "Borrow Ilse's crampons")
+  day = gone_back_to(:odile, :footbridge, "Borrow Ilse's crampons")
   expect timetable(day, :odile, :footbridge)[..2]
     == [("8:20", :toward(:ilse, :borrow(:crampons))), ("8:20", :toward(:ilse, :go_around))]
   expect day.scene.walker(:ilse).dents == 0 and ending(day, :berta) == (:hut, "21:00", 1)
 }
 
 test "a block that I replaced doesn't come back as a late gesture" {
-  day = story_c_with(:odile, :dairy, "Greet Berta")
+  day = gone_back_to(:odile, :dairy, "Greet Berta")
   expect timetable(day, :odile, :dairy) == [
     ("8:50", :toward(:berta, :greet)),
     ("8:50", :halt(:press_on)),
@@ -200,14 +200,14 @@ const as_matteo_told_it =
   "Borrow Anselm's blanket, Borrow Anselm's crampons, Edge around Anselm, Block Odile's way"
 
 test "answering as the book told it turns nothing down" {
-  day = story_c_with(:matteo, :larches, as_matteo_told_it)
+  day = gone_back_to(:matteo, :larches, as_matteo_told_it)
   expect timetable(day, :matteo, :larches).has(("13:00", :toward(:berta, :block)))
   expect timetable(day, :matteo, :larches).has(("14:10", :toward(:anselm, :abandon)))
-  expect day.log == story_c().day().log and ending(day, :matteo) == (:hut, "20:10", 0)
+  expect day.log == only_the_mirror().day().log and ending(day, :matteo) == (:hut, "20:10", 0)
 }
 
 test "the other choices at a place stand when one is turned down" {
-  day = story_c_with(:matteo, :larches, "{as_matteo_told_it}, Greet Berta")
+  day = gone_back_to(:matteo, :larches, "{as_matteo_told_it}, Greet Berta")
   in_the_wood = timetable(day, :matteo, :larches)
   expect not in_the_wood.any(((_, choice)) => choice == :toward(:berta, :block))
   expect in_the_wood.has(("13:00", :cross(:creep)))

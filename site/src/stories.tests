@@ -4,7 +4,7 @@ import ./story { Story }
 import ./wording { label }
 
 // 4 are delivered, 3 without a dent. Berta camps on the Glacier, and the mirror has a dent.
-pub fn story_a() -> Story {
+pub fn four_delivered() -> Story {
   clicked_through([
     "Take nothing, Take the ferry and send it back, Catch the goat, Larch Wood, Inch along, Chapel, Press on, Glacier",
     "Take the crampons, Footbridge, Inch along, Dairy, Press on, Gully, Go straight through, Chapel, Hang the bell, Glacier, Use the crampons, Leave the crampons, Hut",
@@ -15,7 +15,7 @@ pub fn story_a() -> Story {
 }
 
 // Only Ilse's stove is delivered, and nothing has a dent.
-pub fn story_b() -> Story {
+pub fn only_the_stove() -> Story {
   clicked_through([
     "Take nothing, Footbridge, Inch along, Dairy, Catch the goat, Larch Wood, Inch along, Chapel, Press on, Glacier",
     "Take the blanket, Take the ferry and send it back, Catch the goat, Greet Berta, Larch Wood, Use the blanket, Leave the blanket, Chapel, Press on, Ridge, Inch along",
@@ -26,7 +26,7 @@ pub fn story_b() -> Story {
 }
 
 // Only Matteo's mirror is delivered, at 20:10. The clock and the stove have a dent each.
-pub fn story_c() -> Story {
+pub fn only_the_mirror() -> Story {
   clicked_through([
     "Take nothing, Take the ferry and send it back, Pocket the butter, Larch Wood, Inch along, Chapel, Pocket the lantern, Ridge, Try it anyway, Force it, Hut",
     "Take the blanket, Footbridge, Take it at a run, Dairy, Press on, Larch Wood, Block Berta's way, Try it anyway, Wait for help",
@@ -37,7 +37,7 @@ pub fn story_c() -> Story {
 }
 
 // Only the clock is delivered, at 15:40. Anselm dents it on the Footbridge and on the Glacier.
-pub fn story_d() -> Story {
+pub fn only_the_clock() -> Story {
   clicked_through([
     "Take the blanket, Take the ferry and send it back, Pocket the butter, Larch Wood, Inch along, Chapel, Press on, Ridge, Try it anyway, Wait for help",
     "Take the crampons, Footbridge, Take it at a run, Dairy, Press on, Gully, Go straight through, Chapel, Pocket the lantern, Glacier, Take it at a run, Hut",
@@ -49,7 +49,7 @@ pub fn story_d() -> Story {
 
 // 2 are delivered, 1 without a dent. Anselm spends the night in the Larch Wood, where Matteo climbs
 // over the clock.
-pub fn story_e() -> Story {
+pub fn trodden_clock() -> Story {
   clicked_through([
     "Take the blanket, Footbridge, Inch along, Dairy, Catch the goat, Gully, Try it anyway, Wait for help",
     "Take nothing, Take the ferry and leave it, Sit for a while, Larch Wood, Try it anyway, Wait for help",
