@@ -1,5 +1,5 @@
 import test_tabs { css, open_tab, wait }
-import ./browsing { begin, click_all, open_hut, options }
+import ./browsing { begin, click_all, open_hut, options, time_shown }
 import ./playing { lived, perfect_day }
 
 with test_tabs
@@ -21,7 +21,7 @@ test "two tabs share one story" {
   wait(1s)
   for tab in [first, second] {
     expect options(tab) == ["Use the rope", "Inch along", "Take it at a run"]
-    expect tab.texts(css(".watch time")) == ["8:30"]
+    expect time_shown(tab) == "8:30"
   }
 }
 

@@ -46,6 +46,18 @@ pub fn ask_the_warden(tab: BrowserTab) {
 
 pub fn options(tab: BrowserTab) -> List<Text> { tab.texts(css(".option strong")) }
 
+pub fn hints_shown(tab: BrowserTab) -> List<Text> { tab.texts(css(".advice")) }
+
+pub fn hint_for(tab: BrowserTab, option: Str) -> Text {
+  hints_shown(tab)[options(tab).find(option) else panic("the option isn't on offer")]
+}
+
+// The time on the page's clock.
+pub fn time_shown(tab: BrowserTab) -> Text {
+  [time] = tab.texts(css(".watch time")) else panic("the page doesn't have just one clock")
+  time
+}
+
 // Opens the page as someone who has already lived these five climbs.
 pub fn open_hut(records: Records) -> BrowserTab {
   tab = open_tab("/")

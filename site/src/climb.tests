@@ -1,5 +1,7 @@
 import test_tabs { BrowserTab, css, open_tab, wait }
-import ./browsing { begin, click_all, follow_berta, open_story, options, wedge_berta }
+import ./browsing {
+  begin, click_all, follow_berta, hints_shown, open_story, options, time_shown, wedge_berta,
+}
 import ./playing { anselm_by_lantern, benighted_berta, late_anselm, perfect_day, played }
 import ./stories { four_delivered }
 
@@ -9,12 +11,12 @@ test "each option shows what it costs and what it's good for" {
   tab = begin()
   expect options(tab)
     == ["Take the rope", "Take the blanket", "Take the crampons", "Take nothing", "Sit for a while"]
-  expect tab.texts(css(".advice"))[0] == "Helps the sofa on the Footbridge and on the Ridge."
+  expect hints_shown(tab)[0] == "Helps the sofa on the Footbridge and on the Ridge."
 
   click_all(tab, ["Take the rope"])
   expect tab.texts(css(".cost")) == ["40 min", "20 min", "20 min"]
   expect tab.texts(css(".option .trait")) == ["kind", "selfish"]
-  expect tab.texts(css(".advice")) == [
+  expect hints_shown(tab) == [
     "It will be back by 8:50.",
     "Everyone after you will have to walk.",
     "Your rope will see you through. Then 20 min to the Dairy.",
@@ -45,7 +47,7 @@ test "the story can be thrown away in the middle of a walk" {
   tab.click("Start a new story")
   tab.click("Tear them out")
   click_all(tab, ["Pick up the sofa"])
-  expect tab.texts(css(".watch time")) == ["8:00"] and tab.count(css(".report")) == 0
+  expect time_shown(tab) == "8:00" and tab.count(css(".report")) == 0
 }
 
 test "a double click makes one choice" {
@@ -75,8 +77,8 @@ test "after dark, the page doesn't promise a rescue" {
     "Make for the Ridge",
     "Try it anyway",
   ])
-  expect tab.texts(css(".watch time")) == ["17:10"] and tab.is_visible("Night has fallen")
-  expect tab.texts(css(".advice"))[0] == "Nobody is rescued after dark, so this ends your day."
+  expect time_shown(tab) == "17:10" and tab.is_visible("Night has fallen")
+  expect hints_shown(tab)[0] == "Nobody is rescued after dark, so this ends your day."
 }
 
 test "a fork says how each way will treat the load" {
@@ -91,7 +93,7 @@ test "a fork says how each way will treat the load" {
     "Press on",
   ])
   expect tab.texts(css(".cost")) == ["1 h 30", "2 h"]
-  expect tab.texts(css(".advice")) == [
+  expect hints_shown(tab) == [
     "You'll stick without the rope, or help. Then 40 min to the Hut.",
     "Awkward without the crampons. Then 50 min to the Hut.",
   ]
@@ -108,9 +110,9 @@ test "the goat can only be caught once" {
 
 test "after dusk the lantern can still be picked up, and the other options warn of the night" {
   tab = open_story(played([benighted_berta, late_anselm]))
-  expect tab.texts(css(".watch time")) == ["17:20"]
+  expect time_shown(tab) == "17:20"
   expect options(tab) == ["Hang the bell", "Pocket the lantern", "Press on", "Sit for a while"]
-  expect tab.texts(css(".advice")) == [
+  expect hints_shown(tab) == [
     "Earns the lantern. Nobody can set off after dark without it.",
     "Nobody can set off after dark without it.",
     "Without the lantern, you'll spend the night here.",
@@ -118,7 +120,7 @@ test "after dusk the lantern can still be picked up, and the other options warn 
   ]
 
   click_all(tab, ["Press on"])
-  expect tab.texts(css(".watch time")) == ["17:30"]
+  expect time_shown(tab) == "17:30"
   expect tab.texts(css(".fate")).last() == "Anselm spent the night at the Chapel."
 
   click_all(tab, ["Undo", "Hang the bell"])
@@ -127,7 +129,7 @@ test "after dusk the lantern can still be picked up, and the other options warn 
 
 test "a porter who's stuck for the night can be wished good night, which isn't selfish" {
   tab = open_story(played([benighted_berta, anselm_by_lantern]))
-  expect tab.texts(css(".watch time")) == ["19:00"]
+  expect time_shown(tab) == "19:00"
   expect options(tab) == ["Wish Berta good night", "Edge around Berta", "Climb over Berta"]
   expect tab.texts(css(".cost"))[..2] == ["10 min", "10 min"]
   expect tab.texts(css(".option .trait")) == ["selfish", "bold", "selfish"]
@@ -135,7 +137,7 @@ test "a porter who's stuck for the night can be wished good night, which isn't s
   traits_before = tab.texts(css(".roster .trait"))
   click_all(tab, ["Wish Berta good night"])
   expect tab.texts(css(".roster .trait")) == traits_before
-  expect tab.texts(css(".watch time")) == ["19:10"]
+  expect time_shown(tab) == "19:10"
   expect options(tab) == ["Inch along", "Take it at a run"]
 }
 

@@ -1,6 +1,6 @@
 import json
 import test_tabs { BrowserTab, css, open_tab, wait }
-import ./browsing { ask_the_warden, click_all, open_story, options, saved_story }
+import ./browsing { ask_the_warden, click_all, open_story, options, saved_story, time_shown }
 import ./stories { four_delivered, only_the_mirror, only_the_stove }
 
 with test_tabs
@@ -26,8 +26,7 @@ test "Show me plays from the change, and asking again leads to a perfect day" {
   tab = open_story(four_delivered())
   ask_the_warden(tab)
   tab.click("Show me")
-  expect tab.texts(css(".watch time")) == ["8:30"]
-    and tab.texts(css("h2")) == ["Ilse and the stove"]
+  expect time_shown(tab) == "8:30" and tab.texts(css("h2")) == ["Ilse and the stove"]
   wait(6s)
   expect tab.texts(css(".fate"))[2..4] == [
     "Ilse reached the hut at 17:00 without a dent.",
@@ -46,7 +45,7 @@ test "Show me plays from the change, and asking again leads to a perfect day" {
   ]
 
   tab.click("Show me")
-  expect tab.texts(css(".watch time")) == ["9:50"]
+  expect time_shown(tab) == "9:50"
   tab.click("Skip")
   expect tab.texts(css(".fate"))[0] == "Berta reached the hut at 17:10 without a dent."
   tab.click("Open the guest book")
@@ -128,7 +127,7 @@ test "in a tab that has fallen behind, Show me only catches up" {
   tab.store(:local, "story", json.encode(newer), is_heard: false)
   tab.click("Show me")
   expect tab.texts(css("h2")) == ["Odile and the bathtub"]
-  expect tab.texts(css(".watch time")) == ["14:00"] and tab.has_text(css(".turn h3"), "Chapel")
+  expect time_shown(tab) == "14:00" and tab.has_text(css(".turn h3"), "Chapel")
   expect saved_story(tab) == newer and newer.records[2] == four_delivered().records[2]
 }
 

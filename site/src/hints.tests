@@ -1,6 +1,6 @@
 // The hints under the options, as the player reads them.
 import test_tabs { BrowserTab, css }
-import ./browsing { click_all, open_story, options }
+import ./browsing { click_all, hint_for, hints_shown, open_story, options, time_shown }
 import ./stories { answer, clicked_through }
 import ./story { Story }
 
@@ -8,26 +8,20 @@ with test_tabs
 
 const night_here = "Without the lantern, you'll spend the night here."
 
-fn time(tab: BrowserTab) -> Text { tab.texts(css(".watch time"))[0] }
-
-fn hint(tab: BrowserTab, option: Str) -> Text {
-  tab.texts(css(".advice"))[options(tab).find(option) else panic("the option isn't on offer")]
-}
-
 test "a route that ends after dark says so, and so does forcing a way out" {
   tab = open_story(clicked_through([
     "Take the crampons, Take the ferry and send it back, Sit for a while, Larch Wood, Inch along, Chapel, Press on",
   ]))
-  expect time(tab) == "14:40"
-  expect hint(tab, "Make for the Glacier")
+  expect time_shown(tab) == "14:40"
+  expect hint_for(tab, "Make for the Glacier")
     == "Without the lantern, you'll spend the night on the Glacier."
-  expect hint(tab, "Make for the Ridge")
+  expect hint_for(tab, "Make for the Ridge")
     == "You'll stick without the rope, or help. Then 40 min to the Hut."
 
   click_all(tab, ["Make for the Ridge", "Try it anyway"])
-  expect time(tab) == "16:10"
-  expect hint(tab, "Force it") == "Dents the sofa. {night_here}"
-  expect hint(tab, "Wait for help")
+  expect time_shown(tab) == "16:10"
+  expect hint_for(tab, "Force it") == "Dents the sofa. {night_here}"
+  expect hint_for(tab, "Wait for help")
     == "Until dusk, if need be. Someone you have yet to be may come by."
 }
 
@@ -35,9 +29,9 @@ test "sitting down at the Chapel until dark is warned of, and so is going on wit
   tab = open_story(clicked_through([
     "Sit for a while, Footbridge, Inch along, Dairy, Catch the goat, Larch Wood, Inch along, Chapel",
   ]))
-  expect time(tab) == "16:00"
+  expect time_shown(tab) == "16:00"
   expect options(tab) == ["Hang the bell", "Pocket the lantern", "Press on", "Sit for a while"]
-  expect tab.texts(css(".advice")) == [
+  expect hints_shown(tab) == [
     "Earns the lantern. Nobody can set off after dark without it.",
     "Nobody can set off after dark without it.",
     "",
@@ -45,13 +39,13 @@ test "sitting down at the Chapel until dark is warned of, and so is going on wit
   ]
 
   click_all(tab, ["Press on"])
-  expect tab.texts(css(".advice")) == [
+  expect hints_shown(tab) == [
     "Without the lantern, you'll spend the night on the Ridge.",
     "Without the lantern, you'll spend the night on the Glacier.",
   ]
 
   click_all(tab, ["Undo", "Pocket the lantern"])
-  expect tab.texts(css(".advice")) == [
+  expect hints_shown(tab) == [
     "You'll stick without the rope, or help. Then 40 min to the Hut.",
     "Awkward without the crampons. Then 50 min to the Hut.",
   ]
@@ -69,8 +63,8 @@ test "a late walk to the Chapel is only warned of if the lantern has gone" {
     "Take nothing, Take the ferry and send it back, Press on, Larch Wood, Inch along, Chapel, {berta_goes_on}",
     "Sit for a while, Footbridge, Inch along, Dairy, Sit for a while, Larch Wood, Try it anyway, Force it",
   ]))
-  expect time(tab) == "15:20"
-  expect hint(tab, "Make for the Chapel") == expected
+  expect time_shown(tab) == "15:20"
+  expect hint_for(tab, "Make for the Chapel") == expected
 }
 
 // At 10:10 at the Dairy, Anselm can lend Berta the rope.
@@ -97,8 +91,8 @@ test "a loan's hint says if I chose, as the borrower, to do without the tool" {
     ("Sit for a while, Gully, Try it anyway, Wait for help", "Helps the sofa on the Ridge."),
   )
   tab = open_story(before_the_loan(berta_goes_on))
-  expect time(tab) == "10:10"
-  expect hint(tab, "Lend Berta the rope") == expected
+  expect time_shown(tab) == "10:10"
+  expect hint_for(tab, "Lend Berta the rope") == expected
 }
 
 test "the borrower still repeats my old choice, and spends the night holding the rope" {
@@ -116,7 +110,7 @@ test "crampons that are no more use are called them, and keeping them at dusk wa
   tab = open_story(clicked_through([
     "Take the crampons, Take the ferry and send it back, Press on, Larch Wood, Inch along, Chapel, Press on, Glacier, Use the crampons",
   ]))
-  expect time(tab) == "16:30"
-  expect hint(tab, "Keep the crampons") == "The sofa won't need them. {night_here}"
-  expect hint(tab, "Leave the crampons") == night_here
+  expect time_shown(tab) == "16:30"
+  expect hint_for(tab, "Keep the crampons") == "The sofa won't need them. {night_here}"
+  expect hint_for(tab, "Leave the crampons") == night_here
 }

@@ -1,5 +1,5 @@
 import test_tabs { css, wait }
-import ./browsing { begin, open_story, options, saved_story }
+import ./browsing { begin, open_story, options, saved_story, time_shown }
 import ./playing { perfect_day, played }
 
 with test_tabs
@@ -48,7 +48,7 @@ test "C carries on from a question, but not while the day is playing out" {
   expect tab.is_visible("Carry on as before")
 
   tab.press("c")
-  expect tab.texts(css(".watch time")) == ["7:40"]
+  expect time_shown(tab) == "7:40"
   wait(6s)
   expect tab.is_visible("Open the guest book") and tab.is_focused(css(".turn"))
 }

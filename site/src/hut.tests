@@ -1,5 +1,5 @@
 import test_tabs { css, open_tab, wait }
-import ./browsing { click_all, open_hut, open_story, options, saved_story }
+import ./browsing { click_all, open_hut, open_story, options, saved_story, time_shown }
 import ./choices { Decision }
 import ./playing { lived, perfect_day, timetable }
 import ./porters { Porter }
@@ -113,13 +113,13 @@ test "going back begins a new climb with the earlier choices, as the book told t
   expect italics.has("I made for the Footbridge.")
 
   click_all(tab, [berta_at_the_dairy])
-  expect tab.texts(css(".watch time")) == ["9:50"]
+  expect time_shown(tab) == "9:50"
   expect options(tab) == ["Greet Anselm", "Borrow Anselm's blanket"]
   expect spelled_out((saved_story(tab) else never).records[0])
     == "Take nothing, Footbridge, Inch along, Help Anselm through, Dairy"
 
   tab.click("Undo")
-  expect tab.texts(css(".watch time")) == ["9:30"] and options(tab) == ["Make for the Dairy"]
+  expect time_shown(tab) == "9:30" and options(tab) == ["Make for the Dairy"]
 
   click_all(tab, ["Keep the old climb instead", "Give it up"])
   expect tab.texts(css(".account")) == book and tab.texts(css(".account .improvised")) == italics
@@ -139,7 +139,7 @@ test "the book can only go back to a place where the porter chose something" {
 test "going back by keyboard sets the clock at once, and then gives the question the focus" {
   tab = open_story(four_delivered())
   tab.press_in(berta_at_the_dairy, "enter")
-  expect tab.texts(css(".watch time")) == ["9:50"] and options(tab) == []
+  expect time_shown(tab) == "9:50" and options(tab) == []
   wait(1s)
   expect tab.is_focused(css(".turn")) and options(tab).size == 2
 }
@@ -161,7 +161,7 @@ test "going back and carrying on at once tells the same day, with that porter's 
 test "a porter who carries on improvises from the old climb's temperament" {
   tab = open_story(four_delivered())
   click_all(tab, ["Go back to here: Matteo at the Dairy"])
-  expect tab.texts(css(".watch time")) == ["9:30"]
+  expect time_shown(tab) == "9:30"
   click_all(tab, ["Sit for a while"])
 
   // The new climb isn't bold, but the old one was.
@@ -178,7 +178,7 @@ test "a porter who carries on improvises from the old climb's temperament" {
   expect not tab.is_visible("Carry on as before")
 
   tab.click("Undo")
-  expect tab.texts(css(".watch time")) == ["16:20"]
+  expect time_shown(tab) == "16:20"
   expect options(tab) == ["Wait for help", "Force it"]
 
   click_all(tab, ["Carry on as before", "Open the guest book"])

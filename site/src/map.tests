@@ -1,5 +1,5 @@
 import test_tabs { BrowserTab, css, open_tab, wait }
-import ./browsing { begin, click_all, open_story, options, wedge_berta }
+import ./browsing { begin, click_all, open_story, options, time_shown, wedge_berta }
 import ./crowds { crowd_at }
 import ./mountain { Place }
 import ./narration { sentence }
@@ -33,10 +33,10 @@ test "a walk plays out on the map before the next question comes" {
   tab.click("Make for the Gully")
   wait(900ms)
   expect options(tab) == [] and tab.is_visible("You are bound for the Gully…")
-  expect tab.texts(css(".watch time")) == ["9:20"]
+  expect time_shown(tab) == "9:20"
 
   wait(1s)
-  expect tab.texts(css(".watch time")) == ["10:00"]
+  expect time_shown(tab) == "10:00"
   expect tab.attribute(berta, "transform") == "translate(455.0 478.0)"
   click_all(tab, ["Try it anyway"])
   expect tab.count(css(".figure.stuck")) == 1
@@ -51,7 +51,7 @@ test "Undo in the middle of a walk goes back to the fork, and stays there" {
   wait(500ms)
   tab.click("Undo")
   wait(200ms)
-  expect tab.texts(css(".watch time")) == ["8:40"]
+  expect time_shown(tab) == "8:40"
   expect options(tab) == ["Make for the Gully", "Make for the Larch Wood"]
 }
 
@@ -60,7 +60,7 @@ test "someone who asks for less motion sees the porter arrive at once" {
   tab.set_reduced_motion(true)
   click_all(tab, ["Take nothing"])
   tab.click("Make for the Footbridge")
-  expect tab.texts(css(".watch time")) == ["8:30"]
+  expect time_shown(tab) == "8:30"
 }
 
 test "between climbs the day runs backward, and then the next porter is asked" {
@@ -72,7 +72,7 @@ test "between climbs the day runs backward, and then the next porter is asked" {
   expect tab.count(css(".figure.stuck")) == 1
 
   wait(2s)
-  expect tab.texts(css(".watch time")) == ["8:20"]
+  expect time_shown(tab) == "8:20"
   expect tab.count(css(".figure.stuck")) == 0
   expect options(tab)
     == ["Take the blanket", "Take the crampons", "Take nothing", "Sit for a while"]
@@ -153,7 +153,7 @@ test "with all five in the Larch Wood, I can see myself and the others" {
   tab = open_story(crowded_larches())
   (width, height) = each((360, 740), (1024, 768))
   tab.resize(width, height)
-  expect tab.texts(css(".watch time")) == ["14:00"]
+  expect time_shown(tab) == "14:00"
   expect tab.texts(css(".figure[data-porter=odile] .bubble")) == ["You"]
   expect_five_whole(tab, ".map")
   point_all_over(tab, css(".bubble text", text: "You"))

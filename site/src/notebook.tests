@@ -1,5 +1,5 @@
 import test_tabs { css }
-import ./browsing { begin, click_all, follow_berta, open_hut, open_story, wedge_berta }
+import ./browsing { begin, click_all, follow_berta, open_hut, open_story, time_shown, wedge_berta }
 import ./playing { lived, perfect_day, played, with_a_late_gesture }
 
 with test_tabs
@@ -35,7 +35,7 @@ test "the notebook says which choice an earlier porter was denied, once the cloc
 
 test "the notebook doesn't say that a meeting never came up, when I answered it another way" {
   tab = open_story(played(with_a_late_gesture))
-  expect tab.texts(css(".watch time")) == ["10:00"]
+  expect time_shown(tab) == "10:00"
 
   times = tab.texts(css(".notebook li:has(.excuse) time"))
   reports = tab.texts(css(".notebook li:has(.excuse) .report"))

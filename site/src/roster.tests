@@ -1,5 +1,5 @@
 import test_tabs { css, wait }
-import ./browsing { begin, click_all, follow_berta, open_story, options, wedge_berta }
+import ./browsing { begin, click_all, follow_berta, open_story, options, time_shown, wedge_berta }
 import ./choices { Choice }
 import ./playing { played }
 
@@ -51,7 +51,7 @@ test "leaving a porter who could be freed shows on the card as selfish" {
     :walk(:to_ridge), :cross(:creep),
   ]
   tab = open_story(played([berta, anselm]))
-  expect tab.texts(css(".watch time")) == ["15:40"]
+  expect time_shown(tab) == "15:40"
   expect options(tab) == ["Help Berta through", "Leave Berta to it"]
   expect tab.count(css(".roster [data-porter=anselm] .trait")) == 0
 

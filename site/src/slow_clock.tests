@@ -1,5 +1,5 @@
 import test_tabs { BrowserTab, css }
-import ./browsing { ask_the_warden, click_all, open_hut, open_story, saved_story }
+import ./browsing { ask_the_warden, click_all, open_hut, open_story, saved_story, time_shown }
 import ./playing { after_hasty_berta, hasty_berta, lived }
 import ./stories { answer, battered_clock, four_delivered, only_the_clock, trodden_clock }
 
@@ -55,7 +55,7 @@ test "the note fits under the closing line, on a phone and in a narrow column" {
 test "going back, the notebook and the evening keep true time" {
   tab = open_story(only_the_clock())
   click_all(tab, ["Go back to here: Anselm on the Glacier"])
-  expect tab.texts(css(".watch time")) == ["14:40"]
+  expect time_shown(tab) == "14:40"
 
   click_all(tab, ["Inch along"])
   expect tab.texts(css(".notebook time")).first() == "14:40"
