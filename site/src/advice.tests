@@ -1,9 +1,8 @@
 import ./clock { time_text }
 import ./day { Day }
-import ./playing {
-  ending, lived_either_way, lived_in_a_crowd, patchworks, perfect_day, played, told_from,
-}
+import ./playing { ending, lived_either_way, lived_in_a_crowd, patchwork, perfect_day, played }
 import ./stories { four_delivered, only_the_stove }
+import ./story { story_of }
 import ./wording { label }
 
 fn summary(advice: Advice) -> List<Text> {
@@ -115,17 +114,17 @@ fn expect_the_models_advice(take start: Story) {
 // A story takes the model a second or so, which is too long for hundreds of generated seeds.
 test "the warden advises what trying every change by hand would find" {
   set_time_limit(120s)
-  expect_the_models_advice(told_from(lived_either_way(u64(each(0..8)), each(false, true))))
+  expect_the_models_advice(story_of(lived_either_way(u64(each(0..8)), each(false, true))))
 }
 
 test "so he does when few climbs go as they were recorded" {
   set_time_limit(120s)
-  seed = each(0..8)
-  expect_the_models_advice(told_from(patchworks(u64(seed))[3 * seed + 5]))
+  seed = u8(each(0..8))
+  expect_the_models_advice(patchwork(seed, 3 * seed + 5))
 }
 
 // That settles the advice in about one crowded story in a thousand, and a search found this one.
 test "so he does when what his first change turned down is on offer after his second" {
   set_time_limit(120s)
-  expect_the_models_advice(told_from(lived_in_a_crowd(2800)))
+  expect_the_models_advice(story_of(lived_in_a_crowd(2800)))
 }

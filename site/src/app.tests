@@ -1,12 +1,12 @@
 import test_tabs { css, open_tab, wait }
-import ./browsing { begin, click_all, open_hut, options, time_shown }
-import ./playing { lived, perfect_day }
+import ./browsing { begin, click_all, open_story, options, time_shown }
+import ./playing { perfect_day, played }
 
 with test_tabs
 
 test "the hut and a climb both fit a phone" {
   set_time_limit(120s)
-  tab = open_hut(lived(perfect_day))
+  tab = open_story(played(perfect_day))
   tab.resize(360, 740)
   expect not tab.overflows_horizontally(css("html"))
   click_all(tab, ["Live Matteo's climb again"])
@@ -27,7 +27,7 @@ test "two tabs share one story" {
 
 test "clicking about at random breaks nothing" {
   set_time_limit(120s)
-  tab = open_hut(lived(perfect_day))
+  tab = open_story(played(perfect_day))
   tab.run_random_steps(60)
   expect tab.count(css(".map")) > 0
 }

@@ -1,7 +1,6 @@
 // Ways for a page test to reach a point in the story, by clicking as a player would.
 import json
 import test_tabs { BrowserTab, css, open_blank_tab, open_tab, wait }
-import ./day { Records }
 import ./story { Story }
 
 // Berta takes the rope, is kind to everyone, and spends the night in the Gully.
@@ -56,14 +55,6 @@ pub fn hint_for(tab: BrowserTab, option: Str) -> Text {
 pub fn time_shown(tab: BrowserTab) -> Text {
   [time] = tab.texts(css(".watch time")) else panic("the page doesn't have just one clock")
   time
-}
-
-// Opens the page as someone who has already lived these five climbs.
-pub fn open_hut(records: Records) -> BrowserTab {
-  tab = open_tab("/")
-  tab.store(:local, "story", "\{\"records\":{json.encode(records)}}")
-  tab.reload()
-  tab
 }
 
 pub fn saved_story(tab: BrowserTab) -> Story? {

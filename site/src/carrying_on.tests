@@ -3,7 +3,7 @@ import ./choices { Choice, Decision }
 import ./cues { cue_for }
 import ./day { Entry }
 import ./options { on_offer, options_for }
-import ./playing { patchworks, told_from }
+import ./playing { patchwork }
 import ./porters { Porter }
 import ./scene { Scene }
 import ./story { Story }
@@ -58,7 +58,7 @@ fn choices_to_come(story: Story) -> List<Entry> {
 
 // A relived climb at each of the questions that its old climb came to.
 fn each_question(seed: u64, mix: u8, porter: Porter) -> List<Story> {
-  var story = told_from(patchworks(seed)[Int(mix) % 32])
+  var story = patchwork(seed, mix)
   story.relive(porter)
   story.carry_on()
   var found = List<Story>()

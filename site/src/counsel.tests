@@ -1,9 +1,10 @@
 import ./advice { advise }
-import ./playing { ending, lived_in_a_crowd, told_from }
+import ./playing { ending, lived_in_a_crowd }
+import ./story { story_of }
 
 test "he names just those whose delivery or dents would change" {
   set_time_limit(120s)
-  advice = advise(told_from(lived_in_a_crowd(u64(each(0..24))))) else return
+  advice = advise(story_of(lived_in_a_crowd(u64(each(0..24))))) else return
   changed = Porter.all.filter(porter => {
     (was_at, _, had) = ending(advice.today.day(), porter)
     (would_be_at, _, would_have) = ending(advice.better.day(), porter)
@@ -15,7 +16,7 @@ test "he names just those whose delivery or dents would change" {
 }
 
 test "he owns up to making someone's day worse" {
-  advice = advise(told_from(lived_in_a_crowd(22))) else never
+  advice = advise(story_of(lived_in_a_crowd(22))) else never
   expect differences(advice) == [
     "Berta's sofa would be out on the mountain with 1 dent. Today it's out on the mountain, unharmed.",
     "Ilse's stove would be here without a dent. Today it's out on the mountain with 1 dent.",

@@ -1,8 +1,9 @@
 import test_tabs { css }
-import ./browsing { begin, click_all, open_hut, open_story }
+import ./browsing { begin, click_all, open_story }
 import ./day { tell }
-import ./playing { lived, lived_at_random, lived_in_a_crowd, perfect_day }
+import ./playing { lived, lived_at_random, lived_in_a_crowd, perfect_day, played }
 import ./stories { only_the_mirror }
+import ./story { story_of }
 import ./wording { label }
 
 with test_tabs
@@ -31,7 +32,7 @@ test "five climbs, clicked through, fill the guest book" {
 }
 
 test "the written accounts give each meeting the same time and place" {
-  tab = open_hut(lived_at_random(u64(each(1..6))))
+  tab = open_story(story_of(lived_at_random(u64(each(1..6)))))
   expect tab.count(css(".account .meeting")) > 0
   for one in Porter.all {
     for other in Porter.all {
@@ -47,7 +48,7 @@ fn when_and_where(line: Str) -> Text { line.cut_text(" found ").0.cut_last(' ').
 // No claim covers a view, so this ties the page to `passages`, where the proofs stop.
 test "the page shows each porter's passages word for word" {
   day = tell(lived_in_a_crowd(u64(each(0..2))), none)
-  tab = open_hut(day.records)
+  tab = open_story(story_of(day.records))
   for teller in Porter.all {
     lines = passages(day.log, day.records, teller).flat_map(passage => passage.lines)
     expect tab.texts(css(".account[data-porter={teller.name}] .meeting"))
@@ -61,7 +62,7 @@ test "the page shows each porter's passages word for word" {
 fn unspaced(texts: [Text]) -> Text { texts.join("").replace(" ", "") }
 
 test "a meeting lights up in both accounts, and opens as a picture" {
-  tab = open_hut(lived(perfect_day))
+  tab = open_story(played(perfect_day))
   meeting = css(".account[data-porter=berta] .meeting", text: "At 8:50 at the Dairy Ilse found me.")
   tab.hover(meeting)
   expect tab.texts(css(".pointed-at"))

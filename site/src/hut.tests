@@ -1,9 +1,10 @@
 import test_tabs { css, open_tab, wait }
-import ./browsing { click_all, open_hut, open_story, options, saved_story, time_shown }
+import ./browsing { click_all, open_story, options, saved_story, time_shown }
 import ./choices { Decision }
-import ./playing { lived, perfect_day, timetable }
+import ./playing { perfect_day, played, timetable }
 import ./porters { Porter }
 import ./stories { four_delivered, only_the_mirror, spelled_out }
+import ./story { story_of }
 
 with test_tabs
 
@@ -26,7 +27,7 @@ const impatient_odile = [
 ]
 
 test "a perfect day furnishes the whole room" {
-  tab = open_hut(lived(perfect_day))
+  tab = open_story(played(perfect_day))
   expect tab.texts(css("h1")) == ["5 of 5 delivered, 5 without a dent"]
   expect tab.count(css(".parlor .missing")) == 0 and tab.count(css(".parlor .plaster")) == 0
 }
@@ -38,7 +39,7 @@ test "a load that never came is only an outline" {
     Decision { place: :gully, choice: :wait_for_help },
   ]
   others: List<Decision> = [Decision { place: :dairy, choice: :walk(:to_larches) }]
-  tab = open_hut([berta, others, others, others, others])
+  tab = open_story(story_of([berta, others, others, others, others]))
   expect tab.count(css(".parlor .missing[data-load=sofa]")) == 1
 
   arrived = tab.texts(css(".account h4")).count(heading => heading.ends_with("Hut"))
@@ -47,7 +48,7 @@ test "a load that never came is only an outline" {
 }
 
 test "living a climb again rewrites the book" {
-  tab = open_hut(lived(perfect_day))
+  tab = open_story(played(perfect_day))
   click_all(tab, impatient_odile)
   tab.click("Open the guest book")
   expect tab.texts(css("h1")) == ["5 of 5 delivered, 4 without a dent"]
@@ -56,14 +57,14 @@ test "living a climb again rewrites the book" {
 }
 
 test "a worse climb can be thrown away" {
-  tab = open_hut(lived(perfect_day))
+  tab = open_story(played(perfect_day))
   click_all(tab, impatient_odile)
   click_all(tab, ["Keep the old climb instead", "Give it up"])
   expect tab.texts(css("h1")) == ["5 of 5 delivered, 5 without a dent"]
 }
 
 test "keeping the old climb asks first, once the new one has a choice in it" {
-  tab = open_hut(lived(perfect_day))
+  tab = open_story(played(perfect_day))
   book = tab.texts(css(".account"))
   click_all(tab, ["Live Matteo's climb again", "Keep the old climb instead"])
   expect not tab.is_visible("Give up this climb?") and tab.texts(css(".account")) == book
@@ -82,7 +83,7 @@ test "keeping the old climb asks first, once the new one has a choice in it" {
 }
 
 test "starting over asks first" {
-  tab = open_hut(lived(perfect_day))
+  tab = open_story(played(perfect_day))
   click_all(tab, ["Start a new story", "Cancel"])
   expect tab.count(css(".account")) == 5
   click_all(tab, ["Start a new story", "Tear them out"])
@@ -90,7 +91,7 @@ test "starting over asks first" {
 }
 
 test "each porter has their own face, in the hut and on the mountain" {
-  tab = open_hut(lived(perfect_day))
+  tab = open_story(played(perfect_day))
   for porter in Porter.all {
     face = "[data-face={porter.name}]"
     expect tab.count(css(".parlor [data-load={porter.load.name}] {face}")) == 1

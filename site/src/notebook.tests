@@ -1,6 +1,6 @@
 import test_tabs { css }
-import ./browsing { begin, click_all, follow_berta, open_hut, open_story, time_shown, wedge_berta }
-import ./playing { lived, perfect_day, played, with_a_late_gesture }
+import ./browsing { begin, click_all, follow_berta, open_story, time_shown, wedge_berta }
+import ./playing { perfect_day, played, with_a_late_gesture }
 
 with test_tabs
 
@@ -22,7 +22,7 @@ test "the notebook tells of a meeting, and of what the rescued porter improvises
 }
 
 test "the notebook says which choice an earlier porter was denied, once the clock gets there" {
-  tab = open_hut(lived(perfect_day))
+  tab = open_story(played(perfect_day))
   click_all(tab, ["Live Odile's climb again", "Take the blanket"])
   tab.click("Take the ferry and send it back")
   expect tab.count(css(".excuse")) == 0

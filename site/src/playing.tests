@@ -1,5 +1,4 @@
 // Ways for a test to live some climbs, and to see how they went.
-import json
 import random
 import ./choices { Choice, Decision }
 import ./clock { time_text }
@@ -8,7 +7,7 @@ import ./mountain { Place }
 import ./options { options_for }
 import ./porters { Porter }
 import ./scene { Scene }
-import ./story { Story }
+import ./story { Story, story_of }
 
 // Berta takes the rope and the ferry, catches the goat, and waits in the Gully from 10:50.
 pub const kind_berta: List<Choice> = [
@@ -91,11 +90,6 @@ pub fn played(scripts: [List<Choice>]) -> Story {
   story
 }
 
-// The story whose guest book is written from these five climbs.
-pub fn told_from(records: Records) -> Story {
-  json.try_decode<Story>("\{\"records\":{json.encode(records)}}") else never
-}
-
 // Lives all five climbs to their ends, choosing at random.
 pub fn lived_at_random(seed: u64) -> Records { lived_by_lot(seed, (_, _) => 1) }
 
@@ -125,6 +119,9 @@ pub fn patchworks(seed: u64) -> List<Records> {
     mix => Porter.all.map(porter => stories[(mix >> Int(porter)) & 1][Int(porter)]),
   )
 }
+
+// One of those, as a story whose guest book is open.
+pub fn patchwork(seed: u64, mix: u8) -> Story { story_of(patchworks(seed)[Int(mix) % 32]) }
 
 fn lived_by_lot(seed: u64, tickets: fn(Scene, Choice) -> Int) -> Records {
   var dice = random.new(seed)

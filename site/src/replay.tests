@@ -1,11 +1,11 @@
 import test_tabs { css, wait }
-import ./browsing { open_hut }
-import ./playing { lived, perfect_day }
+import ./browsing { open_story }
+import ./playing { perfect_day, played }
 
 with test_tabs
 
 test "the slider shows where everyone was" {
-  tab = open_hut(lived(perfect_day))
+  tab = open_story(played(perfect_day))
   tab.type("Time of day", "{7 * 60 + 25}")
   expect tab.count(css(".replay .figure")) == 1
 
@@ -16,7 +16,7 @@ test "the slider shows where everyone was" {
 }
 
 test "the day plays from dawn, and can be stopped" {
-  tab = open_hut(lived(perfect_day))
+  tab = open_story(played(perfect_day))
   tab.click("Play the day")
   wait(1510ms)
   tab.click("Stop")
@@ -25,7 +25,7 @@ test "the day plays from dawn, and can be stopped" {
 }
 
 test "the chart follows a porter's stops, and has a ring for each meeting in the book" {
-  tab = open_hut(lived(perfect_day))
+  tab = open_story(played(perfect_day))
   expect 2 * tab.count(css(".chart circle")) == tab.count(css(".account .meeting"))
 
   // From 7:00 to 18:00, a minute is 10/11 of a unit. Ilse is at the Station from 7:40 to 7:50, and
@@ -41,7 +41,7 @@ test "the chart follows a porter's stops, and has a ring for each meeting in the
 
 test "the legend is evenly spaced, and clear of the chart and its time line" {
   set_time_limit(120s)
-  tab = open_hut(lived(perfect_day))
+  tab = open_story(played(perfect_day))
   expect tab.texts(css(".legend li")) == ["Berta", "Anselm", "Ilse", "Matteo", "Odile"]
   for width in [320, 1280] {
     tab.resize(width, 800)

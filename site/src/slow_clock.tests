@@ -1,7 +1,8 @@
 import test_tabs { BrowserTab, css }
-import ./browsing { ask_the_warden, click_all, open_hut, open_story, saved_story, time_shown }
+import ./browsing { ask_the_warden, click_all, open_story, saved_story, time_shown }
 import ./playing { after_hasty_berta, hasty_berta, lived }
 import ./stories { answer, battered_clock, four_delivered, only_the_clock, trodden_clock }
+import ./story { story_of }
 
 with test_tabs
 
@@ -136,7 +137,7 @@ test "a dent in the mirror changes no heading, and gets no note" {
 }
 
 test "under a slow heading, Anselm still agrees with Berta on when they met" {
-  tab = open_hut(lived([hasty_berta, after_hasty_berta, [], [], []]))
+  tab = open_story(story_of(lived([hasty_berta, after_hasty_berta, [], [], []])))
   expect headings(tab, :anselm).contains("10:55 Gully")
   expect tab.texts(css(".account[data-porter=anselm] [data-with=berta]"))
     == ["At 11:10 in the Gully I found Berta."]

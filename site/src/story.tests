@@ -1,8 +1,12 @@
 import ./playing {
-  decisions, ending, improvised, kind_berta, lived, patchworks, perfect_day, played, timetable,
-  with_a_late_gesture,
+  decisions, ending, improvised, kind_berta, lived, patchwork, patchworks, perfect_day, played,
+  timetable, with_a_late_gesture,
 }
 import ./stories { answer, only_the_mirror }
+
+// The story that has these records, whether or not a player could have made them. With no player,
+// its guest book is open. This is here because no other file can write a story's fields.
+pub fn story_of(records: Records, player: Porter? = none) -> Story { Story { records, player } }
 
 test "the next climb can't begin until this one is over" {
   expect played([kind_berta[..3].list()]).player == :berta
@@ -78,7 +82,7 @@ test "a choice never changes the past, even if the rest of the record is from an
 ) {
   stories = patchworks(seed)
   for player in Porter.all {
-    var story = Story { records: stories[1 << Int(player)], player }
+    var story = story_of(stories[1 << Int(player)], player: player)
     for pick in picks {
       seen = story.day()
       prompt = seen.prompt else break
@@ -90,9 +94,6 @@ test "a choice never changes the past, even if the rest of the record is from an
     }
   }
 }
-
-// One of the told stories in which few climbs go as they were recorded.
-fn patchwork(seed: u64, mix: u8) -> Story { Story { records: patchworks(seed)[Int(mix) % 32] } }
 
 test "going back changes nothing that happened before that moment" (seed: u64, mix: u8) {
   told = patchwork(seed, mix)
@@ -162,7 +163,7 @@ test "carrying on keeps the day so far, and Undo goes back a choice at a time" (
 
 test "a late gesture of the old climb is made in carrying on" {
   // Held up by Anselm on the Footbridge, Berta needs the hand that he once gave her.
-  var story = Story { records: lived(with_a_late_gesture + [[], []]) }
+  var story = story_of(lived(with_a_late_gesture + [[], []]))
   story.go_back(:anselm, :footbridge)
   expect not (story.day().prompt else never).options.has(:toward(:berta, :help))
   story.carry_on()
