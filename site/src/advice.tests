@@ -1,7 +1,7 @@
 import ./clock { time_text }
 import ./day { Day }
-import ./playing { ending, lived_either_way, lived_in_a_crowd, patchwork, perfect_day, played }
-import ./stories { four_delivered, only_the_stove }
+import ./playing { ending, lived_either_way, lived_in_a_crowd, patchwork, played }
+import ./stories { four_delivered, only_the_stove, perfect_day }
 import ./story { story_of }
 import ./wording { label }
 

@@ -1,6 +1,7 @@
 import test_tabs { css, open_tab, wait }
 import ./browsing { begin, click_all, open_story, options, time_shown }
-import ./playing { perfect_day, played }
+import ./playing { played }
+import ./stories { perfect_day }
 
 with test_tabs
 

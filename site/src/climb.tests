@@ -2,8 +2,8 @@ import test_tabs { BrowserTab, css, open_tab, wait }
 import ./browsing {
   begin, click_all, follow_berta, hints_shown, open_story, options, time_shown, wedge_berta,
 }
-import ./playing { anselm_by_lantern, benighted_berta, late_anselm, perfect_day, played }
-import ./stories { four_delivered }
+import ./playing { played }
+import ./stories { anselm_by_lantern, benighted_berta, four_delivered, late_anselm, perfect_day }
 
 with test_tabs
 
@@ -154,7 +154,7 @@ test "a climb that I've gone back into isn't headed as if the story had begun ag
 
 test "each first climb is numbered, and no relived one is, from its start to its evening" {
   index = each(0..5)
-  first = open_story(played(perfect_day[..index]))
+  first = open_story(played(perfect_day[..index].list() + [""]))
   expect heading(first) == ["Climb {index + 1} of 5"]
   first.close()
 

@@ -1,8 +1,8 @@
 import ./options { options_for }
 import ./playing {
-  benighted_berta, decisions, ending, hasty_berta, improvised, kind_berta, late_anselm, lived,
-  lived_in_a_crowd, patchworks, timetable, with_a_late_gesture,
+  decisions, ending, improvised, lived_in_a_crowd, patchworks, played, timetable, unattended,
 }
+import ./stories { benighted_berta, hasty_berta, kind_berta, late_anselm, with_a_late_gesture }
 
 test "the day waits for the player's first choice" {
   day = tell([[]], :berta)
@@ -11,7 +11,7 @@ test "the day waits for the player's first choice" {
 }
 
 test "alone on the mountain, a porter who waits for help is still stuck at dusk" {
-  day = tell(lived([kind_berta]), :berta)
+  day = played([kind_berta]).day()
   expect day.prompt is none
   expect ending(day, :berta) == (:gully, "16:30", 0)
   expect day.scene.walker(:berta).is_stuck()
@@ -19,13 +19,13 @@ test "alone on the mountain, a porter who waits for help is still stuck at dusk"
 }
 
 test "an undisturbed porter repeats the whole climb" {
-  day = tell(lived([hasty_berta]), none)
+  day = unattended(played([hasty_berta]))
   expect ending(day, :berta) == (:hut, "16:30", 1)
   expect improvised(day, :berta) == []
 }
 
 test "when the ferry has gone, an earlier porter walks, and then takes up the old route" {
-  day = tell(lived([kind_berta, [], [:halt(:press_on), :ferry(false)]]), none)
+  day = unattended(played([kind_berta, "", "Take nothing, Take the ferry and leave it"]))
   expect improvised(day, :berta).first() == :walk(:to_footbridge)
   expect day.log.any(entry => {
     entry.porter == :berta and entry.deed == :chose(:route, :walk(:to_gully))
@@ -33,8 +33,8 @@ test "when the ferry has gone, an earlier porter walks, and then takes up the ol
 }
 
 test "a ferry that's sent back is away for forty minutes" {
-  ilse: List<Choice> = [:halt(:press_on), :ferry(true)]
-  day = tell(lived([kind_berta, [:halt(:press_on)], ilse]), none)
+  ilse = "Take nothing, Take the ferry and send it back"
+  day = unattended(played([kind_berta, "Take nothing", ilse]))
   sailed = day.log.filter(entry => entry.deed is :chose(_, :ferry(_)))
   expect sailed.first()?.scene.now == 7 * 60 + 50
   for entry in day.log.filter(entry => entry.scene.now == 8 * 60 + 10) {
@@ -45,29 +45,23 @@ test "a ferry that's sent back is away for forty minutes" {
 }
 
 test "when the rope has gone, a bold porter runs the bridge" {
-  day = tell(lived([hasty_berta, [], [:halt(:pack(:rope)), :ferry(false)]]), none)
+  day = unattended(played([hasty_berta, "", "Take the rope, Take the ferry and leave it"]))
   expect improvised(day, :berta)[..2] == [:halt(:press_on), :cross(:rush)]
 }
 
 test "at dusk, only the porter with the lantern goes on" {
   // Either way, Berta reaches the Glacier at 16:40.
-  to_the_chapel: List<Choice> = [
-    :halt(:rest), :ferry(true), :halt(:press_on), :walk(:to_larches), :cross(:creep),
-    :walk(:from_larches),
-  ]
-  over_the_ice: List<Choice> = [:walk(:to_glacier), :cross(:creep)]
-  lit = lived([to_the_chapel + [:halt(:pocket(:lantern))] + over_the_ice])
-  unlit = lived([to_the_chapel + [:halt(:press_on), :walk(:to_glacier)]])
-  expect ending(tell(lit, none), :berta) == (:hut, "18:30", 0)
-  expect ending(tell(unlit, none), :berta) == (:glacier, "16:40", 0)
+  to_the_chapel =
+    "Sit for a while, Take the ferry and send it back, Press on, Larch Wood, Inch along, Chapel"
+  lit = played(["{to_the_chapel}, Pocket the lantern, Glacier, Inch along"])
+  unlit = played(["{to_the_chapel}, Press on, Glacier"])
+  expect ending(unattended(lit), :berta) == (:hut, "18:30", 0)
+  expect ending(unattended(unlit), :berta) == (:glacier, "16:40", 0)
 }
 
 test "16:30 is already too late to set off" {
-  berta: List<Choice> = [
-    :halt(:press_on), :ferry(false), :halt(:press_on), :walk(:to_gully), :cross(:attempt), :force,
-    :walk(:from_gully), :halt(:press_on), :walk(:to_glacier), :cross(:creep), :walk(:from_glacier),
-  ]
-  expect ending(tell(lived([berta]), none), :berta) == (:hut, "17:10", 1)
+  berta = "Take nothing, Take the ferry and leave it, Press on, Gully, Try it anyway, Force it, Chapel, Press on, Glacier, Inch along, Hut"
+  expect ending(unattended(played([berta])), :berta) == (:hut, "17:10", 1)
 
   // That Berta left the Glacier at 16:20. This one is ready ten minutes later.
   var scene = dawn([:berta])
@@ -85,7 +79,7 @@ test "the player's porter makes just the choices that were given, once each and 
 }
 
 test "a recorded gesture that only becomes possible after the porter's say is still made" {
-  day = tell(lived(with_a_late_gesture), :ilse)
+  day = played(with_a_late_gesture).day()
 
   // Berta is nearly across when he comes, and only needs a hand once he has held her up.
   expect timetable(day, :anselm, :footbridge)
@@ -126,26 +120,17 @@ test "nobody halts, crosses or sets off while an earlier recorded choice is poss
 }
 
 test "a porter who's held up until after dusk still pockets the lantern, and goes on" {
-  berta: List<Choice> = [
-    :halt(:rest), :walk(:to_footbridge), :cross(:creep), :walk(:from_footbridge), :halt(:rest),
-    :walk(:to_larches), :cross(:creep), :walk(:from_larches), :halt(:pocket(:lantern)),
-    :walk(:to_glacier), :cross(:creep), :walk(:from_glacier),
-  ]
-  anselm: List<Choice> = [
-    :toward(:berta, :block), :halt(:press_on), :ferry(true), :halt(:press_on), :walk(:to_gully),
-    :cross(:stroll), :walk(:from_gully), :halt(:press_on), :walk(:to_ridge), :cross(:creep),
-    :walk(:from_ridge),
-  ]
-  day = tell(lived([berta, anselm]), :anselm)
+  berta = "Sit for a while, Footbridge, Inch along, Dairy, Sit for a while, Larch Wood, Inch along, Chapel, Pocket the lantern, Glacier, Inch along, Hut"
+  anselm = "Block Berta's way, Take nothing, Take the ferry and send it back, Press on, Gully, Go straight through, Chapel, Press on, Ridge, Inch along, Hut"
+  day = played([berta, anselm]).day()
   expect timetable(day, :berta, :chapel)
     == [("16:40", :halt(:pocket(:lantern))), ("16:50", :walk(:to_glacier))]
   expect ending(day, :berta) == (:hut, "20:40", 0)
 }
 
 test "once the lantern has gone, a porter who reaches the Chapel after dusk camps with no question" {
-  var berta = benighted_berta
-  berta[6] = :halt(:pocket(:lantern))
-  day = tell(lived([berta, late_anselm]), :anselm)
+  berta = benighted_berta.replace("Chapel, Press on", "Chapel, Pocket the lantern")
+  day = played([berta, late_anselm]).day()
   expect day.prompt is none and ending(day, :anselm) == (:chapel, "17:20", 1)
 }
 
@@ -168,11 +153,7 @@ test "two who come to the lantern after dusk have their says, and camp once it's
 }
 
 test "without the rope, Odile can't stroll over the Ridge" {
-  odile: List<Choice> = [
-    :halt(:press_on), :ferry(false), :halt(:pocket(:butter)), :walk(:to_gully),
-    :cross(:use_tool(:butter)), :keep(:butter), :walk(:from_gully), :halt(:press_on),
-    :walk(:to_ridge),
-  ]
-  day = tell(lived([kind_berta, [], [], [], odile]), :odile)
+  odile = "Take nothing, Take the ferry and leave it, Pocket the butter, Gully, Use the butter, Keep the butter, Chapel, Press on, Ridge"
+  day = played([kind_berta, "", "", "", odile]).day()
   expect day.prompt?.place == :ridge and day.prompt?.options == [:cross(:creep), :cross(:rush)]
 }

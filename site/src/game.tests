@@ -2,8 +2,8 @@
 import json
 import test_tabs { BrowserTab, css, open_tab }
 import ./browsing { begin, click_all, open_story, options, saved_story }
-import ./playing { kind_berta, perfect_day, played }
-import ./stories { four_delivered }
+import ./playing { answer, first_choices, played }
+import ./stories { four_delivered, kind_berta, perfect_day }
 
 with test_tabs
 
@@ -14,7 +14,7 @@ fn save_unheard(tab: BrowserTab, story: Story) {
 test "an answer for Berta, in a tab that has fallen behind, isn't recorded for Anselm" {
   tab = begin()
   click_all(tab, ["Take the rope", "Take the ferry and send it back"])
-  newer = played([kind_berta])
+  newer = played([kind_berta, ""])
   save_unheard(tab, newer)
   tab.click("Press on")
   expect saved_story(tab) == newer
@@ -24,39 +24,48 @@ test "an answer for Berta, in a tab that has fallen behind, isn't recorded for A
 test "Undo for Berta, in a tab that has fallen behind, doesn't erase a choice of Anselm's" {
   tab = begin()
   click_all(tab, ["Take the rope"])
-  newer = played([kind_berta, [:halt(:rest)]])
+  newer = played([kind_berta, "Sit for a while"])
   save_unheard(tab, newer)
   tab.click("Undo")
   expect saved_story(tab) == newer
 }
 
-fn reliving(porter: Porter, choices: [Choice]) -> Story {
+fn reliving(porter: Porter, choices: Str) -> Story {
   var story = played(perfect_day)
   story.relive(porter)
-  for choice in choices { story.choose(choice) }
-
+  answer(edit story, choices)
   story
 }
 
-// Each kind of button that changes a story, with a story that shows it.
-const buttons: List<(Text, Story)> = [
-  ("Keep the old climb instead", reliving(:ilse, [])),
-  ("Open the guest book", reliving(:odile, perfect_day[4])),
-  ("Pick up the sofa", Story()),
-  ("Take nothing", played([])),
-  ("Undo", played([kind_berta, [:halt(:rest)]])),
-  ("Live Ilse's climb again", played(perfect_day)),
-  ("Carry on as before", reliving(:anselm, [])),
-  ("Go back to here: Ilse at the Dairy", played(perfect_day)),
-]
+// Each kind of button that changes a story.
+table Button     | label: Str {
+  keep_old_climb | "Keep the old climb instead"
+  open_the_book  | "Open the guest book"
+  begin          | "Pick up the sofa"
+  choose         | "Take nothing"
+  undo           | "Undo"
+  relive         | "Live Ilse's climb again"
+  carry_on       | "Carry on as before"
+  go_back        | "Go back to here: Ilse at the Dairy"
+}
+
+table story_showing(button: Button) -> Story {
+  :keep_old_climb     => reliving(:ilse, "")
+  :open_the_book      => reliving(:odile, perfect_day[4])
+  :begin              => Story()
+  :choose             => played([""])
+  :undo               => played([kind_berta, "Sit for a while"])
+  :relive or :go_back => played(perfect_day)
+  :carry_on           => reliving(:anselm, "")
+}
 
 test "a button changes the story that's on show, and if another is saved it only catches up" {
   set_time_limit(120s)
-  (button, shown) = buttons[each(0..buttons.size)]
-  (_, newest) = buttons[each(0..buttons.size)]
+  button = Button.all[each(0..Button.all.size)]
+  (shown, newest) = (story_showing(button), story_showing(Button.all[each(0..Button.all.size)]))
   tab = open_story(shown)
   save_unheard(tab, newest)
-  tab.click(button)
+  tab.click(button.label)
   expect (saved_story(tab) != newest) == (shown == newest)
 
   if shown != newest {
@@ -69,8 +78,12 @@ test "a button changes the story that's on show, and if another is saved it only
 // Each button that asks first, the answer that goes ahead, and a story that shows it.
 fn questions() -> List<(Text, Text, Story)> {
   [
-    ("Keep the old climb instead", "Give it up", reliving(:odile, perfect_day[4][..1])),
-    ("Start a new story", "Tear them out", reliving(:odile, perfect_day[4][..1])),
+    (
+      "Keep the old climb instead",
+      "Give it up",
+      reliving(:odile, first_choices(1, perfect_day[4])),
+    ),
+    ("Start a new story", "Tear them out", reliving(:odile, first_choices(1, perfect_day[4]))),
     ("Start a new story", "Tear them out", four_delivered()),
   ]
 }
@@ -79,10 +92,10 @@ type Timing = missed_before_asking | missed_while_asking | heard_while_asking
 
 test "going ahead after a question only catches up, if anything else has been saved" {
   set_time_limit(120s)
-  (button, answer, shown) = questions()[each(0..questions().size)]
+  (button, go_ahead, shown) = questions()[each(0..questions().size)]
   newest = each(
-    json.encode(reliving(:odile, perfect_day[4][..2])),
-    json.encode(reliving(:ilse, perfect_day[2][..1])),
+    json.encode(reliving(:odile, first_choices(2, perfect_day[4]))),
+    json.encode(reliving(:ilse, "")),
     json.encode(played(perfect_day)),
     cut_off_save(),
   )
@@ -91,7 +104,7 @@ test "going ahead after a question only catches up, if anything else has been sa
   if timing != :missed_before_asking { tab.click(button) }
   tab.store(:local, "story", newest, is_heard: timing == :heard_while_asking)
   if timing == :missed_before_asking { tab.click(button) }
-  tab.click(answer)
+  tab.click(go_ahead)
   expect tab.stored(:local, "story") == newest
   expect tab.is_visible(unreadable) == (newest == cut_off_save())
 
@@ -121,7 +134,7 @@ test "tearing out the pages doesn't erase a story that was finished in another t
 const unreadable = "Your saved story couldn't be read. Beginning a new one will replace it."
 
 fn cut_off_save() -> Text {
-  whole = json.encode(played([kind_berta]))
+  whole = json.encode(played([kind_berta, ""]))
   whole.first_bytes(whole.size / 2)
 }
 
@@ -138,20 +151,20 @@ test "a save that can't be read is owned up to, and left alone until the player 
   }
 
   click_all(tab, ["Pick up the sofa"])
-  expect saved_story(tab) == played([]) and not tab.is_visible(unreadable)
+  expect saved_story(tab) == played([""]) and not tab.is_visible(unreadable)
   click_all(tab, ["Start a new story", "Tear them out"])
   expect tab.is_visible("Pick up the sofa") and not tab.is_visible(unreadable)
 }
 
 test "a tab that has fallen behind doesn't write over a save that it can't read" {
-  (button, shown) = buttons[each(0..buttons.size)]
-  tab = open_story(shown)
+  button = Button.all[each(0..Button.all.size)]
+  tab = open_story(story_showing(button))
   tab.store(:local, "story", cut_off_save(), is_heard: false)
-  tab.click(button)
+  tab.click(button.label)
   expect tab.stored(:local, "story") == cut_off_save() and tab.is_visible(unreadable)
 
   tab.click("Pick up the sofa")
-  expect saved_story(tab) == played([])
+  expect saved_story(tab) == played([""])
 }
 
 test "a tab whose own save has failed doesn't tear out what another has saved since" {

@@ -1,8 +1,8 @@
 import test_tabs { css }
 import ./browsing { begin, click_all, open_story }
 import ./day { tell }
-import ./playing { lived, lived_at_random, lived_in_a_crowd, perfect_day, played }
-import ./stories { only_the_mirror }
+import ./playing { lived_at_random, lived_in_a_crowd, played }
+import ./stories { only_the_mirror, perfect_day }
 import ./story { story_of }
 import ./wording { label }
 
@@ -11,7 +11,7 @@ with test_tabs
 test "five climbs, clicked through, fill the guest book" {
   set_time_limit(120s)
   tab = begin()
-  for index, record in lived(perfect_day) {
+  for index, record in played(perfect_day).records {
     for decision in record { click_all(tab, [label(decision.choice, decision.place)]) }
     onward = if index < 4 {
       "Wake up as {Porter.all[index + 1].title}"

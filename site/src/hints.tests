@@ -1,7 +1,7 @@
 // The hints under the options, as the player reads them.
 import test_tabs { BrowserTab, css }
 import ./browsing { click_all, hint_for, hints_shown, open_story, options, time_shown }
-import ./stories { answer, clicked_through }
+import ./playing { answer, played }
 import ./story { Story }
 
 with test_tabs
@@ -9,7 +9,7 @@ with test_tabs
 const night_here = "Without the lantern, you'll spend the night here."
 
 test "a route that ends after dark says so, and so does forcing a way out" {
-  tab = open_story(clicked_through([
+  tab = open_story(played([
     "Take the crampons, Take the ferry and send it back, Sit for a while, Larch Wood, Inch along, Chapel, Press on",
   ]))
   expect time_shown(tab) == "14:40"
@@ -26,7 +26,7 @@ test "a route that ends after dark says so, and so does forcing a way out" {
 }
 
 test "sitting down at the Chapel until dark is warned of, and so is going on without the lantern" {
-  tab = open_story(clicked_through([
+  tab = open_story(played([
     "Sit for a while, Footbridge, Inch along, Dairy, Catch the goat, Larch Wood, Inch along, Chapel",
   ]))
   expect time_shown(tab) == "16:00"
@@ -59,7 +59,7 @@ test "a late walk to the Chapel is only warned of if the lantern has gone" {
     ),
     ("Press on, Glacier, Inch along", ""),
   )
-  tab = open_story(clicked_through([
+  tab = open_story(played([
     "Take nothing, Take the ferry and send it back, Press on, Larch Wood, Inch along, Chapel, {berta_goes_on}",
     "Sit for a while, Footbridge, Inch along, Dairy, Sit for a while, Larch Wood, Try it anyway, Force it",
   ]))
@@ -69,7 +69,7 @@ test "a late walk to the Chapel is only warned of if the lantern has gone" {
 
 // At 10:10 at the Dairy, Anselm can lend Berta the rope.
 fn before_the_loan(berta_goes_on: Str) -> Story {
-  clicked_through([
+  played([
     "Sit for a while, Footbridge, Take it at a run, Dairy, {berta_goes_on}",
     "Greet Berta, Take the rope, Footbridge, Inch along, Dairy",
   ])
@@ -107,7 +107,7 @@ test "the borrower still repeats my old choice, and spends the night holding the
 }
 
 test "crampons that are no more use are called them, and keeping them at dusk warns of the night" {
-  tab = open_story(clicked_through([
+  tab = open_story(played([
     "Take the crampons, Take the ferry and send it back, Press on, Larch Wood, Inch along, Chapel, Press on, Glacier, Use the crampons",
   ]))
   expect time_shown(tab) == "16:30"

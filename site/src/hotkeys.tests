@@ -1,6 +1,7 @@
 import test_tabs { css, wait }
 import ./browsing { begin, open_story, options, saved_story, time_shown }
-import ./playing { perfect_day, played }
+import ./playing { played }
+import ./stories { perfect_day }
 
 with test_tabs
 
@@ -33,7 +34,7 @@ test "each new question gets the focus" {
 }
 
 test "no first climb can be carried on" {
-  story = played(perfect_day[..each(0..5)])
+  story = played(perfect_day[..each(0..5)].list() + [""])
   tab = open_story(story)
   tab.press("c")
   expect not tab.is_visible("Carry on as before") and not options(tab).is_empty()

@@ -1,9 +1,9 @@
 import test_tabs { css, open_tab, wait }
 import ./browsing { click_all, open_story, options, saved_story, time_shown }
 import ./choices { Decision }
-import ./playing { perfect_day, played, timetable }
+import ./playing { played, spelled_out, timetable }
 import ./porters { Porter }
-import ./stories { four_delivered, only_the_mirror, spelled_out }
+import ./stories { four_delivered, only_the_mirror, perfect_day }
 import ./story { story_of }
 
 with test_tabs

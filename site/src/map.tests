@@ -3,7 +3,8 @@ import ./browsing { begin, click_all, open_story, options, time_shown, wedge_ber
 import ./crowds { crowd_at }
 import ./mountain { Place }
 import ./narration { sentence }
-import ./stories { answer, crowded_larches, four_delivered }
+import ./playing { answer }
+import ./stories { crowded_larches, four_delivered }
 
 with test_tabs
 

@@ -1,35 +1,31 @@
 import ./choices { Choice, Decision }
 import ./cues { cue_for, next_porter }
-import ./day { tell }
 import ./effects { arrive, carry_out }
 import ./playing {
-  after_hasty_berta, anselm_by_lantern, benighted_berta, decisions, ending, hasty_berta, improvised,
-  kind_berta, late_anselm, lived, lived_after, timetable,
+  answer, decisions, ending, improvised, played, spelled_out, timetable, unattended,
 }
 import ./scene { Stage, dawn }
-
-// Anselm finds kind Berta at the Dairy, where she's after the goat until 9:30.
-const to_the_dairy: List<Choice> = [
-  :halt(:press_on), :walk(:to_footbridge), :cross(:rush), :walk(:from_footbridge),
-]
-
-const after_kind_berta = to_the_dairy + [:toward(:berta, :greet), :halt(:rest), :walk(:to_gully)]
+import ./stories {
+  after_hasty_berta, after_kind_berta, anselm_at_the_dairy, anselm_by_lantern, benighted_berta,
+  hasty_berta, kind_berta, late_anselm,
+}
+import ./story { story_of }
 
 test "a porter who's wedged in the way can be helped, borrowed from or passed" {
-  day = tell(lived([hasty_berta, after_hasty_berta]), :anselm)
+  day = played([hasty_berta, after_hasty_berta]).day()
   expected: List<Gesture> = [:help, :borrow(:rope), :go_around, :climb_over]
   expect day.prompt?.options == expected.map(gesture => Choice.toward(:berta, gesture))
 }
 
 test "once she's freed, Berta improvises the rest of a climb that she never made" {
-  day = tell(lived([kind_berta, after_kind_berta + [:toward(:berta, :help)]]), none)
+  day = unattended(played([kind_berta, "{after_kind_berta}, Help Berta through"]))
   expect improvised(day, :berta).has(:halt(:favor))
   expect improvised(day, :berta).has(:walk(:to_glacier))
   expect ending(day, :berta).0 == :hut
 }
 
 test "help cuts the sawing short, and Berta repeats the rest of her climb sooner" {
-  day = tell(lived([hasty_berta, after_hasty_berta + [:toward(:berta, :help)]]), none)
+  day = unattended(played([hasty_berta, "{after_hasty_berta}, Help Berta through"]))
   expect ending(day, :berta) == (:hut, "15:40", 1)
 
   // She blocked him at the Footbridge, but can't once he has helped her.
@@ -37,25 +33,25 @@ test "help cuts the sawing short, and Berta repeats the rest of her climb sooner
 }
 
 test "borrowing the rope leaves its owner stuck further up" {
-  anselm = after_hasty_berta + [:toward(:berta, :borrow(:rope)), :toward(:berta, :go_around)]
-  day = tell(lived([hasty_berta, anselm]), none)
+  anselm = "{after_hasty_berta}, Borrow Berta's rope, Edge around Berta"
+  day = unattended(played([hasty_berta, anselm]))
   expect improvised(day, :berta) == [:toward(:anselm, :block), :cross(:attempt), :force]
   expect ending(day, :berta) == (:hut, "18:20", 2)
 }
 
 test "a porter who borrowed the rope and then helped does both again, in that order" {
-  anselm = after_hasty_berta + [:toward(:berta, :borrow(:rope)), :toward(:berta, :help)]
-  day = tell(lived([hasty_berta, anselm]), none)
-  expect decisions(day, :anselm)[..anselm.size].map(made => made.choice) == anselm
+  anselm = "{after_hasty_berta}, Borrow Berta's rope, Help Berta through"
+  day = unattended(played([hasty_berta, anselm]))
+  expect spelled_out(decisions(day, :anselm)).starts_with(anselm)
 }
 
 test "climbing over a sofa dents the sofa" {
-  day = tell(lived([hasty_berta, after_hasty_berta + [:toward(:berta, :climb_over)]]), :anselm)
+  day = played([hasty_berta, "{after_hasty_berta}, Climb over Berta"]).day()
   expect day.scene.walker(:berta).dents == 2 and day.scene.walker(:anselm).dents == 1
 }
 
 test "a block holds the other porter up for forty minutes" {
-  day = tell(lived([kind_berta, to_the_dairy + [:toward(:berta, :block)]]), :anselm)
+  day = played([kind_berta, "{anselm_at_the_dairy}, Block Berta's way"]).day()
   expect ending(day, :berta) == (:dairy, "10:10", 0)
 }
 
@@ -123,13 +119,8 @@ test "a porter who has already said hello gets another say when the other gets s
 }
 
 test "that second say lapses once the other is free, so one block isn't made twice" {
-  berta: List<Choice> = [
-    :halt(:rest), :ferry(false), :halt(:pocket(:butter)), :walk(:to_larches), :cross(:creep),
-  ]
-  anselm: List<Choice> = [
-    :toward(:berta, :greet), :halt(:press_on), :walk(:to_footbridge), :cross(:creep),
-    :walk(:from_footbridge), :halt(:rest), :walk(:to_larches), :cross(:attempt), :force,
-  ]
+  berta = "Sit for a while, Take the ferry and leave it, Pocket the butter, Larch Wood, Inch along"
+  anselm = "Greet Berta, Take nothing, Footbridge, Inch along, Dairy, Sit for a while, Larch Wood, Try it anyway, Force it"
   ilse = [
     Decision { place: :station, choice: :halt(:rest) },
     Decision { place: :station, choice: :walk(:to_footbridge) },
@@ -143,15 +134,12 @@ test "that second say lapses once the other is free, so one block isn't made twi
   ]
 
   // While Matteo creeps through the Larch Wood, Anselm gets stuck there, and Ilse frees him.
-  matteo: List<Choice> = [
-    :toward(:berta, :greet), :toward(:ilse, :block), :halt(:pack(:blanket)), :walk(:to_footbridge),
-    :toward(:ilse, :greet), :toward(:ilse, :go_around), :cross(:stroll), :walk(:from_footbridge),
-    :toward(:anselm, :block), :halt(:rest), :walk(:to_larches), :toward(:anselm, :block),
-    :cross(:creep),
-  ]
-  day = tell(lived_after(lived([berta, anselm]) + [ilse], [matteo]), :matteo)
+  matteo = "Greet Berta, Block Ilse's way, Take the blanket, Footbridge, Greet Ilse, Edge around Ilse, Go straight through, Dairy, Block Anselm's way, Sit for a while, Larch Wood, Block Anselm's way, Inch along"
+  var story = story_of(played([berta, anselm]).records + [ilse, []], player: :matteo)
+  answer(edit story, matteo)
+  day = story.day()
   expect decisions(day, :ilse).any(made => made.choice == :toward(:anselm, :help))
-  expect decisions(day, :matteo).map(made => made.choice) == matteo
+  expect spelled_out(decisions(day, :matteo)) == matteo
 }
 
 // How long until Berta is free, if she's helped now with this long still to go.
@@ -188,9 +176,9 @@ test "a good night comes before the other options, and only takes time if the sl
 
 test "an improviser wishes a sleeper good night, unless they've been selfish" {
   // Pocketing the lantern is selfish, and hanging the bell for it is kind.
-  selfish = tell(lived([benighted_berta, anselm_by_lantern]), none)
+  selfish = unattended(played([benighted_berta, anselm_by_lantern]))
   expect timetable(selfish, :anselm, :ridge)[0] == ("19:00", :toward(:berta, :go_around))
 
-  kind = tell(lived([benighted_berta, late_anselm + [:halt(:favor), :walk(:to_ridge)]]), none)
+  kind = unattended(played([benighted_berta, "{late_anselm}, Hang the bell, Ridge"]))
   expect timetable(kind, :anselm, :ridge)[0] == ("19:30", :toward(:berta, :good_night))
 }

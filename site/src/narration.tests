@@ -1,13 +1,11 @@
 import ./choices { Decision }
 import ./day { tell }
-import ./playing {
-  after_hasty_berta, anselm_by_lantern, benighted_berta, hasty_berta, kind_berta, lived,
-  lived_in_a_crowd,
-}
+import ./playing { lived_in_a_crowd, played, unattended }
+import ./stories { after_hasty_berta, anselm_by_lantern, benighted_berta, hasty_berta, kind_berta }
 
 test "two porters tell of the same meeting in their own ways" {
-  anselm = after_hasty_berta + [:toward(:berta, :borrow(:rope)), :toward(:berta, :climb_over)]
-  day = tell(lived([hasty_berta, anselm]), none)
+  anselm = "{after_hasty_berta}, Borrow Berta's rope, Climb over Berta"
+  day = unattended(played([hasty_berta, anselm]))
   hers = passages(day.log, day.records, :berta)[3]
   his = passages(day.log, day.records, :anselm)[3]
 
@@ -29,7 +27,7 @@ test "two porters tell of the same meeting in their own ways" {
 }
 
 test "a greeting is told only by the porter who heard it" {
-  day = tell(lived([hasty_berta, after_hasty_berta]), :anselm)
+  day = played([hasty_berta, after_hasty_berta]).day()
   greeting =
     day.log.first_where(entry => entry.deed is :chose(_, :toward(:berta, :greet))) else never
   expect sentence(greeting, :berta) == "Anselm chimed."
@@ -37,9 +35,9 @@ test "a greeting is told only by the porter who heard it" {
 }
 
 test "a fate says where the day ended" {
-  expect fate(tell(lived([kind_berta]), none).scene.walker(:berta))
+  expect fate(unattended(played([kind_berta])).scene.walker(:berta))
     == "spent the night in the Gully"
-  expect fate(tell(lived([hasty_berta]), none).scene.walker(:berta))
+  expect fate(unattended(played([hasty_berta])).scene.walker(:berta))
     == "reached the hut at 16:30 with 1 dent"
 }
 
@@ -69,7 +67,7 @@ test "a line is marked as improvised just when it's the teller's own choice, and
 }
 
 test "both accounts tell of a good night" {
-  day = tell(lived([benighted_berta, anselm_by_lantern + [:toward(:berta, :good_night)]]), none)
+  day = unattended(played([benighted_berta, "{anselm_by_lantern}, Wish Berta good night"]))
   hers = passages(day.log, day.records, :berta).last() else never
   his = passages(day.log, day.records, :anselm).first_where(at => at.place == :ridge) else never
   expect hers.lines.last()?.text == "Anselm wished me good night, and woke me to do it."

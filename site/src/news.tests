@@ -1,6 +1,5 @@
-import ./choices { Choice, Decision }
-import ./day { tell }
-import ./playing { decisions, lived }
+import ./choices { Decision }
+import ./playing { decisions, played, unattended }
 
 // What Ilse's notebook gives as the reasons for Anselm's improvising in the Gully.
 fn excuses_in_the_gully(day: Day) -> List<Text> {
@@ -10,42 +9,23 @@ fn excuses_in_the_gully(day: Day) -> List<Text> {
 }
 
 test "a choice that has just been repeated isn't said to be no longer possible" {
-  berta: List<Choice> = [
-    :halt(:rest), :ferry(true), :halt(:rest), :walk(:to_gully), :cross(:attempt), :force,
-  ]
-  anselm: List<Choice> = [
-    :toward(:berta, :block), :halt(:press_on), :walk(:to_footbridge), :cross(:creep),
-    :walk(:from_footbridge), :toward(:berta, :block), :halt(:favor), :walk(:to_gully),
-    :cross(:stroll), :toward(:berta, :greet),
-  ]
-  ilse: List<Choice> = [
-    :halt(:pack(:crampons)), :walk(:to_footbridge), :cross(:attempt), :wait_for_help,
-  ]
+  berta = "Sit for a while, Take the ferry and send it back, Sit for a while, Gully, Try it anyway, Force it"
+  anselm = "Block Berta's way, Take nothing, Footbridge, Inch along, Dairy, Block Berta's way, Catch the goat, Gully, Go straight through, Greet Berta"
+  ilse = "Take the crampons, Footbridge, Try it anyway, Wait for help"
 
   // This time Anselm greets Berta before she gets stuck, and so has a second say.
-  day = tell(lived([berta, anselm, ilse]), none)
+  day = unattended(played([berta, anselm, ilse]))
   expect decisions(day, :anselm).has(Decision { place: :gully, choice: :toward(:berta, :greet) })
   expect excuses_in_the_gully(day) == ["Improvised."]
 }
 
 test "a choice that's repeated later isn't said to be no longer possible" {
-  berta: List<Choice> = [
-    :halt(:pack(:crampons)), :ferry(false), :halt(:favor), :walk(:to_gully), :cross(:attempt),
-    :force, :walk(:from_gully), :halt(:rest), :walk(:to_glacier), :cross(:use_tool(:crampons)),
-    :leave(:crampons),
-  ]
-  anselm: List<Choice> = [
-    :halt(:pack(:blanket)), :walk(:to_footbridge), :cross(:rush), :walk(:from_footbridge),
-    :halt(:press_on), :walk(:to_gully), :toward(:berta, :climb_over), :cross(:stroll),
-    :walk(:from_gully), :halt(:pocket(:lantern)), :walk(:to_glacier), :cross(:creep),
-  ]
-  ilse: List<Choice> = [
-    :halt(:pack(:rope)), :ferry(false), :halt(:favor), :walk(:to_gully), :cross(:creep),
-    :toward(:berta, :lend(:rope)), :toward(:anselm, :block),
-  ]
+  berta = "Take the crampons, Take the ferry and leave it, Catch the goat, Gully, Try it anyway, Force it, Chapel, Sit for a while, Glacier, Use the crampons, Leave the crampons"
+  anselm = "Take the blanket, Footbridge, Take it at a run, Dairy, Press on, Gully, Climb over Berta, Go straight through, Chapel, Pocket the lantern, Glacier, Inch along"
+  ilse = "Take the rope, Take the ferry and leave it, Catch the goat, Gully, Inch along, Lend Berta the rope, Block Anselm's way"
 
   // Ilse takes the ferry, so this time Anselm meets Berta before she's stuck.
-  day = tell(lived([berta, anselm, ilse]), none)
+  day = unattended(played([berta, anselm, ilse]))
   expect decisions(day, :anselm)
     .has(Decision { place: :gully, choice: :toward(:berta, :climb_over) })
   expect excuses_in_the_gully(day) == ["Improvised."]

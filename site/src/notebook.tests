@@ -1,6 +1,7 @@
 import test_tabs { css }
 import ./browsing { begin, click_all, follow_berta, open_story, time_shown, wedge_berta }
-import ./playing { perfect_day, played, with_a_late_gesture }
+import ./playing { played }
+import ./stories { perfect_day, with_a_late_gesture }
 
 with test_tabs
 

@@ -1,94 +1,62 @@
 // Ways for a test to live some climbs, and to see how they went.
+//
+// A climb is written as the labels of its choices, joined by commas, with a place's name standing
+// for "Make for the" place: "Take the rope, Footbridge, Use the rope". "" has no choices yet.
 import random
 import ./choices { Choice, Decision }
 import ./clock { time_text }
 import ./day { Day, Prompt, Records, tell }
 import ./mountain { Place }
 import ./options { options_for }
-import ./porters { Porter }
+import ./porters { Porter, porter_count }
 import ./scene { Scene }
 import ./story { Story, story_of }
+import ./wording { label }
 
-// Berta takes the rope and the ferry, catches the goat, and waits in the Gully from 10:50.
-pub const kind_berta: List<Choice> = [
-  :halt(:pack(:rope)), :ferry(true), :halt(:favor), :walk(:to_gully), :cross(:attempt),
-  :wait_for_help,
-]
-
-// Berta keeps the rope to herself, saws her way up the Gully, and reaches the hut at 16:30.
-pub const hasty_berta: List<Choice> = [
-  :halt(:pack(:rope)), :walk(:to_footbridge), :cross(:use_tool(:rope)), :keep(:rope),
-  :walk(:from_footbridge), :halt(:press_on), :walk(:to_gully), :cross(:attempt), :force,
-  :walk(:from_gully), :halt(:pocket(:lantern)), :walk(:to_ridge), :cross(:use_tool(:rope)),
-  :keep(:rope), :walk(:from_ridge),
-]
-
-// Anselm passes hasty Berta on the Footbridge, and she holds him up there, which costs her ten
-// minutes. So she's sawing in the Gully from 10:50, and he finds her at 11:30.
-pub const after_hasty_berta: List<Choice> = [
-  :halt(:press_on), :walk(:to_footbridge), :toward(:berta, :greet), :cross(:rush),
-  :walk(:from_footbridge), :halt(:press_on), :walk(:to_gully),
-]
-
-// Berta leaves the lantern at the Chapel, and is stuck on the Ridge for the night.
-pub const benighted_berta: List<Choice> = [
-  :halt(:press_on), :ferry(true), :halt(:press_on), :walk(:to_larches), :cross(:creep),
-  :walk(:from_larches), :halt(:press_on), :walk(:to_ridge), :cross(:attempt), :wait_for_help,
-]
-
-// Anselm is far behind her, and reaches the Chapel at 17:20.
-pub const late_anselm: List<Choice> = [
-  :halt(:rest), :walk(:to_footbridge), :cross(:creep), :walk(:from_footbridge), :halt(:rest),
-  :walk(:to_larches), :cross(:attempt), :force, :walk(:from_larches),
-]
-
-// He goes on from there, and finds her asleep in his way at 19:00.
-pub const anselm_by_lantern = late_anselm + [:halt(:pocket(:lantern)), :walk(:to_ridge)]
-
-// Anselm helped Berta on the Footbridge. Once Ilse has been lived, that chance comes after his say.
-pub const with_a_late_gesture: List<List<Choice>> = [
-  [
-    :halt(:pack(:crampons)), :walk(:to_footbridge), :cross(:creep), :walk(:from_footbridge),
-    :halt(:rest), :walk(:to_larches), :cross(:creep), :walk(:from_larches),
-    :halt(:pocket(:lantern)), :walk(:to_ridge), :cross(:attempt), :wait_for_help,
-  ],
-  [
-    :halt(:pack(:blanket)), :walk(:to_footbridge), :toward(:berta, :help), :cross(:rush),
-    :walk(:from_footbridge), :toward(:berta, :block), :halt(:pocket(:butter)), :walk(:to_larches),
-    :cross(:attempt), :force, :toward(:berta, :block), :walk(:from_larches), :halt(:rest),
-  ],
-  [:halt(:rest), :walk(:to_footbridge)],
-]
-
-// Lives one climb after another. A script may stop early, and its porter then improvises the rest.
-pub fn lived(scripts: [List<Choice>]) -> Records { lived_after([], scripts) }
-
-pub fn lived_after(earlier: Records, scripts: [List<Choice>]) -> Records {
-  var records = earlier
-  for script in scripts {
-    index = records.size
-    records.push([])
-    for choice in script {
-      prompt = tell(records, Porter.all[index]).prompt else panic("the climb is over")
-      if not prompt.options.has(choice) { panic("the choice isn't on offer") }
-      records[index].push(Decision { place: prompt.place, choice })
-    }
-  }
-
-  records
-}
-
-// The story of a player who makes these choices, and moves on from each climb that they finish.
-pub fn played(scripts: [List<Choice>]) -> Story {
+// The story of a player who lives these climbs in turn. It's left in the last of them, unless that
+// finishes the fifth and so opens the guest book.
+pub fn played(climbs: [Str]) -> Story {
   var story = Story()
-  story.move_on()
-  for script in scripts {
-    for choice in script { story.choose(choice) }
-    story.move_on()
+  for climb in climbs {
+    if story.day().prompt is none {
+      story.move_on()
+    } else {
+      // Unlike a player, a test may leave a climb unfinished. Its porter improvises the rest.
+      story = story_of(story.records + [[]], player: story.next_porter())
+    }
+
+    answer(edit story, climb)
   }
 
+  if climbs.size == porter_count { story.move_on() }
   story
 }
+
+// Makes some more choices in the climb that's being lived.
+pub fn answer(edit story: Story, choices: Str) {
+  for name in names_in(choices) {
+    prompt = story.day().prompt else panic("the climb is over")
+    choice = prompt.options.first_where(choice => label(choice, prompt.place) == full_label(name))
+    story.choose(choice else panic("the choice isn't on offer"))
+  }
+}
+
+pub fn first_choices(count: Int, climb: Str) -> Text { names_in(climb)[..count].join(", ") }
+
+pub fn spelled_out(decisions: [Decision]) -> Text {
+  decisions.map(made => label(made.choice, made.place).replace("Make for the ", "")).join(", ")
+}
+
+pub fn names_in(choices: Str) -> List<Text> {
+  if choices.is_empty() { [] } else { choices.split_text(", ").list().map(name => Text(name)) }
+}
+
+pub fn full_label(name: Str) -> Text {
+  if Place.all.any(place => place.title == name) { "Make for the {name}" } else { name }
+}
+
+// The story's day when nobody is asked anything, so that the player's porter improvises too.
+pub fn unattended(story: Story) -> Day { tell(story.records, none) }
 
 // Lives all five climbs to their ends, choosing at random.
 pub fn lived_at_random(seed: u64) -> Records { lived_by_lot(seed, (_, _) => 1) }
@@ -175,35 +143,3 @@ pub fn improvised(day: Day, porter: Porter) -> List<Choice> {
     if entry.porter == porter and entry.is_improvised(day.records) { some(choice) } else { none }
   })
 }
-
-// A day on which all five loads arrive without a dent.
-pub const perfect_day: List<List<Choice>> = [
-  [
-    :halt(:pack(:blanket)), :ferry(true), :halt(:press_on), :walk(:to_larches),
-    :cross(:use_tool(:blanket)), :leave(:blanket), :walk(:from_larches), :halt(:favor),
-    :walk(:to_ridge), :cross(:attempt), :wait_for_help,
-  ],
-  [
-    :halt(:pack(:rope)), :walk(:to_footbridge), :cross(:creep), :walk(:from_footbridge),
-    :halt(:pocket(:butter)), :walk(:to_gully), :cross(:stroll), :walk(:from_gully), :halt(:favor),
-    :toward(:berta, :greet), :walk(:to_ridge), :cross(:use_tool(:rope)), :leave(:rope),
-    :toward(:berta, :help), :walk(:from_ridge),
-  ],
-  [
-    :halt(:pack(:blanket)), :ferry(true), :halt(:rest), :walk(:to_larches), :cross(:stroll),
-    :walk(:from_larches), :halt(:press_on), :walk(:to_ridge), :toward(:anselm, :help),
-    :walk(:from_ridge),
-  ],
-  [
-    :halt(:press_on), :ferry(true), :toward(:berta, :greet), :toward(:anselm, :greet),
-    :halt(:press_on), :walk(:to_gully), :toward(:anselm, :borrow(:crampons)), :walk(:from_gully),
-    :halt(:rest), :toward(:anselm, :lend(:crampons)), :walk(:to_glacier), :cross(:creep),
-    :walk(:from_glacier),
-  ],
-  [
-    :halt(:pack(:blanket)), :ferry(true), :halt(:pocket(:butter)), :walk(:to_gully),
-    :cross(:use_tool(:butter)), :leave(:butter), :walk(:from_gully), :halt(:pocket(:lantern)),
-    :walk(:to_glacier), :cross(:attempt), :wait_for_help, :toward(:matteo, :help),
-    :walk(:from_glacier),
-  ],
-]

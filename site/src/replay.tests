@@ -1,6 +1,7 @@
 import test_tabs { css, wait }
 import ./browsing { open_story }
-import ./playing { perfect_day, played }
+import ./playing { played }
+import ./stories { perfect_day }
 
 with test_tabs
 

@@ -1,6 +1,5 @@
 import test_tabs { css, wait }
 import ./browsing { begin, click_all, follow_berta, open_story, options, time_shown, wedge_berta }
-import ./choices { Choice }
 import ./playing { played }
 
 with test_tabs
@@ -40,16 +39,8 @@ test "while the day plays out, the cards keep in step with the map, so each piec
 }
 
 test "leaving a porter who could be freed shows on the card as selfish" {
-  berta: List<Choice> = [
-    :halt(:pack(:rope)), :walk(:to_footbridge), :cross(:rush), :walk(:from_footbridge),
-    :halt(:press_on), :walk(:to_larches), :cross(:rush), :walk(:from_larches), :halt(:press_on),
-    :walk(:to_ridge), :cross(:attempt), :wait_for_help,
-  ]
-  anselm: List<Choice> = [
-    :halt(:pack(:blanket)), :walk(:to_footbridge), :cross(:creep), :walk(:from_footbridge),
-    :halt(:press_on), :walk(:to_gully), :cross(:stroll), :walk(:from_gully), :halt(:press_on),
-    :walk(:to_ridge), :cross(:creep),
-  ]
+  berta = "Take the rope, Footbridge, Take it at a run, Dairy, Press on, Larch Wood, Take it at a run, Chapel, Press on, Ridge, Try it anyway, Wait for help"
+  anselm = "Take the blanket, Footbridge, Inch along, Dairy, Press on, Gully, Go straight through, Chapel, Press on, Ridge, Inch along"
   tab = open_story(played([berta, anselm]))
   expect time_shown(tab) == "15:40"
   expect options(tab) == ["Help Berta through", "Leave Berta to it"]

@@ -1,7 +1,9 @@
 import test_tabs { BrowserTab, css }
 import ./browsing { ask_the_warden, click_all, open_story, saved_story, time_shown }
-import ./playing { after_hasty_berta, hasty_berta, lived }
-import ./stories { answer, battered_clock, four_delivered, only_the_clock, trodden_clock }
+import ./playing { answer, played }
+import ./stories {
+  after_hasty_berta, battered_clock, four_delivered, hasty_berta, only_the_clock, trodden_clock,
+}
 import ./story { story_of }
 
 with test_tabs
@@ -137,7 +139,7 @@ test "a dent in the mirror changes no heading, and gets no note" {
 }
 
 test "under a slow heading, Anselm still agrees with Berta on when they met" {
-  tab = open_story(story_of(lived([hasty_berta, after_hasty_berta, [], [], []])))
+  tab = open_story(story_of(played([hasty_berta, after_hasty_berta, "", "", ""]).records))
   expect headings(tab, :anselm).contains("10:55 Gully")
   expect tab.texts(css(".account[data-porter=anselm] [data-with=berta]"))
     == ["At 11:10 in the Gully I found Berta."]

@@ -1,27 +1,30 @@
-import ./day { tell }
-import ./playing { after_hasty_berta, hasty_berta, kind_berta, lived }
+import ./playing { played, unattended }
 import ./scene { dawn }
+import ./stories { after_hasty_berta, hasty_berta, kind_berta }
 
 test "halfway through a walk, a porter is halfway along the trail" {
-  day = tell(lived([kind_berta]), none)
+  day = unattended(played([kind_berta]))
   ten_past_ten = 610.0
   expect positions(scene_at(day, ten_past_ten), ten_past_ten)
     == [Position { porter: :berta, point: along(:to_gully, 0.5), aside: 0 }]
 }
 
 test "two porters at one place stand side by side" {
-  day = tell(lived([hasty_berta, after_hasty_berta]), :anselm)
+  day = played([hasty_berta, after_hasty_berta]).day()
   expect positions(day.scene, 690.0).map(each => (each.point, each.aside))
     == [(spot(:gully), 0), (spot(:gully), -1)]
 }
 
 test "the ferry ends up where its passenger left it" {
-  expect ferry_position(tell(lived([kind_berta]), none).scene, 720.0) == near_pier
-  expect ferry_position(tell(lived([[:halt(:rest), :ferry(false)]]), none).scene, 720.0) == far_pier
+  expect ferry_position(unattended(played([kind_berta])).scene, 720.0) == near_pier
+  expect ferry_position(
+    unattended(played(["Sit for a while, Take the ferry and leave it"])).scene,
+    720.0,
+  ) == far_pier
 }
 
 test "a porter who has reached the hut is indoors" {
-  expect positions(tell(lived([hasty_berta]), none).scene, 1000.0) == []
+  expect positions(unattended(played([hasty_berta])).scene, 1000.0) == []
 }
 
 test "wherever on a trail five porters are together, each has a place, and none steps out of view" {

@@ -1,11 +1,52 @@
-// Stories that fall short of a perfect day, written as the player clicks through them.
-import ./choices { Decision }
+// The climbs and stories that several tests use. playing.tests explains how they're written.
+import ./playing { played }
 import ./story { Story }
-import ./wording { label }
+
+// Berta takes the rope and the ferry, catches the goat, and waits in the Gully from 10:50.
+pub const kind_berta = "Take the rope, Take the ferry and send it back, Catch the goat, Gully, Try it anyway, Wait for help"
+
+// Anselm dents the clock, and finds her at the Dairy at 9:20. She's after the goat until 9:30.
+pub const anselm_at_the_dairy = "Take nothing, Footbridge, Take it at a run, Dairy"
+
+// He passes her there, and finds her in the Gully at 11:20.
+pub const after_kind_berta = "{anselm_at_the_dairy}, Greet Berta, Sit for a while, Gully"
+
+// Berta keeps the rope to herself, saws her way up the Gully, and reaches the hut at 16:30.
+pub const hasty_berta = "Take the rope, Footbridge, Use the rope, Keep the rope, Dairy, Press on, Gully, Try it anyway, Force it, Chapel, Pocket the lantern, Ridge, Use the rope, Keep the rope, Hut"
+
+// Anselm passes hasty Berta on the Footbridge, and she holds him up there, which costs her ten
+// minutes. So she's sawing in the Gully from 10:50, and he finds her at 11:30.
+pub const after_hasty_berta =
+  "Take nothing, Footbridge, Greet Berta, Take it at a run, Dairy, Press on, Gully"
+
+// Berta leaves the lantern at the Chapel, and is stuck on the Ridge for the night.
+pub const benighted_berta = "Take nothing, Take the ferry and send it back, Press on, Larch Wood, Inch along, Chapel, Press on, Ridge, Try it anyway, Wait for help"
+
+// Anselm is far behind her, and reaches the Chapel at 17:20.
+pub const late_anselm = "Sit for a while, Footbridge, Inch along, Dairy, Sit for a while, Larch Wood, Try it anyway, Force it, Chapel"
+
+// He goes on from there, and finds her asleep in his way at 19:00.
+pub const anselm_by_lantern = "{late_anselm}, Pocket the lantern, Ridge"
+
+// Anselm helped Berta on the Footbridge. Once Ilse has been lived, that chance comes after his say.
+pub const with_a_late_gesture: List<Text> = [
+  "Take the crampons, Footbridge, Inch along, Dairy, Sit for a while, Larch Wood, Inch along, Chapel, Pocket the lantern, Ridge, Try it anyway, Wait for help",
+  "Take the blanket, Footbridge, Help Berta through, Take it at a run, Dairy, Block Berta's way, Pocket the butter, Larch Wood, Try it anyway, Force it, Block Berta's way, Chapel, Sit for a while",
+  "Sit for a while, Footbridge",
+]
+
+// A day on which all five loads arrive without a dent.
+pub const perfect_day: List<Text> = [
+  "Take the blanket, Take the ferry and send it back, Press on, Larch Wood, Use the blanket, Leave the blanket, Chapel, Hang the bell, Ridge, Try it anyway, Wait for help",
+  "Take the rope, Footbridge, Inch along, Dairy, Pocket the butter, Gully, Go straight through, Chapel, Hang the bell, Greet Berta, Ridge, Use the rope, Leave the rope, Help Berta through, Hut",
+  "Take the blanket, Take the ferry and send it back, Sit for a while, Larch Wood, Go straight through, Chapel, Press on, Ridge, Help Anselm through, Hut",
+  "Take nothing, Take the ferry and send it back, Greet Berta, Greet Anselm, Press on, Gully, Borrow Anselm's crampons, Chapel, Sit for a while, Lend Anselm the crampons, Glacier, Inch along, Hut",
+  "Take the blanket, Take the ferry and send it back, Pocket the butter, Gully, Use the butter, Leave the butter, Chapel, Pocket the lantern, Glacier, Try it anyway, Wait for help, Help Matteo through, Hut",
+]
 
 // 4 are delivered, 3 without a dent. Berta camps on the Glacier, and the mirror has a dent.
 pub fn four_delivered() -> Story {
-  clicked_through([
+  played([
     "Take nothing, Take the ferry and send it back, Catch the goat, Larch Wood, Inch along, Chapel, Press on, Glacier",
     "Take the crampons, Footbridge, Inch along, Dairy, Press on, Gully, Go straight through, Chapel, Hang the bell, Glacier, Use the crampons, Leave the crampons, Hut",
     "Take the crampons, Take the ferry and send it back, Press on, Larch Wood, Go straight through, Chapel, Greet Anselm, Press on, Ridge, Inch along, Hut",
@@ -16,7 +57,7 @@ pub fn four_delivered() -> Story {
 
 // Only Ilse's stove is delivered, and nothing has a dent.
 pub fn only_the_stove() -> Story {
-  clicked_through([
+  played([
     "Take nothing, Footbridge, Inch along, Dairy, Catch the goat, Larch Wood, Inch along, Chapel, Press on, Glacier",
     "Take the blanket, Take the ferry and send it back, Catch the goat, Greet Berta, Larch Wood, Use the blanket, Leave the blanket, Chapel, Press on, Ridge, Inch along",
     "Take nothing, Take the ferry and send it back, Press on, Gully, Inch along, Chapel, Hang the bell, Ridge, Inch along, Hut",
@@ -27,7 +68,7 @@ pub fn only_the_stove() -> Story {
 
 // Only Matteo's mirror is delivered, at 20:10. The clock and the stove have a dent each.
 pub fn only_the_mirror() -> Story {
-  clicked_through([
+  played([
     "Take nothing, Take the ferry and send it back, Pocket the butter, Larch Wood, Inch along, Chapel, Pocket the lantern, Ridge, Try it anyway, Force it, Hut",
     "Take the blanket, Footbridge, Take it at a run, Dairy, Press on, Larch Wood, Block Berta's way, Try it anyway, Wait for help",
     "Take the crampons, Footbridge, Try it anyway, Wait for help",
@@ -38,7 +79,7 @@ pub fn only_the_mirror() -> Story {
 
 // Only the clock is delivered, at 15:40. Anselm dents it on the Footbridge and on the Glacier.
 pub fn only_the_clock() -> Story {
-  clicked_through([
+  played([
     "Take the blanket, Take the ferry and send it back, Pocket the butter, Larch Wood, Inch along, Chapel, Press on, Ridge, Try it anyway, Wait for help",
     "Take the crampons, Footbridge, Take it at a run, Dairy, Press on, Gully, Go straight through, Chapel, Pocket the lantern, Glacier, Take it at a run, Hut",
     "Sit for a while, Footbridge, Try it anyway, Wait for help",
@@ -50,7 +91,7 @@ pub fn only_the_clock() -> Story {
 // 2 are delivered, 1 without a dent. Anselm spends the night in the Larch Wood, where Matteo climbs
 // over the clock.
 pub fn trodden_clock() -> Story {
-  clicked_through([
+  played([
     "Take the blanket, Footbridge, Inch along, Dairy, Catch the goat, Gully, Try it anyway, Wait for help",
     "Take nothing, Take the ferry and leave it, Sit for a while, Larch Wood, Try it anyway, Wait for help",
     "Take the crampons, Take the ferry and send it back, Pocket the butter, Gully, Use the butter, Keep the butter, Chapel, Hang the bell, Ridge, Inch along, Hut",
@@ -62,7 +103,7 @@ pub fn trodden_clock() -> Story {
 // The clock has five dents, the most that a search found. Four are from the Larch Wood, and Anselm
 // reaches the Chapel at 16:50.
 pub fn battered_clock() -> Story {
-  clicked_through([
+  played([
     "Take nothing, Footbridge, Take it at a run, Dairy, Press on, Larch Wood, Take it at a run, Chapel, Pocket the lantern, Ridge, Try it anyway, Force it, Hut",
     "Take the crampons, Footbridge, Take it at a run, Dairy, Press on, Larch Wood, Try it anyway, Force it, Chapel, Sit for a while, Glacier",
     "Take the rope, Take the ferry and leave it, Sit for a while, Larch Wood, Go straight through, Chapel, Pocket the lantern, Ridge, Take it at a run, Hut",
@@ -73,7 +114,7 @@ pub fn battered_clock() -> Story {
 
 // Odile is being asked at 14:00, and all five are in the Larch Wood.
 pub fn crowded_larches() -> Story {
-  clicked_through([
+  played([
     "Sit for a while, Footbridge, Inch along, Dairy, Catch the goat, Larch Wood, Inch along, Chapel, Pocket the lantern, Glacier, Inch along, Hut",
     "Block Berta's way, Sit for a while, Take the ferry and leave it, Sit for a while, Larch Wood, Try it anyway, Force it, Greet Berta, Chapel, Pocket the lantern, Glacier, Inch along, Hut",
     "Take the crampons, Footbridge, Try it anyway, Wait for help, Greet Berta, Dairy, Press on, Larch Wood, Help Anselm through, Go straight through, Chapel, Block Anselm's way, Press on, Glacier",
@@ -81,34 +122,3 @@ pub fn crowded_larches() -> Story {
     "Sit for a while, Greet Berta, Footbridge, Edge around Ilse, Go straight through, Dairy, Sit for a while, Larch Wood, Inch along",
   ])
 }
-
-// The story of a player who makes these choices, and moves on from each climb that they finish.
-pub fn clicked_through(climbs: [Str]) -> Story {
-  var story = Story()
-  story.move_on()
-  for climb in climbs {
-    answer(edit story, climb)
-    story.move_on()
-  }
-
-  story
-}
-
-// Makes some choices, which are written as those of the stories above are.
-pub fn answer(edit story: Story, choices: Str) {
-  for name in choices.split_text(", ") {
-    prompt = story.day().prompt else panic("the climb is over")
-    choice = prompt.options.first_where(choice => {
-      short_label(Decision { place: prompt.place, choice }) == name
-    })
-
-    story.choose(choice else panic("the choice isn't on offer"))
-  }
-}
-
-fn short_label(decision: Decision) -> Text {
-  label(decision.choice, decision.place).replace("Make for the ", "")
-}
-
-// Some decisions, in the words that the stories above are written in.
-pub fn spelled_out(decisions: [Decision]) -> Text { decisions.map(short_label).join(", ") }

@@ -1,31 +1,32 @@
 import ./playing {
-  decisions, ending, improvised, kind_berta, lived, patchwork, patchworks, perfect_day, played,
-  timetable, with_a_late_gesture,
+  answer, decisions, ending, first_choices, improvised, patchwork, patchworks, played, timetable,
 }
-import ./stories { answer, only_the_mirror }
+import ./stories { kind_berta, only_the_mirror, perfect_day, with_a_late_gesture }
 
 // The story that has these records, whether or not a player could have made them. With no player,
 // its guest book is open. This is here because no other file can write a story's fields.
 pub fn story_of(records: Records, player: Porter? = none) -> Story { Story { records, player } }
 
 test "the next climb can't begin until this one is over" {
-  expect played([kind_berta[..3].list()]).player == :berta
-  expect played([kind_berta]).player == :anselm
+  (climb, next) = each((first_choices(3, kind_berta), Porter.berta), (kind_berta, Porter.anselm))
+  var story = played([climb])
+  story.move_on()
+  expect story.player == next
 }
 
 test "a choice that isn't on offer is ignored" {
-  var story = played([])
+  var story = played([""])
   story.choose(:force)
-  expect story == played([])
+  expect story == played([""])
 }
 
 test "undo takes back a choice, but never reaches into an earlier climb" {
-  var story = played([kind_berta])
+  var story = played([kind_berta, ""])
   story.choose(:halt(:rest))
   expect story.can_undo()
   story.undo()
   story.undo()
-  expect story == played([kind_berta]) and not story.can_undo()
+  expect story == played([kind_berta, ""]) and not story.can_undo()
 }
 
 test "all five loads can arrive without a dent" {
@@ -44,7 +45,7 @@ test "a climb that's lived again can be given up for the old one" {
 }
 
 test "a choice never changes what the player has already seen" (picks: [u8; 90]) {
-  var story = played([])
+  var story = played([""])
   for pick in picks {
     seen = story.day()
     if seen.prompt is some(prompt) {
@@ -163,7 +164,7 @@ test "carrying on keeps the day so far, and Undo goes back a choice at a time" (
 
 test "a late gesture of the old climb is made in carrying on" {
   // Held up by Anselm on the Footbridge, Berta needs the hand that he once gave her.
-  var story = story_of(lived(with_a_late_gesture + [[], []]))
+  var story = story_of(played(with_a_late_gesture + ["", ""]).records)
   story.go_back(:anselm, :footbridge)
   expect not (story.day().prompt else never).options.has(:toward(:berta, :help))
   story.carry_on()

@@ -1,7 +1,8 @@
-import ./playing { lived, with_a_late_gesture }
+import ./playing { played }
+import ./stories { with_a_late_gesture }
 
 test "a late gesture can be changed for any answer to the question that was due" {
-  records = lived(with_a_late_gesture)
+  records = played(with_a_late_gesture).records
   log = tell(records, none).log
   late = log.filter(entry => entry.decision_of(:anselm)?.choice == :toward(:berta, :help))[..1]
   expect with_one_more([], records, late).map(plan => plan.changes[0].to)

@@ -1,11 +1,12 @@
 import ./cues { cue_for }
 import ./day { Day, Entry, perform, play_out, tell }
 import ./narration { sentence }
-import ./playing { lived, lived_either_way, patchworks, perfect_day, questions_of }
+import ./playing { first_choices, lived_either_way, patchworks, played, questions_of }
 import ./scene { dawn }
+import ./stories { perfect_day }
 
 test "the last porter isn't told to wait for someone whom the player has yet to be" {
-  day = tell(lived(perfect_day[..4].list() + [perfect_day[4][..10].list()]), :odile)
+  day = played(perfect_day[..4].list() + [first_choices(10, perfect_day[4])]).day()
   prompt = day.prompt else never
   expect prompt.topic == :jam
   expect advice(:wait_for_help, prompt, day.scene, day.records)
