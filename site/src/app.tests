@@ -1,5 +1,5 @@
 import test_tabs { css, open_tab, wait }
-import ./browsing { begin, click_all, open_story, options, time_shown }
+import ./browsing { begin, click_through, open_story, options, time_shown }
 import ./playing { played }
 import ./stories { perfect_day }
 
@@ -10,7 +10,7 @@ test "the hut and a climb both fit a phone" {
   tab = open_story(played(perfect_day))
   tab.resize(360, 740)
   expect not tab.overflows_horizontally(css("html"))
-  click_all(tab, ["Live Matteo's climb again"])
+  click_through(tab, "Live Matteo's climb again")
   expect not tab.overflows_horizontally(css("html"))
 }
 

@@ -1,39 +1,20 @@
 // Ways for a page test to reach a point in the story, by clicking as a player would.
 import json
 import test_tabs { BrowserTab, css, open_blank_tab, open_tab, wait }
+import ./playing { full_label, names_in }
 import ./story { Story }
 
-// Berta takes the rope, is kind to everyone, and spends the night in the Gully.
-pub const wedge_berta = [
-  "Take the rope",
-  "Take the ferry and send it back",
-  "Catch the goat",
-  "Make for the Gully",
-  "Try it anyway",
-  "Wait for help",
-]
-
-// Anselm dents the clock, passes Berta at the Dairy at 9:20, and finds her in the Gully at 11:20.
-pub const follow_berta = [
-  "Take nothing",
-  "Make for the Footbridge",
-  "Take it at a run",
-  "Make for the Dairy",
-  "Greet Berta",
-  "Sit for a while",
-  "Make for the Gully",
-]
-
-pub fn click_all(tab: BrowserTab, labels: [Str]) {
-  for label in labels {
-    tab.click(label)
+// Clicks some buttons, which are written as a climb is in playing.tests, and skips each walk.
+pub fn click_through(tab: BrowserTab, buttons: Str) {
+  for name in names_in(buttons) {
+    tab.click(full_label(name))
     if tab.is_visible("Skip") and not tab.is_disabled("Skip") { tab.click("Skip") }
   }
 }
 
 pub fn begin() -> BrowserTab {
   tab = open_tab("/")
-  click_all(tab, ["Pick up the sofa"])
+  click_through(tab, "Pick up the sofa")
   tab
 }
 

@@ -1,9 +1,10 @@
 import test_tabs { BrowserTab, css, open_tab, wait }
-import ./browsing {
-  begin, click_all, follow_berta, hints_shown, open_story, options, time_shown, wedge_berta,
-}
+import ./browsing { begin, click_through, hints_shown, open_story, options, time_shown }
 import ./playing { played }
-import ./stories { anselm_by_lantern, benighted_berta, four_delivered, late_anselm, perfect_day }
+import ./stories {
+  anselm_at_the_dairy, anselm_by_lantern, benighted_berta, four_delivered, kind_berta, late_anselm,
+  perfect_day,
+}
 
 with test_tabs
 
@@ -13,7 +14,7 @@ test "each option shows what it costs and what it's good for" {
     == ["Take the rope", "Take the blanket", "Take the crampons", "Take nothing", "Sit for a while"]
   expect hints_shown(tab)[0] == "Helps the sofa on the Footbridge and on the Ridge."
 
-  click_all(tab, ["Take the rope"])
+  click_through(tab, "Take the rope")
   expect tab.texts(css(".cost")) == ["40 min", "20 min", "20 min"]
   expect tab.texts(css(".option .trait")) == ["kind", "selfish"]
   expect hints_shown(tab) == [
@@ -26,7 +27,7 @@ test "each option shows what it costs and what it's good for" {
 test "Undo takes back one choice, even after a reload" {
   tab = begin()
   expect tab.is_disabled("Undo")
-  click_all(tab, ["Take the rope", "Make for the Footbridge"])
+  click_through(tab, "Take the rope, Footbridge")
   tab.reload()
   expect options(tab) == ["Use the rope", "Inch along", "Take it at a run"]
   tab.click("Undo")
@@ -42,11 +43,11 @@ test "a save that makes no sense starts the story over" {
 
 test "the story can be thrown away in the middle of a walk" {
   tab = begin()
-  click_all(tab, ["Take nothing", "Take the ferry and leave it", "Press on"])
+  click_through(tab, "Take nothing, Take the ferry and leave it, Press on")
   tab.click("Make for the Larch Wood")
   tab.click("Start a new story")
   tab.click("Tear them out")
-  click_all(tab, ["Pick up the sofa"])
+  click_through(tab, "Pick up the sofa")
   expect time_shown(tab) == "8:00" and tab.count(css(".report")) == 0
 }
 
@@ -60,38 +61,26 @@ test "a double click makes one choice" {
 test "the story can be played when the browser won't save it" {
   tab = begin()
   tab.set_storage_full(true)
-  click_all(tab, ["Take the rope", "Make for the Footbridge"])
+  click_through(tab, "Take the rope, Footbridge")
   expect options(tab).has("Use the rope")
 }
 
 test "after dark, the page doesn't promise a rescue" {
   tab = begin()
-  click_all(tab, [
-    "Sit for a while",
-    "Take the ferry and send it back",
-    "Catch the goat",
-    "Make for the Larch Wood",
-    "Inch along",
-    "Make for the Chapel",
-    "Hang the bell",
-    "Make for the Ridge",
-    "Try it anyway",
-  ])
+  click_through(
+    tab,
+    "Sit for a while, Take the ferry and send it back, Catch the goat, Larch Wood, Inch along, Chapel, Hang the bell, Ridge, Try it anyway",
+  )
   expect time_shown(tab) == "17:10" and tab.is_visible("Night has fallen")
   expect hints_shown(tab)[0] == "Nobody is rescued after dark, so this ends your day."
 }
 
 test "a fork says how each way will treat the load" {
   tab = begin()
-  click_all(tab, [
-    "Take nothing",
-    "Take the ferry and leave it",
-    "Press on",
-    "Make for the Larch Wood",
-    "Inch along",
-    "Make for the Chapel",
-    "Press on",
-  ])
+  click_through(
+    tab,
+    "Take nothing, Take the ferry and leave it, Press on, Larch Wood, Inch along, Chapel, Press on",
+  )
   expect tab.texts(css(".cost")) == ["1 h 30", "2 h"]
   expect hints_shown(tab) == [
     "You'll stick without the rope, or help. Then 40 min to the Hut.",
@@ -101,9 +90,9 @@ test "a fork says how each way will treat the load" {
 
 test "the goat can only be caught once" {
   tab = begin()
-  click_all(tab, wedge_berta)
-  click_all(tab, ["Wake up as Anselm"])
-  click_all(tab, follow_berta[..5])
+  click_through(tab, kind_berta)
+  click_through(tab, "Wake up as Anselm")
+  click_through(tab, "{anselm_at_the_dairy}, Greet Berta")
   expect tab.is_visible("The dairy is quiet. Somebody has already got the goat down.")
   expect options(tab) == ["Press on", "Sit for a while"]
 }
@@ -119,11 +108,11 @@ test "after dusk the lantern can still be picked up, and the other options warn 
     "Without the lantern, you'll spend the night here.",
   ]
 
-  click_all(tab, ["Press on"])
+  click_through(tab, "Press on")
   expect time_shown(tab) == "17:30"
   expect tab.texts(css(".fate")).last() == "Anselm spent the night at the Chapel."
 
-  click_all(tab, ["Undo", "Hang the bell"])
+  click_through(tab, "Undo, Hang the bell")
   expect options(tab) == ["Make for the Ridge", "Make for the Glacier"]
 }
 
@@ -135,7 +124,7 @@ test "a porter who's stuck for the night can be wished good night, which isn't s
   expect tab.texts(css(".option .trait")) == ["selfish", "bold", "selfish"]
 
   traits_before = tab.texts(css(".roster .trait"))
-  click_all(tab, ["Wish Berta good night"])
+  click_through(tab, "Wish Berta good night")
   expect tab.texts(css(".roster .trait")) == traits_before
   expect time_shown(tab) == "19:10"
   expect options(tab) == ["Inch along", "Take it at a run"]
@@ -145,10 +134,10 @@ fn heading(tab: BrowserTab) -> List<Text> { tab.texts(css(".climb header .eyebro
 
 test "a climb that I've gone back into isn't headed as if the story had begun again" {
   tab = open_story(four_delivered())
-  click_all(tab, ["Go back to here: Berta at the Dairy"])
+  click_through(tab, "Go back to here: Berta at the Dairy")
   expect heading(tab) == ["Living it again"]
 
-  click_all(tab, ["Start a new story", "Tear them out", "Pick up the sofa"])
+  click_through(tab, "Start a new story, Tear them out, Pick up the sofa")
   expect heading(tab) == ["Climb 1 of 5"]
 }
 
@@ -160,7 +149,7 @@ test "each first climb is numbered, and no relived one is, from its start to its
 
   tab = open_story(played(perfect_day))
   for button in ["Live {Porter.all[index].title}'s climb again", "Carry on as before"] {
-    click_all(tab, [button])
+    click_through(tab, button)
     expect heading(tab) == ["Living it again"]
   }
 }

@@ -1,6 +1,6 @@
 import json
 import test_tabs { BrowserTab, css, open_tab, wait }
-import ./browsing { ask_the_warden, click_all, open_story, options, saved_story, time_shown }
+import ./browsing { ask_the_warden, click_through, open_story, options, saved_story, time_shown }
 import ./stories { four_delivered, only_the_mirror, only_the_stove }
 
 with test_tabs
@@ -65,18 +65,17 @@ test "he names everyone who'd fare differently, and says when he can't see a way
   expect tab.texts(css(".difference")).map(text => Text(text.cut('\'').0))
     == ["Anselm", "Matteo", "Odile"]
 
-  click_all(tab, ["Show me", "Open the guest book"])
+  click_through(tab, "Show me, Open the guest book")
   ask_the_warden(tab)
   expect tab.has_text(css(".warden"), "I can't see a way") and not tab.is_visible("Show me")
 }
 
 test "when he says in place of, the porter doesn't do both" {
   by_hand = open_story(only_the_mirror())
-  click_all(by_hand, [
-    "Go back to here: Odile on the Footbridge",
-    "Edge around Ilse",
-    "Carry on as before",
-  ])
+  click_through(
+    by_hand,
+    "Go back to here: Odile on the Footbridge, Edge around Ilse, Carry on as before",
+  )
   edged_around = saved_story(by_hand) else never
   by_hand.close()
 
@@ -97,10 +96,10 @@ test "after Show me, I can undo or keep the old climb, and the advice doesn't co
   tab = open_story(four_delivered())
   book = tab.texts(css(".account"))
   ask_the_warden(tab)
-  click_all(tab, ["Show me", "Undo"])
+  click_through(tab, "Show me, Undo")
   expect options(tab) == ["Make for the Hut"]
 
-  click_all(tab, ["Keep the old climb instead", "Give it up"])
+  click_through(tab, "Keep the old climb instead, Give it up")
   expect tab.texts(css(".account")) == book
   expect answer(tab) == [] and tab.is_visible("Ask the warden")
 }
@@ -118,7 +117,7 @@ test "the advice goes when another tab changes the story, even while he's thinki
 
 test "in a tab that has fallen behind, Show me only catches up" {
   other = open_story(four_delivered())
-  click_all(other, ["Go back to here: Odile at the Chapel"])
+  click_through(other, "Go back to here: Odile at the Chapel")
   newer = saved_story(other) else never
   other.close()
 

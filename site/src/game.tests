@@ -1,7 +1,7 @@
 // A tab that's frozen, or in the browser's back/forward cache, doesn't hear what other tabs save.
 import json
 import test_tabs { BrowserTab, css, open_tab }
-import ./browsing { begin, click_all, open_story, options, saved_story }
+import ./browsing { begin, click_through, open_story, options, saved_story }
 import ./playing { answer, first_choices, played }
 import ./stories { four_delivered, kind_berta, perfect_day }
 
@@ -13,7 +13,7 @@ fn save_unheard(tab: BrowserTab, story: Story) {
 
 test "an answer for Berta, in a tab that has fallen behind, isn't recorded for Anselm" {
   tab = begin()
-  click_all(tab, ["Take the rope", "Take the ferry and send it back"])
+  click_through(tab, "Take the rope, Take the ferry and send it back")
   newer = played([kind_berta, ""])
   save_unheard(tab, newer)
   tab.click("Press on")
@@ -23,7 +23,7 @@ test "an answer for Berta, in a tab that has fallen behind, isn't recorded for A
 
 test "Undo for Berta, in a tab that has fallen behind, doesn't erase a choice of Anselm's" {
   tab = begin()
-  click_all(tab, ["Take the rope"])
+  click_through(tab, "Take the rope")
   newer = played([kind_berta, "Sit for a while"])
   save_unheard(tab, newer)
   tab.click("Undo")
@@ -127,7 +127,7 @@ test "tearing out the pages doesn't erase a story that was finished in another t
   tab.click("Tear them out")
   expect saved_story(tab) == finished and tab.is_visible("The guest book")
 
-  click_all(tab, ["Start a new story", "Tear them out"])
+  click_through(tab, "Start a new story, Tear them out")
   expect saved_story(tab) == Story() and tab.is_visible("Pick up the sofa")
 }
 
@@ -150,9 +150,9 @@ test "a save that can't be read is owned up to, and left alone until the player 
     expect tab.is_visible(unreadable) and tab.stored(:local, "story") == text
   }
 
-  click_all(tab, ["Pick up the sofa"])
+  click_through(tab, "Pick up the sofa")
   expect saved_story(tab) == played([""]) and not tab.is_visible(unreadable)
-  click_all(tab, ["Start a new story", "Tear them out"])
+  click_through(tab, "Start a new story, Tear them out")
   expect tab.is_visible("Pick up the sofa") and not tab.is_visible(unreadable)
 }
 
@@ -170,11 +170,11 @@ test "a tab that has fallen behind doesn't write over a save that it can't read"
 test "a tab whose own save has failed doesn't tear out what another has saved since" {
   tab = begin()
   tab.set_storage_full(true)
-  click_all(tab, ["Take the rope"])
+  click_through(tab, "Take the rope")
   tab.set_storage_full(false)
   newest = each(json.encode(played(perfect_day)), cut_off_save())
   tab.store(:local, "story", newest, is_heard: each(false, true))
-  click_all(tab, ["Start a new story", "Tear them out", "Pick up the sofa"])
+  click_through(tab, "Start a new story, Tear them out, Pick up the sofa")
   expect tab.stored(:local, "story") == newest
 }
 
@@ -183,6 +183,6 @@ test "a story can be begun and played when the unreadable save can't be replaced
   tab.store(:local, "story", "\{")
   tab.reload()
   tab.set_storage_full(true)
-  click_all(tab, ["Pick up the sofa", "Take the rope", "Make for the Footbridge"])
+  click_through(tab, "Pick up the sofa, Take the rope, Footbridge")
   expect options(tab).has("Use the rope")
 }

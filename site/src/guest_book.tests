@@ -1,25 +1,24 @@
 import test_tabs { css }
-import ./browsing { begin, click_all, open_story }
+import ./browsing { begin, click_through, open_story }
 import ./day { tell }
 import ./playing { lived_at_random, lived_in_a_crowd, played }
 import ./stories { only_the_mirror, perfect_day }
 import ./story { story_of }
-import ./wording { label }
 
 with test_tabs
 
 test "five climbs, clicked through, fill the guest book" {
   set_time_limit(120s)
   tab = begin()
-  for index, record in played(perfect_day).records {
-    for decision in record { click_all(tab, [label(decision.choice, decision.place)]) }
+  for index, climb in perfect_day {
+    click_through(tab, climb)
     onward = if index < 4 {
       "Wake up as {Porter.all[index + 1].title}"
     } else {
       "Open the guest book"
     }
 
-    click_all(tab, [onward])
+    click_through(tab, onward)
   }
 
   expect tab.texts(css(".account h3")) == ["Berta", "Anselm", "Ilse", "Matteo", "Odile"]

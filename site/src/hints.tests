@@ -1,6 +1,6 @@
 // The hints under the options, as the player reads them.
 import test_tabs { BrowserTab, css }
-import ./browsing { click_all, hint_for, hints_shown, open_story, options, time_shown }
+import ./browsing { click_through, hint_for, hints_shown, open_story, options, time_shown }
 import ./playing { answer, played }
 import ./story { Story }
 
@@ -18,7 +18,7 @@ test "a route that ends after dark says so, and so does forcing a way out" {
   expect hint_for(tab, "Make for the Ridge")
     == "You'll stick without the rope, or help. Then 40 min to the Hut."
 
-  click_all(tab, ["Make for the Ridge", "Try it anyway"])
+  click_through(tab, "Ridge, Try it anyway")
   expect time_shown(tab) == "16:10"
   expect hint_for(tab, "Force it") == "Dents the sofa. {night_here}"
   expect hint_for(tab, "Wait for help")
@@ -38,13 +38,13 @@ test "sitting down at the Chapel until dark is warned of, and so is going on wit
     night_here,
   ]
 
-  click_all(tab, ["Press on"])
+  click_through(tab, "Press on")
   expect hints_shown(tab) == [
     "Without the lantern, you'll spend the night on the Ridge.",
     "Without the lantern, you'll spend the night on the Glacier.",
   ]
 
-  click_all(tab, ["Undo", "Pocket the lantern"])
+  click_through(tab, "Undo, Pocket the lantern")
   expect hints_shown(tab) == [
     "You'll stick without the rope, or help. Then 40 min to the Hut.",
     "Awkward without the crampons. Then 50 min to the Hut.",

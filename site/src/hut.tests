@@ -1,5 +1,5 @@
 import test_tabs { css, open_tab, wait }
-import ./browsing { click_all, open_story, options, saved_story, time_shown }
+import ./browsing { click_through, open_story, options, saved_story, time_shown }
 import ./choices { Decision }
 import ./playing { played, spelled_out, timetable }
 import ./porters { Porter }
@@ -9,22 +9,7 @@ import ./story { story_of }
 with test_tabs
 
 // Odile keeps to her old climb as far as the Glacier, but then forces the bathtub out.
-const impatient_odile = [
-  "Live Odile's climb again",
-  "Take the blanket",
-  "Take the ferry and send it back",
-  "Pocket the butter",
-  "Make for the Gully",
-  "Use the butter",
-  "Leave the butter",
-  "Make for the Chapel",
-  "Pocket the lantern",
-  "Make for the Glacier",
-  "Try it anyway",
-  "Force it",
-  "Help Matteo through",
-  "Make for the Hut",
-]
+const impatient_odile = "Live Odile's climb again, Take the blanket, Take the ferry and send it back, Pocket the butter, Gully, Use the butter, Leave the butter, Chapel, Pocket the lantern, Glacier, Try it anyway, Force it, Help Matteo through, Hut"
 
 test "a perfect day furnishes the whole room" {
   tab = open_story(played(perfect_day))
@@ -49,7 +34,7 @@ test "a load that never came is only an outline" {
 
 test "living a climb again rewrites the book" {
   tab = open_story(played(perfect_day))
-  click_all(tab, impatient_odile)
+  click_through(tab, impatient_odile)
   tab.click("Open the guest book")
   expect tab.texts(css("h1")) == ["5 of 5 delivered, 4 without a dent"]
   expect tab.count(css(".parlor [data-load=bathtub] .plaster")) == 1
@@ -58,18 +43,18 @@ test "living a climb again rewrites the book" {
 
 test "a worse climb can be thrown away" {
   tab = open_story(played(perfect_day))
-  click_all(tab, impatient_odile)
-  click_all(tab, ["Keep the old climb instead", "Give it up"])
+  click_through(tab, impatient_odile)
+  click_through(tab, "Keep the old climb instead, Give it up")
   expect tab.texts(css("h1")) == ["5 of 5 delivered, 5 without a dent"]
 }
 
 test "keeping the old climb asks first, once the new one has a choice in it" {
   tab = open_story(played(perfect_day))
   book = tab.texts(css(".account"))
-  click_all(tab, ["Live Matteo's climb again", "Keep the old climb instead"])
+  click_through(tab, "Live Matteo's climb again, Keep the old climb instead")
   expect not tab.is_visible("Give up this climb?") and tab.texts(css(".account")) == book
 
-  click_all(tab, ["Live Matteo's climb again", "Sit for a while"])
+  click_through(tab, "Live Matteo's climb again, Sit for a while")
   (screen, saved) = (tab.screen(), tab.stored(:local, "story"))
   tab.click("Keep the old climb instead")
   expect tab.is_visible("Give up this climb?")
@@ -78,15 +63,15 @@ test "keeping the old climb asks first, once the new one has a choice in it" {
   tab.click("Cancel")
   expect tab.screen() == screen and tab.stored(:local, "story") == saved
 
-  click_all(tab, ["Keep the old climb instead", "Give it up"])
+  click_through(tab, "Keep the old climb instead, Give it up")
   expect tab.texts(css(".account")) == book
 }
 
 test "starting over asks first" {
   tab = open_story(played(perfect_day))
-  click_all(tab, ["Start a new story", "Cancel"])
+  click_through(tab, "Start a new story, Cancel")
   expect tab.count(css(".account")) == 5
-  click_all(tab, ["Start a new story", "Tear them out"])
+  click_through(tab, "Start a new story, Tear them out")
   expect tab.is_visible("Pick up the sofa")
 }
 
@@ -113,7 +98,7 @@ test "going back begins a new climb with the earlier choices, as the book told t
   (book, italics) = (tab.texts(css(".account")), tab.texts(css(".account .improvised")))
   expect italics.has("I made for the Footbridge.")
 
-  click_all(tab, [berta_at_the_dairy])
+  click_through(tab, berta_at_the_dairy)
   expect time_shown(tab) == "9:50"
   expect options(tab) == ["Greet Anselm", "Borrow Anselm's blanket"]
   expect spelled_out((saved_story(tab) else never).records[0])
@@ -122,7 +107,7 @@ test "going back begins a new climb with the earlier choices, as the book told t
   tab.click("Undo")
   expect time_shown(tab) == "9:30" and options(tab) == ["Make for the Dairy"]
 
-  click_all(tab, ["Keep the old climb instead", "Give it up"])
+  click_through(tab, "Keep the old climb instead, Give it up")
   expect tab.texts(css(".account")) == book and tab.texts(css(".account .improvised")) == italics
 }
 
@@ -151,7 +136,7 @@ test "going back and carrying on at once tells the same day, with that porter's 
   (book, italics) = (tab.texts(css(".account")), tab.texts(others))
   expect tab.count(css("[data-porter=berta] .improvised")) > 0 and not italics.is_empty()
 
-  click_all(tab, [berta_at_the_dairy])
+  click_through(tab, berta_at_the_dairy)
   tab.press("c")
   tab.press("s")
   tab.click("Open the guest book")
@@ -161,14 +146,14 @@ test "going back and carrying on at once tells the same day, with that porter's 
 
 test "a porter who carries on improvises from the old climb's temperament" {
   tab = open_story(four_delivered())
-  click_all(tab, ["Go back to here: Matteo at the Dairy"])
+  click_through(tab, "Go back to here: Matteo at the Dairy")
   expect time_shown(tab) == "9:30"
-  click_all(tab, ["Sit for a while"])
+  click_through(tab, "Sit for a while")
 
   // The new climb isn't bold, but the old one was.
   expect tab.texts(css(".roster [data-porter=matteo] .trait")) == ["kind"]
 
-  click_all(tab, ["Carry on as before"])
+  click_through(tab, "Carry on as before")
   day = (saved_story(tab) else never).day()
   expect timetable(day, :matteo, :dairy).map(((_, choice)) => choice).has(:toward(:berta, :greet))
   expect timetable(day, :matteo, :larches)[0] == ("12:10", :cross(:rush))
@@ -182,28 +167,28 @@ test "a porter who carries on improvises from the old climb's temperament" {
   expect time_shown(tab) == "16:20"
   expect options(tab) == ["Wait for help", "Force it"]
 
-  click_all(tab, ["Carry on as before", "Open the guest book"])
+  click_through(tab, "Carry on as before, Open the guest book")
   expect tab.texts(css("h1")) == ["3 of 5 delivered, 3 without a dent"]
 }
 
 test "a climb that's lived again from dawn can be carried on from its first question" {
   tab = open_story(four_delivered())
   book = tab.texts(css(".account"))
-  click_all(tab, ["Live Odile's climb again", "Carry on as before", "Open the guest book"])
+  click_through(tab, "Live Odile's climb again, Carry on as before, Open the guest book")
   expect tab.texts(css(".account")) == book
 }
 
-const edge_around_ilse = ["Go back to here: Odile on the Footbridge", "Edge around Ilse"]
+const edge_around_ilse = "Go back to here: Odile on the Footbridge, Edge around Ilse"
 
 test "carrying on doesn't do what I went back to undo, even after a reload or in another tab" {
   first = open_story(only_the_mirror())
   expect first.texts(css("h1")) == ["1 of 5 delivered, 1 without a dent"]
   expect first.has_text(css(".account[data-porter=odile]"), "I stepped lightly over Ilse")
 
-  click_all(first, edge_around_ilse)
+  click_through(first, edge_around_ilse)
   if each(false, true) { first.reload() }
   tab = if each(false, true) { open_tab("/") } else { first }
-  click_all(tab, ["Carry on as before", "Open the guest book"])
+  click_through(tab, "Carry on as before, Open the guest book")
   day = (saved_story(tab) else never).day()
   expect timetable(day, :odile, :footbridge) == [
     ("8:20", :toward(:ilse, :go_around)),
@@ -218,8 +203,8 @@ test "carrying on doesn't do what I went back to undo, even after a reload or in
 test "undoing my answer lets the old choice stand again" {
   tab = open_story(only_the_mirror())
   book = tab.texts(css(".account"))
-  click_all(tab, edge_around_ilse)
-  click_all(tab, ["Undo", "Carry on as before", "Open the guest book"])
+  click_through(tab, edge_around_ilse)
+  click_through(tab, "Undo, Carry on as before, Open the guest book")
   day = (saved_story(tab) else never).day()
   expect timetable(day, :odile, :footbridge)[0] == ("8:20", :toward(:ilse, :climb_over))
   expect day.log == only_the_mirror().day().log and tab.texts(css(".account")) == book

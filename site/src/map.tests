@@ -1,10 +1,10 @@
 import test_tabs { BrowserTab, css, open_tab, wait }
-import ./browsing { begin, click_all, open_story, options, time_shown, wedge_berta }
+import ./browsing { begin, click_through, open_story, options, time_shown }
 import ./crowds { crowd_at }
 import ./mountain { Place }
 import ./narration { sentence }
 import ./playing { answer }
-import ./stories { crowded_larches, four_delivered }
+import ./stories { crowded_larches, four_delivered, kind_berta }
 
 with test_tabs
 
@@ -21,16 +21,16 @@ test "the signposts warn about the player's own load" {
 test "equipment is drawn where it was left" {
   tab = begin()
   expect tab.count(css("[data-place=station] [data-gear=rope]")) == 1
-  click_all(tab, ["Take the rope", "Make for the Footbridge", "Use the rope"])
+  click_through(tab, "Take the rope, Footbridge, Use the rope")
   expect tab.count(css(".map [data-gear=rope]")) == 0
-  click_all(tab, ["Leave the rope"])
+  click_through(tab, "Leave the rope")
   expect tab.count(css("[data-place=footbridge] [data-gear=rope]")) == 1
 }
 
 test "a walk plays out on the map before the next question comes" {
   tab = begin()
   berta = css(".figure[data-porter=berta]")
-  click_all(tab, ["Take nothing", "Take the ferry and leave it", "Press on"])
+  click_through(tab, "Take nothing, Take the ferry and leave it, Press on")
   tab.click("Make for the Gully")
   wait(900ms)
   expect options(tab) == [] and tab.is_visible("You are bound for the Gully…")
@@ -39,15 +39,15 @@ test "a walk plays out on the map before the next question comes" {
   wait(1s)
   expect time_shown(tab) == "10:00"
   expect tab.attribute(berta, "transform") == "translate(455.0 478.0)"
-  click_all(tab, ["Try it anyway"])
+  click_through(tab, "Try it anyway")
   expect tab.count(css(".figure.stuck")) == 1
-  click_all(tab, ["Force it"])
+  click_through(tab, "Force it")
   expect tab.count(css(".figure.stuck")) == 0 and tab.count(css(".figure .plaster")) == 1
 }
 
 test "Undo in the middle of a walk goes back to the fork, and stays there" {
   tab = begin()
-  click_all(tab, ["Take nothing", "Take the ferry and leave it", "Press on"])
+  click_through(tab, "Take nothing, Take the ferry and leave it, Press on")
   tab.click("Make for the Gully")
   wait(500ms)
   tab.click("Undo")
@@ -59,14 +59,14 @@ test "Undo in the middle of a walk goes back to the fork, and stays there" {
 test "someone who asks for less motion sees the porter arrive at once" {
   tab = begin()
   tab.set_reduced_motion(true)
-  click_all(tab, ["Take nothing"])
+  click_through(tab, "Take nothing")
   tab.click("Make for the Footbridge")
   expect time_shown(tab) == "8:30"
 }
 
 test "between climbs the day runs backward, and then the next porter is asked" {
   tab = begin()
-  click_all(tab, wedge_berta)
+  click_through(tab, kind_berta)
   tab.click("Wake up as Anselm")
   wait(500ms)
   expect tab.is_visible("The same morning begins again…") and options(tab) == []
@@ -92,7 +92,7 @@ fn point_all_over(tab: BrowserTab, words: Str) {
 test "porters who are bound for the Larch Wood hide neither its sign nor its warning" {
   set_time_limit(120s)
   tab = open_story(four_delivered())
-  click_all(tab, ["Go back to here: Berta at the Dairy"])
+  click_through(tab, "Go back to here: Berta at the Dairy")
   for name in ["ilse", "matteo", "odile"] {
     expect tab.has_text(css(".roster [data-porter={name}]"), "bound for the Larch Wood")
   }
@@ -127,7 +127,7 @@ test "wherever the porters are at a question, every sign and warning can be read
   tab = open_story(four_delivered())
   (width, height) = desktop_and_phone[each(0..2)]
   tab.resize(width, height)
-  click_all(tab, ["Live {each("Berta", "Odile")}'s climb again", "Carry on as before"])
+  click_through(tab, "Live {each("Berta", "Odile")}'s climb again, Carry on as before")
   var overlaps = 0
   while not tab.is_disabled("Undo") {
     tab.click("Undo")

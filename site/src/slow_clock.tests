@@ -1,5 +1,5 @@
 import test_tabs { BrowserTab, css }
-import ./browsing { ask_the_warden, click_all, open_story, saved_story, time_shown }
+import ./browsing { ask_the_warden, click_through, open_story, saved_story, time_shown }
 import ./playing { answer, played }
 import ./stories {
   after_hasty_berta, battered_clock, four_delivered, hasty_berta, only_the_clock, trodden_clock,
@@ -57,28 +57,26 @@ test "the note fits under the closing line, on a phone and in a narrow column" {
 
 test "going back, the notebook and the evening keep true time" {
   tab = open_story(only_the_clock())
-  click_all(tab, ["Go back to here: Anselm on the Glacier"])
+  click_through(tab, "Go back to here: Anselm on the Glacier")
   expect time_shown(tab) == "14:40"
 
-  click_all(tab, ["Inch along"])
+  click_through(tab, "Inch along")
   expect tab.texts(css(".notebook time")).first() == "14:40"
 
-  click_all(tab, ["Carry on as before"])
+  click_through(tab, "Carry on as before")
   expect tab.texts(css(".fate"))[1] == "Anselm reached the hut at 16:30 with 1 dent."
 
-  click_all(tab, ["Open the guest book"])
+  click_through(tab, "Open the guest book")
   expect headings(tab, :anselm).ends_with(", 14:25 Glacier, 16:15 Hut")
   expect notes(tab) == ["This clock ended the day 15 minutes slow. The warden"]
 }
 
 test "the clock is right until its first dent, and the warden's advice keeps true time" {
   tab = open_story(only_the_clock())
-  click_all(tab, [
-    "Go back to here: Anselm on the Footbridge",
-    "Inch along",
-    "Carry on as before",
-    "Open the guest book",
-  ])
+  click_through(
+    tab,
+    "Go back to here: Anselm on the Footbridge, Inch along, Carry on as before, Open the guest book",
+  )
   expect headings(tab, :anselm)
     == "8:20 Station, 9:10 Footbridge, 10:30 Dairy, 12:10 Gully, 13:30 Chapel, 15:40 Glacier, 16:25 Hut"
   expect notes(tab) == ["This clock ended the day 15 minutes slow. The warden"]
@@ -88,7 +86,7 @@ test "the clock is right until its first dent, and the warden's advice keeps tru
   expect tab.texts(css(".warden li"))
     == ["At 15:40 on the Glacier, “Inch along” in place of “Take it at a run”."]
 
-  click_all(tab, ["Show me", "Open the guest book"])
+  click_through(tab, "Show me, Open the guest book")
   expect headings(tab, :anselm).ends_with(", 17:10 Hut")
   expect notes(tab) == []
 }
@@ -109,7 +107,7 @@ test "another porter's boots slow the clock as much as Anselm's own haste" {
   )
 
   tab = open_story(story)
-  click_all(tab, ["Carry on as before", "Open the guest book"])
+  click_through(tab, "Carry on as before, Open the guest book")
   expect tab.has_text(css(".account[data-porter=anselm]"), "Matteo walked over my clock")
   expect headings(tab, :anselm) == "8:20 Station, 9:10 Dairy, 11:50 Larch Wood, 15:20 Chapel"
   expect notes(tab) == ["This clock ended the day 30 minutes slow. The warden"]
