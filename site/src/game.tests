@@ -2,7 +2,7 @@
 import json
 import test_tabs { BrowserTab, css, open_tab }
 import ./browsing { begin, click_through, open_story, options, saved_story }
-import ./playing { answer, first_choices, played }
+import ./playing { answer, played }
 import ./stories { four_delivered, kind_berta, perfect_day }
 
 with test_tabs
@@ -77,13 +77,10 @@ test "a button changes the story that's on show, and if another is saved it only
 
 // Each button that asks first, the answer that goes ahead, and a story that shows it.
 fn questions() -> List<(Text, Text, Story)> {
+  begun = reliving(:odile, "Take the blanket")
   [
-    (
-      "Keep the old climb instead",
-      "Give it up",
-      reliving(:odile, first_choices(1, perfect_day[4])),
-    ),
-    ("Start a new story", "Tear them out", reliving(:odile, first_choices(1, perfect_day[4]))),
+    ("Keep the old climb instead", "Give it up", begun),
+    ("Start a new story", "Tear them out", begun),
     ("Start a new story", "Tear them out", four_delivered()),
   ]
 }
@@ -94,7 +91,7 @@ test "going ahead after a question only catches up, if anything else has been sa
   set_time_limit(120s)
   (button, go_ahead, shown) = questions()[each(0..questions().size)]
   newest = each(
-    json.encode(reliving(:odile, first_choices(2, perfect_day[4]))),
+    json.encode(reliving(:odile, "Take the blanket, Take the ferry and send it back")),
     json.encode(reliving(:ilse, "")),
     json.encode(played(perfect_day)),
     cut_off_save(),

@@ -121,6 +121,8 @@ test "a porter who has already said hello gets another say when the other gets s
 test "that second say lapses once the other is free, so one block isn't made twice" {
   berta = "Sit for a while, Take the ferry and leave it, Pocket the butter, Larch Wood, Inch along"
   anselm = "Greet Berta, Take nothing, Footbridge, Inch along, Dairy, Sit for a while, Larch Wood, Try it anyway, Force it"
+
+  // Her chance to help only comes once Matteo is there, so no first climb could give this record.
   ilse = [
     Decision { place: :station, choice: :halt(:rest) },
     Decision { place: :station, choice: :walk(:to_footbridge) },

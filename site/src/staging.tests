@@ -17,10 +17,9 @@ test "two porters at one place stand side by side" {
 
 test "the ferry ends up where its passenger left it" {
   expect ferry_position(unattended(played([kind_berta])).scene, 720.0) == near_pier
-  expect ferry_position(
-    unattended(played(["Sit for a while, Take the ferry and leave it"])).scene,
-    720.0,
-  ) == far_pier
+
+  left_behind = unattended(played(["Sit for a while, Take the ferry and leave it"]))
+  expect ferry_position(left_behind.scene, 720.0) == far_pier
 }
 
 test "a porter who has reached the hut is indoors" {
