@@ -2,8 +2,8 @@ import test_tabs { BrowserTab, css, open_tab, wait }
 import ./browsing { begin, click_through, hints_shown, open_story, options, time_shown }
 import ./playing { played }
 import ./stories {
-  anselm_at_the_dairy, anselm_by_lantern, benighted_berta, four_delivered, kind_berta, late_anselm,
-  perfect_day,
+  anselm_at_the_dairy, anselm_by_lantern, benighted_berta, four_delivered, greedy_berta_wedged,
+  kind_berta, late_anselm, perfect_day,
 }
 
 with test_tabs
@@ -86,6 +86,13 @@ test "a fork says how each way will treat the load" {
     "You'll stick without the rope, or help. Then 40 min to the Hut.",
     "Awkward without the crampons. Then 50 min to the Hut.",
   ]
+}
+
+test "once the ferry has been left on the far shore, the only way is on foot" {
+  tab = open_story(played([greedy_berta_wedged, "Take nothing"]))
+  expect time_shown(tab) == "8:30"
+  expect tab.texts(css(".situation")) == ["The pier is empty. Somebody has taken the ferry."]
+  expect options(tab) == ["Make for the Footbridge"]
 }
 
 test "the goat can only be caught once" {

@@ -1,5 +1,6 @@
 import test_tabs { css }
-import ./browsing { begin, click_through }
+import ./browsing { begin, click_through, open_story }
+import ./playing { played }
 import ./stories { after_kind_berta, kind_berta }
 
 with test_tabs
@@ -25,4 +26,14 @@ test "a rescue on the second climb changes how the first one ended" {
     "Anselm reached the hut at 15:40 with 1 dent.",
   ]
   expect tab.texts(css(".former-fate")) == ["Last time: spent the night in the Gully."]
+}
+
+test "what happened last time names each place where a porter got stuck" {
+  tab = open_story(played([
+    "Take nothing, Take the ferry and leave it, Press on, Gully, Try it anyway, Force it, Chapel, Press on, Ridge, Try it anyway, Wait for help",
+    "",
+  ]))
+  expect tab.texts(css(".hindsight p")) == [
+    "Berta got stuck in the Gully at 10:00 and on the Ridge at 14:50, and spent the night on the Ridge.",
+  ]
 }

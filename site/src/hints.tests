@@ -2,6 +2,7 @@
 import test_tabs { BrowserTab, css }
 import ./browsing { click_through, hint_for, hints_shown, open_story, options, time_shown }
 import ./playing { answer, played }
+import ./stories { anselm_at_the_dairy, greedy_berta, greedy_berta_wedged }
 import ./story { Story }
 
 with test_tabs
@@ -113,4 +114,34 @@ test "crampons that are no more use are called them, and keeping them at dusk wa
   expect time_shown(tab) == "16:30"
   expect hint_for(tab, "Keep the crampons") == "The sofa won't need them. {night_here}"
   expect hint_for(tab, "Leave the crampons") == night_here
+}
+
+test "no tool gets a sofa up the Gully, so its hint names none" {
+  tab = open_story(played([greedy_berta]))
+  expect time_shown(tab) == "8:40"
+  expect hint_for(tab, "Make for the Gully")
+    == "It looks very nearly wide enough for a sofa. Then 1 h 10 to the Chapel."
+}
+
+test "a favor whose reward has gone says so, and an easy route says that it's easy" {
+  tab = open_story(played([greedy_berta_wedged, anselm_at_the_dairy]))
+  expect time_shown(tab) == "9:20"
+  expect hint_for(tab, "Catch the goat") == "There's nothing left to pay you with."
+
+  click_through(tab, "Catch the goat")
+  expect tab.texts(css(".report")).has("I caught the dairymaid's goat, for nothing.")
+  expect hint_for(tab, "Make for the Gully") == "Easy with a clock. Then 1 h 10 to the Chapel."
+}
+
+test "a route's hint tells of a tool that was left there, and the tool is then on offer" {
+  tab = open_story(played([
+    "Take the rope, Footbridge, Use the rope, Leave the rope, Dairy, Press on, Gully, Try it anyway, Wait for help",
+    "Sit for a while",
+  ]))
+  expect time_shown(tab) == "9:00"
+  expect hint_for(tab, "Make for the Footbridge")
+    == "Someone has left the rope there. Then 20 min to the Dairy."
+
+  click_through(tab, "Footbridge")
+  expect options(tab).has("Use the rope")
 }

@@ -3,7 +3,7 @@ import ./browsing { click_through, open_story, options, saved_story, time_shown 
 import ./choices { Decision }
 import ./playing { played, spelled_out, timetable }
 import ./porters { Porter }
-import ./stories { four_delivered, only_the_mirror, perfect_day }
+import ./stories { four_delivered, none_delivered, only_the_mirror, perfect_day }
 import ./story { story_of }
 
 with test_tabs
@@ -30,6 +30,34 @@ test "a load that never came is only an outline" {
   arrived = tab.texts(css(".account h4")).count(heading => heading.ends_with("Hut"))
   expect tab.count(css(".parlor .missing")) == 5 - arrived
   expect tab.texts(css("h1"))[0].starts_with("{arrived} of 5 delivered")
+}
+
+test "a day on which nobody arrives leaves five outlines, and still has its accounts" {
+  tab = open_story(none_delivered())
+  expect tab.texts(css("h1")) == ["0 of 5 delivered, 0 without a dent"]
+  expect tab.count(css(".parlor .missing")) == 5
+  expect tab.texts(css(".verdict"))
+    == ["The warden spends another evening on the floor. Any climb can be lived again."]
+  expect tab.texts(css(".account[data-porter=ilse] .closing")) == ["Had a stove. Had no matches."]
+  expect tab.has_text(
+    css(".account[data-porter=odile]"),
+    "I ignored the bridge, and sailed the bathtub across.",
+  )
+}
+
+test "the line under the heading fits the day" {
+  short = open_story(four_delivered())
+  expect short.texts(css(".verdict"))
+    == ["The warden leaves a lamp in the window. Live a climb again, and bring the rest home."]
+  short.close()
+
+  tab = open_story(played(perfect_day))
+  expect tab.texts(css(".verdict"))
+    == ["A perfect day. The warden wipes away a tear, and mentions a piano."]
+
+  click_through(tab, "{impatient_odile}, Open the guest book")
+  expect tab.texts(css(".verdict"))
+    == ["The warden turns the dents to the wall. There is a way to do it with none."]
 }
 
 test "living a climb again rewrites the book" {

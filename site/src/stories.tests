@@ -28,6 +28,12 @@ pub const late_anselm = "Sit for a while, Footbridge, Inch along, Dairy, Sit for
 // He goes on from there, and finds her asleep in his way at 19:00.
 pub const anselm_by_lantern = "{late_anselm}, Pocket the lantern, Ridge"
 
+// Berta leaves the ferry on the far shore, pockets the butter, and is at the Dairy's fork at 8:40.
+pub const greedy_berta = "Take nothing, Take the ferry and leave it, Pocket the butter"
+
+// She goes on from there, and spends the night in the Gully.
+pub const greedy_berta_wedged = "{greedy_berta}, Gully, Try it anyway, Wait for help"
+
 // Anselm helped Berta on the Footbridge. Once Ilse has been lived, that chance comes after his say.
 pub const with_a_late_gesture: List<Text> = [
   "Take the crampons, Footbridge, Inch along, Dairy, Sit for a while, Larch Wood, Inch along, Chapel, Pocket the lantern, Ridge, Try it anyway, Wait for help",
@@ -97,6 +103,17 @@ pub fn trodden_clock() -> Story {
     "Take the crampons, Take the ferry and send it back, Pocket the butter, Gully, Use the butter, Keep the butter, Chapel, Hang the bell, Ridge, Inch along, Hut",
     "Take the rope, Footbridge, Borrow Berta's blanket, Go straight through, Dairy, Press on, Lend Berta the rope, Larch Wood, Climb over Anselm, Inch along, Chapel, Press on, Ridge",
     "Take the blanket, Take the ferry and send it back, Press on, Larch Wood, Inch along, Chapel, Borrow Ilse's lantern, Press on, Glacier, Try it anyway, Force it, Hut",
+  ])
+}
+
+// Nobody reaches the hut.
+pub fn none_delivered() -> Story {
+  played([
+    greedy_berta_wedged,
+    "Take nothing, Footbridge, Take it at a run, Dairy, Press on, Larch Wood, Try it anyway, Wait for help",
+    "Take the rope, Take the ferry and send it back, Sit for a while, Larch Wood, Go straight through, Chapel, Press on, Glacier, Try it anyway, Force it",
+    "Take nothing, Footbridge, Block Berta's way, Go straight through, Dairy, Catch the goat, Gully, Edge around Berta, Inch along, Chapel, Press on, Ridge",
+    "Take the rope, Footbridge, Go straight through, Dairy, Sit for a while, Greet Ilse, Gully, Try it anyway, Wait for help",
   ])
 }
 
