@@ -13,7 +13,7 @@ from pathlib import Path
 # Each has a title, a module, the right code, the wrong code, and the check that has to fail.
 MISTAKES = [
     # These got past the first tests.
-    ("a fork misjudges the load", "wording",
+    ("a fork misjudges the load", "hints",
      "if fit(load, place) == :awkward {", "if fit(load, place) == :hopeless {", "test climb"),
     ("the goat can be caught twice", "options",
      " and not scene.favors_done.has(place) { found", " { found", "test climb"),
@@ -72,8 +72,8 @@ MISTAKES = [
      ":sofa | :gully                => none", ":sofa | :gully => :butter", "test mountain"),
     ("a good night always takes time", "effects",
      "| :facing => 10", "| _ => 10", "test meetings"),
-    ("the lantern's holder is warned of the night", "wording",
-     "and is_benighted(scene, porter)", "and walker.busy_until >= dusk", "test wording"),
+    ("the lantern's holder is warned of the night", "hints",
+     "and is_benighted(scene, porter)", "and walker.busy_until >= dusk", "test hints"),
     ("giving up a climb drops whichever one is saved", "game",
      "change_story(meant, it => it.keep", "change_story(@current, it => it.keep", "test game"),
     ("the notebook gives a meeting's time twice", "news",
@@ -125,13 +125,13 @@ MISTAKES = [
     ("beginning replaces an unreadable save unannounced", "game",
      " or @is_save_unreadable != was_unreadable", " or (was_unreadable and not @is_save_unreadable)",
      "test game"),
-    ("a walk to the lantern is warned of", "wording",
+    ("a walk to the lantern is warned of", "hints",
      "arrive(edit scene, porter)", "if scene.now < dusk { arrive(edit scene, porter) }",
-     "test wording"),
-    ("a loan's hint goes by the lender's record", "wording",
-     "record_of(records, other)", "record_of(records, prompt.porter)", "test wording"),
-    ("a loan's hint counts a fork that's behind the borrower", "wording",
-     "walker.place == obstacle", "walker.place == :hut", "test wording"),
+     "test hints"),
+    ("a loan's hint goes by the lender's record", "hints",
+     "record_of(records, other)", "record_of(records, prompt.porter)", "test hints"),
+    ("a loan's hint counts a fork that's behind the borrower", "hints",
+     "walker.place == obstacle", "walker.place == :hut", "test hints"),
     ("the crowd's measures fall behind the style sheet", "staging",
      "const aside_width = 71.0", "const aside_width = 51.0", "test map"),
 

@@ -26,7 +26,7 @@ pub fn ask_the_warden(tab: BrowserTab) {
 
 pub fn options(tab: BrowserTab) -> List<Text> { tab.texts(css(".option strong")) }
 
-pub fn hints_shown(tab: BrowserTab) -> List<Text> { tab.texts(css(".advice")) }
+pub fn hints_shown(tab: BrowserTab) -> List<Text> { tab.texts(css(".hint")) }
 
 pub fn hint_for(tab: BrowserTab, option: Str) -> Text {
   hints_shown(tab)[options(tab).find(option) else panic("the option isn't on offer")]

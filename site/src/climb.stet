@@ -5,13 +5,14 @@ import ./choices { Choice }
 import ./day { Prompt }
 import ./evening { Evening, Hindsight }
 import ./game
+import ./hints { hint }
 import ./news { reports, surprises }
 import ./notebook { Notebook }
 import ./porters { Porter, porter_count }
 import ./start_over { StartOver }
 import ./temperament { conduct }
 import ./voices { introduction }
-import ./wording { advice, cost, label, situation, status, traits }
+import ./wording { cost, label, situation, status, traits }
 
 pub view Climb(player: Porter) {
   <div class="climb" style.--porter={player.color}>
@@ -112,12 +113,12 @@ view CarryOn(porter: Porter) {
   <button
     class="carry-on"
     aria-label="Carry on as before"
-    aria-describedby="carry-on-advice"
+    aria-describedby="carry-on-hint"
     on.click={game.carry_on()}
   >
     <kbd>"C"</kbd>
     <strong>"Carry on as before"</strong>
-    <span class="small-print" id="carry-on-advice">
+    <span class="small-print" id="carry-on-hint">
       "{porter.title} finishes the climb, keeping to the old one where that's possible."
     </span>
   </button>
@@ -129,15 +130,15 @@ view Option(choice: Choice, prompt: Prompt, number: Int) {
   <button
     class="option"
     aria-label={@name}
-    aria-describedby="cost-{number} advice-{number}"
+    aria-describedby="cost-{number} hint-{number}"
     on.click={game.choose(choice)}
   >
     <kbd>"{number}"</kbd>
     <strong>{@name}</strong>
     <span class="cost" id="cost-{number}">{cost(choice, prompt, game.day.scene)}</span>
-    <span class="small-print" id="advice-{number}">
+    <span class="small-print" id="hint-{number}">
       for word in traits(conduct(choice)) { <span class="trait {word}">{word}</span> }
-      <span class="advice">{advice(choice, prompt, game.day.scene, game.day.records)}</span>
+      <span class="hint">{hint(choice, prompt, game.day.scene, game.day.records)}</span>
     </span>
   </button>
 }
