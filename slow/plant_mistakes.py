@@ -82,30 +82,30 @@ MISTAKES = [
      "play_from(F64(@day.scene.now))", "play_from(F64(@last_telling.scene.now))", "test hut"),
     ("going back goes to the last choice at a place", "story",
      "log.find_where(", "log.find_last_where(", "test story"),
-    ("the warden gives a tie to the latest change", "warden",
+    ("the warden gives a tie to the latest change", "warden_search",
      "if outcome.beats(@tally) {",
-     "if outcome.beats(@tally) or (outcome == @tally and @plan is not none) {", "test advice"),
-    ("the warden tries two changes when one would help", "warden",
-     "if best.plan is not none { return best.plan }", "", "test advice"),
-    ("the warden's second change is made too soon", "warden",
-     "last.position + 1", "last.position", "test advice"),
-    ("the warden promises today's tally", "counsel",
-     "tally(advice.better.day()", "tally(advice.today.day()", "test consultation"),
-    ("the warden says nothing of dents on the mountain", "counsel",
-     "false | 0 =>", "false | 0..=9 =>", "test counsel"),
+     "if outcome.beats(@tally) or (outcome == @tally and @plan is not none) {", "test warden_advice"),
+    ("the warden tries two changes when one would help", "warden_search",
+     "if best.plan is not none { return best.plan }", "", "test warden_advice"),
+    ("the warden's second change is made too soon", "warden_search",
+     "last.position + 1", "last.position", "test warden_advice"),
+    ("the warden promises today's tally", "warden_wording",
+     "tally(advice.better.day()", "tally(advice.today.day()", "test warden_panel"),
+    ("the warden says nothing of dents on the mountain", "warden_wording",
+     "false | 0 =>", "false | 0..=9 =>", "test warden_wording"),
     ("the advice outlasts the story", "hut",
-     "key={game.current}", "", "test consultation"),
+     "key={game.current}", "", "test warden_panel"),
     ("Show me writes over another tab's story", "game",
      "if change_story(advice.today, it", "@saved.read_again()\n  if change_story(@current, it",
-     "test consultation"),
-    ("the warden repeats the choice that he replaces", "warden",
-     "records, plan.standing, keeps_deeds", "records, records, keeps_deeds", "test consultation"),
-    ("the warden's second change forgets what the first turned down", "warden",
+     "test warden_panel"),
+    ("the warden repeats the choice that he replaces", "warden_search",
+     "records, plan.standing, keeps_deeds", "records, records, keeps_deeds", "test warden_panel"),
+    ("the warden's second change forgets what the first turned down", "warden_search",
      "with_one_more(single.changes, single.standing, later)",
-     "with_one_more(single.changes, records, later)", "test advice"),
-    ("the warden looks for a second change in a day that repeats the first's old choice", "warden",
+     "with_one_more(single.changes, records, later)", "test warden_advice"),
+    ("the warden looks for a second change in a day that repeats the first's old choice", "warden_search",
      "play_out(single.scene, records, single.standing)", "play_out(single.scene, records, records)",
-     "test advice"),
+     "test warden_advice"),
     ("porters are drawn over the signs", "map",
      "player={player}/> } </svg>",
      "player={player}/>\n    }\n    for position in positions(scene, time) {\n      <Figure position={position}"
@@ -208,7 +208,7 @@ MISTAKES = [
      "(@delivered, @perfect, other.dents) > (other.delivered, other.perfect, @dents)",
      "(@delivered, @perfect, @dents) > (other.delivered, other.perfect, other.dents)",
      "prove site/src/tally.stet"),
-    ("Show me opens the guest book, and loses the old climb", "advice",
+    ("Show me opens the guest book, and loses the old climb", "warden_advice",
      "story.choose(change.to) story.carry_on()",
      "story.choose(change.to)\n    story.carry_on()\n    story.move_on()", "prove followed"),
 ]

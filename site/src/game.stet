@@ -1,11 +1,11 @@
 // The page's state: the saved story, the day that's told from it, and the time that's on show.
 import storage
-import ./advice { Advice }
 import ./choices { Choice }
 import ./mountain { Place }
 import ./porters { Porter }
 import ./staging { scene_at }
 import ./story { Story }
+import ./warden_advice { Advice }
 
 // However little time a choice takes, its options stay away long enough to miss a double click.
 const shortest_playback_ms = 500.0

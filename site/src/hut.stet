@@ -1,5 +1,4 @@
 // The last screen, inside the hut.
-import ./consultation { Consultation }
 import ./game
 import ./guest_book { GuestBook }
 import ./parlor { Parlor }
@@ -8,6 +7,7 @@ import ./replay { Replay }
 import ./start_over { StartOver }
 import ./tally { tally }
 import ./voices { verdict }
+import ./warden_panel { WardenPanel }
 
 pub view Hut() {
   live today = tally(game.day.scene)
@@ -19,7 +19,7 @@ pub view Hut() {
         <h1>"{@today.delivered} of {porter_count} delivered, {@today.perfect} without a dent"</h1>
         <p class="prose verdict">{verdict(@today.delivered, @today.perfect)}</p>
       </header>
-      if @today.perfect < porter_count { <Consultation story={game.current} key={game.current}/> }
+      if @today.perfect < porter_count { <WardenPanel story={game.current} key={game.current}/> }
       <GuestBook
         day={game.day}
         on.relive={game.relive(value)}

@@ -1,11 +1,11 @@
 // How the warden puts his advice.
-import ./advice { Advice }
 import ./clock { time_text }
 import ./narration { at }
 import ./porters { Porter }
 import ./scene { Walker }
 import ./tally { tally }
-import ./warden { Change }
+import ./warden_advice { Advice }
+import ./warden_search { Change }
 import ./wording { label }
 
 pub const no_way = "I've turned it over and over, and I can't see a way. It would take more than a change or two in one climb."

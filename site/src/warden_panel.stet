@@ -1,13 +1,13 @@
-// Asking the warden, and what he answers.
-import ./advice { Advice, advise }
-import ./counsel { differences, instruction, no_way, preamble, promise }
+// The panel in the hut where the player asks the warden, and reads his answer.
 import ./game
 import ./story { Story }
+import ./warden_advice { Advice, advise }
+import ./warden_wording { differences, instruction, no_way, preamble, promise }
 
 type Stage = unasked | thinking | answered(Advice?)
 
 // The answer is about one story, so this view has to start over when that changes.
-pub view Consultation(story: Story) {
+pub view WardenPanel(story: Story) {
   var stage = Stage.unasked
 
   task think {

@@ -1,6 +1,6 @@
-import ./advice { advise }
 import ./playing { ending, lived_in_a_crowd }
 import ./story { story_of }
+import ./warden_advice { advise }
 
 test "he names just those whose delivery or dents would change" {
   set_time_limit(120s)

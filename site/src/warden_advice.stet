@@ -2,7 +2,7 @@
 import ./porters { Porter }
 import ./story { Story }
 import ./tally { tally }
-import ./warden { Change, best_plan }
+import ./warden_search { Change, best_plan }
 
 // All that he promises is read from `better`, which is the very story that "Show me" saves.
 pub type Advice {
