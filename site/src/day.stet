@@ -353,39 +353,3 @@ pub proof fn improvised_means_no_repeat(entry: Entry, records: Records) {
     entry.is_improvised(records) == not can_repeat(record, entry.place(), options)
   }
 }
-
-// The recorded choice that this one had to replace. It's none if the porter repeated a choice, or
-// had never been asked this before. A porter can have two says with another, so a recorded choice
-// on the same topic may be repeated elsewhere in the log.
-pub fn Entry.thwarted_choice(self, log: [Entry], records: Records) -> Choice? {
-  // The player is never told that a porter was denied a choice which they made, or were never
-  // given.
-  claim if result is some(meant) {
-    record_of(records, @porter).has(Decision { place: @place(), choice: meant })
-  }
-
-  claim every entry in log {
-    if entry.porter == @porter and entry.place() == @place() and entry.deed is :chose(_, made) {
-      result != made
-    }
-  }
-
-  :chose(topic, _) = @deed else return none
-  if not @is_improvised(records) { return none }
-
-  record_of(records, @porter)
-    .first_where(
-      decision => decision.place == @place()
-        and topic_of(decision.choice) == topic
-        and not was_made(log, @porter, decision)
-    )?.choice
-}
-
-fn was_made(log: [Entry], porter: Porter, decision: Decision) -> Bool {
-  log.any(
-    entry => entry.porter == porter
-      and entry.place() == decision.place
-      and entry.deed is :chose(_, made)
-      and made == decision.choice
-  )
-}

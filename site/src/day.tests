@@ -96,9 +96,10 @@ fn still_possible(log: [Entry], entry: Entry, topic: Topic, records: Records) ->
   (scene, porter) = (entry.scene, entry.porter)
   topics = [topic] + scene.company(porter).map(other => Topic.meeting(other))
   possible = topics.flat_map(each => options_for(scene, porter, each))
+  made = choices_made(log, porter)
   records[Int(porter)]
     .filter(recorded => recorded.place == entry.place() and possible.has(recorded.choice))
-    .filter(recorded => not was_made(log, porter, recorded))
+    .filter(recorded => not made.has(recorded))
     .map(recorded => recorded.choice)
 }
 

@@ -1,6 +1,6 @@
 // What the player hears of during a climb: their own account, and the others' improvisations.
 import ./accounts { concerns }
-import ./choices { topic_of }
+import ./choices { Choice, Decision, topic_of }
 import ./clock { time_text }
 import ./day { Day, Entry, Records, record_of }
 import ./memory { recorded_answer }
@@ -58,8 +58,46 @@ fn excuse(entry: Entry, log: [Entry], records: Records) -> Text? {
   }
 
   // The porter may give each recorded answer at another say, and then none of them was denied.
-  meant = entry.thwarted_choice(log, records) else return "Improvised."
+  meant = thwarted_choice(entry, log, records) else return "Improvised."
   "Improvised: “{label(meant, entry.place())}” was no longer possible."
+}
+
+// The recorded choice that this one had to replace. It's none if the porter repeated a choice, or
+// had never been asked this before. A porter can have two says with another, so a recorded choice
+// on the same topic may be repeated elsewhere in the log.
+fn thwarted_choice(entry: Entry, log: [Entry], records: Records) -> Choice? {
+  // The player is never told that a porter was denied a choice which they made, or were never
+  // given.
+  claim if result is some(meant) {
+    record_of(records, entry.porter).has(Decision { place: entry.place(), choice: meant })
+  }
+
+  claim every other in log {
+    if other.porter == entry.porter
+        and other.place() == entry.place()
+        and other.deed is :chose(_, made) {
+      result != made
+    }
+  }
+
+  :chose(topic, _) = entry.deed else return none
+  if not entry.is_improvised(records) { return none }
+
+  record_of(records, entry.porter)
+    .first_where(
+      decision => decision.place == entry.place()
+        and topic_of(decision.choice) == topic
+        and not was_made(log, entry.porter, decision)
+    )?.choice
+}
+
+fn was_made(log: [Entry], porter: Porter, decision: Decision) -> Bool {
+  log.any(
+    entry => entry.porter == porter
+      and entry.place() == decision.place
+      and entry.deed is :chose(_, made)
+      and made == decision.choice
+  )
 }
 
 // What the others have done to the player since the player last chose.
