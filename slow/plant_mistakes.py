@@ -153,9 +153,9 @@ MISTAKES = [
      "held_by(:place(place))", "held_by(:place(:station))", "prove carry_out"),
     ("a tool that was left isn't offered", "options",
      " or scene.kit.lies_at(place, tool)", "", "prove crossings"),
-    ("one choice is logged and another is made", "day",
-     "effects.carry_out(edit scene, porter, choice)",
-     "effects.carry_out(edit scene, porter, if choice == :force { :wait_for_help } else { choice })",
+    ("one choice is logged and another is made", "effects",
+     "=> carry_out(edit scene, porter, choice)",
+     "=> carry_out(edit scene, porter, if choice == :force { :wait_for_help } else { choice })",
      "prove perform"),
     ("nobody meets on the Ridge", "day",
      "place == :hut { return [] }", "place is :hut | :ridge { return [] }",

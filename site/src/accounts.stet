@@ -1,6 +1,6 @@
 // Each porter's account of the day. All five are cut from the one log, which is why they agree.
 import ./continuity { is_unbroken, only_comes_by_arriving, scene_before }
-import ./day { Entry }
+import ./log { Entry }
 import ./mountain { Place }
 import ./porters { Porter }
 import ./scene { Scene }

@@ -1,7 +1,7 @@
 // Carrying on, after each way of answering that a player has, against a slow model of its rule.
 import ./choices { Choice, Decision }
 import ./cues { cue_for }
-import ./day { Entry }
+import ./log { Entry }
 import ./options { on_offer, options_for }
 import ./playing { patchwork }
 import ./porters { Porter }

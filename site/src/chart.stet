@@ -1,7 +1,8 @@
 // Each porter's height through the day. A flat stretch is a stop, and a ring is a meeting.
 import ./clock { dusk, time_text }
-import ./day { Day, Entry }
+import ./day { Day }
 import ./geography { Point, point, points_text }
+import ./log { Entry }
 import ./mountain { Place }
 import ./narration { sentence }
 import ./porters { Porter }

@@ -1,8 +1,8 @@
 // What a deed has to do, said one piece and one porter at a time. effects.stet is proved against
 // this, so nothing here may call it.
 import ./choices { Choice }
-import ./day { Deed }
 import ./equipment { Gear, Holder }
+import ./log { Deed }
 import ./mountain { Place }
 import ./porters { Porter }
 import ./possibilities { is_possible }

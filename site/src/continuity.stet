@@ -1,12 +1,15 @@
 // What it means for a log to be one whole day, with nothing skipped and nothing made up.
 import ./consequences { is_done }
 import ./cues { cue_for }
-import ./day { Day, Entry, Prompt, Records, perform, record_of }
+import ./day { Day, Prompt }
+import ./effects { perform }
+import ./log { Entry }
 import ./memory { can_repeat }
 import ./mountain { Place }
 import ./options { is_within_reach, on_offer, options_for }
 import ./porters { Porter }
 import ./possibilities { is_possible }
+import ./records { Records, record_of }
 import ./scene { Scene }
 
 // The log starts at dawn, and each deed is done in its turn and leads to the next scene. `latest`

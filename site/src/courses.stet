@@ -3,9 +3,10 @@
 import ./choices { Choice, Decision, Topic, topic_of }
 import ./continuity { follows, goes_on, is_due, is_unbroken, scene_before, time_passes }
 import ./cues { cue_for, next_porter }
-import ./day { Entry, Records }
+import ./log { Entry }
 import ./porters { Porter }
 import ./possibilities { has_late_chance, is_an_answer }
+import ./records { Records }
 import ./scene { Scene }
 
 pub spec fn course_of(log: [Entry]) -> [Entry] { log.filter(entry => entry.deed is not :met(_)) }

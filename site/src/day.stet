@@ -6,25 +6,18 @@ import ./consequences { is_done }
 import ./continuity {
   ends_properly, goes_on, has_to_ask, is_due, is_unbroken, scene_before, stands_still, time_passes,
 }
+import ./courses { is_cast, is_in_turn, leads_from, leads_on }
 import ./cues { cue_for, next_porter }
-import ./effects
+import ./effects { perform }
+import ./log { Deed, Entry }
 import ./meetings
 import ./memory { can_repeat, decide, is_in_character, recall }
 import ./mountain { Place }
-import ./options { is_within_reach, on_offer }
+import ./options { on_offer }
 import ./porters { Porter }
-import ./possibilities { is_possible }
 import ./progress { deeds_left, each_deed_counts }
-import ./courses { decisions_in, is_cast, is_in_turn, leads_from, leads_on }
+import ./records { Records, record_of }
 import ./scene { Scene, dawn }
-
-// The choices that the player made for each porter, in the order of `Porter.all`.
-pub type Records = List<List<Decision>>
-
-pub type Deed = arrived | met(Porter) | chose(Topic, Choice) | got_through | camped
-
-// A line of the day's log, with the scene as it was just before.
-pub data Entry { scene: Scene, porter: Porter, deed: Deed }
 
 // What the player has to decide before the day can go on.
 pub data Prompt { porter: Porter, place: Place, topic: Topic, options: List<Choice> }
@@ -32,33 +25,11 @@ pub data Prompt { porter: Porter, place: Place, topic: Topic, options: List<Choi
 // With no prompt, the day is over.
 pub data Day { records: Records, log: List<Entry>, scene: Scene, prompt: Prompt? = none }
 
-pub fn Entry.place(self) -> Place { @scene.walker(@porter).place }
-
 // The porters who are on the mountain.
 pub fn Day.cast(self) -> List<Porter> { cast_of(@records) }
 
 fn cast_of(records: Records) -> List<Porter> {
   Porter.all.filter(porter => Int(porter) < records.size)
-}
-
-pub fn record_of(records: Records, porter: Porter) -> List<Decision> {
-  claim every index, record in records {
-    if Porter.all.get(index) == porter { result == record }
-  }
-
-  records.get(Int(porter)) else []
-}
-
-// All that the porter chose in this log, whether it was recorded or improvised.
-pub fn choices_made(log: [Entry], porter: Porter) -> List<Decision> {
-  claim result == decisions_in(log, porter)
-
-  log.filter_map(entry => entry.decision_of(porter))
-}
-
-pub fn Entry.decision_of(self, porter: Porter) -> Decision? {
-  :chose(_, choice) = @deed else return none
-  if @porter == porter { Decision { place: @place(), choice } } else { none }
 }
 
 // Tells the day until it ends, or until the player's porter meets a question that their record
@@ -319,28 +290,6 @@ pub spec fn keeps_to(entry: Entry, record: [Decision], standing: [Decision]) -> 
       on_offer(entry.scene, entry.porter, topic, standing),
       choice,
     )
-}
-
-pub fn perform(edit scene: Scene, porter: Porter, deed: Deed) {
-  claim is_done(old scene, porter, deed, scene)
-  claim scene.now == old scene.now
-  claim if (old scene).is_on_time() { scene.is_on_time() }
-  claim if is_possible(old scene, porter, deed) and (old scene).are_tools_in_hand() {
-    scene.are_tools_in_hand()
-  }
-
-  match deed {
-    :arrived => effects.arrive(edit scene, porter)
-    :met(_) => {}
-    :chose(_, choice) => effects.carry_out(edit scene, porter, choice)
-    :got_through => scene.begin(porter, :ready, 0)
-    :camped => effects.camp(edit scene, porter)
-  }
-}
-
-pub fn Entry.is_improvised(self, records: Records) -> Bool {
-  :chose(_, choice) = @deed else return false
-  not record_of(records, @porter).has(Decision { place: @place(), choice })
 }
 
 // The page and tell's claim about the player both go by `is_improvised`, so it has to match the

@@ -1,3 +1,4 @@
+import ./log { choices_made }
 import ./options { options_for }
 import ./playing {
   decisions, ending, improvised, lived_in_a_crowd, patchworks, played, timetable, unattended,

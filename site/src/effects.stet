@@ -1,10 +1,12 @@
-// What each choice does to the scene.
+// What each deed does to the scene.
 import ./choices { Choice, Crossing, Pause }
 import ./clock { dusk }
-import ./consequences { is_carried_out }
+import ./consequences { is_carried_out, is_done }
+import ./log { Deed }
 import ./meetings { help_minutes, make_gesture }
 import ./mountain { Trail }
 import ./porters { Porter }
+import ./possibilities { is_possible }
 import ./scene { Sailing, Scene, Stage }
 
 // How long a choice takes a porter who's at this stage. A wait for help has no set length, and
@@ -25,6 +27,23 @@ pub table minutes_for(choice: Choice, stage: Stage) -> Int {
   _                                | _             => 0
 }
 
+pub fn perform(edit scene: Scene, porter: Porter, deed: Deed) {
+  claim is_done(old scene, porter, deed, scene)
+  claim scene.now == old scene.now
+  claim if (old scene).is_on_time() { scene.is_on_time() }
+  claim if is_possible(old scene, porter, deed) and (old scene).are_tools_in_hand() {
+    scene.are_tools_in_hand()
+  }
+
+  match deed {
+    :arrived => arrive(edit scene, porter)
+    :met(_) => {}
+    :chose(_, choice) => carry_out(edit scene, porter, choice)
+    :got_through => scene.begin(porter, :ready, 0)
+    :camped => camp(edit scene, porter)
+  }
+}
+
 pub fn arrive(edit scene: Scene, porter: Porter) {
   place = scene.walker(porter).place
   stage: Stage = if place == :hut { :home } else if place.is_obstacle { :facing } else { :halting }
@@ -32,7 +51,7 @@ pub fn arrive(edit scene: Scene, porter: Porter) {
   scene.walkers[Int(porter)].arrived_at = scene.now
 }
 
-pub fn camp(edit scene: Scene, porter: Porter) {
+fn camp(edit scene: Scene, porter: Porter) {
   scene.begin(porter, :camped(scene.walker(porter).is_stuck()), 0)
 }
 

@@ -2,8 +2,9 @@
 import icons { Icon }
 import widgets/dialog
 import ./clock { time_text }
-import ./day { Day, Entry, choices_made }
+import ./day { Day }
 import ./furniture { Portrait }
+import ./log { Entry, choices_made }
 import ./map { MountainMap }
 import ./mountain { Place }
 import ./narration { Line, at, passages, sentence }

@@ -3,7 +3,7 @@
 import ./choices { Choice, Decision }
 import ./clock { duration_text, dusk, time_text }
 import ./cues { is_benighted }
-import ./day { Prompt, Records, record_of }
+import ./day { Prompt }
 import ./effects { arrive, carry_out, minutes_for }
 import ./equipment { Gear, tool_for }
 import ./meetings { block_minutes }
@@ -11,6 +11,7 @@ import ./memory { recorded_answer }
 import ./mountain { Place, Trail, fit, trails_from }
 import ./narration { at }
 import ./porters { Load, Porter }
+import ./records { Records, record_of }
 import ./scene { Scene, Walker }
 import ./wording { label }
 

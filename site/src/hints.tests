@@ -2,7 +2,9 @@ import test_tabs { BrowserTab, css }
 import ./browsing { click_through, hint_for, hints_shown, open_story, options, time_shown }
 import ./choices { Pause }
 import ./cues { cue_for }
-import ./day { Entry, perform, play_out, tell }
+import ./day { play_out, tell }
+import ./effects { perform }
+import ./log { Entry }
 import ./playing { answer, first_choices, patchworks, played, questions_of }
 import ./scene { dawn }
 import ./stories { anselm_at_the_dairy, greedy_berta, greedy_berta_wedged, perfect_day }

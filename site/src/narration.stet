@@ -3,10 +3,12 @@ import ./accounts { companion, concerns, says_met }
 import ./choices { Choice, Crossing, Gesture, Pause }
 import ./clock { time_text }
 import ./continuity { dents_stay, is_unbroken }
-import ./day { Day, Entry, Records }
+import ./day { Day }
 import ./equipment { Gear }
+import ./log { Entry }
 import ./mountain { Place }
 import ./porters { Load, Porter }
+import ./records { Records }
 import ./scene { Walker }
 import ./slow_clock { minutes_slow }
 import ./voices { small_talk }

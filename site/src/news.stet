@@ -2,10 +2,12 @@
 import ./accounts { concerns }
 import ./choices { Choice, Decision, topic_of }
 import ./clock { time_text }
-import ./day { Day, Entry, Records, record_of }
+import ./day { Day }
+import ./log { Entry }
 import ./memory { recorded_answer }
 import ./narration { at, fate, sentence, undated_sentence }
 import ./porters { Porter }
+import ./records { Records, record_of }
 import ./wording { label }
 
 pub data Report { key index: Int, time: Int, porter: Porter, text: Text, excuse: Text? }

@@ -5,10 +5,11 @@
 import random
 import ./choices { Choice, Decision }
 import ./clock { time_text }
-import ./day { Day, Prompt, Records, tell }
+import ./day { Day, Prompt, tell }
 import ./mountain { Place }
 import ./options { options_for }
 import ./porters { Porter, porter_count }
+import ./records { Records }
 import ./scene { Scene }
 import ./story { Story, story_of }
 import ./wording { label }

@@ -1,7 +1,7 @@
 // What "still possible" means. options.stet is proved against this, so nothing here may call it.
 import ./choices { Choice, Crossing, Gesture, Pause, Topic, topic_of }
-import ./day { Deed }
 import ./equipment { Gear, tool_for }
+import ./log { Deed }
 import ./mountain { Place, fit }
 import ./porters { Porter }
 import ./scene { Scene }

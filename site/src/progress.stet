@@ -1,8 +1,8 @@
 // Why every day ends: each deed uses up something that there's only so much of.
 import ./choices { Gesture, Topic }
 import ./consequences { is_done }
-import ./day { Deed }
 import ./equipment { Gear }
+import ./log { Deed }
 import ./mountain { Place }
 import ./porters { Porter }
 import ./possibilities { is_possible }

@@ -3,7 +3,7 @@
 import ./choices { Choice }
 import ./consequences { is_done }
 import ./continuity { is_really_done, is_unbroken }
-import ./day { Deed, Entry }
+import ./log { Entry }
 import ./mountain { Place }
 import ./porters { Porter }
 import ./possibilities { is_possible }

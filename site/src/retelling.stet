@@ -6,12 +6,14 @@ import ./courses {
   are_alike, course_is_unbroken, course_of, decisions_in, is_cast, is_in_turn, joins_up,
 }
 import ./cues { cue_for, next_porter }
-import ./day { Day, Entry, Records, Remainder, is_faithful, keeps_to, play_out, record_of, tell }
+import ./day { Day, Remainder, is_faithful, keeps_to, play_out, tell }
+import ./log { Entry }
 import ./memory { can_repeat, is_in_character }
 import ./mountain { Place }
 import ./options { on_offer }
 import ./porters { Porter }
 import ./possibilities { is_possible }
+import ./records { Records, record_of }
 import ./repeats { is_not_possible_again }
 import ./scene { Scene }
 import ./story { Story, first_choice_at }

@@ -1,7 +1,7 @@
 // A card for each porter, with what they're doing, what they hold and what they're like.
-import ./day { Records, record_of }
 import ./furniture { GearToken, Portrait }
 import ./porters { Porter }
+import ./records { Records, record_of }
 import ./scene { Scene }
 import ./temperament { temperament }
 import ./wording { status, traits }

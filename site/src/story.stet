@@ -2,9 +2,11 @@
 import json { Json }
 import ./choices { Choice, Decision }
 import ./courses { course_of, decisions_in }
-import ./day { Day, Entry, Records, choices_made, play_out, record_of, tell }
+import ./day { Day, play_out, tell }
+import ./log { Entry, choices_made }
 import ./mountain { Place }
 import ./porters { Porter, porter_count }
+import ./records { Records, record_of }
 import ./retelling { carries_on, goes_back, is_carried_on }
 import ./turning_down { still_standing }
 

@@ -3,7 +3,8 @@
 import ./choices { Choice, Decision, topic_of }
 import ./courses { is_in_turn }
 import ./cues { cue_for }
-import ./day { Entry, keeps_to }
+import ./day { keeps_to }
+import ./log { Entry }
 import ./memory { recall }
 import ./options { on_offer }
 import ./porters { Porter }

@@ -2,10 +2,13 @@
 import ./choices { Choice }
 import ./courses { is_in_turn }
 import ./cues { cue_for }
-import ./day { Entry, Records, perform, play_out, tell }
+import ./day { play_out, tell }
+import ./effects { perform }
+import ./log { Entry }
 import ./mountain { Place }
 import ./options { options_for }
 import ./porters { Porter }
+import ./records { Records }
 import ./scene { Scene }
 import ./tally { Tally, tally }
 import ./turning_down { after_answering }
