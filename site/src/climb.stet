@@ -2,7 +2,6 @@
 import icons { Icon }
 import widgets/dialog
 import ./choices { Choice }
-import ./day { Prompt }
 import ./evening { Evening, Hindsight }
 import ./game
 import ./hints { hint }
@@ -11,6 +10,7 @@ import ./notebook { Notebook }
 import ./porters { Porter, porter_count }
 import ./start_over { StartOver }
 import ./temperament { conduct }
+import ./turns { Prompt }
 import ./voices { introduction }
 import ./wording { cost, label, situation, status, traits }
 

@@ -1,7 +1,7 @@
 // What it means for a log to be one whole day, with nothing skipped and nothing made up.
 import ./consequences { is_done }
 import ./cues { cue_for }
-import ./day { Day, Prompt }
+import ./day { Day }
 import ./effects { perform }
 import ./log { Entry }
 import ./memory { can_repeat }
@@ -11,6 +11,7 @@ import ./porters { Porter }
 import ./possibilities { is_possible }
 import ./records { Records, record_of }
 import ./scene { Scene }
+import ./turns { Prompt }
 
 // The log starts at dawn, and each deed is done in its turn and leads to the next scene. `latest`
 // is the scene after the last entry.

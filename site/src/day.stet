@@ -1,26 +1,20 @@
 // Tells the day from dawn. Nothing but the porters' choices is ever stored, so each time that the
 // player chooses, the whole day is told again.
 import ./accounts { has_every_meeting, keeps_every_meeting }
-import ./choices { Choice, Decision, Topic, topic_of }
 import ./consequences { is_done }
 import ./continuity {
-  ends_properly, goes_on, has_to_ask, is_due, is_unbroken, scene_before, stands_still, time_passes,
+  ends_properly, goes_on, is_due, is_unbroken, scene_before, stands_still, time_passes,
 }
-import ./courses { is_cast, is_in_turn, leads_from, leads_on }
-import ./cues { cue_for, next_porter }
+import ./courses { is_cast, is_in_turn }
+import ./cues { next_porter }
 import ./effects { perform }
 import ./log { Deed, Entry }
 import ./meetings
-import ./memory { can_repeat, decide, is_in_character, recall }
-import ./mountain { Place }
-import ./options { on_offer }
 import ./porters { Porter }
 import ./progress { deeds_left, each_deed_counts }
-import ./records { Records, record_of }
+import ./records { Records }
 import ./scene { Scene, dawn }
-
-// What the player has to decide before the day can go on.
-pub data Prompt { porter: Porter, place: Place, topic: Topic, options: List<Choice> }
+import ./turns { Prompt, is_faithful, turn_for }
 
 // With no prompt, the day is over.
 pub data Day { records: Records, log: List<Entry>, scene: Scene, prompt: Prompt? = none }
@@ -110,90 +104,6 @@ pub fn tell(records: Records, player: Porter?) -> Day {
   Day { records, log, scene }
 }
 
-// What's left of a day: its deeds, without the meetings, and the scene at night.
-pub data Remainder { deeds: List<Entry>, night: Scene }
-
-// Goes on from the middle of a day, with everyone left to their record, of which they repeat just
-// what's in `standing`. The warden does this thousands of times just to see the night, so he can do
-// without the deeds.
-pub fn play_out(
-  start: Scene,
-  records: Records,
-  standing: Records,
-  keeps_deeds: Bool = true,
-) -> Remainder {
-  proved require start.is_sound()
-  claim every entry in result.deeds {
-    is_in_turn(entry)
-      and keeps_to(entry, record_of(records, entry.porter), record_of(standing, entry.porter))
-  }
-
-  claim if keeps_deeds { leads_from(start, result.deeds, result.night) }
-  claim result.night.is_night()
-  claim terminates
-
-  var scene = start
-  var deeds = List<Entry>()
-  while next_porter(scene) is some(porter) {
-    invariant scene.is_sound()
-    decreases deeds_left(scene)
-
-    spec earlier = scene
-    spec so_far = deeds
-    scene.now = scene.walker(porter).busy_until
-    :does(deed) = turn_for(scene, porter, records, standing, none) else never
-    spec entry = Entry { scene, porter, deed }
-    if keeps_deeds { deeds.push(Entry { scene, porter, deed }) }
-    perform(edit scene, porter, deed)
-    proof each_deed_counts(entry.scene, porter, deed, scene)
-    proof if keeps_deeds { leads_on(start, so_far, earlier, entry, scene) }
-  }
-
-  Remainder { deeds, night: scene }
-}
-
-type Turn = does(Deed) | asks(Prompt)
-
-fn turn_for(
-  scene: Scene,
-  porter: Porter,
-  records: Records,
-  standing: Records,
-  player: Porter?,
-) -> Turn {
-  proved require scene.is_turn_of(porter) and scene.are_tools_in_hand() and scene.is_hut_the_end()
-  proved require next_porter(scene) == porter
-  claim if result is :does(deed) { is_in_turn(Entry { scene, porter, deed }) }
-  claim if result is :does(deed) {
-    entry = Entry { scene, porter, deed }
-    deed is not :met(_)
-      and is_due(entry)
-      and keeps_to(entry, record_of(records, porter), record_of(standing, porter))
-      and (porter != player or not entry.is_improvised(standing))
-  }
-
-  claim if result is :asks(prompt) {
-    prompt.porter == player and has_to_ask(scene, standing, prompt)
-  }
-
-  match cue_for(scene, porter) {
-    :arrive => :does(:arrived)
-    :get_through => :does(:got_through)
-    :camp => :does(:camped)
-    :ask(topic) => {
-      place = scene.walker(porter).place
-      to_repeat = record_of(standing, porter)
-      options = on_offer(scene, porter, topic, to_repeat)
-      if porter == player and recall(to_repeat, place, options) is none {
-        return :asks(Prompt { porter, place, topic, options })
-      }
-
-      choice = decide(record_of(records, porter), to_repeat, place, options)
-      :does(:chose(topic_of(choice), choice))
-    }
-  }
-}
-
 // Does a deed, and adds it to the log with any meetings that it brings about.
 fn enter(edit log: List<Entry>, edit scene: Scene, porter: Porter, deed: Deed) {
   proved require is_unbroken(log, scene) and is_due(Entry { scene, porter, deed })
@@ -270,35 +180,4 @@ fn meetings_on_arrival(scene: Scene, porter: Porter) -> List<Entry> {
 
   if scene.walker(porter).place == :hut { return [] }
   scene.company(porter).map(other => Entry { scene, porter, deed: :met(other) })
-}
-
-// Each choice in the log follows the rule, among the options that its scene really offered.
-pub spec fn is_faithful(entry: Entry, records: Records) -> Bool {
-  keeps_to(entry, record_of(records, entry.porter), record_of(records, entry.porter))
-}
-
-// The same, where only the recorded choices that are in `standing` are there to be repeated.
-pub spec fn keeps_to(entry: Entry, record: [Decision], standing: [Decision]) -> Bool {
-  opaque
-  :chose(_, choice) = entry.deed else return true
-  :ask(topic) = cue_for(entry.scene, entry.porter) else return false
-  on_offer(entry.scene, entry.porter, topic, standing) returns _
-    and is_in_character(
-      record,
-      standing,
-      entry.place(),
-      on_offer(entry.scene, entry.porter, topic, standing),
-      choice,
-    )
-}
-
-// The page and tell's claim about the player both go by `is_improvised`, so it has to match the
-// rule.
-pub proof fn improvised_means_no_repeat(entry: Entry, records: Records) {
-  require is_faithful(entry, records)
-  claim if entry.deed is :chose(_, _) and cue_for(entry.scene, entry.porter) is :ask(topic) {
-    record = record_of(records, entry.porter)
-    options = on_offer(entry.scene, entry.porter, topic, record)
-    entry.is_improvised(records) == not can_repeat(record, entry.place(), options)
-  }
 }

@@ -1,3 +1,5 @@
+import ./choices { Choice, Topic, topic_of }
+import ./cues { cue_for }
 import ./log { choices_made }
 import ./options { options_for }
 import ./playing {

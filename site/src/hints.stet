@@ -3,7 +3,6 @@
 import ./choices { Choice, Decision }
 import ./clock { duration_text, dusk, time_text }
 import ./cues { is_benighted }
-import ./day { Prompt }
 import ./effects { arrive, carry_out, minutes_for }
 import ./equipment { Gear, tool_for }
 import ./meetings { block_minutes }
@@ -13,6 +12,7 @@ import ./narration { at }
 import ./porters { Load, Porter }
 import ./records { Records, record_of }
 import ./scene { Scene, Walker }
+import ./turns { Prompt }
 import ./wording { label }
 
 // What the player should know before they choose this.

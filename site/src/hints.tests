@@ -1,8 +1,9 @@
 import test_tabs { BrowserTab, css }
 import ./browsing { click_through, hint_for, hints_shown, open_story, options, time_shown }
+import ./carrying_on { play_out }
 import ./choices { Pause }
 import ./cues { cue_for }
-import ./day { play_out, tell }
+import ./day { tell }
 import ./effects { perform }
 import ./log { Entry }
 import ./playing { answer, first_choices, patchworks, played, questions_of }

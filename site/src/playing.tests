@@ -5,13 +5,14 @@
 import random
 import ./choices { Choice, Decision }
 import ./clock { time_text }
-import ./day { Day, Prompt, tell }
+import ./day { Day, tell }
 import ./mountain { Place }
 import ./options { options_for }
 import ./porters { Porter, porter_count }
 import ./records { Records }
 import ./scene { Scene }
 import ./story { Story, story_of }
+import ./turns { Prompt }
 import ./wording { label }
 
 // The story of a player who lives these climbs in turn. It's left in the last of them, unless that

@@ -1,12 +1,13 @@
 // Why the day comes out the same when a porter's record is replaced by the choices that they made.
 // Going back and carrying on both rest on this.
+import ./carrying_on { Remainder, play_out }
 import ./choices { Choice, Decision, Topic }
 import ./continuity { follows, has_to_ask, is_due, is_unbroken, scene_before }
 import ./courses {
   are_alike, course_is_unbroken, course_of, decisions_in, is_cast, is_in_turn, joins_up,
 }
 import ./cues { cue_for, next_porter }
-import ./day { Day, Remainder, is_faithful, keeps_to, play_out, tell }
+import ./day { Day, tell }
 import ./log { Entry }
 import ./memory { can_repeat, is_in_character }
 import ./mountain { Place }
@@ -18,6 +19,7 @@ import ./repeats { is_not_possible_again }
 import ./scene { Scene }
 import ./story { Story, first_choice_at }
 import ./turning_down { nothing_is_turned_down, still_standing }
+import ./turns { is_faithful, keeps_to }
 
 // Going back and carrying on at once gives the same day again. Nothing calls this, since its claim
 // is the point.

@@ -1,8 +1,9 @@
 // The player's progress through the five climbs. This is all that the page saves.
 import json { Json }
+import ./carrying_on { play_out }
 import ./choices { Choice, Decision }
 import ./courses { course_of, decisions_in }
-import ./day { Day, play_out, tell }
+import ./day { Day, tell }
 import ./log { Entry, choices_made }
 import ./mountain { Place }
 import ./porters { Porter, porter_count }

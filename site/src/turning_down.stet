@@ -3,7 +3,6 @@
 import ./choices { Choice, Decision, topic_of }
 import ./courses { is_in_turn }
 import ./cues { cue_for }
-import ./day { keeps_to }
 import ./log { Entry }
 import ./memory { recall }
 import ./options { on_offer }
@@ -11,6 +10,7 @@ import ./porters { Porter }
 import ./possibilities { has_late_chance, is_an_answer }
 import ./scene { Scene }
 import ./temperament { temperament }
+import ./turns { keeps_to }
 
 // What's left of the old climb's record to repeat, after the player's answers in this log.
 pub fn still_standing(old_climb: [Decision], log: [Entry], player: Porter) -> List<Decision> {

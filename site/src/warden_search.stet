@@ -1,8 +1,9 @@
 // The warden's search for the change or two that would do a day the most good.
+import ./carrying_on { play_out }
 import ./choices { Choice }
 import ./courses { is_in_turn }
 import ./cues { cue_for }
-import ./day { play_out, tell }
+import ./day { tell }
 import ./effects { perform }
 import ./log { Entry }
 import ./mountain { Place }

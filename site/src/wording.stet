@@ -1,12 +1,12 @@
 // The words for a question, its options and what a porter is doing. Hints are in hints.stet.
 import ./choices { Choice, Gesture }
 import ./clock { duration_text }
-import ./day { Prompt }
 import ./effects { minutes_for }
 import ./mountain { Place, fit }
 import ./narration { at }
 import ./scene { Scene, Stage, Walker }
 import ./temperament { Conduct }
+import ./turns { Prompt }
 
 pub fn situation(prompt: Prompt, scene: Scene) -> Text {
   load = prompt.porter.load.name
