@@ -99,12 +99,16 @@ MISTAKES = [
      "if change_story(advice.today, it", "@saved.read_again()\n  if change_story(@current, it",
      "test warden_panel"),
     ("the warden repeats the choice that he replaces", "warden_search",
-     "records, plan.standing, keeps_deeds", "records, records, keeps_deeds", "test warden_panel"),
+     "to_repeat: @to_repeat }",
+     "to_repeat: if keeps_deeds { copy @to_repeat } else { record_of(records, @porter) } }",
+     "test warden_panel"),
     ("the warden's second change forgets what the first turned down", "warden_search",
-     "with_one_more(single.changes, single.standing, later)",
-     "with_one_more(single.changes, records, later)", "test warden_advice"),
-    ("the warden looks for a second change in a day that repeats the first's old choice", "warden_search",
-     "play_out(single.scene, records, single.standing)", "play_out(single.scene, records, records)",
+     "with_one_more(single.changes, single.to_repeat, later)",
+     "with_one_more(single.changes, record_of(records, single.porter), later)",
+     "test warden_advice"),
+    ("the warden looks for a second change in a day that repeats the first's old choice",
+     "warden_search", "single.remainder(records)",
+     "Plan { ..single, to_repeat: record_of(records, single.porter) }.remainder(records)",
      "test warden_advice"),
     ("porters are drawn over the signs", "map",
      "player={player}/> } </svg>",
@@ -188,19 +192,18 @@ MISTAKES = [
      "= @before[Int(porter)].filter(made => made.place.meters < place.meters)",
      "prove site/src/story.stet"),
     ("carrying on goes by the new climb", "story",
-     "as_before[Int(player)] = @before[Int(player)]", "as_before[Int(player)] = @records[Int(player)]",
+     "record: old_climb,", "record: copy @records[Int(player)],",
      "prove site/src/story.stet"),
     ("carrying on repeats what was turned down", "story",
-     "= still_standing(@before[Int(player)], so_far.log, player)", "= @before[Int(player)]",
+     "left_to_repeat(old_climb, so_far.log, player)", "old_climb",
      "prove site/src/story.stet"),
     ("a choice is turned down at every place", "turning_down",
      "recorded.place != place or recorded.choice", "recorded.choice", "prove after_answering"),
     ("a late gesture is never the old answer", "turning_down",
-     "on_offer(scene, player, topic, standing)", "on_offer(scene, player, topic, [])",
+     "on_offer(scene, player, topic, to_repeat)", "on_offer(scene, player, topic, [])",
      "prove after_answering"),
     ("a choice that's turned down drops out of the temperament", "memory",
-     "past = temperament(record) options.min_by", "past = temperament(standing)\n  options.min_by",
-     "prove decide"),
+     "past = temperament(memory.record)", "past = temperament(memory.to_repeat)", "prove decide"),
     ("only a halt counts as having come up", "news",
      "entry.place(), topic) is none", "entry.place(), if topic == :jam { topic } else { :halt }) is none",
      "prove site/src/news.stet"),

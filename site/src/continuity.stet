@@ -1,4 +1,5 @@
 // What it means for a log to be one whole day, with nothing skipped and nothing made up.
+import ./choices { Decision }
 import ./consequences { is_done }
 import ./cues { cue_for }
 import ./day { Day }
@@ -9,7 +10,7 @@ import ./mountain { Place }
 import ./options { is_within_reach, on_offer, options_for }
 import ./porters { Porter }
 import ./possibilities { is_possible }
-import ./records { Records, record_of }
+import ./records { record_of }
 import ./scene { Scene }
 import ./turns { Prompt }
 
@@ -64,13 +65,12 @@ pub spec fn ends_properly(day: Day, player: Porter?) -> Bool {
     if Int(porter) < day.records.size { stage is :home | :camped(_) } else { stage == :untold }
   }
 
-  prompt.porter == player and has_to_ask(day.scene, day.records, prompt)
+  prompt.porter == player and has_to_ask(day.scene, record_of(day.records, prompt.porter), prompt)
 }
 
 // The question is the one that's due, with its real options, and the record doesn't answer it.
-pub spec fn has_to_ask(scene: Scene, records: Records, prompt: Prompt) -> Bool {
+pub spec fn has_to_ask(scene: Scene, record: [Decision], prompt: Prompt) -> Bool {
   opaque
-  record = record_of(records, prompt.porter)
   scene.is_turn_of(prompt.porter)
     and prompt.place == scene.walker(prompt.porter).place
     and cue_for(scene, prompt.porter) == :ask(prompt.topic)

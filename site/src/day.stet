@@ -10,9 +10,10 @@ import ./cues { next_porter }
 import ./effects { perform }
 import ./log { Deed, Entry }
 import ./meetings
+import ./memory { Memory }
 import ./porters { Porter }
 import ./progress { deeds_left, each_deed_counts }
-import ./records { Records }
+import ./records { Records, record_of }
 import ./scene { Scene, dawn }
 import ./turns { Prompt, is_faithful, turn_for }
 
@@ -95,7 +96,7 @@ pub fn tell(records: Records, player: Porter?) -> Day {
     spec earlier = scene
     scene.now = scene.walker(porter).busy_until
     proof time_passes(log, earlier, scene)
-    match turn_for(scene, porter, records, records, player) {
+    match turn_for(scene, porter, Memory.whole(record_of(records, porter)), player) {
       :does(deed) => enter(edit log, edit scene, porter, deed)
       :asks(prompt) => return Day { records, log, scene, prompt }
     }

@@ -6,6 +6,7 @@ import ./cues { cue_for }
 import ./day { tell }
 import ./effects { perform }
 import ./log { Entry }
+import ./memory { Memory }
 import ./playing { answer, first_choices, patchworks, played, questions_of }
 import ./scene { dawn }
 import ./stories { anselm_at_the_dairy, greedy_berta, greedy_berta_wedged, perfect_day }
@@ -133,7 +134,9 @@ test "a loan's hint names each old choice that goes on to waste it, and cries no
         words = hint(choice, prompt, scene, records)
         var lent = copy scene
         perform(edit lent, prompt.porter, :chose(prompt.topic, choice))
-        later = play_out(lent, records, records).deeds.filter(entry => entry.porter == borrower)
+        memory = Memory.whole(records[Int(borrower)])
+        later =
+          play_out(lent, records, borrower, memory).deeds.filter(entry => entry.porter == borrower)
         for place in Place.all.filter(place => tool.helps(borrower.load, place)) {
           caveat =
             "Would help the {borrower.load.name} {at(place)}, but as {borrower.title} you chose"

@@ -3,20 +3,26 @@ import ./choices { Choice, Decision, Topic, topic_of }
 import ./mountain { Place }
 import ./temperament { conduct, temperament }
 
+// What a porter goes by when nobody chooses for them. Their temperament comes from the whole
+// `record`, but they only repeat what's in `to_repeat`. The two differ for a porter who carries on,
+// by the choices that the player has turned down.
+pub data Memory { record: [Decision], to_repeat: [Decision] }
+
+// The memory of a porter who has had nothing turned down.
+pub fn Memory.whole(record: [Decision]) -> Memory { Memory { record, to_repeat: record } }
+
 // The rule of the game: repeat a recorded choice whenever one is still possible, and otherwise take
-// the option that's closest to past conduct. `standing` is the record without any choices that the
-// player has turned down. Those aren't repeated, but they're still part of the porter's past.
+// the option that's closest to past conduct.
 pub spec fn is_in_character(
-  record: [Decision],
-  standing: [Decision],
+  memory: Memory,
   place: Place,
   options: [Choice],
   choice: Choice,
 ) -> Bool {
-  if can_repeat(standing, place, options) {
-    is_earliest_possible(standing, place, options, choice)
+  if can_repeat(memory.to_repeat, place, options) {
+    is_earliest_possible(memory.to_repeat, place, options, choice)
   } else {
-    is_first_closest(record, options, choice)
+    is_first_closest(memory.record, options, choice)
   }
 }
 
@@ -59,36 +65,30 @@ pub fn recorded_answer(record: [Decision], place: Place, topic: Topic) -> Choice
 }
 
 // Of two options that are equally close, this takes the first.
-pub fn decide(record: [Decision], standing: [Decision], place: Place, options: [Choice]) -> Choice {
+pub fn decide(memory: Memory, place: Place, options: [Choice]) -> Choice {
   require options.size > 0
-  claim is_in_character(record, standing, place, options, result)
+  claim is_in_character(memory, place, options, result)
 
   // Whatever the record holds, nobody does what can't be done.
   claim options.has(result)
 
-  if recall(standing, place, options) is some(recorded) { return recorded }
+  if recall(memory.to_repeat, place, options) is some(recorded) { return recorded }
 
-  past = temperament(record)
+  past = temperament(memory.record)
   options.min_by(option => past.distance_to(option)) else never
 }
 
 // Whatever the sums come to, the player should recognize the porter. One who was only ever kind
 // never does a selfish thing when there's a kind one to do.
-pub proof fn stays_kind(
-  record: [Decision],
-  standing: [Decision],
-  place: Place,
-  options: [Choice],
-  choice: Choice,
-) {
-  require is_in_character(record, standing, place, options, choice)
-  require every decision in standing { record.has(decision) }
-  require any decision in record { conduct(decision.choice).kindness > 0 }
-  require every decision in record { conduct(decision.choice).kindness >= 0 }
+pub proof fn stays_kind(memory: Memory, place: Place, options: [Choice], choice: Choice) {
+  require is_in_character(memory, place, options, choice)
+  require every decision in memory.to_repeat { memory.record.has(decision) }
+  require any decision in memory.record { conduct(decision.choice).kindness > 0 }
+  require every decision in memory.record { conduct(decision.choice).kindness >= 0 }
   require any option in options { conduct(option).kindness > 0 }
   claim conduct(choice).kindness >= 0
 
-  is_kind_on_average(record)
+  is_kind_on_average(memory.record)
 }
 
 proof fn is_kind_on_average(record: [Decision]) {
@@ -102,17 +102,11 @@ proof fn is_kind_on_average(record: [Decision]) {
 }
 
 // One who was only ever careful never dents their load when there's a careful way.
-pub proof fn stays_careful(
-  record: [Decision],
-  standing: [Decision],
-  place: Place,
-  options: [Choice],
-  choice: Choice,
-) {
-  require is_in_character(record, standing, place, options, choice)
-  require every decision in standing { record.has(decision) }
-  require any decision in record { conduct(decision.choice).daring < 0 }
-  require every decision in record { conduct(decision.choice).daring <= 0 }
+pub proof fn stays_careful(memory: Memory, place: Place, options: [Choice], choice: Choice) {
+  require is_in_character(memory, place, options, choice)
+  require every decision in memory.to_repeat { memory.record.has(decision) }
+  require any decision in memory.record { conduct(decision.choice).daring < 0 }
+  require every decision in memory.record { conduct(decision.choice).daring <= 0 }
   require options.has(:cross(:creep)) or options.has(:wait_for_help)
   claim choice is not (:cross(:rush) | :force)
 }

@@ -9,7 +9,7 @@ fn habits(choices: [Choice]) -> List<Decision> {
 
 // Nothing in the record has been turned down.
 fn decide_by(record: [Decision], place: Place, options: [Choice]) -> Choice {
-  decide(record, record, place, options)
+  decide(Memory.whole(record), place, options)
 }
 
 test "a trait is the average of just the choices that showed it" {
@@ -67,6 +67,8 @@ test "a choice that's turned down isn't repeated, but counts toward temperament 
   crept = Decision { place: :footbridge, choice: :cross(:creep) }
   rushed = Decision { place: :footbridge, choice: :cross(:rush) }
   bold = habits([:force, :force])
-  expect decide(bold + [crept], bold, :footbridge, without_rope) == :cross(:rush)
-  expect decide([rushed], [], :footbridge, without_rope) == :cross(:rush)
+  expect decide(Memory { record: bold + [crept], to_repeat: bold }, :footbridge, without_rope)
+    == :cross(:rush)
+  expect decide(Memory { record: [rushed], to_repeat: [] }, :footbridge, without_rope)
+    == :cross(:rush)
 }

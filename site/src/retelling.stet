@@ -9,7 +9,7 @@ import ./courses {
 import ./cues { cue_for, next_porter }
 import ./day { Day, tell }
 import ./log { Entry }
-import ./memory { can_repeat, is_in_character }
+import ./memory { Memory, can_repeat }
 import ./mountain { Place }
 import ./options { on_offer }
 import ./porters { Porter }
@@ -18,7 +18,7 @@ import ./records { Records, record_of }
 import ./repeats { is_not_possible_again }
 import ./scene { Scene }
 import ./story { Story, first_choice_at }
-import ./turning_down { nothing_is_turned_down, still_standing }
+import ./turning_down { nothing_is_turned_down, left_to_repeat }
 import ./turns { is_faithful, keeps_to }
 
 // Going back and carrying on at once gives the same day again. Nothing calls this, since its claim
@@ -101,36 +101,33 @@ pub proof fn goes_back(today: Day, told: Records, records: Records, player: Port
   }
 }
 
-// `day` keeps all that was seen, and goes on until night with the player keeping to what still
-// stands of the old climb.
+// `day` keeps all that was seen, and goes on until night with the player keeping to what
+// hasn't been turned down of the old climb.
 pub spec fn is_carried_on(seen: Day, day: Day, player: Porter, old_climb: [Decision]) -> Bool {
   (past, course) = (course_of(seen.log), course_of(day.log))
-  standing = still_standing(old_climb, seen.log, player)
-  day.prompt is none and past.is_prefix_of(course) and every entry in course[past.size..] {
-    entry.porter != player or keeps_to(entry, old_climb, standing)
-  }
+  memory = Memory { record: old_climb, to_repeat: left_to_repeat(old_climb, seen.log, player) }
+  day.prompt is none
+    and past.is_prefix_of(course)
+    and every entry in course[past.size..] { entry.porter != player or keeps_to(entry, memory) }
 }
 
 pub proof fn carries_on(
   seen: Day,
   begun: Records,
   rest: Remainder,
-  as_before: Records,
-  standing: Records,
+  memory: Memory,
   records: Records,
   player: Porter,
 ) {
   require seen == tell(begun, player)
     and seen.scene.is_sound()
-    and rest == play_out(seen.scene, as_before, standing)
-  require differ_only_in(begun, as_before, player) and differ_only_in(begun, records, player)
-  require differ_only_in(begun, standing, player)
-  require record_of(standing, player)
-    == still_standing(record_of(as_before, player), seen.log, player)
+    and rest == play_out(seen.scene, begun, player, memory)
+  require differ_only_in(begun, records, player)
+  require memory.to_repeat == left_to_repeat(memory.record, seen.log, player)
   require record_of(records, player)
     == decisions_in(seen.log, player) + decisions_in(rest.deeds, player)
   claim if tell(records, player) returns day {
-    is_carried_on(seen, day, player, record_of(as_before, player))
+    is_carried_on(seen, day, player, memory.record)
       and record_of(records, player) == decisions_in(day.log, player)
   }
 
@@ -209,7 +206,7 @@ pub spec fn is_a_telling(day: Day, records: Records, player: Porter?) -> Bool {
     and if day.prompt is some(prompt) {
       prompt.porter == player
         and next_porter(day.scene) == player
-        and has_to_ask(day.scene, records, prompt)
+        and has_to_ask(day.scene, record_of(records, prompt.porter), prompt)
     } else {
       day.scene.is_night()
     }

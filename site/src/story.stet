@@ -5,11 +5,12 @@ import ./choices { Choice, Decision }
 import ./courses { course_of, decisions_in }
 import ./day { Day, tell }
 import ./log { Entry, choices_made }
+import ./memory { Memory }
 import ./mountain { Place }
 import ./porters { Porter, porter_count }
 import ./records { Records, record_of }
 import ./retelling { carries_on, goes_back, is_carried_on }
-import ./turning_down { still_standing }
+import ./turning_down { left_to_repeat }
 
 // `before` has the records as they stood when the player began this climb.
 pub type Story {
@@ -164,13 +165,11 @@ pub fn Story.carry_on(edit self) {
   so_far = @day()
   if not @is_reliving() or so_far.prompt is none { return }
 
-  var as_before = copy @records
-  as_before[Int(player)] = @before[Int(player)]
-  var standing = copy @records
-  standing[Int(player)] = still_standing(@before[Int(player)], so_far.log, player)
-  rest = play_out(so_far.scene, as_before, standing)
+  old_climb = @before[Int(player)]
+  memory = Memory { record: old_climb, to_repeat: left_to_repeat(old_climb, so_far.log, player) }
+  rest = play_out(so_far.scene, @records, player, memory)
   @records[Int(player)] = choices_made(so_far.log, player) + choices_made(rest.deeds, player)
-  proof carries_on(so_far, old @records, rest, as_before, standing, @records, player)
+  proof carries_on(so_far, old @records, rest, memory, @records, player)
 }
 
 pub fn Story.keep_old_climb(edit self) {

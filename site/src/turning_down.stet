@@ -4,7 +4,7 @@ import ./choices { Choice, Decision, topic_of }
 import ./courses { is_in_turn }
 import ./cues { cue_for }
 import ./log { Entry }
-import ./memory { recall }
+import ./memory { Memory, recall }
 import ./options { on_offer }
 import ./porters { Porter }
 import ./possibilities { has_late_chance, is_an_answer }
@@ -13,36 +13,36 @@ import ./temperament { temperament }
 import ./turns { keeps_to }
 
 // What's left of the old climb's record to repeat, after the player's answers in this log.
-pub fn still_standing(old_climb: [Decision], log: [Entry], player: Porter) -> List<Decision> {
+pub fn left_to_repeat(old_climb: [Decision], log: [Entry], player: Porter) -> List<Decision> {
   proved require every entry in log { entry.deed is :met(_) or is_in_turn(entry) }
   claim result == not_turned_down(old_climb, log, player)
 
-  var standing = old_climb.list()
+  var to_repeat = old_climb.list()
   for entry in log {
     if entry.decision_of(player) is some(made) {
-      standing = after_answering(standing, entry.scene, player, made.choice)
+      to_repeat = after_answering(to_repeat, entry.scene, player, made.choice)
     }
   }
 
-  standing
+  to_repeat
 }
 
 // A question's old answer is the recorded choice that carrying on would have repeated. Any other
 // answer turns that one down, and no other.
 pub fn after_answering(
-  standing: [Decision],
+  to_repeat: [Decision],
   scene: Scene,
   player: Porter,
   answer: Choice,
 ) -> List<Decision> {
   proved require cue_for(scene, player) is :ask(_)
   claim result
-    == standing.filter(recorded => not turns_down(answer, recorded, standing, scene, player))
+    == to_repeat.filter(recorded => not turns_down(answer, recorded, to_repeat, scene, player))
 
   :ask(topic) = cue_for(scene, player) else never
   place = scene.walker(player).place
-  old_answer = recall(standing, place, on_offer(scene, player, topic, standing))
-  standing.filter(recorded => {
+  old_answer = recall(to_repeat, place, on_offer(scene, player, topic, to_repeat))
+  to_repeat.filter(recorded => {
     recorded.place != place or recorded.choice != old_answer or recorded.choice == answer
   })
 }
@@ -50,20 +50,20 @@ pub fn after_answering(
 // Each answer is set against what the earlier ones have left of the record.
 pub spec fn not_turned_down(old_climb: [Decision], log: [Entry], player: Porter) -> [Decision] {
   last = log.last() else return old_climb
-  standing = not_turned_down(old_climb, log[..log.size - 1], player)
-  made = last.decision_of(player) else return standing
-  standing.filter(recorded => not turns_down(made.choice, recorded, standing, last.scene, player))
+  to_repeat = not_turned_down(old_climb, log[..log.size - 1], player)
+  made = last.decision_of(player) else return to_repeat
+  to_repeat.filter(recorded => not turns_down(made.choice, recorded, to_repeat, last.scene, player))
 }
 
 spec fn turns_down(
   answer: Choice,
   recorded: Decision,
-  standing: [Decision],
+  to_repeat: [Decision],
   scene: Scene,
   player: Porter,
 ) -> Bool {
   recorded.choice != answer
-    and standing.first_where(each => is_on_offer(each, scene, player)) == recorded
+    and to_repeat.first_where(each => is_on_offer(each, scene, player)) == recorded
 }
 
 spec fn is_on_offer(recorded: Decision, scene: Scene, player: Porter) -> Bool {
@@ -101,10 +101,10 @@ pub proof fn stays_turned_down(
 
 // If a porter who carries on makes such a choice after all, it was improvised: the question offered
 // it, and nothing else that it offered was closer to their temperament.
-pub proof fn only_comes_back_improvised(entry: Entry, old_climb: [Decision], standing: [Decision]) {
-  require keeps_to(entry, old_climb, standing)
-  claim if entry.decision_of(entry.porter) is some(made) and not standing.has(made) {
-    past = temperament(old_climb)
+pub proof fn only_comes_back_improvised(entry: Entry, memory: Memory) {
+  require keeps_to(entry, memory)
+  claim if entry.decision_of(entry.porter) is some(made) and not memory.to_repeat.has(made) {
+    past = temperament(memory.record)
     cue_for(entry.scene, entry.porter) == :ask(topic_of(made.choice)) and every other: Choice {
       if topic_of(other) == topic_of(made.choice)
           and is_an_answer(entry.scene, entry.porter, other) {
@@ -117,7 +117,7 @@ pub proof fn only_comes_back_improvised(entry: Entry, old_climb: [Decision], sta
 // A player who only answers as carrying on would have turns nothing down.
 pub proof fn nothing_is_turned_down(old_climb: [Decision], log: [Entry], player: Porter) {
   require every entry in log {
-    entry.porter != player or keeps_to(entry, old_climb, old_climb)
+    entry.porter != player or keeps_to(entry, Memory.whole(old_climb))
   }
 
   decreases log.size

@@ -4,7 +4,7 @@ import ./continuity { has_to_ask, is_due }
 import ./courses { is_in_turn }
 import ./cues { cue_for, next_porter }
 import ./log { Deed, Entry }
-import ./memory { can_repeat, decide, is_in_character, recall }
+import ./memory { Memory, can_repeat, decide, is_in_character, recall }
 import ./mountain { Place }
 import ./options { on_offer }
 import ./porters { Porter }
@@ -16,26 +16,22 @@ pub data Prompt { porter: Porter, place: Place, topic: Topic, options: List<Choi
 
 pub type Turn = does(Deed) | asks(Prompt)
 
-pub fn turn_for(
-  scene: Scene,
-  porter: Porter,
-  records: Records,
-  standing: Records,
-  player: Porter?,
-) -> Turn {
+pub fn turn_for(scene: Scene, porter: Porter, memory: Memory, player: Porter?) -> Turn {
   proved require scene.is_turn_of(porter) and scene.are_tools_in_hand() and scene.is_hut_the_end()
   proved require next_porter(scene) == porter
   claim if result is :does(deed) { is_in_turn(Entry { scene, porter, deed }) }
   claim if result is :does(deed) {
     entry = Entry { scene, porter, deed }
-    deed is not :met(_)
-      and is_due(entry)
-      and keeps_to(entry, record_of(records, porter), record_of(standing, porter))
-      and (porter != player or not entry.is_improvised(standing))
+    deed is not :met(_) and is_due(entry) and keeps_to(entry, memory)
+  }
+
+  // Nothing is improvised for the player.
+  claim if porter == player and result is :does(:chose(_, choice)) {
+    memory.to_repeat.has(Decision { place: scene.walker(porter).place, choice })
   }
 
   claim if result is :asks(prompt) {
-    prompt.porter == player and has_to_ask(scene, standing, prompt)
+    prompt.porter == player and has_to_ask(scene, memory.to_repeat, prompt)
   }
 
   match cue_for(scene, porter) {
@@ -44,13 +40,12 @@ pub fn turn_for(
     :camp => :does(:camped)
     :ask(topic) => {
       place = scene.walker(porter).place
-      to_repeat = record_of(standing, porter)
-      options = on_offer(scene, porter, topic, to_repeat)
-      if porter == player and recall(to_repeat, place, options) is none {
+      options = on_offer(scene, porter, topic, memory.to_repeat)
+      if porter == player and recall(memory.to_repeat, place, options) is none {
         return :asks(Prompt { porter, place, topic, options })
       }
 
-      choice = decide(record_of(records, porter), to_repeat, place, options)
+      choice = decide(memory, place, options)
       :does(:chose(topic_of(choice), choice))
     }
   }
@@ -58,20 +53,19 @@ pub fn turn_for(
 
 // Each choice in the log follows the rule, among the options that its scene really offered.
 pub spec fn is_faithful(entry: Entry, records: Records) -> Bool {
-  keeps_to(entry, record_of(records, entry.porter), record_of(records, entry.porter))
+  keeps_to(entry, Memory.whole(record_of(records, entry.porter)))
 }
 
-// The same, where only the recorded choices that are in `standing` are there to be repeated.
-pub spec fn keeps_to(entry: Entry, record: [Decision], standing: [Decision]) -> Bool {
+// The same, for a porter who may have had some choices turned down.
+pub spec fn keeps_to(entry: Entry, memory: Memory) -> Bool {
   opaque
   :chose(_, choice) = entry.deed else return true
   :ask(topic) = cue_for(entry.scene, entry.porter) else return false
-  on_offer(entry.scene, entry.porter, topic, standing) returns _
+  on_offer(entry.scene, entry.porter, topic, memory.to_repeat) returns _
     and is_in_character(
-      record,
-      standing,
+      memory,
       entry.place(),
-      on_offer(entry.scene, entry.porter, topic, standing),
+      on_offer(entry.scene, entry.porter, topic, memory.to_repeat),
       choice,
     )
 }

@@ -1,15 +1,16 @@
 // The warden's search for the change or two that would do a day the most good.
-import ./carrying_on { play_out }
-import ./choices { Choice }
+import ./carrying_on { Remainder, play_out }
+import ./choices { Choice, Decision }
 import ./courses { is_in_turn }
 import ./cues { cue_for }
 import ./day { tell }
 import ./effects { perform }
 import ./log { Entry }
+import ./memory { Memory }
 import ./mountain { Place }
 import ./options { options_for }
 import ./porters { Porter }
-import ./records { Records }
+import ./records { Records, record_of }
 import ./scene { Scene }
 import ./tally { Tally, tally }
 import ./turning_down { after_answering }
@@ -17,26 +18,33 @@ import ./turning_down { after_answering }
 // `position` is how many choices the porter makes before this one.
 pub data Change { key position: Int, place: Place, time: Int, from: Choice, to: Choice }
 
-// Some changes to one climb, the scene just after the last of them, and the records without the
-// choices that they turn down.
+// Some changes to one climb, the scene just after the last of them, and what they leave of that
+// porter's record to repeat.
 pub type Plan {
   pub readonly porter: Porter,
   pub readonly changes: List<Change>,
   scene: Scene,
-  standing: Records,
+  to_repeat: List<Decision>,
 }
   claim @scene.is_sound()
+
+fn Plan.remainder(self, records: Records, keeps_deeds: Bool = true) -> Remainder {
+  memory = Memory { record: record_of(records, @porter), to_repeat: @to_repeat }
+  play_out(@scene, records, @porter, memory, keeps_deeds: keeps_deeds)
+}
 
 pub fn best_plan(records: Records) -> Plan? {
   day = tell(records, none)
   var best = Best { tally: tally(day.scene) }
-  singles = Porter.all.flat_map(porter => with_one_more([], records, choices_of(porter, day.log)))
+  singles = Porter.all.flat_map(
+    porter => with_one_more([], record_of(records, porter), choices_of(porter, day.log))
+  )
   best.weigh(singles, records)
   if best.plan is not none { return best.plan }
 
   for single in singles {
-    later = choices_of(single.porter, play_out(single.scene, records, single.standing).deeds)
-    best.weigh(with_one_more(single.changes, single.standing, later), records)
+    later = choices_of(single.porter, single.remainder(records).deeds)
+    best.weigh(with_one_more(single.changes, single.to_repeat, later), records)
   }
 
   best.plan
@@ -52,14 +60,14 @@ type Best { tally: Tally, plan: Plan? = none }
 // Plans are weighed in the order that settles ties, so one that only does as well is passed over.
 fn Best.weigh(edit self, plans: [Plan], records: Records) {
   for plan in plans {
-    outcome = tally(play_out(plan.scene, records, plan.standing, keeps_deeds: false).night)
+    outcome = tally(plan.remainder(records, keeps_deeds: false).night)
     if outcome.beats(@tally) { self = Best { tally: outcome, plan } }
   }
 }
 
 // Each way to change one of the choices that a porter makes after these changes, the earliest
 // first.
-fn with_one_more(changes: [Change], standing: Records, choices: [Entry]) -> List<Plan> {
+fn with_one_more(changes: [Change], to_repeat: [Decision], choices: [Entry]) -> List<Plan> {
   proved require every entry in choices { entry.deed is :chose(_, _) and is_in_turn(entry) }
 
   first_position = if changes.last() is some(last) { last.position + 1 } else { 0 }
@@ -81,10 +89,8 @@ fn with_one_more(changes: [Change], standing: Records, choices: [Entry]) -> List
         to: option,
       }
 
-      var left = standing
-      left[Int(entry.porter)] =
-        after_answering(standing[Int(entry.porter)], entry.scene, entry.porter, option)
-      plans.push(Plan { porter: entry.porter, changes: changes + [change], scene, standing: left })
+      left = after_answering(to_repeat, entry.scene, entry.porter, option)
+      plans.push(Plan { porter: entry.porter, changes: changes + [change], scene, to_repeat: left })
     }
   }
 
