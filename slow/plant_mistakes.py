@@ -169,7 +169,7 @@ MISTAKES = [
     ("a late gesture is made again and again", "options",
      "and not scene.walker(porter).gestures_made.has((other, gesture))", "", "prove can_still_make"),
     ("there's no late gesture before setting off", "options",
-     "is not (:halt | :crossing | :route)", "is not (:halt | :crossing)", "prove on_offer"),
+     "topic is :halt | :crossing | :route", "topic is :halt | :crossing", "prove on_offer"),
     ("a porter who has had their halt goes on without the lantern", "cues",
      "(walker.stage == :halting and scene.kit", "(scene.kit", "prove cue_for"),
     ("the host dates a meeting by their own arrival", "narration",

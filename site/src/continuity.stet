@@ -9,7 +9,7 @@ import ./memory { can_repeat }
 import ./mountain { Place }
 import ./options { is_within_reach, on_offer, options_for }
 import ./porters { Porter }
-import ./possibilities { is_possible }
+import ./possibilities { gets_on_with_climb, is_possible }
 import ./records { record_of }
 import ./scene { Scene }
 import ./turns { Prompt }
@@ -38,7 +38,7 @@ pub spec fn is_due(entry: Entry) -> Bool {
       :got_through => cue == :get_through
       :camped => cue == :camp
       :chose(topic, _) =>
-        cue == :ask(topic) or (topic is :meeting(_) and cue is :ask(:halt | :crossing | :route))
+        cue == :ask(topic) or (topic is :meeting(_) and cue is :ask(due) and gets_on_with_climb(due))
       :met(_) => entry.scene.walker(entry.porter).arrived_at == entry.scene.now
     }
 }

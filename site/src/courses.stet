@@ -5,7 +5,7 @@ import ./continuity { follows, goes_on, is_due, is_unbroken, scene_before, time_
 import ./cues { cue_for, next_porter }
 import ./log { Entry }
 import ./porters { Porter }
-import ./possibilities { has_late_chance, is_an_answer }
+import ./possibilities { is_an_answer, is_late_gesture }
 import ./records { Records }
 import ./scene { Scene }
 
@@ -33,8 +33,7 @@ pub spec fn is_in_turn(entry: Entry) -> Bool {
     :chose(topic, choice) => topic == topic_of(choice)
       and cue_for(scene, porter) is :ask(due)
       and is_an_answer(scene, porter, choice)
-      and (topic == due
-        or (due is :halt | :crossing | :route and has_late_chance(scene, porter, choice)))
+      and (topic == due or is_late_gesture(scene, porter, due, choice))
     else => true
   }
 }

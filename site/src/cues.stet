@@ -2,7 +2,7 @@
 import ./choices { Topic }
 import ./clock { dusk }
 import ./porters { Porter }
-import ./possibilities { can_be_asked }
+import ./possibilities { can_be_asked, gets_on_with_climb }
 import ./scene { Scene }
 
 pub type Cue = arrive | get_through | camp | ask(Topic)
@@ -58,7 +58,7 @@ pub fn cue_for(scene: Scene, porter: Porter) -> Cue {
   }
 
   // Nobody gets on with their climb while they still have a say with someone.
-  claim if result is :ask(:halt | :crossing | :route) {
+  claim if result is :ask(topic) and gets_on_with_climb(topic) {
     every other: Porter { not can_be_asked(scene, porter, :meeting(other)) }
   }
 

@@ -4,7 +4,7 @@ import ./equipment { tool_for }
 import ./meetings { gestures }
 import ./mountain { Place, Trail, fit, trails_from }
 import ./porters { Porter }
-import ./possibilities { can_cross, can_pause, has_late_chance, is_an_answer, is_possible }
+import ./possibilities { can_cross, can_pause, has_late_chance, is_an_answer, is_late_gesture, is_possible }
 import ./scene { Scene }
 
 pub fn options_for(scene: Scene, porter: Porter, topic: Topic) -> List<Choice> {
@@ -41,19 +41,18 @@ pub fn options_for(scene: Scene, porter: Porter, topic: Topic) -> List<Choice> {
   }
 }
 
-// A gesture can become possible after the porter has had their say. So when they're about to halt,
-// cross or choose a route, those in their record are on offer too.
+// The answers to this question, and any late gestures. Those are gestures in the porter's record
+// that have only become possible since they had their say.
 pub fn on_offer(scene: Scene, porter: Porter, topic: Topic, record: [Decision]) -> List<Choice> {
   claim every choice: Choice {
-    is_late_gesture = topic is :halt | :crossing | :route
-      and record.has(Decision { place: scene.walker(porter).place, choice })
-      and has_late_chance(scene, porter, choice)
+    comes_late = record.has(Decision { place: scene.walker(porter).place, choice })
+      and is_late_gesture(scene, porter, topic, choice)
     result.has(choice)
-      == (is_an_answer(scene, porter, choice) and (topic_of(choice) == topic or is_late_gesture))
+      == (is_an_answer(scene, porter, choice) and (topic_of(choice) == topic or comes_late))
   }
 
   options = options_for(scene, porter, topic)
-  if topic is not (:halt | :crossing | :route) { return options }
+  if not allows_late_gesture(topic) { return options }
 
   place = scene.walker(porter).place
   late = record
@@ -61,6 +60,10 @@ pub fn on_offer(scene: Scene, porter: Porter, topic: Topic, record: [Decision]) 
     .map(decision => decision.choice)
   options + late
 }
+
+// A porter who's about to get on with their climb has a last chance. This is the code's own list,
+// which the claim above checks against `gets_on_with_climb`.
+fn allows_late_gesture(topic: Topic) -> Bool { topic is :halt | :crossing | :route }
 
 fn can_still_make(scene: Scene, porter: Porter, choice: Choice) -> Bool {
   claim result == (has_late_chance(scene, porter, choice) and is_an_answer(scene, porter, choice))

@@ -36,6 +36,15 @@ pub spec fn can_be_asked(scene: Scene, porter: Porter, topic: Topic) -> Bool {
   }
 }
 
+// At these questions a porter gets on with their climb, having had their says.
+pub spec fn gets_on_with_climb(topic: Topic) -> Bool { topic is :halt | :crossing | :route }
+
+// The rule of the late gesture. When a porter is about to get on with their climb, a recorded
+// gesture may come before their answer to the question that's due.
+pub spec fn is_late_gesture(scene: Scene, porter: Porter, due: Topic, choice: Choice) -> Bool {
+  gets_on_with_climb(due) and has_late_chance(scene, porter, choice)
+}
+
 // Even with no say left, a gesture can be made to a porter who's there, unless it has been already.
 pub spec fn has_late_chance(scene: Scene, porter: Porter, choice: Choice) -> Bool {
   :toward(other, gesture) = choice else return false

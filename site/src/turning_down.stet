@@ -7,7 +7,7 @@ import ./log { Entry }
 import ./memory { Memory, recall }
 import ./options { on_offer }
 import ./porters { Porter }
-import ./possibilities { has_late_chance, is_an_answer }
+import ./possibilities { is_an_answer, is_late_gesture }
 import ./scene { Scene }
 import ./temperament { temperament }
 import ./turns { keeps_to }
@@ -70,8 +70,7 @@ spec fn is_on_offer(recorded: Decision, scene: Scene, player: Porter) -> Bool {
   :ask(due) = cue_for(scene, player) else return false
   recorded.place == scene.walker(player).place
     and is_an_answer(scene, player, recorded.choice)
-    and (topic_of(recorded.choice) == due
-      or (due is :halt | :crossing | :route and has_late_chance(scene, player, recorded.choice)))
+    and (topic_of(recorded.choice) == due or is_late_gesture(scene, player, due, recorded.choice))
 }
 
 // No later answer brings back a choice that has been turned down.
