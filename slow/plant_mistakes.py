@@ -22,7 +22,8 @@ MISTAKES = [
     ("one dent still counts as perfect", "voices",
      "walker.dents > 0", "walker.dents > 1", "test hut"),
     ("no second say with someone who's stuck", "scene",
-     "not walker.done_with.has(other)", "not walker.dealt_with.has(other)", "test meetings"),
+     "not walker.stuck_say_spent.has(other)", "not walker.usual_say_spent.has(other)",
+     "test meetings"),
 
     # No claim covers these.
     ("a block holds nobody up", "meetings",

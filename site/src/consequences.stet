@@ -39,18 +39,19 @@ spec fn are_says_counted(was: Scene, doer: Porter, deed: Deed, now: Scene) -> Bo
     (earlier, later) = (was.walker(porter), now.walker(porter))
     match deed {
       :chose(_, :walk(_) | :ferry(_)) if porter == doer =>
-        later.dealt_with.is_empty() and later.done_with.is_empty()
+        later.usual_say_spent.is_empty() and later.stuck_say_spent.is_empty()
       :chose(_, :toward(other, gesture)) if porter == doer => {
-        is_free = gesture is :borrow(_) and was.walker(other).is_stuck()
-        is_last = gesture is :help | :go_around | :climb_over | :abandon | :good_night
+        costs_no_say = gesture is :borrow(_) and was.walker(other).is_stuck()
+        ends_stuck_say = gesture is :help | :go_around | :climb_over | :abandon | :good_night
         every anyone: Porter {
-          later.dealt_with.has(anyone)
-              == (earlier.dealt_with.has(anyone) or (anyone == other and not is_free))
-            and later.done_with.has(anyone)
-              == (earlier.done_with.has(anyone) or (anyone == other and is_last))
+          later.usual_say_spent.has(anyone)
+              == (earlier.usual_say_spent.has(anyone) or (anyone == other and not costs_no_say))
+            and later.stuck_say_spent.has(anyone)
+              == (earlier.stuck_say_spent.has(anyone) or (anyone == other and ends_stuck_say))
         }
       }
-      else => later.dealt_with == earlier.dealt_with and later.done_with == earlier.done_with
+      else => later.usual_say_spent == earlier.usual_say_spent
+        and later.stuck_say_spent == earlier.stuck_say_spent
     }
   }
 }

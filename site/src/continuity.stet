@@ -37,8 +37,8 @@ pub spec fn is_due(entry: Entry) -> Bool {
       :arrived => cue == :arrive
       :got_through => cue == :get_through
       :camped => cue == :camp
-      :chose(topic, _) =>
-        cue == :ask(topic) or (topic is :meeting(_) and cue is :ask(due) and gets_on_with_climb(due))
+      :chose(topic, _) => cue == :ask(topic)
+        or (topic is :meeting(_) and cue is :ask(due) and gets_on_with_climb(due))
       :met(_) => entry.scene.walker(entry.porter).arrived_at == entry.scene.now
     }
 }

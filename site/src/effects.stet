@@ -102,8 +102,8 @@ fn halt(edit scene: Scene, porter: Porter, pause: Pause, minutes: Int) {
 fn set_off(edit scene: Scene, porter: Porter, trail: Trail, minutes: Int) {
   scene.begin(porter, :walking(trail, since: scene.now), minutes)
   scene.walkers[Int(porter)].place = trail.to
-  scene.walkers[Int(porter)].dealt_with = []
-  scene.walkers[Int(porter)].done_with = []
+  scene.walkers[Int(porter)].usual_say_spent = []
+  scene.walkers[Int(porter)].stuck_say_spent = []
   scene.walkers[Int(porter)].gestures_made = []
 }
 

@@ -73,11 +73,12 @@ pub fn make_gesture(edit scene: Scene, porter: Porter, other: Porter, gesture: G
 
   // Having borrowed from someone who's stuck, the porter still has to help or get past them.
   if not (gesture is :borrow(_) and scene.walker(other).is_stuck()) {
-    scene.walkers[Int(porter)].dealt_with.push(other)
+    scene.walkers[Int(porter)].usual_say_spent.push(other)
   }
 
+  // Helping someone or getting past them leaves nothing to say about their being stuck.
   if gesture is :help | :go_around | :climb_over | :abandon | :good_night {
-    scene.walkers[Int(porter)].done_with.push(other)
+    scene.walkers[Int(porter)].stuck_say_spent.push(other)
   }
 
   match gesture {

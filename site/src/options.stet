@@ -4,7 +4,9 @@ import ./equipment { tool_for }
 import ./meetings { gestures }
 import ./mountain { Place, Trail, fit, trails_from }
 import ./porters { Porter }
-import ./possibilities { can_cross, can_pause, has_late_chance, is_an_answer, is_late_gesture, is_possible }
+import ./possibilities {
+  can_cross, can_pause, has_late_chance, is_an_answer, is_late_gesture, is_possible,
+}
 import ./scene { Scene }
 
 pub fn options_for(scene: Scene, porter: Porter, topic: Topic) -> List<Choice> {

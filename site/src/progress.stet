@@ -22,8 +22,8 @@ spec fn left_to(scene: Scene, porter: Porter) -> Int {
   walker = scene.walker(porter)
   200 * (Place.hut.meters - walker.place.meters)
     + 20 * stages_left(walker.stage)
-    + missing_from(walker.dealt_with)
-    + missing_from(walker.done_with)
+    + missing_from(walker.usual_say_spent)
+    + missing_from(walker.stuck_say_spent)
     + gestures_left(walker.gestures_made)
     + if walker.is_stuck() { pieces_held(scene, porter) } else { 0 }
 }
@@ -135,8 +135,8 @@ proof fn gesture_counts(
     prove left_to(now, other) < left_to(was, other)
   } else {
     (earlier, later) = (was.walker(doer), now.walker(doer))
-    fewer_are_missing(earlier.dealt_with, later.dealt_with, other)
-    fewer_are_missing(earlier.done_with, later.done_with, other)
+    fewer_are_missing(earlier.usual_say_spent, later.usual_say_spent, other)
+    fewer_are_missing(earlier.stuck_say_spent, later.stuck_say_spent, other)
     prove left_to(now, doer) < left_to(was, doer)
   }
 }

@@ -51,9 +51,10 @@ spec fn is_spent(scene: Scene, porter: Porter, place: Place, choice: Choice) -> 
     :leave(gear) | :keep(gear) => stages_left(walker.stage) < stages_left(:using(gear))
     :walk(_) | :ferry(_) => false
     :toward(_, :borrow(gear)) => scene.handed_over.has((gear, place))
-    :toward(other, :greet | :lend(_) | :block) => walker.dealt_with.has(other)
-    :toward(other, :go_around | :climb_over | :abandon | :good_night) => walker.done_with.has(other)
-    :toward(other, :help) => walker.dealt_with.has(other) and walker.done_with.has(other)
+    :toward(other, :greet | :lend(_) | :block) => walker.usual_say_spent.has(other)
+    :toward(other, :go_around | :climb_over | :abandon | :good_night) =>
+      walker.stuck_say_spent.has(other)
+    :toward(other, :help) => walker.usual_say_spent.has(other) and walker.stuck_say_spent.has(other)
   }
 }
 

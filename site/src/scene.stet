@@ -20,17 +20,18 @@ pub type Stage =
   | home
 
 // A porter's state. `place` is where they are, or where they're heading, and they act next at
-// `busy_until`. `dealt_with` has those whom they've already had their say with at this place, and
-// `done_with` has those of them whom they helped, or left stuck. `gestures_made` has all that
-// they've done to anyone at this place.
+// `busy_until`.
 pub data Walker {
   stage: Stage,
   place: Place = :station,
   busy_until: Int,
   dents: Int = 0,
   arrived_at: Int = 0,
-  dealt_with: List<Porter> = [],
-  done_with: List<Porter> = [],
+  // At this place, those with whom they've had their usual say, and those with whom they've had the
+  // say that's for someone who's stuck. `Scene.has_say` explains the two.
+  usual_say_spent: List<Porter> = [],
+  stuck_say_spent: List<Porter> = [],
+  // All that they've done to anyone at this place, so that no late gesture is made twice.
   gestures_made: List<(Porter, Gesture)> = [],
   helped_by: List<Porter> = [],
 }
@@ -83,14 +84,15 @@ pub fn Scene.company(self, porter: Porter) -> List<Porter> {
   Porter.all.filter(other => other != porter and @is_at(other, @walker(porter).place))
 }
 
-// A porter has one say with each porter at a place, and another for as long as that one is stuck.
-// The two offer different things, or the first one's recorded choice would answer the second too.
+// A say is a turn to make a gesture. A porter has their usual say with each porter at a place, and
+// a stuck say for as long as that one is stuck. The two offer different things, or the first one's
+// recorded choice would answer the second too.
 pub fn Scene.has_say(self, porter: Porter, other: Porter) -> Bool {
   walker = @walker(porter)
   if @walker(other).is_stuck() {
-    not walker.done_with.has(other)
+    not walker.stuck_say_spent.has(other)
   } else {
-    not walker.dealt_with.has(other)
+    not walker.usual_say_spent.has(other)
   }
 }
 
