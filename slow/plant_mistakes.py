@@ -137,8 +137,8 @@ MISTAKES = [
      "record_of(records, other)", "record_of(records, prompt.porter)", "test hints"),
     ("a loan's hint counts a fork that's behind the borrower", "hints",
      "walker.place == obstacle", "walker.place == :hut", "test hints"),
-    ("the crowd's measures fall behind the style sheet", "staging",
-     "const aside_width = 71.0", "const aside_width = 51.0", "test map"),
+    ("the crowd's measures fall behind the style sheet", "measures",
+     "aside_step * phone_scale", "aside_step * 1.15", "test map"),
 
     # The proofs have to catch these with no help from a test.
     ("the latest choice is repeated first", "memory",

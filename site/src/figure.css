@@ -1,5 +1,6 @@
+/* measures.stet sets how far aside a porter stands. The scale has to stay within its phone_scale. */
 .aside {
-  transform: scale(var(--figure-scale, 1.15)) translateX(calc(var(--aside) * 44px));
+  transform: scale(var(--figure-scale, 1.15)) translateX(var(--aside));
   transition: transform 0.35s;
 }
 

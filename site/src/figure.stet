@@ -1,6 +1,9 @@
 // A porter on the map, with their load held overhead.
 import ./faces { Face }
 import ./furniture { Furniture }
+import ./measures {
+  aside_step, bubble_height, bubble_tail, glow_radius, low_load_top, tall_load_top,
+}
 import ./porters { Porter }
 import ./scene { Stage, Walker }
 import ./staging { Position }
@@ -28,8 +31,8 @@ pub view Figure(position: Position, walker: Walker, is_player: Bool, lamplight: 
     data-porter={@porter.name}
     transform="translate({position.point.x.to_fixed(1)} {position.point.y.to_fixed(1)})"
   >
-    <g class="aside" style.--aside={position.aside}>
-      <circle cy="-28" r="40" fill="#ffd772" opacity={lamplight * 0.4}/>
+    <g class="aside" style.--aside="{F64(position.aside) * aside_step}px">
+      <circle cy="-28" r={glow_radius} fill="#ffd772" opacity={lamplight * 0.4}/>
       <ellipse class="shadow" class.player={is_player} rx="15" ry="4.5"/>
       <g class="load"><Furniture load={@porter.load} dents={walker.dents}/></g>
       <Body porter={@porter}/>
@@ -53,13 +56,13 @@ view Body(porter: Porter) {
 }
 
 view Bubble(words: Str, porter: Porter) {
-  live half_width = words.size * 3 + 3
+  live half_text_width = words.size * 3 + 3
+  live load_top = if porter.load is :sofa | :bathtub { low_load_top } else { tall_load_top }
+  live radius = bubble_height / 2.0
+  live arc = "a{@radius} {@radius} 0 0 1 0"
 
-  <g
-    class="bubble"
-    transform="translate(0 {if porter.load is :sofa | :bathtub { -66 } else { -80 }})"
-  >
-    <path d="M0 0l-4-4H{-@half_width}a7 7 0 0 1 0-14H{@half_width}a7 7 0 0 1 0 14H4z"/>
+  <g class="bubble" transform="translate(0 {-@load_top})">
+    <path d="M0 0l-4-{bubble_tail}H{-@half_text_width}{@arc}-{bubble_height}H{@half_text_width}{@arc} {bubble_height}H4z"/>
     <text y="-7.5" fill={porter.color}>{words}</text>
   </g>
 }

@@ -1,7 +1,8 @@
-// Where things are in the picture, which is 1000 wide and 800 high.
+// Where things are in the picture.
 import ./mountain { Place, Trail }
 
 pub const picture_width = 1000.0
+pub const picture_height = 800.0
 
 pub data Point { x: F64, y: F64 }
 

@@ -12,8 +12,9 @@ text { text-anchor: middle; }
 .awkward rect { fill: #a35c0c; }
 .hopeless rect { fill: #a3261f; }
 
-/* On a phone the whole mountain is small, so the signs and the porters are drawn larger. */
+/* On a phone the whole mountain is small, so the signs and the porters are drawn larger. The scale
+   comes from measures.stet, which works out from it how much room a crowd needs. */
 @media (max-width: 36rem) {
-  .map { --figure-scale: 1.6; }
-  .signpost { scale: 1.6; }
+  .map { --figure-scale: var(--phone-scale); }
+  .signpost { scale: var(--phone-scale); }
 }

@@ -1,15 +1,16 @@
 // The picture of the mountain at one moment.
 import ./figure { Figure }
 import ./furniture { GearToken }
-import ./geography { Point, course, picture_width, points_text, spot }
 import ./equipment { Gear }
+import ./geography { Point, course, picture_height, picture_width, points_text, spot }
 import ./landmarks { Landmarks, Lights }
+import ./measures { figure_height, phone_scale }
 import ./mountain { Place, Trail, fit }
 import ./porters { Porter }
 import ./scene { Scene }
 import ./scenery { Scenery }
 import ./sky { Nightfall, Sky, darkness }
-import ./staging { Position, ferry_position, figure_height, positions }
+import ./staging { Position, ferry_position, positions }
 
 pub view MountainMap(scene: Scene, time: F64, player: Porter?, close_up: Place? = none) {
   live placed = positions(scene, time, player: player)
@@ -17,6 +18,7 @@ pub view MountainMap(scene: Scene, time: F64, player: Porter?, close_up: Place? 
   <svg
     class="map"
     viewBox={frame(close_up, scene, @placed)}
+    style.--phone-scale={phone_scale}
     role="img"
     aria-label="The mountain, with its trails and porters"
   >
@@ -50,16 +52,21 @@ pub view MountainMap(scene: Scene, time: F64, player: Porter?, close_up: Place? 
   </svg>
 }
 
+// A close-up shows at least this much on either side of its place, and this much below it, where
+// the sign is.
+const close_up_reach = 180.0
+const close_up_foreground = 70.0
+
 // A close-up is centered on its place, and widens to take in everyone who's there.
 fn frame(close_up: Place?, scene: Scene, placed: [Position]) -> Text {
-  place = close_up else return "0 0 {picture_width} 800"
-  var left = spot(place).x - 180.0, right = spot(place).x + 180.0
+  place = close_up else return "0 0 {picture_width} {picture_height}"
+  var left = spot(place).x - close_up_reach, right = spot(place).x + close_up_reach
   for position in placed.filter(each => scene.is_at(each.porter, place)) {
     left = min(left, position.left())
     right = max(right, position.right())
   }
 
-  "{left} {spot(place).y - figure_height} {right - left} {figure_height + 70.0}"
+  "{left} {spot(place).y - figure_height} {right - left} {figure_height + close_up_foreground}"
 }
 
 view Ferry(point: Point) {

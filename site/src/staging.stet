@@ -1,6 +1,7 @@
 // Where everyone stands at any moment, including those between one entry of the log and the next.
 import ./day { Day }
 import ./geography { Point, along, far_pier, near_pier, picture_width, spot }
+import ./measures { figure_reach, figure_spacing }
 import ./mountain { Trail }
 import ./porters { Porter }
 import ./scene { Scene, Walker }
@@ -12,14 +13,9 @@ pub data Position { key porter: Porter, point: Point, aside: Int }
 const asides = [0, -1, 1, 2, 3, -2, -3, -4]
 const elbow_room = 36.0
 
-// A figure's measures on a phone, where the style sheets draw it largest.
-const aside_width = 71.0
-const half_width = 64.0
-pub const figure_height = 160.0
+pub fn Position.left(self) -> F64 { @point.x + F64(@aside) * figure_spacing - figure_reach }
 
-pub fn Position.left(self) -> F64 { @point.x + F64(@aside) * aside_width - half_width }
-
-pub fn Position.right(self) -> F64 { @left() + 2.0 * half_width }
+pub fn Position.right(self) -> F64 { @left() + 2.0 * figure_reach }
 
 // There's always room on the trail itself, but nobody steps aside out of the picture.
 fn Position.has_room(self) -> Bool {
