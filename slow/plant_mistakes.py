@@ -125,8 +125,8 @@ MISTAKES = [
     ("the slow clock gets into the evening's summary", "narration",
      "time_text(walker.arrived_at)", "time_text(walker.arrived_at - 15 * walker.dents)",
      "test slow_clock"),
-    ("tearing out erases whichever story is saved", "start_over",
-     "game.start_over(meant)", "game.start_over(game.current)", "test game"),
+    ("tearing out erases whichever story is saved", "erasing",
+     "if is_accepted { meant }", "if is_accepted { game.current }", "test game"),
     ("beginning replaces an unreadable save unannounced", "game",
      " or @is_save_unreadable != was_unreadable", " or (was_unreadable and not @is_save_unreadable)",
      "test game"),

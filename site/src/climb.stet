@@ -1,14 +1,13 @@
 // The panel in which the player lives a climb.
 import icons { Icon }
-import widgets/dialog
 import ./choices { Choice }
+import ./erasing { KeepOldClimb, StartOver }
 import ./evening { Evening, Hindsight }
 import ./game
 import ./hints { hint }
 import ./news { reports, surprises }
 import ./notebook { Notebook }
 import ./porters { Porter, porter_count }
-import ./start_over { StartOver }
 import ./temperament { conduct }
 import ./turns { Prompt }
 import ./voices { introduction }
@@ -37,28 +36,10 @@ pub view Climb(player: Porter) {
       }
     </section>
     if game.day.prompt is not none { <Hindsight player={player}/> }
-    if game.current.is_reliving() {
-      <button class="aside-button" on.click={keep_old_climb()}>"Keep the old climb instead"</button>
-    }
+    if game.current.is_reliving() { <KeepOldClimb/> }
     <Notebook reports={reports(game.shown_log, game.current.records, player)}/>
     <StartOver/>
   </div>
-}
-
-action keep_old_climb() {
-  skip if running
-
-  // Another tab may change the story while the question is open.
-  meant = game.current
-  if not meant.can_undo()
-      or await dialog.confirm(
-        "Give up this climb?",
-        detail: "The choices that you've made in it will be forgotten.",
-        accept: "Give it up",
-        is_destructive: true,
-      ) {
-    game.keep_old_climb(meant)
-  }
 }
 
 view Controls() {

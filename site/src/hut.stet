@@ -1,10 +1,10 @@
 // The last screen, inside the hut.
+import ./erasing { StartOver }
 import ./game
 import ./guest_book { GuestBook }
 import ./parlor { Parlor }
 import ./porters { porter_count }
 import ./replay { Replay }
-import ./start_over { StartOver }
 import ./tally { tally }
 import ./voices { verdict }
 import ./warden_panel { WardenPanel }
