@@ -89,12 +89,17 @@ pub fn start_over(meant: Story) {
 fn change_story(take meant: Story, change: pure fn(edit Story)) -> Bool {
   was_unreadable = @is_save_unreadable
   @saved.read_again()
+
+  // This has to come before any write. The comparison below is too late for a save that can't be
+  // read, since by then it has been replaced.
   if @current != meant or @is_save_unreadable != was_unreadable { return false }
 
   // The player is beginning, from a first screen which said that this would replace the save.
   if @is_save_unreadable { @saved.set(Story()) }
 
   @saved.change(newest => {
+    // Storage has no lock, so another tab may have saved since the comparison above. `change` then
+    // runs this on that tab's story.
     if newest != meant { return false }
 
     change(edit newest)
