@@ -11,14 +11,6 @@ pub const help_minutes = 20
 pub const block_minutes = 40
 
 pub fn gestures(scene: Scene, porter: Porter, other: Porter) -> List<Gesture> {
-  claim every gesture in result {
-    if gesture is :lend(gear) { scene.kit.holds(porter, gear) }
-  }
-
-  claim every gesture in result {
-    if gesture is :borrow(gear) { scene.kit.holds(other, gear) }
-  }
-
   claim every gesture: Gesture {
     result.has(gesture) == can_make(scene, porter, other, gesture)
   }

@@ -92,10 +92,6 @@ pub spec fn is_within_reach(scene: Scene, porter: Porter, choice: Choice) -> Boo
 }
 
 fn pauses(scene: Scene, place: Place) -> List<Pause> {
-  claim every pause in result {
-    if pause is :pack(gear) | :pocket(gear) { scene.kit.lies_at(place, gear) }
-  }
-
   claim every pause: Pause { result.has(pause) == can_pause(scene, place, pause) }
 
   var found = List<Pause>()
