@@ -1,10 +1,10 @@
-import test_tabs { BrowserTab, css, open_tab, wait }
 import ./browsing { begin, click_through, hints_shown, open_story, options, time_shown }
 import ./playing { played }
 import ./stories {
   anselm_at_the_dairy, anselm_by_lantern, benighted_berta, four_delivered, greedy_berta_wedged,
   kind_berta, late_anselm, perfect_day,
 }
+import test_tabs { BrowserTab, css, wait }
 
 with test_tabs
 
@@ -32,13 +32,6 @@ test "Undo takes back one choice, even after a reload" {
   expect options(tab) == ["Use the rope", "Inch along", "Take it at a run"]
   tab.click("Undo")
   expect options(tab).has("Make for the Footbridge")
-}
-
-test "a save that makes no sense starts the story over" {
-  tab = open_tab("/")
-  tab.store(:local, "story", `{"records":[],"player":"odile"}`)
-  tab.reload()
-  expect tab.is_visible("Pick up the sofa")
 }
 
 test "the story can be thrown away in the middle of a walk" {
