@@ -12,7 +12,7 @@ from pathlib import Path
 
 # Each has a title, a module, the right code, the wrong code, and the check that has to fail.
 MISTAKES = [
-    # These got past the first tests.
+    # A test has to catch each of these.
     ("a fork misjudges the load", "hints",
      "if fit(load, place) == :awkward {", "if fit(load, place) == :hopeless {", "test climb"),
     ("the goat can be caught twice", "options",
@@ -24,8 +24,6 @@ MISTAKES = [
     ("no second say with someone who's stuck", "scene",
      "not walker.stuck_say_spent.has(other)", "not walker.usual_say_spent.has(other)",
      "test meetings"),
-
-    # No claim covers these.
     ("a block holds nobody up", "meetings",
      "scene.delay(other, block_minutes)", "scene.delay(other, 0)", "test meetings"),
     ("help slows a porter who's nearly free", "meetings",
