@@ -83,7 +83,8 @@ MISTAKES = [
      "log.find_where(", "log.find_last_where(", "test story"),
     ("the warden gives a tie to the latest change", "warden_search",
      "if outcome.beats(@tally) {",
-     "if outcome.beats(@tally) or (outcome == @tally and @plan is not none) {", "test warden_advice"),
+     "if outcome.beats(@tally) or (outcome == @tally and @plan is not none) {",
+     "test warden_advice"),
     ("the warden tries two changes when one would help", "warden_search",
      "if best.plan is not none { return best.plan }", "", "test warden_advice"),
     ("the warden's second change is made too soon", "warden_search",

@@ -116,7 +116,7 @@ pub proof fn only_comes_back_improvised(entry: Entry, memory: Memory) {
 // A player who only answers as carrying on would have turns nothing down.
 pub proof fn nothing_is_turned_down(old_climb: [Decision], log: [Entry], player: Porter) {
   require every entry in log {
-    entry.porter != player or keeps_to(entry, Memory.whole(old_climb))
+    entry.porter != player or keeps_to(entry, Memory { record: old_climb, to_repeat: old_climb })
   }
 
   decreases log.size

@@ -53,7 +53,8 @@ pub fn turn_for(scene: Scene, porter: Porter, memory: Memory, player: Porter?) -
 
 // Each choice in the log follows the rule, among the options that its scene really offered.
 pub spec fn is_faithful(entry: Entry, records: Records) -> Bool {
-  keeps_to(entry, Memory.whole(record_of(records, entry.porter)))
+  record = record_of(records, entry.porter)
+  keeps_to(entry, Memory { record, to_repeat: record })
 }
 
 // The same, for a porter who may have had some choices turned down.
