@@ -1,10 +1,11 @@
 import test_tabs { css }
-import ./browsing { begin, click_through, open_story }
+import ./browsing { begin, click_through, open_story, time_shown }
 import ./playing { played }
 import ./stories { after_kind_berta, kind_berta }
 
 with test_tabs
 
+// This is the example in README.md.
 test "a rescue on the second climb changes how the first one ended" {
   tab = begin()
   click_through(tab, kind_berta)
@@ -17,6 +18,7 @@ test "a rescue on the second climb changes how the first one ended" {
 
   // Berta hangs the bell from 12:50, and then creeps over the Glacier from 15:30 to 16:30.
   click_through(tab, after_kind_berta)
+  expect time_shown(tab) == "11:20"
   click_through(
     tab,
     "Help Berta through, Go straight through, Chapel, Greet Berta, Press on, Ridge, Use the rope, Keep the rope, Hut",
