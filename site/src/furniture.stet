@@ -1,5 +1,5 @@
 // Drawings of the loads and the equipment. A load stands on the origin, and equipment is centered
-// on it.
+// on it. A load has to fit the room that measures.stet gives a figure.
 import ./equipment { Gear }
 import ./porters { Load }
 
