@@ -3,7 +3,7 @@
 import ./accounts { has_every_meeting, keeps_every_meeting }
 import ./consequences { is_done }
 import ./continuity {
-  ends_properly, goes_on, is_due, is_unbroken, scene_before, stands_still, time_passes,
+  ends_properly, goes_on, has_to_ask, is_due, is_unbroken, scene_before, stands_still, time_passes,
 }
 import ./courses { is_cast, is_in_turn }
 import ./cues { next_porter }
@@ -96,9 +96,13 @@ pub fn tell(records: Records, player: Porter?) -> Day {
     spec earlier = scene
     scene.now = scene.walker(porter).busy_until
     proof time_passes(log, earlier, scene)
-    match turn_for(scene, porter, Memory.whole(record_of(records, porter)), player) {
+    record = record_of(records, porter)
+    match turn_for(scene, porter, Memory.whole(record), player) {
       :does(deed) => enter(edit log, edit scene, porter, deed)
-      :asks(prompt) => return Day { records, log, scene, prompt }
+      :asks(prompt) => {
+        prove has_to_ask(scene, record, prompt) and record == record_of(records, prompt.porter)
+        return Day { records, log, scene, prompt }
+      }
     }
   }
 

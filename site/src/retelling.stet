@@ -69,7 +69,7 @@ pub fn comes_out_as_before(relived: Story, told: Story, porter: Porter) -> Proof
     if seen.prompt is none {
       prove again == seen
     } else {
-      prove is_carried_on(seen, again, porter, record_of(told.records, porter))
+      prove is_carried_on(seen, again, porter, record_of(story.before, porter))
     }
 
     are_one_day(course_of(today.log), today.scene, course_of(again.log), again.scene, told.records)
